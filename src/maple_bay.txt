@@ -1,0 +1,101 @@
+# Change these lines to describe your own town. A line with # is a note.
+
+town: Maple Bay
+helper: Sam, 555-0142
+
+# The most minutes that a hint may ask her to walk at a stretch.
+longest walk: 10
+
+# The map is a grid. Letters go east, numbers go south, and a square
+# takes a minute to walk. List where each street starts, bends and ends.
+street High Street: A4 X4
+street Rose Lane: C1 C4
+street Park Road: K4 K1 V1
+street Harbor Road: O4 O14
+street Pool Lane: V4 V7
+street Beach Walk: O12 S12
+
+# A road can be crossed at any corner, and at these squares.
+crossing: F4 I4 M4 R4 U4 P1 O7 O10
+
+# A stop is on both sides of the road, unless you name one side.
+stop Old Mill: A4
+stop Bakery: E4
+stop Library: I4
+stop Market: M4
+stop Town Hall: Q4
+stop Sports Field: U4
+stop Hospital: X4
+stop Park Gate: P1
+stop College: U1
+stop Theater: O7
+stop Fish Dock: O11
+stop Harbor: O14
+
+# Trips start and end at places. Say which side of the road each is on.
+place Home: C2 west
+place Swimming Pool: V6 east
+place Art Class: S1 north
+place Beach Cafe: R12 south
+place Movies: O8 east
+
+# Each direction of a bus has its own list. First say when it leaves its
+# first stop. Below that, give the minutes from there to each stop.
+# Its sign shows the last stop, so end with the name on the real sign.
+bus 12: 7:00 to 21:00 every 20
+  +0 Old Mill, south
+  +3 Bakery, south
+  +5 Library, south
+  +8 Market, south
+  +10 Town Hall, south
+  +12 Sports Field, south
+  +14 Hospital, south
+
+bus 12: 7:10 to 21:10 every 20
+  +0 Hospital, north
+  +2 Sports Field, north
+  +4 Town Hall, north
+  +6 Market, north
+  +9 Library, north
+  +11 Bakery, north
+  +14 Old Mill, north
+
+bus 12: 7:00 to 19:00 every 20
+  +0 Old Mill, south
+  +3 Bakery, south
+  +5 Library, south
+  +8 Market, south
+
+bus 21: 7:00 to 20:00 every 20
+  +0 Old Mill, south
+  +3 Bakery, south
+  +6 Library, south
+  +10 Park Gate, south
+  +13 College, south
+
+bus 21: 7:17 to 20:17 every 20
+  +0 College, north
+  +3 Park Gate, north
+  +7 Library, north
+  +10 Bakery, north
+  +13 Old Mill, north
+
+bus 7: 7:13 to 20:53 every 20
+  +0 Market, south
+  +3 Theater, west
+  +6 Fish Dock, west
+  +8 Harbor, west
+
+bus 7: 7:04 to 21:04 every 20
+  +0 Harbor, east
+  +2 Fish Dock, east
+  +5 Theater, east
+  +8 Market, north
+
+# The trips to practice, and when she sets out.
+trip Home to Swimming Pool: 8:54
+trip Swimming Pool to Home: 11:04
+trip Home to Art Class: 13:34
+trip Art Class to Home: 16:12
+trip Home to Beach Cafe: 10:14
+trip Movies to Home: 21:05

@@ -1,0 +1,96 @@
+const base = """
+  street High Street: A2 H2
+  street Oak Lane: D1 D4
+  stop Mill: A2
+  stop Church, East Door: G2 south
+  place Home: B2 north
+  place Way to Go: D4 east
+  """
+
+// Returns the advice for the base town with these lines added, or "" if they're accepted.
+fn advice(lines: Str) -> Text {
+  _ = parse("{base}\n{lines}") catch problem { return problem.advice }
+  ""
+}
+
+test "the invented town is read" {
+  town = parse(invented)
+  expect town.name == "Maple Bay" and town.helper == Helper { name: "Sam", phone: "555-0142" }
+  expect town.stops.size == 24 and town.places.size == 5 and town.outings.size == 6
+  expect town.network.routes.map(route => route.sign().words()).join(", ")
+    == "12 to Hospital, 12 to Old Mill, 12 to Market, 21 to College, 21 to Old Mill, "
+      + "7 to Harbor, 7 to Market"
+}
+
+test "a timetable is sorted, and has each time once" {
+  town =
+    parse("{base}\nbus 1: 9:05 8:30, 8:00 to 9:10 every 30\n+0 mill, SOUTH\n+4 Church, East Door")
+  route = town.network.routes[0]
+  expect route.starts == [480, 510, 540, 545]
+  expect route.calls.map(call => (call.stop.address(), call.offset))
+    == [("the south side of High Street", 0), ("the south side of High Street", 4)]
+  expect route.sign().words() == "1 to Church, East Door"
+}
+
+test "lines can be in any order, with any line endings" {
+  town = parse("\u{feff}Trip home to Way to Go: 8:00\r\n\r\n# A note\r\n{base}")
+  expect town.outings.map(outing => (outing.title(), outing.leaves)) == [("Home to Way to Go", 480)]
+}
+
+test "an empty town is a start" { expect parse("").outings.is_empty() }
+
+test "a problem has its line" {
+  expect parse("\n# A note\n  stop Mill: A2") fails Problem {
+    line_number: 3,
+    line: "stop Mill: A2",
+    advice: "No street is at A2.",
+  }
+}
+
+test "each mistake gets its own advice" {
+  (lines, expected) = each(
+    ("tram 4: 8:00", "Begin the line with one of"),
+    ("stop: B2", "like this: stop Library"),
+    ("town Maple Bay", "like this: town:"),
+    ("helper: , 555", "like this: helper:"),
+    ("longest walk: -1", "like this: longest walk"),
+    ("street Slope: A5", "like this: street"),
+    ("street Slope: A5 B6", "A5 to B6 has to go straight"),
+    ("street Low Street: G2 J2", "on top of High Street"),
+    ("street Far: A5 A1000", "A1000 isn't a square"),
+    ("crossing: B2 B3", "No street is at B3"),
+    ("stop Cross: D2", "D2 is a corner"),
+    ("stop Pond: B2 east", "are north and south"),
+    ("stop Pond: B2 left", "like this: stop"),
+    ("stop Pond: A2 north", "The Mill stop is already there"),
+    ("stop mill: B2 north", "already a mill stop"),
+    ("place Pond: C2", "like this: place"),
+    ("place HOME: C2 north", "already a place"),
+    ("+0 Mill, north", "goes below a bus"),
+    ("bus 1: 8:00\n+0 Mill, north", "two stops or more"),
+    ("bus 1: 25:00", "25:00 isn't a time"),
+    ("bus 1: ,", "like this: bus"),
+    ("bus 1: 8:00 to 9:00 every 0", "like this: bus"),
+    ("bus 1: 9:00 to 8:00 every 5", "like this: bus"),
+    ("bus 1: 8:00\n+0 Mill", "after a comma: north or south"),
+    ("bus 1: 8:00\n+0 Church, East Door, north", "after a comma: south"),
+    ("bus 1: 8:00\n+0 Pond", "no stop called Pond"),
+    ("bus 1: 8:00\n+ Mill", "like this: +3"),
+    ("bus 1: 8:00\n+1441 Mill, north", "within a day"),
+    ("bus 1: 8:00\n+5 Mill, north\n+4 Mill, south", "earlier than the stop above"),
+    ("bus 1: 8:00\n+0 Mill, north\n+4 Mill, north", "same as the stop above"),
+    (
+      "bus 1: 8:00\n+0 Mill, north\n+1 Mill, south\nbus 1: 9:00\n+0 Mill, south\n+1 Mill, north",
+      "Another bus says 1 to Mill",
+    ),
+    ("trip Home to Moon: 8:00", "Name two places"),
+    ("trip Home to Home: 8:00", "ends where it starts"),
+  )
+  expect advice(lines).contains(expected)
+}
+
+test "a damaged town is read or refused, with no panic" (position: u16, typed: Text, cut: u8) {
+  at = Int(position) % invented.size
+  text = "{invented[..at]}{typed}{invented[min(at + cut, invented.size)..]}"
+  _ = parse(text) catch problem { expect 1 <= problem.line_number <= text.lines().size }
+}
