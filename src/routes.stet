@@ -15,7 +15,9 @@ pub data Sign { number: Text, destination: Text }
 pub fn Sign.words(self) -> Text { "{@number} to {@destination}" }
 
 // One direction of a bus line. `starts` has the times at which its buses leave the first stop.
-pub data Route { number: Text, calls: List<Call>, starts: List<Int> } where calls.size >= 2
+pub data Route { number: Text, calls: List<Call>, starts: List<Int> }
+  where calls.size >= 2
+    and every index in 1..calls.size { calls[index - 1].offset <= calls[index].offset }
 
 pub fn Route.last_call(self) -> Size { @calls.size - 1 }
 

@@ -1,0 +1,83 @@
+// Where the buses really are today: the timetable, and whatever has gone wrong with it.
+import ./routes { Route, Sign, Site }
+import ./streets { Spot }
+import ./town { Town }
+
+// One run of a route, known by the time at which the timetable starts it.
+pub data Bus { route: Size, start: Int }
+
+pub type Trouble = late(Size) | canceled | full
+
+pub data Day { town: Frozen<Town>, troubles: Map<Bus, Trouble> = Map(), closed: Set<Spot> = Set() }
+
+pub fn Day.route(self, bus: Bus) -> read Route { @town.network.routes[bus.route] }
+
+pub fn Day.sign(self, bus: Bus) -> Sign { @route(bus).sign() }
+
+pub fn Day.stop(self, bus: Bus, call: Size) -> read Site { @route(bus).calls[call].stop }
+
+pub fn Day.delay(self, bus: Bus) -> Size {
+  if @troubles.get(bus) is some(:late(delay)) { delay } else { 0 }
+}
+
+// A bus is at each stop for just this one minute.
+pub fn Day.time_at(self, bus: Bus, call: Size) -> Int {
+  bus.start + @route(bus).calls[call].offset + @delay(bus)
+}
+
+pub fn Day.is_running(self, bus: Bus) -> Bool {
+  bus.route < @town.network.routes.size
+    and @route(bus).starts.has(bus.start)
+    and @troubles.get(bus) is not some(:canceled)
+}
+
+pub fn Day.is_full(self, bus: Bus) -> Bool { @troubles.get(bus) is some(:full) }
+
+// Whether the bus pulls in here for people who are waiting. At its last stop it only sets down.
+pub fn Day.picks_up(self, bus: Bus, call: Size, spot: Spot) -> Bool {
+  @is_running(bus)
+    and call < @route(bus).last_call()
+    and @stop(bus, call).spot == spot
+    and not @closed.has(spot)
+}
+
+// Nobody is kept on a bus at the end of its route, even if that stop is closed.
+pub fn Day.sets_down(self, bus: Bus, call: Size) -> Bool {
+  last = @route(bus).last_call()
+  call == last or (call < last and not @closed.has(@stop(bus, call).spot))
+}
+
+// A bus as she sees it from a stop.
+pub data Arrival { bus: Bus, call: Size, time: Int, sign: Sign }
+
+// The buses that pull in at a spot at this time or later, the earliest first.
+pub fn Day.arrivals(self, spot: Spot, from: Int) -> List<Arrival> {
+  claim every arrival in result { @is_truthful(arrival, spot) and arrival.time >= from }
+
+  var found = List<Arrival>()
+  for index, route in @town.network.routes {
+    for call, each_call in route.calls {
+      if each_call.stop.spot != spot { continue }
+      for start in route.starts {
+        bus = Bus { route: index, start }
+        time = @time_at(bus, call)
+        if time >= from and @picks_up(bus, call, spot) {
+          found.push(Arrival { bus, call, time, sign: route.sign() })
+        }
+      }
+    }
+  }
+
+  found.sort_by(arrival => arrival.time)
+  found
+}
+
+// The sign has this bus's own number, and names the end of its route, which is still ahead of it.
+pub spec fn Day.is_truthful(self, arrival: Arrival, spot: Spot) -> Bool {
+  route = @town.network.routes.get(arrival.bus.route) else return false
+  last = route.calls.size - 1
+  arrival.call < last
+    and route.calls[arrival.call].stop.spot == spot
+    and arrival.sign.number == route.number
+    and arrival.sign.destination == route.calls[last].stop.name
+}

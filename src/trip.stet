@@ -1,0 +1,161 @@
+// One trip through the town: where she is, what she can do, and what comes of it. The clock moves
+// only when she acts.
+import ./day { Arrival, Bus, Day }
+import ./streets { Direction, Spot, Stride }
+import ./town { Outing }
+
+// A ride from one call of a bus to a later one.
+pub data Ride { bus: Bus, on: Size, off: Size }
+
+// She got on at call `on`, and `call` is the latest that the bus has reached.
+pub data Seat {
+  bus: Bus,
+  on: Size,
+  call: Size,
+  are_doors_open: Bool = false,
+  has_rung: Bool = false,
+}
+
+pub type Position = on_foot(Spot) | aboard(Seat)
+
+pub type Action = walk(Direction) | wait | board(bus: Bus, call: Size) | ring | ride | get_off
+
+pub type Outcome = walked(Stride) | waited | boarded | rang | passed_stop | stopped | got_off
+
+pub type Refusal =
+  | no_sidewalk
+  | no_crossing
+  | on_a_bus
+  | not_on_a_bus
+  | no_such_bus
+  | bus_is_full
+  | doors_are_shut
+  | end_of_route
+  | trip_is_over
+
+pub type Trip {
+  pub readonly day: Day,
+  pub readonly outing: Outing,
+  pub readonly clock: Int,
+  pub readonly position: Position,
+  // The rides that she has finished, in the order that she took them.
+  pub readonly rides: List<Ride> = [],
+}
+  // A passenger's clock is the bus's clock.
+  claim if @position is :aboard(seat) {
+    seat.bus.route < @day.town.network.routes.size
+      and seat.on <= seat.call < @day.route(seat.bus).calls.size
+      and @clock
+        == seat.bus.start + @day.route(seat.bus).calls[seat.call].offset + @day.delay(seat.bus)
+  }
+
+pub fn Trip.new(take day: Day, take outing: Outing) -> Trip {
+  Trip { day, clock: outing.leaves, position: :on_foot(outing.from.spot), outing }
+}
+
+pub fn Trip.has_arrived(self) -> Bool { @position == :on_foot(@outing.to.spot) }
+
+// The buses that are still to pull in where she's standing, including any that are there now.
+pub fn Trip.buses_to_come(self) -> List<Arrival> {
+  :on_foot(spot) = @position else return []
+  @day.arrivals(spot, @clock)
+}
+
+pub fn Trip.buses_here(self) -> List<Arrival> {
+  claim every arrival in result {
+    arrival.time == @clock and @position is :on_foot(spot) and @day.is_truthful(arrival, spot)
+  }
+
+  @buses_to_come().filter(arrival => arrival.time == @clock)
+}
+
+pub fn Trip.act(edit self, action: Action) -> Outcome fails Refusal {
+  // Time never runs backward, and a key that's refused costs nothing.
+  claim @clock >= old @clock
+  claim if fails { identical(self, old self) }
+
+  // She gets on the bus that she chose, at the stop where she's standing and while it's there.
+  claim if old @position is :on_foot(spot) and @position is :aboard(seat) {
+    action == :board(seat.bus, seat.on)
+      and seat.call == seat.on
+      and @day.stop(seat.bus, seat.on).spot == spot
+      and @clock == old @clock
+  }
+
+  // She stays on that bus, which reaches its stops one at a time and in order.
+  claim if old @position is :aboard(before) and @position is :aboard(after) {
+    after.bus == before.bus
+      and after.on == before.on
+      and after.call == before.call + if succeeds and action is :ride { 1 } else { 0 }
+  }
+
+  // A ride is recorded as she steps off, and nothing else changes the record.
+  claim if old @position is :aboard(seat) and @position is :on_foot(spot) {
+    @rides == old @rides + [Ride { bus: seat.bus, on: seat.on, off: seat.call }]
+      and spot == @day.stop(seat.bus, seat.call).spot
+  } else {
+    @rides == old @rides
+  }
+
+  if @has_arrived() { fail Refusal.trip_is_over }
+  match (@position, action) {
+    (:on_foot(spot), :walk(direction)) => @walk(spot, direction)
+    (:on_foot(_), :wait) => {
+      @clock += 1
+      :waited
+    }
+    (:on_foot(spot), :board(bus, call)) => @board(spot, bus, call)
+    (:on_foot(_), :ring | :ride | :get_off) => fail Refusal.not_on_a_bus
+    (:aboard(seat), :ring) => {
+      @position = :aboard(Seat { ..seat, has_rung: true })
+      :rang
+    }
+    (:aboard(seat), :ride) => @ride(seat)
+    (:aboard(seat), :get_off) => @get_off(seat)
+    (:aboard(_), :walk(_) | :wait | :board(_, _)) => fail Refusal.on_a_bus
+  }
+}
+
+fn Trip.walk(edit self, from: Spot, direction: Direction) -> Outcome {
+  step = @day.town.streets.step(from, direction) catch obstacle {
+    fail match obstacle {
+      :no_sidewalk => Refusal.no_sidewalk
+      :no_crossing => Refusal.no_crossing
+    }
+  }
+
+  @position = :on_foot(step.to)
+  @clock += 1
+  :walked(step.stride)
+}
+
+fn Trip.board(edit self, spot: Spot, bus: Bus, call: Size) -> Outcome {
+  if not @day.picks_up(bus, call, spot) or @day.time_at(bus, call) != @clock {
+    fail Refusal.no_such_bus
+  }
+
+  if @day.is_full(bus) { fail Refusal.bus_is_full }
+  @position = :aboard(Seat { bus, on: call, call })
+  :boarded
+}
+
+// The bus goes on to its next stop, and stops there only if she has rung or it's the last.
+fn Trip.ride(edit self, seat: Seat) -> Outcome {
+  proved require @position == :aboard(seat)
+
+  last = @day.route(seat.bus).last_call()
+  if seat.call == last { fail Refusal.end_of_route }
+  call = seat.call + 1
+  stops = call == last or (seat.has_rung and @day.sets_down(seat.bus, call))
+  @clock = @day.time_at(seat.bus, call)
+  @position =
+    :aboard(Seat { ..seat, call, are_doors_open: stops, has_rung: seat.has_rung and not stops })
+  if stops { :stopped } else { :passed_stop }
+}
+
+fn Trip.get_off(edit self, seat: Seat) -> Outcome {
+  if not seat.are_doors_open { fail Refusal.doors_are_shut }
+  @rides.push(Ride { bus: seat.bus, on: seat.on, off: seat.call })
+  @position = :on_foot(@day.stop(seat.bus, seat.call).spot)
+  :got_off
+}
