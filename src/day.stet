@@ -28,8 +28,10 @@ pub fn Day.time_at(self, bus: Bus, call: Size) -> Int {
 pub fn Day.is_running(self, bus: Bus) -> Bool {
   bus.route < @town.network.routes.size
     and @route(bus).starts.has(bus.start)
-    and @troubles.get(bus) is not some(:canceled)
+    and not @is_canceled(bus)
 }
+
+pub fn Day.is_canceled(self, bus: Bus) -> Bool { @troubles.get(bus) is some(:canceled) }
 
 pub fn Day.is_full(self, bus: Bus) -> Bool { @troubles.get(bus) is some(:full) }
 

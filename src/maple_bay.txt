@@ -4,40 +4,40 @@ town: Maple Bay
 helper: Sam, 555-0142
 
 # The most minutes that a hint may ask her to walk at a stretch.
-longest walk: 10
+longest walk: 8
 
 # The map is a grid. Letters go east, numbers go south, and a square
 # takes a minute to walk. List where each street starts, bends and ends.
 street High Street: A4 X4
-street Rose Lane: C1 C4
+street Rose Lane: D1 D4
 street Park Road: K4 K1 V1
-street Harbor Road: O4 O14
+street Harbor Road: O4 O17
 street Pool Lane: V4 V7
-street Beach Walk: O12 S12
+street Beach Walk: O15 S15
 
 # A road can be crossed at any corner, and at these squares.
-crossing: F4 I4 M4 R4 U4 P1 O7 O10
+crossing: G4 I4 M4 R4 U4 P1 O10 O14
 
 # A stop is on both sides of the road, unless you name one side.
 stop Old Mill: A4
-stop Bakery: E4
+stop Bakery: F4
 stop Library: I4
 stop Market: M4
 stop Town Hall: Q4
 stop Sports Field: U4
 stop Hospital: X4
 stop Park Gate: P1
-stop College: U1
-stop Theater: O7
-stop Fish Dock: O11
-stop Harbor: O14
+stop College: V1
+stop Theater: O10
+stop Fish Dock: O14
+stop Harbor: O17
 
 # Trips start and end at places. Say which side of the road each is on.
-place Home: C2 west
+place Home: D2 east
 place Swimming Pool: V6 east
-place Art Class: S1 north
-place Beach Cafe: R12 south
-place Movies: O8 east
+place Art Class: T1 north
+place Beach Cafe: R15 south
+place Movies: O11 east
 
 # Each direction of a bus has its own list. First say when it leaves its
 # first stop. Below that, give the minutes from there to each stop.

@@ -1,7 +1,8 @@
 // Towns and trips that several modules' tests use.
+import random
 import ./day { Bus, Day }
 import ./minutes
-import ./routes { Site }
+import ./routes { Call, Route, Site }
 import ./streets { Direction }
 import ./town { Outing, Town }
 import ./town_file
@@ -36,4 +37,68 @@ pub fn act_all(edit trip: Trip, actions: [Action]) {
   for action in actions {
     _ = trip.act(action) catch refusal { panic("refused: {refusal}") }
   }
+}
+
+const small_streets = """
+  street Long Road: A2 L2
+  street Side Road: E1 E5 H5
+  street Island Road: A8 C8
+  crossing: J2
+  stop Ash: A2
+  stop Birch: C2
+  stop Cedar: H2
+  stop Elm: L2
+  stop Fir: G5
+  stop Gum: B8
+  """
+
+// A small town whose buses run at random for the first hour. They may loop, overtake one another
+// or take no time between stops. One of its streets can be reached only by bus.
+pub fn random_town(edit rng: random.Rng) -> Town {
+  var town = town_from(small_streets).into_owned()
+  stops = town.stops.values()
+  town.longest_walk = rng.below(6)
+  for number in 0..rng.below(7) {
+    var calls = List<Call>(), offset = 0
+    for _ in 0..2 + rng.below(5) {
+      offset += rng.below(4)
+      calls.push(Call { stop: stops[rng.below(stops.size)], offset })
+    }
+
+    starts = Set.of(List.filled_by(1 + rng.below(4), _ => rng.below(30))).keys().sorted()
+    town.network.add(Route { number: "{number}", calls, starts }) catch _ {
+      panic("a sign is in use")
+    }
+  }
+
+  ends = rng.sample(stops, 2)
+  town.outings.push(Outing { from: ends[0], to: ends[1], leaves: rng.below(15) })
+  town
+}
+
+// A trip in a random town, on a day when much has gone wrong.
+pub fn random_trip(edit rng: random.Rng) -> Trip {
+  var day = Day { town: Frozen.of(random_town(edit rng)) }
+  for index, route in copy day.town.network.routes {
+    for start in route.starts {
+      bus = Bus { route: index, start }
+      match rng.below(8) {
+        0 => day.troubles[bus] = :late(rng.below(10))
+        1 => day.troubles[bus] = :canceled
+        2 => day.troubles[bus] = :full
+        else => {}
+      }
+    }
+  }
+
+  day.closed = Set.of(rng.sample(day.town.stops.keys(), rng.below(3)))
+  Trip(day, day.town.outings[0])
+}
+
+// All that she could try next, including what would be refused.
+pub fn choices(trip: Trip) -> List<Action> {
+  if trip.position is :aboard(_) { return [:ring, :ride, :get_off] }
+  Direction.all.map(direction => Action.walk(direction))
+    + trip.buses_here().map(arrival => Action.board(arrival.bus, arrival.call))
+    + [:wait]
 }

@@ -182,6 +182,11 @@ pub fn Streets.step(self, from: Spot, direction: Direction) -> Step fails Obstac
   Step { to: from.moved_to(direction), stride: if is_corner { :around_corner } else { :across } }
 }
 
+pub fn Streets.neighbor(self, from: Spot, direction: Direction) -> Spot? {
+  step = @step(from, direction) catch _ { return none }
+  step.to
+}
+
 // The near corner of the next square, on the same sidewalk.
 fn Streets.enter(self, from: Spot, direction: Direction) -> Spot {
   square = from.square.next(direction)

@@ -17,9 +17,9 @@ table Kind     | word: Str      | is_named: Bool | example: Str {
   helper       | "helper"       | false          | "helper: Sam, 555-0142"
   longest_walk | "longest walk" | false          | "longest walk: 10"
   street       | "street"       | true           | "street High Street: A4 X4"
-  crossing     | "crossing"     | false          | "crossing: E4 I4"
+  crossing     | "crossing"     | false          | "crossing: G4 I4"
   stop         | "stop"         | true           | "stop Library: I4 north"
-  place        | "place"        | true           | "place Home: C2 west"
+  place        | "place"        | true           | "place Home: D2 east"
   bus          | "bus"          | true           | "bus 12: 7:00 to 21:00 every 20, 21:45"
   trip         | "trip"         | true           | "trip Home to Pool: 8:55"
 }

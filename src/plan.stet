@@ -1,0 +1,121 @@
+// A way to finish a trip, and what it means for one to be possible.
+import ./day { Bus, Day }
+import ./streets { Direction, Spot }
+import ./trip { Trip }
+
+// On a bus, `next` is the first call at which she could still get off.
+pub type Whereabouts = on_foot(Spot) | aboard(bus: Bus, next: Size)
+
+pub data Point { place: Whereabouts, time: Int }
+
+// To board includes waiting for the bus, and to get off includes riding that far.
+pub type Move = walk(Direction) | board(bus: Bus, call: Size) | get_off(call: Size)
+
+pub data Leg { from: Point, move: Move, to: Point }
+
+pub fn point_of(trip: Trip) -> Point {
+  place: Whereabouts = match trip.position {
+    :on_foot(spot) => :on_foot(spot)
+    :aboard(seat) => :aboard(seat.bus, if seat.are_doors_open { seat.call } else { seat.call + 1 })
+  }
+
+  Point { place, time: trip.clock }
+}
+
+// The rule for hints. It reads the timetable for itself, and shares only the sidewalks with the
+// code that it judges.
+pub spec fn is_possible(day: Day, leg: Leg) -> Bool {
+  match (leg.from.place, leg.move, leg.to.place) {
+    (:on_foot(spot), :walk(direction), :on_foot(next)) =>
+      day.town.streets.neighbor(spot, direction) == next and leg.to.time == leg.from.time + 1
+
+    // She's at the bus's own stop by the time that it comes, and it will let her on.
+    (:on_foot(spot), :board(bus, call), :aboard(boarded, next)) => day.town.network.routes.get(
+      bus.route
+    ) is some(route)
+      and route.starts.has(bus.start)
+      and call + 1 < route.calls.size
+      and route.calls[call].stop.spot == spot
+      and not day.closed.has(spot)
+      and day.troubles.get(bus) is not some(:canceled | :full)
+      and leg.from.time <= leg.to.time
+      and leg.to.time == bus.start + route.calls[call].offset + lateness(day, bus)
+      and boarded == bus
+      and next == call + 1
+
+    // The stop is still ahead, and the bus will let her off there.
+    (:aboard(bus, next), :get_off(call), :on_foot(spot)) => day.town.network.routes.get(bus.route)
+        is some(route)
+      and next <= call < route.calls.size
+      and route.calls[call].stop.spot == spot
+      and (call + 1 == route.calls.size or not day.closed.has(spot))
+      and leg.to.time == bus.start + route.calls[call].offset + lateness(day, bus)
+
+    else => false
+  }
+}
+
+spec fn lateness(day: Day, bus: Bus) -> Int {
+  if day.troubles.get(bus) is some(:late(delay)) { delay } else { 0 }
+}
+
+// Each leg is possible, and begins where and when the one before it ends.
+pub spec fn is_way(day: Day, start: Point, legs: [Leg], end: Point) -> Bool {
+  if legs.size == 0 { return start == end }
+  legs[0].from == start
+    and legs[legs.size - 1].to == end
+    and every leg in legs { is_possible(day, leg) }
+    and every index in 1..legs.size { legs[index].from == legs[index - 1].to }
+}
+
+pub data Plan { legs: List<Leg>, end: Point }
+
+pub spec fn Plan.finishes(self, trip: Trip, start: Point) -> Bool {
+  is_way(trip.day, start, @legs, @end) and @end.place == :on_foot(trip.outing.to.spot)
+}
+
+pub fn Plan.bus_count(self) -> Size { @legs.count(leg => leg.move is :board(_, _)) }
+
+// Returns none if the move can't be made from there.
+pub fn leg_from(day: Day, from: Point, move: Move) -> Leg? {
+  claim if result is some(leg) {
+    leg.from == from and leg.move == move and is_possible(day, leg)
+  }
+
+  to = match (from.place, move) {
+    (:on_foot(spot), :walk(direction)) => Point {
+      place: :on_foot(try day.town.streets.neighbor(spot, direction)),
+      time: from.time + 1,
+    }
+    (:on_foot(spot), :board(bus, call)) => {
+      if not day.picks_up(bus, call, spot) or day.is_full(bus) { return none }
+      if day.time_at(bus, call) < from.time { return none }
+      Point { place: :aboard(bus, call + 1), time: day.time_at(bus, call) }
+    }
+    (:aboard(bus, next), :get_off(call)) => {
+      if call < next or not day.sets_down(bus, call) { return none }
+      Point { place: :on_foot(day.stop(bus, call).spot), time: day.time_at(bus, call) }
+    }
+    else => return none
+  }
+
+  Leg { from, move, to }
+}
+
+// Times some moves again from where she is now. Returns none if they no longer get her there.
+pub fn retrace(trip: Trip, moves: [Move]) -> Plan? {
+  claim if result is some(plan) { plan.finishes(trip, point_of(trip)) }
+
+  start = point_of(trip)
+  var legs = List<Leg>(), end = start
+  for move in moves {
+    invariant is_way(trip.day, start, legs, end)
+
+    leg = try leg_from(trip.day, end, move)
+    legs.push(leg)
+    end = leg.to
+  }
+
+  if end.place != :on_foot(trip.outing.to.spot) { return none }
+  Plan { legs, end }
+}

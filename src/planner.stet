@@ -1,0 +1,144 @@
+// Finds the easiest way to finish a trip from wherever she is.
+//
+// This is Dijkstra's search, on the time of arrival plus the effort of getting there. A place can
+// be worth reaching several times: sooner, more easily, or with more of her walk to spare.
+import ./day { Bus, Day }
+import ./plan { Leg, Move, Plan, Point, Whereabouts, is_possible, is_way, leg_from, point_of }
+import ./streets { Direction, Spot }
+import ./trip { Trip }
+
+// Getting on a bus is as much effort as this many minutes of walking. So a hint doesn't add a
+// change of bus just to save a few minutes.
+const boarding_effort = 10
+
+data Cost { time: Int, effort: Int, walk_left: Int }
+
+fn Cost.is_as_good_as(self, other: Cost) -> Bool {
+  @time <= other.time and @effort <= other.effort and @walk_left >= other.walk_left
+}
+
+fn Cost.after(self, leg: Leg, longest_walk: Int) -> Cost {
+  time = leg.to.time
+  match leg.move {
+    :walk(_) => Cost { time, effort: @effort + 1, walk_left: @walk_left - 1 }
+    :board(_, _) => Cost { time, effort: @effort + boarding_effort, walk_left: longest_walk }
+    :get_off(_) => Cost { ..self, time }
+  }
+}
+
+// A leg, and the node of the leg before it. The first leg of a way has none.
+data Node { leg: Leg, parent: Size? }
+
+// Somewhere to search on from, which is the end of a node or else the start.
+data Lead { cost: Cost, node: Size? }
+
+// Ties go to the lead that was found first, so the same question always gets the same answer.
+fn comes_first(one: Lead, other: Lead) -> Bool {
+  (one.cost.time + one.cost.effort, one.node else 0)
+    < (other.cost.time + other.cost.effort, other.node else 0)
+}
+
+// Returns none if no way is left today.
+pub fn search(trip: Trip) -> Plan? {
+  claim if result is some(plan) { plan.finishes(trip, point_of(trip)) }
+
+  day = trip.day
+  start = point_of(trip)
+  pickups = pickups_by_spot(day)
+  longest_walk = day.town.longest_walk
+  var nodes = List<Node>(), costs = Map<Whereabouts, List<Cost>>(), leads = Heap<Lead>()
+  first_cost = Cost { time: start.time, effort: 0, walk_left: longest_walk }
+  leads.push(Lead { cost: first_cost, node: none }, comes_first)
+  while leads.pop(comes_first) is some(lead) {
+    invariant is_tree(day, start, nodes)
+
+    point = if lead.node is some(index) { nodes[index].leg.to } else { start }
+    if point.place == :on_foot(trip.outing.to.spot) {
+      return Plan { legs: legs_to(day, start, nodes, lead.node), end: point }
+    }
+
+    for move in moves_from(day, pickups, point) {
+      invariant is_tree(day, start, nodes)
+      invariant if lead.node is some(index) { index < nodes.size and nodes[index].leg.to == point }
+
+      leg = leg_from(day, point, move) else continue
+      cost = lead.cost.after(leg, longest_walk)
+      if cost.walk_left < 0 or not admit(edit costs.get_or_insert(leg.to.place, []), cost) {
+        continue
+      }
+
+      leads.push(Lead { cost, node: nodes.size }, comes_first)
+      nodes.push(Node { leg, parent: lead.node })
+    }
+  }
+
+  none
+}
+
+// Adds a cost to those that are known for a place, unless one of them is as good in every way.
+fn admit(edit known: List<Cost>, cost: Cost) -> Bool {
+  if known.any(other => other.is_as_good_as(cost)) { return false }
+  known.retain(other => not cost.is_as_good_as(other))
+  known.push(cost)
+  true
+}
+
+data Pickup { route: Size, call: Size }
+
+fn pickups_by_spot(day: Day) -> Map<Spot, List<Pickup>> {
+  var pickups = Map<Spot, List<Pickup>>()
+  for index, route in day.town.network.routes {
+    for call in 0..route.last_call() {
+      pickups.get_or_insert(route.calls[call].stop.spot, []).push(Pickup { route: index, call })
+    }
+  }
+
+  pickups
+}
+
+// The moves that are worth trying. `leg_from` decides which of them can be made.
+fn moves_from(day: Day, pickups: Map<Spot, List<Pickup>>, point: Point) -> List<Move> {
+  var moves = List<Move>()
+  match point.place {
+    :aboard(bus, next) => for call in next..day.route(bus).calls.size { moves.push(:get_off(call)) }
+    :on_foot(spot) => {
+      for direction in Direction.all { moves.push(:walk(direction)) }
+      here = pickups.get(spot) else return moves
+      for pickup in here {
+        if next_bus(day, pickup, point.time) is some(bus) { moves.push(:board(bus, pickup.call)) }
+      }
+    }
+  }
+
+  moves
+}
+
+// The first bus that would take her. The later ones on its route get nowhere sooner.
+fn next_bus(day: Day, pickup: Pickup, time: Int) -> Bus? {
+  day.town.network.routes[pickup.route].starts
+    .map(start => Bus { route: pickup.route, start })
+    .filter(bus => {
+      day.time_at(bus, pickup.call) >= time and not day.is_canceled(bus) and not day.is_full(bus)
+    })
+    .min_by(bus => day.time_at(bus, pickup.call))
+}
+
+// Every node's leg is possible, and begins where its parent's ends.
+spec fn is_tree(day: Day, start: Point, nodes: [Node]) -> Bool {
+  every index, node in nodes {
+    is_possible(day, node.leg) and match node.parent {
+      some(parent) => parent < index and nodes[parent].leg.to == node.leg.from
+      none => node.leg.from == start
+    }
+  }
+}
+
+fn legs_to(day: Day, start: Point, nodes: [Node], last: Size?) -> List<Leg> {
+  proved require is_tree(day, start, nodes)
+  claim is_way(day, start, result, if last is some(index) { nodes[index].leg.to } else { start })
+
+  node = nodes[last else return []]
+  var legs = legs_to(day, start, nodes, node.parent)
+  legs.push(node.leg)
+  legs
+}

@@ -1,0 +1,115 @@
+import random
+import ./samples { act_all, bus, choices, from_bakery, maple_bay, random_trip, stop }
+import ./minutes
+import ./trip { Position }
+
+// The buses of the way that's found, as in "9:03 12 to Hospital > Sports Field".
+fn buses(trip: Trip) -> Text {
+  way = search(trip) else return "no way"
+  var words = List<Text>()
+  for leg in way.legs {
+    if leg.move is :board(bus, _) {
+      words.push("{minutes.clock(leg.to.time)} {trip.day.sign(bus).words()}")
+    }
+
+    if leg.move is :get_off(call) and leg.from.place is :aboard(bus, _) {
+      words.push(trip.day.stop(bus, call).name)
+    }
+  }
+
+  words.join(" > ")
+}
+
+test "every trip in the invented town has a way" {
+  day = maple_bay()
+  expect day.town.outings.map(outing => buses(Trip(day, outing))) == [
+    "9:03 12 to Hospital > Sports Field",
+    "11:12 12 to Old Mill > Bakery",
+    "13:43 21 to College > College",
+    "16:17 21 to Old Mill > Bakery",
+    "10:23 12 to Hospital > Market > 10:33 7 to Harbor > Fish Dock",
+    "21:09 7 to Market > Market > 21:16 12 to Old Mill > Bakery",
+  ]
+}
+
+test "a bus that comes this minute is in time, and one that has gone isn't" {
+  expect buses(from_bakery(maple_bay(), "9:03")) == "9:03 12 to Hospital > Sports Field"
+  expect buses(from_bakery(maple_bay(), "9:04")) == "9:23 12 to Hospital > Sports Field"
+  expect buses(from_bakery(maple_bay(), "21:04")) == "no way"
+}
+
+test "a late bus can still be caught, and a full or canceled one is left out" {
+  var day = maple_bay()
+  twelve = bus(day, "12 to Hospital", "9:00")
+  day.troubles[twelve] = :late(5)
+  expect buses(from_bakery(day, "9:04")) == "9:08 12 to Hospital > Sports Field"
+  day.troubles[twelve] = each(:full, :canceled)
+  expect buses(from_bakery(day, "9:03")) == "9:23 12 to Hospital > Sports Field"
+}
+
+test "on the wrong bus, the way begins by getting off" {
+  day = maple_bay()
+  var trip = from_bakery(day, "9:03")
+  act_all(edit trip, [:board(bus(day, "21 to College", "9:00"), 1)])
+  expect buses(trip) == "Library > 9:25 12 to Hospital > Sports Field"
+}
+
+test "a closed stop isn't used" {
+  var day = maple_bay()
+  day.closed.add(stop(day, "Bakery", :south).spot)
+  day.closed.add(stop(day, "Sports Field", :south).spot)
+  expect buses(from_bakery(day, "9:00")) == "9:05 12 to Hospital > Hospital"
+}
+
+// The least time plus effort of any way to arrive, found by trying every key in every situation.
+// It knows nothing of plans, and asks only the rules of a trip.
+fn best_by_playing(first: Trip) -> Int? {
+  var best: Int? = none
+  var efforts = Map<(Position, Int, Int), Int>(), to_try = Deque<(Trip, Int, Int)>()
+  to_try.push_back((first, 0, 0))
+  while to_try.pop_front() is some((trip, walked, effort)) {
+    // No bus of a random town runs after minute 56.
+    if trip.clock > max(first.clock, 60) + 6 or walked > trip.day.town.longest_walk { continue }
+    situation = (trip.position, trip.clock, walked)
+    if efforts.get(situation) is some(known) and known <= effort { continue }
+    efforts[situation] = effort
+    if trip.has_arrived() { best = min(best else Int.max_value(), trip.clock + effort) }
+    for action in choices(trip) {
+      var next = trip
+      _ = next.act(action) catch _ { continue }
+      to_try.push_back(match action {
+        :walk(_) => (next, walked + 1, effort + 1)
+        :board(_, _) => (next, 0, effort + 10)
+        else => (next, walked, effort)
+      })
+    }
+  }
+
+  best
+}
+
+test "after any wandering, a way is found if there is one, and it's the easiest" (seed: u32) {
+  set_time_limit(120s)
+  var rng = random.new(seed)
+  var trip = random_trip(edit rng)
+  for _ in 0..rng.below(20) {
+    options = choices(trip)
+    _ = trip.act(options[rng.below(options.size)]) catch _ { continue }
+  }
+
+  score = search(trip).map(way => {
+    way.end.time + way.legs.count(leg => leg.move is :walk(_)) + 10 * way.bus_count()
+  })
+
+  expect score == best_by_playing(trip)
+}
+
+test "random trips need no bus, one bus or several, or have no way" {
+  var tally = Map<Int?, Int>()
+  for seed in 0..500 {
+    var rng = random.new(seed)
+    tally.increment(search(random_trip(edit rng)).map(way => min(way.bus_count(), 2)))
+  }
+
+  expect tally.size == 4 and tally.all((_, count) => count >= 10)
+}
