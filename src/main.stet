@@ -3,6 +3,7 @@
 // Runs the trainer on the terminal until the user quits.
 import cli
 import io
+import random
 import screen_io { ScreenIo }
 import terminal
 import extra/term_ui as ui
@@ -35,7 +36,7 @@ fn run_on_screen(edit app: App) -> ui.Ending {
 fn main() -> u8 {
   _ = cli.read<Options>("practice-bus") catch e { return cli.report(e) }
   town = town_file.parse(town_file.invented) catch _ { panic("the invented town is valid") }
-  var app = App { town: Frozen.of(town) }
+  var app = App { town: Frozen.of(town), rng: random.new(Random.below(1 << 32)) }
   ending = run_on_screen(edit app) catch e {
     return io.report(1, "practice-bus: can't use the terminal: {e}")
   }

@@ -10,3 +10,5 @@ pub const stop = Style { color: :white, background: :blue }
 pub const place = Style { color: :magenta }
 pub const goal = Style { color: :green, bold: true }
 pub const key = Style { color: :cyan, bold: true }
+pub const sign = Style { color: :yellow, background: :black, bold: true }
+pub const alert = Style { color: :red, bold: true }

@@ -1,5 +1,7 @@
 // A Session runs the view with no terminal.
-import ./samples { maple_bay }
+import random
+import ./samples { town_from }
+import ./town_file
 
 const up = "\x1b[A"
 const down = "\x1b[B"
@@ -11,8 +13,11 @@ const to_bakery = "\r{down}{down}{down}{right}{right}"
 
 type Player { app: App, session: ui.Session }
 
-fn Player.new() -> Player {
-  Player { app: App { town: maple_bay().town }, session: ui.Session.new((80, 24)) }
+fn Player.new(town: Str = town_file.invented, seed: Int = 1) -> Player {
+  Player {
+    app: App { town: town_from(town), rng: random.new(seed) },
+    session: ui.Session.new((80, 24)),
+  }
 }
 
 // Types the keys, and returns what's then on the screen.
@@ -49,4 +54,56 @@ test "time passes only when a key is pressed" {
   before = player.press("\r{left}")
   player.session.advance(3h)
   expect player.press("") == before and player.session.next_timeout() is none
+}
+
+// The key that's drawn below this destination, read from the screen as a learner would.
+fn key_below(screen: Str, destination: Str) -> Text {
+  row = screen.lines()[2..].first_where(line => line.contains("│") and line.contains(destination))
+  (before, _) = (row else panic("no such sign")).cut_text(destination)
+  "{Char('a' + u8(before.char_count() / 26))}"
+}
+
+// Walks to the stop, and gets on one of the three buses that come together.
+fn Player.take_bus_to(edit self, destination: Str) -> Text {
+  @press(key_below(@press("{to_bakery}w"), destination))
+}
+
+test "a stop shows its next buses" {
+  screen = screen_after(to_bakery)
+  expect screen.contains("9:03 12 to Hospital") and screen.contains("9:23 21 to College")
+  expect not screen.contains("to Old Mill")
+}
+
+test "the key below a sign boards that bus, in whatever order they come" {
+  (number, destination) = each(("12", "Hospital"), ("12", "Market"), ("21", "College"))
+  var keys = Set<Text>()
+  for seed in 0..20 {
+    var player = Player(seed: seed)
+    screen = player.press("{to_bakery}w")
+    expect screen.contains("3 buses are here together")
+    key = key_below(screen, destination)
+    keys.add(key)
+    expect player.press(key).contains("You are on the {number} to {destination}.")
+  }
+
+  expect keys.size == 3
+}
+
+test "Tab shows the buses that don't fit" {
+  extra = "bus 99: 9:03\n+0 Bakery, south\n+9 Harbor, west"
+  var player = Player("{town_file.invented}\n{extra}")
+  first = player.press("{to_bakery}w")
+  second = player.press("\t")
+  expect first.contains("4 buses are here. Press Tab") and player.press("\t") == first
+  destination = each("Hospital", "Market", "College", "Harbor")
+  expect first.contains(destination) != second.contains(destination)
+}
+
+test "she rings for her stop, and gets off there" {
+  var player = Player()
+  expect player.take_bus_to("Hospital").contains("Next stop: Library")
+  expect player.press("   g").contains("The doors are shut")
+  expect player.press("R").contains("STOPPING")
+  expect player.press(" ").contains("This stop: Sports Field")
+  expect player.press("g").contains("You are at the Sports Field stop")
 }

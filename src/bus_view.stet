@@ -1,0 +1,108 @@
+// Pictures of buses: those at a stop, the stop's timetable, and the inside of the one that she's
+// on.
+import extra/term_ui as ui
+import ./day { Arrival }
+import ./minutes
+import ./palette
+import ./trip { Seat, Trip }
+
+// Letters choose a bus, since a digit could be mistaken for its number.
+pub const bus_keys: [u8] = "abc"
+
+const timetable_rows = 8
+
+// Shows the fronts of as many buses as there are keys.
+pub fn buses(trip: Trip, shown: [Arrival], total: Size) {
+  ui.column(height: :fill, padding: (1, 0), () => {
+    ui.spacer()
+    ui.row(gap: 2, () => {
+      for index, arrival in shown {
+        bus_front(trip, arrival, Char(bus_keys[index].upper_ascii()))
+      }
+    })
+
+    if total > shown.size {
+      ui.label("{total} buses are here. Press Tab to see the others.")
+    }
+
+    ui.spacer()
+  })
+}
+
+// A long sign wraps, because one that was cut short could read as another.
+fn bus_front(trip: Trip, arrival: Arrival, key: Char) {
+  ui.column(width: :fixed(24), () => {
+    ui.panel("", () => {
+      ui.column(padding: (1, 0), style: palette.sign, () => {
+        ui.text(arrival.sign.number, align: :center)
+        ui.text(arrival.sign.destination, align: :center)
+      })
+
+      ui.label("╭──────────────────╮", align: :center)
+      is_full = trip.day.is_full(arrival.bus)
+      ui.label(
+        if is_full { "│ o o FULL o o  o  │" } else { "│               o  │" },
+        align: :center,
+      )
+      ui.label("╰──────────────────╯", align: :center)
+      ui.label("(O)    ======    (O)", align: :center)
+    })
+
+    ui.label("▀▀▀            ▀▀▀", align: :center)
+    ui.label("{key}: get on this bus", style: palette.key, align: :center)
+  })
+}
+
+// The buses that will really come, as a stop's live display would show them.
+pub fn timetable(trip: Trip) {
+  ui.panel("Next buses", width: :fixed(34), padding: (1, 0), () => {
+    coming = trip.buses_to_come()
+    if coming.is_empty() { ui.text("No more buses will stop here today.") }
+    for arrival in coming.first_items(timetable_rows) {
+      note = if trip.day.delay(arrival.bus) > 0 { " (late)" } else { "" }
+      ui.row(gap: 1, () => {
+        ui.label(minutes.clock(arrival.time), align: :right, width: :fixed(5))
+        ui.text("{arrival.sign.words()}{note}", width: :fill)
+      })
+    }
+  })
+}
+
+pub fn inside(trip: Trip, seat: Seat) {
+  ui.row(height: :fill, gap: 2, padding: (1, 1), () => {
+    ui.panel("Inside the bus", width: :fill, gap: 1, padding: (2, 1), () => {
+      ui.column(padding: (1, 1), style: palette.sign, () => {
+        ui.text(announcement(trip, seat), align: :center)
+      })
+
+      bell = if seat.has_rung { palette.alert } else { palette.faint }
+      ui.label(if seat.has_rung { "● STOPPING" } else { "○ Bell not rung" }, bell, :center)
+      doors = if seat.are_doors_open { "▐█  DOORS OPEN  █▌" } else { "▐███ doors shut ███▌" }
+      ui.label(doors, if seat.are_doors_open { palette.goal } else { palette.faint }, :center)
+    })
+
+    ui.panel("Stops", width: :fixed(32), padding: (1, 0), () => line_diagram(trip, seat))
+  })
+}
+
+fn announcement(trip: Trip, seat: Seat) -> Text {
+  here = trip.day.stop(seat.bus, seat.call).name
+  if seat.call == trip.day.route(seat.bus).last_call() { return "Last stop: {here}" }
+  if seat.are_doors_open { return "This stop: {here}" }
+  "Next stop: {trip.day.stop(seat.bus, seat.call + 1).name}"
+}
+
+// The route from a little behind the bus.
+fn line_diagram(trip: Trip, seat: Seat) {
+  for call in max(seat.call - 2, 0)..trip.day.route(seat.bus).calls.size {
+    name = trip.day.stop(seat.bus, call).name
+    if call == seat.call and seat.are_doors_open {
+      ui.label("YOU {name}", style: palette.learner)
+    } else if call <= seat.call {
+      ui.label(" ●  {name}", style: palette.faint)
+      if call == seat.call { ui.label("YOU", style: palette.learner, width: :fit) }
+    } else {
+      ui.label(" ○  {name}")
+    }
+  }
+}
