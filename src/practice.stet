@@ -1,23 +1,37 @@
 // A trip with a trainer beside it, who says what has just happened.
 import random
 import ./day { Arrival, Day }
+import ./hints { Hint }
+import ./plan { Plan, point_of, retrace }
+import ./planner
 import ./town { Outing }
 import ./trip { Action, Outcome, Refusal, Trip }
 
 pub type Practice {
   pub readonly trip: Trip,
+  // The way that the hints follow, or none if there's no way left.
+  pub readonly plan: Plan?,
   pub readonly news: Text = "Take your time. The clock only moves when you press a key.",
+  // Whether the news is of something that has set her back.
+  pub readonly is_setback: Bool = false,
+  pub shows_hints: Bool = true,
   // Decides all that's left to chance.
   seed: u32,
   // How far she has looked along a line of buses that's too long for the screen.
   buses_skipped: Size = 0,
 }
+  // Whatever she has done, the hints' way can be followed from where she is now.
+  claim if @plan is some(way) { way.finishes(@trip, point_of(@trip)) }
 
 pub fn Practice.new(take day: Day, take outing: Outing, seed: u32) -> Practice {
-  Practice { trip: Trip(day, outing), seed }
+  trip = Trip(day, outing)
+  Practice { plan: planner.search(trip), trip, seed }
 }
 
+pub fn Practice.hint(self) -> Hint { hints.next(@trip, @plan) }
+
 pub fn Practice.act(edit self, action: Action) {
+  @is_setback = false
   outcome = @trip.act(action) catch refusal {
     @news = explain(refusal)
     return
@@ -25,16 +39,67 @@ pub fn Practice.act(edit self, action: Action) {
 
   @news = narrate(@trip, outcome)
   @buses_skipped = 0
+
+  // The hints keep to one way for as long as she does, so that they don't change their mind.
+  earlier = @plan
+  @plan = if earlier is some(way) { carry_on(@trip, way, action) } else { none }
+  if @plan is not none { return }
+
+  @plan = planner.search(@trip)
+  if earlier is some(way) and is_worse(@plan, way, outcome) {
+    @news = "{name_mistake(way, outcome)} That's okay. The hint says what to do now."
+    @is_setback = true
+    @shows_hints = true
+  }
+}
+
+// What's left of a way after an action, or none if she has strayed from it or fallen behind.
+fn carry_on(trip: Trip, way: Plan, action: Action) -> Plan? {
+  claim if result is some(rest) { rest.finishes(trip, point_of(trip)) }
+
+  moves = way.legs.map(leg => leg.move)
+  done = match (action, try moves.first()) {
+    (:wait | :ring | :ride, _) => 0
+    (:walk(taken), :walk(planned)) if taken == planned => 1
+    (:board(taken, _), :board(planned, _)) if taken == planned => 1
+    (:get_off, :get_off(planned)) if trip.rides.last()?.off == planned => 1
+    else => return none
+  }
+
+  retrace(trip, moves[done..])
+}
+
+// A way of her own that's just as good isn't a mistake.
+fn is_worse(now: Plan?, before: Plan, outcome: Outcome) -> Bool {
+  way = now else return true
+  buses = way.bus_count() + if outcome is :boarded { 1 } else { 0 }
+  way.end.time > before.end.time or buses > before.bus_count()
+}
+
+fn name_mistake(before: Plan, outcome: Outcome) -> Str {
+  match outcome {
+    :boarded => "This isn't the bus that you wanted."
+    :rang | :passed_stop | :stopped => "You have gone past your stop."
+    :got_off => "This isn't the stop that you wanted."
+    :waited if before.legs.first()?.move is some(:board(_, _)) => "Your bus has left without you."
+    :waited | :walked(_) if before.bus_count() > 0 => "There isn't time to catch your bus now."
+    :waited | :walked(_) => "That isn't the way."
+  }
 }
 
 // Waits until the next bus pulls in, whatever its sign, so that she can't wait too long.
 pub fn Practice.wait_for_bus(edit self) {
   next = @trip.buses_to_come().first_where(arrival => arrival.time > @trip.clock) else {
     @news = "No bus is coming to where you are."
+    @is_setback = false
     return
   }
 
-  for _ in 0..next.time - @trip.clock { @act(:wait) }
+  // The wait also ends if it makes her miss her bus, so that she sees the news.
+  for _ in 0..next.time - @trip.clock {
+    @act(:wait)
+    if @is_setback { break }
+  }
 }
 
 // At most `count` of the buses that are here. They pull up in a new order on each trip, so that she

@@ -187,6 +187,11 @@ pub fn Streets.neighbor(self, from: Spot, direction: Direction) -> Spot? {
   step.to
 }
 
+pub fn Streets.is_crossing_step(self, from: Spot, direction: Direction) -> Bool {
+  step = @step(from, direction) catch _ { return false }
+  step.stride is :across
+}
+
 // The near corner of the next square, on the same sidewalk.
 fn Streets.enter(self, from: Spot, direction: Direction) -> Spot {
   square = from.square.next(direction)

@@ -1,0 +1,100 @@
+// Turns a plan into the one thing to do next, in short and plain words.
+import ./day { Bus }
+import ./minutes
+import ./plan { Leg, Plan }
+import ./streets { Direction }
+import ./trip { Action, Seat, Trip }
+
+// After a wait of more minutes than this, she may prefer to phone.
+const long_wait = 30
+
+// `action` is what the words tell her to do. It's none if she should phone, or has arrived.
+pub data Hint { action: Action?, instruction: Text, reason: Text }
+
+pub fn next(trip: Trip, way: Plan?) -> Hint {
+  helper = trip.day.town.helper.name
+  plan = way else return Hint {
+    action: none,
+    instruction: "Press P to call {helper}.",
+    reason: "No bus will get you to {trip.outing.to.name} from here today. It's good to ask for help.",
+  }
+
+  leg = plan.legs.first()
+    else return Hint { action: none, instruction: "You have arrived.", reason: "" }
+  var hint = match (leg.move, trip.position) {
+    (:walk(direction), _) => walking(trip, plan, direction)
+    (:board(bus, call), _) => boarding(trip, bus, call)
+    (:get_off(call), :aboard(seat)) => riding(trip, seat, call)
+    (:get_off(_), :on_foot(_)) => panic("a plan starts where she is")
+  }
+
+  if next_boarding(plan) is some(wait) and wait.to.time - wait.from.time > long_wait {
+    hint.reason.add(" It's a long wait for your next bus. You can press P to call {helper}.")
+  }
+
+  hint
+}
+
+fn next_boarding(plan: Plan) -> Leg? { plan.legs.first_where(leg => leg.move is :board(_, _)) }
+
+table key_name(direction: Direction) -> Str {
+  :north => "Up"
+  :east  => "Right"
+  :south => "Down"
+  :west  => "Left"
+}
+
+fn walking(trip: Trip, plan: Plan, direction: Direction) -> Hint {
+  is_crossing =
+    trip.position is :on_foot(spot) and trip.day.town.streets.is_crossing_step(spot, direction)
+  verb = if is_crossing { "Cross the road" } else { "Walk {direction.name}" }
+  reason = if next_boarding(plan) is some(leg) and leg.move is :board(bus, call) {
+    stop = trip.day.stop(bus, call)
+    "Go to the {stop.name} stop on {stop.address()}, "
+      + "for the {trip.day.sign(bus).words()} at {minutes.clock(leg.to.time)}."
+  } else {
+    "{trip.outing.to.name} is {minutes.span(plan.legs.size)} away, on {trip.outing.to.address()}."
+  }
+
+  Hint {
+    action: :walk(direction),
+    instruction: "{verb}: press {key_name(direction)} {direction.arrow}",
+    reason,
+  }
+}
+
+// This never gives the bus's key, since finding it by its sign is what she's here to practice.
+fn boarding(trip: Trip, bus: Bus, call: Size) -> Hint {
+  sign = trip.day.sign(bus).words()
+  time = trip.day.time_at(bus, call)
+  if time == trip.clock {
+    return Hint {
+      action: :board(bus, call),
+      instruction: "Get on the {sign}.",
+      reason: "Check both the number and the name on the sign.",
+    }
+  }
+
+  Hint {
+    action: :wait,
+    instruction: if trip.buses_here().is_empty() {
+      "Wait here: press W."
+    } else {
+      "Don't get on yet: press W to wait."
+    },
+    reason: "Your bus is the {sign}. It comes at {minutes.clock(time)}, in {minutes.span(time - trip.clock)}.",
+  }
+}
+
+fn riding(trip: Trip, seat: Seat, off: Size) -> Hint {
+  name = trip.day.stop(seat.bus, off).name
+  (action, instruction, reason): (Action, Text, Text) = match off - seat.call {
+    0 => (:get_off, "Get off here: press G.", "This is {name}.")
+    1 if not seat.has_rung =>
+      (:ring, "Ring the bell: press R.", "Get off at the next stop, {name}.")
+    1 => (:ride, "Stay in your seat: press Space.", "The bus will stop at {name}.")
+    count => (:ride, "Stay on the bus: press Space.", "Get off at {name}, in {count} stops.")
+  }
+
+  Hint { action, instruction, reason }
+}

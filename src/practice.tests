@@ -1,0 +1,125 @@
+import ./samples { bus, choices, maple_bay, random_trip, time }
+
+fn first_trip() -> Practice {
+  day = maple_bay()
+  Practice(day, day.town.outings[0], 1)
+}
+
+// Does what the hints say, which must never be refused or turn out to be a mistake.
+fn Practice.follow_hints(edit self, until: Str = "never") {
+  for _ in 0..2000 {
+    hint = @hint()
+    if hint.instruction.starts_with(until) { return }
+    action = hint.action else return
+    var trial = copy @trip
+    expect trial.act(action) succeeds
+    @act(action)
+    expect not @is_setback
+  }
+
+  panic("the hints go round in circles")
+}
+
+fn Practice.advice(self) -> Text { "{@hint().instruction} {@hint().reason}" }
+
+test "the hints for a whole trip" {
+  var practice = first_trip(), said = List<Text>()
+  while practice.hint().action is some(action) {
+    said.push(practice.hint().instruction)
+    practice.act(action)
+  }
+
+  said.dedup()
+  expect practice.trip.has_arrived()
+    and said == [
+      "Walk south: press Down ↓",
+      "Cross the road: press Down ↓",
+      "Walk east: press Right →",
+      "Wait here: press W.",
+      "Get on the 12 to Hospital.",
+      "Stay on the bus: press Space.",
+      "Ring the bell: press R.",
+      "Stay in your seat: press Space.",
+      "Get off here: press G.",
+      "Walk east: press Right →",
+      "Cross the road: press Right →",
+      "Walk south: press Down ↓",
+    ]
+}
+
+test "after a missed bus, the hint comes back and names the next one" {
+  var practice = first_trip()
+  practice.follow_hints(until: "Get on")
+  practice.shows_hints = false
+  practice.act(:wait)
+  expect practice.shows_hints and practice.news.starts_with("Your bus has left without you.")
+  expect practice.advice()
+    == "Wait here: press W. Your bus is the 12 to Hospital. It comes at 9:23, in 19 minutes."
+}
+
+test "a bus is given up in the minute that it can no longer be reached" {
+  var practice = first_trip()
+  for _ in 0..4 { practice.act(:wait) }
+  expect not practice.is_setback and practice.advice().ends_with("12 to Hospital at 9:03.")
+  practice.act(:wait)
+  expect practice.news.starts_with("There isn't time") and practice.advice().ends_with("at 9:23.")
+}
+
+test "on the wrong bus, she's told to ring" {
+  var practice = first_trip()
+  practice.follow_hints(until: "Get on")
+  practice.act(:board(bus(practice.trip.day, "21 to College", "9:00"), 1))
+  expect practice.news.starts_with("This isn't the bus that you wanted.")
+  expect practice.advice() == "Ring the bell: press R. Get off at the next stop, Library."
+  practice.follow_hints()
+  expect practice.trip.has_arrived()
+}
+
+test "past her stop, she's walked back from the next" {
+  var practice = first_trip()
+  practice.follow_hints(until: "Ring")
+  practice.act(:ride)
+  expect practice.news.starts_with("You have gone past your stop.")
+  practice.follow_hints()
+  expect practice.trip.has_arrived() and practice.trip.rides.map(ride => ride.off) == [6]
+}
+
+test "after the last bus, the hint is to call her helper" {
+  day = maple_bay()
+  var practice = Practice(day, day.town.outings[5], 1)
+  practice.follow_hints(until: "Get on")
+  practice.act(:wait)
+  expect practice.is_setback and practice.hint().action is none
+  expect practice.advice().starts_with("Press P to call Sam. No bus will get you to Home")
+}
+
+test "a long wait comes with the offer of the phone" {
+  day = maple_bay()
+  practice = Practice(day, Outing { ..day.town.outings[0], leaves: time("5:00") }, 1)
+  expect practice.advice().ends_with("You can press P to call Sam.")
+  expect not first_trip().advice().contains("call Sam")
+}
+
+test "after any mistakes, the hints get her there or say to call" (seed: u32, in_maple_bay: Bool) {
+  var rng = random.new(seed)
+  day = maple_bay()
+  start = if in_maple_bay {
+    Trip(day, day.town.outings[rng.below(6)])
+  } else {
+    random_trip(edit rng)
+  }
+
+  var practice = Practice(start.day, start.outing, seed)
+  for _ in 0..rng.below(50) {
+    options = choices(practice.trip)
+    slip = options[rng.below(options.size)]
+    practice.act(if rng.below(3) == 0 { slip } else { practice.hint().action else slip })
+  }
+
+  has_way = planner.search(practice.trip) is not none
+  expect practice.hint().instruction.starts_with("Press P") == not has_way
+  promised = practice.plan?.end.time
+  practice.follow_hints()
+  expect practice.trip.has_arrived() == has_way
+  if has_way { expect practice.trip.clock == promised }
+}
