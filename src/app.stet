@@ -6,15 +6,28 @@ import ./town { Town }
 
 pub type Screen = trips | practicing(Practice)
 
+// A question that's asked over a trip.
+pub type Dialog = phone | leave
+
 pub data App {
   town: Frozen<Town>,
   screen: Screen = :trips,
   selected_trip: Size = 0,
+  dialog: Dialog? = none,
+  // A line for the screen that's showing.
+  notice: Text = "",
   rng: random.Rng,
+}
+
+pub fn App.go_to(edit self, take screen: Screen, notice: Str = "") {
+  @screen = screen
+  @dialog = none
+  @notice = notice
 }
 
 // Starts the selected trip, if the town has one.
 pub fn App.start_trip(edit self) {
   outing = @town.outings.get(@selected_trip) else return
-  @screen = :practicing(Practice(Day { town: @town }, outing, u32.wrap(@rng.next())))
+  seed = u32.wrap(@rng.next())
+  @go_to(:practicing(Practice(Day { town: @town }, outing, seed)))
 }

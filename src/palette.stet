@@ -12,3 +12,5 @@ pub const goal = Style { color: :green, bold: true }
 pub const key = Style { color: :cyan, bold: true }
 pub const sign = Style { color: :yellow, background: :black, bold: true }
 pub const alert = Style { color: :red, bold: true }
+pub const notice = Style { color: :magenta, bold: true }
+pub const hint = Style { color: :green }

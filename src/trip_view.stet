@@ -21,7 +21,7 @@ pub fn show(edit practice: Practice) {
     :on_foot(_) => bus_view.buses(trip, buses, trip.buses_here().size)
   }
 
-  ui.column(height: :fixed(2), padding: (1, 0), () => ui.text(practice.news))
+  trainer(practice)
   is_aboard = trip.position is :aboard(_)
   widgets.keys(key_list(trip))
 
@@ -41,20 +41,55 @@ pub fn show(edit practice: Practice) {
   if not is_aboard and is_letter_pressed('w') { practice.wait_for_bus() }
   if is_letter_pressed('r') { practice.act(:ring) }
   if is_letter_pressed('g') { practice.act(:get_off) }
+  if is_letter_pressed('h') { practice.shows_hints = not practice.shows_hints }
+}
+
+// What has just happened, and what to do next.
+fn trainer(practice: Practice) {
+  style = if practice.is_setback { palette.notice } else { palette.plain }
+  ui.column(padding: (1, 0), () => at_least_two_rows(practice.news, style))
+  ui.panel("Hint", padding: (1, 0), border_style: palette.hint, () => {
+    hint = practice.hint()
+    ui.text(
+      if practice.shows_hints { hint.instruction } else { "Press H for a hint." },
+      palette.strong,
+    )
+    at_least_two_rows(if practice.shows_hints { hint.reason } else { "" }, palette.plain)
+  })
+}
+
+// Keeps the picture above from jumping as the words come and go.
+fn at_least_two_rows(words: Str, style: tui.Style) {
+  ui.row(() => {
+    ui.text(words, style, width: :fill)
+    ui.column(width: :fixed(0), height: :fixed(2), () => {})
+  })
+}
+
+// What to say on the phone.
+pub fn call_script(trip: Trip) -> Text {
+  last_stop = if trip.position is :aboard(seat) {
+    " The bus has got as far as {trip.day.stop(seat.bus, seat.call).name}."
+  } else {
+    ""
+  }
+
+  "\"Hello, I need some help. I am {whereabouts(trip)}.{last_stop} "
+    + "I want to go to {trip.outing.to.name}.\""
 }
 
 fn key_list(trip: Trip) -> List<(Str, Str)> {
   moves: List<(Str, Str)> = match trip.position {
-    :aboard(_) => [("Space", "ride on"), ("R", "ring the bell"), ("G", "get off")]
+    :aboard(_) => [("Space", "ride on"), ("R", "ring"), ("G", "get off")]
     :on_foot(spot) if trip.day.town.stops.has(spot) => [
       ("Arrows", "walk"),
       ("Space", "wait"),
-      ("W", "wait for a bus"),
+      ("W", "wait for bus"),
     ]
     :on_foot(_) => [("Arrows", "walk"), ("Space", "wait")]
   }
 
-  moves + [("Q", "leave")]
+  moves + [("H", "hints"), ("P", "phone"), ("Q", "leave")]
 }
 
 table arrow_key(direction: Direction) -> tui.Key {

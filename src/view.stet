@@ -3,6 +3,7 @@ import extra/term_ui as ui
 import ./app { App }
 import ./minutes
 import ./palette
+import ./trip { Trip }
 import ./trip_view
 import ./widgets { is_letter_pressed }
 
@@ -12,8 +13,33 @@ pub fn show(edit app: App) {
     :trips => trip_list(edit app)
     :practicing(practice) => {
       trip_view.show(edit practice)
-      if is_letter_pressed('q') { app.screen = :trips }
+      trip_dialogs(edit app, practice.trip)
     }
+  }
+}
+
+fn trip_dialogs(edit app: App, trip: Trip) {
+  if is_letter_pressed('p') { app.dialog = :phone }
+  if is_letter_pressed('q') { app.dialog = :leave }
+  helper = app.town.helper
+  dialog = app.dialog else return
+  match dialog {
+    :phone => ui.dialog("phone", "Call {helper.name}", width: :fixed(64), gap: 1, () => {
+      if not helper.phone.is_empty() { ui.text("The number is {helper.phone}.", palette.strong) }
+      ui.text("Stay where you are, and say:")
+      ui.text(trip_view.call_script(trip), palette.strong)
+      widgets.keys([("Enter", "wait for {helper.name}"[..]), ("Esc", "keep going")])
+      if ui.is_pressed(:escape) { app.dialog = none }
+      if ui.is_pressed(:enter) {
+        app.go_to(:trips, "You called {helper.name} and said where you were. Well done.")
+      }
+    })
+
+    :leave => ui.dialog("leave", "Leave this trip?", () => {
+      widgets.keys([("Enter", "leave"), ("Esc", "keep going")])
+      if ui.is_pressed(:escape) { app.dialog = none }
+      if ui.is_pressed(:enter) { app.go_to(:trips) }
+    })
   }
 }
 
@@ -21,6 +47,7 @@ fn trip_list(edit app: App) {
   widgets.title_bar("Practice Taking the Bus", app.town.name)
   ui.column(height: :fill, gap: 1, padding: (2, 1), () => {
     ui.label("Which trip would you like to practice?", style: palette.strong)
+    if not app.notice.is_empty() { ui.text(app.notice, palette.goal) }
     outings = app.town.outings
     app.selected_trip = ui.list("trips", outings.size, app.selected_trip, index => {
       marker = if index == app.selected_trip { "▶" } else { " " }

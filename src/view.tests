@@ -96,7 +96,10 @@ test "Tab shows the buses that don't fit" {
   second = player.press("\t")
   expect first.contains("4 buses are here. Press Tab") and player.press("\t") == first
   destination = each("Hospital", "Market", "College", "Harbor")
-  expect first.contains(destination) != second.contains(destination)
+
+  // The hint below the picture names her bus either way.
+  expect first.cut_text("Hint").0.contains(destination)
+    != second.cut_text("Hint").0.contains(destination)
 }
 
 test "she rings for her stop, and gets off there" {
@@ -106,4 +109,26 @@ test "she rings for her stop, and gets off there" {
   expect player.press("R").contains("STOPPING")
   expect player.press(" ").contains("This stop: Sports Field")
   expect player.press("g").contains("You are at the Sports Field stop")
+}
+
+test "hints can be put away, and come back after a mistake" {
+  var player = Player()
+  expect player.press("\r").contains("Walk south: press Down")
+  expect player.press("h").contains("Press H for a hint.")
+  screen = player.press("     ")
+  expect screen.contains("There isn't time") and screen.contains("Walk south: press Down")
+}
+
+test "the phone gives her the words, and takes no time" {
+  var player = Player()
+  before = player.take_bus_to("College")
+  screen = player.press("p ")
+  expect screen.contains("555-0142") and screen.contains("I am on the 21 to College.")
+  expect player.press("\x1b") == before
+  expect player.press("p\r").contains("You called Sam")
+}
+
+test "she's asked before she leaves a trip" {
+  expect screen_after("\rqq\x1b").contains("Going to Swimming Pool")
+  expect screen_after("\rq\r").contains("Which trip")
 }

@@ -31,7 +31,7 @@ fn main() {
   wait_for(terminal, edit screen, "Which trip")
   terminal.add("\r".bytes)
   wait_for(terminal, edit screen, "You are at Home")
-  terminal.add("qq".bytes)
+  terminal.add("q\rq".bytes)
 
   // Read to the end, since it can't end while the terminal's buffer is full.
   while tasks.limit_waits(10s, () => terminal.next()) is not none {}
