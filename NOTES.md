@@ -3,7 +3,7 @@
 ## Open questions
 - **Should a card show a detour?** SPEC.md says that a successful trip becomes a card, with her
   stops in their exact order. So the card shows the trip that she really made, wrong bus and all.
-  If that took more buses or stops than the first hint's way, the card says so.
+  If its stops aren't those of the first hint's way, the card says that it isn't the usual way.
 - **When will no bus do?** A trip has no deadline. No bus will do once there's no way left that day
   without a walk longer than the helper allows. After a long wait, the hint offers the phone too.
 

@@ -1,7 +1,7 @@
 // A way to finish a trip, and what it means for one to be possible.
 import ./day { Bus, Day }
 import ./streets { Direction, Spot }
-import ./trip { Trip }
+import ./trip { Ride, Trip }
 
 // On a bus, `next` is the first call at which she could still get off.
 pub type Whereabouts = on_foot(Spot) | aboard(bus: Bus, next: Size)
@@ -75,6 +75,18 @@ pub spec fn Plan.finishes(self, trip: Trip, start: Point) -> Bool {
 }
 
 pub fn Plan.bus_count(self) -> Size { @legs.count(leg => leg.move is :board(_, _)) }
+
+// The rides that begin and end within the plan.
+pub fn Plan.rides(self) -> List<Ride> {
+  var rides = List<Ride>()
+  for index in 1..@legs.size {
+    if (@legs[index - 1].move, @legs[index].move) is (:board(bus, on), :get_off(off)) {
+      rides.push(Ride { bus, on, off })
+    }
+  }
+
+  rides
+}
 
 // Returns none if the move can't be made from there.
 pub fn leg_from(day: Day, from: Point, move: Move) -> Leg? {

@@ -1,11 +1,12 @@
 // A trip with a trainer beside it, who says what has just happened.
 import random
+import ./card { Card }
 import ./day { Arrival, Day }
 import ./hints { Hint }
 import ./plan { Plan, point_of, retrace }
 import ./planner
 import ./town { Outing }
-import ./trip { Action, Outcome, Refusal, Trip }
+import ./trip { Action, Outcome, Refusal, Ride, Trip }
 
 pub type Practice {
   pub readonly trip: Trip,
@@ -15,6 +16,8 @@ pub type Practice {
   // Whether the news is of something that has set her back.
   pub readonly is_setback: Bool = false,
   pub shows_hints: Bool = true,
+  // The buses of the first plan, before any mistake.
+  usual_rides: List<Ride>,
   // Decides all that's left to chance.
   seed: u32,
   // How far she has looked along a line of buses that's too long for the screen.
@@ -25,8 +28,11 @@ pub type Practice {
 
 pub fn Practice.new(take day: Day, take outing: Outing, seed: u32) -> Practice {
   trip = Trip(day, outing)
-  Practice { plan: planner.search(trip), trip, seed }
+  plan = planner.search(trip)
+  Practice { usual_rides: plan.map(way => way.rides()) else [], plan, trip, seed }
 }
+
+pub fn Practice.card(self) -> Card? { card.of(@trip, @usual_rides) }
 
 pub fn Practice.hint(self) -> Hint { hints.next(@trip, @plan) }
 

@@ -1,0 +1,111 @@
+import random
+import ./practice { Practice }
+import ./samples { choices, from_bakery, maple_bay, random_trip }
+import ./trip { Action }
+
+fn finish(edit practice: Practice) {
+  while practice.hint().action is some(action) { practice.act(action) }
+}
+
+fn card_text(practice: Practice) -> Text {
+  (practice.card() else panic("no card")).lines().join("\n")
+}
+
+test "a trip with a change of bus" {
+  day = maple_bay()
+  var practice = Practice(day, day.town.outings[4], 1)
+  finish(edit practice)
+  expect card_text(practice) == """
+    +----------------------------------------+
+    | Home to Beach Cafe                     |
+    | ====================================== |
+    | Walk to the Bakery stop, on the south  |
+    | side of High Street.                   |
+    | Take the 12 to Hospital.               |
+    |   1. Bakery - GET ON                   |
+    |   2. Library - then RING               |
+    |   3. Market - GET OFF                  |
+    |                                        |
+    | Wait at the Market stop, on the south  |
+    | side of High Street.                   |
+    | Take the 7 to Harbor.                  |
+    |   1. Market - GET ON                   |
+    |   2. Theater - then RING               |
+    |   3. Fish Dock - GET OFF               |
+    |                                        |
+    | Walk to Beach Cafe, on the south side  |
+    | of Beach Walk.                         |
+    |                                        |
+    | Need help? Call Sam. 555-0142          |
+    +----------------------------------------+
+    """
+}
+
+test "there's no card before she arrives" {
+  expect of(from_bakery(maple_bay(), "9:00"), []) is none
+}
+
+test "a detour is on the card, which says so, but a later bus isn't a detour" {
+  day = maple_bay()
+  var practice = Practice(day, day.town.outings[0], 1)
+  (slip_at, slip, is_detour) =
+    each<(Action, Action, Bool)>((:ring, :ride, true), (:wait, :walk(:west), false))
+  while practice.hint().action is some(action) and action != slip_at { practice.act(action) }
+  practice.act(slip)
+  for _ in 0..10 { practice.act(:wait) }
+  finish(edit practice)
+  expect card_text(practice).contains("6. Hospital - GET OFF") == is_detour
+  expect card_text(practice).contains("This isn't the usual way.") == is_detour
+}
+
+test "a long or wide name wraps inside the card" (name: Text) {
+  day = maple_bay()
+  outing = Outing {
+    ..day.town.outings[0],
+    to: Site { ..day.town.outings[0].to, name: name.repeat(9) },
+  }
+
+  card = Card { outing, parts: [], helper: Helper { name }, is_usual_way: true }
+  expect card.lines().all(line => tui.display_width(line) == width + 4)
+}
+
+test "the printed stops are those that she saw from the bus, in order" (
+  seed: u32,
+  in_maple_bay: Bool,
+) {
+  var rng = random.new(seed)
+  day = maple_bay()
+  start = if in_maple_bay {
+    Trip(day, day.town.outings[rng.below(6)])
+  } else {
+    random_trip(edit rng)
+  }
+
+  var practice = Practice(start.day, start.outing, seed), seen = List<Text>()
+  for turn in 0..1000 {
+    options = choices(practice.trip)
+    slips = turn < 60 and rng.below(5) == 0
+    action = if slips {
+      options[rng.below(options.size)]
+    } else {
+      practice.hint().action else break
+    }
+
+    before = practice.trip.position
+    practice.act(action)
+    if practice.trip.position is :aboard(seat)
+        and action is not :ring
+        and practice.trip.position != before {
+      seen.push(practice.trip.day.stop(seat.bus, seat.call).name)
+    }
+  }
+
+  expect (practice.card() is not none) == practice.trip.has_arrived()
+  card = practice.card() else return
+  printed = card.lines().filter_map(line => {
+    (number, rest) = line.trim_chars("|").trim().cut_text(". ")
+    if number.to_int() is none { none } else { (try rest).cut_text(" - ").0 }
+  })
+
+  expect printed.join(",") == seen.join(",")
+}
