@@ -1,6 +1,7 @@
 // The list of trips, and the way to each of the other screens.
 import extra/term_ui as ui
 import ./app { App }
+import ./card_view
 import ./minutes
 import ./palette
 import ./trip { Trip }
@@ -12,6 +13,7 @@ pub fn show(edit app: App) {
   match edit app.screen {
     :trips => trip_list(edit app)
     :practicing(practice) => {
+      if practice.card() is some(card) { return card_view.show(edit app, card) }
       trip_view.show(edit practice)
       trip_dialogs(edit app, practice.trip)
     }

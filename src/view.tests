@@ -1,7 +1,10 @@
 // A Session runs the view with no terminal.
 import random
+import system { FakeDisk }
 import ./samples { town_from }
 import ./town_file
+
+with Fs, Disk, FileInfo, FileControl = FakeDisk.new()
 
 const up = "\x1b[A"
 const down = "\x1b[B"
@@ -131,4 +134,34 @@ test "the phone gives her the words, and takes no time" {
 test "she's asked before she leaves a trip" {
   expect screen_after("\rqq\x1b").contains("Going to Swimming Pool")
   expect screen_after("\rq\r").contains("Which trip")
+}
+
+fn Player.finish_first_trip(edit self) -> Text {
+  _ = @take_bus_to("Hospital")
+  @press("   r g{right}{right}{down}{down}")
+}
+
+test "arriving shows the card, and she can go again" {
+  var player = Player()
+  screen = player.finish_first_trip()
+  expect screen.contains("You made it to Swimming Pool!")
+    and screen.contains("4. Town Hall - then RING")
+  expect not screen.contains("usual way") and not screen.contains("Press Down")
+  expect player.press("t").contains("You are at Home")
+}
+
+test "a saved card never replaces another" {
+  Fs.files["pocket-cards/card-1.txt"] = copy "an old card".bytes
+  var player = Player()
+  _ = player.finish_first_trip()
+  expect player.press("s").contains("pocket-cards/card-2.txt")
+  expect Fs.files["pocket-cards/card-1.txt"] == "an old card"
+  expect Fs.files["pocket-cards/card-2.txt"].contains("5. Sports Field - GET OFF")
+}
+
+test "she's told if the card can't be saved" {
+  Fs.free_bytes = 0
+  var player = Player()
+  _ = player.finish_first_trip()
+  expect player.press("s").contains("The card wasn't saved")
 }
