@@ -4,6 +4,7 @@ import extra/term_ui as ui
 import ./day { Arrival }
 import ./minutes
 import ./palette
+import ./streets { Spot }
 import ./trip { Seat, Trip }
 
 // Letters choose a bus, since a digit could be mistaken for its number.
@@ -54,8 +55,12 @@ fn bus_front(trip: Trip, arrival: Arrival, key: Char) {
 }
 
 // The buses that will really come, as a stop's live display would show them.
-pub fn timetable(trip: Trip) {
+pub fn timetable(trip: Trip, spot: Spot) {
   ui.panel("Next buses", width: :fixed(34), padding: (1, 0), () => {
+    if trip.day.closed.has(spot) {
+      return ui.text("STOP CLOSED. Please use another.", palette.alert)
+    }
+
     coming = trip.buses_to_come()
     if coming.is_empty() { ui.text("No more buses will stop here today.") }
     for arrival in coming.first_items(timetable_rows) {
@@ -68,11 +73,14 @@ pub fn timetable(trip: Trip) {
   })
 }
 
-pub fn inside(trip: Trip, seat: Seat) {
+pub fn inside(trip: Trip, seat: Seat, is_display_broken: Bool) {
   ui.row(height: :fill, gap: 2, padding: (1, 1), () => {
     ui.panel("Inside the bus", width: :fill, gap: 1, padding: (2, 1), () => {
       ui.column(padding: (1, 1), style: palette.sign, () => {
-        ui.text(announcement(trip, seat), align: :center)
+        ui.text(
+          if is_display_broken { "· · · · ·" } else { announcement(trip, seat) },
+          align: :center,
+        )
       })
 
       bell = if seat.has_rung { palette.alert } else { palette.faint }
@@ -81,7 +89,16 @@ pub fn inside(trip: Trip, seat: Seat) {
       ui.label(doors, if seat.are_doors_open { palette.goal } else { palette.faint }, :center)
     })
 
-    ui.panel("Stops", width: :fixed(32), padding: (1, 0), () => line_diagram(trip, seat))
+    if is_display_broken {
+      ui.panel("Window", width: :fixed(32), padding: (1, 1), () => {
+        ui.text(
+          if seat.are_doors_open { "The stop outside says:" } else { "The last stop that you saw:" }
+        )
+        ui.text(trip.day.stop(seat.bus, seat.call).name, palette.strong)
+      })
+    } else {
+      ui.panel("Stops", width: :fixed(32), padding: (1, 0), () => line_diagram(trip, seat))
+    }
   })
 }
 

@@ -10,6 +10,17 @@ pub type Trouble = late(Size) | canceled | full
 
 pub data Day { town: Frozen<Town>, troubles: Map<Bus, Trouble> = Map(), closed: Set<Spot> = Set() }
 
+pub type Disruption = delays(List<(Bus, Size)>) | cancellation(Bus) | crowding(Bus) | closure(Spot)
+
+pub fn Day.disrupt(edit self, change: Disruption) {
+  match change {
+    :delays(delays) => for (bus, delay) in delays { @troubles[bus] = :late(@delay(bus) + delay) }
+    :cancellation(bus) => @troubles[bus] = :canceled
+    :crowding(bus) => @troubles[bus] = :full
+    :closure(spot) => @closed.add(spot)
+  }
+}
+
 pub fn Day.route(self, bus: Bus) -> read Route { @town.network.routes[bus.route] }
 
 pub fn Day.sign(self, bus: Bus) -> Sign { @route(bus).sign() }

@@ -45,7 +45,7 @@ fn cell_of(streets: Streets, spot: Spot) -> (Int, Int) {
 }
 
 // What a trip adds to the map.
-pub data Marks { learner: Spot? = none, goal: Spot? = none }
+pub data Marks { learner: Spot? = none, goal: Spot? = none, closed: Set<Spot> = Set() }
 
 pub fn draw(edit frame: Frame, town: Town, center: Square, marks: Marks) {
   window = Window.around(center, frame)
@@ -62,7 +62,13 @@ pub fn draw(edit frame: Frame, town: Town, center: Square, marks: Marks) {
   }
 
   for spot, stop in town.stops {
-    draw_marker(edit frame, window, town, spot, "BUS", palette.stop)
+    (mark, style) = if marks.closed.has(spot) {
+      ("XXX", palette.alert)
+    } else {
+      ("BUS", palette.stop)
+    }
+
+    draw_marker(edit frame, window, town, spot, mark, style)
     labels.put_beside(edit frame, town.streets, stop, palette.plain)
   }
 

@@ -6,6 +6,9 @@ helper: Sam, 555-0142
 # The most minutes that a hint may ask her to walk at a stretch.
 longest walk: 8
 
+# Any of: late, canceled, full, together, closed, display.
+surprises: none
+
 # The map is a grid. Letters go east, numbers go south, and a square
 # takes a minute to walk. List where each street starts, bends and ends.
 street High Street: A4 X4

@@ -5,8 +5,12 @@ import ./day { Arrival, Day }
 import ./hints { Hint }
 import ./plan { Plan, point_of, retrace }
 import ./planner
-import ./town { Outing }
+import ./surprises
+import ./town { Outing, Surprise }
 import ./trip { Action, Outcome, Refusal, Ride, Trip }
+
+// A surprise that she has met, after finishing this many rides.
+data Met { surprise: Surprise, ride: Size }
 
 pub type Practice {
   pub readonly trip: Trip,
@@ -18,6 +22,10 @@ pub type Practice {
   pub shows_hints: Bool = true,
   // The buses of the first plan, before any mistake.
   usual_rides: List<Ride>,
+  // The surprises that may still happen. The last has the first chance.
+  waiting: List<Surprise>,
+  rides_before_surprise: Int,
+  met: Met? = none,
   // Decides all that's left to chance.
   seed: u32,
   // How far she has looked along a line of buses that's too long for the screen.
@@ -26,10 +34,21 @@ pub type Practice {
   // Whatever she has done, the hints' way can be followed from where she is now.
   claim if @plan is some(way) { way.finishes(@trip, point_of(@trip)) }
 
+  // She only meets a surprise that her helper has allowed.
+  claim every surprise in @waiting { @trip.day.town.surprises.has(surprise) }
+  claim if @met is some(met) { @trip.day.town.surprises.has(met.surprise) }
+
+// Each trip has one surprise, if any is allowed, and it may come at any of the trip's buses.
 pub fn Practice.new(take day: Day, take outing: Outing, seed: u32) -> Practice {
   trip = Trip(day, outing)
   plan = planner.search(trip)
-  Practice { usual_rides: plan.map(way => way.rides()) else [], plan, trip, seed }
+  usual_rides = plan.map(way => way.rides()) else []
+  var waiting = copy trip.day.town.surprises, rng = random.new(seed)
+  rng.shuffle(edit waiting)
+  rides_before_surprise = rng.below(max(usual_rides.size, 1))
+  var practice = Practice { trip, plan, usual_rides, waiting, rides_before_surprise, seed }
+  practice.spring_surprise()
+  practice
 }
 
 pub fn Practice.card(self) -> Card? { card.of(@trip, @usual_rides) }
@@ -49,14 +68,47 @@ pub fn Practice.act(edit self, action: Action) {
   // The hints keep to one way for as long as she does, so that they don't change their mind.
   earlier = @plan
   @plan = if earlier is some(way) { carry_on(@trip, way, action) } else { none }
-  if @plan is not none { return }
-
-  @plan = planner.search(@trip)
-  if earlier is some(way) and is_worse(@plan, way, outcome) {
-    @news = "{name_mistake(way, outcome)} That's okay. The hint says what to do now."
-    @is_setback = true
-    @shows_hints = true
+  if @plan is none {
+    @plan = planner.search(@trip)
+    if earlier is some(way) and is_worse(@plan, way, outcome) {
+      @news = "{name_mistake(way, outcome)} That's okay. The hint says what to do now."
+      @is_setback = true
+      @shows_hints = true
+    }
   }
+
+  // One setback at a time is enough.
+  if not @is_setback { @spring_surprise() }
+}
+
+// Springs the first of the waiting surprises that can happen here, if its moment has come.
+fn Practice.spring_surprise(edit self) {
+  if @trip.rides.size < @rides_before_surprise { return }
+  way = @plan else return
+  surprise = @waiting.last() else return
+  var rng = random.new(@seed)
+  match surprises.consider(surprise, @trip, way, edit rng) {
+    :not_yet => {}
+    :impossible => {
+      _ = @waiting.pop()
+      @spring_surprise()
+    }
+    :now(change, news) => {
+      @waiting.clear()
+      @met = Met { surprise, ride: @trip.rides.size }
+      @news = "Surprise! {news}"
+      @is_setback = true
+      if change is some(disruption) {
+        @trip.disrupt(disruption)
+        @plan = planner.search(@trip)
+        @shows_hints = true
+      }
+    }
+  }
+}
+
+pub fn Practice.is_display_broken(self) -> Bool {
+  @met == Met { surprise: :broken_display, ride: @trip.rides.size }
 }
 
 // What's left of a way after an action, or none if she has strayed from it or fallen behind.
@@ -101,7 +153,7 @@ pub fn Practice.wait_for_bus(edit self) {
     return
   }
 
-  // The wait also ends if it makes her miss her bus, so that she sees the news.
+  // The wait also ends at a setback, so that she sees the news.
   for _ in 0..next.time - @trip.clock {
     @act(:wait)
     if @is_setback { break }

@@ -7,6 +7,16 @@ pub data Outing { from: Site, to: Site, leaves: Int }
 
 pub fn Outing.title(self) -> Text { "{@from.name} to {@to.name}" }
 
+// `word` is its name in a town's file.
+pub table Surprise | word: Str  | description: Str {
+  late_bus         | "late"     | "Her bus is late"
+  canceled_bus     | "canceled" | "Her bus doesn't come"
+  full_bus         | "full"     | "Her bus is too full to get on"
+  buses_together   | "together" | "Traffic makes other buses come with hers"
+  closed_stop      | "closed"   | "Her stop is closed"
+  broken_display   | "display"  | "The next-stop display is broken"
+}
+
 pub data Helper { name: Text = "your helper", phone: Text = "" }
 
 pub data Town {
@@ -14,6 +24,8 @@ pub data Town {
   helper: Helper = Helper {},
   // The most minutes that a hint asks her to walk at a stretch.
   longest_walk: Size = 10,
+  // The surprises that the helper allows.
+  surprises: List<Surprise> = [],
   streets: Streets = Streets.new(),
   stops: Map<Spot, Site> = Map(),
   places: List<Site> = [],

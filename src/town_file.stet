@@ -3,7 +3,7 @@ import unicode
 import ./minutes
 import ./routes { Call, Route, Site }
 import ./streets { Direction, Spot, Square }
-import ./town { Helper, Outing, Town }
+import ./town { Helper, Outing, Surprise, Town }
 
 pub const invented: Str = embed "maple_bay.txt"
 
@@ -16,6 +16,7 @@ table Kind     | word: Str      | is_named: Bool | example: Str {
   town         | "town"         | false          | "town: Maple Bay"
   helper       | "helper"       | false          | "helper: Sam, 555-0142"
   longest_walk | "longest walk" | false          | "longest walk: 10"
+  surprises    | "surprises"    | false          | "surprises: late, full"
   street       | "street"       | true           | "street High Street: A4 X4"
   crossing     | "crossing"     | false          | "crossing: G4 I4"
   stop         | "stop"         | true           | "stop Library: I4 north"
@@ -82,6 +83,7 @@ fn add_entry(edit town: Town, entry: Entry) {
     :town => town.name = entry.value
     :helper => town.helper = read_helper(entry)
     :longest_walk => town.longest_walk = read_count(entry.value) else fail entry.misshapen()
+    :surprises => town.surprises = read_surprises(entry)
     :street => add_street(edit town, entry)
     :crossing => add_crossings(edit town, entry)
     :stop => add_stops(edit town, entry)
@@ -103,6 +105,21 @@ fn read_helper(entry: Entry) -> Helper {
   (name, phone) = entry.value.cut(',')
   if name.is_blank() { fail entry.misshapen() }
   Helper { name: name.trim(), phone: (phone else "").trim() }
+}
+
+fn read_surprises(entry: Entry) -> List<Surprise> {
+  var allowed = List<Surprise>()
+  for word in entry.value.lower_ascii().replace(",", " ").words() {
+    if word == "none" { continue }
+    surprise = Surprise.all.first_where(surprise => surprise.word == word)
+      else fail entry.line.problem(
+        "Choose from: none, {Surprise.all.map(known => known.word).join(", ")}."
+      )
+
+    _ = allowed.push_unique(surprise)
+  }
+
+  allowed
 }
 
 fn read_square(line: Line, word: Str) -> Square {

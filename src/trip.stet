@@ -1,6 +1,6 @@
 // One trip through the town: where she is, what she can do, and what comes of it. The clock moves
 // only when she acts.
-import ./day { Arrival, Bus, Day }
+import ./day { Arrival, Bus, Day, Disruption }
 import ./streets { Direction, Spot, Stride }
 import ./town { Outing }
 
@@ -54,6 +54,13 @@ pub fn Trip.new(take day: Day, take outing: Outing) -> Trip {
 }
 
 pub fn Trip.has_arrived(self) -> Bool { @position == :on_foot(@outing.to.spot) }
+
+// The day can't change under a passenger, whose clock would jump with her bus's.
+pub fn Trip.disrupt(edit self, change: Disruption) {
+  require @position is :on_foot(_)
+
+  @day.disrupt(change)
+}
 
 // The buses that are still to pull in where she's standing, including any that are there now.
 pub fn Trip.buses_to_come(self) -> List<Arrival> {

@@ -16,7 +16,7 @@ pub fn show(edit practice: Practice) {
   ui.label(" You are {whereabouts(trip)}.", style: palette.strong)
   buses = practice.buses_in_view(bus_keys.size)
   match trip.position {
-    :aboard(seat) => bus_view.inside(trip, seat)
+    :aboard(seat) => bus_view.inside(trip, seat, practice.is_display_broken())
     :on_foot(spot) if buses.is_empty() => street_scene(trip, spot)
     :on_foot(_) => bus_view.buses(trip, buses, trip.buses_here().size)
   }
@@ -115,9 +115,9 @@ fn whereabouts(trip: Trip) -> Text {
 }
 
 fn street_scene(trip: Trip, spot: Spot) {
-  marks = Marks { learner: spot, goal: trip.outing.to.spot }
+  marks = Marks { learner: spot, goal: trip.outing.to.spot, closed: trip.day.closed }
   ui.row(height: :fill, () => {
     ui.canvas((edit frame) => map_view.draw(edit frame, trip.day.town, spot.square, marks))
-    if trip.day.town.stops.has(spot) { bus_view.timetable(trip) }
+    if trip.day.town.stops.has(spot) { bus_view.timetable(trip, spot) }
   })
 }

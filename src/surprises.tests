@@ -1,0 +1,125 @@
+import ./day { Day }
+import ./practice { Practice }
+import ./samples { choices, maple_bay, random_town, time }
+import ./town { Town }
+
+fn allowing(take town: Town, allowed: [Surprise]) -> Day {
+  Day { town: Frozen.of(Town { ..town, surprises: copy allowed }) }
+}
+
+fn in_maple_bay(allowed: [Surprise], outing: Size, seed: u32 = 1) -> Practice {
+  day = allowing(maple_bay().town.into_owned(), allowed)
+  Practice(day, day.town.outings[outing], seed)
+}
+
+// Follows the hints until there's a surprise, and returns its news.
+fn Practice.meet_surprise(edit self) -> Text {
+  while not @news.starts_with("Surprise!") { @act(@hint().action else return "no surprise") }
+  @news.trim_prefix("Surprise! ")
+}
+
+test "a late bus is waited for" {
+  var practice = in_maple_bay([:late_bus], 0)
+  expect practice.meet_surprise().starts_with("The 12 to Hospital at 9:03 will be")
+  late =
+    practice.trip.buses_to_come().first_where(arrival => arrival.sign.destination == "Hospital")
+  expect late is some(arrival) and time("9:07") <= arrival.time <= time("9:15")
+}
+
+test "after a canceled bus, the hint has the next" {
+  var practice = in_maple_bay([:canceled_bus], 0)
+  expect practice.meet_surprise() == "The 12 to Hospital at 9:03 is canceled. It won't come."
+  expect practice.hint().reason.contains("It comes at 9:23")
+}
+
+test "a bus is seen to be full only when it pulls in" {
+  var practice = in_maple_bay([:full_bus], 0)
+  expect practice.meet_surprise() == "The 12 to Hospital is here, but it's full."
+  expect practice.trip.clock == time("9:03") and practice.hint().action == :wait
+}
+
+test "traffic brings other buses with hers" {
+  var practice = in_maple_bay([:buses_together], 4)
+  for seed in 0..20 {
+    practice = in_maple_bay([:buses_together], 4, u32(seed))
+    if practice.meet_surprise() != "no surprise" { break }
+  }
+
+  expect practice.news == "Surprise! Traffic is slow. 2 buses will come together at 10:48."
+  practice.wait_for_bus()
+  expect practice.trip.buses_here().map(arrival => arrival.sign.words())
+    == ["12 to Hospital", "7 to Harbor"]
+}
+
+test "a closed stop sends her to the next one" {
+  var practice = in_maple_bay([:closed_stop], 0)
+  expect practice.meet_surprise().contains("the Bakery stop is closed")
+  expect practice.hint().reason.starts_with("Go to the Library stop on the south side")
+}
+
+test "a surprise that can't happen makes way for another" (seed: u32) {
+  // Three buses already come together on this trip.
+  var practice = in_maple_bay([:buses_together, :canceled_bus], 0, seed)
+  expect practice.meet_surprise().contains("canceled")
+}
+
+test "a broken display lasts for one ride" {
+  var practice = in_maple_bay([:broken_display], 0)
+  expect practice.meet_surprise().starts_with("The display") and practice.is_display_broken()
+  while practice.trip.position is :aboard(_) { practice.act(practice.hint().action else break) }
+  expect not practice.is_display_broken()
+}
+
+test "every allowed surprise gets its turn" {
+  var heard = Set<Text>()
+  for seed in 0..100 {
+    var practice = in_maple_bay(Surprise.all, 4, u32(seed))
+    news = practice.meet_surprise()
+    heard.extend(
+      ["late", "canceled", "full", "together", "closed", "display"]
+        .filter(word => news.contains(word))
+        .map(word => "{word}")
+    )
+  }
+
+  expect heard.size == Surprise.all.size
+}
+
+test "only what's allowed goes wrong, once, and the hints still end well" (
+  seed: u32,
+  allowed: List<Surprise>,
+) {
+  var rng = random.new(seed)
+  day = allowing(
+    if seed % 2 == 0 { random_town(edit rng) } else { maple_bay().town.into_owned() },
+    allowed,
+  )
+  var practice = Practice(day, day.town.outings[rng.below(day.town.outings.size)], seed)
+  var count = if practice.is_setback { 1 } else { 0 }
+  for turn in 0..1000 {
+    options = choices(practice.trip)
+    slips = turn < 40 and rng.below(8) == 0
+    action = if slips {
+      options[rng.below(options.size)]
+    } else {
+      practice.hint().action else break
+    }
+
+    before = copy practice.trip
+    practice.act(action)
+    if practice.news.starts_with("Surprise!") { count += 1 }
+    expect practice.trip.clock >= before.clock
+    expect slips or practice.trip.position != before.position or practice.trip.clock > before.clock
+    expect allowed.has(:broken_display) or not practice.is_display_broken()
+  }
+
+  today = practice.trip.day
+  expect count <= 1 and (allowed.has(:closed_stop) or today.closed.is_empty())
+  expect today.troubles.all((_, trouble) => match trouble {
+    :late(_) => allowed.has(:late_bus) or allowed.has(:buses_together)
+    :canceled => allowed.has(:canceled_bus)
+    :full => allowed.has(:full_bus)
+  })
+
+  expect practice.trip.has_arrived() or planner.search(practice.trip) is none
+}
