@@ -4,15 +4,18 @@ import ./day { Day }
 import ./practice { Practice }
 import ./town { Town }
 
-pub type Screen = trips | practicing(Practice)
+pub type Screen = trips | practicing(Practice) | helper
 
 // A question that's asked over a trip.
 pub type Dialog = phone | leave
 
 pub data App {
+  // Where the helper's town is kept.
+  path: Path,
   town: Frozen<Town>,
   screen: Screen = :trips,
   selected_trip: Size = 0,
+  selected_surprise: Size = 0,
   dialog: Dialog? = none,
   // A line for the screen that's showing.
   notice: Text = "",
@@ -23,6 +26,11 @@ pub fn App.go_to(edit self, take screen: Screen, notice: Str = "") {
   @screen = screen
   @dialog = none
   @notice = notice
+}
+
+pub fn App.use_town(edit self, take town: Town) {
+  @town = Frozen.of(town)
+  if @selected_trip >= @town.outings.size { @selected_trip = 0 }
 }
 
 // Starts the selected trip, if the town has one.

@@ -1,18 +1,23 @@
-// practice-bus
+// practice-bus [TOWN]
 //
 // Runs the trainer on the terminal until the user quits.
 import cli
 import io
 import random
 import screen_io { ScreenIo }
+import system
 import terminal
 import extra/term_ui as ui
 import ./app { App }
+import ./storage
 import ./town_file
 import ./view
 
 // Practice a bus trip, one key at a time.
-data Options is cli.Cli {}
+// TOWN is the helper's file, or else my-town.txt. Until it exists, an invented town is used.
+data Options { town: cli.File? }
+
+Options is cli.Cli { town as "TOWN" }
 
 // How long the program has to finish after a signal such as SIGTERM.
 const time_to_stop = 5s
@@ -34,9 +39,14 @@ fn run_on_screen(edit app: App) -> ui.Ending {
 }
 
 fn main() -> u8 {
-  _ = cli.read<Options>("practice-bus") catch e { return cli.report(e) }
-  town = town_file.parse(town_file.invented) catch _ { panic("the invented town is valid") }
-  var app = App { town: Frozen.of(town), rng: random.new(Random.below(1 << 32)) }
+  options = cli.read<Options>("practice-bus") catch e { return cli.report(e) }
+  path: Path = if options.town is some(file) { file.path() } else { "my-town.txt" }
+  text = storage.read_town_text(path) catch e { return io.report(1, "practice-bus: {e}") }
+  town = town_file.parse(text) catch problem {
+    return io.report(1, "practice-bus: {path.display()}: {system.unquoted_line(problem.words())}")
+  }
+
+  var app = App { path, town: Frozen.of(town), rng: random.new(Random.below(1 << 32)) }
   ending = run_on_screen(edit app) catch e {
     return io.report(1, "practice-bus: can't use the terminal: {e}")
   }

@@ -37,3 +37,17 @@ test "it says so if there's no terminal" {
   Terminal.attached = false
   expect main() == 1 and Log.lines.any(line => line.contains("can't use the terminal"))
 }
+
+test "a helper's town is used in place of the invented one" {
+  run_as_written()
+  Fs.files["my-town.txt"] = copy "town: Ely".bytes
+  Stdin.after(1s, "\rq")
+  expect main() == 0 and Stdout.out.contains("Ely") and not Stdout.out.contains("Maple")
+}
+
+test "a town with a mistake is refused, with its line" {
+  run_as_written()
+  Fs.files["my-town.txt"] = copy "town: Ely\nstop Mill: A2".bytes
+  expect main() == 1 and Stdout.out.is_empty()
+  expect Log.lines.any(line => line.contains(`Line 2, "stop Mill: A2": No street is at A2.`))
+}

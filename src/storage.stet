@@ -1,6 +1,30 @@
 // The program's files.
 import io
 import ./card { Card }
+import ./town { Surprise, Town }
+import ./town_file
+
+// Until a helper saves a town in the file, it stands for the invented one.
+fn text_of(path: Path, contents: [u8]?) -> Text {
+  bytes = contents else return town_file.invented
+  bytes.utf8() else fail io.error(path, :not_utf8)
+}
+
+pub fn read_town_text(path: Path) -> Text fails io.Error {
+  io.read_text(path) catch io.Error { reason: :missing, .. } { town_file.invented }
+}
+
+// Changes the file as it is now, so that edits from another program are kept. Returns its town.
+pub fn save_surprises(path: Path, allowed: [Surprise]) -> Town fails io.Error | town_file.Problem {
+  var town = Town {}
+  io.update(path, contents => {
+    text = town_file.with_surprises(text_of(path, contents), allowed)
+    town = town_file.parse(text)
+    text.into_bytes()
+  })
+
+  town
+}
 
 // Saves a card under the first name that's free, and returns that name.
 pub fn save_card(card: Card) -> Text fails io.Error {

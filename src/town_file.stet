@@ -10,6 +10,8 @@ pub const invented: Str = embed "maple_bay.txt"
 // What's wrong, in words for the helper.
 pub data Problem { line_number: Int, line: Text, advice: Text }
 
+pub fn Problem.words(self) -> Text { "Line {@line_number}, \"{@line}\": {@advice}" }
+
 // Entries are read in this order, whatever their order in the text, as each kind may refer to the
 // kinds above it.
 table Kind     | word: Str      | is_named: Bool | example: Str {
@@ -46,6 +48,25 @@ pub fn parse(text: Str) -> Town fails Problem {
   }
 
   town
+}
+
+// Returns the text with its line of surprises changed or added, and all other lines as they were.
+pub fn with_surprises(text: Str, allowed: [Surprise]) -> Text fails Problem {
+  words = if allowed.is_empty() {
+    "none"
+  } else {
+    allowed.map(surprise => surprise.word).join(", ")
+  }
+
+  line = "surprises: {words}"
+  var lines = text.lines().map(existing => "{existing}")
+  match read_entries(text).last_where(entry => entry.kind is :surprises) {
+    some(entry) => lines[entry.line.number - 1] = line
+    none => lines.push(line)
+  }
+
+  ending = if text.contains("\r\n") { "\r\n" } else { "\n" }
+  lines.join(ending) + ending
 }
 
 fn read_entries(text: Str) -> List<Entry> {

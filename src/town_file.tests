@@ -95,3 +95,14 @@ test "a damaged town is read or refused, with no panic" (position: u16, typed: T
   text = "{invented[..at]}{typed}{invented[min(at + cut, invented.size)..]}"
   _ = parse(text) catch problem { expect 1 <= problem.line_number <= text.lines().size }
 }
+
+test "choosing surprises changes one line" {
+  expect with_surprises(invented, [:late_bus, :full_bus])
+    == invented.replace("surprises: none", "surprises: late, full")
+  expect with_surprises("# Mine\r\ntown: Ely", []) == "# Mine\r\ntown: Ely\r\nsurprises: none\r\n"
+}
+
+test "the surprises that were chosen are read back" (allowed: List<Surprise>) {
+  text = with_surprises(each(invented, base, "surprises: full\nsurprises: late"), allowed)
+  expect Set.of(parse(text).surprises) == Set.of(allowed)
+}

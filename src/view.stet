@@ -2,6 +2,7 @@
 import extra/term_ui as ui
 import ./app { App }
 import ./card_view
+import ./helper_view
 import ./minutes
 import ./palette
 import ./trip { Trip }
@@ -12,6 +13,7 @@ import ./widgets { is_letter_pressed }
 pub fn show(edit app: App) {
   match edit app.screen {
     :trips => trip_list(edit app)
+    :helper => helper_view.show(edit app)
     :practicing(practice) => {
       if practice.card() is some(card) { return card_view.show(edit app, card) }
       trip_view.show(edit practice)
@@ -51,6 +53,7 @@ fn trip_list(edit app: App) {
     ui.label("Which trip would you like to practice?", style: palette.strong)
     if not app.notice.is_empty() { ui.text(app.notice, palette.goal) }
     outings = app.town.outings
+    if outings.is_empty() { ui.text("There are no trips yet. Your helper can add one.") }
     app.selected_trip = ui.list("trips", outings.size, app.selected_trip, index => {
       marker = if index == app.selected_trip { "▶" } else { " " }
       time = minutes.clock(outings[index].leaves).pad_start(5)
@@ -58,7 +61,8 @@ fn trip_list(edit app: App) {
     })
   })
 
-  widgets.keys([("↑ ↓", "choose"), ("Enter", "start"), ("Q", "quit")])
+  widgets.keys([("↑ ↓", "choose"), ("Enter", "start"), ("H", "helper's page"), ("Q", "quit")])
   if ui.is_pressed(:enter) { app.start_trip() }
+  if is_letter_pressed('h') { app.go_to(:helper) }
   if is_letter_pressed('q') { ui.quit() }
 }

@@ -18,7 +18,7 @@ type Player { app: App, session: ui.Session }
 
 fn Player.new(town: Str = town_file.invented, seed: Int = 1) -> Player {
   Player {
-    app: App { town: town_from(town), rng: random.new(seed) },
+    app: App { path: "town.txt", town: town_from(town), rng: random.new(seed) },
     session: ui.Session.new((80, 24)),
   }
 }
@@ -164,4 +164,42 @@ test "she's told if the card can't be saved" {
   var player = Player()
   _ = player.finish_first_trip()
   expect player.press("s").contains("The card wasn't saved")
+}
+
+test "a helper's choice of surprises is saved, and used on the next trip" {
+  var player = Player()
+  expect player.press("h{down} ").contains("[x] Her bus doesn't come")
+  expect Fs.files["town.txt"].contains("surprises: canceled\n")
+  expect player.press("\x1b").contains("Which trip")
+  expect player.press(to_bakery).contains("Surprise! The 12 to Hospital at 9:03 is canceled")
+  expect not player.press("q\rh ").contains("[x]")
+  expect Fs.files["town.txt"] == town_file.invented
+}
+
+test "choosing a surprise keeps what another program wrote" {
+  var player = Player()
+  Fs.files["town.txt"] = copy "town: Ely\n".bytes
+  expect player.press("h ").contains("Ely")
+  expect Fs.files["town.txt"] == "town: Ely\nsurprises: late\n"
+}
+
+test "a choice that can't be saved still holds for now" {
+  Fs.files["town.txt"] = copy "a shopping list".bytes
+  screen = screen_after("h ")
+  expect screen.contains("[x] Her bus is late") and screen.contains("wasn't saved")
+  expect Fs.files["town.txt"] == "a shopping list"
+}
+
+test "a closed stop and a broken display are shown" {
+  var player = Player(town_file.with_surprises(town_file.invented, [:closed_stop]))
+  expect player.press(to_bakery).contains("STOP CLOSED") and player.press("{right}").contains("XXX")
+
+  player = Player(town_file.with_surprises(town_file.invented, [:broken_display]))
+  screen = player.take_bus_to("Hospital")
+  expect screen.contains("The last stop that you saw") and not screen.contains("Next stop")
+}
+
+test "a town may have no trips yet" {
+  var player = Player("town: Ely")
+  expect player.press("\r").contains("There are no trips yet")
 }
