@@ -1,12 +1,13 @@
 // Which screen is showing, and the ways from one to another.
 import random
 import ./day { Day }
+import ./draft { Draft }
 import ./practice { Practice }
 import ./town { Town }
 
-pub type Screen = trips | practicing(Practice) | helper
+pub type Screen = trips | practicing(Practice) | helper | editing(Draft)
 
-// A question that's asked over a trip.
+// A question that's asked over a screen.
 pub type Dialog = phone | leave
 
 pub data App {
@@ -28,8 +29,8 @@ pub fn App.go_to(edit self, take screen: Screen, notice: Str = "") {
   @notice = notice
 }
 
-pub fn App.use_town(edit self, take town: Town) {
-  @town = Frozen.of(town)
+pub fn App.use_town(edit self, take town: Frozen<Town>) {
+  @town = town
   if @selected_trip >= @town.outings.size { @selected_trip = 0 }
 }
 

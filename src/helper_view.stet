@@ -2,6 +2,7 @@
 import io
 import extra/term_ui as ui
 import ./app { App }
+import ./draft { Draft }
 import ./palette
 import ./storage
 import ./town { Surprise, Town }
@@ -27,16 +28,33 @@ pub fn show(edit app: App) {
       },
     )
 
+    ui.text("Press E to enter your own streets, stops and timetables.")
     ui.text("Your changes are kept in {app.path.display()}.")
     ui.text(app.notice, palette.notice)
   })
 
-  widgets.keys([("↑ ↓", "choose"), ("Space", "check or uncheck"), ("Esc", "back")])
+  widgets.keys([
+    ("↑ ↓", "choose"),
+    ("Space", "check or uncheck"),
+    ("E", "edit the town"),
+    ("Esc", "back"),
+  ])
   if ui.is_pressed(:char(' ')) or ui.is_pressed(:enter) {
     toggle(edit app, Surprise.all[app.selected_surprise])
   }
 
+  if is_letter_pressed('e') { open_editor(edit app) }
   if ui.is_pressed(:escape) or is_letter_pressed('q') { app.go_to(:trips) }
+}
+
+// The file is read again, in case another program has changed it.
+fn open_editor(edit app: App) {
+  text = storage.read_town_text(app.path) catch e {
+    app.notice = "The town can't be read: {e}"
+    return
+  }
+
+  app.go_to(:editing(Draft(text)))
 }
 
 fn toggle(edit app: App, chosen: Surprise) {
@@ -53,5 +71,5 @@ fn toggle(edit app: App, chosen: Surprise) {
     Town { ..app.town.value, surprises: allowed }
   }
 
-  app.use_town(town)
+  app.use_town(Frozen.of(town))
 }

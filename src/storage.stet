@@ -14,6 +14,18 @@ pub fn read_town_text(path: Path) -> Text fails io.Error {
   io.read_text(path) catch io.Error { reason: :missing, .. } { town_file.invented }
 }
 
+// The file holds this, which isn't what was read from it.
+pub data Changed { text: Text }
+
+// Replaces the town, but only if the file still holds `expected`.
+pub fn save_town(path: Path, expected: Str, text: Str) fails io.Error | Changed {
+  io.update(path, contents => {
+    current = text_of(path, contents)
+    if current != expected { fail Changed { text: current } }
+    copy text.bytes
+  })
+}
+
 // Changes the file as it is now, so that edits from another program are kept. Returns its town.
 pub fn save_surprises(path: Path, allowed: [Surprise]) -> Town fails io.Error | town_file.Problem {
   var town = Town {}

@@ -2,6 +2,7 @@
 import extra/term_ui as ui
 import ./app { App }
 import ./card_view
+import ./editor_view
 import ./helper_view
 import ./minutes
 import ./palette
@@ -14,6 +15,12 @@ pub fn show(edit app: App) {
   match edit app.screen {
     :trips => trip_list(edit app)
     :helper => helper_view.show(edit app)
+    :editing(draft) => {
+      // The editor changes the app too, so it works on a copy of the app's draft.
+      var edited = draft
+      is_done = editor_view.show(edit app, edit edited)
+      if is_done { app.go_to(:helper) } else { app.screen = :editing(edited) }
+    }
     :practicing(practice) => {
       if practice.card() is some(card) { return card_view.show(edit app, card) }
       trip_view.show(edit practice)

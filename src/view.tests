@@ -203,3 +203,78 @@ test "a town may have no trips yet" {
   var player = Player("town: Ely")
   expect player.press("\r").contains("There are no trips yet")
 }
+
+const save = "\x13"
+const escape = "\x1b"
+
+const ely = """
+  street Fore Hill: A1 Z1
+  stop Bridge: A1 south
+  stop Church: Z1 south
+  place Home: B1 south
+  place Work: Y1 south
+  bus 9: 8:05
+  +0 Bridge
+  +6 Church
+  trip Home to Work: 8:00
+  """
+
+fn in_editor(file: Str) -> Player {
+  Fs.files["town.txt"] = copy file.bytes
+  var player = Player(file)
+  _ = player.press("he")
+  player
+}
+
+test "a helper types in a town, and the learner practices in it" {
+  var player = in_editor("")
+  screen = player.press(ely.replace("\n", "\r"))
+  expect screen.contains("has 2 stops, 1 bus route and 1 trip.") and screen.contains("(not saved)")
+  expect player.press(save).contains("Saved.") and Fs.files["town.txt"] == ely
+  _ = player.press(escape)
+  _ = player.press(escape)
+  expect player.press("\r{left}wa g{left}").contains("You made it to Work!")
+}
+
+test "a town with a problem isn't saved, and Ctrl-G finds the line" {
+  var player = in_editor(ely)
+  screen = player.press("\x1b[6~x\x1b[5~{save}")
+  expect screen.contains("It wasn't saved") and screen.contains("Line 9: Begin the line with")
+  expect Fs.files["town.txt"] == ely
+  expect player.press("\x07\x1b[3~").contains("has 2 stops")
+}
+
+test "Ctrl-Z undoes typing" {
+  var player = in_editor(ely)
+  before = player.press("")
+  expect player.press("xyz") != before and player.press("\x1a") == before
+}
+
+test "the helper is told of a trip that can't be made" {
+  var player = in_editor(ely)
+  expect player.press("trip Work to Home: 9:00\r{save}").contains("Work to Home.")
+}
+
+test "changes are thrown away only after a yes" {
+  var player = in_editor(ely)
+  expect player.press("#{each(escape, "\x03")}").contains("Throw away your changes?")
+  expect player.press("n\r{escape}").contains("#street Fore Hill")
+  _ = player.press(escape)
+  expect player.press("y").contains("Which surprises") and Fs.files["town.txt"] == ely
+}
+
+test "another program's change is replaced only after a warning" {
+  var player = in_editor(ely)
+  Fs.files["town.txt"] = copy "town: Theirs".bytes
+  expect player.press("town: Mine\r{save}").contains("Something else has changed the file")
+  expect Fs.files["town.txt"] == "town: Theirs"
+  expect player.press(save).contains("Saved.") and Fs.files["town.txt"].starts_with("town: Mine")
+}
+
+test "a save that fails keeps the draft" {
+  var player = in_editor(ely)
+  Fs.free_bytes = 0
+  screen = player.press("town: Mine\r{save}")
+  expect screen.contains("It wasn't saved") and screen.contains("(not saved)")
+  expect Fs.files["town.txt"] == ely
+}

@@ -1,0 +1,125 @@
+// The screen on which a helper types in streets, stops and timetables.
+import io
+import extra/term_ui as ui
+import extra/tui { StyledRange }
+import ./app { App }
+import ./day { Day }
+import ./draft { Draft, Review }
+import ./palette
+import ./planner
+import ./storage
+import ./trip { Trip }
+import ./widgets
+
+const page_lines = 15
+
+// Returns true when the helper has finished.
+pub fn show(edit app: App, edit draft: Draft) -> Bool {
+  unsaved = if draft.has_changes() { " (not saved)" } else { "" }
+  widgets.title_bar("Editing {app.path.display()}{unsaved}", "Line {draft.line_number()}")
+  ui.with_size((_, rows) => ui.column(height: :fill, padding: (1, 0), () => {
+    _ = ui.command_input(
+      "town",
+      edit draft.editor,
+      max_rows: rows,
+      validate: (_, _) => :incomplete(""),
+      highlight: (before, after) => highlights("{before}{after}", draft.review),
+    )
+  }))
+
+  if draft.refresh() { app.notice = "" }
+  ui.panel("", height: :fixed(5), padding: (1, 0), () => status(app, draft))
+  widgets.keys([
+    ("Ctrl-S", "save"),
+    ("Ctrl-Z", "undo"),
+    ("Ctrl-G", "find problem"),
+    ("Esc", "back"),
+  ])
+  if app.dialog is not none { return confirm_leaving(edit app) }
+
+  // The input has its own uses for some of these keys.
+  var wants_to_leave = false
+  ui.intercept_keys(event => {
+    match event {
+      :key(:char('s'), :ctrl) => app.notice = save(edit app, edit draft)
+      :key(:char('g'), :ctrl) => if draft.review is :bad(problem) {
+        draft.go_to_line(problem.line_number)
+      }
+      :key(:char('z'), :ctrl) => _ = draft.editor.undo()
+      :key(:page_up, _) => draft.go_to_line(draft.line_number() - page_lines)
+      :key(:page_down, _) => draft.go_to_line(draft.line_number() + page_lines)
+      :key(:escape, _) | :key(:char('c'), :ctrl) => wants_to_leave = true
+      :key(:char('r'), :ctrl) => {}  // There's no history to search.
+      else => return false
+    }
+
+    true
+  })
+
+  if wants_to_leave and draft.has_changes() { app.dialog = :leave }
+  wants_to_leave and not draft.has_changes()
+}
+
+fn confirm_leaving(edit app: App) -> Bool {
+  var is_confirmed = false
+  ui.dialog("discard", "Throw away your changes?", () => {
+    widgets.keys([("Y", "throw them away"), ("Esc", "keep editing")])
+    is_confirmed = widgets.is_letter_pressed('y')
+    if ui.is_pressed(:escape) { app.dialog = none }
+  })
+
+  is_confirmed
+}
+
+// Fades the notes, and marks the line that has a problem.
+fn highlights(text: Str, review: Review) -> List<StyledRange> {
+  var ranges = List<StyledRange>(), start = 0
+  for index, line in text.split('\n').list() {
+    end = start + line.size
+    if review is :bad(problem) and problem.line_number == index + 1 {
+      ranges.push(StyledRange { start, end, style: palette.alert })
+    } else if line.trim().starts_with("#") {
+      ranges.push(StyledRange { start, end, style: palette.faint })
+    }
+
+    start = end + 1
+  }
+
+  ranges
+}
+
+fn status(app: App, draft: Draft) {
+  if not app.notice.is_empty() { ui.text(app.notice, palette.notice) }
+  match draft.review {
+    :bad(problem) => ui.text("Line {problem.line_number}: {problem.advice}", palette.alert)
+    :good(town) => if app.notice.is_empty() {
+      stops = town.stops.size.with_noun("stop", "stops")
+      routes = town.network.routes.size.with_noun("bus route", "bus routes")
+      trips = town.outings.size.with_noun("trip", "trips")
+      ui.text("{town.name} has {stops}, {routes} and {trips}.", palette.goal)
+    }
+  }
+}
+
+// Returns what to tell the helper.
+fn save(edit app: App, edit draft: Draft) -> Text {
+  _ = draft.refresh()
+  :good(town) = draft.review else return "It wasn't saved. Please mend this first:"
+  text = draft.editor.text()
+  storage.save_town(app.path, draft.saved, text) catch e {
+    match e {
+      io.Error(error) => return "It wasn't saved: {error}"
+      storage.Changed(changed) => {
+        draft.saved = changed.text
+        return "Something else has changed the file. To replace that, press Ctrl-S again."
+      }
+    }
+  }
+
+  draft.saved = text
+  app.use_town(town)
+  stuck = town.outings.filter(outing => planner.search(Trip(Day { town }, outing)) is none)
+  if stuck.is_empty() { return "Saved." }
+  titles = stuck.map(outing => outing.title()).join(", ")
+  "Saved, but check the times, crossings and longest walk. There's no way to make: {titles}."
+}
