@@ -1,5 +1,6 @@
 // A town that a helper is typing in, and what's wrong with it so far.
 import extra/tui { Editor }
+import ./streets { Direction, Square }
 import ./town { Town }
 import ./town_file { Problem }
 
@@ -10,6 +11,8 @@ pub type Draft {
   // What the file held when it was last read or saved.
   pub saved: Text,
   pub readonly review: Review,
+  // The middle of the map, while that's showing in place of the text.
+  pub readonly map_center: Square? = none,
   // The text that `review` is about.
   reviewed: Text,
 }
@@ -45,4 +48,21 @@ pub fn Draft.go_to_line(edit self, number: Int) {
   text = @editor.text()
   lines = text.split('\n').list()
   @editor.set_cursor(lines[..(number - 1).clamp(0, lines.size - 1)].sum(line => line.size + 1))
+}
+
+// Opens the map at the first square that the cursor's line names, or else near the top left.
+pub fn Draft.open_map(edit self) {
+  text = @editor.text()
+  (_, value) = (text.split('\n').get(@line_number() - 1) else "").cut(':')
+  named = (value else "").words().filter_map(word => Square.parse(word))
+  @map_center = named.first() else Square { column: 4, row: 3 }
+}
+
+pub fn Draft.close_map(edit self) { @map_center = none }
+
+// There are no squares to the north or west of A1.
+pub fn Draft.move_map(edit self, direction: Direction) {
+  center = @map_center else return
+  next = center.next(direction)
+  if next.column >= 0 and next.row >= 0 { @map_center = next }
 }

@@ -5,9 +5,12 @@ import extra/tui { StyledRange }
 import ./app { App }
 import ./day { Day }
 import ./draft { Draft, Review }
+import ./map_view
 import ./palette
 import ./planner
 import ./storage
+import ./streets { Square }
+import ./town { Town }
 import ./trip { Trip }
 import ./widgets
 
@@ -15,6 +18,11 @@ const page_lines = 15
 
 // Returns true when the helper has finished.
 pub fn show(edit app: App, edit draft: Draft) -> Bool {
+  if draft.map_center is some(center) and draft.review is :good(town) {
+    map_page(edit draft, copy town, center)
+    return false
+  }
+
   unsaved = if draft.has_changes() { " (not saved)" } else { "" }
   widgets.title_bar("Editing {app.path.display()}{unsaved}", "Line {draft.line_number()}")
   ui.with_size((_, rows) => ui.column(height: :fill, padding: (1, 0), () => {
@@ -31,6 +39,7 @@ pub fn show(edit app: App, edit draft: Draft) -> Bool {
   ui.panel("", height: :fixed(5), padding: (1, 0), () => status(app, draft))
   widgets.keys([
     ("Ctrl-S", "save"),
+    ("Tab", "map"),
     ("Ctrl-Z", "undo"),
     ("Ctrl-G", "find problem"),
     ("Esc", "back"),
@@ -46,6 +55,14 @@ pub fn show(edit app: App, edit draft: Draft) -> Bool {
         draft.go_to_line(problem.line_number)
       }
       :key(:char('z'), :ctrl) => _ = draft.editor.undo()
+      :key(:tab, _) => {
+        _ = draft.refresh()
+        if draft.review is :good(_) {
+          draft.open_map()
+        } else {
+          app.notice = "To see the map, mend this:"
+        }
+      }
       :key(:page_up, _) => draft.go_to_line(draft.line_number() - page_lines)
       :key(:page_down, _) => draft.go_to_line(draft.line_number() + page_lines)
       :key(:escape, _) | :key(:char('c'), :ctrl) => wants_to_leave = true
@@ -60,12 +77,26 @@ pub fn show(edit app: App, edit draft: Draft) -> Bool {
   wants_to_leave and not draft.has_changes()
 }
 
+fn map_page(edit draft: Draft, town: Frozen<Town>, center: Square) {
+  widgets.title_bar("Map of {town.name}", "Around {center.name()}")
+  ui.canvas((edit frame) => map_view.draw_with_grid(edit frame, town, center))
+  widgets.keys([("Arrows", "look around"), ("Tab", "back to the text")])
+  if widgets.pressed_arrow() is some(direction) { draft.move_map(direction) }
+
+  // Ctrl-C mustn't end the program while there's a draft to lose.
+  ui.intercept_keys(event => {
+    is_back = event is :key(:tab | :escape, _) | :key(:char('c'), :ctrl)
+    if is_back { draft.close_map() }
+    is_back
+  })
+}
+
 fn confirm_leaving(edit app: App) -> Bool {
   var is_confirmed = false
   ui.dialog("discard", "Throw away your changes?", () => {
     widgets.keys([("Y", "throw them away"), ("Esc", "keep editing")])
     is_confirmed = widgets.is_letter_pressed('y')
-    if ui.is_pressed(:escape) { app.dialog = none }
+    if ui.is_pressed(:escape) or ui.is_pressed(:char('c'), :ctrl) { app.dialog = none }
   })
 
   is_confirmed

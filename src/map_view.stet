@@ -78,6 +78,24 @@ pub fn draw(edit frame: Frame, town: Town, center: Square, marks: Marks) {
   }
 }
 
+// Draws the map with the grid's letters along the top, and its numbers down the side.
+pub fn draw_with_grid(edit frame: Frame, town: Town, center: Square) {
+  var map = Frame.new((max(frame.columns - piece, 0), max(frame.rows - 1, 0)))
+  draw(edit map, town, center, Marks {})
+  frame.put_frame(piece, 1, map)
+
+  window = Window.around(center, map)
+  for square in window.squares() {
+    x = square.column * square_width + square_width / 2 - window.left
+    y = square.row * square_height + 1 - window.top
+    if x >= 0 {
+      frame.put(piece + x, 0, streets.column_name(square.column), palette.key)
+    }
+
+    if y >= 0 { frame.put(0, 1 + y, "{square.row + 1}", palette.key) }
+  }
+}
+
 fn is_street(streets: Streets, square: Square) -> Bool {
   streets.runs_east_west(square) or streets.runs_north_south(square)
 }

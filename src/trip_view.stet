@@ -6,7 +6,7 @@ import ./map_view { Marks }
 import ./minutes
 import ./palette
 import ./practice { Practice }
-import ./streets { Direction, Spot }
+import ./streets { Spot }
 import ./trip { Trip }
 import ./widgets { is_letter_pressed }
 
@@ -25,10 +25,7 @@ pub fn show(edit practice: Practice) {
   is_aboard = trip.position is :aboard(_)
   widgets.keys(key_list(trip))
 
-  for direction in Direction.all {
-    if ui.is_pressed(arrow_key(direction)) { practice.act(:walk(direction)) }
-  }
-
+  if widgets.pressed_arrow() is some(direction) { practice.act(:walk(direction)) }
   for index, arrival in buses {
     if is_letter_pressed(bus_keys[index]) { practice.act(:board(arrival.bus, arrival.call)) }
   }
@@ -90,13 +87,6 @@ fn key_list(trip: Trip) -> List<(Str, Str)> {
   }
 
   moves + [("H", "hints"), ("P", "phone"), ("Q", "leave")]
-}
-
-table arrow_key(direction: Direction) -> tui.Key {
-  :north => :up
-  :east  => :right
-  :south => :down
-  :west  => :left
 }
 
 // Finishes the sentence "You are …".

@@ -278,3 +278,13 @@ test "a save that fails keeps the draft" {
   expect screen.contains("It wasn't saved") and screen.contains("(not saved)")
   expect Fs.files["town.txt"] == ely
 }
+
+test "Tab shows the draft's map, at the square that's being edited" {
+  var player = in_editor(ely)
+  expect player.press("stop Pond: M1\t").contains("To see the map, mend this")
+  screen = player.press("\r{up}\t")
+  expect screen.contains("Around M1") and screen.contains("Pond")
+  expect screen.lines()[1].words().list().join("") == "IJKLMNOPQ"
+  expect player.press("{up}{right}").contains("Around N1")
+  expect player.press("\x03").contains("stop Pond: M1") and not player.session.has_quit()
+}

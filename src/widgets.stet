@@ -2,6 +2,7 @@
 import extra/term_ui as ui
 import extra/tui { Run }
 import ./palette
+import ./streets { Direction }
 
 pub fn title_bar(left: Str, right: Str) {
   ui.row(padding: (1, 0), style: palette.title, () => {
@@ -24,4 +25,19 @@ pub fn keys(pairs: [(Str, Str)]) {
 // A letter works with Caps Lock on, too.
 pub fn is_letter_pressed(letter: u8) -> Bool {
   ui.is_pressed(:char(Char(letter))) or ui.is_pressed(:char(Char(letter.upper_ascii())))
+}
+
+table arrow_key(direction: Direction) -> tui.Key {
+  :north => :up
+  :east  => :right
+  :south => :down
+  :west  => :left
+}
+
+pub fn pressed_arrow() -> Direction? {
+  for direction in Direction.all {
+    if ui.is_pressed(arrow_key(direction)) { return direction }
+  }
+
+  none
 }
