@@ -4,3 +4,9 @@ stet 55 sha384:26ddffcae810c9e652173bd82c143449b901fbec22662ef3d37be99e9c436ea6b
 limits src/main.stet
   may edit $1, my-town.txt, pocket-cards
   only src/storage may use files
+
+limits test/run.stet
+  may edit city.txt
+  may read pocket-cards
+  may run $PROGRAM city.txt *
+  only test/run may use files

@@ -32,6 +32,10 @@ type Line { number: Int, text: Text }
 // A line such as "stop Library: I4". A bus also has the lines below it that begin with +.
 type Entry { line: Line, kind: Kind, name: Text, value: Text, calls: List<Line> = [] }
 
+// The stops by `unicode.name_key`. A city is read again at each key in the editor, so they can't be
+// searched one by one.
+type StopNames = Map<Text, List<Site>>
+
 fn Line.problem(self, advice: Str) -> Problem {
   Problem { line_number: @number, line: @text, advice }
 }
@@ -40,10 +44,10 @@ fn Entry.misshapen(self) -> Problem { @line.problem("Write it like this: {@kind.
 
 pub fn parse(text: Str) -> Town fails Problem {
   entries = read_entries(text)
-  var town = Town {}
+  var town = Town {}, stop_names = StopNames()
   for kind in Kind.all {
     for entry in entries {
-      if entry.kind == kind { add_entry(edit town, entry) }
+      if entry.kind == kind { add_entry(edit town, edit stop_names, entry) }
     }
   }
 
@@ -99,17 +103,17 @@ fn read_entry(line: Line) -> Entry {
   entry
 }
 
-fn add_entry(edit town: Town, entry: Entry) {
+fn add_entry(edit town: Town, edit stop_names: StopNames, entry: Entry) {
   match entry.kind {
     :town => town.name = entry.value
     :helper => town.helper = read_helper(entry)
-    :longest_walk => town.longest_walk = read_count(entry.value) else fail entry.misshapen()
+    :longest_walk => town.longest_walk = read_longest_walk(entry)
     :surprises => town.surprises = read_surprises(entry)
     :street => add_street(edit town, entry)
     :crossing => add_crossings(edit town, entry)
-    :stop => add_stops(edit town, entry)
+    :stop => add_stops(edit town, edit stop_names, entry)
     :place => add_place(edit town, entry)
-    :bus => add_route(edit town, entry)
+    :bus => add_route(edit town, stop_names, entry)
     :trip => add_outing(edit town, entry)
   }
 }
@@ -126,6 +130,15 @@ fn read_helper(entry: Entry) -> Helper {
   (name, phone) = entry.value.cut(',')
   if name.is_blank() { fail entry.misshapen() }
   Helper { name: name.trim(), phone: (phone else "").trim() }
+}
+
+fn read_longest_walk(entry: Entry) -> Size {
+  count = read_count(entry.value) else fail entry.misshapen()
+  if count > minutes.per_day {
+    fail entry.line.problem("A walk has to finish within a day.")
+  }
+
+  count
 }
 
 fn read_surprises(entry: Entry) -> List<Surprise> {
@@ -201,16 +214,18 @@ fn read_sites(town: Town, entry: Entry) -> List<Site> {
   })
 }
 
-fn add_stops(edit town: Town, entry: Entry) {
+fn add_stops(edit town: Town, edit stop_names: StopNames, entry: Entry) {
   for stop in read_sites(town, entry) {
     if town.stops.get(stop.spot) is some(other) {
       fail entry.line.problem("The {other.name} stop is already there.")
     }
 
-    if town.stops.any((_, other) => other.side == stop.side and is_called(other, stop.name)) {
+    edit namesakes = stop_names.get_or_insert(unicode.name_key(stop.name), [])
+    if namesakes.any(other => other.side == stop.side) {
       fail entry.line.problem("There's already a {stop.name} stop on a {stop.side.name} side.")
     }
 
+    namesakes.push(stop)
     town.stops[stop.spot] = stop
   }
 }
@@ -244,7 +259,7 @@ fn read_starts(entry: Entry) -> List<Int> {
 }
 
 // Reads a line such as "+3 Library, north". The side can be left out if only one has that stop.
-fn read_call(town: Town, line: Line) -> Call {
+fn read_call(stop_names: StopNames, line: Line) -> Call {
   misshapen = line.problem("Write it like this: +3 Library, north")
   (count, some(rest)) = line.text[1..].trim().cut(' ') else fail misshapen
   offset = read_count(count) else fail misshapen
@@ -255,12 +270,8 @@ fn read_call(town: Town, line: Line) -> Call {
   (before_comma, after_comma) = rest.cut_last(',')
   side = if after_comma is some(word) { read_side(word) } else { none }
   name = (if side is none { rest } else { before_comma }).trim()
-  key = unicode.name_key(name)
-  named = town.stops.filter_map((_, stop) => {
-    if unicode.name_key(stop.name) == key { some(stop) } else { none }
-  })
-
-  if named.is_empty() { fail line.problem("There's no stop called {name}.") }
+  named =
+    stop_names.get(unicode.name_key(name)) else fail line.problem("There's no stop called {name}.")
   [stop] = named.filter(stop => side is none or side == stop.side) else {
     sides = named.map(stop => stop.side.name).join(" or ")
     fail line.problem("Say which side of the road, after a comma: {sides}.")
@@ -269,11 +280,11 @@ fn read_call(town: Town, line: Line) -> Call {
   Call { stop, offset }
 }
 
-fn add_route(edit town: Town, entry: Entry) {
+fn add_route(edit town: Town, stop_names: StopNames, entry: Entry) {
   starts = read_starts(entry)
   var calls = List<Call>()
   for line in entry.calls {
-    call = read_call(town, line)
+    call = read_call(stop_names, line)
     if calls.last() is some(previous) {
       if call.offset < previous.offset {
         fail line.problem("This is earlier than the stop above. Count from the first stop.")

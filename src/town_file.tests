@@ -54,6 +54,7 @@ test "each mistake gets its own advice" {
     ("town Maple Bay", "like this: town:"),
     ("helper: , 555", "like this: helper:"),
     ("longest walk: -1", "like this: longest walk"),
+    ("longest walk: 1441", "within a day"),
     ("surprises: late, snow", "Choose from: none, late, canceled"),
     ("street Slope: A5", "like this: street"),
     ("street Slope: A5 B6", "A5 to B6 has to go straight"),

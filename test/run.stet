@@ -1,21 +1,101 @@
-// Types into the built program, PROGRAM, on a terminal of its own, and checks what it draws.
-//
-// Keep this to starting, a key or two and quitting. Test whole screens with a ui.Session.
+// Crosses a city in the built program, PROGRAM, by doing what its hints say, and checks the card
+// that it saves. The city has 1,600 stops and 80 routes, with a bus on each every five minutes.
 import exec
+import io
 import net
 import settings
 import tasks
 import extra/tui
 
-// Plays the program's output on `screen`, which is a terminal emulator, until that shows `text`.
-fn wait_for(terminal: net.Conn, edit screen: tui.Pane, text: Str) {
-  while not screen.frame(0).text().contains(text) {
-    output = tasks.limit_waits(10s, () => terminal.next()) catch _ { none }
-    _ = screen.push(output else panic("it didn't show {text}, but {screen.frame(0).text()}"))
+const blocks = 20
+const block_size = 4
+const edge = blocks * block_size
+
+fn square(column: Int, row: Int) -> Text {
+  first = if column < 26 { "" } else { "{Char('A' + u8(column / 26 - 1))}" }
+  "{first}{Char('A' + u8(column % 26))}{row + 1}"
+}
+
+fn route(number: Str, stops: [Text], side: Str) -> Text {
+  var lines = "bus {number}: 5:00 to 23:00 every 5\n"
+  for index, stop in stops { lines.add("+{2 * index} {stop}, {side}\n") }
+  lines
+}
+
+fn city() -> Text {
+  var text = ""
+  for road in 0..blocks {
+    at = road * block_size
+    across = List.filled_by(blocks, block => "Street {road} No {block}")
+    down = List.filled_by(blocks, block => "Avenue {road} No {block}")
+    text.add("street Street {road}: {square(0, at)} {square(edge, at)}\n")
+    text.add("street Avenue {road}: {square(at, 0)} {square(at, edge)}\n")
+    for block in 0..blocks {
+      text.add("stop {across[block]}: {square(block * block_size + 1, at)}\n")
+      text.add("stop {down[block]}: {square(at, block * block_size + 1)}\n")
+    }
+
+    text.add(route("S{road}", across, "south") + route("S{road}", across.reversed(), "north"))
+    text.add(route("A{road}", down, "west") + route("A{road}", down.reversed(), "east"))
+  }
+
+  text + """
+    street Island Road: ZA999 ZZ999
+    place Island: ZZ999 north
+    place Home: {square(2, 0)} north
+    place Work: {square(edge - 2, edge - block_size)} south
+    trip Home to Work: 8:00
+    trip Home to Island: 8:00
+    """
+}
+
+fn shown(screen: tui.Pane) -> Text { screen.frame(0).text() }
+
+// Types a key, and plays the program's output on `screen` until a new frame has this text.
+fn press(terminal: net.Conn, edit screen: tui.Pane, keys: Str, text: Str = "") {
+  before = shown(screen)
+  start = Clock.monotonic()
+  terminal.add(keys.bytes)
+  while screen.is_updating() or shown(screen) == before or not shown(screen).contains(text) {
+    output = tasks.limit_waits(30s, () => terminal.next()) catch _ { none }
+    _ = screen.push(output else panic("it didn't show {text}, but {shown(screen)}"))
+  }
+
+  took = Clock.monotonic() - start
+  if took > 200ms { Console.print("It took {took} to show \"{text}\".") }
+}
+
+// Each stop has just one route, so the only bus that comes is hers.
+const keys_for_hints: List<(Text, Text)> = [
+  ("press Up", "\x1b[A"),
+  ("press Down", "\x1b[B"),
+  ("press Right", "\x1b[C"),
+  ("press Left", "\x1b[D"),
+  ("press Space", " "),
+  ("press W", "w"),
+  ("press R", "r"),
+  ("press G", "g"),
+  ("Get on the", "a"),
+]
+
+// Each of its two rides has to count up through the stops of one road.
+fn check_card(card: Str) {
+  rides = card.split_text("Take the").list()[1..]
+  if rides.size != 2 { panic("it doesn't have two rides: {card}") }
+  for ride in rides {
+    numbers = ride.lines().filter_map(line => match line.words().list() {
+      ["|", position, _, _, "No", number, ..] if position.ends_with(".") => number.to_int()
+      else => none
+    })
+
+    if numbers.size < 15 or numbers != List.filled_by(numbers.size, index => numbers[0] + index) {
+      panic("its stops aren't in order: {card}")
+    }
   }
 }
 
 fn main() {
+  io.save("city.txt", city())
   program = settings.program("PROGRAM") else panic("PROGRAM isn't set")
   options = exec.Start {
     input: :terminal,
@@ -25,13 +105,26 @@ fn main() {
     input_permit: exec.any_input(),
   }
 
-  :started(child) = exec.start(program, options) else panic("it didn't start")
+  :started(child) = exec.start("{program} city.txt", options) else panic("it didn't start")
   terminal = Exec.stream(child, :input) else panic("it has no terminal")
   var screen = tui.Pane.new(80, 24, 0)
-  wait_for(terminal, edit screen, "Which trip")
-  terminal.add("\r".bytes)
-  wait_for(terminal, edit screen, "You are at Home")
-  terminal.add("q\rq".bytes)
+  press(terminal, edit screen, "", "Which trip")
+  press(terminal, edit screen, "\r", "You are at Home")
+  while not shown(screen).contains("You made it to Work!") {
+    (_, key) = keys_for_hints.first_where(((words, _)) => shown(screen).contains(words))
+      else panic("there's no hint in {shown(screen)}")
+    press(terminal, edit screen, key)
+  }
+
+  press(terminal, edit screen, "s", "card-1.txt")
+  check_card(io.read_text("pocket-cards/card-1.txt"))
+
+  // The whole city has to be searched before it's clear that no bus goes to the island.
+  press(terminal, edit screen, "\r\x1b[B\r", "Press P to call your helper")
+  press(terminal, edit screen, "q\rhe", "1,600 stops, 80 bus routes")
+  press(terminal, edit screen, "x", "Line 1:")
+  press(terminal, edit screen, "\x03yq", "Which trip")
+  terminal.add("q".bytes)
 
   // Read to the end, since it can't end while the terminal's buffer is full.
   while tasks.limit_waits(10s, () => terminal.next()) is not none {}
