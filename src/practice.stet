@@ -53,9 +53,22 @@ pub fn Practice.new(take day: Day, take outing: Outing, seed: u32) -> Practice {
 
 pub fn Practice.card(self) -> Card? { card.of(@trip, @usual_rides) }
 
-pub fn Practice.hint(self) -> Hint { hints.next(@trip, @plan) }
+pub fn Practice.hint(self) -> Hint {
+  // She's left without a next step only if the hints have no way, or she has arrived.
+  claim if result.action is none { @plan is none or @trip.has_arrived() }
 
-pub fn Practice.act(edit self, action: Action) {
+  // If she's told to get on a bus, it's at her stop this minute and will take her.
+  claim if result.action is some(:board(bus, call)) {
+    @trip.position is :on_foot(spot)
+      and @trip.day.picks_up(bus, call, spot)
+      and @trip.day.time_at(bus, call) == @trip.clock
+      and not @trip.day.is_full(bus)
+  }
+
+  hints.next(@trip, @plan)
+}
+
+pub fn Practice.act(edit self, action: Action) uses nothing {
   @is_setback = false
   outcome = @trip.act(action) catch refusal {
     @news = explain(refusal)

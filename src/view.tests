@@ -2,6 +2,8 @@
 import random
 import system { FakeDisk }
 import ./samples { town_from }
+import ./storage
+import ./town { Surprise }
 import ./town_file
 
 with Fs, Disk, FileInfo, FileControl = FakeDisk.new()
@@ -287,4 +289,44 @@ test "Tab shows the draft's map, at the square that's being edited" {
   expect screen.lines()[1].words().list().join("") == "IJKLMNOPQ"
   expect player.press("{up}{right}").contains("Around N1")
   expect player.press("\x03").contains("stop Pond: M1") and not player.session.has_quit()
+}
+
+const some_keys: List<Text> = [
+  up,
+  down,
+  down,
+  right,
+  right,
+  left,
+  " ",
+  "w",
+  "a",
+  "b",
+  "c",
+  "r",
+  "g",
+  "h",
+  "p",
+  "q",
+  "e",
+  "s",
+  "t",
+  "y",
+  "\r",
+  "\t",
+  escape,
+  save,
+]
+
+test "any keys can be pressed on a screen of any size" (keys: List<u8>, size: (u8, u8), seed: u8) {
+  set_time_limit(120s)
+  var player = Player(town_file.with_surprises(town_file.invented, Surprise.all), seed)
+  _ = player.press(["", to_bakery, "{to_bakery}wa", "he"][seed % 4])
+  player.session.resize((size.0, size.1))
+  for key in keys.first_items(40) {
+    expect player.press(some_keys[key % some_keys.size]).lines().size <= size.1
+  }
+
+  // Nothing that's saved can keep the program from starting again.
+  expect town_file.parse(storage.read_town_text("town.txt")) succeeds
 }

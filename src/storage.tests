@@ -1,0 +1,41 @@
+import sim
+import system { FakeDisk }
+import tasks
+import ./samples { maple_bay }
+
+with Fs, Disk, FileInfo, FileControl = FakeDisk.new()
+
+fn card_for(outing: Size) -> Card {
+  town = maple_bay().town
+  Card { outing: town.outings[outing], parts: [], helper: town.helper, is_usual_way: true }
+}
+
+test "cards that are saved at once all get their own files" {
+  cards = [card_for(0), card_for(1), card_for(2)]
+  names = tasks.map(cards, card => save_card(card))
+  for index, name in names { expect Fs.files[name].contains(cards[index].outing.title()) }
+}
+
+test "of two helpers who save at once, one is told of the other" {
+  Fs.files["town.txt"] = copy "town: Old".bytes
+  texts: List<Text> = ["town: One", "town: Two"]
+  were_saved = tasks.map(texts, text => {
+    save_town("town.txt", "town: Old", text) catch Changed(_) { return false }
+    true
+  })
+
+  expect were_saved.count(was_saved => was_saved) == 1
+  expect read_town_text("town.txt") == texts[if were_saved[0] { 0 } else { 1 }]
+}
+
+test "whatever fails, the file has the old town or the new one" {
+  io.save("town.txt", "town: Old")
+  was_saved = simulate(() => sim.with_crashes(() => {
+    save_town("town.txt", "town: Old", "town: New") catch _ { return false }
+    true
+  }))
+
+  Disk.restart(Sim.below(9))
+  expect Fs.files["town.txt"] == "town: New"
+    or (not was_saved and Fs.files["town.txt"] == "town: Old")
+}
