@@ -1,9 +1,11 @@
 // Pictures of buses: those at a stop, the stop's timetable, and the inside of the one that she's
 // on.
 import extra/term_ui as ui
+import extra/tui
 import ./day { Arrival }
 import ./minutes
 import ./palette
+import ./routes { Sign }
 import ./streets { Spot }
 import ./trip { Seat, Trip }
 
@@ -12,13 +14,21 @@ pub const bus_keys: [u8] = "abc"
 
 const timetable_rows = 8
 
-// Shows the fronts of as many buses as there are keys.
+const bus_width = 24
+
+// The columns that a sign has, and the rows of a bus's picture apart from its sign.
+const sign_width = bus_width - 4
+const picture_rows = 9
+
+// Shows the fronts of as many buses as there are keys. A long sign wraps, and pushes out the rest
+// of the picture if it has to, because one that was cut short could read as another.
 pub fn buses(trip: Trip, shown: [Arrival], total: Size) {
-  ui.column(height: :fill, padding: (1, 0), () => {
+  ui.with_size((_, rows) => ui.column(height: :fill, padding: (1, 0), () => {
+    has_room = shown.all(arrival => sign_rows(arrival.sign) + picture_rows <= rows)
     ui.spacer()
     ui.row(gap: 2, () => {
       for index, arrival in shown {
-        bus_front(trip, arrival, Char(bus_keys[index].upper_ascii()))
+        bus_front(trip, arrival, Char(bus_keys[index].upper_ascii()), has_room)
       }
     })
 
@@ -27,29 +37,33 @@ pub fn buses(trip: Trip, shown: [Arrival], total: Size) {
     }
 
     ui.spacer()
-  })
+  }))
 }
 
-// A long sign wraps, because one that was cut short could read as another.
-fn bus_front(trip: Trip, arrival: Arrival, key: Char) {
-  ui.column(width: :fixed(24), () => {
-    ui.panel("", () => {
+fn sign_rows(sign: Sign) -> Size {
+  tui.wrap([tui.Run { text: "{sign.number}\n{sign.destination}" }], sign_width).size
+}
+
+fn bus_front(trip: Trip, arrival: Arrival, key: Char, has_room: Bool) {
+  is_full = trip.day.is_full(arrival.bus)
+  ui.column(width: :fixed(bus_width), () => {
+    ui.panel(if is_full { "FULL" } else { "" }, () => {
       ui.column(padding: (1, 0), style: palette.sign, () => {
         ui.text(arrival.sign.number, align: :center)
         ui.text(arrival.sign.destination, align: :center)
       })
 
+      if not has_room { return }
       ui.label("╭──────────────────╮", align: :center)
-      is_full = trip.day.is_full(arrival.bus)
       ui.label(
-        if is_full { "│ o o FULL o o  o  │" } else { "│               o  │" },
+        if is_full { "│ o oo o ooo o  o  │" } else { "│               o  │" },
         align: :center,
       )
       ui.label("╰──────────────────╯", align: :center)
       ui.label("(O)    ======    (O)", align: :center)
     })
 
-    ui.label("▀▀▀            ▀▀▀", align: :center)
+    if has_room { ui.label("▀▀▀            ▀▀▀", align: :center) }
     ui.label("{key}: get on this bus", style: palette.key, align: :center)
   })
 }
@@ -62,7 +76,7 @@ pub fn timetable(trip: Trip, spot: Spot) {
     }
 
     coming = trip.buses_to_come()
-    if coming.is_empty() { ui.text("No more buses will stop here today.") }
+    if coming.is_empty() { ui.text("No more buses leave from this stop today.") }
     for arrival in coming.first_items(timetable_rows) {
       note = if trip.day.delay(arrival.bus) > 0 { " (late)" } else { "" }
       ui.row(gap: 1, () => {

@@ -10,10 +10,21 @@ import ./streets { Spot }
 import ./trip { Trip }
 import ./widgets { is_letter_pressed }
 
+const least_columns = 80
+const least_rows = 24
+
+// In a small window she'd be choosing among buses whose signs she couldn't read, so the trip waits.
 pub fn show(edit practice: Practice) {
+  ui.with_size((columns, rows) => {
+    if columns >= least_columns and rows >= least_rows { return show_trip(edit practice) }
+    ui.text("Please make this window bigger: at least {least_columns} by {least_rows}.")
+  })
+}
+
+fn show_trip(edit practice: Practice) {
   trip = practice.trip
   widgets.title_bar("Going to {trip.outing.to.name}", "Time {minutes.clock(trip.clock)}")
-  ui.label(" You are {whereabouts(trip)}.", style: palette.strong)
+  ui.column(padding: (1, 0), () => ui.text("You are {whereabouts(trip)}.", palette.strong))
   buses = practice.buses_in_view(bus_keys.size)
   match trip.position {
     :aboard(seat) => bus_view.inside(trip, seat, practice.is_display_broken())

@@ -330,3 +330,35 @@ test "any keys can be pressed on a screen of any size" (keys: List<u8>, size: (u
   // Nothing that's saved can keep the program from starting again.
   expect town_file.parse(storage.read_town_text("town.txt")) succeeds
 }
+
+test "a long sign is shown whole" {
+  name =
+    "Saint Bartholomew and All Angels University Teaching Hospital Outpatients North Entrance Loop"
+  var player = Player(town_file.invented.replace("Hospital", name))
+  picture = player.press("{to_bakery}w").cut_text("Hint").0
+  for word in name.words() { expect picture.contains(word) }
+  expect picture.count("get on this bus") == 3
+}
+
+test "a trip waits while the window is too small" {
+  var player = Player()
+  before = player.press("\r")
+  player.session.resize(each((79, 24), (80, 23)))
+  expect player.press("").contains("make this window bigger")
+  _ = player.press("{down} ")
+  player.session.resize((80, 24))
+  expect player.press("") == before
+}
+
+test "random play on a trip's screen never turns the clock back" (keys: List<u8>, seed: u8) {
+  set_time_limit(120s)
+  var player = Player(town_file.with_surprises(town_file.invented, Surprise.all), seed), clock = 0
+  _ = player.press(to_bakery)
+  for key in keys.first_items(40) {
+    // The first fourteen keys are those that don't leave the trip.
+    _ = player.press(some_keys[key % 14])
+    :practicing(practice) = player.app.screen else panic("she left the trip")
+    expect practice.trip.clock >= clock
+    clock = practice.trip.clock
+  }
+}
