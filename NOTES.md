@@ -16,3 +16,26 @@
 5. Time passes only when I press a key, and it never runs backward.
 6. I only meet the surprises that my helper has allowed.
 7. What my helper typed, and the cards that I've saved, are never written over by accident.
+
+## Other rules
+- Each step, to the next square or across a road, takes a minute. So does Space. Getting on, ringing,
+  getting off, a refused key, a hint and the phone take no time.
+- A bus is at a stop for one minute, and she catches it if she gets there in that minute.
+- A road can also be crossed at its end. A stop or a place can't be on a corner.
+- A bus stops for her only after the bell, or at the end of its route, where she has to get off.
+- The buses at a stop line up in a new order each time, and a hint names a sign and never its key.
+- The easiest way is the one with the least sum of its time, its minutes of walking, and ten minutes
+  for each bus. The hints keep to a way until she leaves it or falls behind.
+- It counts as a mistake only if it makes her later, adds a bus or leaves no way.
+- The longest walk is ten minutes unless the helper says otherwise. It limits just the hints, and is
+  counted from where she last left their way or got off a bus.
+- A wait of over 30 minutes counts as long. Phoning can end a trip, with praise but with no card.
+- A trip has at most one surprise, which is aimed at her own bus or stop. A late bus is 4 to 12
+  minutes late. A stop closes only if there's another way, but other surprises can leave her with none.
+- A card has no times, so that it's good on any day.
+- A town has one timetable, which doesn't repeat the next day. Buses start between 0:00 and 23:59,
+  squares run from A1 to ZZ999, and neither a route nor a walk can take over a day.
+- Two routes with one sign must have the same stops, or the town is refused.
+- The editor doesn't save a town that has a mistake. A file that has one stops the program at its
+  start, with the line and what to mend.
+- Cards are saved as pocket-cards/card-1.txt, card-2.txt and so on, in the current folder.
