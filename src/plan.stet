@@ -121,6 +121,7 @@ pub fn retrace(trip: Trip, moves: [Move]) -> Plan? {
   start = point_of(trip)
   var legs = List<Leg>(), end = start
   for move in moves {
+    // The legs so far are a way from the start to `end`.
     invariant is_way(trip.day, start, legs, end)
 
     leg = try leg_from(trip.day, end, move)

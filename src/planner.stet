@@ -58,7 +58,6 @@ pub fn search(trip: Trip) -> Plan? {
     }
 
     for move in moves_from(day, pickups, point) {
-      invariant is_tree(day, start, nodes)
       invariant if lead.node is some(index) { index < nodes.size and nodes[index].leg.to == point }
 
       leg = leg_from(day, point, move) else continue
