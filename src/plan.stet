@@ -14,6 +14,15 @@ pub type Move = walk(Direction) | board(bus: Bus, call: Size) | get_off(call: Si
 pub data Leg { from: Point, move: Move, to: Point }
 
 pub fn point_of(trip: Trip) -> Point {
+  // A plan starts where she is now, and can't count on doors that are shut.
+  claim result.time == trip.clock
+  claim match trip.position {
+    :on_foot(spot) => result.place == :on_foot(spot)
+    :aboard(seat) => result.place is :aboard(bus, next)
+      and bus == seat.bus
+      and (next > seat.call or (next == seat.call and seat.are_doors_open))
+  }
+
   place: Whereabouts = match trip.position {
     :on_foot(spot) => :on_foot(spot)
     :aboard(seat) => :aboard(seat.bus, if seat.are_doors_open { seat.call } else { seat.call + 1 })

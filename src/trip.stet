@@ -53,11 +53,19 @@ pub fn Trip.new(take day: Day, take outing: Outing) -> Trip {
   Trip { day, clock: outing.leaves, position: :on_foot(outing.from.spot), outing }
 }
 
-pub fn Trip.has_arrived(self) -> Bool { @position == :on_foot(@outing.to.spot) }
+pub fn Trip.has_arrived(self) -> Bool {
+  claim result == (@position is :on_foot(spot) and spot == @outing.to.spot)
+
+  @position == :on_foot(@outing.to.spot)
+}
 
 // The day can't change under a passenger, whose clock would jump with her bus's.
 pub fn Trip.disrupt(edit self, change: Disruption) {
   require @position is :on_foot(_)
+
+  // A surprise doesn't move her, take any time or rewrite her card.
+  claim @position == old @position and @clock == old @clock and @rides == old @rides
+  claim identical(@day.town, old @day.town)
 
   @day.disrupt(change)
 }
