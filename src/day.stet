@@ -65,13 +65,19 @@ pub data Arrival { bus: Bus, call: Size, time: Int, sign: Sign }
 
 // The buses that pull in at a spot at this time or later, the earliest first.
 pub fn Day.arrivals(self, spot: Spot, from: Int) -> List<Arrival> {
-  claim every arrival in result { @is_truthful(arrival, spot) and arrival.time >= from }
+  claim @lists_buses(result, spot, from)
 
   var found = List<Arrival>()
   for index, route in @town.network.routes {
+    invariant @has_found(found, spot, from, index, 0, [])
+
     for call, each_call in route.calls {
+      invariant @has_found(found, spot, from, index, call, [])
+
       if each_call.stop.spot != spot { continue }
-      for start in route.starts {
+      for run, start in route.starts {
+        invariant @has_found(found, spot, from, index, call, route.starts[..run])
+
         bus = Bus { route: index, start }
         time = @time_at(bus, call)
         if time >= from and @picks_up(bus, call, spot) {
@@ -85,12 +91,56 @@ pub fn Day.arrivals(self, spot: Spot, from: Int) -> List<Arrival> {
   found
 }
 
-// The sign has this bus's own number, and names the end of its route, which is still ahead of it.
+// What `arrivals` has once it has got as far as these starts, at this call of this route.
+spec fn Day.has_found(
+  self,
+  found: [Arrival],
+  spot: Spot,
+  from: Int,
+  route: Int,
+  call: Int,
+  starts: [Int],
+) -> Bool {
+  every arrival in found { @is_truthful(arrival, spot) and arrival.time >= from }
+    and every arrival: Arrival {
+      is_done = arrival.bus.route < route
+        or (arrival.bus.route == route and arrival.call < call)
+        or (arrival.bus.route == route and arrival.call == call and starts.has(arrival.bus.start))
+      if is_done and @is_truthful(arrival, spot) and arrival.time >= from { found.has(arrival) }
+    }
+}
+
+// The list has every bus that pulls in from this time on, and no other, the earliest first.
+pub spec fn Day.lists_buses(self, arrivals: [Arrival], spot: Spot, from: Int) -> Bool {
+  every arrival in arrivals { @is_truthful(arrival, spot) and arrival.time >= from }
+    and every arrival: Arrival {
+      if @is_truthful(arrival, spot) and arrival.time >= from { arrivals.has(arrival) }
+    }
+    and every later in 0..arrivals.size {
+      every earlier in 0..later { arrivals[earlier].time <= arrivals[later].time }
+    }
+}
+
+// The bus is really there in that minute. Its sign has its own number, and names the end of its
+// route, which is still ahead of it.
 pub spec fn Day.is_truthful(self, arrival: Arrival, spot: Spot) -> Bool {
   route = @town.network.routes.get(arrival.bus.route) else return false
-  last = route.calls.size - 1
-  arrival.call < last
-    and route.calls[arrival.call].stop.spot == spot
+  @pulls_in(arrival.bus, arrival.call, spot, arrival.time)
     and arrival.sign.number == route.number
-    and arrival.sign.destination == route.calls[last].stop.name
+    and arrival.sign.destination == route.calls[route.calls.size - 1].stop.name
+}
+
+// The rule for where a bus is. It reads the timetable and the day's troubles for itself.
+pub spec fn Day.pulls_in(self, bus: Bus, call: Size, spot: Spot, time: Int) -> Bool {
+  route = @town.network.routes.get(bus.route) else return false
+  route.starts.has(bus.start)
+    and @troubles.get(bus) is not some(:canceled)
+    and call + 1 < route.calls.size
+    and route.calls[call].stop.spot == spot
+    and not @closed.has(spot)
+    and time == bus.start + route.calls[call].offset + @lateness(bus)
+}
+
+pub spec fn Day.lateness(self, bus: Bus) -> Int {
+  if @troubles.get(bus) is some(:late(delay)) { delay } else { 0 }
 }

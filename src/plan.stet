@@ -48,7 +48,7 @@ pub spec fn is_possible(day: Day, leg: Leg) -> Bool {
       and not day.closed.has(spot)
       and day.troubles.get(bus) is not some(:canceled | :full)
       and leg.from.time <= leg.to.time
-      and leg.to.time == bus.start + route.calls[call].offset + lateness(day, bus)
+      and leg.to.time == bus.start + route.calls[call].offset + day.lateness(bus)
       and boarded == bus
       and next == call + 1
 
@@ -58,14 +58,10 @@ pub spec fn is_possible(day: Day, leg: Leg) -> Bool {
       and next <= call < route.calls.size
       and route.calls[call].stop.spot == spot
       and (call + 1 == route.calls.size or not day.closed.has(spot))
-      and leg.to.time == bus.start + route.calls[call].offset + lateness(day, bus)
+      and leg.to.time == bus.start + route.calls[call].offset + day.lateness(bus)
 
     else => false
   }
-}
-
-spec fn lateness(day: Day, bus: Bus) -> Int {
-  if day.troubles.get(bus) is some(:late(delay)) { delay } else { 0 }
 }
 
 // Each leg is possible, and begins where and when the one before it ends.

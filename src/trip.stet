@@ -72,13 +72,25 @@ pub fn Trip.disrupt(edit self, change: Disruption) {
 
 // The buses that are still to pull in where she's standing, including any that are there now.
 pub fn Trip.buses_to_come(self) -> List<Arrival> {
+  claim if @position is :on_foot(spot) {
+    @day.lists_buses(result, spot, @clock)
+  } else {
+    result.is_empty()
+  }
+
   :on_foot(spot) = @position else return []
   @day.arrivals(spot, @clock)
 }
 
+// The bus is at her stop in this minute, with this sign.
+pub spec fn Trip.is_here(self, arrival: Arrival) -> Bool {
+  arrival.time == @clock and @position is :on_foot(spot) and @day.is_truthful(arrival, spot)
+}
+
 pub fn Trip.buses_here(self) -> List<Arrival> {
-  claim every arrival in result {
-    arrival.time == @clock and @position is :on_foot(spot) and @day.is_truthful(arrival, spot)
+  claim every arrival in result { @is_here(arrival) }
+  claim every arrival: Arrival {
+    if @is_here(arrival) { result.has(arrival) }
   }
 
   @buses_to_come().filter(arrival => arrival.time == @clock)
