@@ -28,8 +28,8 @@ pub type Practice {
   met: Met? = none,
   // Decides all that's left to chance.
   seed: u32,
-  // How far she has looked along a line of buses that's too long for the screen.
-  buses_skipped: Size = 0,
+  // How many times she has looked further along a line of buses that's too long for the screen.
+  looks: Size = 0,
 }
   // Whatever she has done, the hints' way can be followed from where she is now.
   claim if @plan is some(way) { way.finishes(@trip, point_of(@trip)) }
@@ -65,6 +65,13 @@ pub fn Practice.hint(self) -> Hint {
       and not @trip.day.is_full(bus)
   }
 
+  // It's in the line that she's shown, with the sign that the hint tells her to look for.
+  claim if result.action is some(:board(bus, call)) {
+    sign = @trip.day.sign(bus)
+    @line_of_buses().has(Arrival { bus, call, time: @trip.clock, sign })
+      and result.instruction == "Get on the {sign.words()}."
+  }
+
   hints.next(@trip, @plan)
 }
 
@@ -76,7 +83,7 @@ pub fn Practice.act(edit self, action: Action) uses nothing {
   }
 
   @news = narrate(@trip, outcome)
-  @buses_skipped = 0
+  @looks = 0
 
   // The hints keep to one way for as long as she does, so that they don't change their mind.
   earlier = @plan
@@ -173,19 +180,44 @@ pub fn Practice.wait_for_bus(edit self) {
   }
 }
 
-// At most `count` of the buses that are here. They pull up in a new order on each trip, so that she
-// learns to read the signs and not to pick the first.
-pub fn Practice.buses_in_view(self, count: Size) -> List<Arrival> {
-  claim every arrival in result { @trip.buses_here().has(arrival) }
+// The buses that are here. They pull up in a new order on each trip, so that she learns to read the
+// signs and not to pick the first.
+fn Practice.line_of_buses(self) -> List<Arrival> {
+  claim every arrival in result { @trip.is_here(arrival) }
+  claim every arrival: Arrival {
+    if @trip.is_here(arrival) { result.has(arrival) }
+  }
 
   var buses = @trip.buses_here(), rng = random.stream(@seed, @trip.clock)
   rng.shuffle(edit buses)
-  copy buses[min(@buses_skipped, buses.size)..].first_items(count)
+  buses
 }
 
-pub fn Practice.look_further(edit self, count: Size) {
-  @buses_skipped += count
-  if @buses_skipped >= @trip.buses_here().size { @buses_skipped = 0 }
+// She sees the line `count` buses at a time.
+pub fn Practice.buses_in_view(self, count: Size) -> List<Arrival> {
+  require count > 0
+
+  claim result.size <= count and every arrival in result { @trip.is_here(arrival) }
+
+  // A line that fits is shown whole. Of a longer one, each look shows the next part, and the first
+  // comes again after the last.
+  spec line = @line_of_buses()
+  claim if line.size <= count { result == line }
+  claim every index, arrival in line {
+    if index / count == @looks % line.size.ceil_div(count) { result.has(arrival) }
+  }
+
+  buses = @line_of_buses()
+  if buses.size <= count { return buses }
+  part = @looks % buses.size.ceil_div(count)
+  copy buses[part * count..].first_items(count)
+}
+
+pub fn Practice.look_further(edit self) {
+  claim identical(self, Practice { ..old self, looks: old @looks + 1 })
+  claim @line_of_buses() == (old self).line_of_buses()
+
+  @looks += 1
 }
 
 table explain(refusal: Refusal) -> Str {

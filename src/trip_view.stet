@@ -41,7 +41,7 @@ fn show_trip(edit practice: Practice) {
     if is_letter_pressed(bus_keys[index]) { practice.act(:board(arrival.bus, arrival.call)) }
   }
 
-  if ui.is_pressed(:tab) { practice.look_further(bus_keys.size) }
+  if ui.is_pressed(:tab) { practice.look_further() }
   if ui.is_pressed(:char(' ')) {
     practice.act(if is_aboard { :ride } else { :wait })
   }

@@ -107,6 +107,36 @@ test "Tab shows the buses that don't fit" {
     != second.cut_text("Hint").0.contains(destination)
 }
 
+test "however many buses come, Tab brings each on the screen once, and its key boards it" {
+  (count, seed) = (each(4..=10), each(1..=2))
+  var town = "{town_file.invented}"
+  for number in 4..=count {
+    town.add("\nbus X{number}: 9:03\n+0 Bakery, south\n+9 Harbor, west")
+  }
+
+  var player = Player(town, seed), boarded = List<Text>()
+  _ = player.press("{to_bakery}w")
+  for _ in 0..count.ceil_div(3) {
+    screen = player.press("")
+    for index in 0..screen.count("get on this bus") {
+      // A sign's two lines are just below the top edge of its bus.
+      top = screen.lines().find_where(line => line.contains("─")) else panic("no bus")
+      [number, destination] = screen.lines()[top + 1..top + 3]
+          .map(line => { line.split_text("│").list()[2 * index + 1].trim() })
+        else panic("no sign")
+
+      var rider = Player(town, seed)
+      rider.app = player.app
+      expect rider.press("{Char('a' + u8(index))}").contains("on the {number} to {destination}.")
+      boarded.push("{number} {destination}")
+    }
+
+    _ = player.press("\t")
+  }
+
+  expect boarded.size == count and Set.of(boarded).size == count
+}
+
 test "she rings for her stop, and gets off there" {
   var player = Player()
   expect player.take_bus_to("Hospital").contains("Next stop: Library")
