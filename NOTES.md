@@ -24,6 +24,7 @@
 - A road can also be crossed at its end. A stop or a place can't be on a corner.
 - A bus stops for her only after the bell, or at the end of its route, where she has to get off.
 - The buses at a stop line up in a new order each time, and a hint names a sign and never its key.
+  If several have the hint's sign, as on a route with a loop, hers is the first, and the hint says so.
 - The easiest way is the one with the least sum of its time, its minutes of walking, and ten minutes
   for each bus. The hints keep to a way until she leaves it or falls behind.
 - It counts as a mistake only if it makes her later, adds a bus or leaves no way.

@@ -68,10 +68,15 @@ fn boarding(trip: Trip, bus: Bus, call: Size) -> Hint {
   sign = trip.day.sign(bus).words()
   time = trip.day.time_at(bus, call)
   if time == trip.clock {
+    has_twin = trip.buses_here().count(arrival => arrival.sign == trip.day.sign(bus)) > 1
     return Hint {
       action: :board(bus, call),
       instruction: "Get on the {sign}.",
-      reason: "Check both the number and the name on the sign.",
+      reason: if has_twin {
+        "More than one bus has this sign. Take the first of them."
+      } else {
+        "Check both the number and the name on the sign."
+      },
     }
   }
 

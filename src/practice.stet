@@ -65,10 +65,11 @@ pub fn Practice.hint(self) -> Hint {
       and not @trip.day.is_full(bus)
   }
 
-  // It's in the line that she's shown, with the sign that the hint tells her to look for.
+  // In the line that she's shown, it's the first with the sign that the hint tells her to look for.
   claim if result.action is some(:board(bus, call)) {
     sign = @trip.day.sign(bus)
-    @line_of_buses().has(Arrival { bus, call, time: @trip.clock, sign })
+    @line_of_buses().first_where(arrival => arrival.sign == sign)
+        == Arrival { bus, call, time: @trip.clock, sign }
       and result.instruction == "Get on the {sign.words()}."
   }
 
@@ -188,9 +189,32 @@ fn Practice.line_of_buses(self) -> List<Arrival> {
     if @trip.is_here(arrival) { result.has(arrival) }
   }
 
+  // A route that passes a stop twice can bring two buses with one sign. Hers comes first.
+  claim if @bus_to_catch() is some(hers) and @trip.is_here(hers) {
+    result.first_where(arrival => arrival.sign == hers.sign) == hers
+  }
+
   var buses = @trip.buses_here(), rng = random.stream(@seed, @trip.clock)
   rng.shuffle(edit buses)
+  if @bus_to_catch() is some(hers) { put_first_of_its_sign(edit buses, hers) }
   buses
+}
+
+fn Practice.bus_to_catch(self) -> Arrival? {
+  leg = try (try @plan).legs.first()
+  :board(bus, call) = leg.move else return none
+  Arrival { bus, call, time: leg.to.time, sign: @trip.day.sign(bus) }
+}
+
+fn put_first_of_its_sign(edit buses: [Arrival], hers: Arrival) {
+  claim is_permutation(buses, old buses)
+  claim if (old buses).has(hers) {
+    buses.first_where(arrival => arrival.sign == hers.sign) == hers
+  }
+
+  place = buses.find(hers) else return
+  twin = buses[..place].find_where(arrival => arrival.sign == hers.sign) else return
+  buses.swap(twin, place)
 }
 
 // She sees the line `count` buses at a time.

@@ -1,4 +1,4 @@
-import ./samples { bus, choices, maple_bay, random_trip, time }
+import ./samples { bus, choices, maple_bay, random_trip, time, town_from }
 
 fn first_trip() -> Practice {
   day = maple_bay()
@@ -98,6 +98,34 @@ test "a long wait comes with the offer of the phone" {
   practice = Practice(day, Outing { ..day.town.outings[0], leaves: time("5:00") }, 1)
   expect practice.advice().ends_with("You can press P to call Sam.")
   expect not first_trip().advice().contains("call Sam")
+}
+
+// At 8:10 two buses at the bridge say "9 to Mill", and one of them has been to the church already.
+const town_with_a_loop = """
+  street Fore Hill: A1 Z1
+  stop Bridge: B1 south
+  stop Church: P1 south
+  stop Mill: Z1 south
+  place Home: A1 south
+  place Choir: Q1 south
+  bus 9: 8:00 to 9:00 every 10
+  +0 Bridge
+  +5 Church
+  +10 Bridge
+  +15 Mill
+  trip Home to Choir: 8:08
+  """
+
+test "of two buses with the hint's sign, the first is hers" {
+  town = town_from(town_with_a_loop)
+  var practice = Practice(Day { town }, town.outings[0], u32(each(0..10)))
+  practice.follow_hints(until: "Get on")
+  [first, second] = practice.buses_in_view(3) else panic("there aren't two buses")
+  expect first.sign == second.sign
+  advice = practice.advice()
+  practice.act(:board(first.bus, first.call))
+  expect not practice.is_setback
+  expect advice == "Get on the 9 to Mill. More than one bus has this sign. Take the first of them."
 }
 
 test "after any mistakes, the hints get her there or say to call" (seed: u32, in_maple_bay: Bool) {
