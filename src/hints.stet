@@ -12,6 +12,10 @@ const long_wait = 30
 pub data Hint { action: Action?, instruction: Text, reason: Text }
 
 pub fn next(trip: Trip, way: Plan?) -> Hint {
+  if trip.has_arrived() {
+    return Hint { action: none, instruction: "You have arrived.", reason: "" }
+  }
+
   helper = trip.day.town.helper.name
   plan = way else return Hint {
     action: none,
@@ -19,8 +23,7 @@ pub fn next(trip: Trip, way: Plan?) -> Hint {
     reason: "No bus will get you to {trip.outing.to.name} from here today. It's good to ask for help.",
   }
 
-  leg = plan.legs.first()
-    else return Hint { action: none, instruction: "You have arrived.", reason: "" }
+  leg = plan.legs.first() else panic("a plan ends where she's going")
   var hint = match (leg.move, trip.position) {
     (:walk(direction), _) => walking(trip, plan, direction)
     (:board(bus, call), _) => boarding(trip, bus, call)

@@ -54,8 +54,14 @@ pub fn Practice.new(take day: Day, take outing: Outing, seed: u32) -> Practice {
 pub fn Practice.card(self) -> Card? { card.of(@trip, @usual_rides) }
 
 pub fn Practice.hint(self) -> Hint {
-  // She's left without a next step only if the hints have no way, or she has arrived.
-  claim if result.action is none { @plan is none or @trip.has_arrived() }
+  // She has a next step unless she has arrived, or the hints have no way and say to phone.
+  claim (result.action is none) == (@plan is none or @trip.has_arrived())
+  claim if @plan is none and not @trip.has_arrived() {
+    result.instruction == "Press P to call {@trip.day.town.helper.name}."
+  }
+
+  // The step is never one that would be refused.
+  claim if result.action is some(action) { @trip.allows(action) }
 
   // If she's told to get on a bus, it's at her stop this minute and will take her.
   claim if result.action is some(:board(bus, call)) {

@@ -96,10 +96,32 @@ pub fn Trip.buses_here(self) -> List<Arrival> {
   @buses_to_come().filter(arrival => arrival.time == @clock)
 }
 
+// The rule for what she can do next.
+pub spec fn Trip.allows(self, action: Action) -> Bool {
+  match (@position, action) {
+    (:on_foot(spot), _) if spot == @outing.to.spot => false
+    (:on_foot(spot), :walk(direction)) => @day.town.streets.neighbor(spot, direction) is not none
+    (:on_foot(spot), :board(bus, call)) =>
+      @day.pulls_in(bus, call, spot, @clock) and @day.troubles.get(bus) is not some(:full)
+    (:on_foot(_), :wait) | (:aboard(_), :ring) => true
+    (:aboard(seat), :ride) => seat.call + 1 < @day.route(seat.bus).calls.size
+    (:aboard(seat), :get_off) => seat.are_doors_open
+    else => false
+  }
+}
+
 pub fn Trip.act(edit self, action: Action) -> Outcome fails Refusal {
+  claim succeeds == (old self).allows(action)
+  claim identical(@day, old @day) and @outing == old @outing
+
   // Time never runs backward, and a key that's refused costs nothing.
   claim @clock >= old @clock
   claim if fails { identical(self, old self) }
+
+  // She never finds herself on a bus that's canceled, or that was too full to take her.
+  claim if old @position is :on_foot(_) and @position is :aboard(seat) {
+    @day.troubles.get(seat.bus) is not some(:canceled | :full)
+  }
 
   // She gets on the bus that she chose, at the stop where she's standing and while it's there.
   claim if old @position is :on_foot(spot) and @position is :aboard(seat) {
@@ -114,6 +136,17 @@ pub fn Trip.act(edit self, action: Action) -> Outcome fails Refusal {
     after.bus == before.bus
       and after.on == before.on
       and after.call == before.call + if succeeds and action is :ride { 1 } else { 0 }
+  }
+
+  // The doors open at the end of the route, or else at the first open stop after she has rung.
+  claim if succeeds and action is :ring { @position is :aboard(seat) and seat.has_rung }
+  claim if succeeds and action is :ride and old @position is :aboard(before) {
+    calls = @day.route(before.bus).calls
+    @position is :aboard(after)
+      and after.are_doors_open
+        == (after.call + 1 == calls.size
+          or (before.has_rung and not @day.closed.has(calls[after.call].stop.spot)))
+      and after.has_rung == (before.has_rung and not after.are_doors_open)
   }
 
   // A ride is recorded as she steps off, and nothing else changes the record.

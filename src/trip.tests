@@ -64,6 +64,7 @@ test "a late bus comes late, a canceled one never comes, and a full one can't be
   var trip = from_bakery(day, "9:03")
   expect signs_here(trip) == ["21 to College"]
   expect trip.act(:board(full, 1)) fails :bus_is_full
+  expect trip.act(:board(bus(day, "12 to Market", "9:00"), 1)) fails :no_such_bus
   act_all(edit trip, [:wait])
   expect signs_here(trip) == ["12 to Hospital"]
 }
