@@ -34,6 +34,11 @@ pub type Practice {
   // Whatever she has done, the hints' way can be followed from where she is now.
   claim if @plan is some(way) { way.finishes(@trip, point_of(@trip)) }
 
+  // Nothing that the screen can ask for turns the clock back, or changes where she's going.
+  claim every method {
+    @trip.clock >= old @trip.clock and @trip.outing == old @trip.outing
+  }
+
   // She only meets a surprise that her helper has allowed.
   claim every surprise in @waiting { @trip.day.town.surprises.has(surprise) }
   claim if @met is some(met) { @trip.day.town.surprises.has(met.surprise) }
@@ -83,6 +88,15 @@ pub fn Practice.hint(self) -> Hint {
 }
 
 pub fn Practice.act(edit self, action: Action) uses nothing {
+  claim @trip.clock == (old @trip).clock_after(action)
+  claim if not (old @trip).allows(action) { identical(@trip, old @trip) }
+  claim if action is :wait {
+    @trip.position == old @trip.position and @trip.rides == old @trip.rides
+  }
+
+  // The day never changes without her being told.
+  claim @is_setback or identical(@trip.day, old @trip.day)
+
   @is_setback = false
   outcome = @trip.act(action) catch refusal {
     @news = explain(refusal)
@@ -110,6 +124,11 @@ pub fn Practice.act(edit self, action: Action) uses nothing {
 
 // Springs the first of the waiting surprises that can happen here, if its moment has come.
 fn Practice.spring_surprise(edit self) {
+  claim @trip.clock == old @trip.clock
+    and @trip.position == old @trip.position
+    and @trip.rides == old @trip.rides
+  claim @is_setback or identical(@trip.day, old @trip.day)
+
   if @trip.rides.size < @rides_before_surprise { return }
   way = @plan else return
   surprise = @waiting.last() else return
@@ -174,6 +193,22 @@ fn name_mistake(before: Plan, outcome: Outcome) -> Str {
 
 // Waits until the next bus pulls in, whatever its sign, so that she can't wait too long.
 pub fn Practice.wait_for_bus(edit self) {
+  claim @trip.position == old @trip.position and @trip.rides == old @trip.rides
+
+  // No bus comes and goes while she waits.
+  claim every arrival: Arrival {
+    if (old @trip).is_coming(arrival) { @trip.clock <= arrival.time }
+  }
+
+  // If one is coming, time passes until a bus is here or there's news. Otherwise none passes.
+  claim if (any arrival: Arrival { (old @trip).is_coming(arrival) })
+      and not (old @trip).has_arrived() {
+    @trip.clock > old @trip.clock
+      and (@is_setback or any arrival: Arrival { @trip.is_here(arrival) })
+  } else {
+    identical(@trip, old @trip)
+  }
+
   next = @trip.buses_to_come().first_where(arrival => arrival.time > @trip.clock) else {
     @news = "No bus is coming to where you are."
     @is_setback = false
@@ -181,7 +216,16 @@ pub fn Practice.wait_for_bus(edit self) {
   }
 
   // The wait also ends at a setback, so that she sees the news.
-  for _ in 0..next.time - @trip.clock {
+  prove @trip.is_coming(next)
+  for minute in 0..next.time - @trip.clock {
+    invariant @trip.position == old @trip.position and @trip.rides == old @trip.rides
+    invariant identical(@trip.day, old @trip.day)
+    invariant if (old @trip).has_arrived() {
+      identical(@trip, old @trip)
+    } else {
+      @trip.clock == old @trip.clock + minute
+    }
+
     @act(:wait)
     if @is_setback { break }
   }

@@ -1,4 +1,4 @@
-import ./samples { bus, choices, maple_bay, random_trip, time, town_from }
+import ./samples { bus, choices, from_bakery, maple_bay, random_trip, time, town_from }
 
 fn first_trip() -> Practice {
   day = maple_bay()
@@ -98,6 +98,16 @@ test "a long wait comes with the offer of the phone" {
   practice = Practice(day, Outing { ..day.town.outings[0], leaves: time("5:00") }, 1)
   expect practice.advice().ends_with("You can press P to call Sam.")
   expect not first_trip().advice().contains("call Sam")
+}
+
+test "W waits for the next bus, whatever its sign, and takes no time if none is coming" {
+  day = maple_bay()
+  (from, until) = each(("8:44", "9:03"), ("9:02", "9:03"), ("9:03", "9:23"), ("21:03", "21:03"))
+  trip = from_bakery(day, from)
+  var practice = Practice(day, Outing { ..trip.outing, to: day.town.outings[1].to }, 1)
+  practice.wait_for_bus()
+  expect practice.trip.clock == time(until)
+  expect practice.news.starts_with("No bus is coming") == (from == until)
 }
 
 // At 8:10 two buses at the bridge say "9 to Mill", and one of them has been to the church already.

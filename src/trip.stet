@@ -87,6 +87,11 @@ pub spec fn Trip.is_here(self, arrival: Arrival) -> Bool {
   arrival.time == @clock and @position is :on_foot(spot) and @day.is_truthful(arrival, spot)
 }
 
+// The bus will be at her stop in a later minute.
+pub spec fn Trip.is_coming(self, arrival: Arrival) -> Bool {
+  arrival.time > @clock and @position is :on_foot(spot) and @day.is_truthful(arrival, spot)
+}
+
 pub fn Trip.buses_here(self) -> List<Arrival> {
   claim every arrival in result { @is_here(arrival) }
   claim every arrival: Arrival {
@@ -110,12 +115,24 @@ pub spec fn Trip.allows(self, action: Action) -> Bool {
   }
 }
 
+// The rule for how long each thing takes.
+pub spec fn Trip.clock_after(self, action: Action) -> Int {
+  if not @allows(action) { return @clock }
+  match (@position, action) {
+    (_, :walk(_) | :wait) => @clock + 1
+    (:aboard(seat), :ride) =>
+      seat.bus.start + @day.route(seat.bus).calls[seat.call + 1].offset + @day.lateness(seat.bus)
+    else => @clock
+  }
+}
+
 pub fn Trip.act(edit self, action: Action) -> Outcome fails Refusal {
   claim succeeds == (old self).allows(action)
   claim identical(@day, old @day) and @outing == old @outing
 
   // Time never runs backward, and a key that's refused costs nothing.
   claim @clock >= old @clock
+  claim @clock == (old self).clock_after(action)
   claim if fails { identical(self, old self) }
 
   // She never finds herself on a bus that's canceled, or that was too full to take her.

@@ -12,6 +12,13 @@ import ./widgets { is_letter_pressed }
 
 // This runs again after every key, so the state may change only inside a handler.
 pub fn show(edit app: App) {
+  // However often the screen is drawn, her trip and its clock stay as they are until a key is
+  // pressed.
+  claim if old app.screen is :practicing(before) {
+    ui.is_pressed returned true
+      or (app.screen is :practicing(after) and identical(after.trip, before.trip))
+  }
+
   match edit app.screen {
     :trips => trip_list(edit app)
     :helper => helper_view.show(edit app)
