@@ -36,6 +36,15 @@ pub fn App.use_town(edit self, take town: Frozen<Town>) {
 
 // Starts the selected trip, if the town has one.
 pub fn App.start_trip(edit self) {
+  // Each trip begins on a day when nothing has gone wrong, in the town as the helper has it now.
+  claim if @town.outings.get(@selected_trip) is some(outing) {
+    @screen is :practicing(practice)
+      and practice.trip.outing == outing
+      and identical(practice.day_at_start.town, old @town)
+      and practice.day_at_start.troubles.is_empty()
+      and practice.day_at_start.closed.is_empty()
+  }
+
   outing = @town.outings.get(@selected_trip) else return
   seed = u32.wrap(@rng.next())
   @go_to(:practicing(Practice(Day { town: @town }, outing, seed)))

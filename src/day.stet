@@ -12,9 +12,45 @@ pub data Day { town: Frozen<Town>, troubles: Map<Bus, Trouble> = Map(), closed: 
 
 pub type Disruption = delays(List<(Bus, Size)>) | cancellation(Bus) | crowding(Bus) | closure(Spot)
 
+// The day is an earlier one with this change, and no other.
+pub spec fn Day.results_from(self, before: Day, change: Disruption) -> Bool {
+  identical(@town, before.town)
+    and every spot: Spot {
+      @closed.has(spot) == (before.closed.has(spot) or change == :closure(spot))
+    }
+    and every bus: Bus {
+      match change {
+        :cancellation(named) if named == bus => @troubles.get(bus) is some(:canceled)
+        :crowding(named) if named == bus => @troubles.get(bus) is some(:full)
+        :delays(delays) if delays.any(delay => delay.0 == bus) => @troubles.get(bus)
+            is some(:late(late))
+          and late
+            == before.lateness(bus) + delays.sum(delay => if delay.0 == bus { delay.1 } else { 0 })
+        else => @troubles.get(bus) == before.troubles.get(bus)
+      }
+    }
+}
+
 pub fn Day.disrupt(edit self, change: Disruption) {
+  claim @results_from(old self, change)
+
   match change {
-    :delays(delays) => for (bus, delay) in delays { @troubles[bus] = :late(@delay(bus) + delay) }
+    :delays(delays) => for index, (bus, delay) in delays {
+      invariant identical(@town, old @town) and identical(@closed, old @closed)
+      invariant every other: Bus {
+        if delays[..index].any(done => done.0 == other) {
+          @troubles.get(other) is some(:late(late))
+            and late
+              == (old self).lateness(other)
+                + delays[..index].sum(done => if done.0 == other { done.1 } else { 0 })
+        } else {
+          @troubles.get(other) == (old @troubles).get(other)
+            and delays[..index].sum(done => if done.0 == other { done.1 } else { 0 }) == 0
+        }
+      }
+
+      @troubles[bus] = :late(@delay(bus) + delay)
+    }
     :cancellation(bus) => @troubles[bus] = :canceled
     :crowding(bus) => @troubles[bus] = :full
     :closure(spot) => @closed.add(spot)

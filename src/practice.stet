@@ -1,10 +1,11 @@
 // A trip with a trainer beside it, who says what has just happened.
 import random
 import ./card { Card }
-import ./day { Arrival, Day }
+import ./day { Arrival, Bus, Day }
 import ./hints { Hint }
 import ./plan { Plan, point_of, retrace }
 import ./planner
+import ./streets { Spot }
 import ./surprises
 import ./town { Outing, Surprise }
 import ./trip { Action, Outcome, Refusal, Ride, Trip }
@@ -26,6 +27,7 @@ pub type Practice {
   waiting: List<Surprise>,
   rides_before_surprise: Int,
   met: Met? = none,
+  pub readonly day_at_start: ProofOnly<Day>,
   // Decides all that's left to chance.
   seed: u32,
   // How many times she has looked further along a line of buses that's too long for the screen.
@@ -43,15 +45,39 @@ pub type Practice {
   claim every surprise in @waiting { @trip.day.town.surprises.has(surprise) }
   claim if @met is some(met) { @trip.day.town.surprises.has(met.surprise) }
 
+  // The day stays as it began, but for the work of that one surprise.
+  claim match @met {
+    none => identical(@trip.day, @day_at_start)
+    some(met) => surprises.explains(met.surprise, @day_at_start, @trip.day) and @waiting.is_empty()
+  }
+
+  claim every method {
+    identical(@day_at_start, old @day_at_start) and (old @met is none or @met == old @met)
+  }
+
 // Each trip has one surprise, if any is allowed, and it may come at any of the trip's buses.
 pub fn Practice.new(take day: Day, take outing: Outing, seed: u32) -> Practice {
+  claim identical(result.day_at_start, old day) and result.trip.outing == old outing
+  claim result.trip.clock == (old outing).leaves
+    and result.trip.position == :on_foot((old outing).from.spot)
+    and result.trip.rides.is_empty()
+
   trip = Trip(day, outing)
   plan = planner.search(trip)
   usual_rides = plan.map(way => way.rides()) else []
   var waiting = copy trip.day.town.surprises, rng = random.new(seed)
   rng.shuffle(edit waiting)
   rides_before_surprise = rng.below(max(usual_rides.size, 1))
-  var practice = Practice { trip, plan, usual_rides, waiting, rides_before_surprise, seed }
+  var practice = Practice {
+    trip,
+    plan,
+    usual_rides,
+    waiting,
+    rides_before_surprise,
+    day_at_start: proof_only(old day),
+    seed,
+  }
+
   practice.spring_surprise()
   practice
 }
@@ -150,6 +176,23 @@ fn Practice.spring_surprise(edit self) {
         @shows_hints = true
       }
     }
+  }
+}
+
+// However she plays, nothing goes wrong that the helper hasn't allowed.
+pub proof fn meets_only_what_is_allowed(practice: Practice, bus: Bus, spot: Spot) {
+  require practice.day_at_start.troubles.is_empty() and practice.day_at_start.closed.is_empty()
+
+  spec day = practice.trip.day
+  spec allowed = practice.day_at_start.town.surprises
+  claim if allowed.is_empty() { identical(day, practice.day_at_start) }
+  claim if practice.is_display_broken() { allowed.has(:broken_display) }
+  claim if day.closed.has(spot) { allowed.has(:closed_stop) }
+  claim match day.troubles.get(bus) {
+    some(:late(_)) => allowed.has(:late_bus) or allowed.has(:buses_together)
+    some(:canceled) => allowed.has(:canceled_bus)
+    some(:full) => allowed.has(:full_bus)
+    none => true
   }
 }
 

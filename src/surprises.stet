@@ -1,10 +1,11 @@
 // What each surprise does. They're aimed at the bus that she's about to take, since one that she
 // never met would teach her nothing.
 import random
-import ./day { Arrival, Disruption }
+import ./day { Arrival, Bus, Day, Disruption }
 import ./minutes
-import ./plan { Plan }
+import ./plan { Plan, point_of }
 import ./planner
+import ./streets { Spot }
 import ./town { Surprise }
 import ./trip { Trip }
 
@@ -13,9 +14,47 @@ const bunching_range = 20
 
 pub type Timing = not_yet | impossible | now(change: Disruption?, news: Text)
 
+// The rule for surprises. All that's different from the start of the trip is this one's kind of
+// trouble.
+pub spec fn explains(surprise: Surprise, at_start: Day, now: Day) -> Bool {
+  identical(now.town, at_start.town)
+    and every spot: Spot {
+      now.closed.has(spot) == at_start.closed.has(spot)
+        or (surprise is :closed_stop and now.closed.has(spot))
+    }
+    and every bus: Bus {
+      now.troubles.get(bus) == at_start.troubles.get(bus) or match now.troubles.get(bus) {
+        some(:late(delay)) =>
+          surprise is :late_bus | :buses_together and delay >= at_start.lateness(bus)
+        some(:canceled) => surprise is :canceled_bus
+        some(:full) => surprise is :full_bus
+        none => false
+      }
+    }
+}
+
+// The change is the one that the surprise is named for, and it's aimed at the bus that her way
+// takes next.
+spec fn is_named_for(surprise: Surprise, change: Disruption?, way: Plan) -> Bool {
+  if surprise is :broken_display { return change is none }
+  leg = way.legs.first() else return false
+  :board(hers, _) = leg.move else return false
+  match (surprise, change) {
+    (:late_bus, some(:delays(delays))) =>
+      delays.size == 1 and delays[0].0 == hers and 4 <= delays[0].1 <= 12
+    (:buses_together, some(:delays(delays))) => 2 <= delays.size <= 3 and delays[0].0 == hers
+    (:canceled_bus, some(:cancellation(bus))) | (:full_bus, some(:crowding(bus))) => bus == hers
+    (:closed_stop, some(:closure(spot))) => leg.from.place == :on_foot(spot)
+    else => false
+  }
+}
+
 // Says whether a surprise can happen now, and what it would change.
 pub fn consider(surprise: Surprise, trip: Trip, way: Plan, edit rng: random.Rng) -> Timing {
+  proved require way.finishes(trip, point_of(trip))
+
   claim if result is :now(some(_), _) { trip.position is :on_foot(_) }
+  claim if result is :now(change, _) { is_named_for(surprise, change, way) }
 
   if trip.position is :aboard(_) {
     if surprise is not :broken_display { return :not_yet }
@@ -43,8 +82,14 @@ pub fn consider(surprise: Surprise, trip: Trip, way: Plan, edit rng: random.Rng)
 
 // Holds up her bus and up to two with other signs, until they all come at once.
 fn bunch(trip: Trip, hers: Arrival) -> Timing {
+  claim if result is :now(change, _) {
+    change is some(:delays(delays)) and 2 <= delays.size <= 3 and delays[0].0 == hers.bus
+  }
+
   var group: List<Arrival> = [hers]
   for other in trip.buses_to_come() {
+    invariant 1 <= group.size <= 3 and group[0] == hers
+
     // One that's here already, such as the bus that she has just left, can't be held up.
     if other.time == trip.clock { continue }
     is_near = (other.time - hers.time).abs() <= bunching_range
@@ -54,7 +99,12 @@ fn bunch(trip: Trip, hers: Arrival) -> Timing {
   }
 
   var together = hers.time
-  for member in group { together = max(together, member.time) }
+  for member in group {
+    invariant group.size > 1 or together == hers.time
+
+    together = max(together, member.time)
+  }
+
   if group.all(member => member.time == together) { return :impossible }
   :now(
     :delays(group.map(member => (member.bus, Size(together - member.time)))),
@@ -64,6 +114,8 @@ fn bunch(trip: Trip, hers: Arrival) -> Timing {
 
 // The lesson is to find another stop, so this one closes only if there's another that will do.
 fn close_stop(trip: Trip, hers: Arrival) -> Timing {
+  proved require trip.position is :on_foot(_)
+
   stop = trip.day.stop(hers.bus, hers.call)
   var trial = copy trip
   trial.disrupt(:closure(stop.spot))

@@ -61,11 +61,11 @@ pub fn Trip.has_arrived(self) -> Bool {
 
 // The day can't change under a passenger, whose clock would jump with her bus's.
 pub fn Trip.disrupt(edit self, change: Disruption) {
-  require @position is :on_foot(_)
+  proved require @position is :on_foot(_)
 
   // A surprise doesn't move her, take any time or rewrite her card.
   claim @position == old @position and @clock == old @clock and @rides == old @rides
-  claim identical(@day.town, old @day.town)
+  claim @outing == old @outing and @day.results_from(old @day, change)
 
   @day.disrupt(change)
 }
