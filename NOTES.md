@@ -6,6 +6,8 @@
   If its stops aren't those of the first hint's way, the card says that it isn't the usual way.
 - **When will no bus do?** A trip has no deadline. No bus will do once there's no way left that day
   without a walk longer than the helper allows. After a long wait, the hint offers the phone too.
+- **Is a wait a rest?** Here it isn't. If she has walked to a stop and her bus is canceled, the walk
+  to another stop is added to the first, and if that's too far the hint is to phone.
 
 ## Rules that must always hold
 1. A hint never sends me to a bus that I can't reach in time, or that won't let me on.
@@ -29,7 +31,8 @@
   for each bus. The hints keep to a way until she leaves it or falls behind.
 - It counts as a mistake only if it makes her later, adds a bus or leaves no way.
 - The longest walk is ten minutes unless the helper says otherwise. It limits just the hints, and is
-  counted from where she last left their way or got off a bus.
+  counted from where she last took a step of her own or got off a bus. Waiting, missing a bus and
+  meeting a surprise don't start the count again.
 - A wait of over 30 minutes counts as long. Phoning can end a trip, with praise but with no card.
 - A trip has at most one surprise, which is aimed at her own bus or stop. A late bus is 4 to 12
   minutes late. A stop closes only if there's another way, but other surprises can leave her with none.

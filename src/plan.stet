@@ -6,16 +6,17 @@ import ./trip { Ride, Trip }
 // On a bus, `next` is the first call at which she could still get off.
 pub type Whereabouts = on_foot(Spot) | aboard(bus: Bus, next: Size)
 
-pub data Point { place: Whereabouts, time: Int }
+// `walked` is the minutes that the hints have had her walk, at a stretch, to get here.
+pub data Point { place: Whereabouts, time: Int, walked: Size = 0 }
 
 // To board includes waiting for the bus, and to get off includes riding that far.
 pub type Move = walk(Direction) | board(bus: Bus, call: Size) | get_off(call: Size)
 
 pub data Leg { from: Point, move: Move, to: Point }
 
-pub fn point_of(trip: Trip) -> Point {
+pub fn point_of(trip: Trip, walked: Size) -> Point {
   // A plan starts where she is now, and can't count on doors that are shut.
-  claim result.time == trip.clock
+  claim result.time == trip.clock and result.walked == walked
   claim match trip.position {
     :on_foot(spot) => result.place == :on_foot(spot)
     :aboard(seat) => result.place is :aboard(bus, next)
@@ -28,15 +29,19 @@ pub fn point_of(trip: Trip) -> Point {
     :aboard(seat) => :aboard(seat.bus, if seat.are_doors_open { seat.call } else { seat.call + 1 })
   }
 
-  Point { place, time: trip.clock }
+  Point { place, time: trip.clock, walked }
 }
 
 // The rule for hints. It reads the timetable for itself, and shares only the sidewalks with the
 // code that it judges.
 pub spec fn is_possible(day: Day, leg: Leg) -> Bool {
   match (leg.from.place, leg.move, leg.to.place) {
-    (:on_foot(spot), :walk(direction), :on_foot(next)) =>
-      day.town.streets.neighbor(spot, direction) == next and leg.to.time == leg.from.time + 1
+    // The step doesn't take her beyond the helper's longest walk.
+    (:on_foot(spot), :walk(direction), :on_foot(next)) => day.town.streets.neighbor(spot, direction)
+        == next
+      and leg.to.time == leg.from.time + 1
+      and leg.to.walked == leg.from.walked + 1
+      and leg.to.walked <= day.town.longest_walk
 
     // She's at the bus's own stop by the time that it comes, and it will let her on.
     (:on_foot(spot), :board(bus, call), :aboard(boarded, next)) => day.town.network.routes.get(
@@ -51,6 +56,7 @@ pub spec fn is_possible(day: Day, leg: Leg) -> Bool {
       and leg.to.time == bus.start + route.calls[call].offset + day.lateness(bus)
       and boarded == bus
       and next == call + 1
+      and leg.to.walked == 0
 
     // The stop is still ahead, and the bus will let her off there.
     (:aboard(bus, next), :get_off(call), :on_foot(spot)) => day.town.network.routes.get(bus.route)
@@ -59,6 +65,7 @@ pub spec fn is_possible(day: Day, leg: Leg) -> Bool {
       and route.calls[call].stop.spot == spot
       and (call + 1 == route.calls.size or not day.closed.has(spot))
       and leg.to.time == bus.start + route.calls[call].offset + day.lateness(bus)
+      and leg.to.walked == 0
 
     else => false
   }
@@ -100,9 +107,10 @@ pub fn leg_from(day: Day, from: Point, move: Move) -> Leg? {
   }
 
   to = match (from.place, move) {
-    (:on_foot(spot), :walk(direction)) => Point {
+    (:on_foot(spot), :walk(direction)) if from.walked < day.town.longest_walk => Point {
       place: :on_foot(try day.town.streets.neighbor(spot, direction)),
       time: from.time + 1,
+      walked: from.walked + 1,
     }
     (:on_foot(spot), :board(bus, call)) => {
       if not day.picks_up(bus, call, spot) or day.is_full(bus) { return none }
@@ -120,10 +128,10 @@ pub fn leg_from(day: Day, from: Point, move: Move) -> Leg? {
 }
 
 // Times some moves again from where she is now. Returns none if they no longer get her there.
-pub fn retrace(trip: Trip, moves: [Move]) -> Plan? {
-  claim if result is some(plan) { plan.finishes(trip, point_of(trip)) }
+pub fn retrace(trip: Trip, walked: Size, moves: [Move]) -> Plan? {
+  claim if result is some(plan) { plan.finishes(trip, point_of(trip, walked)) }
 
-  start = point_of(trip)
+  start = point_of(trip, walked)
   var legs = List<Leg>(), end = start
   for move in moves {
     // The legs so far are a way from the start to `end`.

@@ -11,19 +11,20 @@ import ./trip { Trip }
 // change of bus just to save a few minutes.
 const boarding_effort = 10
 
-data Cost { time: Int, effort: Int, walk_left: Int }
+data Cost { time: Int, effort: Int, walked: Size }
 
 fn Cost.is_as_good_as(self, other: Cost) -> Bool {
-  @time <= other.time and @effort <= other.effort and @walk_left >= other.walk_left
+  @time <= other.time and @effort <= other.effort and @walked <= other.walked
 }
 
-fn Cost.after(self, leg: Leg, longest_walk: Int) -> Cost {
-  time = leg.to.time
-  match leg.move {
-    :walk(_) => Cost { time, effort: @effort + 1, walk_left: @walk_left - 1 }
-    :board(_, _) => Cost { time, effort: @effort + boarding_effort, walk_left: longest_walk }
-    :get_off(_) => Cost { ..self, time }
-  }
+table effort_of(move: Move) -> Int {
+  :walk(_)     => 1
+  :board(_, _) => boarding_effort
+  :get_off(_)  => 0
+}
+
+fn cost_at(point: Point, effort: Int) -> Cost {
+  Cost { time: point.time, effort, walked: point.walked }
 }
 
 // A leg, and the node of the leg before it. The first leg of a way has none.
@@ -38,17 +39,15 @@ fn comes_first(one: Lead, other: Lead) -> Bool {
     < (other.cost.time + other.cost.effort, other.node else 0)
 }
 
-// Returns none if no way is left today.
-pub fn search(trip: Trip) -> Plan? {
-  claim if result is some(plan) { plan.finishes(trip, point_of(trip)) }
+// Returns none if no way is left today. `walked` is how much of her longest walk she has used up.
+pub fn search(trip: Trip, walked: Size = 0) -> Plan? {
+  claim if result is some(plan) { plan.finishes(trip, point_of(trip, walked)) }
 
   day = trip.day
-  start = point_of(trip)
+  start = point_of(trip, walked)
   pickups = pickups_by_spot(day)
-  longest_walk = day.town.longest_walk
   var nodes = List<Node>(), costs = Map<Whereabouts, List<Cost>>(), leads = Heap<Lead>()
-  first_cost = Cost { time: start.time, effort: 0, walk_left: longest_walk }
-  leads.push(Lead { cost: first_cost, node: none }, comes_first)
+  leads.push(Lead { cost: cost_at(start, 0), node: none }, comes_first)
   while leads.pop(comes_first) is some(lead) {
     invariant is_tree(day, start, nodes)
 
@@ -61,10 +60,8 @@ pub fn search(trip: Trip) -> Plan? {
       invariant if lead.node is some(index) { index < nodes.size and nodes[index].leg.to == point }
 
       leg = leg_from(day, point, move) else continue
-      cost = lead.cost.after(leg, longest_walk)
-      if cost.walk_left < 0 or not admit(edit costs.get_or_insert(leg.to.place, []), cost) {
-        continue
-      }
+      cost = cost_at(leg.to, lead.cost.effort + effort_of(move))
+      if not admit(edit costs.get_or_insert(leg.to.place, []), cost) { continue }
 
       leads.push(Lead { cost, node: nodes.size }, comes_first)
       nodes.push(Node { leg, parent: lead.node })

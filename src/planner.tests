@@ -63,10 +63,10 @@ test "a closed stop isn't used" {
 
 // The least time plus effort of any way to arrive, found by trying every key in every situation.
 // It knows nothing of plans, and asks only the rules of a trip.
-fn best_by_playing(first: Trip) -> Int? {
+fn best_by_playing(first: Trip, already_walked: Size) -> Int? {
   var best: Int? = none
   var efforts = Map<(Position, Int, Int), Int>(), to_try = Deque<(Trip, Int, Int)>()
-  to_try.push_back((first, 0, 0))
+  to_try.push_back((first, already_walked, 0))
   while to_try.pop_front() is some((trip, walked, effort)) {
     // No bus of a random town runs after minute 56.
     if trip.clock > max(first.clock, 60) + 6 or walked > trip.day.town.longest_walk { continue }
@@ -97,11 +97,13 @@ test "after any wandering, a way is found if there is one, and it's the easiest"
     _ = trip.act(options[rng.below(options.size)]) catch _ { continue }
   }
 
-  score = search(trip).map(way => {
+  longest = trip.day.town.longest_walk
+  walked = if trip.position is :on_foot(_) { each(0, Size(rng.below(longest + 1))) } else { 0 }
+  score = search(trip, walked).map(way => {
     way.end.time + way.legs.count(leg => leg.move is :walk(_)) + 10 * way.bus_count()
   })
 
-  expect score == best_by_playing(trip)
+  expect score == best_by_playing(trip, walked)
 }
 
 test "random trips need no bus, one bus or several, or have no way" {

@@ -17,6 +17,8 @@ pub type Practice {
   pub readonly trip: Trip,
   // The way that the hints follow, or none if there's no way left.
   pub readonly plan: Plan?,
+  // The steps that the hints have led her since she last took one of her own, or took a bus.
+  pub readonly walked: Size = 0,
   pub readonly news: Text = "Take your time. The clock only moves when you press a key.",
   // Whether the news is of something that has set her back.
   pub readonly is_setback: Bool = false,
@@ -34,7 +36,7 @@ pub type Practice {
   looks: Size = 0,
 }
   // Whatever she has done, the hints' way can be followed from where she is now.
-  claim if @plan is some(way) { way.finishes(@trip, point_of(@trip)) }
+  claim if @plan is some(way) { way.finishes(@trip, point_of(@trip, @walked)) }
 
   // Nothing that the screen can ask for turns the clock back, or changes where she's going.
   claim every method {
@@ -94,6 +96,9 @@ pub fn Practice.hint(self) -> Hint {
   // The step is never one that would be refused.
   claim if result.action is some(action) { @trip.allows(action) }
 
+  // She's never asked to walk further than her helper allows.
+  claim if result.action is some(:walk(_)) { @walked < @trip.day.town.longest_walk }
+
   // If she's told to get on a bus, it's at her stop this minute and will take her.
   claim if result.action is some(:board(bus, call)) {
     @trip.position is :on_foot(spot)
@@ -120,6 +125,11 @@ pub fn Practice.act(edit self, action: Action) uses nothing {
     @trip.position == old @trip.position and @trip.rides == old @trip.rides
   }
 
+  // Each step that a hint asks for counts toward the longest walk. Waiting doesn't start the count
+  // again, and nor does a surprise.
+  claim if action is :walk(_) and action == (old self).hint().action { @walked == old @walked + 1 }
+  claim if action is :wait or not (old @trip).allows(action) { @walked == old @walked }
+
   // The day never changes without her being told.
   claim @is_setback or identical(@trip.day, old @trip.day)
 
@@ -131,12 +141,17 @@ pub fn Practice.act(edit self, action: Action) uses nothing {
 
   @news = narrate(@trip, outcome)
   @looks = 0
+  @walked = match (action, @plan?.legs.first()?.move) {
+    (:wait, _) => @walked
+    (:walk(taken), some(:walk(planned))) if taken == planned => @walked + 1
+    else => 0
+  }
 
   // The hints keep to one way for as long as she does, so that they don't change their mind.
   earlier = @plan
-  @plan = if earlier is some(way) { carry_on(@trip, way, action) } else { none }
+  @plan = if earlier is some(way) { carry_on(@trip, @walked, way, action) } else { none }
   if @plan is none {
-    @plan = planner.search(@trip)
+    @plan = planner.search(@trip, @walked)
     if earlier is some(way) and is_worse(@plan, way, outcome) {
       @news = "{name_mistake(way, outcome)} That's okay. The hint says what to do now."
       @is_setback = true
@@ -154,12 +169,13 @@ fn Practice.spring_surprise(edit self) {
     and @trip.position == old @trip.position
     and @trip.rides == old @trip.rides
   claim @is_setback or identical(@trip.day, old @trip.day)
+  claim @walked == old @walked
 
   if @trip.rides.size < @rides_before_surprise { return }
   way = @plan else return
   surprise = @waiting.last() else return
   var rng = random.new(@seed)
-  match surprises.consider(surprise, @trip, way, edit rng) {
+  match surprises.consider(surprise, @trip, @walked, way, edit rng) {
     :not_yet => {}
     :impossible => {
       _ = @waiting.pop()
@@ -172,7 +188,7 @@ fn Practice.spring_surprise(edit self) {
       @is_setback = true
       if change is some(disruption) {
         @trip.disrupt(disruption)
-        @plan = planner.search(@trip)
+        @plan = planner.search(@trip, @walked)
         @shows_hints = true
       }
     }
@@ -201,8 +217,8 @@ pub fn Practice.is_display_broken(self) -> Bool {
 }
 
 // What's left of a way after an action, or none if she has strayed from it or fallen behind.
-fn carry_on(trip: Trip, way: Plan, action: Action) -> Plan? {
-  claim if result is some(rest) { rest.finishes(trip, point_of(trip)) }
+fn carry_on(trip: Trip, walked: Size, way: Plan, action: Action) -> Plan? {
+  claim if result is some(rest) { rest.finishes(trip, point_of(trip, walked)) }
 
   moves = way.legs.map(leg => leg.move)
   done = match (action, try moves.first()) {
@@ -213,7 +229,7 @@ fn carry_on(trip: Trip, way: Plan, action: Action) -> Plan? {
     else => return none
   }
 
-  retrace(trip, moves[done..])
+  retrace(trip, walked, moves[done..])
 }
 
 // A way of her own that's just as good isn't a mistake.
@@ -237,6 +253,7 @@ fn name_mistake(before: Plan, outcome: Outcome) -> Str {
 // Waits until the next bus pulls in, whatever its sign, so that she can't wait too long.
 pub fn Practice.wait_for_bus(edit self) {
   claim @trip.position == old @trip.position and @trip.rides == old @trip.rides
+  claim @walked == old @walked
 
   // No bus comes and goes while she waits.
   claim every arrival: Arrival {

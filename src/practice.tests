@@ -147,14 +147,22 @@ test "after any mistakes, the hints get her there or say to call" (seed: u32, in
     random_trip(edit rng)
   }
 
-  var practice = Practice(start.day, start.outing, seed)
+  var practice = Practice(start.day, start.outing, seed), walked = 0
   for _ in 0..rng.below(50) {
     options = choices(practice.trip)
     slip = options[rng.below(options.size)]
-    practice.act(if rng.below(3) == 0 { slip } else { practice.hint().action else slip })
+    hinted = practice.hint().action
+    action = if rng.below(3) == 0 { slip } else { hinted else slip }
+    before = practice.trip.position
+    practice.act(action)
+    if practice.trip.position != before {
+      walked = if action is :walk(_) and action == hinted { walked + 1 } else { 0 }
+    }
+
+    expect practice.walked == walked and walked <= start.day.town.longest_walk
   }
 
-  has_way = planner.search(practice.trip) is not none
+  has_way = planner.search(practice.trip, walked) is not none
   expect practice.hint().instruction.starts_with("Press P") == not has_way
   promised = practice.plan?.end.time
   practice.follow_hints()

@@ -50,8 +50,14 @@ spec fn is_named_for(surprise: Surprise, change: Disruption?, way: Plan) -> Bool
 }
 
 // Says whether a surprise can happen now, and what it would change.
-pub fn consider(surprise: Surprise, trip: Trip, way: Plan, edit rng: random.Rng) -> Timing {
-  proved require way.finishes(trip, point_of(trip))
+pub fn consider(
+  surprise: Surprise,
+  trip: Trip,
+  walked: Size,
+  way: Plan,
+  edit rng: random.Rng,
+) -> Timing {
+  proved require way.finishes(trip, point_of(trip, walked))
 
   claim if result is :now(some(_), _) { trip.position is :on_foot(_) }
   claim if result is :now(change, _) { is_named_for(surprise, change, way) }
@@ -76,7 +82,7 @@ pub fn consider(surprise: Surprise, trip: Trip, way: Plan, edit rng: random.Rng)
     :full_bus if hers.time > trip.clock => :not_yet
     :full_bus => :now(:crowding(bus), "The {hers.sign.words()} is here, but it's full.")
     :buses_together => bunch(trip, hers)
-    :closed_stop => close_stop(trip, hers)
+    :closed_stop => close_stop(trip, walked, hers)
   }
 }
 
@@ -113,12 +119,12 @@ fn bunch(trip: Trip, hers: Arrival) -> Timing {
 }
 
 // The lesson is to find another stop, so this one closes only if there's another that will do.
-fn close_stop(trip: Trip, hers: Arrival) -> Timing {
+fn close_stop(trip: Trip, walked: Size, hers: Arrival) -> Timing {
   proved require trip.position is :on_foot(_)
 
   stop = trip.day.stop(hers.bus, hers.call)
   var trial = copy trip
   trial.disrupt(:closure(stop.spot))
-  if planner.search(trial) is none { return :impossible }
+  if planner.search(trial, walked) is none { return :impossible }
   :now(:closure(stop.spot), "A sign says that the {stop.name} stop is closed for road work.")
 }

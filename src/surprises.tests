@@ -1,6 +1,6 @@
 import ./day { Day }
 import ./practice { Practice }
-import ./samples { choices, maple_bay, random_town, time }
+import ./samples { choices, maple_bay, random_town, time, town_from }
 import ./town { Town }
 
 fn allowing(take town: Town, allowed: [Surprise]) -> Day {
@@ -55,6 +55,51 @@ test "a closed stop sends her to the next one" {
   var practice = in_maple_bay([:closed_stop], 0)
   expect practice.meet_surprise().contains("the Bakery stop is closed")
   expect practice.hint().reason.starts_with("Go to the Library stop on the south side")
+}
+
+// Home is four minutes from the Bridge stop, and Church is four more.
+const town_with_one_bus = """
+  street Fore Hill: A1 Z1
+  stop Bridge: E1 south
+  stop Church: I1 south
+  stop Mill: Z1 south
+  place Home: A1 south
+  place Work: Y1 south
+  bus 9: 8:05
+  +0 Bridge
+  +5 Church
+  +10 Mill
+  bus 10: 8:20
+  +0 Church
+  +5 Mill
+  trip Home to Work: 8:00
+  """
+
+test "a surprise doesn't let the hints start counting her walk again" {
+  (surprise, longest) = (each(Surprise.canceled_bus, :full_bus, :closed_stop), each(7, 8))
+  day = allowing(town_from("{town_with_one_bus}\nlongest walk: {longest}").into_owned(), [surprise])
+  var practice = Practice(day, day.town.outings[0], 1), steps = 0
+  while practice.trip.position is :on_foot(_) and practice.hint().action is some(action) {
+    if action is :walk(_) { steps += 1 }
+    practice.act(action)
+  }
+
+  expect steps == if longest == 8 { 8 } else { 4 }
+
+  // If Church is too far, Bridge doesn't close, and the other surprises leave her with no way.
+  has_way = longest == 8 or surprise is :closed_stop
+  practice.act(:wait)
+  expect practice.hint().instruction.starts_with("Press P") == not has_way
+}
+
+test "nor does a missed bus, but a step of her own does" {
+  day = allowing(town_from("{town_with_one_bus}\nlongest walk: 7").into_owned(), [])
+  var practice = Practice(day, day.town.outings[0], 1)
+  for _ in 0..4 { practice.act(:walk(:east)) }
+  for _ in 0..2 { practice.act(:wait) }
+  expect practice.is_setback and practice.hint().instruction.starts_with("Press P")
+  practice.act(:walk(:east))
+  expect practice.hint().reason.starts_with("Go to the Church stop")
 }
 
 test "a surprise that can't happen makes way for another" (seed: u32) {
@@ -121,5 +166,5 @@ test "only what's allowed goes wrong, once, and the hints still end well" (
     :full => allowed.has(:full_bus)
   })
 
-  expect practice.trip.has_arrived() or planner.search(practice.trip) is none
+  expect practice.trip.has_arrived() or planner.search(practice.trip, practice.walked) is none
 }
