@@ -87,10 +87,14 @@ fn cue(index: Size, count: Size) -> Str {
 }
 
 // Wraps the words to fit the card, with a label before the first row and as much space before the
-// rest.
+// rest. A control character, such as a word processor's line break, is printed as a space.
 fn wrapped(label: Str, words: Str) -> List<Text> {
-  var rows = List<Text>()
-  for runs in tui.wrap([tui.Run { text: words.replace("\t", " ") }], width - label.size) {
+  var text = "", rows = List<Text>()
+  for char in words.chars {
+    text.push_char(if char.is_unsafe_to_print() { ' ' } else { char })
+  }
+
+  for runs in tui.wrap([tui.Run { text }], width - label.size) {
     margin = if rows.is_empty() { "{label}" } else { " ".repeat(label.size) }
     rows.push("{margin}{runs.map(run => run.text).join("").trim_end()}")
   }

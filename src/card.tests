@@ -58,7 +58,14 @@ test "a detour is on the card, which says so, but a later bus isn't a detour" {
   expect card_text(practice).contains("This isn't the usual way.") == is_detour
 }
 
-test "a long or wide name wraps inside the card" (name: Text) {
+test "a long or wide name wraps inside the card" (name: Text) { expect_to_fit(name) }
+
+test "so does a name with a control character at the card's edge" {
+  expect_to_fit("aaaaaaaaaaaaaaaaaaaaaaaaaaaaaaaa中😀aa\x0b")
+  expect_to_fit("{"a".repeat(each(36..=39))}{each("\t", "\x0c", "\x1b", "\u{85}", "\u{2028}")}")
+}
+
+fn expect_to_fit(name: Text) {
   day = maple_bay()
   outing = Outing {
     ..day.town.outings[0],
