@@ -106,6 +106,10 @@ pub fn leg_from(day: Day, from: Point, move: Move) -> Leg? {
     leg.from == from and leg.move == move and is_possible(day, leg)
   }
 
+  claim every leg: Leg {
+    if leg.from == from and leg.move == move and is_possible(day, leg) { result == leg }
+  }
+
   to = match (from.place, move) {
     (:on_foot(spot), :walk(direction)) if from.walked < day.town.longest_walk => Point {
       place: :on_foot(try day.town.streets.neighbor(spot, direction)),
@@ -127,17 +131,44 @@ pub fn leg_from(day: Day, from: Point, move: Move) -> Leg? {
   Leg { from, move, to }
 }
 
-// Times some moves again from where she is now. Returns none if they no longer get her there.
-pub fn retrace(trip: Trip, walked: Size, moves: [Move]) -> Plan? {
+// The first of these legs can be taken up from `start`, and they go on to `end` as they did.
+pub spec fn can_rejoin(day: Day, start: Point, legs: [Leg], end: Point) -> Bool {
+  if legs.size == 0 { return start == end }
+  is_possible(day, Leg { ..legs[0], from: start }) and is_way(day, legs[0].from, legs, end)
+}
+
+// Times some legs again from where she is now. Returns none if they no longer get her there.
+pub fn retrace(trip: Trip, walked: Size, way: Plan, done: Size) -> Plan? {
+  require done <= way.legs.size
+
   claim if result is some(plan) { plan.finishes(trip, point_of(trip, walked)) }
+
+  spec rest = way.legs[done..]
+  claim if can_rejoin(trip.day, point_of(trip, walked), rest, way.end)
+      and way.end.place == :on_foot(trip.outing.to.spot) {
+    result is some(plan)
+      and plan.end == way.end
+      and plan.legs.size == rest.size
+      and every index, leg in plan.legs {
+        leg.move == rest[index].move and leg.to == rest[index].to
+      }
+  }
 
   start = point_of(trip, walked)
   var legs = List<Leg>(), end = start
-  for move in moves {
+  for count, planned in way.legs[done..] {
     // The legs so far are a way from the start to `end`.
     invariant is_way(trip.day, start, legs, end)
+    invariant legs.size == count
+    invariant if can_rejoin(trip.day, start, rest, way.end) {
+      every index, leg in legs { leg.move == rest[index].move and leg.to == rest[index].to }
+    }
 
-    leg = try leg_from(trip.day, end, move)
+    prove if can_rejoin(trip.day, start, rest, way.end) {
+      is_possible(trip.day, Leg { ..planned, from: end })
+    }
+
+    leg = try leg_from(trip.day, end, planned.move)
     legs.push(leg)
     end = leg.to
   }

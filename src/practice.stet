@@ -3,7 +3,7 @@ import random
 import ./card { Card }
 import ./day { Arrival, Bus, Day }
 import ./hints { Hint }
-import ./plan { Plan, point_of, retrace }
+import ./plan { Plan, can_rejoin, point_of, retrace }
 import ./planner
 import ./streets { Spot }
 import ./surprises
@@ -86,6 +86,21 @@ pub fn Practice.new(take day: Day, take outing: Outing, seed: u32) -> Practice {
 
 pub fn Practice.card(self) -> Card? { card.of(@trip, @usual_rides) }
 
+// The action is the next step on the hints' way.
+pub spec fn Practice.calls_for(self, action: Action) -> Bool {
+  way = @plan else return false
+  leg = way.legs.first() else return false
+  not @trip.has_arrived() and match (leg.move, @trip.position) {
+    (:walk(direction), _) => action == :walk(direction)
+    (:board(bus, call), _) if leg.to.time == @trip.clock => action == :board(bus, call)
+    (:board(_, _), _) => action is :wait
+    (:get_off(call), :aboard(seat)) if call == seat.call => action is :get_off
+    (:get_off(call), :aboard(seat)) if call == seat.call + 1 and not seat.has_rung =>
+      action is :ring
+    (:get_off(_), _) => action is :ride
+  }
+}
+
 pub fn Practice.hint(self) -> Hint {
   // She has a next step unless she has arrived, or the hints have no way and say to phone.
   claim (result.action is none) == (@plan is none or @trip.has_arrived())
@@ -93,8 +108,8 @@ pub fn Practice.hint(self) -> Hint {
     result.instruction == "Press P to call {@trip.day.town.helper.name}."
   }
 
-  // The step is never one that would be refused.
-  claim if result.action is some(action) { @trip.allows(action) }
+  // The step is the next on their way, and never one that would be refused.
+  claim if result.action is some(action) { @calls_for(action) and @trip.allows(action) }
 
   // She's never asked to walk further than her helper allows.
   claim if result.action is some(:walk(_)) { @walked < @trip.day.town.longest_walk }
@@ -127,8 +142,20 @@ pub fn Practice.act(edit self, action: Action) uses nothing {
 
   // Each step that a hint asks for counts toward the longest walk. Waiting doesn't start the count
   // again, and nor does a surprise.
-  claim if action is :walk(_) and action == (old self).hint().action { @walked == old @walked + 1 }
+  claim if action is :walk(_) and (old self).calls_for(action) { @walked == old @walked + 1 }
   claim if action is :wait or not (old @trip).allows(action) { @walked == old @walked }
+
+  // Doing as the hint says is never a mistake. Unless a surprise comes, she'll arrive when the
+  // hints had her arrive, and she's nearer to it.
+  claim if (old self).calls_for(action) and @met == old @met {
+    not @is_setback
+      and old @plan is some(before)
+      and @plan is some(now)
+      and now.end == before.end
+      and (now.legs.size < before.legs.size
+        or (now.legs.size == before.legs.size
+          and 0 <= keys_left(@trip, now) < keys_left(old @trip, before)))
+  }
 
   // The day never changes without her being told.
   claim @is_setback or identical(@trip.day, old @trip.day)
@@ -149,6 +176,14 @@ pub fn Practice.act(edit self, action: Action) uses nothing {
 
   // The hints keep to one way for as long as she does, so that they don't change their mind.
   earlier = @plan
+  spec is_hinted = (old self).calls_for(action)
+  prove if is_hinted and earlier is some(way) {
+    done = if action is :wait | :ring | :ride { 0 } else { 1 }
+    can_rejoin(@trip.day, point_of(@trip, @walked), way.legs[done..], way.end)
+  } by {
+    cases action
+  }
+
   @plan = if earlier is some(way) { carry_on(@trip, @walked, way, action) } else { none }
   if @plan is none {
     @plan = planner.search(@trip, @walked)
@@ -159,8 +194,28 @@ pub fn Practice.act(edit self, action: Action) uses nothing {
     }
   }
 
+  prove if is_hinted {
+    not @is_setback and earlier is some(before) and @plan is some(now) and now.end == before.end
+  }
+
+  prove if is_hinted and earlier is some(before) and @plan is some(now) {
+    now.legs.size < before.legs.size
+      or (now.legs.size == before.legs.size
+        and 0 <= keys_left(@trip, now) < keys_left(old @trip, before))
+  }
+
   // One setback at a time is enough.
   if not @is_setback { @spring_surprise() }
+}
+
+// No more keys than this are left before the one that ends the first leg of her way.
+spec fn keys_left(trip: Trip, way: Plan) -> Int {
+  leg = way.legs.first() else return 0
+  match (leg.move, trip.position) {
+    (:board(_, _), _) => leg.to.time - trip.clock
+    (:get_off(call), :aboard(seat)) => 2 * (call - seat.call) + if seat.has_rung { 0 } else { 1 }
+    else => 0
+  }
 }
 
 // Springs the first of the waiting surprises that can happen here, if its moment has come.
@@ -170,6 +225,9 @@ fn Practice.spring_surprise(edit self) {
     and @trip.rides == old @trip.rides
   claim @is_setback or identical(@trip.day, old @trip.day)
   claim @walked == old @walked
+  claim if @met == old @met {
+    @plan == old @plan and @is_setback == old @is_setback and identical(@trip, old @trip)
+  }
 
   if @trip.rides.size < @rides_before_surprise { return }
   way = @plan else return
@@ -220,8 +278,7 @@ pub fn Practice.is_display_broken(self) -> Bool {
 fn carry_on(trip: Trip, walked: Size, way: Plan, action: Action) -> Plan? {
   claim if result is some(rest) { rest.finishes(trip, point_of(trip, walked)) }
 
-  moves = way.legs.map(leg => leg.move)
-  done = match (action, try moves.first()) {
+  done = match (action, try way.legs.first()?.move) {
     (:wait | :ring | :ride, _) => 0
     (:walk(taken), :walk(planned)) if taken == planned => 1
     (:board(taken, _), :board(planned, _)) if taken == planned => 1
@@ -229,7 +286,7 @@ fn carry_on(trip: Trip, walked: Size, way: Plan, action: Action) -> Plan? {
     else => return none
   }
 
-  retrace(trip, walked, moves[done..])
+  retrace(trip, walked, way, done)
 }
 
 // A way of her own that's just as good isn't a mistake.
