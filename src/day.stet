@@ -4,7 +4,7 @@ import ./streets { Spot }
 import ./town { Town }
 
 // One run of a route, known by the time at which the timetable starts it.
-pub data Bus { route: Size, start: Int }
+pub data Bus { route: Size, start: Size }
 
 pub type Trouble = late(Size) | canceled | full
 
@@ -135,7 +135,7 @@ spec fn Day.has_found(
   from: Int,
   route: Int,
   call: Int,
-  starts: [Int],
+  starts: [Size],
 ) -> Bool {
   every arrival in found { @is_truthful(arrival, spot) and arrival.time >= from }
     and every arrival: Arrival {

@@ -21,7 +21,7 @@ pub fn point_of(trip: Trip, walked: Size) -> Point {
     :on_foot(spot) => result.place == :on_foot(spot)
     :aboard(seat) => result.place is :aboard(bus, next)
       and bus == seat.bus
-      and (next > seat.call or (next == seat.call and seat.are_doors_open))
+      and next == seat.call + if seat.are_doors_open { 0 } else { 1 }
   }
 
   place: Whereabouts = match trip.position {
@@ -84,6 +84,15 @@ pub data Plan { legs: List<Leg>, end: Point }
 
 pub spec fn Plan.finishes(self, trip: Trip, start: Point) -> Bool {
   is_way(trip.day, start, @legs, @end) and @end.place == :on_foot(trip.outing.to.spot)
+}
+
+// No way will get her there, whether she sets out now or later.
+pub spec fn is_stranded(trip: Trip, start: Point) -> Bool {
+  every time: Int {
+    every plan: Plan {
+      time < start.time or not plan.finishes(trip, Point { ..start, time })
+    }
+  }
 }
 
 pub fn Plan.bus_count(self) -> Size { @legs.count(leg => leg.move is :board(_, _)) }

@@ -3,9 +3,13 @@
 // This is Dijkstra's search, on the time of arrival plus the effort of getting there. A place can
 // be worth reaching several times: sooner, more easily, or with more of her walk to spare.
 import ./day { Bus, Day }
-import ./plan { Leg, Move, Plan, Point, Whereabouts, is_possible, is_way, leg_from, point_of }
+import ./plan {
+  Leg, Move, Plan, Point, Whereabouts, is_possible, is_stranded, is_way, leg_from, point_of,
+}
 import ./streets { Direction, Spot }
 import ./trip { Trip }
+
+part planner_proof
 
 // Getting on a bus is as much effort as this many minutes of walking. So a hint doesn't add a
 // change of bus just to save a few minutes.
@@ -42,21 +46,34 @@ fn comes_first(one: Lead, other: Lead) -> Bool {
 // Returns none if no way is left today. `walked` is how much of her longest walk she has used up.
 pub fn search(trip: Trip, walked: Size = 0) -> Plan? {
   claim if result is some(plan) { plan.finishes(trip, point_of(trip, walked)) }
+  claim if result is none { is_stranded(trip, point_of(trip, walked)) }
 
   day = trip.day
   start = point_of(trip, walked)
+  spec goal = trip.outing.to.spot
   pickups = pickups_by_spot(day)
   var nodes = List<Node>(), costs = Map<Whereabouts, List<Cost>>(), leads = Heap<Lead>()
   leads.push(Lead { cost: cost_at(start, 0), node: none }, comes_first)
   while leads.pop(comes_first) is some(lead) {
     invariant is_tree(day, start, nodes)
+    invariant are_reached(day, nodes, costs)
+    invariant leaves_nothing_out(day, start, goal, nodes, leads.items())
 
     point = if lead.node is some(index) { nodes[index].leg.to } else { start }
     if point.place == :on_foot(trip.outing.to.spot) {
       return Plan { legs: legs_to(day, start, nodes, lead.node), end: point }
     }
 
-    for move in moves_from(day, pickups, point) {
+    moves = moves_from(day, pickups, point)
+    for tried, move in moves {
+      invariant are_reached(day, nodes, costs)
+      invariant leaves_nothing_out(day, start, goal, nodes, leads.items() + [lead])
+      invariant every leg: Leg {
+        if leg.from == point and is_possible(day, leg) and moves[..tried].has(leg.move) {
+          is_reached(day, nodes, leg.to)
+        }
+      }
+
       invariant if lead.node is some(index) { index < nodes.size and nodes[index].leg.to == point }
 
       leg = leg_from(day, point, move) else continue
@@ -66,6 +83,25 @@ pub fn search(trip: Trip, walked: Size = 0) -> Plan? {
       leads.push(Lead { cost, node: nodes.size }, comes_first)
       nodes.push(Node { leg, parent: lead.node })
     }
+
+    prove every leg: Leg {
+      if leg.from == point and is_possible(day, leg) { is_reached(day, nodes, leg.to) }
+    } by {
+      is_covered(day, nodes, moves, leg)
+    }
+
+    prove is_explored(day, nodes, goal, point)
+  }
+
+  prove leaves_nothing_out(day, start, goal, nodes, [])
+  prove every time: Int {
+    every plan: Plan {
+      if time >= start.time and is_way(day, Point { ..start, time }, plan.legs, plan.end) {
+        plan.end.place != :on_foot(goal)
+      }
+    }
+  } by {
+    no_way_out(day, start, goal, nodes, Point { ..start, time }, plan.legs, plan.end)
   }
 
   none
@@ -82,9 +118,15 @@ fn admit(edit known: List<Cost>, cost: Cost) -> Bool {
 data Pickup { route: Size, call: Size }
 
 fn pickups_by_spot(day: Day) -> Map<Spot, List<Pickup>> {
+  claim lists_pickups(day, result, day.town.network.routes.size, 0)
+
   var pickups = Map<Spot, List<Pickup>>()
   for index, route in day.town.network.routes {
+    invariant lists_pickups(day, pickups, index, 0)
+
     for call in 0..route.last_call() {
+      invariant lists_pickups(day, pickups, index, call)
+
       pickups.get_or_insert(route.calls[call].stop.spot, []).push(Pickup { route: index, call })
     }
   }
@@ -94,13 +136,32 @@ fn pickups_by_spot(day: Day) -> Map<Spot, List<Pickup>> {
 
 // The moves that are worth trying. `leg_from` decides which of them can be made.
 fn moves_from(day: Day, pickups: Map<Spot, List<Pickup>>, point: Point) -> List<Move> {
+  proved require lists_pickups(day, pickups, day.town.network.routes.size, 0)
+  claim are_enough(day, point, result)
+
   var moves = List<Move>()
   match point.place {
-    :aboard(bus, next) => for call in next..day.route(bus).calls.size { moves.push(:get_off(call)) }
+    :aboard(bus, next) => for call in next..day.route(bus).calls.size {
+      invariant every move: Move {
+        if move is :get_off(off) and next <= off < call { moves.has(move) }
+      }
+
+      moves.push(:get_off(call))
+    }
     :on_foot(spot) => {
       for direction in Direction.all { moves.push(:walk(direction)) }
       here = pickups.get(spot) else return moves
-      for pickup in here {
+      for index, pickup in here {
+        invariant every direction: Direction { moves.has(:walk(direction)) }
+        invariant every leg: Leg {
+          if leg.from == point
+              and is_possible(day, leg)
+              and leg.move is :board(bus, call)
+              and here[..index].has(Pickup { route: bus.route, call }) {
+            covers(day, moves, leg)
+          }
+        }
+
         if next_bus(day, pickup, point.time) is some(bus) { moves.push(:board(bus, pickup.call)) }
       }
     }
@@ -111,6 +172,13 @@ fn moves_from(day: Day, pickups: Map<Spot, List<Pickup>>, point: Point) -> List<
 
 // The first bus that would take her. The later ones on its route get nowhere sooner.
 fn next_bus(day: Day, pickup: Pickup, time: Int) -> Bus? {
+  claim if result is some(first) { is_in_time(day, first, pickup, time) }
+  claim every bus: Bus {
+    if is_in_time(day, bus, pickup, time) {
+      result is some(first) and first.start + day.lateness(first) <= bus.start + day.lateness(bus)
+    }
+  }
+
   day.town.network.routes[pickup.route].starts
     .map(start => Bus { route: pickup.route, start })
     .filter(bus => {

@@ -3,7 +3,7 @@ import random
 import ./card { Card }
 import ./day { Arrival, Bus, Day }
 import ./hints { Hint }
-import ./plan { Plan, can_rejoin, point_of, retrace }
+import ./plan { Plan, can_rejoin, is_stranded, point_of, retrace }
 import ./planner
 import ./streets { Spot }
 import ./surprises
@@ -37,6 +37,9 @@ pub type Practice {
 }
   // Whatever she has done, the hints' way can be followed from where she is now.
   claim if @plan is some(way) { way.finishes(@trip, point_of(@trip, @walked)) }
+
+  // The hints give up only when no way is left.
+  claim if @plan is none { is_stranded(@trip, point_of(@trip, @walked)) }
 
   // Nothing that the screen can ask for turns the clock back, or changes where she's going.
   claim every method {

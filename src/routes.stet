@@ -8,14 +8,14 @@ pub data Site { name: Text, street: Text, side: Direction, spot: Spot }
 pub fn Site.address(self) -> Text { "the {@side.name} side of {@street}" }
 
 // A bus gets to `stop` this many minutes after it starts.
-pub data Call { stop: Site, offset: Int }
+pub data Call { stop: Site, offset: Size }
 
 pub data Sign { number: Text, destination: Text }
 
 pub fn Sign.words(self) -> Text { "{@number} to {@destination}" }
 
 // One direction of a bus line. `starts` has the times at which its buses leave the first stop.
-pub data Route { number: Text, calls: List<Call>, starts: List<Int> }
+pub data Route { number: Text, calls: List<Call>, starts: List<Size> }
   where calls.size >= 2
     and every index in 1..calls.size { calls[index - 1].offset <= calls[index].offset }
 

@@ -65,7 +65,7 @@ pub fn random_town(edit rng: random.Rng) -> Town {
       calls.push(Call { stop: stops[rng.below(stops.size)], offset })
     }
 
-    starts = Set.of(List.filled_by(1 + rng.below(4), _ => rng.below(30))).keys().sorted()
+    starts = Set.of(List.filled_by(1 + rng.below(4), _ => Size(rng.below(30)))).keys().sorted()
     town.network.add(Route { number: "{number}", calls, starts }) catch _ {
       panic("a sign is in use")
     }

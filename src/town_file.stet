@@ -240,8 +240,8 @@ fn add_place(edit town: Town, entry: Entry) {
 }
 
 // Reads a timetable such as "7:00 to 21:00 every 20, 21:45".
-fn read_starts(entry: Entry) -> List<Int> {
-  var starts = Set<Int>()
+fn read_starts(entry: Entry) -> List<Size> {
+  var starts = Set<Size>()
   for part in entry.value.split(',') {
     match part.words().list() {
       [first, "to", last, "every", gap] => {

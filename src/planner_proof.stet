@@ -1,0 +1,171 @@
+// Why the search finds a way whenever there is one.
+//
+// When it gives up, each leg from a point that it has reached leads to another that it has reached,
+// or to one that's no better. So no way leaves those points, and none of them is her goal.
+part of planner
+
+// Every move that can be made from `other` can be made from `one`, and ends no later. On a bus
+// that's so of any earlier bus on the same route.
+spec fn is_no_worse(day: Day, one: Point, other: Point) -> Bool {
+  match (one.place, other.place) {
+    (:on_foot(spot), :on_foot(same)) =>
+      spot == same and one.time <= other.time and one.walked <= other.walked
+    (:aboard(bus, next), :aboard(later, same)) => bus.route == later.route
+      and next == same
+      and bus.start + day.lateness(bus) <= later.start + day.lateness(later)
+    else => false
+  }
+}
+
+spec fn is_reached(day: Day, nodes: [Node], point: Point) -> Bool {
+  any node in nodes { is_no_worse(day, node.leg.to, point) }
+}
+
+// The search has tried all that can be done from this point, which isn't the goal.
+spec fn is_explored(day: Day, nodes: [Node], goal: Spot, point: Point) -> Bool {
+  point.place != :on_foot(goal) and every leg: Leg {
+    if leg.from == point and is_possible(day, leg) { is_reached(day, nodes, leg.to) }
+  }
+}
+
+spec fn is_waiting(leads: [Lead], node: Size?) -> Bool {
+  any lead in leads { lead.node == node }
+}
+
+// The start, and the end of each node, has been explored or has a lead.
+spec fn leaves_nothing_out(
+  day: Day,
+  start: Point,
+  goal: Spot,
+  nodes: [Node],
+  leads: [Lead],
+) -> Bool {
+  (is_waiting(leads, none) or is_explored(day, nodes, goal, start)) and every index, node in nodes {
+    is_waiting(leads, index) or is_explored(day, nodes, goal, node.leg.to)
+  }
+}
+
+// A cost is only known for a place that has been reached at that cost.
+spec fn are_reached(day: Day, nodes: [Node], costs: Map<Whereabouts, List<Cost>>) -> Bool {
+  every place, known in costs {
+    every cost in known {
+      is_reached(day, nodes, Point { place, time: cost.time, walked: cost.walked })
+    }
+  }
+}
+
+// The moves include each that's possible, or else an earlier bus on the same route.
+spec fn are_enough(day: Day, point: Point, moves: [Move]) -> Bool {
+  every leg: Leg {
+    if leg.from == point and is_possible(day, leg) { covers(day, moves, leg) }
+  }
+}
+
+spec fn covers(day: Day, moves: [Move], leg: Leg) -> Bool {
+  if leg.move is :board(_, _) {
+    any move in moves { is_stand_in(day, move, leg) }
+  } else {
+    moves.has(leg.move)
+  }
+}
+
+spec fn is_stand_in(day: Day, move: Move, leg: Leg) -> Bool {
+  (move, leg.move) is (:board(first, on), :board(bus, call))
+    and on == call
+    and is_in_time(day, first, Pickup { route: bus.route, call }, leg.from.time)
+    and first.start + day.lateness(first) <= bus.start + day.lateness(bus)
+}
+
+// Trying those moves reaches the end of any leg.
+proof fn is_covered(day: Day, nodes: [Node], moves: [Move], leg: Leg) {
+  require is_possible(day, leg), covers(day, moves, leg)
+  require every tried: Leg {
+    if tried.from == leg.from and is_possible(day, tried) and moves.has(tried.move) {
+      is_reached(day, nodes, tried.to)
+    }
+  }
+
+  claim is_reached(day, nodes, leg.to)
+
+  earlier = moves.first_where(move => is_stand_in(day, move, leg))
+  some(:board(first, call)) = earlier else return
+  time = first.start + day.route(first).calls[call].offset + day.lateness(first)
+  better = Leg {
+    from: leg.from,
+    move: :board(first, call),
+    to: Point { place: :aboard(first, call + 1), time },
+  }
+
+  prove is_possible(day, better) and is_reached(day, nodes, better.to)
+}
+
+spec fn lists_pickups(day: Day, pickups: Map<Spot, List<Pickup>>, routes: Int, calls: Int) -> Bool {
+  every index, route in day.town.network.routes {
+    every call in 0..route.calls.size - 1 {
+      if index < routes or (index == routes and call < calls) {
+        pickups.get(route.calls[call].stop.spot) is some(here)
+          and here.has(Pickup { route: index, call })
+      }
+    }
+  }
+}
+
+// A leg from a point that's no better than an explored one ends at a point that has been reached.
+proof fn stays_inside(day: Day, nodes: [Node], goal: Spot, point: Point, leg: Leg) {
+  require is_explored(day, nodes, goal, point),
+    is_no_worse(day, point, leg.from),
+    is_possible(day, leg)
+
+  claim is_reached(day, nodes, leg.to)
+
+  to = match (point.place, leg.move, leg.to.place) {
+    (_, :walk(_), _) => Point {
+      place: leg.to.place,
+      time: point.time + 1,
+      walked: point.walked + 1,
+    }
+    (:aboard(bus, _), :get_off(call), _) => Point {
+      place: leg.to.place,
+      time: bus.start + day.route(bus).calls[call].offset + day.lateness(bus),
+    }
+    else => leg.to
+  }
+
+  better = Leg { from: point, move: leg.move, to }
+  prove is_possible(day, better) and is_no_worse(day, to, leg.to)
+  prove is_reached(day, nodes, to)
+}
+
+proof fn no_way_out(
+  day: Day,
+  start: Point,
+  goal: Spot,
+  nodes: [Node],
+  later: Point,
+  legs: [Leg],
+  end: Point,
+) {
+  require leaves_nothing_out(day, start, goal, nodes, []),
+    is_no_worse(day, start, later),
+    is_way(day, later, legs, end)
+
+  claim is_no_worse(day, start, end) or is_reached(day, nodes, end)
+  claim end.place != :on_foot(goal)
+
+  last = legs.last() else return
+  no_way_out(day, start, goal, nodes, later, legs[..legs.size - 1], last.from)
+  if nodes.first_where(node => is_no_worse(day, node.leg.to, last.from)) is some(node) {
+    stays_inside(day, nodes, goal, node.leg.to, last)
+  } else {
+    stays_inside(day, nodes, goal, start, last)
+  }
+}
+
+spec fn is_in_time(day: Day, bus: Bus, pickup: Pickup, time: Int) -> Bool {
+  route = day.town.network.routes.get(pickup.route) else return false
+  call = route.calls.get(pickup.call) else return false
+  bus.route == pickup.route
+    and route.starts.has(bus.start)
+    and day.troubles.get(bus) is not some(:canceled | :full)
+    and time <= bus.start + call.offset + day.lateness(bus)
+}
