@@ -188,7 +188,9 @@ pub fn Practice.act(edit self, action: Action) uses nothing {
   }
 
   @plan = if earlier is some(way) { carry_on(@trip, @walked, way, action) } else { none }
-  if @plan is none {
+
+  // Waiting can't open a way where there was none, and W may wait for hours.
+  if @plan is none and not (earlier is none and action is :wait) {
     @plan = planner.search(@trip, @walked)
     if earlier is some(way) and is_worse(@plan, way, outcome) {
       @news = "{name_mistake(way, outcome)} That's okay. The hint says what to do now."

@@ -46,6 +46,8 @@ fn city() -> Text {
     place Work: {square(edge - 2, edge - block_size)} south
     trip Home to Work: 8:00
     trip Home to Island: 8:00
+    place Hostel: {square(1, 0)} south
+    trip Hostel to Island: 0:00
     """
 }
 
@@ -121,6 +123,10 @@ fn main() {
 
   // The whole city has to be searched before it's clear that no bus goes to the island.
   press(terminal, edit screen, "\r\x1b[B\r", "Press P to call your helper")
+
+  // That search mustn't be made again for each minute of a five-hour wait.
+  press(terminal, edit screen, "q\r\x1b[B\r", "Time 0:00")
+  press(terminal, edit screen, "w", "Time 5:00")
   press(terminal, edit screen, "q\rhe", "1,600 stops, 80 bus routes")
   press(terminal, edit screen, "x", "Line 1:")
   press(terminal, edit screen, "\x03yq", "Which trip")
