@@ -13,6 +13,14 @@ import ./storage
 import ./town_file
 import ./view
 
+// Only these three change a file, and each has a claim about how it does.
+claim never uses files except [
+  files.read,
+  storage.save_town,
+  storage.save_surprises,
+  storage.save_card,
+]
+
 // Practice a bus trip, one key at a time.
 // TOWN is the helper's file, or else my-town.txt. Until it exists, an invented town is used.
 data Options { town: cli.File? }

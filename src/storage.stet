@@ -19,6 +19,9 @@ pub data Changed { text: Text }
 
 // Replaces the town, but only if the file still holds `expected`.
 pub fn save_town(path: Path, expected: Str, text: Str) fails io.Error | Changed {
+  claim never uses files except [io.update]
+  claim before io.update(updated, _, _, _) { updated == path }
+
   io.update(path, contents => {
     current = text_of(path, contents)
     if current != expected { fail Changed { text: current } }
@@ -28,6 +31,9 @@ pub fn save_town(path: Path, expected: Str, text: Str) fails io.Error | Changed 
 
 // Changes the file as it is now, so that edits from another program are kept. Returns its town.
 pub fn save_surprises(path: Path, allowed: [Surprise]) -> Town fails io.Error | town_file.Problem {
+  claim never uses files except [io.update]
+  claim before io.update(updated, _, _, _) { updated == path }
+
   var town = Town {}
   io.update(path, contents => {
     text = town_file.with_surprises(text_of(path, contents), allowed)
@@ -40,6 +46,10 @@ pub fn save_surprises(path: Path, allowed: [Surprise]) -> Town fails io.Error | 
 
 // Saves a card under the first name that's free, and returns that name.
 pub fn save_card(card: Card) -> Text fails io.Error {
+  // It has no way to replace or remove a file, and she's told that it's saved only if it is.
+  claim never uses files except [io.make_folders, io.save_new]
+  claim if succeeds { io.save_new returned _ }
+
   text = card.lines().join("\n") + "\n"
   io.make_folders("pocket-cards")
   var number = 0

@@ -39,3 +39,25 @@ test "whatever fails, the file has the old town or the new one" {
   expect Fs.files["town.txt"] == "town: New"
     or (not was_saved and Fs.files["town.txt"] == "town: Old")
 }
+
+test "whatever fails, choosing a surprise keeps the rest of the town" {
+  io.save("town.txt", "town: Old\n")
+  was_saved = simulate(() => sim.with_crashes(() => {
+    _ = save_surprises("town.txt", [:late_bus]) catch _ { return false }
+    true
+  }))
+
+  Disk.restart(Sim.below(9))
+  expect Fs.files["town.txt"] == "town: Old\nsurprises: late\n"
+    or (not was_saved and Fs.files["town.txt"] == "town: Old\n")
+}
+
+test "whatever fails, an old card is kept, and a card that's said to be saved is whole" {
+  old_name = save_card(card_for(0))
+  old_text = Fs.files[old_name]
+  card = card_for(1)
+  saved: Text? = simulate(() => sim.with_crashes(() => save_card(card) catch _ { none }))
+  Disk.restart(Sim.below(9))
+  expect Fs.files[old_name] == old_text
+  if saved is some(name) { expect Fs.files[name] == card.lines().join("\n") + "\n" }
+}

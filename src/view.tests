@@ -222,6 +222,29 @@ test "a choice that can't be saved still holds for now" {
   expect Fs.files["town.txt"] == "a shopping list"
 }
 
+test "a file that isn't UTF-8 is never written over" {
+  var player = in_editor(ely)
+  latin_1 = concat(["town: Mal", [0xe9]])
+  Fs.files["town.txt"] = latin_1
+  expect player.press("{save}{save}").contains("It wasn't saved")
+  _ = player.press(escape)
+  expect player.press(" ").contains("wasn't saved")
+  expect player.press("e").contains("The town can't be read")
+  expect Fs.files["town.txt"] == latin_1
+}
+
+test "a file from Notepad is saved with no false warning, and loses no line" {
+  lines = "# Jo's notes\n{ely}\n"
+  file = "\u{feff}{lines}".replace("\n", "\r\n")
+  var player = in_editor(file)
+  expect player.press(save).contains("Saved.") and Fs.files["town.txt"] == "\u{feff}{lines}"
+
+  player = in_editor(file)
+  _ = player.press(escape)
+  _ = player.press(" ")
+  expect Fs.files["town.txt"] == "{lines}surprises: late\n".replace("\n", "\r\n")
+}
+
 test "a closed stop and a broken display are shown" {
   var player = Player(town_file.with_surprises(town_file.invented, [:closed_stop]))
   expect player.press(to_bakery).contains("STOP CLOSED") and player.press("{right}").contains("XXX")
