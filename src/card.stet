@@ -16,18 +16,19 @@ pub data Card { outing: Outing, parts: List<Part>, helper: Helper, is_usual_way:
 // Returns none unless she has arrived. `usual` has the rides that the first hint had in mind.
 pub fn of(trip: Trip, usual: [Ride]) -> Card? {
   claim (result is not none) == trip.has_arrived()
-
-  // It has her rides in order, and each has just the stops that the bus took her through, in order.
-  claim if result is some(card) {
-    card.parts.size == trip.rides.size
-      and every index, ride in trip.rides { lists_ride(card.parts[index], trip.day, ride) }
-  }
+  claim if result is some(card) { card.lists_rides(trip) }
 
   if not trip.has_arrived() { return none }
   var parts = List<Part>()
   for ride in trip.rides { parts.push(part_for(trip.day, ride)) }
   is_usual_way = parts.map(part => part.stops) == usual.map(ride => part_for(trip.day, ride).stops)
   Card { outing: trip.outing, parts, helper: trip.day.town.helper, is_usual_way }
+}
+
+// It has her rides in order, and each has just the stops that the bus took her through, in order.
+pub spec fn Card.lists_rides(self, trip: Trip) -> Bool {
+  @parts.size == trip.rides.size
+    and every index, ride in trip.rides { lists_ride(@parts[index], trip.day, ride) }
 }
 
 spec fn lists_ride(part: Part, day: Day, ride: Ride) -> Bool {

@@ -8,7 +8,7 @@ import ./planner
 import ./streets { Spot }
 import ./surprises
 import ./town { Outing, Surprise }
-import ./trip { Action, Outcome, Refusal, Ride, Trip }
+import ./trip { Action, Outcome, Refusal, Ride, Seat, Trip }
 
 // A surprise that she has met, after finishing this many rides.
 data Met { surprise: Surprise, ride: Size }
@@ -87,7 +87,12 @@ pub fn Practice.new(take day: Day, take outing: Outing, seed: u32) -> Practice {
   practice
 }
 
-pub fn Practice.card(self) -> Card? { card.of(@trip, @usual_rides) }
+pub fn Practice.card(self) -> Card? {
+  claim (result is not none) == @trip.has_arrived()
+  claim if result is some(made) { made.lists_rides(@trip) }
+
+  card.of(@trip, @usual_rides)
+}
 
 // The action is the next step on the hints' way.
 pub spec fn Practice.calls_for(self, action: Action) -> Bool {
@@ -139,8 +144,18 @@ pub fn Practice.hint(self) -> Hint {
 pub fn Practice.act(edit self, action: Action) uses nothing {
   claim @trip.clock == (old @trip).clock_after(action)
   claim if not (old @trip).allows(action) { identical(@trip, old @trip) }
-  claim if action is :wait {
-    @trip.position == old @trip.position and @trip.rides == old @trip.rides
+  claim if action is :wait { @trip.position == old @trip.position }
+
+  // The trainer only watches. She gets on the bus that she chose, and her rides are as she took
+  // them.
+  claim if action is :board(bus, call) and (old @trip).allows(action) {
+    @trip.position == :aboard(Seat { bus, on: call, call })
+  }
+
+  claim if action is :get_off and old @trip.position is :aboard(seat) and seat.are_doors_open {
+    @trip.rides == old @trip.rides + [Ride { bus: seat.bus, on: seat.on, off: seat.call }]
+  } else {
+    @trip.rides == old @trip.rides
   }
 
   // Each step that a hint asks for counts toward the longest walk. Waiting doesn't start the count
