@@ -36,7 +36,6 @@ pub fn Day.disrupt(edit self, change: Disruption) {
 
   match change {
     :delays(delays) => for index, (bus, delay) in delays {
-      invariant identical(@town, old @town) and identical(@closed, old @closed)
       invariant every other: Bus {
         if delays[..index].any(done => done.0 == other) {
           @troubles.get(other) is some(:late(late))

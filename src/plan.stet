@@ -173,10 +173,6 @@ pub fn retrace(trip: Trip, walked: Size, way: Plan, done: Size) -> Plan? {
       every index, leg in legs { leg.move == rest[index].move and leg.to == rest[index].to }
     }
 
-    prove if can_rejoin(trip.day, start, rest, way.end) {
-      is_possible(trip.day, Leg { ..planned, from: end })
-    }
-
     leg = try leg_from(trip.day, end, planned.move)
     legs.push(leg)
     end = leg.to

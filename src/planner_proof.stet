@@ -157,6 +157,7 @@ proof fn no_way_out(
   if nodes.first_where(node => is_no_worse(day, node.leg.to, last.from)) is some(node) {
     stays_inside(day, nodes, goal, node.leg.to, last)
   } else {
+    // Otherwise the leg begins at the start, as late or later.
     stays_inside(day, nodes, goal, start, last)
   }
 }

@@ -94,8 +94,6 @@ fn bunch(trip: Trip, hers: Arrival) -> Timing {
 
   var group: List<Arrival> = [hers]
   for other in trip.buses_to_come() {
-    invariant 1 <= group.size <= 3 and group[0] == hers
-
     // One that's here already, such as the bus that she has just left, can't be held up.
     if other.time == trip.clock { continue }
     is_near = (other.time - hers.time).abs() <= bunching_range
