@@ -63,6 +63,7 @@ pub type Practice {
 // Each trip has one surprise, if any is allowed, and it may come at any of the trip's buses.
 pub fn Practice.new(take day: Day, take outing: Outing, seed: u32) -> Practice {
   claim identical(result.day_at_start, old day) and result.trip.outing == old outing
+  claim result.walked == 0
   claim result.trip.clock == (old outing).leaves
     and result.trip.position == :on_foot((old outing).from.spot)
     and result.trip.rides.is_empty()
@@ -158,10 +159,16 @@ pub fn Practice.act(edit self, action: Action) uses nothing {
     @trip.rides == old @trip.rides
   }
 
-  // Each step that a hint asks for counts toward the longest walk. Waiting doesn't start the count
-  // again, and nor does a surprise.
-  claim if action is :walk(_) and (old self).calls_for(action) { @walked == old @walked + 1 }
-  claim if action is :wait or not (old @trip).allows(action) { @walked == old @walked }
+  // Each step that a hint asks for counts toward the longest walk. A step of her own or a bus
+  // starts the count again, but waiting doesn't, and nor does a surprise.
+  claim @walked
+    == if action is :wait or not (old @trip).allows(action) {
+      old @walked
+    } else if action is :walk(_) and (old self).calls_for(action) {
+      old @walked + 1
+    } else {
+      0
+    }
 
   // Doing as the hint says is never a mistake. Unless a surprise comes, she'll arrive when the
   // hints had her arrive, and she's nearer to it.
