@@ -53,24 +53,48 @@ she walks need to be to scale, since the buses keep to their timetables.
 
 - **Hints.** Whatever she has done, the way that the hints follow starts where she is and ends
   where she's going. Each bus on it is in the timetable, isn't canceled or full, and leaves an open
-  stop no sooner than she can get there. If the hint is to get on a bus, that bus is at her stop in
-  that minute. She's left with no next step only if the hints have no way, or she has arrived.
-- **Signs.** Each bus that she's shown at a stop has its own route's number and last stop on its
-  sign, and that stop is still ahead. Buses with the same sign have the same stops in the same
-  order. She gets on only the bus that she chose, and it reaches its stops one by one.
+  stop no sooner than she can get there. The step that a hint gives is never refused or called a
+  mistake. Unless a surprise comes, it brings her nearer and keeps the same time of arrival.
+- **Calling her helper.** Until she arrives there's always a next step, unless no way is left that
+  day within the longest walk. Then, and only then, the step is to phone.
+- **The longest walk.** The hints never lead her further at a stretch than the helper allows, even
+  after a wait or a surprise. Only a bus or a step of her own starts the count again.
+- **Buses at a stop.** Its list has every bus that's really coming and no other, the earliest first.
+  Those that she can choose from are just the ones that are there in that minute, and if they don't
+  all fit, each look further brings the next few. The hint's bus is among them, and is the first
+  with the sign that the hint names.
+- **Signs.** Each of those buses has its own route's number and last stop on its sign, and that stop
+  is still ahead. Buses with the same sign have the same stops in the same order.
+- **Riding.** She can get on a bus exactly when it's at her open stop and isn't canceled or full.
+  She gets on only the bus that she chose, and it reaches its stops one by one. Its doors open at
+  the first open stop after the bell, and at the end of its route.
 - **Cards.** There's a card exactly when she has arrived. It holds each ride that she took, in
   order, with just that ride's stops, in order.
-- **Time.** No move of hers turns the clock back, and one that's refused changes nothing in the trip.
-- **Surprises.** The surprise that's picked is one that the helper allows.
+- **Time.** Drawing the screen changes nothing in her trip unless a key was pressed. The clock never
+  runs backward. A step or a wait takes a minute, a ride takes as long as the bus does, and a move
+  that's refused changes nothing in the trip. W never lets a bus come and go. It ends when a bus is
+  there or at a setback, and takes no time if no bus is coming.
+- **Surprises.** A trip starts on a day when nothing is wrong, and has at most one surprise, which
+  the helper allows. Nothing changes in the day but that surprise's own kind of trouble, so with
+  none allowed, nothing changes at all.
+- **Files.** Only saving a card, the town or the choice of surprises changes a file. A card is
+  saved only by a call that won't replace a file.
+
+The proofs are about calls that return, so they don't rule out a panic or a search that never ends.
+They take the town as it was read, with its sidewalks and crossings, and they stop at what's handed
+to the screen. That a route has two stops or more, in order of time, is checked as the program runs.
 
 ## What's only tested
 
-- That a way is found whenever there is one, so that "call your helper" is said only when it's true,
-  and that the way is the easiest and keeps to the longest walk. The search is compared with trying
-  every key, in random towns.
-- That the hints' words match their way, and that doing as they say gets her there.
-- The sidewalks and crossings, which the proofs take as given, and what each surprise does.
-- Drawing the screens, the signs and the card's text, and that no time passes without a key.
-- Reading a town, and that saving never replaces a card, or another program's edit without a warning.
+- That the hints' way is the easiest, and that what the proofs call a way leaves out nothing that
+  she could do. The search is compared with trying every key, in random towns.
+- That each key makes the move that it should, and that the key below a sign boards that bus.
+- The words of the news and of the hints, apart from "Get on the …" and "Press P to call …".
+- That an allowed surprise does happen, that held-up buses come together, and that a stop closes
+  only if there's another way.
+- The sidewalks and crossings.
+- Drawing the screens, the signs and the card's text.
+- Reading a town, that saving never replaces another program's edit without a warning, and that a
+  crash or a failing disk leaves the old town or the new one, and keeps her cards.
 
 test/run.stet drives the built program across a city of 1,600 stops.
