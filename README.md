@@ -53,8 +53,8 @@ she walks need to be to scale, since the buses keep to their timetables.
 
 - **Hints.** Whatever she has done, the way that the hints follow starts where she is and ends
   where she's going. Each bus on it is in the timetable, isn't canceled or full, and leaves an open
-  stop no sooner than she can get there. The step that a hint gives is never refused or called a
-  mistake. Unless a surprise comes, it brings her nearer and keeps the same time of arrival.
+  stop no sooner than she can get there. The step that a hint gives is never refused. Unless a
+  surprise comes, it's no setback, brings her nearer and keeps the same time of arrival.
 - **Calling her helper.** Until she arrives there's always a next step, unless no way is left that
   day within the longest walk. Then, and only then, the step is to phone.
 - **The longest walk.** The hints never lead her further at a stretch than the helper allows, even
