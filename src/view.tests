@@ -215,6 +215,14 @@ test "choosing a surprise keeps what another program wrote" {
   expect Fs.files["town.txt"] == "town: Ely\nsurprises: late\n"
 }
 
+test "choosing a surprise keeps the surprises that another program chose" {
+  var player = Player("surprises: late")
+  Fs.files["town.txt"] = copy "surprises: closed\n".bytes
+  screen = player.press("h{down} ")
+  expect Fs.files["town.txt"] == "surprises: closed, canceled\n"
+  expect screen.contains("[ ] Her bus is late") and screen.contains("[x] Her stop is closed")
+}
+
 test "a choice that can't be saved still holds for now" {
   Fs.files["town.txt"] = copy "a shopping list".bytes
   screen = screen_after("h ")
