@@ -223,6 +223,35 @@ test "choosing a surprise keeps the surprises that another program chose" {
   expect screen.contains("[ ] Her bus is late") and screen.contains("[x] Her stop is closed")
 }
 
+// Presses Space on a surprise's box, on the helper's page.
+fn Player.toggle(edit self, surprise: Surprise) {
+  _ = @press("{up.repeat(Surprise.all.size)}{down.repeat(Int(surprise))} ")
+}
+
+fn surprises_line(allowed: [Surprise]) -> Text {
+  words = allowed.map(surprise => surprise.word).join(", ")
+  "surprises: {if allowed.is_empty() { "none" } else { words[..] }}"
+}
+
+test "a box changes its own surprise, and nothing else that another program wrote" (
+  at_start: List<Surprise>,
+  theirs: List<Surprise>,
+  chosen: Surprise,
+) {
+  var player = Player(surprises_line(at_start))
+  _ = player.press("h")
+  Fs.files["town.txt"] = copy "# Theirs\n{surprises_line(theirs)}\ntown: Ely\n".bytes
+  player.toggle(chosen)
+
+  text = storage.read_town_text("town.txt")
+  ["# Theirs", _, "town: Ely"] = text.lines() else panic("another line has changed")
+  saved = town_from(text).surprises
+  for surprise in Surprise.all {
+    is_wanted = if surprise == chosen { not at_start.has(chosen) } else { theirs.has(surprise) }
+    expect saved.has(surprise) == is_wanted and player.app.town.surprises.has(surprise) == is_wanted
+  }
+}
+
 test "a choice that can't be saved still holds for now" {
   Fs.files["town.txt"] = copy "a shopping list".bytes
   screen = screen_after("h ")
