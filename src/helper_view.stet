@@ -58,16 +58,17 @@ fn open_editor(edit app: App) {
 }
 
 fn toggle(edit app: App, chosen: Surprise) {
-  allowed =
-    Surprise.all.filter(surprise => app.town.surprises.has(surprise) != (surprise == chosen))
+  choices = Map.of_pairs([(chosen, not app.town.surprises.has(chosen))])
   app.notice = ""
-  town = storage.save_surprises(app.path, allowed) catch e {
+  town = storage.save_surprises(app.path, choices) catch e {
     reason = match e {
       io.Error(error) => "{error}"
       town_file.Problem(problem) => problem.words()
     }
 
     app.notice = "That holds until you quit, but it wasn't saved. {reason}"
+    allowed =
+      Surprise.all.filter(surprise => choices.get(surprise) else app.town.surprises.has(surprise))
     Town { ..app.town.value, surprises: allowed }
   }
 

@@ -1,7 +1,7 @@
 // The program's files.
 import io
 import ./card { Card }
-import ./town { Surprise, Town }
+import ./town { Choices, Town }
 import ./town_file
 
 // Until a helper saves a town in the file, it stands for the invented one.
@@ -30,13 +30,13 @@ pub fn save_town(path: Path, expected: Str, text: Str) fails io.Error | Changed 
 }
 
 // Changes the file as it is now, so that edits from another program are kept. Returns its town.
-pub fn save_surprises(path: Path, allowed: [Surprise]) -> Town fails io.Error | town_file.Problem {
+pub fn save_surprises(path: Path, choices: Choices) -> Town fails io.Error | town_file.Problem {
   claim never uses files except [io.update]
   claim before io.update(updated, _, _, _) { updated == path }
 
   var town = Town {}
   io.update(path, contents => {
-    text = town_file.with_surprises(text_of(path, contents), allowed)
+    text = town_file.with_choices(text_of(path, contents), choices)
     town = town_file.parse(text)
     text.into_bytes()
   })

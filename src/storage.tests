@@ -2,6 +2,7 @@ import sim
 import system { FakeDisk }
 import tasks
 import ./samples { maple_bay }
+import ./town { Surprise }
 
 with Fs, Disk, FileInfo, FileControl = FakeDisk.new()
 
@@ -43,7 +44,10 @@ test "whatever fails, the file has the old town or the new one" {
 test "whatever fails, choosing a surprise keeps the rest of the town" {
   io.save("town.txt", "town: Old\n")
   was_saved = simulate(() => sim.with_crashes(() => {
-    _ = save_surprises("town.txt", [:late_bus]) catch _ { return false }
+    _ = save_surprises("town.txt", Map.of_pairs([(Surprise.late_bus, true)])) catch _ {
+      return false
+    }
+
     true
   }))
 

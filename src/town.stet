@@ -17,6 +17,9 @@ pub table Surprise | word: Str  | description: Str {
   broken_display   | "display"  | "The next-stop display is broken"
 }
 
+// The boxes that a helper has checked (true) or unchecked. It says nothing of the other surprises.
+pub type Choices = Map<Surprise, Bool>
+
 pub data Helper { name: Text = "your helper", phone: Text = "" }
 
 pub data Town {

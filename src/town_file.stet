@@ -3,7 +3,7 @@ import unicode
 import ./minutes
 import ./routes { Call, Route, Site }
 import ./streets { Direction, Spot, Square }
-import ./town { Helper, Outing, Surprise, Town }
+import ./town { Choices, Helper, Outing, Surprise, Town }
 
 pub const invented: Str = embed "maple_bay.txt"
 
@@ -54,23 +54,40 @@ pub fn parse(text: Str) -> Town fails Problem {
   town
 }
 
-// Returns the text with its line of surprises changed or added, and all other lines as they were.
-pub fn with_surprises(text: Str, allowed: [Surprise]) -> Text fails Problem {
-  words = if allowed.is_empty() {
-    "none"
+// Returns the text with these choices in its line of surprises, which is added if there's none. All
+// else is kept, even a mistake.
+pub fn with_choices(text: Str, choices: Choices) -> Text {
+  var lines = text.lines().map(line => "{line}")
+  found = lines.find_last_where(line => is_surprises_line(line))
+  var words = if found is some(index) {
+    surprise_words(lines[index].cut(':').1 else "")
   } else {
-    allowed.map(surprise => surprise.word).join(", ")
+    []
   }
 
-  line = "surprises: {words}"
-  var lines = text.lines().map(existing => "{existing}")
-  match read_entries(text).last_where(entry => entry.kind is :surprises) {
-    some(entry) => lines[entry.line.number - 1] = line
+  for surprise, is_allowed in choices {
+    words.retain(word => word != surprise.word)
+    if is_allowed { words.push(surprise.word) }
+  }
+
+  line = if words.is_empty() { "surprises: none" } else { "surprises: {words.join(", ")}" }
+  match found {
+    some(index) => lines[index] = line
     none => lines.push(line)
   }
 
   ending = if text.contains("\r\n") { "\r\n" } else { "\n" }
   lines.join(ending) + ending
+}
+
+fn is_surprises_line(line: Str) -> Bool {
+  (head, value) = line.trim_prefix("\u{feff}").cut(':')
+  value is not none and unicode.trim(head).lower_ascii() == Kind.surprises.word
+}
+
+fn surprise_words(value: Str) -> List<Text> {
+  spaced = unicode.trim(value).lower_ascii().replace(",", " ")
+  spaced.words().filter(word => word != "none").map(word => "{word}")
 }
 
 fn read_entries(text: Str) -> List<Entry> {
@@ -143,8 +160,7 @@ fn read_longest_walk(entry: Entry) -> Size {
 
 fn read_surprises(entry: Entry) -> List<Surprise> {
   var allowed = List<Surprise>()
-  for word in entry.value.lower_ascii().replace(",", " ").words() {
-    if word == "none" { continue }
+  for word in surprise_words(entry.value) {
     surprise = Surprise.all.first_where(surprise => surprise.word == word)
       else fail entry.line.problem(
         "Choose from: none, {Surprise.all.map(known => known.word).join(", ")}."

@@ -97,13 +97,24 @@ test "a damaged town is read or refused, with no panic" (position: u16, typed: T
   _ = parse(text) catch problem { expect 1 <= problem.line_number <= text.lines().size }
 }
 
+fn allowing_just(allowed: [Surprise]) -> Choices {
+  Map.of(Surprise.all, surprise => (surprise, allowed.has(surprise)))
+}
+
 test "choosing surprises changes one line" {
-  expect with_surprises(invented, [:late_bus, :full_bus])
+  expect with_choices(invented, allowing_just([:late_bus, :full_bus]))
     == invented.replace("surprises: none", "surprises: late, full")
-  expect with_surprises("# Mine\r\ntown: Ely", []) == "# Mine\r\ntown: Ely\r\nsurprises: none\r\n"
+  expect with_choices("# Mine\r\ntown: Ely", allowing_just([]))
+    == "# Mine\r\ntown: Ely\r\nsurprises: none\r\n"
+}
+
+test "choosing a surprise keeps a mistake, and a note that looks like the line" {
+  expect with_choices("oops\n SURPRISES : snow full\n# surprises: late\n", allowing_just([
+    :late_bus,
+  ])) == "oops\nsurprises: snow, late\n# surprises: late\n"
 }
 
 test "the surprises that were chosen are read back" (allowed: List<Surprise>) {
-  text = with_surprises(each(invented, base, "surprises: full\nsurprises: late"), allowed)
-  expect Set.of(parse(text).surprises) == Set.of(allowed)
+  before = each(invented, base, "surprises: full\nsurprises: late", "\u{feff}surprises: full")
+  expect Set.of(parse(with_choices(before, allowing_just(allowed))).surprises) == Set.of(allowed)
 }

@@ -233,6 +233,10 @@ fn surprises_line(allowed: [Surprise]) -> Text {
   "surprises: {if allowed.is_empty() { "none" } else { words[..] }}"
 }
 
+fn maple_bay_allowing(allowed: [Surprise]) -> Text {
+  town_file.invented.replace("surprises: none", surprises_line(allowed))
+}
+
 test "a box changes its own surprise, and nothing else that another program wrote" (
   at_start: List<Surprise>,
   theirs: List<Surprise>,
@@ -283,10 +287,10 @@ test "a file from Notepad is saved with no false warning, and loses no line" {
 }
 
 test "a closed stop and a broken display are shown" {
-  var player = Player(town_file.with_surprises(town_file.invented, [:closed_stop]))
+  var player = Player(maple_bay_allowing([:closed_stop]))
   expect player.press(to_bakery).contains("STOP CLOSED") and player.press("{right}").contains("XXX")
 
-  player = Player(town_file.with_surprises(town_file.invented, [:broken_display]))
+  player = Player(maple_bay_allowing([:broken_display]))
   screen = player.take_bus_to("Hospital")
   expect screen.contains("The last stop that you saw") and not screen.contains("Next stop")
 }
@@ -410,7 +414,7 @@ const some_keys: List<Text> = [
 
 test "any keys can be pressed on a screen of any size" (keys: List<u8>, size: (u8, u8), seed: u8) {
   set_time_limit(120s)
-  var player = Player(town_file.with_surprises(town_file.invented, Surprise.all), seed)
+  var player = Player(maple_bay_allowing(Surprise.all), seed)
   _ = player.press(["", to_bakery, "{to_bakery}wa", "he"][seed % 4])
   player.session.resize((size.0, size.1))
   for key in keys.first_items(40) {
@@ -442,7 +446,7 @@ test "a trip waits while the window is too small" {
 
 test "random play on a trip's screen never turns the clock back" (keys: List<u8>, seed: u8) {
   set_time_limit(120s)
-  var player = Player(town_file.with_surprises(town_file.invented, Surprise.all), seed), clock = 0
+  var player = Player(maple_bay_allowing(Surprise.all), seed), clock = 0
   _ = player.press(to_bakery)
   for key in keys.first_items(40) {
     // The first fourteen keys are those that don't leave the trip.
