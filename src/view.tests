@@ -346,6 +346,15 @@ test "Ctrl-Z undoes typing" {
   expect player.press("xyz") != before and player.press("\x1a") == before
 }
 
+test "a surprise that was turned off stays off after the file is mended in the editor" {
+  var player = Player("surprises: late")
+  Fs.files["town.txt"] = copy "oops\nsurprises: late\n".bytes
+  expect player.press("h ").contains("That holds until you quit")
+  expect player.press("e#{save}").contains("Saved.")
+  expect player.press(escape).contains("[ ] Her bus is late")
+  expect Fs.files["town.txt"] == "#oops\nsurprises: none\n"
+}
+
 test "the helper is told of a trip that can't be made" {
   var player = in_editor(ely)
   expect player.press("trip Work to Home: 9:00\r{save}").contains("Work to Home.")
