@@ -225,7 +225,8 @@ test "choosing a surprise keeps the surprises that another program chose" {
 
 // Presses Space on a surprise's box, on the helper's page.
 fn Player.toggle(edit self, surprise: Surprise) {
-  _ = @press("{up.repeat(Surprise.all.size)}{down.repeat(Int(surprise))} ")
+  @app.selected_surprise = Int(surprise)
+  _ = @press(" ")
 }
 
 fn surprises_line(allowed: [Surprise]) -> Text {
@@ -353,6 +354,49 @@ test "a surprise that was turned off stays off after the file is mended in the e
   expect player.press("e#{save}").contains("Saved.")
   expect player.press(escape).contains("[ ] Her bus is late")
   expect Fs.files["town.txt"] == "#oops\nsurprises: none\n"
+}
+
+type HelperStep = press_box(Surprise) | type_surprises(Surprise?) | type_note | throw_away_edit
+
+// Adds a line to the town in the editor, goes back, and says whether the line was saved.
+fn Player.add_line(edit self, line: Str, saves: Bool = true) -> Bool {
+  to_end = "\x1b[6~\x1b[F"
+  screen = @press("e{to_end}\r{line}{if saves { save } else { "" }}")
+  if @press(escape).contains("Throw away") { _ = @press("y") }
+  screen.contains("Saved.")
+}
+
+test "the surprises are those that the helper last chose, whichever saves fail" (
+  at_start: List<Surprise>,
+  steps: [(HelperStep, Bool); 6],
+) {
+  set_time_limit(120s)
+  var wanted = Set.of(at_start), player = in_editor(surprises_line(wanted.keys()))
+  _ = player.press(escape)
+  room = Fs.free_bytes
+  for (step, is_disk_full) in steps {
+    Fs.free_bytes = if is_disk_full { 0 } else { room }
+    var is_saved = false
+    match step {
+      :press_box(surprise) => {
+        player.toggle(surprise)
+        if wanted.has(surprise) { _ = wanted.swap_remove(surprise) } else { wanted.add(surprise) }
+        is_saved = not player.press("").contains("wasn't saved")
+      }
+      :type_surprises(typed) => {
+        allowed = Surprise.all.filter(surprise => surprise == typed)
+        is_saved = player.add_line(surprises_line(allowed))
+        if is_saved { wanted = Set.of(allowed) }
+      }
+      :type_note => is_saved = player.add_line("# A note")
+      :throw_away_edit => _ = player.add_line("surprises: late", saves: false)
+    }
+
+    expect Set.of(player.app.town.surprises) == wanted
+    if is_saved {
+      expect Set.of(town_from(storage.read_town_text("town.txt")).surprises) == wanted
+    }
+  }
 }
 
 test "the helper is told of a trip that can't be made" {
