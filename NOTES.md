@@ -42,4 +42,6 @@
 - Two routes with one sign must have the same stops, or the town is refused.
 - The editor doesn't save a town that has a mistake. A file that has one stops the program at its
   start, with the line and what to mend.
+- A box on the helper's page changes just that surprise in the file. A choice that couldn't be saved
+  goes with the next save, and the editor opens with it in the text.
 - Cards are saved as pocket-cards/card-1.txt, card-2.txt and so on, in the current folder.

@@ -3,7 +3,7 @@ import random
 import ./day { Day }
 import ./draft { Draft }
 import ./practice { Practice }
-import ./town { Town }
+import ./town { Choices, Town }
 
 pub type Screen = trips | practicing(Practice) | helper | editing(Draft)
 
@@ -14,6 +14,9 @@ pub data App {
   // Where the helper's town is kept.
   path: Path,
   town: Frozen<Town>,
+  // Choices that `town` has, but that couldn't be saved. The next save of the file takes them
+  // along.
+  unsaved_choices: Choices = Map(),
   screen: Screen = :trips,
   selected_trip: Size = 0,
   selected_surprise: Size = 0,
@@ -29,8 +32,9 @@ pub fn App.go_to(edit self, take screen: Screen, notice: Str = "") {
   @notice = notice
 }
 
-pub fn App.use_town(edit self, take town: Frozen<Town>) {
+pub fn App.use_saved_town(edit self, take town: Frozen<Town>) {
   @town = town
+  @unsaved_choices.clear()
   if @selected_trip >= @town.outings.size { @selected_trip = 0 }
 }
 

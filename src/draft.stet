@@ -1,7 +1,7 @@
 // A town that a helper is typing in, and what's wrong with it so far.
 import extra/tui { Editor }
 import ./streets { Direction, Square }
-import ./town { Town }
+import ./town { Choices, Town }
 import ./town_file { Problem }
 
 pub type Review = good(Frozen<Town>) | bad(Problem)
@@ -23,8 +23,10 @@ fn review_of(text: Str) -> Review {
 
 fn with_plain_endings(text: Str) -> Text { text.replace("\r\n", "\n") }
 
-pub fn Draft.new(saved: Str) -> Draft {
-  text = with_plain_endings(saved)
+// Choices that the file lacks are written into the text, where the helper can see and change them.
+pub fn Draft.new(saved: Str, unsaved: Choices) -> Draft {
+  var text = with_plain_endings(saved)
+  if not unsaved.is_empty() { text = town_file.with_choices(text, unsaved) }
   var editor = Editor.with_text(text, [])
   editor.set_cursor(0)
   Draft { editor, saved, review: review_of(text), reviewed: text }

@@ -148,7 +148,7 @@ fn save(edit app: App, edit draft: Draft) -> Text {
   }
 
   draft.saved = text
-  app.use_town(town)
+  app.use_saved_town(town)
   stuck = town.outings.filter(outing => planner.search(Trip(Day { town }, outing)) is none)
   if stuck.is_empty() { return "Saved." }
   titles = stuck.map(outing => outing.title()).join(", ")

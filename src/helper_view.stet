@@ -54,13 +54,12 @@ fn open_editor(edit app: App) {
     return
   }
 
-  app.go_to(:editing(Draft(text)))
+  app.go_to(:editing(Draft(text, app.unsaved_choices)))
 }
 
 fn toggle(edit app: App, chosen: Surprise) {
-  choices = Map.of_pairs([(chosen, not app.town.surprises.has(chosen))])
-  app.notice = ""
-  town = storage.save_surprises(app.path, choices) catch e {
+  app.unsaved_choices[chosen] = not app.town.surprises.has(chosen)
+  town = storage.save_surprises(app.path, app.unsaved_choices) catch e {
     reason = match e {
       io.Error(error) => "{error}"
       town_file.Problem(problem) => problem.words()
@@ -68,9 +67,11 @@ fn toggle(edit app: App, chosen: Surprise) {
 
     app.notice = "That holds until you quit, but it wasn't saved. {reason}"
     allowed =
-      Surprise.all.filter(surprise => choices.get(surprise) else app.town.surprises.has(surprise))
-    Town { ..app.town.value, surprises: allowed }
+      Surprise.all.filter(surprise => app.town.surprises.has(surprise) != (surprise == chosen))
+    app.town.edit_value(unsaved => unsaved.surprises = allowed)
+    return
   }
 
-  app.use_town(Frozen.of(town))
+  app.notice = ""
+  app.use_saved_town(Frozen.of(town))
 }

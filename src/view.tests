@@ -264,6 +264,16 @@ test "a choice that can't be saved still holds for now" {
   expect Fs.files["town.txt"] == "a shopping list"
 }
 
+test "and the next save takes it along" {
+  var player = Player()
+  _ = player.press("h")
+  room = replace(edit Fs.free_bytes, 0)
+  player.toggle(:canceled_bus)
+  Fs.free_bytes = room
+  player.toggle(:full_bus)
+  expect Fs.files["town.txt"] == maple_bay_allowing([:canceled_bus, :full_bus])
+}
+
 test "a file that isn't UTF-8 is never written over" {
   var player = in_editor(ely)
   latin_1 = concat(["town: Mal", [0xe9]])
