@@ -65,6 +65,36 @@ test "a bus is given up in the minute that it can no longer be reached" {
   expect practice.news.starts_with("There isn't time") and practice.advice().ends_with("at 9:23.")
 }
 
+// From home, the 9 is a little easier than the 10. From one step further east, the 10 is.
+const town_with_two_ways = """
+  street Fore Hill: A1 Z1
+  stop Bridge: C1 south
+  stop Church: H1 south
+  stop Mill: Z1 south
+  place Home: F1 south
+  place Work: Z1 south
+  bus 9: 8:20
+  +0 Bridge
+  +10 Mill
+  bus 10: 8:20
+  +0 Church
+  +12 Mill
+  trip Home to Work: 8:00
+  """
+
+test "she isn't told that there's no time for a bus that's four minutes away and due in 19" {
+  longest = each(3, 4)
+  town = town_from("{town_with_two_ways}\nlongest walk: {longest}")
+  var practice = Practice(Day { town }, town.outings[0], 1)
+  expect practice.advice().ends_with("for the 9 to Mill at 8:20.")
+  practice.act(:walk(:east))
+  expect practice.advice().ends_with("for the 10 to Mill at 8:20.")
+
+  // The step has cost her the 9 only if its stop is now beyond the longest walk.
+  expect practice.is_setback == (longest == 3)
+  expect practice.news.starts_with(if longest == 3 { "That isn't the way." } else { "You walk" })
+}
+
 test "on the wrong bus, she's told to ring" {
   var practice = first_trip()
   practice.follow_hints(until: "Get on")
