@@ -1,4 +1,6 @@
+import ./routes { Site }
 import ./samples { bus, choices, from_bakery, maple_bay, random_trip, time, town_from }
+import ./streets { Direction }
 
 fn first_trip() -> Practice {
   day = maple_bay()
@@ -198,4 +200,64 @@ test "after any mistakes, the hints get her there or say to call" (seed: u32, in
   practice.follow_hints()
   expect practice.trip.has_arrived() == has_way
   if has_way { expect practice.trip.clock == promised }
+}
+
+// The fewest arrow keys that get her to a spot by this time, found by trying them all.
+fn steps_by_playing(first: Trip, spot: Spot, time: Int) -> Int? {
+  var seen = Set.of([first.position]), to_try = Deque<Trip>()
+  to_try.push_back(first)
+  while to_try.pop_front() is some(trip) and trip.clock <= time {
+    if trip.position == :on_foot(spot) { return trip.clock - first.clock }
+    for direction in Direction.all {
+      var next = trip
+      _ = next.act(:walk(direction)) catch _ { continue }
+      if seen.has(next.position) { continue }
+      seen.add(next.position)
+      to_try.push_back(next)
+    }
+  }
+
+  none
+}
+
+// Takes a step or waits, and judges the news by the stop and the time that the hints had named.
+fn Practice.expect_true_news(edit self, action: Action) {
+  before = @plan else return
+  leg = before.legs.first_where(leg => leg.move is :board(_, _)) else return
+  :on_foot(stop) = leg.from.place else panic("she boards on foot")
+  @act(action)
+
+  // A trip to that stop, since hers would end if she walked past where she's going.
+  :on_foot(here) = @trip.position else panic("she's still on foot")
+  errand = Outing {
+    from: Site { ..@trip.outing.from, spot: here },
+    to: Site { ..@trip.outing.to, spot: stop },
+    leaves: @trip.clock,
+  }
+
+  steps = steps_by_playing(Trip(@trip.day, errand), stop, leg.to.time)
+  says_too_late = @news.starts_with("There isn't time") or @news.starts_with("Your bus has left")
+  expect says_too_late == (@is_setback and steps is none)
+  if steps is some(count) and count <= @trip.day.town.longest_walk {
+    expect not @is_setback
+  } else if (@plan?.end.time else Int.max_value()) > before.end.time {
+    expect @is_setback
+  }
+}
+
+test "she's told that she has lost her bus only if she has, wherever she steps" (seed: u32) {
+  set_time_limit(120s)
+  var rng = random.new(seed)
+  start = random_trip(edit rng)
+  var practice = Practice(start.day, start.outing, seed)
+  for _ in 0..20 {
+    options = choices(practice.trip)
+    for action in options.filter(option => option is :walk(_) | :wait) {
+      var trial = copy practice
+      trial.expect_true_news(action)
+    }
+
+    slip = options[rng.below(options.size)]
+    practice.act(if rng.below(3) == 0 { slip } else { practice.hint().action else slip })
+  }
 }
