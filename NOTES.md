@@ -29,7 +29,9 @@
   If several have the hint's sign, as on a route with a loop, hers is the first, and the hint says so.
 - The easiest way is the one with the least sum of its time, its minutes of walking, and ten minutes
   for each bus. The hints keep to a way until she leaves it or falls behind.
-- It counts as a mistake only if it makes her later, adds a bus or leaves no way.
+- It counts as a mistake only if it makes her later, adds a bus or leaves no way. A step never does
+  while she could still walk to her bus in time and within the longest walk, even if the hints go
+  over to a later bus that's easier from there.
 - The longest walk is ten minutes unless the helper says otherwise. It limits just the hints, and is
   counted from where she last took a step of her own or got off a bus. Waiting, missing a bus and
   meeting a surprise don't start the count again.

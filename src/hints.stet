@@ -1,7 +1,7 @@
 // Turns a plan into the one thing to do next, in short and plain words.
 import ./day { Bus }
 import ./minutes
-import ./plan { Leg, Plan }
+import ./plan { Plan }
 import ./streets { Direction }
 import ./trip { Action, Seat, Trip }
 
@@ -31,14 +31,12 @@ pub fn next(trip: Trip, way: Plan?) -> Hint {
     (:get_off(_), :on_foot(_)) => panic("a plan starts where she is")
   }
 
-  if next_boarding(plan) is some(wait) and wait.to.time - wait.from.time > long_wait {
+  if plan.next_boarding() is some(wait) and wait.to.time - wait.from.time > long_wait {
     hint.reason.add(" It's a long wait for your next bus. You can press P to call {helper}.")
   }
 
   hint
 }
-
-fn next_boarding(plan: Plan) -> Leg? { plan.legs.first_where(leg => leg.move is :board(_, _)) }
 
 table key_name(direction: Direction) -> Str {
   :north => "Up"
@@ -51,7 +49,7 @@ fn walking(trip: Trip, plan: Plan, direction: Direction) -> Hint {
   is_crossing =
     trip.position is :on_foot(spot) and trip.day.town.streets.is_crossing_step(spot, direction)
   verb = if is_crossing { "Cross the road" } else { "Walk {direction.name}" }
-  reason = if next_boarding(plan) is some(leg) and leg.move is :board(bus, call) {
+  reason = if plan.next_boarding() is some(leg) and leg.move is :board(bus, call) {
     stop = trip.day.stop(bus, call)
     "Go to the {stop.name} stop on {stop.address()}, "
       + "for the {trip.day.sign(bus).words()} at {minutes.clock(leg.to.time)}."

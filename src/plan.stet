@@ -97,6 +97,8 @@ pub spec fn is_stranded(trip: Trip, start: Point) -> Bool {
 
 pub fn Plan.bus_count(self) -> Size { @legs.count(leg => leg.move is :board(_, _)) }
 
+pub fn Plan.next_boarding(self) -> Leg? { @legs.first_where(leg => leg.move is :board(_, _)) }
+
 // The rides that begin and end within the plan.
 pub fn Plan.rides(self) -> List<Ride> {
   var rides = List<Ride>()

@@ -214,8 +214,10 @@ pub fn Practice.act(edit self, action: Action) uses nothing {
   // Waiting can't open a way where there was none, and W may wait for hours.
   if @plan is none and not (earlier is none and action is :wait) {
     @plan = planner.search(@trip, @walked)
-    if earlier is some(way) and is_worse(@plan, way, outcome) {
-      @news = "{name_mistake(way, outcome)} That's okay. The hint says what to do now."
+    if earlier is some(way)
+        and is_worse(@plan, way, outcome)
+        and name_mistake(@trip, way, outcome) is some(mistake) {
+      @news = "{mistake} That's okay. The hint says what to do now."
       @is_setback = true
       @shows_hints = true
     }
@@ -323,15 +325,31 @@ fn is_worse(now: Plan?, before: Plan, outcome: Outcome) -> Bool {
   way.end.time > before.end.time or buses > before.bus_count()
 }
 
-fn name_mistake(before: Plan, outcome: Outcome) -> Str {
+// Returns none if she could still do as well as before. The hints may then have gone over to a
+// later way just because it's easier from here.
+fn name_mistake(trip: Trip, before: Plan, outcome: Outcome) -> Str? {
   match outcome {
     :boarded => "This isn't the bus that you wanted."
     :rang | :passed_stop | :stopped => "You have gone past your stop."
     :got_off => "This isn't the stop that you wanted."
     :waited if before.legs.first()?.move is some(:board(_, _)) => "Your bus has left without you."
-    :waited | :walked(_) if before.bus_count() > 0 => "There isn't time to catch your bus now."
-    :waited | :walked(_) => "That isn't the way."
+    :waited | :walked(_) => match steps_to_keep_up(trip, before) {
+      some(steps) if steps <= trip.day.town.longest_walk => none
+      none if before.bus_count() > 0 => "There isn't time to catch your bus now."
+      else => "That isn't the way."
+    }
   }
+}
+
+// How far she is from a way's next bus, or else from its end, if she can still be there on time.
+fn steps_to_keep_up(trip: Trip, way: Plan) -> Int? {
+  (place, time) = match way.next_boarding() {
+    some(leg) => (leg.from.place, leg.to.time)
+    none => (way.end.place, way.end.time)
+  }
+
+  (:on_foot(here), :on_foot(there)) = (trip.position, place) else panic("she isn't on foot")
+  trip.day.town.streets.distance(here, there, time - trip.clock)
 }
 
 // Waits until the next bus pulls in, whatever its sign, so that she can't wait too long.

@@ -223,7 +223,7 @@ fn steps_by_playing(first: Trip, spot: Spot, time: Int) -> Int? {
 // Takes a step or waits, and judges the news by the stop and the time that the hints had named.
 fn Practice.expect_true_news(edit self, action: Action) {
   before = @plan else return
-  leg = before.legs.first_where(leg => leg.move is :board(_, _)) else return
+  leg = before.next_boarding() else return
   :on_foot(stop) = leg.from.place else panic("she boards on foot")
   @act(action)
 

@@ -187,6 +187,23 @@ pub fn Streets.neighbor(self, from: Spot, direction: Direction) -> Spot? {
   step.to
 }
 
+// The fewest steps from one spot to another, or none if that's more than `most`.
+pub fn Streets.distance(self, from: Spot, to: Spot, most: Int) -> Int? {
+  var seen = Set.of([from]), to_try = Deque<(Spot, Int)>()
+  to_try.push_back((from, 0))
+  while to_try.pop_front() is some((spot, steps)) and steps <= most {
+    if spot == to { return steps }
+    for direction in Direction.all {
+      next = @neighbor(spot, direction) else continue
+      if seen.has(next) { continue }
+      seen.add(next)
+      to_try.push_back((next, steps + 1))
+    }
+  }
+
+  none
+}
+
 pub fn Streets.is_crossing_step(self, from: Spot, direction: Direction) -> Bool {
   step = @step(from, direction) catch _ { return false }
   step.stride is :across

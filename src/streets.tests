@@ -67,6 +67,12 @@ test "any walk stays on a street, and the opposite key leads back" (directions: 
   }
 }
 
+test "a distance goes by way of a crossing, and is given up beyond a limit" {
+  (from, to) = (Spot.beside(at("D3"), :north), Spot.beside(at("D3"), :south))
+  expect sample().distance(from, to, 3) == 3 and sample().distance(from, to, 2) is none
+  expect sample().distance(from, from, 0) == 0 and sample().distance(from, from, -1) is none
+}
+
 test "a street has to be straight, and can't lie on another" {
   var streets = sample()
   expect streets.add("Slope", at("A1"), at(each("B2", "A1"))) fails :not_straight
