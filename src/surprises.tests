@@ -108,6 +108,12 @@ test "a surprise that can't happen makes way for another" (seed: u32) {
   expect practice.meet_surprise().contains("canceled")
 }
 
+test "a surprise that fits just one of a trip's two buses comes every time" {
+  (surprise, outing) = each((Surprise.buses_together, Size(4)), (Surprise.closed_stop, Size(5)))
+  var practice = in_maple_bay([surprise], outing, u32(each(0..10)))
+  expect practice.meet_surprise() != "no surprise"
+}
+
 test "a broken display lasts for one ride" {
   var practice = in_maple_bay([:broken_display], 0)
   expect practice.meet_surprise().starts_with("The display") and practice.is_display_broken()
