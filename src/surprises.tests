@@ -114,6 +114,30 @@ test "a surprise that fits just one of a trip's two buses comes every time" {
   expect practice.meet_surprise() != "no surprise"
 }
 
+test "whether a trip has a surprise isn't left to chance" (
+  seed: u32,
+  one: Surprise,
+  other: Surprise?,
+) {
+  set_time_limit(120s)
+  var rng = random.new(seed)
+  allowed = Surprise.all.filter(surprise => surprise == one or surprise == other)
+  for _ in 0..20 {
+    day = allowing(random_town(edit rng), allowed)
+    var outcomes = Set<Bool>(), takes_a_bus = false
+    for _ in 0..6 {
+      var practice = Practice(day, day.town.outings[0], u32.wrap(rng.next()))
+      outcomes.add(practice.meet_surprise() != "no surprise")
+      takes_a_bus = not practice.trip.rides.is_empty()
+    }
+
+    expect outcomes.size == 1
+
+    // These fit any bus.
+    if takes_a_bus and one is not :buses_together | :closed_stop { expect outcomes.has(true) }
+  }
+}
+
 test "a broken display lasts for one ride" {
   var practice = in_maple_bay([:broken_display], 0)
   expect practice.meet_surprise().starts_with("The display") and practice.is_display_broken()
