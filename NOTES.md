@@ -36,8 +36,9 @@
   counted from where she last took a step of her own or got off a bus. Waiting, missing a bus and
   meeting a surprise don't start the count again.
 - A wait of over 30 minutes counts as long. Phoning can end a trip, with praise but with no card.
-- A trip has at most one surprise, which is aimed at her own bus or stop. A late bus is 4 to 12
-  minutes late. A stop closes only if there's another way, but other surprises can leave her with none.
+- A trip has at most one surprise, which is aimed at her own bus or stop. If she follows the hints,
+  she meets one whenever an allowed one fits any of her buses. A late bus is 4 to 12 minutes late. A
+  stop closes only if there's another way, but other surprises can leave her with none.
 - A card has no times, so that it's good on any day.
 - A town has one timetable, which doesn't repeat the next day. Buses start between 0:00 and 23:59,
   squares run from A1 to ZZ999, and neither a route nor a walk can take over a day.

@@ -60,7 +60,7 @@ pub type Practice {
     identical(@day_at_start, old @day_at_start) and (old @met is none or @met == old @met)
   }
 
-// Each trip has one surprise, if any is allowed, and it may come at any of the trip's buses.
+// Each trip has one surprise, if any is allowed, and it may come at any of its buses that one fits.
 pub fn Practice.new(take day: Day, take outing: Outing, seed: u32) -> Practice {
   claim identical(result.day_at_start, old day) and result.trip.outing == old outing
   claim result.walked == 0
@@ -73,7 +73,8 @@ pub fn Practice.new(take day: Day, take outing: Outing, seed: u32) -> Practice {
   usual_rides = plan.map(way => way.rides()) else []
   var waiting = copy trip.day.town.surprises, rng = random.new(seed)
   rng.shuffle(edit waiting)
-  rides_before_surprise = rng.below(max(usual_rides.size, 1))
+  fitting = plan.map(way => surprises.rides_that_fit(trip, way)) else []
+  rides_before_surprise = rng.choice(fitting) else 0
   var practice = Practice {
     trip,
     plan,

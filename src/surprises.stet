@@ -3,10 +3,10 @@
 import random
 import ./day { Arrival, Bus, Day, Disruption }
 import ./minutes
-import ./plan { Plan, point_of }
+import ./plan { Leg, Plan, point_of }
 import ./planner
 import ./streets { Spot }
-import ./town { Surprise }
+import ./town { Outing, Surprise }
 import ./trip { Trip }
 
 // Buses are bunched only if they're due within this many minutes of hers.
@@ -83,6 +83,29 @@ pub fn consider(
     :full_bus => :now(:crowding(bus), "The {hers.sign.words()} is here, but it's full.")
     :buses_together => bunch(trip, hers)
     :closed_stop => close_stop(trip, walked, hers)
+  }
+}
+
+// The rides of a way, counted from 0, at which an allowed surprise could happen.
+pub fn rides_that_fit(trip: Trip, way: Plan) -> List<Size> {
+  var rides = List<Size>()
+  for ride, leg in way.legs.filter(leg => leg.move is :board(_, _)) {
+    if trip.day.town.surprises.any(surprise => fits(surprise, trip, leg)) { rides.push(ride) }
+  }
+
+  rides
+}
+
+// Tries a surprise as if she had just got to the stop where this leg begins.
+fn fits(surprise: Surprise, trip: Trip, leg: Leg) -> Bool {
+  :board(bus, call) = leg.move else panic("a ride begins with getting on")
+  hers = Arrival { bus, call, time: leg.to.time, sign: trip.day.sign(bus) }
+  at_stop =
+    Trip(trip.day, Outing { ..trip.outing, from: trip.day.stop(bus, call), leaves: leg.from.time })
+  match surprise {
+    :buses_together => bunch(at_stop, hers) is not :impossible
+    :closed_stop => close_stop(at_stop, leg.from.walked, hers) is not :impossible
+    :late_bus | :canceled_bus | :full_bus | :broken_display => true
   }
 }
 

@@ -40,12 +40,7 @@ test "a bus is seen to be full only when it pulls in" {
 
 test "traffic brings other buses with hers" {
   var practice = in_maple_bay([:buses_together], 4)
-  for seed in 0..20 {
-    practice = in_maple_bay([:buses_together], 4, u32(seed))
-    if practice.meet_surprise() != "no surprise" { break }
-  }
-
-  expect practice.news == "Surprise! Traffic is slow. 2 buses will come together at 10:48."
+  expect practice.meet_surprise() == "Traffic is slow. 2 buses will come together at 10:48."
   practice.wait_for_bus()
   expect practice.trip.buses_here().map(arrival => arrival.sign.words())
     == ["12 to Hospital", "7 to Harbor"]
