@@ -65,6 +65,12 @@ test "so does a name with a control character at the card's edge" {
   expect_to_fit("{"a".repeat(each(36..=39))}{each("\t", "\x0c", "\x1b", "\u{85}", "\u{2028}")}")
 }
 
+test "and one with any kind of space there" {
+  expect_to_fit("\u{200a}a\x08\x00")
+  space = each("\u{a0}", "\u{1680}", "\u{2003}", "\u{2007}", "\u{200a}", "\u{202f}", "\u{3000}")
+  expect_to_fit("{"a".repeat(each(36..=39))}{space}{space}駅")
+}
+
 fn expect_to_fit(name: Text) {
   day = maple_bay()
   outing = Outing {
