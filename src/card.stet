@@ -1,4 +1,5 @@
 // The pocket card that a finished trip becomes.
+import unicode
 import extra/tui
 import ./day { Day }
 import ./routes { Sign, Site }
@@ -97,7 +98,7 @@ fn wrapped(label: Str, words: Str) -> List<Text> {
 
   for runs in tui.wrap([tui.Run { text }], width - label.size) {
     margin = if rows.is_empty() { "{label}" } else { " ".repeat(label.size) }
-    rows.push("{margin}{runs.map(run => run.text).join("").trim_end()}")
+    rows.push("{margin}{unicode.trim(runs.map(run => run.text).join(""))}")
   }
 
   rows
