@@ -8,7 +8,7 @@ import ./planner
 import ./streets { Spot }
 import ./surprises
 import ./town { Outing, Surprise }
-import ./trip { Action, Outcome, Refusal, Ride, Seat, Trip }
+import ./trip { Action, Outcome, Refusal, Ride, Trip }
 
 // A surprise that she has met, after finishing this many rides.
 data Met { surprise: Surprise, ride: Size }
@@ -146,14 +146,10 @@ pub fn Practice.hint(self) -> Hint {
 pub fn Practice.act(edit self, action: Action) uses nothing {
   claim @trip.clock == (old @trip).clock_after(action)
   claim if not (old @trip).allows(action) { identical(@trip, old @trip) }
-  claim if action is :wait { @trip.position == old @trip.position }
 
-  // The trainer only watches. She gets on the bus that she chose, and her rides are as she took
+  // The trainer only watches. She's where her own move leaves her, and her rides are as she took
   // them.
-  claim if action is :board(bus, call) and (old @trip).allows(action) {
-    @trip.position == :aboard(Seat { bus, on: call, call })
-  }
-
+  claim if (old @trip).allows(action) { (old @trip).leads_to(action, @trip.position) }
   claim if action is :get_off and old @trip.position is :aboard(seat) and seat.are_doors_open {
     @trip.rides == old @trip.rides + [Ride { bus: seat.bus, on: seat.on, off: seat.call }]
   } else {

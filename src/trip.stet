@@ -126,8 +126,34 @@ pub spec fn Trip.clock_after(self, action: Action) -> Int {
   }
 }
 
+// The rule for where each thing that she's allowed to do leaves her.
+pub spec fn Trip.leads_to(self, action: Action, after: Position) -> Bool {
+  match (@position, action, after) {
+    (:on_foot(spot), :walk(direction), :on_foot(next)) =>
+      @day.town.streets.neighbor(spot, direction) == next
+    (:on_foot(spot), :wait, :on_foot(same)) => same == spot
+    (:on_foot(_), :board(bus, call), :aboard(seat)) => seat == Seat { bus, on: call, call }
+    (:aboard(before), :ring, :aboard(seat)) => seat == Seat { ..before, has_rung: true }
+
+    // The doors open at the end of the route, or else at the first open stop after she has rung.
+    (:aboard(before), :ride, :aboard(seat)) => {
+      calls = @day.route(before.bus).calls
+      call = before.call + 1
+      opens =
+        call + 1 == calls.size or (before.has_rung and not @day.closed.has(calls[call].stop.spot))
+      seat
+        == Seat { ..before, call, are_doors_open: opens, has_rung: before.has_rung and not opens }
+    }
+
+    (:aboard(seat), :get_off, :on_foot(spot)) =>
+      spot == @day.route(seat.bus).calls[seat.call].stop.spot
+    else => false
+  }
+}
+
 pub fn Trip.act(edit self, action: Action) -> Outcome fails Refusal {
   claim succeeds == (old self).allows(action)
+  claim if succeeds { (old self).leads_to(action, @position) }
   claim identical(@day, old @day) and @outing == old @outing
 
   // Time never runs backward, and a key that's refused costs nothing.
@@ -153,17 +179,6 @@ pub fn Trip.act(edit self, action: Action) -> Outcome fails Refusal {
     after.bus == before.bus
       and after.on == before.on
       and after.call == before.call + if succeeds and action is :ride { 1 } else { 0 }
-  }
-
-  // The doors open at the end of the route, or else at the first open stop after she has rung.
-  claim if succeeds and action is :ring { @position is :aboard(seat) and seat.has_rung }
-  claim if succeeds and action is :ride and old @position is :aboard(before) {
-    calls = @day.route(before.bus).calls
-    @position is :aboard(after)
-      and after.are_doors_open
-        == (after.call + 1 == calls.size
-          or (before.has_rung and not @day.closed.has(calls[after.call].stop.spot)))
-      and after.has_rung == (before.has_rung and not after.are_doors_open)
   }
 
   // A ride is recorded as she steps off, and nothing else changes the record.
