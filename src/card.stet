@@ -17,7 +17,7 @@ pub data Card { outing: Outing, parts: List<Part>, helper: Helper, is_usual_way:
 // Returns none unless she has arrived. `usual` has the rides that the first hint had in mind.
 pub fn of(trip: Trip, usual: [Ride]) -> Card? {
   claim (result is not none) == trip.has_arrived()
-  claim if result is some(card) { card.lists_rides(trip) }
+  claim if result is some(card) { card.is_record_of(trip) }
 
   if not trip.has_arrived() { return none }
   var parts = List<Part>()
@@ -26,9 +26,12 @@ pub fn of(trip: Trip, usual: [Ride]) -> Card? {
   Card { outing: trip.outing, parts, helper: trip.day.town.helper, is_usual_way }
 }
 
-// It has her rides in order, and each has just the stops that the bus took her through, in order.
-pub spec fn Card.lists_rides(self, trip: Trip) -> Bool {
-  @parts.size == trip.rides.size
+// It names her trip and her helper. It has her rides in order, and each has just the stops that the
+// bus took her through, in order.
+pub spec fn Card.is_record_of(self, trip: Trip) -> Bool {
+  @outing == trip.outing
+    and @helper == trip.day.town.helper
+    and @parts.size == trip.rides.size
     and every index, ride in trip.rides { lists_ride(@parts[index], trip.day, ride) }
 }
 

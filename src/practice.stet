@@ -91,7 +91,7 @@ pub fn Practice.new(take day: Day, take outing: Outing, seed: u32) -> Practice {
 
 pub fn Practice.card(self) -> Card? {
   claim (result is not none) == @trip.has_arrived()
-  claim if result is some(made) { made.lists_rides(@trip) }
+  claim if result is some(made) { made.is_record_of(@trip) }
 
   card.of(@trip, @usual_rides)
 }
