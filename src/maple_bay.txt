@@ -1,4 +1,5 @@
-# Change these lines to describe your own town. A line with # is a note.
+# Change these lines to describe your own town.
+# A line that begins with # is a note.
 
 town: Maple Bay
 helper: Sam, 555-0142
