@@ -7,7 +7,19 @@
 - **When will no bus do?** A trip has no deadline. No bus will do once there's no way left that day
   without a walk longer than the helper allows. After a long wait, the hint offers the phone too.
 - **Is a wait a rest?** Here it isn't. If she has walked to a stop and her bus is canceled, the walk
-  to another stop is added to the first, and if that's too far the hint is to phone.
+  to another stop is added to the first, and if that's too far the hint is to phone. It then says that
+  no bus will get her there, though one step of her own may bring a way back.
+- **Should a setting that's given twice be refused?** Of two lines for `town`, `helper`,
+  `longest walk` or `surprises`, the last counts, with no warning. A helper who types her own number
+  above Maple Bay's leaves the invented one on the phone and the card. Refusing it would be safer, but
+  would stop a file that starts today.
+- **Should a card warn of a loop?** Where a route passes her stop twice, some buses with the card's
+  sign have been to its stops already. The hints pick the right one, but the card doesn't say how.
+- **Should the program follow its file while it runs?** The trips take up another program's edit only
+  at the next save or start, though the editor shows it at once. If the file has been moved away,
+  checking a box puts Maple Bay in its place.
+- **Is "Mall, North" a name or a side?** Below a bus, a direction after the last comma is always the
+  side. So a stop of that name needs `+5 Mall, North, north`, or a stop called Mall is silently used.
 
 ## Rules that must always hold
 1. A hint never sends me to a bus that I can't reach in time, or that won't let me on.

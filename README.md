@@ -66,10 +66,10 @@ she walks need to be to scale, since the buses keep to their timetables.
 - **Signs.** Each of those buses has its own route's number and last stop on its sign, and that stop
   is still ahead. Buses with the same sign have the same stops in the same order.
 - **Riding.** She can get on a bus exactly when it's at her open stop and isn't canceled or full.
-  She gets on only the bus that she chose, and it reaches its stops one by one. Its doors open at
-  the first open stop after the bell, and at the end of its route.
-- **Cards.** There's a card exactly when she has arrived. It holds each ride that she took, in
-  order, with just that ride's stops, in order.
+  She gets on only the bus that she chose, and it reaches its stops one by one. Its doors open only
+  at the first open stop after she rings, and at the end of its route.
+- **Cards.** There's a card exactly when she has arrived. It names her trip and her helper, and holds
+  each ride that she took, in order, with just that ride's stops, in order.
 - **Time.** Drawing the screen changes nothing in her trip unless a key was pressed. The clock never
   runs backward. A step or a wait takes a minute, a ride takes as long as the bus does, and a move
   that's refused changes nothing in the trip. W never lets a bus come and go. It ends when a bus is
@@ -81,8 +81,9 @@ she walks need to be to scale, since the buses keep to their timetables.
   saved only by a call that won't replace a file.
 
 The proofs are about calls that return, so they don't rule out a panic or a search that never ends.
-They take the town as it was read, with its sidewalks and crossings, and they stop at what's handed
-to the screen. That a route has two stops or more, in order of time, is checked as the program runs.
+They take the town as it was read, with its sidewalks, crossings and allowed surprises, and they stop
+at what's handed to the screen. That a route has two stops or more, in order of time, is checked as
+the program runs.
 
 ## What's only tested
 
@@ -90,8 +91,11 @@ to the screen. That a route has two stops or more, in order of time, is checked 
   she could do. The search is compared with trying every key, in random towns.
 - That each key makes the move that it should, and that the key below a sign boards that bus.
 - The words of the news and of the hints, apart from "Get on the …" and "Press P to call …".
-- That an allowed surprise does happen, that held-up buses come together, and that a stop closes
-  only if there's another way.
+- What counts as a mistake when she leaves the hints' way, and that she's told that she has lost her
+  bus only when she can't walk to its stop in time.
+- That the allowed surprises are those that the helper last chose, even if a save has failed.
+- That an allowed surprise does happen if it fits the trip, that held-up buses come together, and
+  that a stop closes only if there's another way.
 - The sidewalks and crossings.
 - Drawing the screens, the signs and the card's text.
 - Reading a town, that saving never replaces another program's edit without a warning, and that a
