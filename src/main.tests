@@ -2,6 +2,7 @@
 import sockets { FakeSignals }
 import system { FakeDisk, FakeEnv, FakeLog, FakeStdin, FakeStdout }
 import unix { FakeTerminal }
+import ./samples { two_bus_ely }
 
 with Env = FakeEnv.new(),
   Fs, Disk, FileInfo, FileControl = FakeDisk.new(),
@@ -50,4 +51,13 @@ test "a town with a mistake is refused, with its line" {
   Fs.files["my-town.txt"] = copy "town: Ely\nstop Mill: A2".bytes
   expect main() == 1 and Stdout.out.is_empty()
   expect Log.lines.any(line => line.contains(`Line 2, "stop Mill: A2": No street is at A2.`))
+}
+
+test "a town with two helpers is refused, with both of their lines" {
+  run_as_written()
+  Fs.files["my-town.txt"] =
+    two_bus_ely.replace("0100\n", "0100\nhelper: Sam, 555-0142\n").into_bytes()
+  Stdin.after(1s, "q")
+  expect main() == 1 and Stdout.out.is_empty()
+  expect Log.lines.any(line => line.contains(`"helper" is on both line 2 and line 3.`))
 }

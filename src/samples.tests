@@ -14,6 +14,27 @@ pub fn town_from(text: Str) -> Frozen<Town> {
 
 pub fn maple_bay() -> Day { Day { town: town_from(town_file.invented) } }
 
+// Home is four minutes from Bridge, for the 9, and Mill is three more, for the 7.
+pub const two_bus_ely = """
+  town: Ely
+  helper: Jo, 555-0100
+  longest walk: 5
+  surprises: none
+  street Fore Hill: A1 Z1
+  stop Bridge: E1
+  stop Mill: H1
+  stop Church: Y1
+  place Home: A1 south
+  place Work: Z1 south
+  bus 9: 8:05
+    +0 Bridge, south
+    +6 Church, south
+  bus 7: 8:30
+    +0 Mill, south
+    +6 Church, south
+  trip Home to Work: 8:00
+  """
+
 pub fn time(text: Str) -> Int { minutes.parse(text) else panic("not a time") }
 
 // The bus with this sign that leaves its first stop at this time.

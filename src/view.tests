@@ -1,7 +1,7 @@
 // A Session runs the view with no terminal.
 import random
 import system { FakeDisk }
-import ./samples { town_from }
+import ./samples { town_from, two_bus_ely }
 import ./storage
 import ./town { Surprise }
 import ./town_file
@@ -349,6 +349,17 @@ test "a town with a problem isn't saved, and Ctrl-G finds the line" {
   expect screen.contains("It wasn't saved") and screen.contains("Line 9: Begin the line with")
   expect Fs.files["town.txt"] == ely
   expect player.press("\x07\x1b[3~").contains("has 2 stops")
+}
+
+test "the editor won't save a setting that's given twice" {
+  (typed, advice) = each(
+    ("helper: Sam, 555-0142", `"helper" is on both line 2 and line 3.`),
+    ("surprises: none", `"surprises" is on both line 3 and line 5.`),
+  )
+  var player = in_editor(two_bus_ely)
+  screen = player.press("{down}{down}{typed}\r{save}")
+  expect screen.contains("It wasn't saved") and screen.contains(advice)
+  expect Fs.files["town.txt"] == two_bus_ely
 }
 
 test "Ctrl-Z undoes typing" {
