@@ -91,6 +91,43 @@ test "each mistake gets its own advice" {
   expect advice(lines).contains(expected)
 }
 
+type Setting = town | helper | longest_walk | surprises
+
+// Two ways to write each setting, with different values.
+table Setting.line(self, is_other: Bool) -> Str {
+  :town         | false => "town: Ely"
+  :town         | true  => "TOWN : Soham"
+  :helper       | false => "helper: Jo, 555-0100"
+  :helper       | true  => "  Helper: Sam, 555-0142"
+  :longest_walk | false => "longest walk: 5"
+  :longest_walk | true  => "Longest Walk:7"
+  :surprises    | false => "surprises: none"
+  :surprises    | true  => "Surprises: late"
+}
+
+test "each setting that's typed counts, or the town is refused with both of its lines" (
+  typed: List<(Setting, Bool)>,
+) {
+  lines = typed.map(((setting, is_other)) => setting.line(is_other))
+  town = parse("{lines.join("\n")}\n{base}") catch problem {
+    setting = typed[problem.line_number - 1].0
+    first = 1 + (typed.find_where(other => other.0 == setting) else panic("it was typed"))
+    expect first < problem.line_number and problem.advice.contains(setting.name.replace("_", " "))
+    expect problem.advice.contains("line {first} and line {problem.line_number}")
+    return
+  }
+
+  expect Set.of(typed.map(line => line.0)).size == typed.size
+  for (setting, is_other) in typed {
+    expect is_other == match setting {
+      :town => town.name == "Soham"
+      :helper => town.helper.phone == "555-0142"
+      :longest_walk => town.longest_walk == 7
+      :surprises => town.surprises == [:late_bus]
+    }
+  }
+}
+
 test "a damaged town is read or refused, with no panic" (position: u16, typed: Text, cut: u8) {
   at = Int(position) % invented.size
   text = "{invented[..at]}{typed}{invented[min(at + cut, invented.size)..]}"
