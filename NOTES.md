@@ -9,10 +9,6 @@
 - **Is a wait a rest?** Here it isn't. If she has walked to a stop and her bus is canceled, the walk
   to another stop is added to the first, and if that's too far the hint is to phone. It then says that
   no bus will get her there, though one step of her own may bring a way back.
-- **Should a setting that's given twice be refused?** Of two lines for `town`, `helper`,
-  `longest walk` or `surprises`, the last counts, with no warning. A helper who types her own number
-  above Maple Bay's leaves the invented one on the phone and the card. Refusing it would be safer, but
-  would stop a file that starts today.
 - **Should a card warn of a loop?** Where a route passes her stop twice, some buses with the card's
   sign have been to its stops already. The hints pick the right one, but the card doesn't say how.
 - **Should the program follow its file while it runs?** The trips take up another program's edit only
@@ -55,6 +51,8 @@
 - A town has one timetable, which doesn't repeat the next day. Buses start between 0:00 and 23:59,
   squares run from A1 to ZZ999, and neither a route nor a walk can take over a day.
 - Two routes with one sign must have the same stops, or the town is refused.
+- A second line for `town`, `helper`, `longest walk` or `surprises` is a mistake, even if the two
+  agree. The message names the setting and both lines.
 - The editor doesn't save a town that has a mistake. A file that has one stops the program at its
   start, with the line and what to mend.
 - A box on the helper's page changes just that surprise in the file. A choice that couldn't be saved

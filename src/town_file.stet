@@ -27,6 +27,9 @@ table Kind     | word: Str      | is_named: Bool | example: Str {
   trip         | "trip"         | true           | "trip Home to Pool: 8:55"
 }
 
+// A town has at most one line for each setting.
+fn Kind.is_setting(self) -> Bool { self is :town | :helper | :longest_walk | :surprises }
+
 type Line { number: Int, text: Text }
 
 // A line such as "stop Library: I4". A bus also has the lines below it that begin with +.
@@ -96,7 +99,15 @@ fn read_entries(text: Str) -> List<Entry> {
     line = Line { number: index + 1, text: unicode.trim(raw) }
     if line.text.is_empty() or line.text.starts_with("#") { continue }
     if not line.text.starts_with("+") {
-      entries.push(read_entry(line))
+      entry = read_entry(line)
+      if entry.kind.is_setting()
+          and entries.first_where(other => other.kind == entry.kind) is some(first) {
+        fail line.problem(
+          "\"{entry.kind.word}\" is on both line {first.line.number} and line {line.number}. Keep just one of them."
+        )
+      }
+
+      entries.push(entry)
     } else if entries.last()?.kind == :bus {
       entries[entries.size - 1].calls.push(line)
     } else {

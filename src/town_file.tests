@@ -152,6 +152,12 @@ test "choosing a surprise keeps a mistake, and a note that looks like the line" 
 }
 
 test "the surprises that were chosen are read back" (allowed: List<Surprise>) {
-  before = each(invented, base, "surprises: full\nsurprises: late", "\u{feff}surprises: full")
+  before = each(invented, base, "surprises: full\n# surprises: late", "\u{feff}surprises: full")
   expect Set.of(parse(with_choices(before, allowing_just(allowed))).surprises) == Set.of(allowed)
+}
+
+test "choosing a surprise doesn't hide a second line of them" (allowed: List<Surprise>) {
+  expect parse(
+    with_choices("surprises: full\nsurprises: late", allowing_just(allowed))
+  ) fails Problem { line_number: 2, .. }
 }

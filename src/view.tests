@@ -379,10 +379,12 @@ test "a surprise that was turned off stays off after the file is mended in the e
 
 type HelperStep = press_box(Surprise) | type_surprises(Surprise?) | type_note | throw_away_edit
 
-// Adds a line to the town in the editor, goes back, and says whether the line was saved.
-fn Player.add_line(edit self, line: Str, saves: Bool = true) -> Bool {
-  to_end = "\x1b[6~\x1b[F"
-  screen = @press("e{to_end}\r{line}{if saves { save } else { "" }}")
+const delete_line = "\x0b"
+const new_last_line = "\x1b[6~\x1b[F\r"
+
+// Types at the top of the town in the editor, goes back, and says whether the town was saved.
+fn Player.edit_town(edit self, keys: Str) -> Bool {
+  screen = @press("e{keys}")
   if @press(escape).contains("Throw away") { _ = @press("y") }
   screen.contains("Saved.")
 }
@@ -406,11 +408,12 @@ test "the surprises are those that the helper last chose, whichever saves fail" 
       }
       :type_surprises(typed) => {
         allowed = Surprise.all.filter(surprise => surprise == typed)
-        is_saved = player.add_line(surprises_line(allowed))
+        is_saved = player.edit_town("{delete_line}{surprises_line(allowed)}{save}")
+        expect is_saved or is_disk_full
         if is_saved { wanted = Set.of(allowed) }
       }
-      :type_note => is_saved = player.add_line("# A note")
-      :throw_away_edit => _ = player.add_line("surprises: late", saves: false)
+      :type_note => is_saved = player.edit_town("{new_last_line}# A note{save}")
+      :throw_away_edit => _ = player.edit_town("{delete_line}surprises: late")
     }
 
     expect Set.of(player.app.town.surprises) == wanted
