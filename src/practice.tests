@@ -1,5 +1,5 @@
 import ./routes { Site }
-import ./samples { bus, choices, from_bakery, maple_bay, random_trip, time, town_from }
+import ./samples { bus, choices, from_bakery, maple_bay, random_trip, time, town_from, two_bus_ely }
 import ./streets { Direction }
 
 fn first_trip() -> Practice {
@@ -123,6 +123,47 @@ test "after the last bus, the hint is to call her helper" {
   practice.act(:wait)
   expect practice.is_setback and practice.hint().action is none
   expect practice.advice().starts_with("Press P to call Sam. No bus will get you to Home")
+}
+
+// She walks so many steps toward Bridge, and waits until it's too late for the 9.
+fn after_missing_the_nine(town_text: Str, steps: Int = 4) -> Practice {
+  town = town_from(town_text)
+  var practice = Practice(Day { town }, town.outings[0], 1)
+  for _ in 0..steps { practice.act(:walk(:east)) }
+  practice.shows_hints = false
+  for _ in 0..2 { practice.act(:wait) }
+  expect practice.is_setback and practice.shows_hints
+  practice
+}
+
+test "after a missed bus, a fresh longest walk gets her to another" {
+  (steps, now) = each((4, "8:06"), (3, "8:05"))
+  var practice = after_missing_the_nine(two_bus_ely, steps)
+  expect practice.trip.clock == time(now)
+  expect practice.advice()
+    == "Walk east: press Right → Go to the Mill stop on the south side of Fore Hill, "
+      + "for the 7 to Church at 8:30."
+  practice.follow_hints()
+  expect practice.trip.has_arrived() and practice.trip.clock == time("8:37")
+}
+
+test "she's told to phone if even a fresh walk is too short" {
+  practice = after_missing_the_nine(two_bus_ely.replace("Mill: H1", "Mill: K1"))
+  expect practice.advice().starts_with("Press P to call Jo.")
+}
+
+test "a way within the old count comes before a sooner one with a fresh walk" {
+  practice = after_missing_the_nine(two_bus_ely.replace("bus 9: 8:05", "bus 9: 8:05, 9:05"))
+  expect practice.advice()
+    .starts_with("Wait here: press W. Your bus is the 9 to Church. It comes at 9:05")
+}
+
+test "she's told that her bus has gone, even if a fresh walk gets her there sooner" {
+  practice = after_missing_the_nine(
+    two_bus_ely.replace("Work: Z1", "Work: H1").replace("Church: Y1", "Church: I1")
+  )
+  expect practice.news.starts_with("Your bus has left without you.")
+  expect practice.advice().contains("Work is 3 minutes away")
 }
 
 test "a long wait comes with the offer of the phone" {

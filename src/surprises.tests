@@ -1,6 +1,6 @@
 import ./day { Day }
 import ./practice { Practice }
-import ./samples { choices, maple_bay, random_town, time, town_from }
+import ./samples { choices, maple_bay, random_town, time, town_from, two_bus_ely }
 import ./town { Town }
 
 fn allowing(take town: Town, allowed: [Surprise]) -> Day {
@@ -95,6 +95,27 @@ test "nor does a missed bus, but a step of her own does" {
   expect practice.is_setback and practice.hint().instruction.starts_with("Press P")
   practice.act(:walk(:east))
   expect practice.hint().reason.starts_with("Go to the Church stop")
+}
+
+test "after a canceled or full bus, a fresh longest walk gets her to another" {
+  day = allowing(town_from(two_bus_ely).into_owned(), [each(Surprise.canceled_bus, :full_bus)])
+  var practice = Practice(day, day.town.outings[0], 1)
+  expect practice.meet_surprise().starts_with("The 9 to Church")
+  expect practice.hint().reason.starts_with("Go to the Mill stop")
+}
+
+test "so it does when a late bus would miss her connection" {
+  connection = "stop Ferry: P1\nbus 5: 8:12\n+0 Ferry, south\n+2 Church, south"
+  text = two_bus_ely.replace("+6 Church, south\nbus 7", "+6 Ferry, south\n{connection}\nbus 7")
+  day = allowing(town_from(text).into_owned(), [:late_bus])
+  var heard = Set<Text>()
+  for seed in 0..10 {
+    var practice = Practice(day, day.town.outings[0], u32(seed))
+    if practice.meet_surprise().starts_with("The 9 to Ferry") { heard.add(practice.hint().reason) }
+  }
+
+  expect heard.keys()
+    == ["Go to the Mill stop on the south side of Fore Hill, for the 7 to Church at 8:30."]
 }
 
 test "a surprise that can't happen makes way for another" (seed: u32) {
