@@ -38,8 +38,8 @@ pub type Practice {
   // Whatever she has done, the hints' way can be followed from where she is now.
   claim if @plan is some(way) { way.finishes(@trip, point_of(@trip, @walked)) }
 
-  // The hints give up only when no way is left.
-  claim if @plan is none { is_stranded(@trip, point_of(@trip, @walked)) }
+  // The hints give up only when no way is left, even with all of her longest walk to spend.
+  claim if @plan is none { is_stranded(@trip, point_of(@trip, 0)) }
 
   // Nothing that the screen can ask for turns the clock back, or changes where she's going.
   claim every method {

@@ -212,5 +212,5 @@ test "only what's allowed goes wrong, once, and the hints still end well" (
     :full => allowed.has(:full_bus)
   })
 
-  expect practice.trip.has_arrived() or planner.search(practice.trip, practice.walked) is none
+  expect practice.trip.has_arrived() or planner.search(practice.trip) is none
 }
