@@ -4,11 +4,6 @@
 - **Should a card show a detour?** SPEC.md says that a successful trip becomes a card, with her
   stops in their exact order. So the card shows the trip that she really made, wrong bus and all.
   If its stops aren't those of the first hint's way, the card says that it isn't the usual way.
-- **When will no bus do?** A trip has no deadline. No bus will do once there's no way left that day
-  without a walk longer than the helper allows. After a long wait, the hint offers the phone too.
-- **Is a wait a rest?** Here it isn't. If she has walked to a stop and her bus is canceled, the walk
-  to another stop is added to the first, and if that's too far the hint is to phone. It then says that
-  no bus will get her there, though one step of her own may bring a way back.
 - **Should a card warn of a loop?** Where a route passes her stop twice, some buses with the card's
   sign have been to its stops already. The hints pick the right one, but the card doesn't say how.
 - **Should the program follow its file while it runs?** The trips take up another program's edit only
@@ -19,8 +14,9 @@
 
 ## Rules that must always hold
 1. A hint never sends me to a bus that I can't reach in time, or that won't let me on.
-2. If there's still a way, the hints get me there from wherever I am. If there isn't, they tell me
-   to call my helper.
+2. If there's still a way, the hints get me there from wherever I am. I'm told to phone only when no
+   bus will do, even with a fresh longest walk from where I stand. The hints never lead me further
+   at a stretch than my helper allows, unless I lost my bus on the way.
 3. A bus's sign always matches its route and direction, and it goes where its sign says.
 4. My card lists my stops in their exact order, and I only get one when I've arrived.
 5. Time passes only when I press a key, and it never runs backward.
@@ -41,12 +37,16 @@
   while she could still walk to her bus in time and within the longest walk, even if the hints go
   over to a later bus that's easier from there.
 - The longest walk is ten minutes unless the helper says otherwise. It limits just the hints, and is
-  counted from where she last took a step of her own or got off a bus. Waiting, missing a bus and
-  meeting a surprise don't start the count again.
+  counted from where she last took a step of her own or got off a bus. A wait isn't a rest.
+- When she loses her bus or her connection, by a mistake or a surprise, and the minutes that she has
+  walked would leave no way, the count starts again from where she stands. That's always a setback,
+  even if the new way is sooner. A way within the old count comes first, however much later it is.
+- A trip has no deadline. No bus will do once there's no way left that day.
 - A wait of over 30 minutes counts as long. Phoning can end a trip, with praise but with no card.
 - A trip has at most one surprise, which is aimed at her own bus or stop. If she follows the hints,
   she meets one whenever an allowed one fits any of her buses. A late bus is 4 to 12 minutes late. A
-  stop closes only if there's another way, but other surprises can leave her with none.
+  stop closes only if there's another way within what's left of her longest walk, but other
+  surprises can leave her with none.
 - A card has no times, so that it's good on any day.
 - A town has one timetable, which doesn't repeat the next day. Buses start between 0:00 and 23:59,
   squares run from A1 to ZZ999, and neither a route nor a walk can take over a day.

@@ -17,7 +17,8 @@ pub type Practice {
   pub readonly trip: Trip,
   // The way that the hints follow, or none if there's no way left.
   pub readonly plan: Plan?,
-  // The steps that the hints have led her since she last took one of her own, or took a bus.
+  // The steps that the hints have led her since she last took one of her own, took a bus, or was
+  // given a fresh walk.
   pub readonly walked: Size = 0,
   pub readonly news: Text = "Take your time. The clock only moves when you press a key.",
   // Whether the news is of something that has set her back.
@@ -157,15 +158,21 @@ pub fn Practice.act(edit self, action: Action) uses nothing {
   }
 
   // Each step that a hint asks for counts toward the longest walk. A step of her own or a bus
-  // starts the count again, but waiting doesn't, and nor does a surprise.
-  claim @walked
-    == if action is :wait or not (old @trip).allows(action) {
-      old @walked
-    } else if action is :walk(_) and (old self).calls_for(action) {
-      old @walked + 1
-    } else {
-      0
-    }
+  // starts the count again. A wait or a surprise does so only if it takes her way from her, and the
+  // count would leave no other.
+  spec count = if action is :wait or not (old @trip).allows(action) {
+    old @walked
+  } else if action is :walk(_) and (old self).calls_for(action) {
+    old @walked + 1
+  } else {
+    0
+  }
+
+  claim @walked == count
+    or (@has_fresh_walk(count) and old @plan is not none and (action is :wait or @met != old @met))
+
+  // Waiting can't open a way where there was none.
+  claim if action is :wait and old @plan is none { @plan is none }
 
   // Doing as the hint says is never a mistake. Unless a surprise comes, she'll arrive when the
   // hints had her arrive, and she's nearer to it.
@@ -196,6 +203,8 @@ pub fn Practice.act(edit self, action: Action) uses nothing {
     else => 0
   }
 
+  prove @walked == count
+
   // The hints keep to one way for as long as she does, so that they don't change their mind.
   earlier = @plan
   spec is_hinted = (old self).calls_for(action)
@@ -210,9 +219,12 @@ pub fn Practice.act(edit self, action: Action) uses nothing {
 
   // Waiting can't open a way where there was none, and W may wait for hours.
   if @plan is none and not (earlier is none and action is :wait) {
-    @plan = planner.search(@trip, @walked)
+    walked = @walked
+    (@plan, @walked) = replan(@trip, walked)
+
+    // A way that takes a fresh walk is a setback, however soon it gets her there.
     if earlier is some(way)
-        and is_worse(@plan, way, outcome)
+        and (@walked != walked or is_worse(@plan, way, outcome))
         and name_mistake(@trip, way, outcome) is some(mistake) {
       @news = "{mistake} That's okay. The hint says what to do now."
       @is_setback = true
@@ -230,8 +242,31 @@ pub fn Practice.act(edit self, action: Action) uses nothing {
         and 0 <= keys_left(@trip, now) < keys_left(old @trip, before))
   }
 
+  prove @walked == count or (@has_fresh_walk(count) and earlier is not none and action is :wait)
+
   // One setback at a time is enough.
   if not @is_setback { @spring_surprise() }
+}
+
+// The count has started again at a setback, because these minutes of walking would leave no way.
+spec fn Practice.has_fresh_walk(self, walked: Int) -> Bool {
+  @walked == 0
+    and @is_setback
+    and Size.of(walked) is some(count)
+    and is_stranded(@trip, point_of(@trip, count))
+}
+
+// Returns the easiest way from here, and how much of her longest walk is used up at its start.
+// That's `walked`, unless it would leave no way.
+fn replan(trip: Trip, walked: Size) -> (Plan?, Size) {
+  claim result.1 == walked or (result.1 == 0 and is_stranded(trip, point_of(trip, walked)))
+  claim match result.0 {
+    some(way) => way.finishes(trip, point_of(trip, result.1))
+    none => is_stranded(trip, point_of(trip, 0))
+  }
+
+  way = planner.search(trip, walked)
+  if way is none and walked > 0 { (planner.search(trip), 0) } else { (way, walked) }
 }
 
 // No more keys than this are left before the one that ends the first leg of her way.
@@ -251,6 +286,7 @@ fn Practice.spring_surprise(edit self) {
     and @trip.rides == old @trip.rides
   claim @is_setback or identical(@trip.day, old @trip.day)
   claim @walked == old @walked
+    or (@has_fresh_walk(old @walked) and old @plan is not none and @met != old @met)
   claim if @met == old @met {
     @plan == old @plan and @is_setback == old @is_setback and identical(@trip, old @trip)
   }
@@ -272,7 +308,7 @@ fn Practice.spring_surprise(edit self) {
       @is_setback = true
       if change is some(disruption) {
         @trip.disrupt(disruption)
-        @plan = planner.search(@trip, @walked)
+        (@plan, @walked) = replan(@trip, @walked)
         @shows_hints = true
       }
     }
@@ -330,7 +366,8 @@ fn name_mistake(trip: Trip, before: Plan, outcome: Outcome) -> Str? {
     :rang | :passed_stop | :stopped => "You have gone past your stop."
     :got_off => "This isn't the stop that you wanted."
     :waited if before.legs.first()?.move is some(:board(_, _)) => "Your bus has left without you."
-    :waited | :walked(_) => match steps_to_keep_up(trip, before) {
+    :waited => "There isn't time to catch your bus now."
+    :walked(_) => match steps_to_keep_up(trip, before) {
       some(steps) if steps <= trip.day.town.longest_walk => none
       none if before.bus_count() > 0 => "There isn't time to catch your bus now."
       else => "That isn't the way."
@@ -352,7 +389,7 @@ fn steps_to_keep_up(trip: Trip, way: Plan) -> Int? {
 // Waits until the next bus pulls in, whatever its sign, so that she can't wait too long.
 pub fn Practice.wait_for_bus(edit self) {
   claim @trip.position == old @trip.position and @trip.rides == old @trip.rides
-  claim @walked == old @walked
+  claim @walked == old @walked or (@has_fresh_walk(old @walked) and old @plan is not none)
 
   // No bus comes and goes while she waits.
   claim every arrival: Arrival {
@@ -378,7 +415,8 @@ pub fn Practice.wait_for_bus(edit self) {
   prove @trip.is_coming(next)
   for minute in 0..next.time - @trip.clock {
     invariant @trip.position == old @trip.position and @trip.rides == old @trip.rides
-    invariant identical(@trip.day, old @trip.day)
+    invariant identical(@trip.day, old @trip.day) and @walked == old @walked
+    invariant old @plan is not none or @plan is none
     invariant if (old @trip).has_arrived() {
       identical(@trip, old @trip)
     } else {

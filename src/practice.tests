@@ -230,12 +230,14 @@ test "after any mistakes, the hints get her there or say to call" (seed: u32, in
     practice.act(action)
     if practice.trip.position != before {
       walked = if action is :walk(_) and action == hinted { walked + 1 } else { 0 }
+    } else if hinted is not none and planner.search(practice.trip, walked) is none {
+      walked = 0
     }
 
     expect practice.walked == walked and walked <= start.day.town.longest_walk
   }
 
-  has_way = planner.search(practice.trip, walked) is not none
+  has_way = planner.search(practice.trip) is not none
   expect practice.hint().instruction.starts_with("Press P") == not has_way
   promised = practice.plan?.end.time
   practice.follow_hints()

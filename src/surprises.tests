@@ -70,29 +70,32 @@ const town_with_one_bus = """
   trip Home to Work: 8:00
   """
 
-test "a surprise doesn't let the hints start counting her walk again" {
-  (surprise, longest) = (each(Surprise.canceled_bus, :full_bus, :closed_stop), each(7, 8))
-  day = allowing(town_from("{town_with_one_bus}\nlongest walk: {longest}").into_owned(), [surprise])
+test "a surprise starts the count of her walk again only if she has no other way" {
+  (surprise, longest) = (each(Surprise.canceled_bus, :full_bus, :closed_stop), each(3, 7, 8))
+  text = town_with_one_bus.replace("Home: A1", if longest == 3 { "Home: B1" } else { "Home: A1" })
+  day = allowing(town_from("{text}\nlongest walk: {longest}").into_owned(), [surprise])
   var practice = Practice(day, day.town.outings[0], 1), steps = 0
   while practice.trip.position is :on_foot(_) and practice.hint().action is some(action) {
     if action is :walk(_) { steps += 1 }
     practice.act(action)
   }
 
-  expect steps == if longest == 8 { 8 } else { 4 }
-
-  // If Church is too far, Bridge doesn't close, and the other surprises leave her with no way.
-  has_way = longest == 8 or surprise is :closed_stop
+  // Bridge closes only if Church is within the old count.
+  stays_open = surprise is :closed_stop and longest < 8
+  expect practice.trip.day.closed.size
+    == if surprise is :closed_stop and longest == 8 { 1 } else { 0 }
+  expect steps == if longest == 3 { 3 } else if stays_open { 4 } else { 8 }
   practice.act(:wait)
-  expect practice.hint().instruction.starts_with("Press P") == not has_way
+  expect practice.hint().instruction.starts_with("Press P") == (longest == 3 and not stays_open)
 }
 
-test "nor does a missed bus, but a step of her own does" {
-  day = allowing(town_from("{town_with_one_bus}\nlongest walk: 7").into_owned(), [])
+test "a wait isn't a rest, but a step of her own is" {
+  text = town_with_one_bus.replace("bus 9: 8:05", "bus 9: 8:05, 9:05")
+  day = allowing(town_from("{text}\nlongest walk: 7").into_owned(), [])
   var practice = Practice(day, day.town.outings[0], 1)
   for _ in 0..4 { practice.act(:walk(:east)) }
   for _ in 0..2 { practice.act(:wait) }
-  expect practice.is_setback and practice.hint().instruction.starts_with("Press P")
+  expect practice.is_setback and practice.hint().reason.contains("It comes at 9:05")
   practice.act(:walk(:east))
   expect practice.hint().reason.starts_with("Go to the Church stop")
 }
@@ -104,7 +107,7 @@ test "after a canceled or full bus, a fresh longest walk gets her to another" {
   expect practice.hint().reason.starts_with("Go to the Mill stop")
 }
 
-test "so it does when a late bus would miss her connection" {
+test "so does one when a late bus would miss her connection" {
   connection = "stop Ferry: P1\nbus 5: 8:12\n+0 Ferry, south\n+2 Church, south"
   text = two_bus_ely.replace("+6 Church, south\nbus 7", "+6 Ferry, south\n{connection}\nbus 7")
   day = allowing(town_from(text).into_owned(), [:late_bus])
