@@ -182,6 +182,67 @@ test "arriving shows the card, and she can go again" {
   expect player.press("t").contains("You are at Home")
 }
 
+fn Player.follow_hints(edit self) -> Text {
+  if edit @app.screen is :practicing(practice) {
+    while practice.hint().action is some(action) { practice.act(action) }
+  }
+
+  @press("")
+}
+
+fn Player.finish_by_wrong_bus(edit self) -> Text {
+  _ = @take_bus_to("College")
+  @follow_hints()
+}
+
+test "after a wrong bus, the usual card comes first, and she can save both" {
+  var player = Player()
+  var screen = player.finish_by_wrong_bus()
+  expect screen.count("Take the") == 1 and screen.contains("Take the 12 to Hospital.")
+  for index, stop in ["Bakery", "Library", "Market", "Town Hall", "Sports Field"] {
+    expect screen.contains("{index + 1}. {stop}")
+  }
+
+  expect screen.contains("Showing: the usual way") and screen.contains("Tab today's way")
+  expect player.press("s").contains("card-1.txt")
+
+  screen = player.press("\t")
+  expect screen.contains("Showing: today's way") and screen.contains("Tab the usual way")
+  expect screen.contains("Take the 21 to College.") and not screen.contains("Saved as")
+  expect player.press("s").contains("card-2.txt")
+  today = Fs.files["pocket-cards/card-2.txt"].utf8_lossy()
+  (wrong_bus, some(rest)) = today.cut_text("Take the 12 to Hospital.") else panic("there's no 12")
+  expect wrong_bus.contains("1. Bakery") and wrong_bus.contains("2. Library - GET OFF")
+  expect rest.contains("This isn't the usual way.")
+  expect player.press("\t").contains("Showing: the usual way")
+
+  player = Player()
+  expect not player.finish_first_trip().contains("Tab")
+  _ = player.press("\ts")
+  expect Fs.files["pocket-cards/card-3.txt"] == Fs.files["pocket-cards/card-1.txt"]
+}
+
+test "each card is shown from its top, and the next trip's usual card comes first again" {
+  var player = Player()
+  first = player.finish_by_wrong_bus()
+  today = player.press("\t")
+  expect player.press("{down}{down}") != today
+  expect player.press("\t") == first and player.press("\t") == today
+  _ = player.press("\r")
+  expect player.finish_by_wrong_bus() == first
+}
+
+test "if the first hint was to phone, there's only today's card" {
+  var player = Player(two_bus_ely.replace("longest walk: 5", "longest walk: 2"))
+  expect player.press("\r").contains("Press P to call Jo.")
+  _ = player.press("{right}{right}")
+  screen = player.follow_hints()
+  expect screen.contains("Take the 9 to Church.") and screen.contains("This isn't the usual way.")
+  expect screen.contains("1. Bridge") and screen.contains("2. Church")
+  expect not screen.contains("Tab") and player.press("\t") == screen
+  expect not screen.contains("Try")
+}
+
 test "a saved card never replaces another" {
   Fs.files["pocket-cards/card-1.txt"] = copy "an old card".bytes
   var player = Player()
