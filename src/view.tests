@@ -1,9 +1,9 @@
 // A Session runs the view with no terminal.
 import random
 import system { FakeDisk }
-import ./samples { town_from, two_bus_ely }
+import ./samples { choices, maple_bay, random_town, town_from, two_bus_ely }
 import ./storage
-import ./town { Surprise }
+import ./town { Surprise, Town }
 import ./town_file
 
 with Fs, Disk, FileInfo, FileControl = FakeDisk.new()
@@ -241,6 +241,56 @@ test "if the first hint was to phone, there's only today's card" {
   expect screen.contains("1. Bridge") and screen.contains("2. Church")
   expect not screen.contains("Tab") and player.press("\t") == screen
   expect not screen.contains("Try")
+}
+
+// Presses S, and returns the text that was saved, if any was.
+fn Player.save_card(edit self) -> Text? {
+  name = try @press("s").words().first_where(word => word.starts_with("pocket-cards/"))
+  Fs.files[name].utf8_lossy()
+}
+
+// Plays a trip to its end, with one slip in every few moves for so many turns.
+fn after_playing(take town: Town, outing: Size, slips: Int, edit rng: random.Rng) -> Player {
+  var player = Player("")
+  player.app.town = Frozen.of(town)
+  player.app.selected_trip = outing
+  player.app.rng = random.new(rng.below(1000))
+  player.app.start_trip()
+  if edit player.app.screen is :practicing(practice) {
+    for _ in 0..slips {
+      options = choices(practice.trip)
+      slip = options[rng.below(options.size)]
+      practice.act(if rng.below(4) == 0 { slip } else { practice.hint().action else slip })
+    }
+  }
+
+  _ = player.follow_hints()
+  player
+}
+
+test "whatever happens on a trip, its first card is never a detour if there's a usual way" (
+  seed: u32,
+  in_maple_bay: Bool,
+  allowed: List<Surprise>,
+) {
+  set_time_limit(120s)
+  var rng = random.new(seed)
+  town = if in_maple_bay { maple_bay().town.into_owned() } else { random_town(edit rng) }
+  outing = rng.below(town.outings.size)
+  var faultless = after_playing(town, outing, 0, edit rng)
+  usual = faultless.save_card()
+
+  var player = after_playing(Town { ..town, surprises: allowed }, outing, 40, edit rng)
+  :practicing(practice) = copy player.app.screen else panic("she left the trip")
+  first = player.save_card()
+  expect (first is not none) == practice.trip.has_arrived()
+  if first is none { return }
+
+  offers_tab = player.press("\t").contains("Tab")
+  today = player.save_card() else panic("Tab took the card away")
+  has_two = usual is not none and today.contains("This isn't the usual way.")
+  expect offers_tab == has_two
+  expect first == if has_two { usual } else { some(today) }
 }
 
 test "a saved card never replaces another" {
