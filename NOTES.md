@@ -1,9 +1,6 @@
 # Notes
 
 ## Open questions
-- **Should a card show a detour?** SPEC.md says that a successful trip becomes a card, with her
-  stops in their exact order. So the card shows the trip that she really made, wrong bus and all.
-  If its stops aren't those of the first hint's way, the card says that it isn't the usual way.
 - **Should a card warn of a loop?** Where a route passes her stop twice, some buses with the card's
   sign have been to its stops already. The hints pick the right one, but the card doesn't say how.
 - **Should the program follow its file while it runs?** The trips take up another program's edit only
@@ -18,7 +15,8 @@
    bus will do, even with a fresh longest walk from where I stand. The hints never lead me further
    at a stretch than my helper allows, unless I lost my bus on the way.
 3. A bus's sign always matches its route and direction, and it goes where its sign says.
-4. My card lists my stops in their exact order, and I only get one when I've arrived.
+4. Every card lists its own way's stops in their exact order. If there's a usual way, my first card
+   has its stops. I only get a card when I've arrived.
 5. Time passes only when I press a key, and it never runs backward.
 6. I only meet the surprises that my helper has allowed.
 7. What my helper typed, and the cards that I've saved, are never written over by accident.
@@ -47,6 +45,9 @@
   she meets one whenever an allowed one fits any of her buses. A late bus is 4 to 12 minutes late. A
   stop closes only if there's another way within what's left of her longest walk, but other
   surprises can leave her with none.
+- The usual way is the one that the first hint would take with no surprise, even if a surprise comes
+  before her first key. There's none if that hint would be to phone. Today's way is the usual one if
+  its rides have the same stops, whatever their times or signs.
 - A card has no times, so that it's good on any day.
 - A town has one timetable, which doesn't repeat the next day. Buses start between 0:00 and 23:59,
   squares run from A1 to ZZ999, and neither a route nor a walk can take over a day.

@@ -20,6 +20,8 @@ pub data App {
   screen: Screen = :trips,
   selected_trip: Size = 0,
   selected_surprise: Size = 0,
+  // Which of a finished trip's cards is showing.
+  selected_card: Size = 0,
   dialog: Dialog? = none,
   // A line for the screen that's showing.
   notice: Text = "",
@@ -28,6 +30,7 @@ pub data App {
 
 pub fn App.go_to(edit self, take screen: Screen, notice: Str = "") {
   @screen = screen
+  @selected_card = 0
   @dialog = none
   @notice = notice
 }

@@ -1,4 +1,4 @@
-// The pocket card that a finished trip becomes.
+// The pocket cards that a finished trip becomes.
 import unicode
 import extra/tui
 import ./day { Day }
@@ -14,38 +14,75 @@ pub data Part { sign: Sign, stops: List<Site> }
 
 pub data Card { outing: Outing, parts: List<Part>, helper: Helper, is_usual_way: Bool }
 
-// Returns none unless she has arrived. `usual` has the rides that the first hint had in mind.
-pub fn of(trip: Trip, usual: [Ride]) -> Card? {
-  claim (result is not none) == trip.has_arrived()
-  claim if result is some(card) { card.is_record_of(trip) }
+// The cards of a trip, in the order that she's shown them. `usual` has the rides that the first
+// hint had in mind, and is none if that hint was to phone.
+pub fn all_of(trip: Trip, usual: List<Ride>?) -> List<Card> {
+  claim are_cards_of(result, trip, usual)
 
-  if not trip.has_arrived() { return none }
-  var parts = List<Part>()
-  for ride in trip.rides { parts.push(part_for(trip.day, ride)) }
-  is_usual_way = parts.map(part => part.stops) == usual.map(ride => part_for(trip.day, ride).stops)
-  Card { outing: trip.outing, parts, helper: trip.day.town.helper, is_usual_way }
+  if not trip.has_arrived() { return [] }
+
+  // With no usual way, a card that has any bus on it says that it isn't the usual way.
+  usual_card = card_for(trip, usual else [])
+  var today = card_for(trip, trip.rides)
+  today.is_usual_way = today.stops() == usual_card.stops()
+  if today.is_usual_way or usual is none { [today] } else { [usual_card, today] }
 }
 
-// It names her trip and her helper. It has her rides in order, and each has just the stops that the
-// bus took her through, in order.
-pub spec fn Card.is_record_of(self, trip: Trip) -> Bool {
+// The rule for cards. She has none until she arrives, and then the last is of the way that she
+// came. If there's a usual way with other stops, that card says so, and the usual way's comes
+// before it.
+pub spec fn are_cards_of(cards: [Card], trip: Trip, usual: List<Ride>?) -> Bool {
+  if not trip.has_arrived() { return cards.size == 0 }
+  today = cards.last() else return false
+  today.is_record_of(trip, trip.rides) and match usual {
+    none => cards.size == 1
+    some(rides) if today.has_stops_of(trip.day, rides) => cards.size == 1 and today.is_usual_way
+    some(rides) => cards.size == 2
+      and cards[0].is_record_of(trip, rides)
+      and cards[0].is_usual_way
+      and not today.is_usual_way
+  }
+}
+
+// It names her trip and her helper. It has these rides in order, each with its own sign and stops.
+spec fn Card.is_record_of(self, trip: Trip, rides: [Ride]) -> Bool {
   @outing == trip.outing
     and @helper == trip.day.town.helper
-    and @parts.size == trip.rides.size
-    and every index, ride in trip.rides { lists_ride(@parts[index], trip.day, ride) }
+    and @has_stops_of(trip.day, rides)
+    and every index, ride in rides { names_bus(@parts[index], trip.day, ride) }
 }
 
-spec fn lists_ride(part: Part, day: Day, ride: Ride) -> Bool {
+// Each part has just the stops that its ride goes through, in order.
+spec fn Card.has_stops_of(self, day: Day, rides: [Ride]) -> Bool {
+  @parts.size == rides.size
+    and every index, ride in rides { lists_stops(@parts[index].stops, day, ride) }
+}
+
+spec fn lists_stops(stops: [Site], day: Day, ride: Ride) -> Bool {
   route = day.town.network.routes.get(ride.bus.route) else return false
   ride.off < route.calls.size
-    and part.sign.number == route.number
-    and part.sign.destination == route.calls[route.calls.size - 1].stop.name
-    and part.stops.size == ride.off - ride.on + 1
-    and every index, stop in part.stops { stop == route.calls[ride.on + index].stop }
+    and stops.size == ride.off - ride.on + 1
+    and every index, stop in stops { stop == route.calls[ride.on + index].stop }
 }
 
+spec fn names_bus(part: Part, day: Day, ride: Ride) -> Bool {
+  route = day.town.network.routes.get(ride.bus.route) else return false
+  part.sign.number == route.number
+    and part.sign.destination == route.calls[route.calls.size - 1].stop.name
+}
+
+fn card_for(trip: Trip, rides: [Ride]) -> Card {
+  claim result.is_record_of(trip, rides) and result.is_usual_way
+
+  var parts = List<Part>()
+  for ride in rides { parts.push(part_for(trip.day, ride)) }
+  Card { outing: trip.outing, parts, helper: trip.day.town.helper, is_usual_way: true }
+}
+
+fn Card.stops(self) -> List<List<Site>> { @parts.map(part => part.stops) }
+
 fn part_for(day: Day, ride: Ride) -> Part {
-  claim lists_ride(result, day, ride)
+  claim lists_stops(result.stops, day, ride) and names_bus(result, day, ride)
 
   calls = day.route(ride.bus).calls[ride.on..ride.off + 1]
   Part { sign: day.sign(ride.bus), stops: calls.map(call => call.stop) }

@@ -8,7 +8,7 @@ fn finish(edit practice: Practice) {
 }
 
 fn card_text(practice: Practice) -> Text {
-  (practice.card() else panic("no card")).lines().join("\n")
+  (practice.cards().last() else panic("no card")).lines().join("\n")
 }
 
 test "a trip with a change of bus" {
@@ -42,7 +42,7 @@ test "a trip with a change of bus" {
 }
 
 test "there's no card before she arrives" {
-  expect of(from_bakery(maple_bay(), "9:00"), []) is none
+  expect all_of(from_bakery(maple_bay(), "9:00"), some([])).is_empty()
 }
 
 test "a detour is on the card, which says so, but a later bus isn't a detour" {
@@ -113,8 +113,9 @@ test "the printed stops are those that she saw from the bus, in order" (
     }
   }
 
-  expect (practice.card() is not none) == practice.trip.has_arrived()
-  card = practice.card() else return
+  cards = practice.cards()
+  expect cards.is_empty() != practice.trip.has_arrived()
+  card = cards.last() else return
   printed = card.lines().filter_map(line => {
     (number, rest) = line.trim_chars("|").trim().cut_text(". ")
     if number.to_int() is none { none } else { (try rest).cut_text(" - ").0 }

@@ -24,8 +24,8 @@ pub type Practice {
   // Whether the news is of something that has set her back.
   pub readonly is_setback: Bool = false,
   pub shows_hints: Bool = true,
-  // The buses of the first plan, before any mistake.
-  usual_rides: List<Ride>,
+  // The buses of the first plan, before any mistake or surprise, or none if there was no way.
+  usual_rides: List<Ride>?,
   // The surprises that may still happen. The last has the first chance.
   waiting: List<Surprise>,
   rides_before_surprise: Int,
@@ -46,6 +46,9 @@ pub type Practice {
   claim every method {
     @trip.clock >= old @trip.clock and @trip.outing == old @trip.outing
   }
+
+  // No mistake or surprise changes the usual way.
+  claim every method { @usual_rides == old @usual_rides }
 
   // She only meets a surprise that her helper has allowed.
   claim every surprise in @waiting { @trip.day.town.surprises.has(surprise) }
@@ -71,7 +74,7 @@ pub fn Practice.new(take day: Day, take outing: Outing, seed: u32) -> Practice {
 
   trip = Trip(day, outing)
   plan = planner.search(trip)
-  usual_rides = plan.map(way => way.rides()) else []
+  usual_rides = plan.map(way => way.rides())
   var waiting = copy trip.day.town.surprises, rng = random.new(seed)
   rng.shuffle(edit waiting)
   fitting = plan.map(way => surprises.rides_that_fit(trip, way)) else []
@@ -90,11 +93,10 @@ pub fn Practice.new(take day: Day, take outing: Outing, seed: u32) -> Practice {
   practice
 }
 
-pub fn Practice.card(self) -> Card? {
-  claim (result is not none) == @trip.has_arrived()
-  claim if result is some(made) { made.is_record_of(@trip) }
+pub fn Practice.cards(self) -> List<Card> {
+  claim card.are_cards_of(result, @trip, @usual_rides)
 
-  card.of(@trip, @usual_rides)
+  card.all_of(@trip, @usual_rides)
 }
 
 // The action is the next step on the hints' way.

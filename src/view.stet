@@ -29,7 +29,8 @@ pub fn show(edit app: App) {
       if is_done { app.go_to(:helper) } else { app.screen = :editing(edited) }
     }
     :practicing(practice) => {
-      if practice.card() is some(card) { return card_view.show(edit app, card) }
+      cards = practice.cards()
+      if not cards.is_empty() { return card_view.show(edit app, cards) }
       trip_view.show(edit practice)
       trip_dialogs(edit app, practice.trip)
     }
