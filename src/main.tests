@@ -1,6 +1,7 @@
 // These tests run the real main on a fake terminal. Time is simulated, so waiting takes no time.
 import sockets { FakeSignals }
 import system { FakeDisk, FakeEnv, FakeLog, FakeStdin, FakeStdout }
+import tasks
 import unix { FakeTerminal }
 import ./samples { two_bus_ely }
 
@@ -60,4 +61,19 @@ test "a town with two helpers is refused, with both of their lines" {
   Stdin.after(1s, "q")
   expect main() == 1 and Stdout.out.is_empty()
   expect Log.lines.any(line => line.contains(`"helper" is on both line 2 and line 3.`))
+}
+
+test "the town that was read at the start outlives its file" {
+  run_as_written()
+  Fs.files["my-town.txt"] = copy "# Mine\ntown: Ely\n".bytes
+  Stdin.after(2s, "h qq")
+  _ = tasks.all(
+    () => main(),
+    () => {
+      _ = tasks.sleep(1s)
+      io.rename("my-town.txt", "moved.txt")
+    },
+  )
+
+  expect Fs.files["my-town.txt"] == "# Mine\ntown: Ely\nsurprises: late\n"
 }

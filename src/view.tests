@@ -534,6 +534,26 @@ test "the surprises are those that the helper last chose, whichever saves fail" 
   }
 }
 
+fn with_file_moved_away(file: Str) -> Player {
+  var player = in_editor(file)
+  _ = player.press(escape)
+  _ = Fs.files.swap_remove("town.txt")
+  player
+}
+
+test "if the file has been moved away, a box saves the town that's running" {
+  var player = with_file_moved_away(two_bus_ely)
+  expect player.press(" ").contains("[x] Her bus is late")
+  expect Fs.files["town.txt"] == two_bus_ely.replace("surprises: none", "surprises: late") + "\n"
+  expect player.press(escape).contains("8:00  Home to Work")
+}
+
+test "and the editor opens on that town, and saves it" {
+  var player = with_file_moved_away(two_bus_ely)
+  expect player.press("e").contains("town: Ely")
+  expect player.press(save).contains("Saved.") and Fs.files["town.txt"] == two_bus_ely
+}
+
 test "the helper is told of a trip that can't be made" {
   var player = in_editor(ely)
   expect player.press("trip Work to Home: 9:00\r{save}").contains("Work to Home.")
