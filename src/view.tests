@@ -554,6 +554,53 @@ test "and the editor opens on that town, and saves it" {
   expect player.press(save).contains("Saved.") and Fs.files["town.txt"] == two_bus_ely
 }
 
+type FileStep = move_away | write_another_town | press_box | save_a_note | only_look
+
+// The lines of a town, but for the one that a box changes.
+fn without_surprises(text: Str) -> List<Text> {
+  text.lines().filter(line => not line.starts_with("surprises:")).map(line => "{line}")
+}
+
+test "a save starts from the file, or else from the town that's running, whichever saves fail" (
+  steps: [(FileStep, Bool); 8],
+) {
+  set_time_limit(120s)
+  first = "town: Ely\n"
+  var player = in_editor(first), running = without_surprises(first)
+  var file: List<Text>? = running
+  _ = player.press(escape)
+  room = Fs.free_bytes
+  for index, (step, is_disk_full) in steps {
+    Fs.free_bytes = if is_disk_full { 0 } else { room }
+    start = copy file else running
+    var saved: List<Text>? = none
+    match step {
+      :move_away => {
+        _ = Fs.files.swap_remove("town.txt")
+        file = none
+      }
+      :write_another_town => {
+        Fs.files["town.txt"] = copy "town: Number {index}\n".bytes
+        file = without_surprises("town: Number {index}")
+      }
+      :press_box => if not player.press(" ").contains("wasn't saved") { saved = start }
+      :save_a_note => if player.edit_town("# Note {index}\r{save}") {
+        saved = ["# Note {index}"] + start
+      }
+      :only_look => {
+        screen = player.press("e")
+        expect start.all(line => screen.contains(line))
+        _ = player.press(escape)
+      }
+    }
+
+    if step is :press_box | :save_a_note { expect saved is not none or is_disk_full }
+    if saved is some(lines) { (file, running) = (lines, lines) }
+    expect Fs.files.get("town.txt").map(bytes => without_surprises(bytes.utf8_lossy())) == file
+    expect running.has("town: {player.app.town.name}")
+  }
+}
+
 test "the helper is told of a trip that can't be made" {
   var player = in_editor(ely)
   expect player.press("trip Work to Home: 9:00\r{save}").contains("Work to Home.")
