@@ -3,9 +3,6 @@
 ## Open questions
 - **Should a card warn of a loop?** Where a route passes her stop twice, some buses with the card's
   sign have been to its stops already. The hints pick the right one, but the card doesn't say how.
-- **Should the program follow its file while it runs?** The trips take up another program's edit only
-  at the next save or start, though the editor shows it at once. If the file has been moved away,
-  checking a box puts Maple Bay in its place.
 - **Is "Mall, North" a name or a side?** Below a bus, a direction after the last comma is always the
   side. So a stop of that name needs `+5 Mall, North, north`, or a stop called Mall is silently used.
 
@@ -58,4 +55,6 @@
   start, with the line and what to mend.
 - A box on the helper's page changes just that surprise in the file. A choice that couldn't be saved
   goes with the next save, and the editor opens with it in the text.
+- A town's file that has gone counts as holding the running town's text. So moving it away while
+  that text is in the editor brings no warning, and Ctrl-S writes it again.
 - Cards are saved as pocket-cards/card-1.txt, card-2.txt and so on, in the current folder.

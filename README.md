@@ -46,6 +46,10 @@ Ctrl-S saves. The file is plain text, so any other editor will do too. This is a
       +6 Church, south
     trip Home to Work: 8:00
 
+Another program's edit reaches the trips only at the next save or start. If the file is moved away
+while the program runs, the editor and the boxes start from the text of the town that's running, as
+it was last read or saved, and the next save writes the file again.
+
 The map is a grid like a street atlas's, and a square takes a minute to walk. Only the streets that
 she walks need to be to scale, since the buses keep to their timetables.
 

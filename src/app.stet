@@ -14,6 +14,8 @@ pub data App {
   // Where the helper's town is kept.
   path: Path,
   town: Frozen<Town>,
+  // The text that `town` was read from or saved as. It stands in for the file if that's gone.
+  town_text: Text,
   // Choices that `town` has, but that couldn't be saved. The next save of the file takes them
   // along.
   unsaved_choices: Choices = Map(),
@@ -35,7 +37,8 @@ pub fn App.go_to(edit self, take screen: Screen, notice: Str = "") {
   @notice = notice
 }
 
-pub fn App.use_saved_town(edit self, take town: Frozen<Town>) {
+pub fn App.use_saved_town(edit self, take text: Text, take town: Frozen<Town>) {
+  @town_text = text
   @town = town
   @unsaved_choices.clear()
   if @selected_trip >= @town.outings.size { @selected_trip = 0 }

@@ -137,7 +137,7 @@ fn save(edit app: App, edit draft: Draft) -> Text {
   _ = draft.refresh()
   :good(town) = draft.review else return "It wasn't saved. Please mend this first:"
   text = draft.editor.text()
-  storage.save_town(app.path, draft.saved, text) catch e {
+  storage.save_town(app.path, app.town_text, draft.saved, text) catch e {
     match e {
       io.Error(error) => return "It wasn't saved: {error}"
       storage.Changed(changed) => {
@@ -148,7 +148,7 @@ fn save(edit app: App, edit draft: Draft) -> Text {
   }
 
   draft.saved = text
-  app.use_saved_town(town)
+  app.use_saved_town(text, town)
   stuck = town.outings.filter(outing => planner.search(Trip(Day { town }, outing)) is none)
   if stuck.is_empty() { return "Saved." }
   titles = stuck.map(outing => outing.title()).join(", ")

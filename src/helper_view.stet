@@ -49,7 +49,7 @@ pub fn show(edit app: App) {
 
 // The file is read again, in case another program has changed it.
 fn open_editor(edit app: App) {
-  text = storage.read_town_text(app.path) catch e {
+  text = storage.read_town_text(app.path, app.town_text) catch e {
     app.notice = "The town can't be read: {e}"
     return
   }
@@ -59,7 +59,7 @@ fn open_editor(edit app: App) {
 
 fn toggle(edit app: App, chosen: Surprise) {
   app.unsaved_choices[chosen] = not app.town.surprises.has(chosen)
-  town = storage.save_surprises(app.path, app.unsaved_choices) catch e {
+  (text, town) = storage.save_surprises(app.path, app.town_text, app.unsaved_choices) catch e {
     reason = match e {
       io.Error(error) => "{error}"
       town_file.Problem(problem) => problem.words()
@@ -73,5 +73,5 @@ fn toggle(edit app: App, chosen: Surprise) {
   }
 
   app.notice = ""
-  app.use_saved_town(Frozen.of(town))
+  app.use_saved_town(text, Frozen.of(town))
 }

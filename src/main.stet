@@ -49,12 +49,21 @@ fn run_on_screen(edit app: App) -> ui.Ending {
 fn main() -> u8 {
   options = cli.read<Options>("practice-bus") catch e { return cli.report(e) }
   path: Path = if options.town is some(file) { file.path() } else { "my-town.txt" }
-  text = storage.read_town_text(path) catch e { return io.report(1, "practice-bus: {e}") }
+  text = storage.read_town_text(path, town_file.invented) catch e {
+    return io.report(1, "practice-bus: {e}")
+  }
+
   town = town_file.parse(text) catch problem {
     return io.report(1, "practice-bus: {path.display()}: {system.unquoted_line(problem.words())}")
   }
 
-  var app = App { path, town: Frozen.of(town), rng: random.new(Random.below(1 << 32)) }
+  var app = App {
+    path,
+    town: Frozen.of(town),
+    town_text: text,
+    rng: random.new(Random.below(1 << 32)),
+  }
+
   ending = run_on_screen(edit app) catch e {
     return io.report(1, "practice-bus: can't use the terminal: {e}")
   }

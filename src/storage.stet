@@ -1,47 +1,48 @@
-// The program's files.
+// The program's files. A town's file that's missing stands for the text `if_missing`.
 import io
 import ./card { Card }
 import ./town { Choices, Town }
 import ./town_file
 
-// Until a helper saves a town in the file, it stands for the invented one.
-fn text_of(path: Path, contents: [u8]?) -> Text {
-  bytes = contents else return town_file.invented
+fn text_of(path: Path, contents: [u8]?, if_missing: Str) -> Text {
+  bytes = contents else return if_missing
   bytes.utf8() else fail io.error(path, :not_utf8)
 }
 
-pub fn read_town_text(path: Path) -> Text fails io.Error {
-  io.read_text(path) catch io.Error { reason: :missing, .. } { town_file.invented }
+pub fn read_town_text(path: Path, if_missing: Str) -> Text fails io.Error {
+  io.read_text(path) catch io.Error { reason: :missing, .. } { if_missing }
 }
 
 // The file holds this, which isn't what was read from it.
 pub data Changed { text: Text }
 
 // Replaces the town, but only if the file still holds `expected`.
-pub fn save_town(path: Path, expected: Str, text: Str) fails io.Error | Changed {
+pub fn save_town(path: Path, if_missing: Str, expected: Str, text: Str) fails io.Error | Changed {
   claim never uses files except [io.update]
   claim before io.update(updated, _, _, _) { updated == path }
 
   io.update(path, contents => {
-    current = text_of(path, contents)
+    current = text_of(path, contents, if_missing)
     if current != expected { fail Changed { text: current } }
     copy text.bytes
   })
 }
 
-// Changes the file as it is now, so that edits from another program are kept. Returns its town.
-pub fn save_surprises(path: Path, choices: Choices) -> Town fails io.Error | town_file.Problem {
+// Changes the file as it is now, so that edits from another program are kept. Returns its new
+// text and town.
+pub fn save_surprises(path: Path, if_missing: Str, choices: Choices) -> (Text, Town)
+    fails io.Error | town_file.Problem {
   claim never uses files except [io.update]
   claim before io.update(updated, _, _, _) { updated == path }
 
-  var town = Town {}
+  var text = "", town = Town {}
   io.update(path, contents => {
-    text = town_file.with_choices(text_of(path, contents), choices)
+    text = town_file.with_choices(text_of(path, contents, if_missing), choices)
     town = town_file.parse(text)
-    text.into_bytes()
+    copy text.bytes
   })
 
-  town
+  (text, town)
 }
 
 // Saves a card under the first name that's free, and returns that name.

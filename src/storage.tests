@@ -21,18 +21,18 @@ test "of two helpers who save at once, one is told of the other" {
   Fs.files["town.txt"] = copy "town: Old".bytes
   texts: List<Text> = ["town: One", "town: Two"]
   were_saved = tasks.map(texts, text => {
-    save_town("town.txt", "town: Old", text) catch Changed(_) { return false }
+    save_town("town.txt", "", "town: Old", text) catch Changed(_) { return false }
     true
   })
 
   expect were_saved.count(was_saved => was_saved) == 1
-  expect read_town_text("town.txt") == texts[if were_saved[0] { 0 } else { 1 }]
+  expect read_town_text("town.txt", "") == texts[if were_saved[0] { 0 } else { 1 }]
 }
 
 test "whatever fails, the file has the old town or the new one" {
   io.save("town.txt", "town: Old")
   was_saved = simulate(() => sim.with_crashes(() => {
-    save_town("town.txt", "town: Old", "town: New") catch _ { return false }
+    save_town("town.txt", "", "town: Old", "town: New") catch _ { return false }
     true
   }))
 
@@ -44,7 +44,7 @@ test "whatever fails, the file has the old town or the new one" {
 test "whatever fails, choosing a surprise keeps the rest of the town" {
   io.save("town.txt", "town: Old\n")
   was_saved = simulate(() => sim.with_crashes(() => {
-    _ = save_surprises("town.txt", Map.of_pairs([(Surprise.late_bus, true)])) catch _ {
+    _ = save_surprises("town.txt", "", Map.of_pairs([(Surprise.late_bus, true)])) catch _ {
       return false
     }
 

@@ -1,4 +1,5 @@
 // A Session runs the view with no terminal.
+import io
 import random
 import system { FakeDisk }
 import ./samples { choices, maple_bay, random_town, town_from, two_bus_ely }
@@ -20,7 +21,7 @@ type Player { app: App, session: ui.Session }
 
 fn Player.new(town: Str = town_file.invented, seed: Int = 1) -> Player {
   Player {
-    app: App { path: "town.txt", town: town_from(town), rng: random.new(seed) },
+    app: App { path: "town.txt", town: town_from(town), town_text: town, rng: random.new(seed) },
     session: ui.Session.new((80, 24)),
   }
 }
@@ -359,7 +360,7 @@ test "a box changes its own surprise, and nothing else that another program wrot
   Fs.files["town.txt"] = copy "# Theirs\n{surprises_line(theirs)}\ntown: Ely\n".bytes
   player.toggle(chosen)
 
-  text = storage.read_town_text("town.txt")
+  text = io.read_text("town.txt")
   ["# Theirs", _, "town: Ely"] = text.lines() else panic("another line has changed")
   saved = town_from(text).surprises
   for surprise in Surprise.all {
@@ -529,7 +530,7 @@ test "the surprises are those that the helper last chose, whichever saves fail" 
 
     expect Set.of(player.app.town.surprises) == wanted
     if is_saved {
-      expect Set.of(town_from(storage.read_town_text("town.txt")).surprises) == wanted
+      expect Set.of(town_from(io.read_text("town.txt")).surprises) == wanted
     }
   }
 }
@@ -677,7 +678,7 @@ test "any keys can be pressed on a screen of any size" (keys: List<u8>, size: (u
   }
 
   // Nothing that's saved can keep the program from starting again.
-  expect town_file.parse(storage.read_town_text("town.txt")) succeeds
+  expect town_file.parse(storage.read_town_text("town.txt", town_file.invented)) succeeds
 }
 
 test "a long sign is shown whole" {
