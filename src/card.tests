@@ -1,6 +1,6 @@
 import random
 import ./practice { Practice }
-import ./samples { choices, from_bakery, maple_bay, random_trip }
+import ./samples { choices, from_bakery, maple_bay, random_trip, town_from, two_bus_ely }
 import ./trip { Action }
 
 fn finish(edit practice: Practice) {
@@ -56,6 +56,34 @@ test "a detour is on the card, which says so, but a later bus isn't a detour" {
   finish(edit practice)
   expect card_text(practice).contains("6. Hospital - GET OFF") == is_detour
   expect card_text(practice).contains("This isn't the usual way.") == is_detour
+}
+
+// The card of a trip by the 9 from Bridge to Church, with these stops added to the end of its
+// route.
+fn card_with_longer_route(calls: Str) -> Text {
+  town = town_from(two_bus_ely.replace("bus 7", "{calls}\nbus 7"))
+  var practice = Practice(Day { town }, town.outings[0], 1)
+  finish(edit practice)
+  card_text(practice)
+}
+
+test "a card warns of a bus that picks up twice at her stop" {
+  expect card_with_longer_route("+12 Bridge, south\n+14 Mill, south").contains("""
+    | Take the 9 to Mill.                    |
+    | This bus comes here more than once.    |
+    | Show the driver this card before you   |
+    | get on.                                |
+    |   1. Bridge - GET ON, then RING        |
+    """)
+}
+
+test "but not of one that ends there, or that comes back on the other side or to another stop" {
+  calls = each(
+    "+12 Bridge, south",
+    "+12 Bridge, north\n+14 Mill, south",
+    "+12 Mill, south\n+14 Church, south\n+16 Mill, north",
+  )
+  expect not card_with_longer_route(calls).contains("more than once")
 }
 
 test "a long or wide name wraps inside the card" (name: Text) { expect_to_fit(name) }
