@@ -1,6 +1,7 @@
 import random
 import ./practice { Practice }
 import ./samples { choices, from_bakery, maple_bay, random_trip, town_from, two_bus_ely }
+import ./town { Town }
 import ./trip { Action }
 
 fn finish(edit practice: Practice) {
@@ -150,4 +151,37 @@ test "the printed stops are those that she saw from the bus, in order" (
   })
 
   expect printed.join(",") == seen.join(",")
+}
+
+// Whether one bus with this sign could be boarded at the stop at two points of its route.
+fn can_be_boarded_twice(town: Frozen<Town>, sign: Sign, stop: Site) -> Bool {
+  arrivals = Day { town }.arrivals(stop.spot, 0).filter(arrival => arrival.sign == sign)
+  arrivals.any(one => arrivals.any(other => one.bus == other.bus and one.call != other.call))
+}
+
+test "every card warns of just those rides whose bus she could board twice at that stop" (
+  seed: u32,
+) {
+  set_time_limit(120s)
+  var rng = random.new(seed)
+  for _ in 0..10 {
+    start = random_trip(edit rng)
+    var practice = Practice(start.day, start.outing, seed)
+    for _ in 0..rng.below(20) {
+      options = choices(practice.trip)
+      practice.act(options[rng.below(options.size)])
+    }
+
+    finish(edit practice)
+    for card in practice.cards() {
+      words = card.lines().map(line => line.trim_chars("|").trim()).join(" ")
+      rides = words.split_text("Take the ").list()[1..]
+      expect rides.size == card.parts.size
+      for index, part in card.parts {
+        warning = "This bus comes here more than once. Show the driver this card before you get on."
+        expect rides[index].starts_with("{part.sign.words()}. {warning}")
+          == can_be_boarded_twice(start.day.town, part.sign, part.stops[0])
+      }
+    }
+  }
 }
