@@ -1,8 +1,6 @@
 # Notes
 
 ## Open questions
-- **Should a card warn of a loop?** Where a route passes her stop twice, some buses with the card's
-  sign have been to its stops already. The hints pick the right one, but the card doesn't say how.
 - **Is "Mall, North" a name or a side?** Below a bus, a direction after the last comma is always the
   side. So a stop of that name needs `+5 Mall, North, north`, or a stop called Mall is silently used.
 
@@ -45,6 +43,8 @@
 - The usual way is the one that the first hint would take with no surprise, even if a surprise comes
   before her first key. There's none if that hint would be to phone. Today's way is the usual one if
   its rides have the same stops, whatever their times or signs.
+- If a ride's route picks up more than once at her stop, on her side of the road, the card tells her
+  to show it to the driver before she gets on. A route's last stop doesn't count.
 - A card has no times, so that it's good on any day.
 - A town has one timetable, which doesn't repeat the next day. Buses start between 0:00 and 23:59,
   squares run from A1 to ZZ999, and neither a route nor a walk can take over a day.

@@ -10,7 +10,12 @@ import ./trip { Ride, Trip }
 const width = 38
 
 // One bus, with each stop from where she gets on to where she gets off.
-pub data Part { sign: Sign, stops: List<Site> }
+pub data Part {
+  sign: Sign,
+  stops: List<Site>,
+  // If so, a bus at her stop may have this sign and yet have been where she's going already.
+  comes_more_than_once: Bool,
+}
 
 pub data Card { outing: Outing, parts: List<Part>, helper: Helper, is_usual_way: Bool }
 
@@ -84,8 +89,12 @@ fn Card.stops(self) -> List<List<Site>> { @parts.map(part => part.stops) }
 fn part_for(day: Day, ride: Ride) -> Part {
   claim lists_stops(result.stops, day, ride) and names_bus(result, day, ride)
 
-  calls = day.route(ride.bus).calls[ride.on..ride.off + 1]
-  Part { sign: day.sign(ride.bus), stops: calls.map(call => call.stop) }
+  route = day.route(ride.bus)
+  Part {
+    sign: route.sign(),
+    stops: route.calls[ride.on..ride.off + 1].map(call => call.stop),
+    comes_more_than_once: route.picks_up_more_than_once(route.calls[ride.on].stop.spot),
+  }
 }
 
 // The card with an edge to cut along, in plain characters that any printer has.
@@ -100,6 +109,15 @@ pub fn Card.lines(self) -> List<Text> {
     verb = if first.spot == spot { "Wait at" } else { "Walk to" }
     rows.append(wrapped("", "{verb} the {first.name} stop, on {first.address()}."))
     rows.append(wrapped("", "Take the {part.sign.words()}."))
+    if part.comes_more_than_once {
+      rows.append(
+        wrapped(
+          "",
+          "This bus comes here more than once. Show the driver this card before you get on.",
+        )
+      )
+    }
+
     for index, stop in part.stops {
       rows.append(wrapped("{index + 1}. ".pad_start(5), "{stop.name}{cue(index, part.stops.size)}"))
     }

@@ -28,6 +28,11 @@ pub fn Route.sign(self) -> Sign {
 
 pub fn Route.stops(self) -> List<Site> { @calls.map(call => call.stop) }
 
+// At its last stop a bus only sets down, so ending where it began doesn't count.
+pub fn Route.picks_up_more_than_once(self, spot: Spot) -> Bool {
+  @calls[..@last_call()].count(call => call.stop.spot == spot) > 1
+}
+
 pub type Network { pub readonly routes: List<Route> = [] }
   // Buses with the same sign go to the same stops in the same order, so the sign is all that she
   // needs to read.
