@@ -1,3 +1,5 @@
+import ./samples { two_bus_ely }
+
 const base = """
   street High Street: A2 H2
   street Oak Lane: D1 D4
@@ -89,6 +91,24 @@ test "each mistake gets its own advice" {
     ("trip Home to Home: 8:00", "ends where it starts"),
   )
   expect advice(lines).contains(expected)
+}
+
+test "a stop's name can't end in a comma and a direction" {
+  (name, suggestion) = each(
+    ("Mill, North", "Mill North"),
+    ("Mill,SOUTH", "Mill SOUTH"),
+    ("Mill ,\u{a0}east", "Mill east"),
+    ("Mill, Lower, West", "Mill, Lower West"),
+    ("Mill,, North", "Mill North"),
+    (", North", "North"),
+  )
+  expect parse("{two_bus_ely}\nstop {name}: K1") fails Problem { line_number: 18, .. }
+  expect advice("stop {name}: C2").ends_with("Write it without the comma: {suggestion}")
+}
+
+test "it can have any other comma or direction, and a place's name can end that way" {
+  name = each("Mill, Lower", "Mill North", "North", "Mill, North Gate", "Mill, Northeast")
+  expect parse("{two_bus_ely}\nstop {name}: K1\nplace Mill, North: K1 north") succeeds
 }
 
 type Setting = town | helper | longest_walk | surprises
