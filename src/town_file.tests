@@ -111,6 +111,30 @@ test "it can have any other comma or direction, and a place's name can end that 
   expect parse("{two_bus_ely}\nstop {name}: K1\nplace Mill, North: K1 north") succeeds
 }
 
+type Joint = space | comma | both | doubled
+type Ending = north | south | east | west | lower
+
+table Joint.text(self) -> Str {
+  :space   => " "
+  :comma   => ","
+  :both    => ", "
+  :doubled => " , , "
+}
+
+test "a bus goes to the stop that's named, and a name that's refused has one that will do" (
+  endings: List<(Joint, Ending, Bool)>,
+) {
+  var name = "Mall"
+  for (joint, ending, is_capital) in endings.first_items(3) {
+    name.add("{joint.text()}{if is_capital { ending.name.upper_ascii() } else { ending.name }}")
+  }
+
+  if advice("stop {name}: C2 south").cut_text("comma: ").1 is some(suggestion) { name = suggestion }
+  namesake = if name == "Mall" { "" } else { "stop Mall: F2" }
+  town = parse("{base}\n{namesake}\nstop {name}: C2 south\nbus 1: 8:00\n+0 Mill, south\n+6 {name}")
+  expect town.network.routes[0].calls[1].stop.name == name
+}
+
 type Setting = town | helper | longest_walk | surprises
 
 // Two ways to write each setting, with different values.
