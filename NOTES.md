@@ -1,8 +1,7 @@
 # Notes
 
 ## Open questions
-- **Is "Mall, North" a name or a side?** Below a bus, a direction after the last comma is always the
-  side. So a stop of that name needs `+5 Mall, North, north`, or a stop called Mall is silently used.
+There are none.
 
 ## Rules that must always hold
 1. A hint never sends me to a bus that I can't reach in time, or that won't let me on.
@@ -51,6 +50,9 @@
 - Two routes with one sign must have the same stops, or the town is refused.
 - A second line for `town`, `helper`, `longest walk` or `surprises` is a mistake, even if the two
   agree. The message names the setting and both lines.
+- Below a bus, a direction after the last comma is the side of the road. So a stop's name that ends
+  in a comma and a direction, in any letter case, is a mistake. The message suggests the name without
+  that comma.
 - The editor doesn't save a town that has a mistake. A file that has one stops the program at its
   start, with the line and what to mend.
 - A box on the helper's page changes just that surprise in the file. A choice that couldn't be saved

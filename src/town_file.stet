@@ -241,7 +241,20 @@ fn read_sites(town: Town, entry: Entry) -> List<Site> {
   })
 }
 
+const comma_or_space = ascii_set(", \t")
+
+// Below a bus, a direction after the last comma is a side of the road, so no name can end that way.
+fn check_stop_name(entry: Entry) {
+  (start, some(ending)) = entry.name.cut_last(',') else return
+  if read_side(unicode.name_key(ending)) is none { return }
+  suggestion = "{start.trim_chars(comma_or_space)} {unicode.trim(ending)}"
+  fail entry.line.problem(
+    "This name seems to end in a side of the road. Write it without the comma: {suggestion.trim()}"
+  )
+}
+
 fn add_stops(edit town: Town, edit stop_names: StopNames, entry: Entry) {
+  check_stop_name(entry)
   for stop in read_sites(town, entry) {
     if town.stops.get(stop.spot) is some(other) {
       fail entry.line.problem("The {other.name} stop is already there.")
