@@ -22,7 +22,8 @@ It needs a window of at least 80 by 24. Each screen lists its keys along the bot
 | R, G | Ring the bell, and get off |
 | H | Hide or show the hints. They come back after a mistake |
 | P | Phone your helper |
-| S | At the end, save your card in the folder pocket-cards |
+| S | At the end, save the card that's showing in the folder pocket-cards |
+| Tab | At the end, if you came another way, switch between the usual way's card and today's |
 
 ## For the helper
 
@@ -60,9 +61,10 @@ she walks need to be to scale, since the buses keep to their timetables.
   stop no sooner than she can get there. The step that a hint gives is never refused. Unless a
   surprise comes, it's no setback, brings her nearer and keeps the same time of arrival.
 - **Calling her helper.** Until she arrives there's always a next step, unless no way is left that
-  day within the longest walk. Then, and only then, the step is to phone.
-- **The longest walk.** The hints never lead her further at a stretch than the helper allows, even
-  after a wait or a surprise. Only a bus or a step of her own starts the count again.
+  day, even with a fresh longest walk from where she stands. Only then is the step to phone.
+- **The longest walk.** The hints never lead her further at a stretch than the helper allows. A bus
+  or a step of her own starts the count again. A wait or a surprise does so only if she had a way, and
+  the minutes that she has walked would now leave her none. That's always shown as a setback.
 - **Buses at a stop.** Its list has every bus that's really coming and no other, the earliest first.
   Those that she can choose from are just the ones that are there in that minute, and if they don't
   all fit, each look further brings the next few. The hint's bus is among them, and is the first
@@ -72,8 +74,10 @@ she walks need to be to scale, since the buses keep to their timetables.
 - **Riding.** She can get on a bus exactly when it's at her open stop and isn't canceled or full.
   She gets on only the bus that she chose, and it reaches its stops one by one. Its doors open only
   at the first open stop after she rings, and at the end of its route.
-- **Cards.** There's a card exactly when she has arrived. It names her trip and her helper, and holds
-  each ride that she took, in order, with just that ride's stops, in order.
+- **Cards.** There's a card exactly when she has arrived. Today's holds each ride that she took, in
+  order, with just that ride's stops, in order. If there's a usual way with other stops, its card
+  comes first, and holds its rides likewise. Otherwise there's just today's. Each names her trip and
+  her helper, and no mistake or surprise changes the usual way. Finding that way is only tested.
 - **Time.** Drawing the screen changes nothing in her trip unless a key was pressed. The clock never
   runs backward. A step or a wait takes a minute, a ride takes as long as the bus does, and a move
   that's refused changes nothing in the trip. W never lets a bus come and go. It ends when a bus is
@@ -97,12 +101,18 @@ the program runs.
 - The words of the news and of the hints, apart from "Get on the …" and "Press P to call …".
 - What counts as a mistake when she leaves the hints' way, and that she's told that she has lost her
   bus only when she can't walk to its stop in time.
+- That the usual way's card is the one that following the hints with no surprise would make, that Tab
+  switches cards, and that S saves the one that's showing.
+- That a card warns of a bus that picks up more than once at her stop.
 - That the allowed surprises are those that the helper last chose, even if a save has failed.
 - That an allowed surprise does happen if it fits the trip, that held-up buses come together, and
   that a stop closes only if there's another way.
 - The sidewalks and crossings.
 - Drawing the screens, the signs and the card's text.
-- Reading a town, that saving never replaces another program's edit without a warning, and that a
-  crash or a failing disk leaves the old town or the new one, and keeps her cards.
+- That a town whose file has gone is saved and edited from its own text.
+- Reading a town, which includes refusing a setting that's given twice and a stop's name that ends in
+  a side.
+- That saving never replaces another program's edit without a warning, and that a crash or a failing
+  disk leaves the old town or the new one, and keeps her cards.
 
 test/run.stet drives the built program across a city of 1,600 stops.

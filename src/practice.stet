@@ -214,6 +214,7 @@ pub fn Practice.act(edit self, action: Action) uses nothing {
     done = if action is :wait | :ring | :ride { 0 } else { 1 }
     can_rejoin(@trip.day, point_of(@trip, @walked), way.legs[done..], way.end)
   } by {
+    // A wait, the bell and riding on leave the way whole. The other moves finish its first leg.
     cases action
   }
 
