@@ -494,10 +494,15 @@ type HelperStep = press_box(Surprise) | type_surprises(Surprise?) | type_note | 
 const delete_line = "\x0b"
 const new_last_line = "\x1b[6~\x1b[F\r"
 
+fn Player.leave_editor(edit self) {
+  if @press(escape).contains("Throw away") { _ = @press("y") }
+  expect @app.screen is :helper
+}
+
 // Types at the top of the town in the editor, goes back, and says whether the town was saved.
 fn Player.edit_town(edit self, keys: Str) -> Bool {
   screen = @press("e{keys}")
-  if @press(escape).contains("Throw away") { _ = @press("y") }
+  @leave_editor()
   screen.contains("Saved.")
 }
 
@@ -591,7 +596,7 @@ test "a save starts from the file, or else from the town that's running, whichev
       :only_look => {
         screen = player.press("e")
         expect start.all(line => screen.contains(line))
-        _ = player.press(escape)
+        player.leave_editor()
       }
     }
 
