@@ -1,19 +1,29 @@
 # Notes
 
 ## Open questions
-There are none.
+- Rules 2 and 8 clash in one case. She's already late, and the steps of the late way happen to bring
+  her within a fresh longest walk of a bus that's on time. Sending her there would lead her further
+  at a stretch than the helper allows, with nothing lost, so rule 2 wins and the hints keep to the
+  late way. They take that bus as soon as she loses her own or takes a step of her own. Should they
+  offer the longer walk?
+- Two buses with one sign can be at her stop in the same minute, if a town gives that sign two
+  timetables with different running times. The card's time doesn't say which is hers, and the slower
+  may be late. Should such a town be refused, or the card warn of it, as it does of a loop?
 
 ## Rules that must always hold
 1. A hint never sends me to a bus that I can't reach in time, or that won't let me on.
-2. If there's still a way, the hints get me there from wherever I am. I'm told to phone only when no
-   bus will do, even with a fresh longest walk from where I stand. The hints never lead me further
-   at a stretch than my helper allows, unless I lost my bus on the way.
+2. If there's still a way, the hints get me there from wherever I am. I'm told to phone for help
+   only when no bus will do, even with a fresh longest walk from where I stand. The hints never lead
+   me further at a stretch than my helper allows, unless I lost my bus, or my way of being on time.
 3. A bus's sign always matches its route and direction, and it goes where its sign says.
 4. Every card lists its own way's stops in their exact order. If there's a usual way, my first card
    has its stops. I only get a card when I've arrived.
 5. Time passes only when I press a key, and it never runs backward.
 6. I only meet the surprises that my helper has allowed.
 7. What my helper typed, and the cards that I've saved, are never written over by accident.
+8. The hints give up getting me there on time only when no way is on time, even with a fresh longest
+   walk from where I stand.
+9. If I keep to my card's times and nothing goes wrong, I catch each of its buses and arrive on time.
 
 ## Other rules
 - Each step, to the next square or across a road, takes a minute. So does Space. Getting on, ringing,
@@ -32,24 +42,43 @@ There are none.
   counted from where she last took a step of her own or got off a bus. A wait isn't a rest.
 - When she loses her bus or her connection, by a mistake or a surprise, and the minutes that she has
   walked would leave no way, the count starts again from where she stands. That's always a setback,
-  even if the new way is sooner. A way within the old count comes first, however much later it is.
-- A trip has no deadline. No bus will do once there's no way left that day.
-- A wait of over 30 minutes counts as long. Phoning can end a trip, with praise but with no card.
+  even if the new way is sooner. With no due time, a way within the old count comes first, however
+  much later it is.
+- Arriving in the due minute is on time. A due time has to be after the trip's start, on the same
+  day. It never ends a trip: no bus will do only once there's no way left that day.
+- With only a due time, her start is that of the easiest way that's on time, with no surprise and
+  with its time counted up to the due time. Ties go to the later start. She sets out the spare
+  minutes before that, but not before 0:00. If they let her catch an earlier bus, the hints may
+  take it, and it's then the usual way.
+- A trip with no way in time is no mistake in the town. It doesn't start, and saving in the editor
+  names it among the trips that can't be made.
+- With a due time, the hints choose the easiest way that's on time within the count of her walk. If
+  she has just lost her bus or her way of being on time, one that's on time with a fresh walk comes
+  next, and is a setback. If none is on time, they choose as they do with no due time.
+- Losing the last way that's on time is always a setback, even by waiting on the final walk.
+- While the hints' way is late, the hint is to say so on the phone, until she has done it once. That
+  call takes no time, the trip goes on, and she can move without making it. At any other time, or
+  with no way left, P is the call for help.
+- With a due time, the last screen says when she arrived, and on time or how late. It praises a call
+  ahead even if she was on time after all, and reminds her of it if she was late and made none.
+- A wait of over 30 minutes counts as long. A call for help ends a trip, with praise but no card.
 - A trip has at most one surprise, which is aimed at her own bus or stop. If she follows the hints,
   she meets one whenever an allowed one fits any of her buses. A late bus is 4 to 12 minutes late. A
-  stop closes only if there's another way within what's left of her longest walk, but other
-  surprises can leave her with none.
+  stop closes only if there's another way within what's left of her longest walk, on time or
+  not, but other surprises can leave her with none.
 - The usual way is the one that the first hint would take with no surprise, even if a surprise comes
   before her first key. There's none if that hint would be to phone. Today's way is the usual one if
   its rides have the same stops, whatever their times or signs.
 - If a ride's route picks up more than once at her stop, on her side of the road, the card tells her
   to show it to the driver before she gets on. A route's last stop doesn't count.
-- A card has no times, so that it's good on any day.
+- With a due time, the usual way's card says when to leave, when each bus comes and when to be there.
+  Its signs and times are the usual way's, from the timetable, whichever buses she took today. Any
+  other card has no times.
 - A town has one timetable, which doesn't repeat the next day. Buses start between 0:00 and 23:59,
   squares run from A1 to ZZ999, and neither a route nor a walk can take over a day.
 - Two routes with one sign must have the same stops, or the town is refused.
-- A second line for `town`, `helper`, `longest walk` or `surprises` is a mistake, even if the two
-  agree. The message names the setting and both lines.
+- A second line for `town`, `helper`, `longest walk`, `spare minutes` or `surprises` is a mistake,
+  even if the two agree. The message names the setting and both lines.
 - Below a bus, a direction after the last comma is the side of the road. So a stop's name that ends
   in a comma and a direction, in any letter case, is a mistake. The message suggests the name without
   that comma.
