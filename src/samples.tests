@@ -35,6 +35,34 @@ pub const two_bus_ely = """
   trip Home to Work: 8:00
   """
 
+// The 9 at 8:35 is the easiest way to be at work by 9:00. The 7 and the 3 are the last that will
+// do.
+pub fn ely_with_trip(times: Str) -> Text {
+  """
+    town: Ely
+    helper: Jo, 555-0100
+    longest walk: 5
+    surprises: none
+    street Fore Hill: A1 Z1
+    stop Bridge: E1
+    stop Mill: H1
+    stop Market: P1
+    stop Church: Y1
+    place Home: A1 south
+    place Work: Z1 south
+    bus 9: 8:05, 8:35, 8:45
+      +0 Bridge, south
+      +20 Church, south
+    bus 7: 8:40
+      +0 Bridge, south
+      +4 Market, south
+    bus 3: 8:46
+      +0 Market, south
+      +13 Church, south
+    trip Home to Work: {times}
+    """
+}
+
 pub fn time(text: Str) -> Int { minutes.parse(text) else panic("not a time") }
 
 // The bus with this sign that leaves its first stop at this time.

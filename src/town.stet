@@ -2,8 +2,8 @@
 import ./routes { Network, Site }
 import ./streets { Spot, Streets }
 
-// A trip to practice.
-pub data Outing { from: Site, to: Site, leaves: Int }
+// A trip to practice. `due` is the last minute in which she's on time.
+pub data Outing { from: Site, to: Site, leaves: Int, due: Int? = none }
 
 pub fn Outing.title(self) -> Text { "{@from.name} to {@to.name}" }
 

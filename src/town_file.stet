@@ -347,8 +347,27 @@ fn add_route(edit town: Town, stop_names: StopNames, entry: Entry) {
   }
 }
 
+// Reads "8:00" or "8:00 by 9:00" as a start and a due time.
+fn read_trip_times(entry: Entry) -> (Int, Int?) {
+  words = entry.value.words().list()
+  by_at = words.find_where(word => word.equals_no_case_ascii("by"))
+    else return (read_time(entry.line, entry.value), none)
+
+  match (words[..by_at], words[by_at + 1..]) {
+    ([start], [end]) => {
+      (leaves, due) = (read_time(entry.line, start), read_time(entry.line, end))
+      if due <= leaves {
+        fail entry.line.problem("The due time has to be after she sets out.")
+      }
+
+      (leaves, due)
+    }
+    else => fail entry.line.problem("Write its times like this: 8:00 by 9:00")
+  }
+}
+
 fn add_outing(edit town: Town, entry: Entry) {
-  leaves = read_time(entry.line, entry.value)
+  (leaves, due) = read_trip_times(entry)
 
   // A place's name may have "to" in it, so every split is tried.
   parts = entry.name.split_text(" to ").list()
@@ -358,7 +377,7 @@ fn add_outing(edit town: Town, entry: Entry) {
     to = town.places.first_where(place => is_called(place, parts[split..].join(" to ")))
       else continue
     if from.spot == to.spot { fail entry.line.problem("This trip ends where it starts.") }
-    return town.outings.push(Outing { from, to, leaves })
+    return town.outings.push(Outing { from, to, leaves, due })
   }
 
   fail entry.line.problem(

@@ -1,4 +1,4 @@
-import ./samples { two_bus_ely }
+import ./samples { ely_with_trip, time, two_bus_ely }
 
 const base = """
   street High Street: A2 H2
@@ -91,6 +91,33 @@ test "each mistake gets its own advice" {
     ("trip Home to Home: 8:00", "ends where it starts"),
   )
   expect advice(lines).contains(expected)
+}
+
+test "a trip may have a due time" {
+  (times, leaves, due) = each<(Str, Int, Int?)>(
+    ("8:00", time("8:00"), none),
+    ("8:00 by 9:00", time("8:00"), time("9:00")),
+    ("8:59  By  9:00", time("8:59"), time("9:00")),
+  )
+  outing = parse(ely_with_trip(times)).outings[0]
+  expect outing.leaves == leaves and outing.due == due
+}
+
+test "a due time that can't be is a mistake, with its line" {
+  (times, expected) = each(
+    ("9:00 by 9:00", "has to be after she sets out"),
+    ("23:50 by 0:10", "has to be after she sets out"),
+    ("8:00 by 24:00", "24:00 isn't a time"),
+    ("8:00 by", "like this: 8:00 by 9:00"),
+    ("8:00 by 9:00 by 9:30", "like this: 8:00 by 9:00"),
+    ("8:00 9:00", "8:00 9:00 isn't a time"),
+  )
+  _ = parse(ely_with_trip(times)) catch problem {
+    expect problem.line_number == 21 and problem.advice.contains(expected)
+    return
+  }
+
+  panic("it was accepted")
 }
 
 test "a stop's name can't end in a comma and a direction" {

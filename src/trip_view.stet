@@ -23,7 +23,8 @@ pub fn show(edit practice: Practice) {
 
 fn show_trip(edit practice: Practice) {
   trip = practice.trip
-  widgets.title_bar("Going to {trip.outing.to.name}", "Time {minutes.clock(trip.clock)}")
+  be_there = if trip.outing.due is some(due) { "   Be there by {minutes.clock(due)}" } else { "" }
+  widgets.title_bar("Going to {trip.outing.to.name}", "Time {minutes.clock(trip.clock)}{be_there}")
   ui.column(padding: (1, 0), () => ui.text("You are {whereabouts(trip)}.", palette.strong))
   buses = practice.buses_in_view(bus_keys.size)
   match trip.position {

@@ -72,7 +72,11 @@ fn trip_list(edit app: App) {
     app.selected_trip = ui.list("trips", outings.size, app.selected_trip, index => {
       marker = if index == app.selected_trip { "▶" } else { " " }
       time = minutes.clock(outings[index].leaves).pad_start(5)
-      ui.label("{marker} {time}  {outings[index].title()}")
+      note = if outings[index].due is some(due) { ", by {minutes.clock(due)}" } else { "" }
+      ui.row(() => {
+        ui.label("{marker} {time}  {outings[index].title()}", width: :fit)
+        ui.label(note, width: :fixed(note.size))  // A long title is cut short, and not this.
+      })
     })
   })
 

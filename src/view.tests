@@ -2,7 +2,7 @@
 import io
 import random
 import system { FakeDisk }
-import ./samples { choices, maple_bay, random_town, town_from, two_bus_ely }
+import ./samples { choices, ely_with_trip, maple_bay, random_town, town_from, two_bus_ely }
 import ./storage
 import ./town { Surprise, Town }
 import ./town_file
@@ -42,6 +42,25 @@ test "a trip is chosen from a list" {
   screen = screen_after("{down}\r")
   expect screen.contains("Going to Home") and screen.contains("Time 11:04")
   expect screen.contains("You are at Swimming Pool, on the east side of Pool Lane.")
+}
+
+test "a due time is in the list, and stays beside the clock" {
+  name = each("Work", "Work{" and Play".repeat(9)}")
+  var player = Player(ely_with_trip("8:26 by 9:00").replace("Work", name))
+  expect player.press("").contains("▶  8:26  Home to Work") and player.press("").contains("by 9:00")
+  for (keys, now) in [
+    ("\r", "8:26"),
+    ("{right.repeat(4)}w", "8:35"),
+    ("a", "8:35"),
+    ("p", "8:35"),
+  ] {
+    expect player.press(keys).lines()[0].contains("Time {now}   Be there by 9:00")
+  }
+}
+
+test "a trip with no due time shows none" {
+  var player = Player(ely_with_trip("8:26"))
+  expect not player.press("").contains("by") and not player.press("\r").contains("Be there")
 }
 
 test "the arrows walk, a minute at a time" {
