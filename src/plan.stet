@@ -86,14 +86,18 @@ pub spec fn Plan.finishes(self, trip: Trip, start: Point) -> Bool {
   is_way(trip.day, start, @legs, @end) and @end.place == :on_foot(trip.outing.to.spot)
 }
 
-// No way will get her there, whether she sets out now or later.
-pub spec fn is_stranded(trip: Trip, start: Point) -> Bool {
+// No way will get her there, by the deadline if there is one, whether she sets out now or later.
+pub spec fn has_no_way_by(trip: Trip, start: Point, deadline: Int?) -> Bool {
   every time: Int {
     every plan: Plan {
-      time < start.time or not plan.finishes(trip, Point { ..start, time })
+      time < start.time
+        or not plan.finishes(trip, Point { ..start, time })
+        or (deadline is some(last) and plan.end.time > last)
     }
   }
 }
+
+pub spec fn is_stranded(trip: Trip, start: Point) -> Bool { has_no_way_by(trip, start, none) }
 
 pub fn Plan.bus_count(self) -> Size { @legs.count(leg => leg.move is :board(_, _)) }
 

@@ -4,7 +4,7 @@
 // be worth reaching several times: sooner, more easily, or with more of her walk to spare.
 import ./day { Bus, Day }
 import ./plan {
-  Leg, Move, Plan, Point, Whereabouts, is_possible, is_stranded, is_way, leg_from, point_of,
+  Leg, Move, Plan, Point, Whereabouts, has_no_way_by, is_possible, is_way, leg_from, point_of,
 }
 import ./streets { Direction, Spot }
 import ./trip { Trip }
@@ -43,10 +43,12 @@ fn comes_first(one: Lead, other: Lead) -> Bool {
     < (other.cost.time + other.cost.effort, other.node else 0)
 }
 
-// Returns none if no way is left today. `walked` is how much of her longest walk she has used up.
-pub fn search(trip: Trip, walked: Size = 0) -> Plan? {
+// Returns none if no way is left today, or none that arrives by the deadline. `walked` is how much
+// of her longest walk she has used up.
+pub fn search(trip: Trip, walked: Size = 0, deadline: Int? = none) -> Plan? {
   claim if result is some(plan) { plan.finishes(trip, point_of(trip, walked)) }
-  claim if result is none { is_stranded(trip, point_of(trip, walked)) }
+  claim if result is some(plan) and deadline is some(last) { plan.end.time <= last }
+  claim if result is none { has_no_way_by(trip, point_of(trip, walked), deadline) }
 
   day = trip.day
   start = point_of(trip, walked)
@@ -60,6 +62,7 @@ pub fn search(trip: Trip, walked: Size = 0) -> Plan? {
     invariant leaves_nothing_out(day, start, goal, nodes, leads.items())
 
     point = if lead.node is some(index) { nodes[index].leg.to } else { start }
+    if point.place is :on_foot(_) and deadline is some(last) and point.time > last { continue }
     if point.place == :on_foot(trip.outing.to.spot) {
       return Plan { legs: legs_to(day, start, nodes, lead.node), end: point }
     }

@@ -1,11 +1,13 @@
 import random
-import ./samples { act_all, bus, choices, from_bakery, maple_bay, random_trip, stop }
+import ./samples {
+  act_all, bus, choices, ely_with_trip, from_bakery, maple_bay, random_trip, stop, town_from,
+}
 import ./minutes
 import ./trip { Position }
 
 // The buses of the way that's found, as in "9:03 12 to Hospital > Sports Field".
 fn buses(trip: Trip) -> Text {
-  way = search(trip) else return "no way"
+  way = search(trip, deadline: trip.outing.due) else return "no way"
   var words = List<Text>()
   for leg in way.legs {
     if leg.move is :board(bus, _) {
@@ -61,15 +63,28 @@ test "a closed stop isn't used" {
   expect buses(from_bakery(day, "9:00")) == "9:05 12 to Hospital > Hospital"
 }
 
+test "a harder way is taken if the easiest would miss the deadline" {
+  (times, expected) = each(
+    ("8:32", "8:45 9 to Church > Church"),
+    ("8:32 by 9:06", "8:45 9 to Church > Church"),
+    ("8:32 by 9:05", "8:40 7 to Market > Market > 8:46 3 to Church > Church"),
+    ("8:32 by 9:00", "8:40 7 to Market > Market > 8:46 3 to Church > Church"),
+    ("8:32 by 8:59", "no way"),
+  )
+  town = town_from(ely_with_trip(times))
+  expect buses(Trip(Day { town }, town.outings[0])) == expected
+}
+
 // The least time plus effort of any way to arrive, found by trying every key in every situation.
 // It knows nothing of plans, and asks only the rules of a trip.
-fn best_by_playing(first: Trip, already_walked: Size) -> Int? {
+fn best_by_playing(first: Trip, already_walked: Size, deadline: Int?) -> Int? {
   var best: Int? = none
   var efforts = Map<(Position, Int, Int), Int>(), to_try = Deque<(Trip, Int, Int)>()
   to_try.push_back((first, already_walked, 0))
   while to_try.pop_front() is some((trip, walked, effort)) {
     // No bus of a random town runs after minute 56.
     if trip.clock > max(first.clock, 60) + 6 or walked > trip.day.town.longest_walk { continue }
+    if deadline is some(last) and trip.clock > last { continue }
     situation = (trip.position, trip.clock, walked)
     if efforts.get(situation) is some(known) and known <= effort { continue }
     efforts[situation] = effort
@@ -99,11 +114,12 @@ test "after any wandering, a way is found if there is one, and it's the easiest"
 
   longest = trip.day.town.longest_walk
   walked = if trip.position is :on_foot(_) { each(0, Size(rng.below(longest + 1))) } else { 0 }
-  score = search(trip, walked).map(way => {
+  deadline = each<Int?>(none, trip.clock + rng.below(30))
+  score = search(trip, walked, deadline).map(way => {
     way.end.time + way.legs.count(leg => leg.move is :walk(_)) + 10 * way.bus_count()
   })
 
-  expect score == best_by_playing(trip, walked)
+  expect score == best_by_playing(trip, walked, deadline)
 }
 
 test "random trips need no bus, one bus or several, or have no way" {
