@@ -1,9 +1,11 @@
 // Which screen is showing, and the ways from one to another.
 import random
 import ./day { Day }
+import ./departure
 import ./draft { Draft }
+import ./minutes
 import ./practice { Practice }
-import ./town { Choices, Town }
+import ./town { Choices, Outing, Town }
 
 pub type Screen = trips | practicing(Practice) | helper | editing(Draft)
 
@@ -14,6 +16,9 @@ pub data App {
   // Where the helper's town is kept.
   path: Path,
   town: Frozen<Town>,
+  // These are kept from `departure.times_in`, since each takes a search, which is too slow for
+  // every key.
+  departures: Map<Outing, Int>,
   // The text that `town` was read from or saved as. It stands in for the file if that's gone.
   town_text: Text,
   // Choices that `town` has, but that couldn't be saved. The next save of the file takes them
@@ -30,6 +35,10 @@ pub data App {
   rng: random.Rng,
 }
 
+pub fn App.new(take path: Path, take town_text: Text, take town: Frozen<Town>, seed: Int) -> App {
+  App { path, departures: departure.times_in(town), town, town_text, rng: random.new(seed) }
+}
+
 pub fn App.go_to(edit self, take screen: Screen, notice: Str = "") {
   @screen = screen
   @selected_card = 0
@@ -38,24 +47,42 @@ pub fn App.go_to(edit self, take screen: Screen, notice: Str = "") {
 }
 
 pub fn App.use_saved_town(edit self, take text: Text, take town: Frozen<Town>) {
+  // Surprises don't change when she sets out, so a box on the helper's page needs no search.
+  if town.value != (Town { ..@town.value, surprises: town.surprises }) {
+    @departures = departure.times_in(town)
+  }
+
   @town_text = text
   @town = town
   @unsaved_choices.clear()
   if @selected_trip >= @town.outings.size { @selected_trip = 0 }
 }
 
-// Starts the selected trip, if the town has one.
+// Returns none if no way is on time.
+pub fn App.sets_out(self, outing: Outing) -> Int? {
+  if outing.due is none { outing.leaves } else { @departures.get(outing) }
+}
+
+// Starts the selected trip, if the town has one, or else says why it can't.
 pub fn App.start_trip(edit self) {
   // Each trip begins on a day when nothing has gone wrong, in the town as the helper has it now.
-  claim if @town.outings.get(@selected_trip) is some(outing) {
+  claim if @town.outings.get(@selected_trip) is some(outing) and @sets_out(outing) is some(leaves) {
     @screen is :practicing(practice)
-      and practice.trip.outing == outing
+      and practice.trip.outing == Outing { ..outing, leaves }
       and identical(practice.day_at_start.town, old @town)
       and practice.day_at_start.troubles.is_empty()
       and practice.day_at_start.closed.is_empty()
   }
 
   outing = @town.outings.get(@selected_trip) else return
+  leaves = @sets_out(outing) else {
+    due = minutes.clock(outing.due else panic("only a due time leaves no way in time"))
+    return @go_to(
+      :trips,
+      "There's no way to get from {outing.title()} by {due}. Ask your helper to check its times.",
+    )
+  }
+
   seed = u32.wrap(@rng.next())
-  @go_to(:practicing(Practice(Day { town: @town }, outing, seed)))
+  @go_to(:practicing(Practice(Day { town: @town }, Outing { ..outing, leaves }, seed)))
 }

@@ -149,7 +149,11 @@ fn save(edit app: App, edit draft: Draft) -> Text {
 
   draft.saved = text
   app.use_saved_town(text, town)
-  stuck = town.outings.filter(outing => planner.search(Trip(Day { town }, outing)) is none)
+  stuck = town.outings.filter(outing => match outing.due {
+    some(_) => app.sets_out(outing) is none
+    none => planner.search(Trip(Day { town }, outing)) is none
+  })
+
   if stuck.is_empty() { return "Saved." }
   titles = stuck.map(outing => outing.title()).join(", ")
   "Saved, but check the times, crossings and longest walk. There's no way to make: {titles}."

@@ -3,7 +3,6 @@
 // Runs the trainer on the terminal until the user quits.
 import cli
 import io
-import random
 import screen_io { ScreenIo }
 import system
 import terminal
@@ -57,13 +56,7 @@ fn main() -> u8 {
     return io.report(1, "practice-bus: {path.display()}: {system.unquoted_line(problem.words())}")
   }
 
-  var app = App {
-    path,
-    town: Frozen.of(town),
-    town_text: text,
-    rng: random.new(Random.below(1 << 32)),
-  }
-
+  var app = App(path, text, Frozen.of(town), Random.below(1 << 32))
   ending = run_on_screen(edit app) catch e {
     return io.report(1, "practice-bus: can't use the terminal: {e}")
   }

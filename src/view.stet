@@ -6,6 +6,7 @@ import ./editor_view
 import ./helper_view
 import ./minutes
 import ./palette
+import ./town { Outing }
 import ./trip { Trip }
 import ./trip_view
 import ./widgets { is_letter_pressed }
@@ -70,13 +71,7 @@ fn trip_list(edit app: App) {
     outings = app.town.outings
     if outings.is_empty() { ui.text("There are no trips yet. Your helper can add one.") }
     app.selected_trip = ui.list("trips", outings.size, app.selected_trip, index => {
-      marker = if index == app.selected_trip { "▶" } else { " " }
-      time = minutes.clock(outings[index].leaves).pad_start(5)
-      note = if outings[index].due is some(due) { ", by {minutes.clock(due)}" } else { "" }
-      ui.row(() => {
-        ui.label("{marker} {time}  {outings[index].title()}", width: :fit)
-        ui.label(note, width: :fixed(note.size))  // A long title is cut short, and not this.
-      })
+      trip_row(outings[index], app.sets_out(outings[index]), index == app.selected_trip)
     })
   })
 
@@ -84,4 +79,15 @@ fn trip_list(edit app: App) {
   if ui.is_pressed(:enter) { app.start_trip() }
   if is_letter_pressed('h') { app.go_to(:helper) }
   if is_letter_pressed('q') { ui.quit() }
+}
+
+fn trip_row(outing: Outing, sets_out: Int?, is_selected: Bool) {
+  marker = if is_selected { "▶" } else { " " }
+  time = minutes.clock(sets_out else outing.leaves).pad_start(5)
+  var note = if outing.due is some(due) { ", by {minutes.clock(due)}" } else { "" }
+  if sets_out is none { note.add(" (no way in time)") }
+  ui.row(() => {
+    ui.label("{marker} {time}  {outing.title()}", width: :fit)
+    ui.label(note, width: :fixed(note.size))  // A long title is cut short, and not this.
+  })
 }

@@ -20,10 +20,7 @@ const to_bakery = "\r{down}{down}{down}{right}{right}"
 type Player { app: App, session: ui.Session }
 
 fn Player.new(town: Str = town_file.invented, seed: Int = 1) -> Player {
-  Player {
-    app: App { path: "town.txt", town: town_from(town), town_text: town, rng: random.new(seed) },
-    session: ui.Session.new((80, 24)),
-  }
+  Player { app: App("town.txt", town, town_from(town), seed), session: ui.Session.new((80, 24)) }
 }
 
 // Types the keys, and returns what's then on the screen.
@@ -56,6 +53,19 @@ test "a due time is in the list, and stays beside the clock" {
   ] {
     expect player.press(keys).lines()[0].contains("Time {now}   Be there by 9:00")
   }
+}
+
+test "a trip with no way in time says so, and doesn't start, but the others do" {
+  var player = Player("{ely_with_trip("8:37 by 9:00")}\ntrip Home to Work: 8:36 by 9:00")
+  rows = player.press("")
+    .lines()
+    .filter(line => line.contains("Home to Work"))
+    .map(line => "{line.trim()}")
+  expect rows == ["▶  8:37  Home to Work, by 9:00 (no way in time)", "8:36  Home to Work, by 9:00"]
+  screen = player.press("\r")
+  expect screen.contains("Which trip")
+    and screen.contains("no way to get from Home to Work by 9:00.")
+  expect player.press("{down}\r").contains("Time 8:36")
 }
 
 test "a trip with no due time shows none" {
@@ -272,7 +282,7 @@ fn Player.save_card(edit self) -> Text? {
 // Plays a trip to its end, with one slip in every few moves for so many turns.
 fn after_playing(take town: Town, outing: Size, slips: Int, edit rng: random.Rng) -> Player {
   var player = Player("")
-  player.app.town = Frozen.of(town)
+  player.app.use_saved_town("", Frozen.of(town))
   player.app.selected_trip = outing
   player.app.rng = random.new(rng.below(1000))
   player.app.start_trip()
@@ -629,6 +639,27 @@ test "a save starts from the file, or else from the town that's running, whichev
 test "the helper is told of a trip that can't be made" {
   var player = in_editor(ely)
   expect player.press("trip Work to Home: 9:00\r{save}").contains("Work to Home.")
+}
+
+test "and of one with no way in time, which the list shows until a save mends it" {
+  var player = in_editor(ely_with_trip("8:37 by 9:00"))
+  expect player.press(save).contains("Home to Work.")
+  player.leave_editor()
+  player.toggle(:late_bus)
+  expect player.press(escape).contains("no way in time")
+
+  // The trip's own line stays the same.
+  extra_bus = "bus 9: 8:42\n+0 Bridge, south\n+10 Church, south\n"
+  _ = player.press("h")
+  if each(true, false) {
+    expect player.edit_town("{extra_bus.replace("\n", "\r")}{save}")
+  } else {
+    Fs.files["town.txt"].extend(extra_bus)
+    player.toggle(:late_bus)
+  }
+
+  expect not player.press(escape).contains("no way in time")
+  expect player.press("\r").contains("Time 8:37")
 }
 
 test "changes are thrown away only after a yes" {
