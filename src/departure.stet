@@ -1,6 +1,8 @@
 // When she sets out on a trip that has a due time.
 import ./day { Day }
-import ./planner
+import ./planner { Cost, admit, boarding_effort }
+import ./routes { Route }
+import ./streets { Spot }
 import ./town { Outing, Town }
 import ./trip { Trip }
 
@@ -16,5 +18,84 @@ pub fn times_in(town: Frozen<Town>) -> Map<Outing, Int> {
 }
 
 fn time_for(town: Frozen<Town>, outing: Outing, due: Int) -> Int? {
-  planner.search(Trip(Day { town }, outing), deadline: due).map(_ => outing.leaves)
+  if outing.leaves is some(leaves) {
+    return planner.search(Trip(Day { town }, outing), deadline: due).map(_ => leaves)
+  }
+
+  max(try easiest_start(town, outing, due) - town.spare_minutes, 0)
+}
+
+// A spot from which she can be on time. Its cost's time is the minutes before the due time that she
+// has to be there, and its walk is the one that's then ahead of her.
+data Lead { spot: Spot, cost: Cost }
+
+// Ties go to the later start.
+fn comes_first(one: Lead, other: Lead) -> Bool {
+  (one.cost.time + one.cost.effort, one.cost.time)
+    < (other.cost.time + other.cost.effort, other.cost.time)
+}
+
+// This is the planner's search run backward from the due time, which covers every start at once.
+fn easiest_start(town: Town, outing: Outing, due: Int) -> Int? {
+  drop_offs = drop_offs_by_spot(town)
+  var costs = Map<Spot, List<Cost>>(), leads = Heap<Lead>()
+  leads.push(
+    Lead { spot: outing.to.spot, cost: Cost { time: 0, effort: 0, walked: 0 } },
+    comes_first,
+  )
+  while leads.pop(comes_first) is some(lead) {
+    if lead.spot == outing.from.spot { return due - lead.cost.time }
+
+    var earlier = walks_to(town, lead)
+    if drop_offs.get(lead.spot) is some(here) {
+      for (route, call) in here {
+        earlier.append(rides_to(town.network.routes[route], call, lead, due))
+      }
+    }
+
+    for next in earlier {
+      if next.cost.time <= due and admit(edit costs.get_or_insert(next.spot, []), next.cost) {
+        leads.push(next, comes_first)
+      }
+    }
+  }
+
+  none
+}
+
+fn walks_to(town: Town, lead: Lead) -> List<Lead> {
+  if lead.cost.walked == town.longest_walk { return [] }
+  cost = Cost {
+    time: lead.cost.time + 1,
+    effort: lead.cost.effort + 1,
+    walked: lead.cost.walked + 1,
+  }
+
+  town.streets.one_step_before(lead.spot).map(spot => Lead { spot, cost })
+}
+
+// Each earlier stop of the last bus that gets to this call in time.
+fn rides_to(route: Route, off: Size, lead: Lead, due: Int) -> List<Lead> {
+  latest = due - lead.cost.time - route.calls[off].offset
+  start = route.starts.filter(start => start <= latest).max() else return []
+  route.calls[..off].map(call => Lead {
+    spot: call.stop.spot,
+    cost: Cost {
+      time: due - start - call.offset,
+      effort: lead.cost.effort + boarding_effort,
+      walked: 0,
+    },
+  })
+}
+
+// Each route that sets down at a spot, with that call.
+fn drop_offs_by_spot(town: Town) -> Map<Spot, List<(Size, Size)>> {
+  var drop_offs = Map<Spot, List<(Size, Size)>>()
+  for index, route in town.network.routes {
+    for call in 1..route.calls.size {
+      drop_offs.get_or_insert(route.calls[call].stop.spot, []).push((index, call))
+    }
+  }
+
+  drop_offs
 }

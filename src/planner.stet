@@ -13,9 +13,9 @@ part planner_proof
 
 // Getting on a bus is as much effort as this many minutes of walking. So a hint doesn't add a
 // change of bus just to save a few minutes.
-const boarding_effort = 10
+pub const boarding_effort = 10
 
-data Cost { time: Int, effort: Int, walked: Size }
+pub data Cost { time: Int, effort: Int, walked: Size }
 
 fn Cost.is_as_good_as(self, other: Cost) -> Bool {
   @time <= other.time and @effort <= other.effort and @walked <= other.walked
@@ -111,7 +111,7 @@ pub fn search(trip: Trip, walked: Size = 0, deadline: Int? = none) -> Plan? {
 }
 
 // Adds a cost to those that are known for a place, unless one of them is as good in every way.
-fn admit(edit known: List<Cost>, cost: Cost) -> Bool {
+pub fn admit(edit known: List<Cost>, cost: Cost) -> Bool {
   if known.any(other => other.is_as_good_as(cost)) { return false }
   known.retain(other => not cost.is_as_good_as(other))
   known.push(cost)

@@ -1,9 +1,9 @@
 import random
 import ./samples {
   act_all, bus, choices, ely_with_trip, from_bakery, maple_bay, random_trip, stop, town_from,
+  ways_by_playing,
 }
 import ./minutes
-import ./trip { Position }
 
 // The buses of the way that's found, as in "9:03 12 to Hospital > Sports Field".
 fn buses(trip: Trip) -> Text {
@@ -75,34 +75,6 @@ test "a harder way is taken if the easiest would miss the deadline" {
   expect buses(Trip(Day { town }, town.outings[0])) == expected
 }
 
-// The least time plus effort of any way to arrive, found by trying every key in every situation.
-// It knows nothing of plans, and asks only the rules of a trip.
-fn best_by_playing(first: Trip, already_walked: Size, deadline: Int?) -> Int? {
-  var best: Int? = none
-  var efforts = Map<(Position, Int, Int), Int>(), to_try = Deque<(Trip, Int, Int)>()
-  to_try.push_back((first, already_walked, 0))
-  while to_try.pop_front() is some((trip, walked, effort)) {
-    // No bus of a random town runs after minute 56.
-    if trip.clock > max(first.clock, 60) + 6 or walked > trip.day.town.longest_walk { continue }
-    if deadline is some(last) and trip.clock > last { continue }
-    situation = (trip.position, trip.clock, walked)
-    if efforts.get(situation) is some(known) and known <= effort { continue }
-    efforts[situation] = effort
-    if trip.has_arrived() { best = min(best else Int.max_value(), trip.clock + effort) }
-    for action in choices(trip) {
-      var next = trip
-      _ = next.act(action) catch _ { continue }
-      to_try.push_back(match action {
-        :walk(_) => (next, walked + 1, effort + 1)
-        :board(_, _) => (next, 0, effort + 10)
-        else => (next, walked, effort)
-      })
-    }
-  }
-
-  best
-}
-
 test "after any wandering, a way is found if there is one, and it's the easiest" (seed: u32) {
   set_time_limit(120s)
   var rng = random.new(seed)
@@ -119,7 +91,7 @@ test "after any wandering, a way is found if there is one, and it's the easiest"
     way.end.time + way.legs.count(leg => leg.move is :walk(_)) + 10 * way.bus_count()
   })
 
-  expect score == best_by_playing(trip, walked, deadline)
+  expect score == ways_by_playing(trip, walked, deadline).map(way => way.arrives + way.effort).min()
 }
 
 test "random trips need no bus, one bus or several, or have no way" {

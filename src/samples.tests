@@ -6,7 +6,7 @@ import ./routes { Call, Route, Site }
 import ./streets { Direction }
 import ./town { Outing, Town }
 import ./town_file
-import ./trip { Action, Trip }
+import ./trip { Action, Position, Trip }
 
 pub fn town_from(text: Str) -> Frozen<Town> {
   Frozen.of(town_file.parse(text) catch problem { panic("{problem.advice}") })
@@ -150,4 +150,34 @@ pub fn choices(trip: Trip) -> List<Action> {
   Direction.all.map(direction => Action.walk(direction))
     + trip.buses_here().map(arrival => Action.board(arrival.bus, arrival.call))
     + [:wait]
+}
+
+pub data Played { arrives: Int, effort: Int }
+
+// The ways to arrive, with the least effort for each time among them, found by trying every key in
+// every situation. It knows nothing of plans, and asks only the rules of a trip.
+pub fn ways_by_playing(first: Trip, already_walked: Size, deadline: Int?) -> List<Played> {
+  var ways = List<Played>()
+  var efforts = Map<(Position, Int, Int), Int>(), to_try = Deque<(Trip, Int, Int)>()
+  to_try.push_back((first, already_walked, 0))
+  while to_try.pop_front() is some((trip, walked, effort)) {
+    // No bus of a random town runs after minute 56.
+    if trip.clock > max(first.clock, 60) + 6 or walked > trip.day.town.longest_walk { continue }
+    if deadline is some(last) and trip.clock > last { continue }
+    situation = (trip.position, trip.clock, walked)
+    if efforts.get(situation) is some(known) and known <= effort { continue }
+    efforts[situation] = effort
+    if trip.has_arrived() { ways.push(Played { arrives: trip.clock, effort }) }
+    for action in choices(trip) {
+      var next = trip
+      _ = next.act(action) catch _ { continue }
+      to_try.push_back(match action {
+        :walk(_) => (next, walked + 1, effort + 1)
+        :board(_, _) => (next, 0, effort + 10)
+        else => (next, walked, effort)
+      })
+    }
+  }
+
+  ways
 }

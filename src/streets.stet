@@ -187,6 +187,36 @@ pub fn Streets.neighbor(self, from: Spot, direction: Direction) -> Spot? {
   step.to
 }
 
+// The spots that have a step to this one. They aren't always its neighbors, since a step past the
+// mouth of a side road ends at a different corner in each direction.
+pub fn Streets.one_step_before(self, to: Spot) -> List<Spot> {
+  var spots = List<Spot>()
+  for direction in Direction.all {
+    back = direction.opposite()
+    across = to.moved_to(back)
+    if @neighbor(across, direction) == to { spots.push(across) }
+    if not @leads(to.square, back) { continue }
+    for corner in @corners(to.square.next(back)) {
+      if @neighbor(corner, direction) == to { spots.push(corner) }
+    }
+  }
+
+  spots
+}
+
+// The spots that a square of a street has.
+fn Streets.corners(self, square: Square) -> List<Spot> {
+  match @sides(square) {
+    [one, other] => [Spot.beside(square, one), Spot.beside(square, other)]
+    else => [
+      Spot { square },
+      Spot { square, is_east: true },
+      Spot { square, is_south: true },
+      Spot { square, is_south: true, is_east: true },
+    ]
+  }
+}
+
 // The fewest steps from one spot to another, or none if that's more than `most`.
 pub fn Streets.distance(self, from: Spot, to: Spot, most: Int) -> Int? {
   var seen = Set.of([from]), to_try = Deque<(Spot, Int)>()

@@ -67,6 +67,31 @@ test "any walk stays on a street, and the opposite key leads back" (directions: 
   }
 }
 
+test "the steps to a spot are just those that she could take, on any streets" (
+  stretches: [(u8, u8, Bool); 8],
+) {
+  var streets = sample()
+  for (column, row, is_across) in stretches {
+    from = Square { column: column % 7, row: row % 5 }
+    streets.add("Mews", from, from.next(if is_across { :east } else { :south })) catch _ {}
+  }
+
+  var spots: List<Spot> = [Spot.beside(at("A3"), :north)], steps = Set<(Spot, Spot)>(), done = 0
+  while spots.get(done) is some(from) {
+    for to in Direction.all.filter_map(direction => streets.neighbor(from, direction)) {
+      steps.add((copy from, to))
+    }
+
+    spots = Set.of(spots + steps.map(step => step.1)).keys()
+    done += 1
+  }
+
+  for to in spots {
+    expect Set.of(streets.one_step_before(to).filter(from => spots.has(from)))
+      == Set.of(spots.filter(from => steps.has((from, to))))
+  }
+}
+
 test "a distance goes by way of a crossing, and is given up beyond a limit" {
   (from, to) = (Spot.beside(at("D3"), :north), Spot.beside(at("D3"), :south))
   expect sample().distance(from, to, 3) == 3 and sample().distance(from, to, 2) is none

@@ -2,8 +2,9 @@
 import ./routes { Network, Site }
 import ./streets { Spot, Streets }
 
-// A trip to practice. `due` is the last minute in which she's on time.
-pub data Outing { from: Site, to: Site, leaves: Int, due: Int? = none }
+// A trip to practice. `due` is the last minute in which she's on time. If the helper gave only
+// that, `leaves` is none until the trip is about to start.
+pub data Outing { from: Site, to: Site, leaves: Int?, due: Int? = none }
 
 pub fn Outing.title(self) -> Text { "{@from.name} to {@to.name}" }
 
@@ -27,6 +28,8 @@ pub data Town {
   helper: Helper = Helper {},
   // The most minutes that a hint asks her to walk at a stretch.
   longest_walk: Size = 10,
+  // How much sooner than she has to she sets out, on a trip that has only a due time.
+  spare_minutes: Size = 5,
   // The surprises that the helper allows.
   surprises: List<Surprise> = [],
   streets: Streets = Streets.new(),

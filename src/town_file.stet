@@ -14,21 +14,24 @@ pub fn Problem.words(self) -> Text { "Line {@line_number}, \"{@line}\": {@advice
 
 // Entries are read in this order, whatever their order in the text, as each kind may refer to the
 // kinds above it.
-table Kind     | word: Str      | is_named: Bool | example: Str {
-  town         | "town"         | false          | "town: Maple Bay"
-  helper       | "helper"       | false          | "helper: Sam, 555-0142"
-  longest_walk | "longest walk" | false          | "longest walk: 10"
-  surprises    | "surprises"    | false          | "surprises: late, full"
-  street       | "street"       | true           | "street High Street: A4 X4"
-  crossing     | "crossing"     | false          | "crossing: G4 I4"
-  stop         | "stop"         | true           | "stop Library: I4 north"
-  place        | "place"        | true           | "place Home: D2 east"
-  bus          | "bus"          | true           | "bus 12: 7:00 to 21:00 every 20, 21:45"
-  trip         | "trip"         | true           | "trip Home to Pool: 8:55"
+table Kind      | word: Str       | is_named: Bool | example: Str {
+  town          | "town"          | false          | "town: Maple Bay"
+  helper        | "helper"        | false          | "helper: Sam, 555-0142"
+  longest_walk  | "longest walk"  | false          | "longest walk: 10"
+  spare_minutes | "spare minutes" | false          | "spare minutes: 5"
+  surprises     | "surprises"     | false          | "surprises: late, full"
+  street        | "street"        | true           | "street High Street: A4 X4"
+  crossing      | "crossing"      | false          | "crossing: G4 I4"
+  stop          | "stop"          | true           | "stop Library: I4 north"
+  place         | "place"         | true           | "place Home: D2 east"
+  bus           | "bus"           | true           | "bus 12: 7:00 to 21:00 every 20, 21:45"
+  trip          | "trip"          | true           | "trip Home to Pool: 8:55"
 }
 
 // A town has at most one line for each setting.
-fn Kind.is_setting(self) -> Bool { self is :town | :helper | :longest_walk | :surprises }
+fn Kind.is_setting(self) -> Bool {
+  self is :town | :helper | :longest_walk | :spare_minutes | :surprises
+}
 
 type Line { number: Int, text: Text }
 
@@ -136,6 +139,7 @@ fn add_entry(edit town: Town, edit stop_names: StopNames, entry: Entry) {
     :town => town.name = entry.value
     :helper => town.helper = read_helper(entry)
     :longest_walk => town.longest_walk = read_longest_walk(entry)
+    :spare_minutes => town.spare_minutes = read_spare_minutes(entry)
     :surprises => town.surprises = read_surprises(entry)
     :street => add_street(edit town, entry)
     :crossing => add_crossings(edit town, entry)
@@ -164,6 +168,17 @@ fn read_longest_walk(entry: Entry) -> Size {
   count = read_count(entry.value) else fail entry.misshapen()
   if count > minutes.per_day {
     fail entry.line.problem("A walk has to finish within a day.")
+  }
+
+  count
+}
+
+const most_spare_minutes = 60
+
+fn read_spare_minutes(entry: Entry) -> Size {
+  count = read_count(entry.value) else fail entry.misshapen()
+  if count > most_spare_minutes {
+    fail entry.line.problem("Spare minutes go from 0 to {most_spare_minutes}.")
   }
 
   count
@@ -347,13 +362,14 @@ fn add_route(edit town: Town, stop_names: StopNames, entry: Entry) {
   }
 }
 
-// Reads "8:00" or "8:00 by 9:00" as a start and a due time.
-fn read_trip_times(entry: Entry) -> (Int, Int?) {
+// Reads "8:00", "8:00 by 9:00" or "by 9:00" as a start and a due time.
+fn read_trip_times(entry: Entry) -> (Int?, Int?) {
   words = entry.value.words().list()
   by_at = words.find_where(word => word.equals_no_case_ascii("by"))
     else return (read_time(entry.line, entry.value), none)
 
   match (words[..by_at], words[by_at + 1..]) {
+    ([], [end]) => (none, read_time(entry.line, end))
     ([start], [end]) => {
       (leaves, due) = (read_time(entry.line, start), read_time(entry.line, end))
       if due <= leaves {
@@ -362,7 +378,7 @@ fn read_trip_times(entry: Entry) -> (Int, Int?) {
 
       (leaves, due)
     }
-    else => fail entry.line.problem("Write its times like this: 8:00 by 9:00")
+    else => fail entry.line.problem("Write its times like this: 8:00 by 9:00, or just: by 9:00")
   }
 }
 

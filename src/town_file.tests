@@ -36,7 +36,8 @@ test "a timetable is sorted, and has each time once" {
 
 test "lines can be in any order, with any line endings" {
   town = parse("\u{feff}Trip home to Way to Go: 8:00\r\n\r\n# A note\r\n{base}")
-  expect town.outings.map(outing => (outing.title(), outing.leaves)) == [("Home to Way to Go", 480)]
+  expect town.outings.map(outing => (outing.title(), outing.leaves))
+    == [("Home to Way to Go", some(480))]
 }
 
 test "an empty town is a start" { expect parse("").outings.is_empty() }
@@ -57,6 +58,9 @@ test "each mistake gets its own advice" {
     ("helper: , 555", "like this: helper:"),
     ("longest walk: -1", "like this: longest walk"),
     ("longest walk: 1441", "within a day"),
+    ("spare minutes: 61", "go from 0 to 60"),
+    ("spare minutes: -1", "like this: spare minutes"),
+    ("spare minutes: 5\nspare minutes: 5", "is on both line 7 and line 8"),
     ("surprises: late, snow", "Choose from: none, late, canceled"),
     ("street Slope: A5", "like this: street"),
     ("street Slope: A5 B6", "A5 to B6 has to go straight"),
@@ -94,9 +98,10 @@ test "each mistake gets its own advice" {
 }
 
 test "a trip may have a due time" {
-  (times, leaves, due) = each<(Str, Int, Int?)>(
+  (times, leaves, due) = each<(Str, Int?, Int?)>(
     ("8:00", time("8:00"), none),
     ("8:00 by 9:00", time("8:00"), time("9:00")),
+    ("by 9:00", none, time("9:00")),
     ("8:59  By  9:00", time("8:59"), time("9:00")),
   )
   outing = parse(ely_with_trip(times)).outings[0]
@@ -108,6 +113,8 @@ test "a due time that can't be is a mistake, with its line" {
     ("9:00 by 9:00", "has to be after she sets out"),
     ("23:50 by 0:10", "has to be after she sets out"),
     ("8:00 by 24:00", "24:00 isn't a time"),
+    ("by 24:00", "24:00 isn't a time"),
+    ("by", "or just: by 9:00"),
     ("8:00 by", "like this: 8:00 by 9:00"),
     ("8:00 by 9:00 by 9:30", "like this: 8:00 by 9:00"),
     ("8:00 9:00", "8:00 9:00 isn't a time"),
@@ -162,18 +169,20 @@ test "a bus goes to the stop that's named, and a name that's refused has one tha
   expect town.network.routes[0].calls[1].stop.name == name
 }
 
-type Setting = town | helper | longest_walk | surprises
+type Setting = town | helper | longest_walk | spare_minutes | surprises
 
 // Two ways to write each setting, with different values.
 table Setting.line(self, is_other: Bool) -> Str {
-  :town         | false => "town: Ely"
-  :town         | true  => "TOWN : Soham"
-  :helper       | false => "helper: Jo, 555-0100"
-  :helper       | true  => "  Helper: Sam, 555-0142"
-  :longest_walk | false => "longest walk: 5"
-  :longest_walk | true  => "Longest Walk:7"
-  :surprises    | false => "surprises: none"
-  :surprises    | true  => "Surprises: late"
+  :town          | false => "town: Ely"
+  :town          | true  => "TOWN : Soham"
+  :helper        | false => "helper: Jo, 555-0100"
+  :helper        | true  => "  Helper: Sam, 555-0142"
+  :longest_walk  | false => "longest walk: 5"
+  :longest_walk  | true  => "Longest Walk:7"
+  :spare_minutes | false => "spare minutes: 60"
+  :spare_minutes | true  => "Spare Minutes:0"
+  :surprises     | false => "surprises: none"
+  :surprises     | true  => "Surprises: late"
 }
 
 test "each setting that's typed counts, or the town is refused with both of its lines" (
@@ -194,6 +203,7 @@ test "each setting that's typed counts, or the town is refused with both of its 
       :town => town.name == "Soham"
       :helper => town.helper.phone == "555-0142"
       :longest_walk => town.longest_walk == 7
+      :spare_minutes => town.spare_minutes == 0
       :surprises => town.surprises == [:late_bus]
     }
   }

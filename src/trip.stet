@@ -50,7 +50,8 @@ pub type Trip {
   }
 
 pub fn Trip.new(take day: Day, take outing: Outing) -> Trip {
-  Trip { day, clock: outing.leaves, position: :on_foot(outing.from.spot), outing }
+  clock = outing.leaves else panic("a trip is given its start before it begins")
+  Trip { day, clock, position: :on_foot(outing.from.spot), outing }
 }
 
 pub fn Trip.has_arrived(self) -> Bool {

@@ -83,7 +83,7 @@ fn trip_list(edit app: App) {
 
 fn trip_row(outing: Outing, sets_out: Int?, is_selected: Bool) {
   marker = if is_selected { "▶" } else { " " }
-  time = minutes.clock(sets_out else outing.leaves).pad_start(5)
+  time = ((sets_out else outing.leaves).map(leaves => minutes.clock(leaves)) else "").pad_start(5)
   var note = if outing.due is some(due) { ", by {minutes.clock(due)}" } else { "" }
   if sets_out is none { note.add(" (no way in time)") }
   ui.row(() => {

@@ -68,6 +68,15 @@ test "a trip with no way in time says so, and doesn't start, but the others do" 
   expect player.press("{down}\r").contains("Time 8:36")
 }
 
+test "with only a due time, the list says when she sets out, and the trip starts then" {
+  var player = Player("{ely_with_trip("by 8:25")}\ntrip Home to Work: by 9:00")
+  screen = player.press("\r")
+  expect screen.contains("▶        Home to Work, by 8:25 (no way in time)")
+  expect screen.contains("no way to get from Home to Work by 8:25.")
+  expect player.press(down).contains("▶  8:26  Home to Work, by 9:00\n")
+  expect player.press("\r").contains("Time 8:26   Be there by 9:00")
+}
+
 test "a trip with no due time shows none" {
   var player = Player(ely_with_trip("8:26"))
   expect not player.press("").contains("by") and not player.press("\r").contains("Be there")
