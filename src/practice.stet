@@ -3,7 +3,7 @@ import random
 import ./card { Card }
 import ./day { Arrival, Bus, Day }
 import ./hints { Hint }
-import ./plan { Plan, can_rejoin, is_stranded, point_of, retrace }
+import ./plan { Plan, can_rejoin, has_no_way_by, is_stranded, point_of, retrace }
 import ./planner
 import ./streets { Spot }
 import ./surprises
@@ -68,12 +68,13 @@ pub type Practice {
 pub fn Practice.new(take day: Day, take outing: Outing, seed: u32) -> Practice {
   claim identical(result.day_at_start, old day) and result.trip.outing == old outing
   claim result.walked == 0
+  claim result.is_on_time() or result.is_out_of_time()
   claim result.trip.clock == (old outing).leaves
     and result.trip.position == :on_foot((old outing).from.spot)
     and result.trip.rides.is_empty()
 
   trip = Trip(day, outing)
-  plan = planner.search(trip)
+  plan = choose(trip, 0)
   usual_rides = plan.map(way => way.rides())
   var waiting = copy trip.day.town.surprises, rng = random.new(seed)
   rng.shuffle(edit waiting)
@@ -97,6 +98,20 @@ pub fn Practice.cards(self) -> List<Card> {
   claim card.are_cards_of(result, @trip, @usual_rides)
 
   card.all_of(@trip, @usual_rides)
+}
+
+// There's a way, and it isn't late.
+pub fn Practice.is_on_time(self) -> Bool { arrives_on_time(@trip, @plan) }
+
+fn arrives_on_time(trip: Trip, plan: Plan?) -> Bool {
+  claim result == (plan is some(way) and not (trip.outing.due is some(due) and way.end.time > due))
+
+  plan is some(way) and trip.outing.is_on_time(way.end.time)
+}
+
+// No way is on time, even with a fresh longest walk from where she stands.
+pub spec fn Practice.is_out_of_time(self) -> Bool {
+  has_no_way_by(@trip, point_of(@trip, 0), @trip.outing.due)
 }
 
 // The action is the next step on the hints' way.
@@ -161,7 +176,7 @@ pub fn Practice.act(edit self, action: Action) uses nothing {
 
   // Each step that a hint asks for counts toward the longest walk. A step of her own or a bus
   // starts the count again. A wait or a surprise does so only if it takes her way from her, and the
-  // count would leave no other.
+  // count would leave no other, or none that's on time.
   spec count = if action is :wait or not (old @trip).allows(action) {
     old @walked
   } else if action is :walk(_) and (old self).calls_for(action) {
@@ -172,6 +187,11 @@ pub fn Practice.act(edit self, action: Action) uses nothing {
 
   claim @walked == count
     or (@has_fresh_walk(count) and old @plan is not none and (action is :wait or @met != old @met))
+
+  // The hints give up being on time only when they have to, and she's always told.
+  claim if (old self).is_on_time() and not @is_on_time() {
+    @is_out_of_time() and @is_setback and @shows_hints
+  }
 
   // Waiting can't open a way where there was none.
   claim if action is :wait and old @plan is none { @plan is none }
@@ -251,25 +271,45 @@ pub fn Practice.act(edit self, action: Action) uses nothing {
   if not @is_setback { @spring_surprise() }
 }
 
-// The count has started again at a setback, because these minutes of walking would leave no way.
+// The count has started again at a setback, because these minutes of walking would leave no way, or
+// would make her late when a fresh walk doesn't.
 spec fn Practice.has_fresh_walk(self, walked: Int) -> Bool {
   @walked == 0
     and @is_setback
     and Size.of(walked) is some(count)
-    and is_stranded(@trip, point_of(@trip, count))
+    and needs_fresh_walk(@trip, count, @plan)
 }
 
-// Returns the easiest way from here, and how much of her longest walk is used up at its start.
-// That's `walked`, unless it would leave no way.
+spec fn needs_fresh_walk(trip: Trip, walked: Size, fresh: Plan?) -> Bool {
+  start = point_of(trip, walked)
+  is_stranded(trip, start)
+    or (arrives_on_time(trip, fresh) and has_no_way_by(trip, start, trip.outing.due))
+}
+
+// The easiest way that's on time, or else the easiest of all.
+fn choose(trip: Trip, walked: Size) -> Plan? {
+  spec start = point_of(trip, walked)
+  claim if result is some(way) { way.finishes(trip, start) } else { is_stranded(trip, start) }
+  claim arrives_on_time(trip, result) or has_no_way_by(trip, start, trip.outing.due)
+
+  way = planner.search(trip, walked, trip.outing.due)
+  if way is none and trip.outing.due is not none { planner.search(trip, walked) } else { way }
+}
+
+// Returns a way in place of one that she has lost, and how much of her longest walk is used up at
+// its start. That's `walked`, unless it would leave no way, or only a fresh walk is on time.
 fn replan(trip: Trip, walked: Size) -> (Plan?, Size) {
-  claim result.1 == walked or (result.1 == 0 and is_stranded(trip, point_of(trip, walked)))
+  claim result.1 == walked or (result.1 == 0 and needs_fresh_walk(trip, walked, result.0))
+  claim arrives_on_time(trip, result.0) or has_no_way_by(trip, point_of(trip, 0), trip.outing.due)
   claim match result.0 {
     some(way) => way.finishes(trip, point_of(trip, result.1))
     none => is_stranded(trip, point_of(trip, 0))
   }
 
-  way = planner.search(trip, walked)
-  if way is none and walked > 0 { (planner.search(trip), 0) } else { (way, walked) }
+  way = choose(trip, walked)
+  if walked == 0 or arrives_on_time(trip, way) { return (way, walked) }
+  fresh = choose(trip, 0)
+  if way is none or arrives_on_time(trip, fresh) { (fresh, 0) } else { (way, walked) }
 }
 
 // No more keys than this are left before the one that ends the first leg of her way.
@@ -290,6 +330,10 @@ fn Practice.spring_surprise(edit self) {
   claim @is_setback or identical(@trip.day, old @trip.day)
   claim @walked == old @walked
     or (@has_fresh_walk(old @walked) and old @plan is not none and @met != old @met)
+  claim if (old self).is_on_time() and not @is_on_time() {
+    @is_out_of_time() and @is_setback and @shows_hints
+  }
+
   claim if @met == old @met {
     @plan == old @plan and @is_setback == old @is_setback and identical(@trip, old @trip)
   }
@@ -311,8 +355,15 @@ fn Practice.spring_surprise(edit self) {
       @is_setback = true
       if change is some(disruption) {
         @trip.disrupt(disruption)
-        (@plan, @walked) = replan(@trip, @walked)
         @shows_hints = true
+
+        // If she was late already and still has her buses, she has lost nothing that would allow a
+        // longer walk.
+        if not @is_on_time() and retrace(@trip, @walked, way, 0) is not none {
+          @plan = choose(@trip, @walked)
+        } else {
+          (@plan, @walked) = replan(@trip, @walked)
+        }
       }
     }
   }
@@ -339,7 +390,8 @@ pub fn Practice.is_display_broken(self) -> Bool {
   @met == Met { surprise: :broken_display, ride: @trip.rides.size }
 }
 
-// What's left of a way after an action, or none if she has strayed from it or fallen behind.
+// What's left of a way after an action, or none if she has strayed from it or fallen behind. On the
+// final walk, she's behind once it stops being on time.
 fn carry_on(trip: Trip, walked: Size, way: Plan, action: Action) -> Plan? {
   claim if result is some(rest) { rest.finishes(trip, point_of(trip, walked)) }
 
@@ -351,7 +403,12 @@ fn carry_on(trip: Trip, walked: Size, way: Plan, action: Action) -> Plan? {
     else => return none
   }
 
-  retrace(trip, walked, way, done)
+  rest = try retrace(trip, walked, way, done)
+  if trip.outing.is_on_time(way.end.time) and not trip.outing.is_on_time(rest.end.time) {
+    return none
+  }
+
+  rest
 }
 
 // A way of her own that's just as good isn't a mistake.
@@ -369,6 +426,7 @@ fn name_mistake(trip: Trip, before: Plan, outcome: Outcome) -> Str? {
     :rang | :passed_stop | :stopped => "You have gone past your stop."
     :got_off => "This isn't the stop that you wanted."
     :waited if before.legs.first()?.move is some(:board(_, _)) => "Your bus has left without you."
+    :waited if before.bus_count() == 0 => "You have waited too long to walk there on time."
     :waited => "There isn't time to catch your bus now."
     :walked(_) => match steps_to_keep_up(trip, before) {
       some(steps) if steps <= trip.day.town.longest_walk => none

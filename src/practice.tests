@@ -1,5 +1,8 @@
 import ./routes { Site }
-import ./samples { bus, choices, from_bakery, maple_bay, random_trip, time, town_from, two_bus_ely }
+import ./samples {
+  bus, bus_from_mill, choices, ely_with_trip, from_bakery, maple_bay, random_trip,
+  random_trip_with_due_time, time, town_from, two_bus_ely, ways_by_playing,
+}
 import ./streets { Direction }
 
 fn first_trip() -> Practice {
@@ -164,6 +167,130 @@ test "she's told that her bus has gone, even if a fresh walk gets her there soon
   )
   expect practice.news.starts_with("Your bus has left without you.")
   expect practice.advice().contains("Work is 3 minutes away")
+}
+
+fn in_ely(town_text: Str, seed: u32 = 1) -> Practice {
+  town = town_from(town_text)
+  Practice(Day { town }, town.outings[0], seed)
+}
+
+fn Practice.let_a_bus_go(edit self) {
+  @wait_for_bus()
+  @act(:wait)
+}
+
+// She walks to Bridge, and lets the 9 at 8:35 go.
+fn at_bridge_at_8_36(town_text: Str) -> Practice {
+  var practice = in_ely(town_text)
+  for _ in 0..4 { practice.act(:walk(:east)) }
+  practice.let_a_bus_go()
+  expect practice.trip.clock == time("8:36") and practice.is_setback
+  practice
+}
+
+test "after a missed bus, the hints take a harder way if only that is on time" {
+  (times, hers, arrives) = each(
+    ("8:26 by 9:00", "7 to Market. It comes at 8:40", "9:00"),
+    ("8:26 by 9:06", "9 to Church. It comes at 8:45", "9:06"),
+    ("8:26", "9 to Church. It comes at 8:45", "9:06"),
+  )
+  var practice = at_bridge_at_8_36(ely_with_trip(times))
+  expect practice.advice().starts_with("Wait here: press W. Your bus is the {hers}")
+  practice.follow_hints()
+  expect practice.trip.has_arrived() and practice.trip.clock == time(arrives)
+}
+
+test "a fresh walk keeps her on time, but only once the old count won't" {
+  var practice = at_bridge_at_8_36("{ely_with_trip("8:26 by 9:00")}\n{bus_from_mill}")
+  expect practice.advice().contains("7 to Market") and practice.walked == 4
+  practice.let_a_bus_go()
+  expect practice.is_setback and practice.walked == 0
+  expect practice.advice()
+    == "Walk east: press Right → Go to the Mill stop on the south side of Fore Hill, "
+      + "for the 5 to Church at 8:50."
+  practice.follow_hints()
+  expect practice.trip.has_arrived() and practice.trip.clock == time("8:59")
+}
+
+test "a fresh walk that's late too doesn't start the count again" {
+  var practice =
+    at_bridge_at_8_36("{ely_with_trip("8:26 by 9:00")}\n{bus_from_mill.replace("+8", "+10")}")
+  practice.let_a_bus_go()
+  expect practice.walked == 4 and practice.plan?.end.time == time("9:06")
+}
+
+test "dawdling on the final walk is a setback just once, in the minute that it makes her late" {
+  var practice = in_ely(ely_with_trip("8:26 by 9:00"))
+  while practice.trip.rides.is_empty() { practice.act(practice.hint().action else break) }
+  for count in 1..=7 {
+    practice.shows_hints = false
+    practice.act(:wait)
+    expect practice.is_on_time() == (count < 5)
+    expect practice.is_setback == (count == 5) and practice.shows_hints == (count == 5)
+    expect practice.news.starts_with("You have waited too long") == (count == 5)
+  }
+}
+
+// She sets out too late for any way but the 9 at 8:45, and its stop is within a fresh walk of Mill.
+fn late_at_bridge(surprises: Str, seed: u32 = 1) -> Practice {
+  text = ely_with_trip("8:37 by 9:00").replace("none", surprises)
+  var practice = in_ely("{text}\n{bus_from_mill}", seed)
+  for _ in 0..4 { practice.act(:walk(:east)) }
+  practice
+}
+
+test "once she's late, the hints lead her no further than is allowed unless she loses her bus" {
+  var practice = late_at_bridge(each("none", "late"), u32(each(0..5)))
+  expect practice.walked == 4 and not practice.is_on_time()
+
+  practice = late_at_bridge("canceled")
+  expect practice.walked == 0 and practice.plan?.end.time == time("8:59")
+
+  practice = late_at_bridge("none")
+  practice.let_a_bus_go()
+  expect practice.walked == 0 and practice.plan?.end.time == time("8:59")
+}
+
+// The least time plus effort of any way that she could play, within this count and by a deadline.
+fn least_sum(trip: Trip, walked: Size, deadline: Int?) -> Int? {
+  ways_by_playing(trip, walked, deadline).map(way => way.arrives + way.effort).min()
+}
+
+test "whatever happens, the hints are late only if every way is" (
+  seed: u32,
+  allowed: List<Surprise>,
+) {
+  set_time_limit(120s)
+  var rng = random.new(seed)
+  start = random_trip_with_due_time(edit rng, allowed)
+  due = start.outing.due
+  var practice = Practice(start.day, start.outing, seed)
+  for _ in 0..25 {
+    if practice.trip.has_arrived() { break }
+    before = copy practice
+    options = choices(practice.trip)
+    slip = options[rng.below(options.size)]
+    action = if rng.below(3) == 0 { slip } else { practice.hint().action else slip }
+    practice.act(action)
+
+    on_time = least_sum(practice.trip, practice.walked, due)
+    expect practice.is_on_time() == (on_time is not none)
+    if before.is_on_time() and not practice.is_on_time() {
+      expect practice.is_setback and least_sum(practice.trip, 0, due) is none
+    }
+
+    // After a wait, the count starts again only if that gives her a way, or one that's on time.
+    if action is :wait and practice.walked != before.walked {
+      expect practice.is_setback and least_sum(practice.trip, before.walked, due) is none
+      expect practice.is_on_time() or least_sum(practice.trip, before.walked, none) is none
+    }
+
+    // A way that has just been chosen is the easiest.
+    if practice.is_setback and not practice.is_display_broken() and practice.plan is some(way) {
+      sum = way.end.time + way.legs.count(leg => leg.move is :walk(_)) + 10 * way.bus_count()
+      expect sum == (on_time else least_sum(practice.trip, practice.walked, none))
+    }
+  }
 }
 
 test "a long wait comes with the offer of the phone" {

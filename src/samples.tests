@@ -4,7 +4,7 @@ import ./day { Bus, Day }
 import ./minutes
 import ./routes { Call, Route, Site }
 import ./streets { Direction }
-import ./town { Outing, Town }
+import ./town { Outing, Surprise, Town }
 import ./town_file
 import ./trip { Action, Position, Trip }
 
@@ -62,6 +62,9 @@ pub fn ely_with_trip(times: Str) -> Text {
     trip Home to Work: {times}
     """
 }
+
+// The 5 is on time too, but Mill is beyond the longest walk from Home.
+pub const bus_from_mill = "bus 5: 8:50\n+0 Mill, south\n+8 Church, south"
 
 pub fn time(text: Str) -> Int { minutes.parse(text) else panic("not a time") }
 
@@ -142,6 +145,16 @@ pub fn random_trip(edit rng: random.Rng) -> Trip {
 
   day.closed = Set.of(rng.sample(day.town.stops.keys(), rng.below(3)))
   Trip(day, day.town.outings[0])
+}
+
+// The same, with a due time a little before or after the soonest that she could arrive.
+pub fn random_trip_with_due_time(edit rng: random.Rng, allowed: [Surprise] = []) -> Trip {
+  loop {
+    trip = random_trip(edit rng)
+    soonest = ways_by_playing(trip, 0, none).map(way => way.arrives).min() else continue
+    town = Frozen.of(Town { ..trip.day.town.value, surprises: copy allowed })
+    return Trip(Day { ..trip.day, town }, Outing { ..trip.outing, due: soonest + rng.below(8) - 1 })
+  }
 }
 
 // All that she could try next, including what would be refused.

@@ -1,6 +1,6 @@
 import ./day { Day }
 import ./practice { Practice }
-import ./samples { choices, maple_bay, random_town, time, town_from, two_bus_ely }
+import ./samples { choices, ely_with_trip, maple_bay, random_town, time, town_from, two_bus_ely }
 import ./town { Town }
 
 fn allowing(take town: Town, allowed: [Surprise]) -> Day {
@@ -119,6 +119,23 @@ test "so does one when a late bus would miss her connection" {
 
   expect heard.keys()
     == ["Go to the Mill stop on the south side of Fore Hill, for the 7 to Church at 8:30."]
+}
+
+test "after a canceled bus, the hints take the way that's on time" {
+  day = allowing(town_from(ely_with_trip("8:26 by 9:00")).into_owned(), [:canceled_bus])
+  var practice = Practice(day, day.town.outings[0], 1)
+  expect practice.meet_surprise().starts_with("The 9 to Church at 8:35 is canceled.")
+  while practice.hint().action is some(action) { practice.act(action) }
+  expect practice.trip.rides.map(ride => day.sign(ride.bus).number) == ["7", "3"]
+  expect practice.trip.has_arrived() and practice.trip.clock == time("9:00")
+}
+
+test "a stop may close even if that makes her late" {
+  text = town_with_one_bus.replace("8:00", "8:00 by 8:16").replace("+5 Church\n+10", "+10")
+  day = allowing(town_from(text).into_owned(), [:closed_stop])
+  var practice = Practice(day, day.town.outings[0], 1)
+  expect practice.is_on_time() and practice.meet_surprise().contains("the Bridge stop is closed")
+  expect practice.plan?.end.time == time("8:26")
 }
 
 test "a surprise that can't happen makes way for another" (seed: u32) {

@@ -8,6 +8,9 @@ pub data Outing { from: Site, to: Site, leaves: Int?, due: Int? = none }
 
 pub fn Outing.title(self) -> Text { "{@from.name} to {@to.name}" }
 
+// With no due time, any time will do.
+pub fn Outing.is_on_time(self, arrival: Int) -> Bool { arrival <= (@due else arrival) }
+
 // `word` is its name in a town's file.
 pub table Surprise | word: Str  | description: Str {
   late_bus         | "late"     | "Her bus is late"
