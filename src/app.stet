@@ -10,7 +10,7 @@ import ./town { Choices, Outing, Town }
 pub type Screen = trips | practicing(Practice) | helper | editing(Draft)
 
 // A question that's asked over a screen.
-pub type Dialog = phone | leave
+pub type Dialog = phone | phone_ahead(arrival: Int) | leave
 
 pub data App {
   // Where the helper's town is kept.

@@ -38,6 +38,14 @@ pub fn next(trip: Trip, way: Plan?) -> Hint {
   hint
 }
 
+pub fn phoning_ahead(trip: Trip, arrival: Int) -> Hint {
+  Hint {
+    action: none,
+    instruction: "Press P to tell {trip.day.town.helper.name} that you will be late.",
+    reason: "You can still get to {trip.outing.to.name}, at {minutes.clock(arrival)}. It's good to phone ahead.",
+  }
+}
+
 table key_name(direction: Direction) -> Str {
   :north => "Up"
   :east  => "Right"

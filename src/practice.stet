@@ -24,6 +24,7 @@ pub type Practice {
   // Whether the news is of something that has set her back.
   pub readonly is_setback: Bool = false,
   pub shows_hints: Bool = true,
+  pub readonly has_phoned_ahead: Bool = false,
   // The buses of the first plan, before any mistake or surprise, or none if there was no way.
   usual_rides: List<Ride>?,
   // The surprises that may still happen. The last has the first chance.
@@ -46,6 +47,9 @@ pub type Practice {
   claim every method {
     @trip.clock >= old @trip.clock and @trip.outing == old @trip.outing
   }
+
+  // She never has to say twice that she'll be late.
+  claim every method { @has_phoned_ahead or not old @has_phoned_ahead }
 
   // No mistake or surprise changes the usual way.
   claim every method { @usual_rides == old @usual_rides }
@@ -129,9 +133,39 @@ pub spec fn Practice.calls_for(self, action: Action) -> Bool {
   }
 }
 
+// When the hints' way arrives, if that's late and she has yet to say so.
+pub fn Practice.arrival_to_report(self) -> Int? {
+  claim (result is not none)
+    == (@plan is some(way)
+      and @trip.outing.due is some(due)
+      and way.end.time > due
+      and not @has_phoned_ahead
+      and not @trip.has_arrived())
+  claim if result is some(arrival) { arrival == @plan?.end.time }
+
+  if @has_phoned_ahead or @is_on_time() or @trip.has_arrived() { return none }
+  @plan?.end.time
+}
+
+pub fn Practice.phone_ahead(edit self) {
+  // The call takes no time, and the trip goes on as it was.
+  claim identical(@trip, old @trip) and @plan == old @plan and @walked == old @walked
+  claim @has_phoned_ahead
+
+  @has_phoned_ahead = true
+  @news = "You told {@trip.day.town.helper.name} that you will be late. Well done."
+  @is_setback = false
+}
+
 pub fn Practice.hint(self) -> Hint {
-  // She has a next step unless she has arrived, or the hints have no way and say to phone.
-  claim (result.action is none) == (@plan is none or @trip.has_arrived())
+  // She has a next step unless she has arrived, the hints have no way and say to phone, or she's to
+  // say first that she'll be late.
+  claim (result.action is none)
+    == (@plan is none or @trip.has_arrived() or @arrival_to_report() is not none)
+  claim if @arrival_to_report() is not none {
+    result.instruction == "Press P to tell {@trip.day.town.helper.name} that you will be late."
+  }
+
   claim if @plan is none and not @trip.has_arrived() {
     result.instruction == "Press P to call {@trip.day.town.helper.name}."
   }
@@ -158,6 +192,7 @@ pub fn Practice.hint(self) -> Hint {
       and result.instruction == "Get on the {sign.words()}."
   }
 
+  if @arrival_to_report() is some(arrival) { return hints.phoning_ahead(@trip, arrival) }
   hints.next(@trip, @plan)
 }
 

@@ -225,6 +225,7 @@ test "dawdling on the final walk is a setback just once, in the minute that it m
   for count in 1..=7 {
     practice.shows_hints = false
     practice.act(:wait)
+    expect practice.advice().starts_with(if count < 5 { "Walk east" } else { "Press P to tell Jo" })
     expect practice.is_on_time() == (count < 5)
     expect practice.is_setback == (count == 5) and practice.shows_hints == (count == 5)
     expect practice.news.starts_with("You have waited too long") == (count == 5)
@@ -264,7 +265,7 @@ test "whatever happens, the hints are late only if every way is" (
   var rng = random.new(seed)
   start = random_trip_with_due_time(edit rng, allowed)
   due = start.outing.due
-  var practice = Practice(start.day, start.outing, seed)
+  var practice = Practice(start.day, start.outing, seed), has_called = false
   for _ in 0..25 {
     if practice.trip.has_arrived() { break }
     before = copy practice
@@ -289,6 +290,17 @@ test "whatever happens, the hints are late only if every way is" (
     if practice.is_setback and not practice.is_display_broken() and practice.plan is some(way) {
       sum = way.end.time + way.legs.count(leg => leg.move is :walk(_)) + 10 * way.bus_count()
       expect sum == (on_time else least_sum(practice.trip, practice.walked, none))
+    }
+
+    is_asked = practice.hint().instruction.starts_with("Press P to tell")
+    expect is_asked
+      == (on_time is none
+        and practice.plan is not none
+        and not has_called
+        and not practice.trip.has_arrived())
+    if is_asked and rng.below(2) == 0 {
+      practice.phone_ahead()
+      has_called = true
     }
   }
 }

@@ -33,13 +33,16 @@ pub fn show(edit app: App) {
       cards = practice.cards()
       if not cards.is_empty() { return card_view.show(edit app, cards) }
       trip_view.show(edit practice)
-      trip_dialogs(edit app, practice.trip)
+      trip_dialogs(edit app, practice.trip, practice.arrival_to_report())
     }
   }
 }
 
-fn trip_dialogs(edit app: App, trip: Trip) {
-  if is_letter_pressed('p') { app.dialog = :phone }
+fn trip_dialogs(edit app: App, trip: Trip, arrival_to_report: Int?) {
+  if is_letter_pressed('p') {
+    app.dialog = if arrival_to_report is some(arrival) { :phone_ahead(arrival) } else { :phone }
+  }
+
   if is_letter_pressed('q') { app.dialog = :leave }
   helper = app.town.helper
   dialog = app.dialog else return
@@ -54,6 +57,24 @@ fn trip_dialogs(edit app: App, trip: Trip) {
         app.go_to(:trips, "You called {helper.name} and said where you were. Well done.")
       }
     })
+
+    :phone_ahead(arrival) => ui.dialog(
+      "late",
+      "Call {helper.name}",
+      width: :fixed(64),
+      gap: 1,
+      () => {
+        if not helper.phone.is_empty() { ui.text("The number is {helper.phone}.", palette.strong) }
+        ui.text("Say:")
+        ui.text(trip_view.late_script(trip, arrival), palette.strong)
+        widgets.keys([("Enter", "call, and keep going"), ("Esc", "don't call")])
+        if ui.is_pressed(:escape) { app.dialog = none }
+        if ui.is_pressed(:enter) {
+          app.dialog = none
+          if edit app.screen is :practicing(practice) { practice.phone_ahead() }
+        }
+      },
+    )
 
     :leave => ui.dialog("leave", "Leave this trip?", () => {
       widgets.keys([("Enter", "leave"), ("Esc", "keep going")])

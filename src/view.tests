@@ -2,7 +2,9 @@
 import io
 import random
 import system { FakeDisk }
-import ./samples { choices, ely_with_trip, maple_bay, random_town, town_from, two_bus_ely }
+import ./samples {
+  bus_from_mill, choices, ely_with_trip, maple_bay, random_town, town_from, two_bus_ely,
+}
 import ./storage
 import ./town { Surprise, Town }
 import ./town_file
@@ -200,6 +202,51 @@ test "the phone gives her the words, and takes no time" {
   expect screen.contains("555-0142") and screen.contains("I am on the 21 to College.")
   expect player.press("\x1b") == before
   expect player.press("p\r").contains("You called Sam")
+}
+
+// Starts the trip in Ely, walks to Bridge, and lets the 9 at 8:35 go.
+const miss_the_nine = "\r{right}{right}{right}{right}w "
+
+const tell_jo = "Press P to tell Jo that you will be late."
+
+test "once she'll be late, she's asked to phone ahead, and the trip goes on" {
+  var player = Player(ely_with_trip("by 9:00"))
+  expect player.press(miss_the_nine).contains("Your bus is the 7 to Market. It comes at 8:40")
+  expect player.press("p").contains("I need some help")
+  _ = player.press(escape)
+  before = player.press("hw ")
+  expect before.contains("Time 8:41") and before.contains(tell_jo)
+
+  var screen = player.press("p ")
+  expect screen.contains("555-0100") and screen.contains("I will be late. I am at the Bridge stop")
+  expect screen.contains("9:06.\"") and player.press(escape) == before
+
+  screen = player.press("p\r")
+  expect screen.contains("Time 8:41") and screen.contains("You told Jo that you will be late.")
+  expect screen.contains("Your bus is the 9 to Church. It comes at 8:45")
+  expect player.press("p").contains("I need some help") and player.press(escape) == screen
+}
+
+test "with no way left, P is the call for help, whether or not she has phoned ahead" {
+  var player = Player(ely_with_trip("by 9:00"))
+  expect player.press("{miss_the_nine}w {each("", "p\r")}w ").contains("Press P to call Jo.")
+  expect player.press("p").contains("I need some help")
+  expect player.press("\r").contains("You called Jo and said where you were.")
+}
+
+test "she can go on without phoning, and phone from the bus" {
+  var player = Player(ely_with_trip("by 9:00"))
+  screen = player.press("{miss_the_nine}w wa")
+  expect screen.contains("You are on the 9 to Church.") and screen.contains(tell_jo)
+  expect player.press("p").contains("I will be late. I am on the 9 to Church.")
+  expect player.press("\r").contains("Ring the bell")
+}
+
+test "she isn't asked to phone if a fresh walk keeps her on time" {
+  var player = Player("{ely_with_trip("by 9:00")}\n{bus_from_mill}")
+  expect player.press(miss_the_nine).contains("Time 8:36")
+  expect player.press("w ").contains("Go to the Mill stop")
+  expect player.follow_hints().contains("You made it to Work!")
 }
 
 test "she's asked before she leaves a trip" {
