@@ -6,7 +6,7 @@ import ./palette
 import ./storage
 import ./widgets { is_letter_pressed }
 
-pub fn show(edit app: App, cards: [Card]) {
+pub fn show(edit app: App, cards: [Card], news: [Text]) {
   card = cards[app.selected_card]
   next = (app.selected_card + 1) % cards.size
   has_choice = cards.size > 1
@@ -14,6 +14,10 @@ pub fn show(edit app: App, cards: [Card]) {
   // Each card has its own list, so that it's shown from its top.
   list = "card {app.selected_card}"
   widgets.title_bar("You made it to {card.outing.to.name}!", app.town.name)
+  for line in news {
+    ui.column(padding: (1, 0), () => ui.text(line, palette.strong))
+  }
+
   ui.row(height: :fill, gap: 2, padding: (1, 1), () => {
     lines = card.lines()
     ui.scroll_list(list, lines.size, width: :fixed(44), index => ui.label(lines[index]))

@@ -3,6 +3,7 @@ import random
 import ./card { Card }
 import ./day { Arrival, Bus, Day }
 import ./hints { Hint }
+import ./minutes
 import ./plan { Plan, can_rejoin, has_no_way_by, is_stranded, point_of, retrace }
 import ./planner
 import ./streets { Spot }
@@ -102,6 +103,22 @@ pub fn Practice.cards(self) -> List<Card> {
   claim card.are_cards_of(result, @trip, @usual_rides)
 
   card.all_of(@trip, @usual_rides)
+}
+
+// What to tell her at the end of a trip, if it had a due time.
+pub fn Practice.arrival_news(self) -> List<Text> {
+  due = @trip.outing.due else return []
+  is_late = not @trip.outing.is_on_time(@trip.clock)
+  verdict = if is_late { "{minutes.span(@trip.clock - due)} late" } else { "on time" }
+  var news: List<Text> = ["You arrived at {minutes.clock(@trip.clock)}, {verdict}."]
+  helper = @trip.day.town.helper.name
+  if @has_phoned_ahead {
+    news.push("You phoned ahead to tell {helper}. That was a good thing to do.")
+  } else if is_late {
+    news.push("That's okay. Next time, phone {helper} to say that you will be late.")
+  }
+
+  news
 }
 
 // There's a way, and it isn't late.

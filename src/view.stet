@@ -31,7 +31,10 @@ pub fn show(edit app: App) {
     }
     :practicing(practice) => {
       cards = practice.cards()
-      if not cards.is_empty() { return card_view.show(edit app, cards) }
+      if not cards.is_empty() {
+        return card_view.show(edit app, cards, practice.arrival_news())
+      }
+
       trip_view.show(edit practice)
       trip_dialogs(edit app, practice.trip, practice.arrival_to_report())
     }

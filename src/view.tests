@@ -265,6 +265,7 @@ test "arriving shows the card, and she can go again" {
   expect screen.contains("You made it to Swimming Pool!")
     and screen.contains("4. Town Hall - then RING")
   expect not screen.contains("usual way") and not screen.contains("Press Down")
+  expect not screen.contains("You arrived")
   expect player.press("t").contains("You are at Home")
 }
 
@@ -274,6 +275,45 @@ fn Player.follow_hints(edit self) -> Text {
   }
 
   @press("")
+}
+
+test "the last screen says that she's on time, even in the very minute" {
+  (keys, arrives) = each(("\r"[..], "8:56"), (miss_the_nine, "9:00"))
+  var player = Player(ely_with_trip("by 9:00"))
+  _ = player.press(keys)
+  screen = player.follow_hints()
+  expect screen.contains("You arrived at {arrives}, on time.") and not screen.contains("phone")
+}
+
+test "if she's late, it still praises her, and her call too" {
+  var player = Player(ely_with_trip("by 9:00"))
+  _ = player.press("{miss_the_nine}w p\r")
+  screen = player.follow_hints()
+  expect screen.contains("You arrived at 9:06, 6 minutes late.") and screen.contains("Well done!")
+  expect screen.contains("You phoned ahead to tell Jo.") and not screen.contains("Next time")
+
+  // The next try starts afresh.
+  again = player.press("t{right.repeat(4)}wa g{right}")
+  expect again.contains("You arrived at 8:56, on time.") and not again.contains("phone")
+}
+
+test "if she's late and didn't phone, it reminds her" {
+  var player = Player(ely_with_trip("by 9:00"))
+  expect player.press("\r{right.repeat(4)}war g").contains("Time 8:55")
+  expect player.press("    ").contains("Walk east")
+  expect player.press(" ").contains(tell_jo)
+  screen = player.press(right)
+  expect screen.contains("You arrived at 9:01, 1 minute late.") and screen.contains("1. Bridge")
+  expect screen.contains("Next time, phone Jo") and screen.contains("Well done!")
+}
+
+test "her call is praised even if she's on time after all" {
+  // Mill is a step beyond a fresh walk from Bridge, until she takes that step herself.
+  var player = Player("{ely_with_trip("by 9:00").replace("Mill: H1", "Mill: K1")}\n{bus_from_mill}")
+  expect player.press("{miss_the_nine}w ").contains(tell_jo)
+  _ = player.press("p\r{right}")
+  screen = player.follow_hints()
+  expect screen.contains("You arrived at 8:59, on time.") and screen.contains("You phoned ahead")
 }
 
 fn Player.finish_by_wrong_bus(edit self) -> Text {
