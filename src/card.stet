@@ -2,6 +2,7 @@
 import unicode
 import extra/tui
 import ./day { Day }
+import ./minutes
 import ./routes { Sign, Site }
 import ./town { Helper, Outing }
 import ./trip { Ride, Trip }
@@ -13,11 +14,19 @@ const width = 38
 pub data Part {
   sign: Sign,
   stops: List<Site>,
+  // When the timetable has it at the first of them.
+  time: Int,
   // If so, a bus at her stop may have this sign and yet have been where she's going already.
   comes_more_than_once: Bool,
 }
 
-pub data Card { outing: Outing, parts: List<Part>, helper: Helper, is_usual_way: Bool }
+pub data Card {
+  outing: Outing,
+  parts: List<Part>,
+  helper: Helper,
+  is_usual_way: Bool,
+  shows_times: Bool = false,
+}
 
 // The cards of a trip, in the order that she's shown them. `usual` has the rides that the first
 // hint had in mind, and is none if that hint was to phone.
@@ -27,29 +36,40 @@ pub fn all_of(trip: Trip, usual: List<Ride>?) -> List<Card> {
   if not trip.has_arrived() { return [] }
 
   // With no usual way, a card that has any bus on it says that it isn't the usual way.
-  usual_card = card_for(trip, usual else [])
+  var usual_card = card_for(trip, usual else [])
+  usual_card.shows_times = usual is not none and trip.outing.due is not none
   var today = card_for(trip, trip.rides)
   today.is_usual_way = today.stops() == usual_card.stops()
+
+  // Today's bus may have been a later or a slower one along the same stops.
+  if today.is_usual_way and usual_card.shows_times { return [usual_card] }
   if today.is_usual_way or usual is none { [today] } else { [usual_card, today] }
 }
 
 // The rule for cards. She has none until she arrives, and then the last is of the way that she
 // came. If there's a usual way with other stops, that card says so, and the usual way's comes
-// before it.
+// before it. With a due time, the usual way's card has that way's signs and times, and no other
+// card has times.
 pub spec fn are_cards_of(cards: [Card], trip: Trip, usual: List<Ride>?) -> Bool {
   if not trip.has_arrived() { return cards.size == 0 }
   today = cards.last() else return false
-  today.is_record_of(trip, trip.rides) and match usual {
-    none => cards.size == 1
-    some(rides) if today.has_stops_of(trip.day, rides) => cards.size == 1 and today.is_usual_way
+  is_timed = usual is not none and trip.outing.due is not none
+  today.has_stops_of(trip.day, trip.rides) and cards[0].shows_times == is_timed and match usual {
+    none => cards.size == 1 and today.is_record_of(trip, trip.rides)
+    some(rides) if today.has_stops_of(trip.day, rides) => cards.size == 1
+      and today.is_record_of(trip, if is_timed { rides } else { trip.rides })
+      and today.is_usual_way
     some(rides) => cards.size == 2
       and cards[0].is_record_of(trip, rides)
       and cards[0].is_usual_way
+      and today.is_record_of(trip, trip.rides)
       and not today.is_usual_way
+      and not today.shows_times
   }
 }
 
-// It names her trip and her helper. It has these rides in order, each with its own sign and stops.
+// It names her trip and her helper. It has these rides in order, each with its own sign, stops and
+// time.
 spec fn Card.is_record_of(self, trip: Trip, rides: [Ride]) -> Bool {
   @outing == trip.outing
     and @helper == trip.day.town.helper
@@ -74,10 +94,12 @@ spec fn names_bus(part: Part, day: Day, ride: Ride) -> Bool {
   route = day.town.network.routes.get(ride.bus.route) else return false
   part.sign.number == route.number
     and part.sign.destination == route.calls[route.calls.size - 1].stop.name
+    and route.calls.get(ride.on) is some(call)
+    and part.time == ride.bus.start + call.offset
 }
 
 fn card_for(trip: Trip, rides: [Ride]) -> Card {
-  claim result.is_record_of(trip, rides) and result.is_usual_way
+  claim result.is_record_of(trip, rides) and result.is_usual_way and not result.shows_times
 
   var parts = List<Part>()
   for ride in rides { parts.push(part_for(trip.day, ride)) }
@@ -93,6 +115,7 @@ fn part_for(day: Day, ride: Ride) -> Part {
   Part {
     sign: route.sign(),
     stops: route.calls[ride.on..ride.off + 1].map(call => call.stop),
+    time: ride.bus.start + route.calls[ride.on].offset,
     comes_more_than_once: route.picks_up_more_than_once(route.calls[ride.on].stop.spot),
   }
 }
@@ -102,13 +125,17 @@ pub fn Card.lines(self) -> List<Text> {
   edge = "+{"-".repeat(width + 2)}+"
   var rows = wrapped("", @outing.title())
   rows.push("=".repeat(width))
+  if @shows_times and @outing.leaves is some(leaves) {
+    rows.push("Leave at {minutes.clock(leaves)}.")
+  }
 
   var spot = @outing.from.spot
   for part in @parts {
     first = part.stops[0]
     verb = if first.spot == spot { "Wait at" } else { "Walk to" }
     rows.append(wrapped("", "{verb} the {first.name} stop, on {first.address()}."))
-    rows.append(wrapped("", "Take the {part.sign.words()}."))
+    at = if @shows_times { " at {minutes.clock(part.time)}" } else { "" }
+    rows.append(wrapped("", "Take the {part.sign.words()}{at}."))
     if part.comes_more_than_once {
       rows.append(
         wrapped(
@@ -129,6 +156,10 @@ pub fn Card.lines(self) -> List<Text> {
   if spot != @outing.to.spot {
     rows.append(wrapped("", "Walk to {@outing.to.name}, on {@outing.to.address()}."))
     rows.push("")
+  }
+
+  if @shows_times and @outing.due is some(due) {
+    rows.append(["Be there by {minutes.clock(due)}.", ""])
   }
 
   if not @is_usual_way { rows.append(wrapped("", "This isn't the usual way.")) }

@@ -1,7 +1,12 @@
 import random
 import ./practice { Practice }
-import ./samples { choices, from_bakery, maple_bay, random_trip, town_from, two_bus_ely }
-import ./town { Town }
+import ./departure
+import ./samples {
+  act_all, choices, ely_with_trip, from_bakery, maple_bay, random_town, random_trip, time,
+  town_from, two_bus_ely,
+}
+import ./streets { Direction }
+import ./town { Surprise, Town }
 import ./trip { Action }
 
 fn finish(edit practice: Practice) {
@@ -40,6 +45,122 @@ test "a trip with a change of bus" {
     | Need help? Call Sam. 555-0142          |
     +----------------------------------------+
     """
+}
+
+test "with a due time, the card has times" {
+  town = town_from(ely_with_trip("8:36 by 9:00"))
+  var practice = Practice(Day { town }, town.outings[0], 1)
+  finish(edit practice)
+  expect card_text(practice) == """
+    +----------------------------------------+
+    | Home to Work                           |
+    | ====================================== |
+    | Leave at 8:36.                         |
+    | Walk to the Bridge stop, on the south  |
+    | side of Fore Hill.                     |
+    | Take the 7 to Market at 8:40.          |
+    |   1. Bridge - GET ON, then RING        |
+    |   2. Market - GET OFF                  |
+    |                                        |
+    | Wait at the Market stop, on the south  |
+    | side of Fore Hill.                     |
+    | Take the 3 to Church at 8:46.          |
+    |   1. Market - GET ON, then RING        |
+    |   2. Church - GET OFF                  |
+    |                                        |
+    | Walk to Work, on the south side of     |
+    | Fore Hill.                             |
+    |                                        |
+    | Be there by 9:00.                      |
+    |                                        |
+    | Need help? Call Jo. 555-0100           |
+    +----------------------------------------+
+    """
+}
+
+test "after another bus along the same stops, a card with times keeps the usual sign" {
+  (times, expected) =
+    each(("8:26 by 9:00", "Take the 9 to Church at 8:35."), ("8:26", "Take the X9 to Church."))
+  town = town_from("{ely_with_trip(times)}\nbus X9: 8:37\n+0 Bridge, south\n+20 Church, south")
+  var practice = Practice(Day { town }, town.outings[0], 1)
+  for _ in 0..4 { practice.act(:walk(:east)) }
+  for _ in 0..6 { practice.act(:wait) }
+  finish(edit practice)
+  expect practice.trip.clock == time("8:58") and practice.cards().size == 1
+  expect card_text(practice).contains(expected)
+}
+
+// The time in a sentence that ends with one.
+fn time_after(words: Str, start: Str) -> Int {
+  time((words.cut_text(start).1 else panic("it doesn't say {start}")).cut('.').0)
+}
+
+fn walk_to(edit trip: Trip, goal: Site) {
+  streets = copy trip.day.town.streets
+  while trip.position is :on_foot(here) and here != goal.spot {
+    steps = streets.distance(here, goal.spot, trip.day.town.longest_walk) else panic("it's too far")
+    direction = Direction.all.first_where(direction => {
+      streets.neighbor(here, direction) is some(next)
+        and streets.distance(next, goal.spot, steps - 1) is not none
+    })
+
+    act_all(edit trip, [:walk(direction else panic("no step is nearer"))])
+  }
+}
+
+// Makes the trip with no hints, by the printed times and signs, on a day when nothing goes wrong.
+fn expect_to_be_on_time_by(card: Card, town: Frozen<Town>) {
+  words = card.lines().map(line => line.trim_chars("|").trim()).join(" ")
+  var trip = Trip(Day { town }, Outing { ..card.outing, leaves: time_after(words, "Leave at ") })
+  for index, ride in words.split_text("Take the ").list()[1..] {
+    stops = card.parts[index].stops
+    walk_to(edit trip, stops[0])
+    while trip.clock < time_after(ride, " at ") { act_all(edit trip, [:wait]) }
+    expect trip.clock == time_after(ride, " at ")
+
+    // On a route with a loop, the driver tells her which bus has these stops next.
+    hers = trip.buses_here()
+        .filter(arrival => ride.starts_with("{arrival.sign.words()} at"))
+        .first_where(
+          arrival => trip.day.route(arrival.bus).stops()[arrival.call..].first_items(stops.size)
+            == stops
+        )
+      else panic("her bus isn't here")
+
+    act_all(edit trip, [:board(hers.bus, hers.call)])
+    for _ in 2..stops.size { act_all(edit trip, [:ride]) }
+    act_all(edit trip, [:ring, :ride, :get_off])
+  }
+
+  walk_to(edit trip, card.outing.to)
+  expect trip.has_arrived() and trip.clock <= time_after(words, "Be there by ")
+}
+
+test "whatever happened today, keeping to the first card's times gets her there on time" (
+  seed: u32,
+  allowed: List<Surprise>,
+) {
+  set_time_limit(120s)
+  var rng = random.new(seed)
+  for _ in 0..20 {
+    var drawn = Town { ..random_town(edit rng), surprises: allowed, spare_minutes: rng.below(8) }
+    drawn.outings[0].due = 15 + rng.below(40)
+    if rng.below(2) == 0 { drawn.outings[0].leaves = none }
+    town = Frozen.of(drawn)
+    leaves = departure.times_in(town).get(town.outings[0]) else continue
+    var practice = Practice(Day { town }, Outing { ..town.outings[0], leaves }, seed)
+    for _ in 0..rng.below(20) {
+      options = choices(practice.trip)
+      slip = options[rng.below(options.size)]
+      practice.act(if rng.below(3) == 0 { slip } else { practice.hint().action else slip })
+    }
+
+    practice.phone_ahead()
+    finish(edit practice)
+    cards = practice.cards()
+    expect_to_be_on_time_by(cards.first() else continue, town)
+    expect cards[1..].all(detour => not detour.lines().join("").contains(":"))
+  }
 }
 
 test "there's no card before she arrives" {

@@ -26,8 +26,8 @@ pub type Practice {
   pub readonly is_setback: Bool = false,
   pub shows_hints: Bool = true,
   pub readonly has_phoned_ahead: Bool = false,
-  // The buses of the first plan, before any mistake or surprise, or none if there was no way.
-  usual_rides: List<Ride>?,
+  // The first plan, before any mistake or surprise, or none if no way was on time.
+  usual_way: Plan?,
   // The surprises that may still happen. The last has the first chance.
   waiting: List<Surprise>,
   rides_before_surprise: Int,
@@ -53,7 +53,7 @@ pub type Practice {
   claim every method { @has_phoned_ahead or not old @has_phoned_ahead }
 
   // No mistake or surprise changes the usual way.
-  claim every method { @usual_rides == old @usual_rides }
+  claim every method { @usual_way == old @usual_way }
 
   // She only meets a surprise that her helper has allowed.
   claim every surprise in @waiting { @trip.day.town.surprises.has(surprise) }
@@ -80,7 +80,7 @@ pub fn Practice.new(take day: Day, take outing: Outing, seed: u32) -> Practice {
 
   trip = Trip(day, outing)
   plan = choose(trip, 0)
-  usual_rides = plan.map(way => way.rides())
+  usual_way = if arrives_on_time(trip, plan) { plan } else { none }
   var waiting = copy trip.day.town.surprises, rng = random.new(seed)
   rng.shuffle(edit waiting)
   fitting = plan.map(way => surprises.rides_that_fit(trip, way)) else []
@@ -88,7 +88,7 @@ pub fn Practice.new(take day: Day, take outing: Outing, seed: u32) -> Practice {
   var practice = Practice {
     trip,
     plan,
-    usual_rides,
+    usual_way,
     waiting,
     rides_before_surprise,
     day_at_start: proof_only(old day),
@@ -100,9 +100,9 @@ pub fn Practice.new(take day: Day, take outing: Outing, seed: u32) -> Practice {
 }
 
 pub fn Practice.cards(self) -> List<Card> {
-  claim card.are_cards_of(result, @trip, @usual_rides)
+  claim card.are_cards_of(result, @trip, @usual_way.map(way => way.rides()))
 
-  card.all_of(@trip, @usual_rides)
+  card.all_of(@trip, @usual_way.map(way => way.rides()))
 }
 
 // What to tell her at the end of a trip, if it had a due time.

@@ -375,6 +375,48 @@ fn Player.save_card(edit self) -> Text? {
   Fs.files[name].utf8_lossy()
 }
 
+// Makes the trip in Ely, by the hints once these keys are pressed, and saves the first card.
+fn Player.first_card_after(edit self, keys: Str) -> Text {
+  _ = @press(keys)
+  if @follow_hints().contains(tell_jo) { _ = @press("p\r") }
+  _ = @follow_hints()
+  @save_card() else panic("she didn't arrive")
+}
+
+fn card_after(town: Str, keys: Str, seed: Int = 1) -> Text {
+  var player = Player(town, seed)
+  player.first_card_after(keys)
+}
+
+test "the usual card has its times, and a detour's has none" {
+  town = ely_with_trip("by 9:00")
+  usual = card_after(town, "\r")
+  for line in ["Leave at 8:26.", "Take the 9 to Church at 8:35.", "Be there by 9:00."] {
+    expect usual.contains(line)
+  }
+
+  var player = Player(town)
+  expect player.first_card_after(miss_the_nine) == usual
+  screen = player.press("\t")
+  expect screen.contains("Take the 7 to Market.") and screen.contains("Take the 3 to Church.")
+  expect player.save_card() is some(today) and not today.contains(":")
+
+  untimed = card_after(ely_with_trip("8:26"), miss_the_nine)
+  expect untimed.contains("Take the 9 to Church.") and not untimed.contains(":")
+}
+
+test "a later, delayed or canceled bus doesn't change the usual card's times" {
+  town = ely_with_trip("by 9:00")
+  usual = card_after(town, "\r")
+  var player = Player(town)
+  expect player.first_card_after("{miss_the_nine}w ") == usual
+    and not player.press("").contains("Tab")
+  for seed in 0..12 {
+    expect card_after(town.replace("none", if seed == 0 { "canceled" } else { "late" }), "\r", seed)
+      == usual
+  }
+}
+
 // Plays a trip to its end, with one slip in every few moves for so many turns.
 fn after_playing(take town: Town, outing: Size, slips: Int, edit rng: random.Rng) -> Player {
   var player = Player("")
