@@ -96,10 +96,16 @@ bus 7: 7:04 to 21:04 every 20
   +5 Theater, east
   +8 Market, north
 
-# The trips to practice, and when she sets out.
+# The trips to practice, and when she sets out. If she has to be there
+# by some time, write "8:00 by 9:00". The hints then try to keep her on
+# time, and her card says when to leave and when each bus comes.
+# Write just "by 9:00" to have her start worked out, for the easiest way.
+# She then sets out 5 minutes early. For another number, from 0 to 60,
+# add one line such as "spare minutes: 10".
 trip Home to Swimming Pool: 8:54
 trip Swimming Pool to Home: 11:04
 trip Home to Art Class: 13:34
 trip Art Class to Home: 16:12
 trip Home to Beach Cafe: 10:14
 trip Movies to Home: 21:05
+trip Home to Movies: by 19:00

@@ -1,7 +1,7 @@
 import random
 import ./samples {
-  act_all, bus, choices, ely_with_trip, from_bakery, maple_bay, random_trip, stop, town_from,
-  ways_by_playing,
+  act_all, bus, choices, ely_with_trip, from_bakery, maple_bay, random_trip, ready_outings, stop,
+  town_from, ways_by_playing,
 }
 import ./minutes
 
@@ -24,13 +24,14 @@ fn buses(trip: Trip) -> Text {
 
 test "every trip in the invented town has a way" {
   day = maple_bay()
-  expect day.town.outings.map(outing => buses(Trip(day, outing))) == [
+  expect ready_outings(day.town).map(outing => buses(Trip(day, outing))) == [
     "9:03 12 to Hospital > Sports Field",
     "11:12 12 to Old Mill > Bakery",
     "13:43 21 to College > College",
     "16:17 21 to Old Mill > Bakery",
     "10:23 12 to Hospital > Market > 10:33 7 to Harbor > Fish Dock",
     "21:09 7 to Market > Market > 21:16 12 to Old Mill > Bakery",
+    "18:43 12 to Hospital > Market > 18:53 7 to Harbor > Theater",
   ]
 }
 

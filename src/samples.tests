@@ -1,6 +1,7 @@
 // Towns and trips that several modules' tests use.
 import random
 import ./day { Bus, Day }
+import ./departure
 import ./minutes
 import ./routes { Call, Route, Site }
 import ./streets { Direction }
@@ -13,6 +14,12 @@ pub fn town_from(text: Str) -> Frozen<Town> {
 }
 
 pub fn maple_bay() -> Day { Day { town: town_from(town_file.invented) } }
+
+// A town's trips, each with the start that the list would give it.
+pub fn ready_outings(town: Frozen<Town>) -> List<Outing> {
+  times = departure.times_in(town)
+  town.outings.map(outing => Outing { ..outing, leaves: times.get(outing) else outing.leaves })
+}
 
 // Home is four minutes from Bridge, for the 9, and Mill is three more, for the 7.
 pub const two_bus_ely = """

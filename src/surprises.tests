@@ -1,6 +1,8 @@
 import ./day { Day }
 import ./practice { Practice }
-import ./samples { choices, ely_with_trip, maple_bay, random_town, time, town_from, two_bus_ely }
+import ./samples {
+  choices, ely_with_trip, maple_bay, random_town, ready_outings, time, town_from, two_bus_ely,
+}
 import ./town { Town }
 
 fn allowing(take town: Town, allowed: [Surprise]) -> Day {
@@ -205,9 +207,10 @@ test "only what's allowed goes wrong, once, and the hints still end well" (
     if seed % 2 == 0 { random_town(edit rng) } else { maple_bay().town.into_owned() },
     allowed,
   )
-  var practice = Practice(day, day.town.outings[rng.below(day.town.outings.size)], seed)
+  var practice = Practice(day, ready_outings(day.town)[rng.below(day.town.outings.size)], seed)
   var count = if practice.is_setback { 1 } else { 0 }
   for turn in 0..1000 {
+    if practice.arrival_to_report() is not none { practice.phone_ahead() }
     options = choices(practice.trip)
     slips = turn < 40 and rng.below(8) == 0
     action = if slips {

@@ -18,7 +18,7 @@ fn advice(lines: Str) -> Text {
 test "the invented town is read" {
   town = parse(invented)
   expect town.name == "Maple Bay" and town.helper == Helper { name: "Sam", phone: "555-0142" }
-  expect town.stops.size == 24 and town.places.size == 5 and town.outings.size == 6
+  expect town.stops.size == 24 and town.places.size == 5 and town.outings.size == 7
   expect town.network.routes.map(route => route.sign().words()).join(", ")
     == "12 to Hospital, 12 to Old Mill, 12 to Market, 21 to College, 21 to Old Mill, "
       + "7 to Harbor, 7 to Market"

@@ -405,6 +405,15 @@ test "the usual card has its times, and a detour's has none" {
   expect untimed.contains("Take the 9 to Church.") and not untimed.contains(":")
 }
 
+test "Maple Bay's last trip has a due time" {
+  var player = Player()
+  expect player.press(down.repeat(7)).contains("▶ 18:33  Home to Movies, by 19:00")
+  card = player.first_card_after("\r")
+  expect player.press("").contains("You arrived at 18:58, on time.")
+  expect card.contains("Take the 12 to Hospital at 18:43.")
+    and card.contains("Take the 7 to Harbor at 18:53.")
+}
+
 test "a later, delayed or canceled bus doesn't change the usual card's times" {
   town = ely_with_trip("by 9:00")
   usual = card_after(town, "\r")
