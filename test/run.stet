@@ -10,6 +10,7 @@ import extra/tui
 const blocks = 20
 const block_size = 4
 const edge = blocks * block_size
+const due_trips = 50
 
 fn square(column: Int, row: Int) -> Text {
   first = if column < 26 { "" } else { "{Char('A' + u8(column / 26 - 1))}" }
@@ -39,7 +40,7 @@ fn city() -> Text {
     text.add(route("A{road}", down, "west") + route("A{road}", down.reversed(), "east"))
   }
 
-  text + """
+  text.add("""
     street Island Road: ZA999 ZZ999
     place Island: ZZ999 north
     place Home: {square(2, 0)} north
@@ -48,7 +49,10 @@ fn city() -> Text {
     trip Home to Island: 8:00
     place Hostel: {square(1, 0)} south
     trip Hostel to Island: 0:00
-    """
+    trip Island to Work: by 23:00
+    """)
+  for minute in 0..due_trips { text.add("\ntrip Home to Work: by 12:{minute.zero_pad(2)}") }
+  text
 }
 
 fn shown(screen: tui.Pane) -> Text { screen.frame(0).text() }
@@ -80,6 +84,23 @@ const keys_for_hints: List<(Text, Text)> = [
   ("Get on the", "a"),
 ]
 
+fn follow_hints(terminal: net.Conn, edit screen: tui.Pane) {
+  while not shown(screen).contains("You made it to Work!") {
+    (_, key) = keys_for_hints.first_where(((words, _)) => shown(screen).contains(words))
+      else panic("there's no hint in {shown(screen)}")
+    press(terminal, edit screen, key)
+  }
+}
+
+// The program searches the city for each due time as it starts. If it did so at each key too, ten
+// keys would take longer than that, on a machine of any speed.
+fn press_ten_times(terminal: net.Conn, edit screen: tui.Pane, key: Str, time_to_start: Duration) {
+  start = Clock.monotonic()
+  for _ in 0..10 { press(terminal, edit screen, key) }
+  took = Clock.monotonic() - start
+  if took > time_to_start { panic("ten keys took {took} on {shown(screen)}") }
+}
+
 // Each of its two rides has to count up through the stops of one road.
 fn check_card(card: Str) {
   rides = card.split_text("Take the").list()[1..]
@@ -107,17 +128,14 @@ fn main() {
     input_permit: exec.any_input(),
   }
 
+  start = Clock.monotonic()
   :started(child) = exec.start("{program} city.txt", options) else panic("it didn't start")
   terminal = Exec.stream(child, :input) else panic("it has no terminal")
   var screen = tui.Pane.new(80, 24, 0)
   press(terminal, edit screen, "", "Which trip")
+  time_to_start = Clock.monotonic() - start
   press(terminal, edit screen, "\r", "You are at Home")
-  while not shown(screen).contains("You made it to Work!") {
-    (_, key) = keys_for_hints.first_where(((words, _)) => shown(screen).contains(words))
-      else panic("there's no hint in {shown(screen)}")
-    press(terminal, edit screen, key)
-  }
-
+  follow_hints(terminal, edit screen)
   press(terminal, edit screen, "s", "card-1.txt")
   check_card(io.read_text("pocket-cards/card-1.txt"))
 
@@ -127,8 +145,18 @@ fn main() {
   // That search mustn't be made again for each minute of a five-hour wait.
   press(terminal, edit screen, "q\r\x1b[B\r", "Time 0:00")
   press(terminal, edit screen, "w", "Time 5:00")
-  press(terminal, edit screen, "q\rhe", "1,600 stops, 80 bus routes")
-  press(terminal, edit screen, "x", "Line 1:")
+
+  press(terminal, edit screen, "q\r\x1b[B\r", "no way to get from Island to Work by 23:00")
+  press_ten_times(terminal, edit screen, "\x1b[B", time_to_start)
+  press(terminal, edit screen, "\r", "Be there by 12:09")
+  follow_hints(terminal, edit screen)
+  if not shown(screen).contains("on time.") { panic("she's late: {shown(screen)}") }
+  press(terminal, edit screen, "s", "card-2.txt")
+  check_card(io.read_text("pocket-cards/card-2.txt"))
+
+  press(terminal, edit screen, "\rhe", "1,600 stops, 80 bus routes")
+  press_ten_times(terminal, edit screen, "\r", time_to_start)
+  press(terminal, edit screen, "x", "Line 11:")
   press(terminal, edit screen, "\x03yq", "Which trip")
   terminal.add("q".bytes)
 
