@@ -6,6 +6,7 @@ import ./day { Bus, Day }
 import ./plan {
   Leg, Move, Plan, Point, Whereabouts, has_no_way_by, is_possible, is_way, leg_from, point_of,
 }
+import ./routes { Route }
 import ./streets { Direction, Spot }
 import ./trip { Trip }
 
@@ -59,7 +60,7 @@ pub fn search(trip: Trip, walked: Size = 0, deadline: Int? = none) -> Plan? {
   while leads.pop(comes_first) is some(lead) {
     invariant is_tree(day, start, nodes)
     invariant are_reached(day, nodes, costs)
-    invariant leaves_nothing_out(day, start, goal, nodes, leads.items())
+    invariant leaves_nothing_out(day, start, goal, deadline, nodes, leads.items())
 
     point = if lead.node is some(index) { nodes[index].leg.to } else { start }
     if point.place is :on_foot(_) and deadline is some(last) and point.time > last { continue }
@@ -70,7 +71,7 @@ pub fn search(trip: Trip, walked: Size = 0, deadline: Int? = none) -> Plan? {
     moves = moves_from(day, pickups, point)
     for tried, move in moves {
       invariant are_reached(day, nodes, costs)
-      invariant leaves_nothing_out(day, start, goal, nodes, leads.items() + [lead])
+      invariant leaves_nothing_out(day, start, goal, deadline, nodes, leads.items() + [lead])
       invariant every leg: Leg {
         if leg.from == point and is_possible(day, leg) and moves[..tried].has(leg.move) {
           is_reached(day, nodes, leg.to)
@@ -93,18 +94,18 @@ pub fn search(trip: Trip, walked: Size = 0, deadline: Int? = none) -> Plan? {
       is_covered(day, nodes, moves, leg)
     }
 
-    prove is_explored(day, nodes, goal, point)
+    prove is_explored(day, nodes, goal, deadline, point)
   }
 
-  prove leaves_nothing_out(day, start, goal, nodes, [])
+  prove leaves_nothing_out(day, start, goal, deadline, nodes, [])
   prove every time: Int {
     every plan: Plan {
       if time >= start.time and is_way(day, Point { ..start, time }, plan.legs, plan.end) {
-        plan.end.place != :on_foot(goal)
+        plan.end.place != :on_foot(goal) or is_too_late(day, deadline, plan.end)
       }
     }
   } by {
-    no_way_out(day, start, goal, nodes, Point { ..start, time }, plan.legs, plan.end)
+    no_way_out(day, start, goal, deadline, nodes, Point { ..start, time }, plan.legs, plan.end)
   }
 
   none

@@ -2,6 +2,7 @@
 //
 // When it gives up, each leg from a point that it has reached leads to another that it has reached,
 // or to one that's no better. So no way leaves those points, and none of them is her goal.
+// With a deadline, a way may also leave them by being too late, and then it stays too late.
 part of planner
 
 // Every move that can be made from `other` can be made from `one`, and ends no later. On a bus
@@ -21,8 +22,40 @@ spec fn is_reached(day: Day, nodes: [Node], point: Point) -> Bool {
   any node in nodes { is_no_worse(day, node.leg.to, point) }
 }
 
-// The search has tried all that can be done from this point, which isn't the goal.
-spec fn is_explored(day: Day, nodes: [Node], goal: Spot, point: Point) -> Bool {
+// It's past the deadline, or will be wherever she gets off.
+spec fn is_too_late(day: Day, deadline: Int?, point: Point) -> Bool {
+  last = deadline else return false
+  :aboard(bus, next) = point.place else return point.time > last
+  route = day.town.network.routes.get(bus.route) else return false
+  every call in next..route.calls.size {
+    bus.start + route.calls[call].offset + day.lateness(bus) > last
+  }
+}
+
+proof fn stays_too_late(day: Day, deadline: Int?, leg: Leg) {
+  require is_possible(day, leg), is_too_late(day, deadline, leg.from)
+  claim is_too_late(day, deadline, leg.to)
+
+  :board(bus, on) = leg.move else return
+  route = day.town.network.routes[bus.route]
+  prove every call in on..route.calls.size {
+    route.calls[on].offset <= route.calls[call].offset
+  } by {
+    calls_are_in_order(route, on, call)
+  }
+}
+
+proof fn calls_are_in_order(route: Route, earlier: Int, later: Int) {
+  require 0 <= earlier <= later < route.calls.size
+  claim route.calls[earlier].offset <= route.calls[later].offset
+
+  if earlier < later { calls_are_in_order(route, earlier, later - 1) }
+}
+
+// The search has tried all that can be done from this point, which isn't the goal, or else she's on
+// foot and too late.
+spec fn is_explored(day: Day, nodes: [Node], goal: Spot, deadline: Int?, point: Point) -> Bool {
+  if point.place is :on_foot(_) and is_too_late(day, deadline, point) { return true }
   point.place != :on_foot(goal) and every leg: Leg {
     if leg.from == point and is_possible(day, leg) { is_reached(day, nodes, leg.to) }
   }
@@ -37,12 +70,14 @@ spec fn leaves_nothing_out(
   day: Day,
   start: Point,
   goal: Spot,
+  deadline: Int?,
   nodes: [Node],
   leads: [Lead],
 ) -> Bool {
-  (is_waiting(leads, none) or is_explored(day, nodes, goal, start)) and every index, node in nodes {
-    is_waiting(leads, index) or is_explored(day, nodes, goal, node.leg.to)
-  }
+  (is_waiting(leads, none) or is_explored(day, nodes, goal, deadline, start))
+    and every index, node in nodes {
+      is_waiting(leads, index) or is_explored(day, nodes, goal, deadline, node.leg.to)
+    }
 }
 
 // A cost is only known for a place that has been reached at that cost.
@@ -111,12 +146,17 @@ spec fn lists_pickups(day: Day, pickups: Map<Spot, List<Pickup>>, routes: Int, c
 }
 
 // A leg from a point that's no better than an explored one ends at a point that has been reached.
-proof fn stays_inside(day: Day, nodes: [Node], goal: Spot, point: Point, leg: Leg) {
-  require is_explored(day, nodes, goal, point),
+proof fn stays_inside(day: Day, nodes: [Node], goal: Spot, deadline: Int?, point: Point, leg: Leg) {
+  require is_explored(day, nodes, goal, deadline, point),
     is_no_worse(day, point, leg.from),
     is_possible(day, leg)
 
-  claim is_reached(day, nodes, leg.to)
+  claim is_reached(day, nodes, leg.to) or is_too_late(day, deadline, leg.to)
+
+  if is_too_late(day, deadline, leg.from) {
+    stays_too_late(day, deadline, leg)
+    return
+  }
 
   to = match (point.place, leg.move, leg.to.place) {
     (_, :walk(_), _) => Point {
@@ -140,25 +180,30 @@ proof fn no_way_out(
   day: Day,
   start: Point,
   goal: Spot,
+  deadline: Int?,
   nodes: [Node],
   later: Point,
   legs: [Leg],
   end: Point,
 ) {
-  require leaves_nothing_out(day, start, goal, nodes, []),
+  require leaves_nothing_out(day, start, goal, deadline, nodes, []),
     is_no_worse(day, start, later),
     is_way(day, later, legs, end)
 
-  claim is_no_worse(day, start, end) or is_reached(day, nodes, end)
-  claim end.place != :on_foot(goal)
+  claim is_no_worse(day, start, end)
+    or is_reached(day, nodes, end)
+    or is_too_late(day, deadline, end)
+  claim end.place != :on_foot(goal) or is_too_late(day, deadline, end)
 
   last = legs.last() else return
-  no_way_out(day, start, goal, nodes, later, legs[..legs.size - 1], last.from)
-  if nodes.first_where(node => is_no_worse(day, node.leg.to, last.from)) is some(node) {
-    stays_inside(day, nodes, goal, node.leg.to, last)
+  no_way_out(day, start, goal, deadline, nodes, later, legs[..legs.size - 1], last.from)
+  if is_too_late(day, deadline, last.from) {
+    stays_too_late(day, deadline, last)
+  } else if nodes.first_where(node => is_no_worse(day, node.leg.to, last.from)) is some(node) {
+    stays_inside(day, nodes, goal, deadline, node.leg.to, last)
   } else {
     // Otherwise the leg begins at the start, as late or later.
-    stays_inside(day, nodes, goal, start, last)
+    stays_inside(day, nodes, goal, deadline, start, last)
   }
 }
 

@@ -296,11 +296,12 @@ pub fn Practice.act(edit self, action: Action) uses nothing {
   if @plan is none and not (earlier is none and action is :wait) {
     walked = @walked
     (@plan, @walked) = replan(@trip, walked)
+    is_newly_late = arrives_on_time(@trip, earlier) and not arrives_on_time(@trip, @plan)
 
     // A way that takes a fresh walk is a setback, however soon it gets her there.
     if earlier is some(way)
         and (@walked != walked or is_worse(@plan, way, outcome))
-        and name_mistake(@trip, way, outcome) is some(mistake) {
+        and name_mistake(@trip, way, outcome, is_newly_late) is some(mistake) {
       @news = "{mistake} That's okay. The hint says what to do now."
       @is_setback = true
       @shows_hints = true
@@ -386,6 +387,7 @@ fn Practice.spring_surprise(edit self) {
     @is_out_of_time() and @is_setback and @shows_hints
   }
 
+  claim if old @walked == 0 and (old self).is_out_of_time() { @is_on_time() or @is_out_of_time() }
   claim if @met == old @met {
     @plan == old @plan and @is_setback == old @is_setback and identical(@trip, old @trip)
   }
@@ -411,7 +413,7 @@ fn Practice.spring_surprise(edit self) {
 
         // If she was late already and still has her buses, she has lost nothing that would allow a
         // longer walk.
-        if not @is_on_time() and retrace(@trip, @walked, way, 0) is not none {
+        if not arrives_on_time(@trip, way) and retrace(@trip, @walked, way, 0) is not none {
           @plan = choose(@trip, @walked)
         } else {
           (@plan, @walked) = replan(@trip, @walked)
@@ -472,7 +474,7 @@ fn is_worse(now: Plan?, before: Plan, outcome: Outcome) -> Bool {
 
 // Returns none if she could still do as well as before. The hints may then have gone over to a
 // later way just because it's easier from here.
-fn name_mistake(trip: Trip, before: Plan, outcome: Outcome) -> Str? {
+fn name_mistake(trip: Trip, before: Plan, outcome: Outcome, is_newly_late: Bool) -> Str? {
   match outcome {
     :boarded => "This isn't the bus that you wanted."
     :rang | :passed_stop | :stopped => "You have gone past your stop."
@@ -481,7 +483,7 @@ fn name_mistake(trip: Trip, before: Plan, outcome: Outcome) -> Str? {
     :waited if before.bus_count() == 0 => "You have waited too long to walk there on time."
     :waited => "There isn't time to catch your bus now."
     :walked(_) => match steps_to_keep_up(trip, before) {
-      some(steps) if steps <= trip.day.town.longest_walk => none
+      some(steps) if steps <= trip.day.town.longest_walk and not is_newly_late => none
       none if before.bus_count() > 0 => "There isn't time to catch your bus now."
       else => "That isn't the way."
     }
