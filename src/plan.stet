@@ -105,14 +105,41 @@ pub fn Plan.next_boarding(self) -> Leg? { @legs.first_where(leg => leg.move is :
 
 // The rides that begin and end within the plan.
 pub fn Plan.rides(self) -> List<Ride> {
+  claim if leaves_each_bus(@legs) { are_rides_of(result, @legs) }
+
   var rides = List<Ride>()
   for index in 1..@legs.size {
+    invariant if leaves_each_bus(@legs) { lists_rides(rides, @legs, index - 1) }
+
     if (@legs[index - 1].move, @legs[index].move) is (:board(bus, on), :get_off(off)) {
       rides.push(Ride { bus, on, off })
     }
   }
 
   rides
+}
+
+pub spec fn leaves_each_bus(legs: [Leg]) -> Bool {
+  every index, leg in legs {
+    if leg.move is :board(_, _) { legs.get(index + 1)?.move is some(:get_off(_)) }
+  }
+}
+
+// There's a ride for each time that the legs board a bus, in order, and it ends where they get off.
+pub spec fn are_rides_of(rides: [Ride], legs: [Leg]) -> Bool { lists_rides(rides, legs, legs.size) }
+
+spec fn lists_rides(rides: [Ride], legs: [Leg], done: Int) -> Bool {
+  0 <= done <= legs.size and rides.size == boardings_before(legs, done) and every index in 0..done {
+    if legs[index].move is :board(bus, on) {
+      legs.get(index + 1)?.move is some(:get_off(off))
+        and rides.get(boardings_before(legs, index)) == Ride { bus, on, off }
+    }
+  }
+}
+
+pub spec fn boardings_before(legs: [Leg], index: Int) -> Int {
+  if index < 0 or index > legs.size { return 0 }
+  legs[..index].count(leg => leg.move is :board(_, _))
 }
 
 // Returns none if the move can't be made from there.

@@ -4,7 +4,9 @@ import ./card { Card }
 import ./day { Arrival, Bus, Day }
 import ./hints { Hint }
 import ./minutes
-import ./plan { Plan, can_rejoin, has_no_way_by, is_stranded, point_of, retrace }
+import ./plan {
+  Plan, Point, boardings_before, is_way, can_rejoin, has_no_way_by, is_stranded, point_of, retrace,
+}
 import ./planner
 import ./streets { Spot }
 import ./surprises
@@ -51,6 +53,9 @@ pub type Practice {
 
   // She never has to say twice that she'll be late.
   claim every method { @has_phoned_ahead or not old @has_phoned_ahead }
+
+  // The usual way starts when she sets out and is on time, on the day as it began.
+  claim if @usual_way is some(way) { is_whole_trip(@day_at_start, @trip.outing, way) }
 
   // No mistake or surprise changes the usual way.
   claim every method { @usual_way == old @usual_way }
@@ -102,7 +107,35 @@ pub fn Practice.new(take day: Day, take outing: Outing, seed: u32) -> Practice {
 pub fn Practice.cards(self) -> List<Card> {
   claim card.are_cards_of(result, @trip, @usual_way.map(way => way.rides()))
 
+  // If she keeps to a card's times and nothing goes wrong, she catches each bus and is on time.
+  claim every shown in result {
+    if shown.shows_times and @day_at_start.troubles.is_empty() {
+      @usual_way is some(way)
+        and is_whole_trip(@day_at_start, shown.outing, way)
+        and has_times_of(shown, way)
+    }
+  }
+
   card.all_of(@trip, @usual_way.map(way => way.rides()))
+}
+
+spec fn is_whole_trip(day: Day, outing: Outing, way: Plan) -> Bool {
+  outing.leaves is some(time)
+    and is_way(day, Point { place: :on_foot(outing.from.spot), time }, way.legs, way.end)
+    and way.end.place == :on_foot(outing.to.spot)
+    and not (outing.due is some(due) and way.end.time > due)
+}
+
+// The card has just the way's buses, each with the stop and the minute at which the way boards it.
+spec fn has_times_of(shown: Card, way: Plan) -> Bool {
+  shown.parts.size == boardings_before(way.legs, way.legs.size) and every index, leg in way.legs {
+    if leg.move is :board(_, _) {
+      shown.parts.get(boardings_before(way.legs, index)) is some(part)
+        and part.time == leg.to.time
+        and part.stops.first() is some(stop)
+        and leg.from.place == :on_foot(stop.spot)
+    }
+  }
 }
 
 // What to tell her at the end of a trip, if it had a due time.
@@ -239,6 +272,11 @@ pub fn Practice.act(edit self, action: Action) uses nothing {
 
   claim @walked == count
     or (@has_fresh_walk(count) and old @plan is not none and (action is :wait or @met != old @met))
+
+  // If she was late already, a wait does so only if she can no longer keep to her way.
+  claim if @walked != count and @met == old @met and not (old self).is_on_time() {
+    old @plan is some(way) and retrace(@trip, old @walked, way, 0) is none
+  }
 
   // The hints give up being on time only when they have to, and she's always told.
   claim if (old self).is_on_time() and not @is_on_time() {
@@ -385,6 +423,10 @@ fn Practice.spring_surprise(edit self) {
     or (@has_fresh_walk(old @walked) and old @plan is not none and @met != old @met)
   claim if (old self).is_on_time() and not @is_on_time() {
     @is_out_of_time() and @is_setback and @shows_hints
+  }
+
+  claim if @walked != old @walked and not (old self).is_on_time() {
+    old @plan is some(way) and retrace(@trip, old @walked, way, 0) is none
   }
 
   claim if old @walked == 0 and (old self).is_out_of_time() { @is_on_time() or @is_out_of_time() }
