@@ -6,7 +6,6 @@ import ./day { Bus, Day }
 import ./plan {
   Leg, Move, Plan, Point, Whereabouts, has_no_way_by, is_possible, is_way, leg_from, point_of,
 }
-import ./routes { Route }
 import ./streets { Direction, Spot }
 import ./trip { Trip }
 

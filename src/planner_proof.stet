@@ -35,21 +35,6 @@ spec fn is_too_late(day: Day, deadline: Int?, point: Point) -> Bool {
 proof fn stays_too_late(day: Day, deadline: Int?, leg: Leg) {
   require is_possible(day, leg), is_too_late(day, deadline, leg.from)
   claim is_too_late(day, deadline, leg.to)
-
-  :board(bus, on) = leg.move else return
-  route = day.town.network.routes[bus.route]
-  prove every call in on..route.calls.size {
-    route.calls[on].offset <= route.calls[call].offset
-  } by {
-    calls_are_in_order(route, on, call)
-  }
-}
-
-proof fn calls_are_in_order(route: Route, earlier: Int, later: Int) {
-  require 0 <= earlier <= later < route.calls.size
-  claim route.calls[earlier].offset <= route.calls[later].offset
-
-  if earlier < later { calls_are_in_order(route, earlier, later - 1) }
 }
 
 // The search has tried all that can be done from this point, which isn't the goal, or else she's on
@@ -198,6 +183,7 @@ proof fn no_way_out(
   last = legs.last() else return
   no_way_out(day, start, goal, deadline, nodes, later, legs[..legs.size - 1], last.from)
   if is_too_late(day, deadline, last.from) {
+    // No leg turns the clock back, so the search needn't have followed this one.
     stays_too_late(day, deadline, last)
   } else if nodes.first_where(node => is_no_worse(day, node.leg.to, last.from)) is some(node) {
     stays_inside(day, nodes, goal, deadline, node.leg.to, last)

@@ -273,7 +273,7 @@ pub fn Practice.act(edit self, action: Action) uses nothing {
   claim @walked == count
     or (@has_fresh_walk(count) and old @plan is not none and (action is :wait or @met != old @met))
 
-  // If she was late already, a wait does so only if she can no longer keep to her way.
+  // If she was late already, a wait starts it again only if she can no longer keep to her way.
   claim if @walked != count and @met == old @met and not (old self).is_on_time() {
     old @plan is some(way) and retrace(@trip, old @walked, way, 0) is none
   }
@@ -349,14 +349,6 @@ pub fn Practice.act(edit self, action: Action) uses nothing {
   prove if is_hinted {
     not @is_setback and earlier is some(before) and @plan is some(now) and now.end == before.end
   }
-
-  prove if is_hinted and earlier is some(before) and @plan is some(now) {
-    now.legs.size < before.legs.size
-      or (now.legs.size == before.legs.size
-        and 0 <= keys_left(@trip, now) < keys_left(old @trip, before))
-  }
-
-  prove @walked == count or (@has_fresh_walk(count) and earlier is not none and action is :wait)
 
   // One setback at a time is enough.
   if not @is_setback { @spring_surprise() }
