@@ -21,7 +21,7 @@ It needs a window of at least 80 by 24. Each screen lists its keys along the bot
 | A, B, C | Get on that bus. If there are more than three, Tab shows the others |
 | R, G | Ring the bell, and get off |
 | H | Hide or show the hints. They come back after a mistake |
-| P | Phone your helper |
+| P | Phone your helper: for help, or to say that you'll be late when the hint asks you to |
 | S | At the end, save the card that's showing in the folder pocket-cards |
 | Tab | At the end, if you came another way, switch between the usual way's card and today's |
 
@@ -47,6 +47,12 @@ Ctrl-S saves. The file is plain text, so any other editor will do too. This is a
       +6 Church, south
     trip Home to Work: 8:00
 
+A trip to a shift or a class can have a due time, as in `trip Home to Work: 8:00 by 9:00`. The hints
+then keep her on time if any way will, and ask her to phone ahead if none will. Her card says when to
+leave and when each bus comes. With just `by 9:00`, the program finds the easiest way that's on time,
+and has her set out five minutes early for it. `spare minutes: 10` changes that, to anything from 0
+to 60. A trip that can't be on time is listed with "no way in time", and doesn't start.
+
 Another program's edit reaches the trips only at the next save or start. If the file is moved away
 while the program runs, the editor and the boxes start from the text of the town that's running, as
 it was last read or saved, and the next save writes the file again.
@@ -61,10 +67,16 @@ she walks need to be to scale, since the buses keep to their timetables.
   stop no sooner than she can get there. The step that a hint gives is never refused. Unless a
   surprise comes, it's no setback, brings her nearer and keeps the same time of arrival.
 - **Calling her helper.** Until she arrives there's always a next step, unless no way is left that
-  day, even with a fresh longest walk from where she stands. Only then is the step to phone.
+  day, even with a fresh longest walk from where she stands. Only then is the step to phone for help.
+  It's to phone ahead exactly when the hints' way is late and she hasn't yet done so. That call
+  changes nothing in her trip or her way.
+- **Being on time.** The first hint's way is on time if any is. The hints go from a way that's on
+  time to one that isn't, or to none, only if no way is on time even with a fresh longest walk from
+  where she stands. That's always a setback, which brings the hints back.
 - **The longest walk.** The hints never lead her further at a stretch than the helper allows. A bus
   or a step of her own starts the count again. A wait or a surprise does so only if she had a way, and
-  the minutes that she has walked would now leave her none. That's always shown as a setback.
+  the minutes that she has walked would now leave her none, or would make her late when a fresh walk
+  doesn't. That's always shown as a setback.
 - **Buses at a stop.** Its list has every bus that's really coming and no other, the earliest first.
   Those that she can choose from are just the ones that are there in that minute, and if they don't
   all fit, each look further brings the next few. The hint's bus is among them, and is the first
@@ -78,6 +90,10 @@ she walks need to be to scale, since the buses keep to their timetables.
   order, with just that ride's stops, in order. If there's a usual way with other stops, its card
   comes first, and holds its rides likewise. Otherwise there's just today's. Each names her trip and
   her helper, and no mistake or surprise changes the usual way. Finding that way is only tested.
+- **A card's times.** Only the usual way's card has times, and only with a due time. It then has that
+  way's signs, even if it's the only card. Its stops and times for getting on are those of a way that
+  starts when she sets out, catches each bus and is on time, on a day when nothing goes wrong. If two
+  buses with one sign come in the same minute, the time doesn't tell her which is hers.
 - **Time.** Drawing the screen changes nothing in her trip unless a key was pressed. The clock never
   runs backward. A step or a wait takes a minute, a ride takes as long as the bus does, and a move
   that's refused changes nothing in the trip. W never lets a bus come and go. It ends when a bus is
@@ -97,8 +113,14 @@ the program runs.
 
 - That the hints' way is the easiest, and that what the proofs call a way leaves out nothing that
   she could do. The search is compared with trying every key, in random towns.
+- When she sets out for a due time, and which trips have no way in time. The start is compared with
+  trying every key from every start, and the list has to follow each save.
+- That once she's late, the hints go back to being on time if the count of her walk allows it.
+- That keeping to a card's printed times gets her there on time, and what the last screen says of her
+  arrival and her call.
 - That each key makes the move that it should, and that the key below a sign boards that bus.
-- The words of the news and of the hints, apart from "Get on the …" and "Press P to call …".
+- The words of the news and of the hints, apart from "Get on the …", "Press P to call …" and "Press P
+  to tell …".
 - What counts as a mistake when she leaves the hints' way, and that she's told that she has lost her
   bus only when she can't walk to its stop in time.
 - That the usual way's card is the one that following the hints with no surprise would make, that Tab
@@ -115,4 +137,5 @@ the program runs.
 - That saving never replaces another program's edit without a warning, and that a crash or a failing
   disk leaves the old town or the new one, and keeps her cards.
 
-test/run.stet drives the built program across a city of 1,600 stops.
+test/run.stet drives the built program across a city of 1,600 stops, with 50 trips that have due times.
+Each of those takes one search, of some 15 ms there, at the start and when a changed town is saved.
