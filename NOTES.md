@@ -1,14 +1,13 @@
 # Notes
 
 ## Open questions
-- Rules 2 and 8 clash in one case. She's already late, and the steps of the late way happen to bring
-  her within a fresh longest walk of a bus that's on time. Sending her there would lead her further
-  at a stretch than the helper allows, with nothing lost, so rule 2 wins and the hints keep to the
-  late way. They take that bus as soon as she loses her own or takes a step of her own. Should they
-  offer the longer walk?
-- Two buses with one sign can be at her stop in the same minute, if a town gives that sign two
-  timetables with different running times. The card's time doesn't say which is hers, and the slower
-  may be late. Should such a town be refused, or the card warn of it, as it does of a loop?
+- The change minutes clash with rules 2 and 8 when every way that's left, or every way that's on
+  time, has a change that's too quick. Those rules win: the hints take the easiest such way, as if
+  there were no setting, and her start and her card go by it. Should the hint or the card warn her
+  that the change is quick?
+- After she loses her bus, a fresh longest walk might reach a way that has the change minutes, where
+  the old count leaves only one that hasn't. The hints keep to the old count. Would the longer walk
+  be better than the quick change?
 
 ## Rules that must always hold
 1. A hint never sends me to a bus that I can't reach in time, or that won't let me on.
@@ -24,6 +23,7 @@
 8. The hints give up getting me there on time only when no way is on time, even with a fresh longest
    walk from where I stand.
 9. If I keep to my card's times and nothing goes wrong, I catch each of its buses and arrive on time.
+10. The change minutes never stop me from getting on a bus that's at my stop.
 
 ## Other rules
 - Each step, to the next square or across a road, takes a minute. So does Space. Getting on, ringing,
@@ -35,9 +35,16 @@
   If several have the hint's sign, as on a route with a loop, hers is the first, and the hint says so.
 - The easiest way is the one with the least sum of its time, its minutes of walking, and ten minutes
   for each bus. The hints keep to a way until she leaves it or falls behind.
+- She has the change minutes if she gets to her next bus's stop at least that long before the bus
+  really does, so a walk between stops doesn't count. Only a bus that follows a ride that's still
+  ahead, or that she's on, needs them. If the hints choose while she's on foot, her next bus doesn't.
+- Wherever the hints choose the easiest way, it's the easiest that has the change minutes at each
+  change, if there is one. Being on time and the count of her walk both come before those minutes.
+  Using them up on a way that's already chosen is no mistake, and doesn't change the way.
 - It counts as a mistake only if it makes her later, adds a bus or leaves no way. A step never does
   while she could still walk to her bus in time and within the longest walk, even if the hints go
-  over to a later bus that's easier from there.
+  over to a later bus that's easier from there. Later goes by the hints' new way, so another bus that
+  leaves too little time for her change can be a mistake.
 - The longest walk is ten minutes unless the helper says otherwise. It limits just the hints, and is
   counted from where she last took a step of her own or got off a bus. A wait isn't a rest.
 - When she loses her bus or her connection, by a mistake or a surprise, and the minutes that she has
@@ -49,12 +56,14 @@
 - With only a due time, her start is that of the easiest way that's on time, with no surprise and
   with its time counted up to the due time. Ties go to the later start. She sets out the spare
   minutes before that, but not before 0:00. If they let her catch an earlier bus, the hints may
-  take it, and it's then the usual way.
+  take it, and it's then the usual way. Only ways that have the change minutes count, unless none
+  of those is on time from any start.
 - A trip with no way in time is no mistake in the town. It doesn't start, and saving in the editor
   names it among the trips that can't be made.
 - With a due time, the hints choose the easiest way that's on time within the count of her walk. If
   she has just lost her bus or her way of being on time, one that's on time with a fresh walk comes
   next, and is a setback. If none is on time, they choose as they do with no due time.
+- Once she's late, the late way's own steps never earn a fresh walk, even to a bus that's on time.
 - Losing the last way that's on time is always a setback, even by waiting on the final walk.
 - While the hints' way is late, the hint is to say so on the phone, until she has done it once. That
   call takes no time, the trip goes on, and she can move without making it. At any other time, or
@@ -74,11 +83,16 @@
 - With a due time, the usual way's card says when to leave, when each bus comes and when to be there.
   Its signs and times are the usual way's, from the timetable, whichever buses she took today. Any
   other card has no times.
+- If another timetable with her bus's sign picks up at her stop in the same minute, a card with times
+  says, right below that bus, "Ask the driver if this bus gets to Market at 8:10.", with where and
+  when she gets off. It does so even if both buses would get there together, and whatever went wrong
+  today. A bus that ends its route at her stop doesn't count.
 - A town has one timetable, which doesn't repeat the next day. Buses start between 0:00 and 23:59,
   squares run from A1 to ZZ999, and neither a route nor a walk can take over a day.
 - Two routes with one sign must have the same stops, or the town is refused.
-- A second line for `town`, `helper`, `longest walk`, `spare minutes` or `surprises` is a mistake,
-  even if the two agree. The message names the setting and both lines.
+- `change minutes` takes 0 to 15, and is 0 if it's left out.
+- A second line for `town`, `helper`, `longest walk`, `spare minutes`, `change minutes` or
+  `surprises` is a mistake, even if the two agree. The message names the setting and both lines.
 - Below a bus, a direction after the last comma is the side of the road. So a stop's name that ends
   in a comma and a direction, in any letter case, is a mistake. The message suggests the name without
   that comma.
