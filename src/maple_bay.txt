@@ -7,6 +7,11 @@ helper: Sam, 555-0142
 # The most minutes that a hint may ask her to walk at a stretch.
 longest walk: 8
 
+# If she needs a moment to settle when she changes buses, add one line
+# such as "change minutes: 3", from 0 to 15. The hints then get her to the
+# next stop that long before its bus. They use a quicker change only if
+# nothing else gets her there, or gets her there on time.
+
 # Any of: late, canceled, full, together, closed, display.
 surprises: none
 

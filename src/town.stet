@@ -33,6 +33,8 @@ pub data Town {
   longest_walk: Size = 10,
   // How much sooner than she has to she sets out, on a trip that has only a due time.
   spare_minutes: Size = 5,
+  // How long the hints try to have her at a stop before its bus, when she changes buses.
+  change_minutes: Size = 0,
   // The surprises that the helper allows.
   surprises: List<Surprise> = [],
   streets: Streets = Streets.new(),

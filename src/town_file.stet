@@ -14,23 +14,24 @@ pub fn Problem.words(self) -> Text { "Line {@line_number}, \"{@line}\": {@advice
 
 // Entries are read in this order, whatever their order in the text, as each kind may refer to the
 // kinds above it.
-table Kind      | word: Str       | is_named: Bool | example: Str {
-  town          | "town"          | false          | "town: Maple Bay"
-  helper        | "helper"        | false          | "helper: Sam, 555-0142"
-  longest_walk  | "longest walk"  | false          | "longest walk: 10"
-  spare_minutes | "spare minutes" | false          | "spare minutes: 5"
-  surprises     | "surprises"     | false          | "surprises: late, full"
-  street        | "street"        | true           | "street High Street: A4 X4"
-  crossing      | "crossing"      | false          | "crossing: G4 I4"
-  stop          | "stop"          | true           | "stop Library: I4 north"
-  place         | "place"         | true           | "place Home: D2 east"
-  bus           | "bus"           | true           | "bus 12: 7:00 to 21:00 every 20, 21:45"
-  trip          | "trip"          | true           | "trip Home to Pool: 8:55"
+table Kind       | word: Str        | is_named: Bool | example: Str {
+  town           | "town"           | false          | "town: Maple Bay"
+  helper         | "helper"         | false          | "helper: Sam, 555-0142"
+  longest_walk   | "longest walk"   | false          | "longest walk: 10"
+  spare_minutes  | "spare minutes"  | false          | "spare minutes: 5"
+  change_minutes | "change minutes" | false          | "change minutes: 3"
+  surprises      | "surprises"      | false          | "surprises: late, full"
+  street         | "street"         | true           | "street High Street: A4 X4"
+  crossing       | "crossing"       | false          | "crossing: G4 I4"
+  stop           | "stop"           | true           | "stop Library: I4 north"
+  place          | "place"          | true           | "place Home: D2 east"
+  bus            | "bus"            | true           | "bus 12: 7:00 to 21:00 every 20, 21:45"
+  trip           | "trip"           | true           | "trip Home to Pool: 8:55"
 }
 
 // A town has at most one line for each setting.
 fn Kind.is_setting(self) -> Bool {
-  self is :town | :helper | :longest_walk | :spare_minutes | :surprises
+  self is :town | :helper | :longest_walk | :spare_minutes | :change_minutes | :surprises
 }
 
 type Line { number: Int, text: Text }
@@ -140,6 +141,7 @@ fn add_entry(edit town: Town, edit stop_names: StopNames, entry: Entry) {
     :helper => town.helper = read_helper(entry)
     :longest_walk => town.longest_walk = read_longest_walk(entry)
     :spare_minutes => town.spare_minutes = read_spare_minutes(entry)
+    :change_minutes => town.change_minutes = read_change_minutes(entry)
     :surprises => town.surprises = read_surprises(entry)
     :street => add_street(edit town, entry)
     :crossing => add_crossings(edit town, entry)
@@ -179,6 +181,17 @@ fn read_spare_minutes(entry: Entry) -> Size {
   count = read_count(entry.value) else fail entry.misshapen()
   if count > most_spare_minutes {
     fail entry.line.problem("Spare minutes go from 0 to {most_spare_minutes}.")
+  }
+
+  count
+}
+
+const most_change_minutes = 15
+
+fn read_change_minutes(entry: Entry) -> Size {
+  count = read_count(entry.value) else fail entry.misshapen()
+  if count > most_change_minutes {
+    fail entry.line.problem("Change minutes go from 0 to {most_change_minutes}.")
   }
 
   count

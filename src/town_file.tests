@@ -61,6 +61,10 @@ test "each mistake gets its own advice" {
     ("spare minutes: 61", "go from 0 to 60"),
     ("spare minutes: -1", "like this: spare minutes"),
     ("spare minutes: 5\nspare minutes: 5", "is on both line 7 and line 8"),
+    ("change minutes: 16", "go from 0 to 15"),
+    ("change minutes: soon", "like this: change minutes"),
+    ("change minutes: -1", "like this: change minutes"),
+    ("change minutes: 3\nchange minutes: 3", "is on both line 7 and line 8"),
     ("surprises: late, snow", "Choose from: none, late, canceled"),
     ("street Slope: A5", "like this: street"),
     ("street Slope: A5 B6", "A5 to B6 has to go straight"),
@@ -169,20 +173,22 @@ test "a bus goes to the stop that's named, and a name that's refused has one tha
   expect town.network.routes[0].calls[1].stop.name == name
 }
 
-type Setting = town | helper | longest_walk | spare_minutes | surprises
+type Setting = town | helper | longest_walk | spare_minutes | change_minutes | surprises
 
 // Two ways to write each setting, with different values.
 table Setting.line(self, is_other: Bool) -> Str {
-  :town          | false => "town: Ely"
-  :town          | true  => "TOWN : Soham"
-  :helper        | false => "helper: Jo, 555-0100"
-  :helper        | true  => "  Helper: Sam, 555-0142"
-  :longest_walk  | false => "longest walk: 5"
-  :longest_walk  | true  => "Longest Walk:7"
-  :spare_minutes | false => "spare minutes: 60"
-  :spare_minutes | true  => "Spare Minutes:0"
-  :surprises     | false => "surprises: none"
-  :surprises     | true  => "Surprises: late"
+  :town           | false => "town: Ely"
+  :town           | true  => "TOWN : Soham"
+  :helper         | false => "helper: Jo, 555-0100"
+  :helper         | true  => "  Helper: Sam, 555-0142"
+  :longest_walk   | false => "longest walk: 5"
+  :longest_walk   | true  => "Longest Walk:7"
+  :spare_minutes  | false => "spare minutes: 60"
+  :spare_minutes  | true  => "Spare Minutes:0"
+  :change_minutes | false => "change minutes: 0"
+  :change_minutes | true  => "Change Minutes:15"
+  :surprises      | false => "surprises: none"
+  :surprises      | true  => "Surprises: late"
 }
 
 test "each setting that's typed counts, or the town is refused with both of its lines" (
@@ -204,9 +210,14 @@ test "each setting that's typed counts, or the town is refused with both of its 
       :helper => town.helper.phone == "555-0142"
       :longest_walk => town.longest_walk == 7
       :spare_minutes => town.spare_minutes == 0
+      :change_minutes => town.change_minutes == 15
       :surprises => town.surprises == [:late_bus]
     }
   }
+}
+
+test "Maple Bay explains the change minutes, which are 0 unless they're set" {
+  expect invented.contains("\"change minutes: 3\"") and parse(invented).change_minutes == 0
 }
 
 test "a damaged town is read or refused, with no panic" (position: u16, typed: Text, cut: u8) {
