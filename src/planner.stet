@@ -1,7 +1,8 @@
 // Finds the easiest way to finish a trip from wherever she is.
 //
 // This is Dijkstra's search, on the time of arrival plus the effort of getting there. A place can
-// be worth reaching several times: sooner, more easily, or with more of her walk to spare.
+// be worth reaching several times: sooner, more easily, with more of her walk to spare, or with no
+// need to be early for the next bus.
 import ./day { Bus, Day }
 import ./plan {
   Leg, Move, Plan, Point, Whereabouts, has_no_way_by, is_possible, is_way, leg_from, point_of,
@@ -15,10 +16,14 @@ part planner_proof
 // change of bus just to save a few minutes.
 pub const boarding_effort = 10
 
-pub data Cost { time: Int, effort: Int, walked: Size }
+// `margin` is the minutes that a bus has to leave her to change, if the search adds one next.
+pub data Cost { time: Int, effort: Int, walked: Size, margin: Size = 0 }
 
 fn Cost.is_as_good_as(self, other: Cost) -> Bool {
-  @time <= other.time and @effort <= other.effort and @walked <= other.walked
+  @time <= other.time
+    and @effort <= other.effort
+    and @walked <= other.walked
+    and @margin <= other.margin
 }
 
 table effort_of(move: Move) -> Int {
@@ -27,8 +32,13 @@ table effort_of(move: Move) -> Int {
   :get_off(_)  => 0
 }
 
-fn cost_at(point: Point, effort: Int) -> Cost {
-  Cost { time: point.time, effort, walked: point.walked }
+fn cost_at(point: Point, effort: Int, margin: Size) -> Cost {
+  Cost { time: point.time, effort, walked: point.walked, margin }
+}
+
+// Once she has got off a bus, each that follows is a change.
+fn margin_after(move: Move, margin: Size, change_minutes: Size) -> Size {
+  if move is :get_off(_) { change_minutes } else { margin }
 }
 
 // A leg, and the node of the leg before it. The first leg of a way has none.
@@ -44,8 +54,14 @@ fn comes_first(one: Lead, other: Lead) -> Bool {
 }
 
 // Returns none if no way is left today, or none that arrives by the deadline. `walked` is how much
-// of her longest walk she has used up.
-pub fn search(trip: Trip, walked: Size = 0, deadline: Int? = none) -> Plan? {
+// of her longest walk she has used up. A way counts only if it gets her to the stop
+// `change_minutes` early at each change that's still ahead.
+pub fn search(
+  trip: Trip,
+  walked: Size = 0,
+  deadline: Int? = none,
+  change_minutes: Size = 0,
+) -> Plan? {
   claim if result is some(plan) { plan.finishes(trip, point_of(trip, walked)) }
   claim if result is some(plan) and deadline is some(last) { plan.end.time <= last }
   claim if result is none { has_no_way_by(trip, point_of(trip, walked), deadline) }
@@ -55,7 +71,7 @@ pub fn search(trip: Trip, walked: Size = 0, deadline: Int? = none) -> Plan? {
   spec goal = trip.outing.to.spot
   pickups = pickups_by_spot(day)
   var nodes = List<Node>(), costs = Map<Whereabouts, List<Cost>>(), leads = Heap<Lead>()
-  leads.push(Lead { cost: cost_at(start, 0), node: none }, comes_first)
+  leads.push(Lead { cost: cost_at(start, 0, 0), node: none }, comes_first)
   while leads.pop(comes_first) is some(lead) {
     invariant is_tree(day, start, nodes)
     invariant are_reached(day, nodes, costs)
@@ -67,7 +83,8 @@ pub fn search(trip: Trip, walked: Size = 0, deadline: Int? = none) -> Plan? {
       return Plan { legs: legs_to(day, start, nodes, lead.node), end: point }
     }
 
-    moves = moves_from(day, pickups, point)
+    margin = lead.cost.margin
+    moves = moves_from(day, pickups, point, margin)
     for tried, move in moves {
       invariant are_reached(day, nodes, costs)
       invariant leaves_nothing_out(day, start, goal, deadline, nodes, leads.items() + [lead])
@@ -80,7 +97,11 @@ pub fn search(trip: Trip, walked: Size = 0, deadline: Int? = none) -> Plan? {
       invariant if lead.node is some(index) { index < nodes.size and nodes[index].leg.to == point }
 
       leg = leg_from(day, point, move) else continue
-      cost = cost_at(leg.to, lead.cost.effort + effort_of(move))
+      cost = cost_at(
+        leg.to,
+        lead.cost.effort + effort_of(move),
+        margin_after(move, margin, change_minutes),
+      )
       if not admit(edit costs.get_or_insert(leg.to.place, []), cost) { continue }
 
       leads.push(Lead { cost, node: nodes.size }, comes_first)
@@ -138,7 +159,12 @@ fn pickups_by_spot(day: Day) -> Map<Spot, List<Pickup>> {
 }
 
 // The moves that are worth trying. `leg_from` decides which of them can be made.
-fn moves_from(day: Day, pickups: Map<Spot, List<Pickup>>, point: Point) -> List<Move> {
+fn moves_from(
+  day: Day,
+  pickups: Map<Spot, List<Pickup>>,
+  point: Point,
+  margin: Size,
+) -> List<Move> {
   proved require lists_pickups(day, pickups, day.town.network.routes.size, 0)
   claim are_enough(day, point, result)
 
@@ -165,7 +191,9 @@ fn moves_from(day: Day, pickups: Map<Spot, List<Pickup>>, point: Point) -> List<
           }
         }
 
-        if next_bus(day, pickup, point.time) is some(bus) { moves.push(:board(bus, pickup.call)) }
+        if next_bus(day, pickup, point.time + margin) is some(bus) {
+          moves.push(:board(bus, pickup.call))
+        }
       }
     }
   }

@@ -1,13 +1,14 @@
 import random
 import ./samples {
-  act_all, bus, choices, ely_with_trip, from_bakery, maple_bay, random_trip, ready_outings, stop,
-  town_from, ways_by_playing,
+  act_all, bus, choices, ely_with_change, ely_with_trip, from_bakery, maple_bay, random_trip,
+  random_trip_with_change, ready_outings, stop, town_from, ways_by_playing,
 }
 import ./minutes
+import ./practice { Practice }
 
 // The buses of the way that's found, as in "9:03 12 to Hospital > Sports Field".
 fn buses(trip: Trip) -> Text {
-  way = search(trip, deadline: trip.outing.due) else return "no way"
+  way = search(trip, 0, trip.outing.due, trip.day.town.change_minutes) else return "no way"
   var words = List<Text>()
   for leg in way.legs {
     if leg.move is :board(bus, _) {
@@ -76,6 +77,49 @@ test "a harder way is taken if the easiest would miss the deadline" {
   expect buses(Trip(Day { town }, town.outings[0])) == expected
 }
 
+fn first_trip_in(text: Str) -> Trip {
+  town = town_from(text)
+  Trip(Day { town }, town.outings[0])
+}
+
+test "a change leaves her the minutes that are asked for, and the first bus needs none" {
+  (change_minutes, expected) = each(
+    (1, "8:05 7 to Market > Market > 8:11 3 to Church > Church"),
+    (2, "8:05 7 to Market > Market > 8:14 5 to Church > Church"),
+    (4, "8:05 7 to Market > Market > 8:14 5 to Church > Church"),
+    (5, "8:05 7 to Market > Market > 8:16 3 to Church > Church"),
+    (15, "8:05 7 to Market > Market > 8:31 3 to Church > Church"),
+  )
+  expect buses(first_trip_in(ely_with_change("8:03", change_minutes))) == expected
+}
+
+test "a long walk to a bus isn't given up for a ride that's sooner, but makes it a change" {
+  text = ely_with_change("7:59").replace("walk: 5", "walk: 12").replace("8:05, 8:25", "8:01")
+  expect buses(first_trip_in(text.replace("+5 Market", "+8 Market"))) == "8:11 3 to Church > Church"
+}
+
+// The way's time of arrival plus its effort.
+fn score(way: Plan) -> Int {
+  way.end.time + way.legs.count(leg => leg.move is :walk(_)) + 10 * way.bus_count()
+}
+
+test "from anywhere on a trip with a change, the way is the easiest that has the minutes" (
+  seed: u32,
+) {
+  set_time_limit(120s)
+  var rng = random.new(seed)
+  start = random_trip_with_change(edit rng)
+  var practice = Practice(start.day, start.outing, seed)
+  for _ in 0..4 {
+    change_minutes = Size(1 + rng.below(15))
+    deadline = if rng.below(2) == 0 { none } else { some(practice.trip.clock + rng.below(40)) }
+    played = ways_by_playing(practice.trip, 0, deadline, change_minutes)
+    expect search(practice.trip, 0, deadline, change_minutes).map(way => score(way))
+      == played.map(way => way.arrives + way.effort).min()
+    for _ in 0..rng.below(10) { practice.act(practice.hint().action else return) }
+  }
+}
+
 test "after any wandering, a way is found if there is one, and it's the easiest" (seed: u32) {
   set_time_limit(120s)
   var rng = random.new(seed)
@@ -88,11 +132,8 @@ test "after any wandering, a way is found if there is one, and it's the easiest"
   longest = trip.day.town.longest_walk
   walked = if trip.position is :on_foot(_) { each(0, Size(rng.below(longest + 1))) } else { 0 }
   deadline = each<Int?>(none, trip.clock + rng.below(30))
-  score = search(trip, walked, deadline).map(way => {
-    way.end.time + way.legs.count(leg => leg.move is :walk(_)) + 10 * way.bus_count()
-  })
-
-  expect score == ways_by_playing(trip, walked, deadline).map(way => way.arrives + way.effort).min()
+  expect search(trip, walked, deadline).map(way => score(way))
+    == ways_by_playing(trip, walked, deadline).map(way => way.arrives + way.effort).min()
 }
 
 test "random trips need no bus, one bus or several, or have no way" {

@@ -3,6 +3,7 @@ import random
 import ./day { Bus, Day }
 import ./departure
 import ./minutes
+import ./planner
 import ./routes { Call, Route, Site }
 import ./streets { Direction }
 import ./town { Outing, Surprise, Town }
@@ -72,6 +73,34 @@ pub fn ely_with_trip(times: Str) -> Text {
 
 // The 5 is on time too, but Mill is beyond the longest walk from Home.
 pub const bus_from_mill = "bus 5: 8:50\n+0 Mill, south\n+8 Church, south"
+
+// The 7 gets to Market at 8:10. From there the 3 leaves at 8:11 and 8:16, and the 5 at 8:14.
+pub fn ely_with_change(times: Str, change_minutes: Int = 3) -> Text {
+  """
+    town: Ely
+    helper: Jo, 555-0100
+    longest walk: 5
+    surprises: none
+    change minutes: {change_minutes}
+    street Fore Hill: A1 Z1
+    stop Bridge: C1
+    stop Market: M1
+    stop Mill: O1
+    stop Church: Y1
+    place Home: A1 south
+    place Work: Z1 south
+    bus 7: 8:05, 8:25
+      +0 Bridge, south
+      +5 Market, south
+    bus 3: 8:11, 8:16, 8:31
+      +0 Market, south
+      +8 Church, south
+    bus 5: 8:14, 8:34
+      +0 Market, south
+      +8 Church, south
+    trip Home to Work: {times}
+    """
+}
 
 pub fn time(text: Str) -> Int { minutes.parse(text) else panic("not a time") }
 
@@ -154,7 +183,15 @@ pub fn random_trip(edit rng: random.Rng) -> Trip {
   Trip(day, day.town.outings[0])
 }
 
-// The same, with a due time a little before or after the soonest that she could arrive.
+// A random trip whose easiest way has a change of bus, which few have.
+pub fn random_trip_with_change(edit rng: random.Rng) -> Trip {
+  loop {
+    trip = random_trip(edit rng)
+    if planner.search(trip) is some(way) and way.bus_count() > 1 { return trip }
+  }
+}
+
+// A random trip with a due time a little before or after the soonest that she could arrive.
 pub fn random_trip_with_due_time(edit rng: random.Rng, allowed: [Surprise] = []) -> Trip {
   loop {
     trip = random_trip(edit rng)
@@ -175,26 +212,35 @@ pub fn choices(trip: Trip) -> List<Action> {
 pub data Played { arrives: Int, effort: Int }
 
 // The ways to arrive, with the least effort for each time among them, found by trying every key in
-// every situation. It knows nothing of plans, and asks only the rules of a trip.
-pub fn ways_by_playing(first: Trip, already_walked: Size, deadline: Int?) -> List<Played> {
+// every situation. It knows nothing of plans, and asks only the rules of a trip. After a ride,
+// she has to stand at a stop for `change_minutes` before she gets on there.
+pub fn ways_by_playing(
+  first: Trip,
+  already_walked: Size,
+  deadline: Int?,
+  change_minutes: Size = 0,
+) -> List<Played> {
   var ways = List<Played>()
-  var efforts = Map<(Position, Int, Int), Int>(), to_try = Deque<(Trip, Int, Int)>()
-  to_try.push_back((first, already_walked, 0))
-  while to_try.pop_front() is some((trip, walked, effort)) {
+  var efforts = Map<(Position, Int, Int, Int, Bool), Int>(), to_try = Deque<(Trip, Int, Int, Int)>()
+  to_try.push_back((first, already_walked, 0, 0))
+  while to_try.pop_front() is some((trip, walked, stood, effort)) {
     // No bus of a random town runs after minute 56.
     if trip.clock > max(first.clock, 60) + 6 or walked > trip.day.town.longest_walk { continue }
     if deadline is some(last) and trip.clock > last { continue }
-    situation = (trip.position, trip.clock, walked)
+    needed = if trip.rides.size > first.rides.size { change_minutes } else { 0 }
+    situation = (trip.position, trip.clock, walked, min(stood, needed), needed > 0)
     if efforts.get(situation) is some(known) and known <= effort { continue }
     efforts[situation] = effort
     if trip.has_arrived() { ways.push(Played { arrives: trip.clock, effort }) }
     for action in choices(trip) {
+      if action is :board(_, _) and stood < needed { continue }
       var next = trip
       _ = next.act(action) catch _ { continue }
       to_try.push_back(match action {
-        :walk(_) => (next, walked + 1, effort + 1)
-        :board(_, _) => (next, 0, effort + 10)
-        else => (next, walked, effort)
+        :walk(_) => (next, walked + 1, 0, effort + 1)
+        :board(_, _) => (next, 0, 0, effort + 10)
+        :wait => (next, walked, stood + 1, effort)
+        else => (next, walked, stood, effort)
       })
     }
   }
