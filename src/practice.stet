@@ -375,8 +375,16 @@ fn choose(trip: Trip, walked: Size) -> Plan? {
   claim if result is some(way) { way.finishes(trip, start) } else { is_stranded(trip, start) }
   claim arrives_on_time(trip, result) or has_no_way_by(trip, start, trip.outing.due)
 
-  way = planner.search(trip, walked, trip.outing.due)
-  if way is none and trip.outing.due is not none { planner.search(trip, walked) } else { way }
+  way = choose_by(trip, walked, trip.outing.due)
+  if way is none and trip.outing.due is not none { choose_by(trip, walked, none) } else { way }
+}
+
+// The easiest way that leaves her time to change buses. A quick change is still better than being
+// late or having no way.
+fn choose_by(trip: Trip, walked: Size, deadline: Int?) -> Plan? {
+  change_minutes = trip.day.town.change_minutes
+  way = planner.search(trip, walked, deadline, change_minutes)
+  if way is none and change_minutes > 0 { planner.search(trip, walked, deadline) } else { way }
 }
 
 // Returns a way in place of one that she has lost, and how much of her longest walk is used up at

@@ -1,6 +1,6 @@
 import ./routes { Site }
 import ./samples {
-  bus, bus_from_mill, choices, ely_with_trip, from_bakery, maple_bay, random_trip,
+  bus, bus_from_mill, choices, ely_with_change, ely_with_trip, from_bakery, maple_bay, random_trip,
   random_trip_with_due_time, time, town_from, two_bus_ely, ways_by_playing,
 }
 import ./streets { Direction }
@@ -252,20 +252,168 @@ test "once she's late, the hints lead her no further than is allowed unless she 
   expect practice.walked == 0 and practice.plan?.end.time == time("8:59")
 }
 
+// Follows the hints to the end, and says which buses she took, as in "7 at 8:05, arrives 8:11".
+fn Practice.journey(edit self) -> Text {
+  if @arrival_to_report() is not none { @phone_ahead() }
+  @follow_hints()
+  expect @trip.has_arrived()
+  rides = @trip.rides.map(ride => {
+    "{@trip.day.sign(ride.bus).number} at {minutes.clock(@trip.day.time_at(ride.bus, ride.on))}"
+  })
+
+  "{rides.join(", ")}, arrives {minutes.clock(@trip.clock)}"
+}
+
+fn journey_in(town_text: Str) -> Text {
+  var practice = in_ely(town_text)
+  practice.journey()
+}
+
+const by_the_first_three = "7 at 8:05, 3 at 8:11, arrives 8:20"
+const by_the_five = "7 at 8:05, 5 at 8:14, arrives 8:23"
+const by_the_second_three = "7 at 8:05, 3 at 8:16, arrives 8:25"
+
+test "the hints take the easiest way that leaves her time to change buses" {
+  (setting, expected) = each(
+    ("change minutes: 3", by_the_five),
+    ("change minutes: 4", by_the_five),
+    ("change minutes: 5", by_the_second_three),
+    ("change minutes: 1", by_the_first_three),
+    ("change minutes: 0", by_the_first_three),
+    ("", by_the_first_three),
+  )
+  expect journey_in(ely_with_change("8:00").replace("change minutes: 3", setting)) == expected
+}
+
+// The 5 goes from Mill, which is two minutes' walk from Market.
+fn with_five_from_mill(town_text: Str) -> Text {
+  town_text.replace("8:34\n  +0 Market, south\n  +8", "8:34\n  +0 Mill, south\n  +6")
+}
+
+test "a walk between two stops doesn't count as time to change" {
+  (change, expected) = each((2, "7 at 8:05, 5 at 8:14, arrives 8:21"), (3, by_the_second_three))
+  expect journey_in(with_five_from_mill(ely_with_change("8:00", change))) == expected
+}
+
+test "her first bus needs no change minutes" {
+  var practice = in_ely(ely_with_change("8:03"))
+  for _ in 0..2 { practice.act(:walk(:east)) }
+  expect practice.trip.clock == time("8:05")
+  expect practice.hint().instruction == "Get on the 7 to Market."
+  expect practice.journey() == by_the_five
+}
+
+// She follows the hints until she has got off the 7.
+fn at_market(town_text: Str) -> Practice {
+  var practice = in_ely(town_text)
+  practice.follow_hints(until: "Get off")
+  practice.act(:get_off)
+  practice
+}
+
+test "she may make a quicker change than the hints would, and it's no setback" {
+  var practice = at_market(ely_with_change("8:00"))
+  practice.wait_for_bus()
+  expect practice.advice().starts_with("Don't get on yet: press W to wait. Your bus is the 5")
+  practice.act(:board(bus(practice.trip.day, "3 to Church", "8:11"), 0))
+  expect not practice.is_setback and practice.journey() == by_the_first_three
+}
+
+test "if the hints choose while she's on foot, her next bus needs no change minutes" {
+  var practice = at_market(ely_with_change("8:00"))
+  practice.follow_hints(until: "Get on")
+  practice.act(:wait)
+  expect practice.trip.clock == time("8:15") and practice.is_setback
+  expect practice.advice()
+    == "Wait here: press W. Your bus is the 3 to Church. It comes at 8:16, in 1 minute."
+  expect practice.journey() == by_the_second_three
+}
+
+test "but the one after that does" {
+  var practice = in_ely(ely_with_change("8:00"))
+  practice.follow_hints(until: "Get on")
+  practice.act(:wait)
+  expect practice.journey() == "7 at 8:25, 5 at 8:34, arrives 8:43"
+}
+
+test "if they choose while she's riding, her next bus needs them" {
+  (minutes_to_market, expected, is_later) =
+    each((7, "5 at 8:14, arrives 8:23", false), (8, "3 at 8:16, arrives 8:25", true))
+  other_bus = "bus 8: 8:04\n+0 Bridge, south\n+{minutes_to_market} Market, south"
+  var practice = in_ely("{ely_with_change("8:00")}\n{other_bus}")
+  for _ in 0..2 { practice.act(:walk(:east)) }
+  practice.wait_for_bus()
+  practice.act(:board(bus(practice.trip.day, "8 to Market", "8:04"), 0))
+  expect practice.is_setback == is_later and practice.journey() == "8 at 8:04, {expected}"
+}
+
+test "she can use up her change minutes, and the hints keep to their way" {
+  var practice = at_market(with_five_from_mill(ely_with_change("8:00", 2)))
+  for _ in 0..2 {
+    practice.act(:wait)
+    expect not practice.is_setback
+  }
+
+  expect practice.journey() == "7 at 8:05, 5 at 8:14, arrives 8:21"
+}
+
+test "a quick change is better than no way, even after a missed bus" {
+  text = ely_with_change("8:00", 15)
+  var practice = in_ely(text)
+  expect practice.plan?.end.time == time("8:40")
+  practice.follow_hints(until: "Get on")
+  practice.act(:wait)
+  expect practice.journey() == "7 at 8:25, 3 at 8:31, arrives 8:40"
+  expect journey_in(text.replace(", 8:31", "").replace(", 8:34", "")) == by_the_first_three
+}
+
+test "a quick change is better than being late, but not if she's late anyway" {
+  (due, expected) = each(
+    ("8:23", by_the_five),
+    ("8:22", by_the_first_three),
+    ("8:20", by_the_first_three),
+    ("8:19", by_the_five),
+  )
+  expect journey_in(ely_with_change("8:00 by {due}")) == expected
+}
+
+test "time to change doesn't earn a fresh longest walk" {
+  quick = "stop Ferry: P1\nbus 1: 8:10\n+0 Bridge, south\n+5 Ferry, south"
+    + "\nbus 2: 8:16\n+0 Ferry, south\n+5 Church, south"
+  var practice = after_missing_the_nine("{two_bus_ely}\n{quick}\nchange minutes: 3")
+  expect practice.walked == 4 and practice.journey() == "1 at 8:10, 2 at 8:16, arrives 8:22"
+}
+
 // The least time plus effort of any way that she could play, within this count and by a deadline.
-fn least_sum(trip: Trip, walked: Size, deadline: Int?) -> Int? {
-  ways_by_playing(trip, walked, deadline).map(way => way.arrives + way.effort).min()
+fn least_sum(trip: Trip, walked: Size, deadline: Int?, change_minutes: Size = 0) -> Int? {
+  ways_by_playing(trip, walked, deadline, change_minutes).map(way => way.arrives + way.effort).min()
+}
+
+// That sum for the way that the hints should choose from here, by their order of preference.
+fn Practice.sum_to_choose(self) -> Int? {
+  (due, change) = (@trip.outing.due, @trip.day.town.change_minutes)
+  least_sum(@trip, @walked, due, change)
+    else least_sum(@trip, @walked, due)
+    else least_sum(@trip, @walked, none, change)
+    else least_sum(@trip, @walked, none)
+}
+
+fn Practice.sum_of_way(self) -> Int? {
+  way = try @plan
+  way.end.time + way.legs.count(leg => leg.move is :walk(_)) + 10 * way.bus_count()
 }
 
 test "whatever happens, the hints are late only if every way is" (
   seed: u32,
   allowed: List<Surprise>,
+  has_change: Bool,
 ) {
   set_time_limit(120s)
   var rng = random.new(seed)
-  start = random_trip_with_due_time(edit rng, allowed)
+  start = random_trip_with_due_time(edit rng, allowed, has_change)
   due = start.outing.due
   var practice = Practice(start.day, start.outing, seed), has_called = false
+  expect practice.sum_of_way() == practice.sum_to_choose()
   for _ in 0..25 {
     if practice.trip.has_arrived() { break }
     before = copy practice
@@ -287,9 +435,8 @@ test "whatever happens, the hints are late only if every way is" (
     }
 
     // A way that has just been chosen is the easiest.
-    if practice.is_setback and not practice.is_display_broken() and practice.plan is some(way) {
-      sum = way.end.time + way.legs.count(leg => leg.move is :walk(_)) + 10 * way.bus_count()
-      expect sum == (on_time else least_sum(practice.trip, practice.walked, none))
+    if practice.is_setback and not practice.is_display_broken() {
+      expect practice.sum_of_way() == practice.sum_to_choose()
     }
 
     is_asked = practice.hint().instruction.starts_with("Press P to tell")

@@ -161,6 +161,7 @@ pub fn random_town(edit rng: random.Rng) -> Town {
 
   ends = rng.sample(stops, 2)
   town.outings.push(Outing { from: ends[0], to: ends[1], leaves: rng.below(15) })
+  town.change_minutes = if rng.below(3) == 0 { 0 } else { rng.below(16) }
   town
 }
 
@@ -192,9 +193,13 @@ pub fn random_trip_with_change(edit rng: random.Rng) -> Trip {
 }
 
 // A random trip with a due time a little before or after the soonest that she could arrive.
-pub fn random_trip_with_due_time(edit rng: random.Rng, allowed: [Surprise] = []) -> Trip {
+pub fn random_trip_with_due_time(
+  edit rng: random.Rng,
+  allowed: [Surprise] = [],
+  has_change: Bool = false,
+) -> Trip {
   loop {
-    trip = random_trip(edit rng)
+    trip = if has_change { random_trip_with_change(edit rng) } else { random_trip(edit rng) }
     soonest = ways_by_playing(trip, 0, none).map(way => way.arrives).min() else continue
     town = Frozen.of(Town { ..trip.day.town.value, surprises: copy allowed })
     return Trip(Day { ..trip.day, town }, Outing { ..trip.outing, due: soonest + rng.below(8) - 1 })

@@ -1,7 +1,8 @@
 import ./day { Day }
 import ./practice { Practice }
 import ./samples {
-  choices, ely_with_trip, maple_bay, random_town, ready_outings, time, town_from, two_bus_ely,
+  choices, ely_with_change, ely_with_trip, maple_bay, random_town, ready_outings, time, town_from,
+  two_bus_ely,
 }
 import ./town { Town }
 
@@ -130,6 +131,23 @@ test "after a canceled bus, the hints take the way that's on time" {
   while practice.hint().action is some(action) { practice.act(action) }
   expect practice.trip.rides.map(ride => day.sign(ride.bus).number) == ["7", "3"]
   expect practice.trip.has_arrived() and practice.trip.clock == time("9:00")
+}
+
+test "after a late bus, the hints leave her time to change from when it really comes" {
+  text = ely_with_change("8:00").replace("8:14, 8:34", "8:14 to 8:34 every 1")
+  day = allowing(town_from(text).into_owned(), [:late_bus])
+  var late_sevens = 0
+  for seed in 0..20 {
+    var practice = Practice(day, day.town.outings[0], u32(seed))
+    if not practice.meet_surprise().starts_with("The 7") { continue }
+    late_sevens += 1
+    while practice.hint().action is some(action) { practice.act(action) }
+    [first, second] = practice.trip.rides else panic("she didn't change buses")
+    today = practice.trip.day
+    expect today.time_at(second.bus, second.on) == today.time_at(first.bus, first.off) + 3
+  }
+
+  expect late_sevens > 0
 }
 
 test "a stop may close even if that makes her late" {
