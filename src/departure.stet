@@ -22,11 +22,15 @@ fn time_for(town: Frozen<Town>, outing: Outing, due: Int) -> Int? {
     return planner.search(Trip(Day { town }, outing), deadline: due).map(_ => leaves)
   }
 
-  max(try easiest_start(town, outing, due) - town.spare_minutes, 0)
+  // As in the hints, a quick change is better than no way in time.
+  var start = easiest_start(town, outing, due, town.change_minutes)
+  if start is none and town.change_minutes > 0 { start = easiest_start(town, outing, due, 0) }
+  max(try start - town.spare_minutes, 0)
 }
 
 // A spot from which she can be on time. Its cost's time is the minutes before the due time that she
-// has to be there, and its walk is the one that's then ahead of her.
+// has to be there, and its walk is the one that's then ahead of her. If a bus is ahead too, another
+// has to get her here its margin sooner.
 data Lead { spot: Spot, cost: Cost }
 
 // Ties go to the later start.
@@ -36,7 +40,7 @@ fn comes_first(one: Lead, other: Lead) -> Bool {
 }
 
 // This is the planner's search run backward from the due time, which covers every start at once.
-fn easiest_start(town: Town, outing: Outing, due: Int) -> Int? {
+fn easiest_start(town: Town, outing: Outing, due: Int, change_minutes: Size) -> Int? {
   drop_offs = drop_offs_by_spot(town)
   var costs = Map<Spot, List<Cost>>(), leads = Heap<Lead>()
   leads.push(
@@ -49,7 +53,7 @@ fn easiest_start(town: Town, outing: Outing, due: Int) -> Int? {
     var earlier = walks_to(town, lead)
     if drop_offs.get(lead.spot) is some(here) {
       for (route, call) in here {
-        earlier.append(rides_to(town.network.routes[route], call, lead, due))
+        earlier.append(rides_to(town.network.routes[route], call, lead, due, change_minutes))
       }
     }
 
@@ -69,14 +73,15 @@ fn walks_to(town: Town, lead: Lead) -> List<Lead> {
     time: lead.cost.time + 1,
     effort: lead.cost.effort + 1,
     walked: lead.cost.walked + 1,
+    margin: lead.cost.margin,
   }
 
   town.streets.one_step_before(lead.spot).map(spot => Lead { spot, cost })
 }
 
 // Each earlier stop of the last bus that gets to this call in time.
-fn rides_to(route: Route, off: Size, lead: Lead, due: Int) -> List<Lead> {
-  latest = due - lead.cost.time - route.calls[off].offset
+fn rides_to(route: Route, off: Size, lead: Lead, due: Int, change_minutes: Size) -> List<Lead> {
+  latest = due - lead.cost.time - lead.cost.margin - route.calls[off].offset
   start = route.starts.filter(start => start <= latest).max() else return []
   route.calls[..off].map(call => Lead {
     spot: call.stop.spot,
@@ -84,6 +89,7 @@ fn rides_to(route: Route, off: Size, lead: Lead, due: Int) -> List<Lead> {
       time: due - start - call.offset,
       effort: lead.cost.effort + boarding_effort,
       walked: 0,
+      margin: change_minutes,
     },
   })
 }

@@ -1,6 +1,9 @@
 import random
 import ./minutes
-import ./samples { ely_with_trip, random_town, town_from, ways_by_playing }
+import ./samples {
+  ely_with_change, ely_with_trip, random_town, random_trip_with_change, time, town_from,
+  ways_by_playing,
+}
 
 fn sets_out(town_text: Str) -> Text {
   town = town_from(town_text)
@@ -40,12 +43,32 @@ test "a way may be all on foot" {
   expect sets_out(ely_with_trip("by 9:00").replace("Work: Z1", "Work: F1")) == "8:50"
 }
 
+test "she sets out for a way that leaves her time to change, if one is on time" {
+  (times, change_minutes, expected) = each(
+    ("by 9:00", 3, "8:18"),
+    ("by 9:00", 4, "8:18"),
+    ("by 9:00", 5, "7:58"),
+    ("by 8:42", 0, "8:18"),
+    ("by 8:42", 3, "7:58"),
+    ("by 8:20", 3, "7:58"),
+    ("by 8:19", 3, "no way in time"),
+    ("8:00 by 8:20", 3, "8:00"),
+  )
+  expect sets_out(ely_with_change(times, change_minutes)) == expected
+}
+
+test "a long last walk isn't given up for a bus that's easier, but is too quick a change" {
+  // Market is too far to walk to. From there, Work is 12 minutes on foot, or 11 by the 3 at 8:11.
+  town = town_from(ely_with_change("by 8:22").replace("walk: 5", "walk: 12").replace("M1", "N1"))
+  expect easiest_start(town, town.outings[0], time("8:22"), 3) == time("8:03")
+}
+
 // The rule for her start, by playing every way from every start.
-fn start_by_trying_all(town: Frozen<Town>, due: Int) -> Int? {
+fn start_by_trying_all(town: Frozen<Town>, due: Int, change_minutes: Size) -> Int? {
   var sums = List<(Int, Int)>()
   for start in 0..=due {
     trip = Trip(Day { town }, Outing { ..town.outings[0], leaves: start })
-    efforts = ways_by_playing(trip, 0, due).map(way => way.effort)
+    efforts = ways_by_playing(trip, 0, due, change_minutes).map(way => way.effort)
     if efforts.min() is some(effort) { sums.push((due - start + effort, -start)) }
   }
 
@@ -58,6 +81,16 @@ test "her start is the best of every start and every way" (seed: u32) {
   for _ in 0..3 {
     town = Frozen.of(random_town(edit rng))
     due = rng.below(45)
-    expect easiest_start(town, town.outings[0], due) == start_by_trying_all(town, due)
+    expect easiest_start(town, town.outings[0], due, 0) == start_by_trying_all(town, due, 0)
   }
+}
+
+test "so it is among the ways that leave her time to change, or else among all" (seed: u32) {
+  set_time_limit(120s)
+  var rng = random.new(seed)
+  town = random_trip_with_change(edit rng).day.town
+  due = 15 + rng.below(35)
+  best = start_by_trying_all(town, due, town.change_minutes) else start_by_trying_all(town, due, 0)
+  expect time_for(town, Outing { ..town.outings[0], leaves: none, due }, due)
+    == best.map(start => max(start - town.spare_minutes, 0))
 }
