@@ -1,9 +1,10 @@
 // The pocket cards that a finished trip becomes.
 import unicode
 import extra/tui
-import ./day { Day }
+import ./day { Bus, Day }
 import ./minutes
 import ./routes { Sign, Site }
+import ./streets { Spot }
 import ./town { Helper, Outing }
 import ./trip { Ride, Trip }
 
@@ -14,8 +15,11 @@ const width = 38
 pub data Part {
   sign: Sign,
   stops: List<Site>,
-  // When the timetable has it at the first of them.
+  // When the timetable has it at the first of them, and at the last.
   time: Int,
+  off_time: Int,
+  // If so, another timetable brings a bus with this sign in the same minute, which may be slower.
+  has_twin: Bool,
   // If so, a bus at her stop may have this sign and yet have been where she's going already.
   comes_more_than_once: Bool,
 }
@@ -112,12 +116,27 @@ fn part_for(day: Day, ride: Ride) -> Part {
   claim lists_stops(result.stops, day, ride) and names_bus(result, day, ride)
 
   route = day.route(ride.bus)
+  spot = route.calls[ride.on].stop.spot
+  time = ride.bus.start + route.calls[ride.on].offset
   Part {
     sign: route.sign(),
     stops: route.calls[ride.on..ride.off + 1].map(call => call.stop),
-    time: ride.bus.start + route.calls[ride.on].offset,
-    comes_more_than_once: route.picks_up_more_than_once(route.calls[ride.on].stop.spot),
+    time,
+    off_time: ride.bus.start + route.calls[ride.off].offset,
+    has_twin: has_twin(day, ride.bus, spot, time),
+    comes_more_than_once: route.picks_up_more_than_once(spot),
   }
+}
+
+fn has_twin(day: Day, hers: Bus, spot: Spot, time: Int) -> Bool {
+  sign = day.sign(hers)
+  for index, route in day.town.network.routes {
+    if index != hers.route and route.sign() == sign and route.picks_up_at(spot, time) {
+      return true
+    }
+  }
+
+  false
 }
 
 // The card with an edge to cut along, in plain characters that any printer has.
@@ -131,11 +150,16 @@ pub fn Card.lines(self) -> List<Text> {
 
   var spot = @outing.from.spot
   for part in @parts {
-    first = part.stops[0]
+    (first, last) = (part.stops[0], part.stops[part.stops.size - 1])
     verb = if first.spot == spot { "Wait at" } else { "Walk to" }
     rows.append(wrapped("", "{verb} the {first.name} stop, on {first.address()}."))
     at = if @shows_times { " at {minutes.clock(part.time)}" } else { "" }
     rows.append(wrapped("", "Take the {part.sign.words()}{at}."))
+    if @shows_times and part.has_twin {
+      off = "{last.name} at {minutes.clock(part.off_time)}"
+      rows.append(wrapped("", "Ask the driver if this bus gets to {off}."))
+    }
+
     if part.comes_more_than_once {
       rows.append(
         wrapped(
@@ -150,7 +174,7 @@ pub fn Card.lines(self) -> List<Text> {
     }
 
     rows.push("")
-    spot = part.stops[part.stops.size - 1].spot
+    spot = last.spot
   }
 
   if spot != @outing.to.spot {

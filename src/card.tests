@@ -1,9 +1,10 @@
 import random
 import ./practice { Practice }
 import ./departure
+import ./routes { Call, Route }
 import ./samples {
-  act_all, choices, ely_with_trip, from_bakery, maple_bay, random_town, random_trip, time,
-  town_from, two_bus_ely,
+  act_all, choices, ely_with_change, ely_with_trip, from_bakery, maple_bay, random_town,
+  random_trip, ready_outings, time, town_from, two_bus_ely,
 }
 import ./streets { Direction }
 import ./town { Surprise, Town }
@@ -90,6 +91,76 @@ test "after another bus along the same stops, a card with times keeps the usual 
   expect card_text(practice).contains(expected)
 }
 
+// The card of a trip that's made by the hints, as one line.
+fn card_words_in(town_text: Str) -> Text {
+  town = town_from(town_text)
+  var practice = Practice(Day { town }, ready_outings(town)[0], 1)
+  finish(edit practice)
+  words_of(practice.cards()[0])
+}
+
+fn words_of(card: Card) -> Text {
+  card.lines().map(line => line.trim_chars("|").trim()).join(" ")
+}
+
+test "the card has the buses that leave her time to change, if any are on time" {
+  (times, change_minutes, first, second) = each(
+    ("8:00", 3, "7 to Market.", "5 to Church."),
+    ("by 9:00", 3, "7 to Market at 8:25.", "5 to Church at 8:34."),
+    ("by 9:00", 5, "7 to Market at 8:05.", "3 to Church at 8:16."),
+    ("by 8:20", 3, "7 to Market at 8:05.", "3 to Church at 8:11."),
+  )
+  words = card_words_in(ely_with_change(times, change_minutes))
+  expect words.contains("Take the {first}") and words.contains("Take the {second}")
+}
+
+const slow_seven = "bus 7: 8:05\n+0 Bridge, south\n+9 Market, south"
+
+test "if two timetables bring her sign in one minute, she's to ask the driver" {
+  words = card_words_in("{ely_with_change("8:00 by 9:00")}\n{slow_seven}")
+  expect words.contains(
+    "Take the 7 to Market at 8:05. Ask the driver if this bus gets to Market at 8:10. 1. Bridge"
+  )
+  expect words.contains("Take the 5 to Church at 8:14. 1. Market")
+}
+
+test "but not with no due time, or for a bus with another sign, minute or stop" {
+  (times, other) = each(
+    ("8:00", slow_seven),
+    ("8:00 by 9:00", ""),
+    ("8:00 by 9:00", "bus 7: 8:06\n+0 Bridge, south\n+9 Market, south"),
+    ("8:00 by 9:00", "bus 7: 8:00\n+0 Bridge, south\n+5 Market, south"),
+    ("8:00 by 9:00", "bus 8: 8:05\n+0 Bridge, south\n+9 Market, south"),
+    ("8:00 by 9:00", "bus 7: 8:05\n+0 Bridge, south\n+30 Mill, south"),
+  )
+  expect not card_words_in("{ely_with_change(times)}\n{other}").contains("Ask the driver")
+}
+
+test "on a loop, the twin may be on its second time round, but not at its end or on her timetable" {
+  (starts, twin_start, asks) =
+    each(("8:05", "7:50", true), ("8:05", "7:40", false), ("7:50, 8:05", "7:00", false))
+  calls =
+    "+0 Bridge, south\n+6 Church, south\n+15 Bridge, south\n+20 Mill, south\n+25 Bridge, south"
+  town = two_bus_ely.cut_text("bus 9").0
+  words = card_words_in(
+    "{town}bus 9: {starts}\n{calls}\nbus 9: {twin_start}\n{calls}\ntrip Home to Work: 8:00 by 9:00"
+  )
+  question = if asks { "Ask the driver if this bus gets to Church at 8:11. " } else { "" }
+  expect words.contains(
+    "Take the 9 to Bridge at 8:05. {question}This bus comes here more than once."
+  )
+}
+
+test "the question is on the usual way's card whatever happened today, and never on a detour's" {
+  text = ely_with_change("8:00 by 9:00").replace("none", each("canceled", "late", "closed"))
+  town = town_from("{text}\n{slow_seven}")
+  var practice = Practice(Day { town }, town.outings[0], u32(each(0..4)))
+  finish(edit practice)
+  cards = practice.cards()
+  expect words_of(cards[0]).contains("Ask the driver if this bus gets to Market at 8:10.")
+  expect cards[1..].all(detour => not words_of(detour).contains("Ask the driver"))
+}
+
 // The time in a sentence that ends with one.
 fn time_after(words: Str, start: Str) -> Int {
   time((words.cut_text(start).1 else panic("it doesn't say {start}")).cut('.').0)
@@ -110,7 +181,7 @@ fn walk_to(edit trip: Trip, goal: Site) {
 
 // Makes the trip with no hints, by the printed times and signs, on a day when nothing goes wrong.
 fn expect_to_be_on_time_by(card: Card, town: Frozen<Town>) {
-  words = card.lines().map(line => line.trim_chars("|").trim()).join(" ")
+  words = words_of(card)
   var trip = Trip(Day { town }, Outing { ..card.outing, leaves: time_after(words, "Leave at ") })
   for index, ride in words.split_text("Take the ").list()[1..] {
     stops = card.parts[index].stops
@@ -119,13 +190,21 @@ fn expect_to_be_on_time_by(card: Card, town: Frozen<Town>) {
     expect trip.clock == time_after(ride, " at ")
 
     // On a route with a loop, the driver tells her which bus has these stops next.
-    hers = trip.buses_here()
-        .filter(arrival => ride.starts_with("{arrival.sign.words()} at"))
-        .first_where(
-          arrival => trip.day.route(arrival.bus).stops()[arrival.call..].first_items(stops.size)
-            == stops
-        )
-      else panic("her bus isn't here")
+    signed = trip.buses_here().filter(arrival => ride.starts_with("{arrival.sign.words()} at"))
+    var choice = signed.filter(
+      arrival => trip.day.route(arrival.bus).stops()[arrival.call..].first_items(stops.size)
+        == stops
+    )
+
+    question = ride.cut_text("Ask the driver if this bus gets to {stops[stops.size - 1].name}").1
+    expect (question is not none) == signed.any(other => other.bus.route != signed[0].bus.route)
+    if question is some(rest) {
+      choice.retain(arrival => {
+        trip.day.time_at(arrival.bus, arrival.call + stops.size - 1) == time_after(rest, " at ")
+      })
+    }
+
+    hers = choice.last() else panic("her bus isn't here")
 
     act_all(edit trip, [:board(hers.bus, hers.call)])
     for _ in 2..stops.size { act_all(edit trip, [:ride]) }
@@ -136,6 +215,17 @@ fn expect_to_be_on_time_by(card: Card, town: Frozen<Town>) {
   expect trip.has_arrived() and trip.clock <= time_after(words, "Be there by ")
 }
 
+// Another timetable with the route's sign and starts, whose buses may fall behind at each stop.
+fn slower(route: Route, edit rng: random.Rng) -> Route {
+  var calls = List<Call>(), delay = 0
+  for call in route.calls {
+    delay += rng.below(2)
+    calls.push(Call { ..call, offset: call.offset + delay })
+  }
+
+  Route { ..route, calls }
+}
+
 test "whatever happened today, keeping to the first card's times gets her there on time" (
   seed: u32,
   allowed: List<Surprise>,
@@ -144,6 +234,10 @@ test "whatever happened today, keeping to the first card's times gets her there 
   var rng = random.new(seed)
   for _ in 0..20 {
     var drawn = Town { ..random_town(edit rng), surprises: allowed, spare_minutes: rng.below(8) }
+    for route in copy drawn.network.routes {
+      if rng.below(2) == 0 { drawn.network.add(slower(route, edit rng)) }
+    }
+
     drawn.outings[0].due = 15 + rng.below(40)
     if rng.below(2) == 0 { drawn.outings[0].leaves = none }
     town = Frozen.of(drawn)
@@ -295,8 +389,7 @@ test "every card warns of just those rides whose bus she could board twice at th
 
     finish(edit practice)
     for card in practice.cards() {
-      words = card.lines().map(line => line.trim_chars("|").trim()).join(" ")
-      rides = words.split_text("Take the ").list()[1..]
+      rides = words_of(card).split_text("Take the ").list()[1..]
       expect rides.size == card.parts.size
       for index, part in card.parts {
         warning = "This bus comes here more than once. Show the driver this card before you get on."

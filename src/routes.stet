@@ -33,6 +33,13 @@ pub fn Route.picks_up_more_than_once(self, spot: Spot) -> Bool {
   @calls[..@last_call()].count(call => call.stop.spot == spot) > 1
 }
 
+// Whether its timetable has a bus that takes people on at this stop in this minute.
+pub fn Route.picks_up_at(self, spot: Spot, time: Int) -> Bool {
+  @calls[..@last_call()].any(call => {
+    call.stop.spot == spot and @starts.any(start => start + call.offset == time)
+  })
+}
+
 pub type Network { pub readonly routes: List<Route> = [] }
   // Buses with the same sign go to the same stops in the same order, so the sign is all that she
   // needs to read.
