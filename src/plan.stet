@@ -97,6 +97,29 @@ pub spec fn has_no_way_by(trip: Trip, start: Point, deadline: Int?) -> Bool {
   }
 }
 
+// The rule for changing buses. If she has got off one, she's at the next one's stop this many
+// minutes before it is.
+pub spec fn has_time_to_change(legs: [Leg], minutes: Size) -> Bool {
+  every index, leg in legs {
+    if leg.move is :board(_, _) and gets_off(legs[..index]) {
+      leg.from.time + minutes <= leg.to.time
+    }
+  }
+}
+
+pub spec fn gets_off(legs: [Leg]) -> Bool {
+  any leg in legs { leg.move is :get_off(_) }
+}
+
+// Each way from here that makes the deadline, if there is one, has a change of under these minutes.
+pub spec fn has_only_quick_ways(trip: Trip, start: Point, deadline: Int?, minutes: Size) -> Bool {
+  every plan: Plan {
+    not plan.finishes(trip, start)
+      or (deadline is some(last) and plan.end.time > last)
+      or not has_time_to_change(plan.legs, minutes)
+  }
+}
+
 pub spec fn is_stranded(trip: Trip, start: Point) -> Bool { has_no_way_by(trip, start, none) }
 
 pub fn Plan.bus_count(self) -> Size { @legs.count(leg => leg.move is :board(_, _)) }

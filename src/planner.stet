@@ -5,7 +5,8 @@
 // need to be early for the next bus.
 import ./day { Bus, Day }
 import ./plan {
-  Leg, Move, Plan, Point, Whereabouts, has_no_way_by, is_possible, is_way, leg_from, point_of,
+  Leg, Move, Plan, Point, Whereabouts, gets_off, has_no_way_by, has_only_quick_ways,
+  has_time_to_change, is_possible, is_way, leg_from, point_of,
 }
 import ./streets { Direction, Spot }
 import ./trip { Trip }
@@ -41,8 +42,12 @@ fn margin_after(move: Move, margin: Size, change_minutes: Size) -> Size {
   if move is :get_off(_) { change_minutes } else { margin }
 }
 
-// A leg, and the node of the leg before it. The first leg of a way has none.
-data Node { leg: Leg, parent: Size? }
+// A leg, the node of the leg before it, and the margin after it. The first leg has no parent.
+data Node { leg: Leg, parent: Size?, margin: Size }
+
+fn margin_at(nodes: [Node], node: Size?) -> Size {
+  if node is some(index) { nodes[index].margin } else { 0 }
+}
 
 // Somewhere to search on from, which is the end of a node or else the start.
 data Lead { cost: Cost, node: Size? }
@@ -64,33 +69,41 @@ pub fn search(
 ) -> Plan? {
   claim if result is some(plan) { plan.finishes(trip, point_of(trip, walked)) }
   claim if result is some(plan) and deadline is some(last) { plan.end.time <= last }
-  claim if result is none { has_no_way_by(trip, point_of(trip, walked), deadline) }
+  claim if result is some(plan) { has_time_to_change(plan.legs, change_minutes) }
+  claim if result is none {
+    has_only_quick_ways(trip, point_of(trip, walked), deadline, change_minutes)
+  }
+
+  claim if result is none and change_minutes == 0 {
+    has_no_way_by(trip, point_of(trip, walked), deadline)
+  }
 
   day = trip.day
   start = point_of(trip, walked)
-  spec goal = trip.outing.to.spot
+  spec aim = Aim { goal: trip.outing.to.spot, deadline, change_minutes }
   pickups = pickups_by_spot(day)
   var nodes = List<Node>(), costs = Map<Whereabouts, List<Cost>>(), leads = Heap<Lead>()
   leads.push(Lead { cost: cost_at(start, 0, 0), node: none }, comes_first)
   while leads.pop(comes_first) is some(lead) {
-    invariant is_tree(day, start, nodes)
+    invariant is_tree(day, start, nodes) and keeps_margins(nodes, change_minutes)
     invariant are_reached(day, nodes, costs)
-    invariant leaves_nothing_out(day, start, goal, deadline, nodes, leads.items())
+    invariant leaves_nothing_out(day, start, aim, nodes, leads.items())
 
     point = if lead.node is some(index) { nodes[index].leg.to } else { start }
+    margin = margin_at(nodes, lead.node)
     if point.place is :on_foot(_) and deadline is some(last) and point.time > last { continue }
     if point.place == :on_foot(trip.outing.to.spot) {
       return Plan { legs: legs_to(day, start, nodes, lead.node), end: point }
     }
 
-    margin = lead.cost.margin
     moves = moves_from(day, pickups, point, margin)
     for tried, move in moves {
       invariant are_reached(day, nodes, costs)
-      invariant leaves_nothing_out(day, start, goal, deadline, nodes, leads.items() + [lead])
+      invariant keeps_margins(nodes, change_minutes) and margin == margin_at(nodes, lead.node)
+      invariant leaves_nothing_out(day, start, aim, nodes, leads.items() + [lead])
       invariant every leg: Leg {
         if leg.from == point and is_possible(day, leg) and moves[..tried].has(leg.move) {
-          is_reached(day, nodes, leg.to)
+          is_reached(day, nodes, leg.to, margin_after(leg.move, margin, change_minutes))
         }
       }
 
@@ -105,27 +118,31 @@ pub fn search(
       if not admit(edit costs.get_or_insert(leg.to.place, []), cost) { continue }
 
       leads.push(Lead { cost, node: nodes.size }, comes_first)
-      nodes.push(Node { leg, parent: lead.node })
+      nodes.push(Node { leg, parent: lead.node, margin: cost.margin })
     }
 
     prove every leg: Leg {
-      if leg.from == point and is_possible(day, leg) { is_reached(day, nodes, leg.to) }
+      if leg.from == point and is_possible(day, leg) and has_margin(leg, margin) {
+        is_reached(day, nodes, leg.to, margin_after(leg.move, margin, change_minutes))
+      }
     } by {
-      is_covered(day, nodes, moves, leg)
+      is_covered(day, nodes, moves, leg, margin, change_minutes)
     }
 
-    prove is_explored(day, nodes, goal, deadline, point)
+    prove is_explored(day, nodes, aim, point, margin)
   }
 
-  prove leaves_nothing_out(day, start, goal, deadline, nodes, [])
+  prove leaves_nothing_out(day, start, aim, nodes, [])
   prove every time: Int {
     every plan: Plan {
-      if time >= start.time and is_way(day, Point { ..start, time }, plan.legs, plan.end) {
-        plan.end.place != :on_foot(goal) or is_too_late(day, deadline, plan.end)
+      if time >= start.time
+          and is_way(day, Point { ..start, time }, plan.legs, plan.end)
+          and has_time_to_change(plan.legs, change_minutes) {
+        plan.end.place != :on_foot(aim.goal) or is_too_late(day, deadline, plan.end)
       }
     }
   } by {
-    no_way_out(day, start, goal, deadline, nodes, Point { ..start, time }, plan.legs, plan.end)
+    no_way_out(day, start, aim, nodes, Point { ..start, time }, plan.legs, plan.end)
   }
 
   none
@@ -166,11 +183,12 @@ fn moves_from(
   margin: Size,
 ) -> List<Move> {
   proved require lists_pickups(day, pickups, day.town.network.routes.size, 0)
-  claim are_enough(day, point, result)
+  claim are_enough(day, point, margin, result) and are_in_time(day, result, point.time + margin)
 
   var moves = List<Move>()
   match point.place {
     :aboard(bus, next) => for call in next..day.route(bus).calls.size {
+      invariant are_in_time(day, moves, point.time + margin)
       invariant every move: Move {
         if move is :get_off(off) and next <= off < call { moves.has(move) }
       }
@@ -181,13 +199,15 @@ fn moves_from(
       for direction in Direction.all { moves.push(:walk(direction)) }
       here = pickups.get(spot) else return moves
       for index, pickup in here {
+        invariant are_in_time(day, moves, point.time + margin)
         invariant every direction: Direction { moves.has(:walk(direction)) }
         invariant every leg: Leg {
           if leg.from == point
               and is_possible(day, leg)
+              and has_margin(leg, margin)
               and leg.move is :board(bus, call)
               and here[..index].has(Pickup { route: bus.route, call }) {
-            covers(day, moves, leg)
+            covers(day, moves, leg, margin)
           }
         }
 
@@ -228,9 +248,23 @@ spec fn is_tree(day: Day, start: Point, nodes: [Node]) -> Bool {
   }
 }
 
+// Every node's leg leaves the margin that its parent needs, and passes on the one that's next.
+spec fn keeps_margins(nodes: [Node], change_minutes: Size) -> Bool {
+  every index, node in nodes {
+    (node.parent is none or (node.parent is some(parent) and parent < index))
+      and has_margin(node.leg, margin_at(nodes, node.parent))
+      and node.margin == margin_after(node.leg.move, margin_at(nodes, node.parent), change_minutes)
+  }
+}
+
 fn legs_to(day: Day, start: Point, nodes: [Node], last: Size?) -> List<Leg> {
   proved require is_tree(day, start, nodes)
   claim is_way(day, start, result, if last is some(index) { nodes[index].leg.to } else { start })
+  claim every minutes: Size {
+    if keeps_margins(nodes, minutes) {
+      has_time_to_change(result, minutes) and margin_at(nodes, last) == margin_of(result, minutes)
+    }
+  }
 
   node = nodes[last else return []]
   var legs = legs_to(day, start, nodes, node.parent)

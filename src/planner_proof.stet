@@ -3,7 +3,21 @@
 // When it gives up, each leg from a point that it has reached leads to another that it has reached,
 // or to one that's no better. So no way leaves those points, and none of them is her goal.
 // With a deadline, a way may also leave them by being too late, and then it stays too late.
+// With change minutes, each point has a margin, and only the legs that leave it count.
 part of planner
+
+// What a way has to do.
+data Aim { goal: Spot, deadline: Int?, change_minutes: Size }
+
+// If the leg boards a bus, she's at its stop this many minutes early.
+spec fn has_margin(leg: Leg, margin: Size) -> Bool {
+  leg.move is not :board(_, _) or leg.from.time + margin <= leg.to.time
+}
+
+// What a bus needs if it comes after these legs.
+spec fn margin_of(legs: [Leg], change_minutes: Size) -> Size {
+  if gets_off(legs) { change_minutes } else { 0 }
+}
 
 // Every move that can be made from `other` can be made from `one`, and ends no later. On a bus
 // that's so of any earlier bus on the same route.
@@ -18,8 +32,10 @@ spec fn is_no_worse(day: Day, one: Point, other: Point) -> Bool {
   }
 }
 
-spec fn is_reached(day: Day, nodes: [Node], point: Point) -> Bool {
-  any node in nodes { is_no_worse(day, node.leg.to, point) }
+spec fn is_reached(day: Day, nodes: [Node], point: Point, margin: Size) -> Bool {
+  any node in nodes {
+    is_no_worse(day, node.leg.to, point) and node.margin <= margin
+  }
 }
 
 // It's past the deadline, or will be wherever she gets off.
@@ -39,10 +55,12 @@ proof fn stays_too_late(day: Day, deadline: Int?, leg: Leg) {
 
 // The search has tried all that can be done from this point, which isn't the goal, or else she's on
 // foot and too late.
-spec fn is_explored(day: Day, nodes: [Node], goal: Spot, deadline: Int?, point: Point) -> Bool {
-  if point.place is :on_foot(_) and is_too_late(day, deadline, point) { return true }
-  point.place != :on_foot(goal) and every leg: Leg {
-    if leg.from == point and is_possible(day, leg) { is_reached(day, nodes, leg.to) }
+spec fn is_explored(day: Day, nodes: [Node], aim: Aim, point: Point, margin: Size) -> Bool {
+  if point.place is :on_foot(_) and is_too_late(day, aim.deadline, point) { return true }
+  point.place != :on_foot(aim.goal) and every leg: Leg {
+    if leg.from == point and is_possible(day, leg) and has_margin(leg, margin) {
+      is_reached(day, nodes, leg.to, margin_after(leg.move, margin, aim.change_minutes))
+    }
   }
 }
 
@@ -51,17 +69,10 @@ spec fn is_waiting(leads: [Lead], node: Size?) -> Bool {
 }
 
 // The start, and the end of each node, has been explored or has a lead.
-spec fn leaves_nothing_out(
-  day: Day,
-  start: Point,
-  goal: Spot,
-  deadline: Int?,
-  nodes: [Node],
-  leads: [Lead],
-) -> Bool {
-  (is_waiting(leads, none) or is_explored(day, nodes, goal, deadline, start))
+spec fn leaves_nothing_out(day: Day, start: Point, aim: Aim, nodes: [Node], leads: [Lead]) -> Bool {
+  (is_waiting(leads, none) or is_explored(day, nodes, aim, start, 0))
     and every index, node in nodes {
-      is_waiting(leads, index) or is_explored(day, nodes, goal, deadline, node.leg.to)
+      is_waiting(leads, index) or is_explored(day, nodes, aim, node.leg.to, node.margin)
     }
 }
 
@@ -69,45 +80,64 @@ spec fn leaves_nothing_out(
 spec fn are_reached(day: Day, nodes: [Node], costs: Map<Whereabouts, List<Cost>>) -> Bool {
   every place, known in costs {
     every cost in known {
-      is_reached(day, nodes, Point { place, time: cost.time, walked: cost.walked })
+      is_reached(day, nodes, Point { place, time: cost.time, walked: cost.walked }, cost.margin)
     }
   }
 }
 
-// The moves include each that's possible, or else an earlier bus on the same route.
-spec fn are_enough(day: Day, point: Point, moves: [Move]) -> Bool {
+// The moves include each that's possible and leaves the margin, or else an earlier bus on the same
+// route.
+spec fn are_enough(day: Day, point: Point, margin: Size, moves: [Move]) -> Bool {
   every leg: Leg {
-    if leg.from == point and is_possible(day, leg) { covers(day, moves, leg) }
+    if leg.from == point and is_possible(day, leg) and has_margin(leg, margin) {
+      covers(day, moves, leg, margin)
+    }
   }
 }
 
-spec fn covers(day: Day, moves: [Move], leg: Leg) -> Bool {
+// No move boards a bus before this time.
+spec fn are_in_time(day: Day, moves: [Move], time: Int) -> Bool {
+  every move in moves {
+    if move is :board(bus, call) {
+      is_in_time(day, bus, Pickup { route: bus.route, call }, time)
+    }
+  }
+}
+
+spec fn covers(day: Day, moves: [Move], leg: Leg, margin: Size) -> Bool {
   if leg.move is :board(_, _) {
-    any move in moves { is_stand_in(day, move, leg) }
+    any move in moves { is_stand_in(day, move, leg, margin) }
   } else {
     moves.has(leg.move)
   }
 }
 
-spec fn is_stand_in(day: Day, move: Move, leg: Leg) -> Bool {
+spec fn is_stand_in(day: Day, move: Move, leg: Leg, margin: Size) -> Bool {
   (move, leg.move) is (:board(first, on), :board(bus, call))
     and on == call
-    and is_in_time(day, first, Pickup { route: bus.route, call }, leg.from.time)
+    and is_in_time(day, first, Pickup { route: bus.route, call }, leg.from.time + margin)
     and first.start + day.lateness(first) <= bus.start + day.lateness(bus)
 }
 
 // Trying those moves reaches the end of any leg.
-proof fn is_covered(day: Day, nodes: [Node], moves: [Move], leg: Leg) {
-  require is_possible(day, leg), covers(day, moves, leg)
+proof fn is_covered(
+  day: Day,
+  nodes: [Node],
+  moves: [Move],
+  leg: Leg,
+  margin: Size,
+  change_minutes: Size,
+) {
+  require is_possible(day, leg), covers(day, moves, leg, margin)
   require every tried: Leg {
     if tried.from == leg.from and is_possible(day, tried) and moves.has(tried.move) {
-      is_reached(day, nodes, tried.to)
+      is_reached(day, nodes, tried.to, margin_after(tried.move, margin, change_minutes))
     }
   }
 
-  claim is_reached(day, nodes, leg.to)
+  claim is_reached(day, nodes, leg.to, margin_after(leg.move, margin, change_minutes))
 
-  earlier = moves.first_where(move => is_stand_in(day, move, leg))
+  earlier = moves.first_where(move => is_stand_in(day, move, leg, margin))
   some(:board(first, call)) = earlier else return
   time = first.start + day.route(first).calls[call].offset + day.lateness(first)
   better = Leg {
@@ -116,7 +146,7 @@ proof fn is_covered(day: Day, nodes: [Node], moves: [Move], leg: Leg) {
     to: Point { place: :aboard(first, call + 1), time },
   }
 
-  prove is_possible(day, better) and is_reached(day, nodes, better.to)
+  prove is_possible(day, better) and is_reached(day, nodes, better.to, margin)
 }
 
 spec fn lists_pickups(day: Day, pickups: Map<Spot, List<Pickup>>, routes: Int, calls: Int) -> Bool {
@@ -131,15 +161,17 @@ spec fn lists_pickups(day: Day, pickups: Map<Spot, List<Pickup>>, routes: Int, c
 }
 
 // A leg from a point that's no better than an explored one ends at a point that has been reached.
-proof fn stays_inside(day: Day, nodes: [Node], goal: Spot, deadline: Int?, point: Point, leg: Leg) {
-  require is_explored(day, nodes, goal, deadline, point),
+proof fn stays_inside(day: Day, nodes: [Node], aim: Aim, point: Point, margin: Size, leg: Leg) {
+  require is_explored(day, nodes, aim, point, margin),
     is_no_worse(day, point, leg.from),
-    is_possible(day, leg)
+    is_possible(day, leg),
+    has_margin(leg, margin)
 
-  claim is_reached(day, nodes, leg.to) or is_too_late(day, deadline, leg.to)
+  spec next_margin = margin_after(leg.move, margin, aim.change_minutes)
+  claim is_reached(day, nodes, leg.to, next_margin) or is_too_late(day, aim.deadline, leg.to)
 
-  if is_too_late(day, deadline, leg.from) {
-    stays_too_late(day, deadline, leg)
+  if is_too_late(day, aim.deadline, leg.from) {
+    stays_too_late(day, aim.deadline, leg)
     return
   }
 
@@ -157,39 +189,58 @@ proof fn stays_inside(day: Day, nodes: [Node], goal: Spot, deadline: Int?, point
   }
 
   better = Leg { from: point, move: leg.move, to }
-  prove is_possible(day, better) and is_no_worse(day, to, leg.to)
-  prove is_reached(day, nodes, to)
+  prove is_possible(day, better) and has_margin(better, margin) and is_no_worse(day, to, leg.to)
+  prove is_reached(day, nodes, to, next_margin)
+}
+
+// The margins, which go leg by leg, say the same as the rule for a whole way.
+proof fn add_leg(legs: [Leg], leg: Leg, minutes: Size) {
+  spec margin = margin_of(legs, minutes)
+
+  require leg.move is not :board(_, _) or leg.from.time <= leg.to.time
+
+  claim margin_of(legs + [leg], minutes) == margin_after(leg.move, margin, minutes)
+  claim has_time_to_change(legs + [leg], minutes)
+    == (has_time_to_change(legs, minutes) and has_margin(leg, margin))
+
+  prove every index in 0..=legs.size { (legs + [leg])[..index] == legs[..index] }
 }
 
 proof fn no_way_out(
   day: Day,
   start: Point,
-  goal: Spot,
-  deadline: Int?,
+  aim: Aim,
   nodes: [Node],
   later: Point,
   legs: [Leg],
   end: Point,
 ) {
-  require leaves_nothing_out(day, start, goal, deadline, nodes, []),
+  require leaves_nothing_out(day, start, aim, nodes, []),
     is_no_worse(day, start, later),
-    is_way(day, later, legs, end)
+    is_way(day, later, legs, end),
+    has_time_to_change(legs, aim.change_minutes)
 
   claim is_no_worse(day, start, end)
-    or is_reached(day, nodes, end)
-    or is_too_late(day, deadline, end)
-  claim end.place != :on_foot(goal) or is_too_late(day, deadline, end)
+    or is_reached(day, nodes, end, margin_of(legs, aim.change_minutes))
+    or is_too_late(day, aim.deadline, end)
+  claim end.place != :on_foot(aim.goal) or is_too_late(day, aim.deadline, end)
 
   last = legs.last() else return
-  no_way_out(day, start, goal, deadline, nodes, later, legs[..legs.size - 1], last.from)
-  if is_too_late(day, deadline, last.from) {
+  earlier = legs[..legs.size - 1]
+  margin = margin_of(earlier, aim.change_minutes)
+  add_leg(earlier, last, aim.change_minutes)
+  prove legs == earlier + [last]
+  no_way_out(day, start, aim, nodes, later, earlier, last.from)
+  if is_too_late(day, aim.deadline, last.from) {
     // No leg turns the clock back, so the search needn't have followed this one.
-    stays_too_late(day, deadline, last)
-  } else if nodes.first_where(node => is_no_worse(day, node.leg.to, last.from)) is some(node) {
-    stays_inside(day, nodes, goal, deadline, node.leg.to, last)
+    stays_too_late(day, aim.deadline, last)
+  } else if nodes.first_where(
+    node => is_no_worse(day, node.leg.to, last.from) and node.margin <= margin
+  ) is some(node) {
+    stays_inside(day, nodes, aim, node.leg.to, node.margin, last)
   } else {
     // Otherwise the leg begins at the start, as late or later.
-    stays_inside(day, nodes, goal, deadline, start, last)
+    stays_inside(day, nodes, aim, start, 0, last)
   }
 }
 

@@ -5,7 +5,8 @@ import ./day { Arrival, Bus, Day }
 import ./hints { Hint }
 import ./minutes
 import ./plan {
-  Plan, Point, boardings_before, is_way, can_rejoin, has_no_way_by, is_stranded, point_of, retrace,
+  Plan, Point, boardings_before, is_way, can_rejoin, has_no_way_by, has_only_quick_ways,
+  has_time_to_change, is_stranded, point_of, retrace,
 }
 import ./planner
 import ./streets { Spot }
@@ -382,6 +383,16 @@ fn choose(trip: Trip, walked: Size) -> Plan? {
 // The easiest way that leaves her time to change buses. A quick change is still better than being
 // late or having no way.
 fn choose_by(trip: Trip, walked: Size, deadline: Int?) -> Plan? {
+  spec start = point_of(trip, walked)
+  spec needed = trip.day.town.change_minutes
+  claim if result is none { has_no_way_by(trip, start, deadline) }
+  claim if result is some(way) {
+    way.finishes(trip, start)
+      and not (deadline is some(last) and way.end.time > last)
+      and (has_time_to_change(way.legs, needed)
+        or has_only_quick_ways(trip, start, deadline, needed))
+  }
+
   change_minutes = trip.day.town.change_minutes
   way = planner.search(trip, walked, deadline, change_minutes)
   if way is none and change_minutes > 0 { planner.search(trip, walked, deadline) } else { way }
