@@ -73,7 +73,7 @@ pub spec fn are_cards_of(cards: [Card], trip: Trip, usual: List<Ride>?) -> Bool 
 }
 
 // It names her trip and her helper. It has these rides in order, each with its own sign, stops and
-// time.
+// times.
 spec fn Card.is_record_of(self, trip: Trip, rides: [Ride]) -> Bool {
   @outing == trip.outing
     and @helper == trip.day.town.helper
@@ -100,6 +100,20 @@ spec fn names_bus(part: Part, day: Day, ride: Ride) -> Bool {
     and part.sign.destination == route.calls[route.calls.size - 1].stop.name
     and route.calls.get(ride.on) is some(call)
     and part.time == ride.bus.start + call.offset
+    and route.calls.get(ride.off) is some(off)
+    and part.off_time == ride.bus.start + off.offset
+    and part.has_twin == is_twin_due(day, ride.bus, call.stop.spot, part.time)
+}
+
+// Another timetable with her bus's sign picks up at this stop in this minute.
+spec fn is_twin_due(day: Day, hers: Bus, spot: Spot, time: Int) -> Bool {
+  any index, route in day.town.network.routes {
+    index != hers.route
+      and route.sign() == day.sign(hers)
+      and any call in route.calls[..route.calls.size - 1] {
+        call.stop.spot == spot and any start in route.starts { start + call.offset == time }
+      }
+  }
 }
 
 fn card_for(trip: Trip, rides: [Ride]) -> Card {
@@ -129,6 +143,8 @@ fn part_for(day: Day, ride: Ride) -> Part {
 }
 
 fn has_twin(day: Day, hers: Bus, spot: Spot, time: Int) -> Bool {
+  claim result == is_twin_due(day, hers, spot, time)
+
   sign = day.sign(hers)
   for index, route in day.town.network.routes {
     if index != hers.route and route.sign() == sign and route.picks_up_at(spot, time) {

@@ -80,6 +80,8 @@ pub fn Practice.new(take day: Day, take outing: Outing, seed: u32) -> Practice {
   claim identical(result.day_at_start, old day) and result.trip.outing == old outing
   claim result.walked == 0
   claim result.is_on_time() or result.is_out_of_time()
+  claim avoids_quick_changes(result.trip, 0, result.plan)
+  claim avoids_quick_changes(Trip(old day, old outing), 0, result.usual_way)
   claim result.trip.clock == (old outing).leaves
     and result.trip.position == :on_foot((old outing).from.spot)
     and result.trip.rides.is_empty()
@@ -167,6 +169,16 @@ fn arrives_on_time(trip: Trip, plan: Plan?) -> Bool {
 // No way is on time, even with a fresh longest walk from where she stands.
 pub spec fn Practice.is_out_of_time(self) -> Bool {
   has_no_way_by(@trip, point_of(@trip, 0), @trip.outing.due)
+}
+
+// The way leaves her the helper's minutes at each change that's ahead. If not, then no way from
+// here does, or else this one is on time and none of those is.
+spec fn avoids_quick_changes(trip: Trip, walked: Size, plan: Plan?) -> Bool {
+  way = plan else return true
+  needed = trip.day.town.change_minutes
+  deadline = if arrives_on_time(trip, plan) { trip.outing.due } else { none }
+  has_time_to_change(way.legs, needed)
+    or has_only_quick_ways(trip, point_of(trip, walked), deadline, needed)
 }
 
 // The action is the next step on the hints' way.
@@ -284,6 +296,12 @@ pub fn Practice.act(edit self, action: Action) uses nothing {
     @is_out_of_time() and @is_setback and @shows_hints
   }
 
+  // The hints keep to the rest of their way, or else choose one that leaves her time to change.
+  claim if (old @trip).allows(action) {
+    avoids_quick_changes(@trip, @walked, @plan)
+      or (old @plan is some(way) and @plan == carry_on(@trip, @walked, way, action))
+  }
+
   // Waiting can't open a way where there was none.
   claim if action is :wait and old @plan is none { @plan is none }
 
@@ -375,6 +393,7 @@ fn choose(trip: Trip, walked: Size) -> Plan? {
   spec start = point_of(trip, walked)
   claim if result is some(way) { way.finishes(trip, start) } else { is_stranded(trip, start) }
   claim arrives_on_time(trip, result) or has_no_way_by(trip, start, trip.outing.due)
+  claim avoids_quick_changes(trip, walked, result)
 
   way = choose_by(trip, walked, trip.outing.due)
   if way is none and trip.outing.due is not none { choose_by(trip, walked, none) } else { way }
@@ -403,6 +422,7 @@ fn choose_by(trip: Trip, walked: Size, deadline: Int?) -> Plan? {
 fn replan(trip: Trip, walked: Size) -> (Plan?, Size) {
   claim result.1 == walked or (result.1 == 0 and needs_fresh_walk(trip, walked, result.0))
   claim arrives_on_time(trip, result.0) or has_no_way_by(trip, point_of(trip, 0), trip.outing.due)
+  claim avoids_quick_changes(trip, result.1, result.0)
   claim match result.0 {
     some(way) => way.finishes(trip, point_of(trip, result.1))
     none => is_stranded(trip, point_of(trip, 0))
@@ -439,6 +459,9 @@ fn Practice.spring_surprise(edit self) {
   claim if @walked != old @walked and not (old self).is_on_time() {
     old @plan is some(way) and retrace(@trip, old @walked, way, 0) is none
   }
+
+  claim avoids_quick_changes(@trip, @walked, @plan)
+    or (@plan == old @plan and @walked == old @walked and identical(@trip, old @trip))
 
   claim if old @walked == 0 and (old self).is_out_of_time() { @is_on_time() or @is_out_of_time() }
   claim if @met == old @met {
