@@ -3,7 +3,8 @@ import io
 import random
 import system { FakeDisk }
 import ./samples {
-  bus_from_mill, choices, ely_with_trip, maple_bay, random_town, town_from, two_bus_ely,
+  bus_from_mill, choices, ely_with_change, ely_with_trip, maple_bay, random_town, town_from,
+  two_bus_ely,
 }
 import ./storage
 import ./town { Surprise, Town }
@@ -403,6 +404,15 @@ test "the usual card has its times, and a detour's has none" {
 
   untimed = card_after(ely_with_trip("8:26"), miss_the_nine)
   expect untimed.contains("Take the 9 to Church.") and not untimed.contains(":")
+}
+
+test "saving other change minutes changes her start and her card" {
+  var player = Player(ely_with_change("by 9:00").replace("change minutes: 3", ""))
+  expect player.press("").contains("▶  8:18  Home to Work")
+  _ = player.press("h")
+  expect player.edit_town("change minutes: 5\r{save}")
+  expect player.press(escape).contains("▶  7:58  Home to Work")
+  expect player.first_card_after("\r").contains("Take the 3 to Church at 8:16.")
 }
 
 test "Maple Bay's last trip has a due time" {

@@ -1,5 +1,6 @@
 // Crosses a city in the built program, PROGRAM, by doing what its hints say, and checks the card
 // that it saves. The city has 1,600 stops and 80 routes, with a bus on each every five minutes.
+// It's crossed with no change minutes, and again with the most.
 import exec
 import io
 import net
@@ -117,8 +118,32 @@ fn check_card(card: Str) {
   }
 }
 
+// The clock's time in a ride's first sentence, in minutes.
+fn boarding_time(ride: Str) -> Int {
+  words = ride.cut('.').0.words().filter(word => word.contains(":"))
+  (hours, some(minutes)) = words[0].cut(':') else panic("it has no time: {ride}")
+  (some(hour), some(minute)) = (hours.to_int(), minutes.to_int()) else panic("not a time: {ride}")
+  60 * hour + minute
+}
+
+// A bus takes two minutes from stop to stop, and the card numbers each of them.
+fn check_change(card: Str, change_minutes: Int) {
+  [_, first, second] = card.split_text("Take the").list() else panic("not two rides: {card}")
+  stops = first.lines()
+    .count(line => line.words().get(1) is some(word) and word.trim_suffix(".").to_int() is not none)
+  if boarding_time(first) + 2 * (stops - 1) + change_minutes > boarding_time(second) {
+    panic("its change is too quick: {card}")
+  }
+}
+
 fn main() {
-  io.save("city.txt", city())
+  cross_city(0, "card-1.txt", "card-2.txt")
+  cross_city(15, "card-3.txt", "card-4.txt")
+}
+
+fn cross_city(change_minutes: Int, first_card: Str, timed_card: Str) {
+  setting = if change_minutes == 0 { "" } else { "\nchange minutes: {change_minutes}" }
+  io.save("city.txt", city() + setting)
   program = settings.program("PROGRAM") else panic("PROGRAM isn't set")
   options = exec.Start {
     input: :terminal,
@@ -136,8 +161,8 @@ fn main() {
   time_to_start = Clock.monotonic() - start
   press(terminal, edit screen, "\r", "You are at Home")
   follow_hints(terminal, edit screen)
-  press(terminal, edit screen, "s", "card-1.txt")
-  check_card(io.read_text("pocket-cards/card-1.txt"))
+  press(terminal, edit screen, "s", first_card)
+  check_card(io.read_text("pocket-cards/{first_card}"))
 
   // The whole city has to be searched before it's clear that no bus goes to the island.
   press(terminal, edit screen, "\r\x1b[B\r", "Press P to call your helper")
@@ -151,8 +176,10 @@ fn main() {
   press(terminal, edit screen, "\r", "Be there by 12:09")
   follow_hints(terminal, edit screen)
   if not shown(screen).contains("on time.") { panic("she's late: {shown(screen)}") }
-  press(terminal, edit screen, "s", "card-2.txt")
-  check_card(io.read_text("pocket-cards/card-2.txt"))
+  press(terminal, edit screen, "s", timed_card)
+  card = io.read_text("pocket-cards/{timed_card}")
+  check_card(card)
+  check_change(card, change_minutes)
 
   press(terminal, edit screen, "\rhe", "1,600 stops, 80 bus routes")
   press_ten_times(terminal, edit screen, "\r", time_to_start)
