@@ -53,6 +53,12 @@ leave and when each bus comes. With just `by 9:00`, the program finds the easies
 and has her set out five minutes early for it. `spare minutes: 10` changes that, to anything from 0
 to 60. A trip that can't be on time is listed with "no way in time", and doesn't start.
 
+If she needs a moment to find the stop and settle when she changes buses, add `change minutes: 3`, or
+anything from 0 to 15. The hints, her start and the usual way's card then go by the easiest way that
+has her at the next stop that long before its bus. They use a quicker change only if nothing else
+gets her there, or gets her there on time. She may still get on any bus that's at her stop. If two
+timetables bring her bus's sign in the same minute, a card with times has her ask the driver.
+
 Another program's edit reaches the trips only at the next save or start. If the file is moved away
 while the program runs, the editor and the boxes start from the text of the town that's running, as
 it was last read or saved, and the next save writes the file again.
@@ -73,6 +79,10 @@ she walks need to be to scale, since the buses keep to their timetables.
 - **Being on time.** The first hint's way is on time if any is. The hints go from a way that's on
   time to one that isn't, or to none, only if no way is on time even with a fresh longest walk from
   where she stands. That's always a setback, which brings the hints back.
+- **Changing buses.** Whenever the hints choose a way, it has her at the stop the change minutes
+  early for each bus that follows a ride that she's on or has yet to take. The exceptions are that no
+  way within the count of her walk does so, or that the chosen way is on time and none of those is.
+  The same goes for the usual way. She can still use those minutes up on a way that's already chosen.
 - **The longest walk.** The hints never lead her further at a stretch than the helper allows. A bus
   or a step of her own starts the count again. A wait or a surprise does so only if she had a way, and
   the minutes that she has walked would now leave her none, or would make her late when a fresh walk
@@ -92,8 +102,9 @@ she walks need to be to scale, since the buses keep to their timetables.
   her helper, and no mistake or surprise changes the usual way. Finding that way is only tested.
 - **A card's times.** Only the usual way's card has times, and only with a due time. It then has that
   way's signs, even if it's the only card. Its stops and times for getting on are those of a way that
-  starts when she sets out, catches each bus and is on time, on a day when nothing goes wrong. If two
-  buses with one sign come in the same minute, the time doesn't tell her which is hers.
+  starts when she sets out, catches each bus and is on time, on a day when nothing goes wrong. A card
+  holds each ride's time for getting off, and marks just those rides for which another timetable
+  brings the same sign in the same minute. Printing the question for the driver is only tested.
 - **Time.** Drawing the screen changes nothing in her trip unless a key was pressed. The clock never
   runs backward. A step or a wait takes a minute, a ride takes as long as the bus does, and a move
   that's refused changes nothing in the trip. W never lets a bus come and go. It ends when a bus is
@@ -113,8 +124,9 @@ the program runs.
 
 - That the hints' way is the easiest, and that what the proofs call a way leaves out nothing that
   she could do. The search is compared with trying every key, in random towns.
-- When she sets out for a due time, and which trips have no way in time. The start is compared with
-  trying every key from every start, and the list has to follow each save.
+- When she sets out for a due time, with or without change minutes, and which trips have no way in
+  time. The start is compared with trying every key from every start, and the list has to follow
+  each save.
 - That once she's late, the hints go back to being on time if the count of her walk allows it.
 - That keeping to a card's printed times gets her there on time, and what the last screen says of her
   arrival and her call.
@@ -125,7 +137,8 @@ the program runs.
   bus only when she can't walk to its stop in time.
 - That the usual way's card is the one that following the hints with no surprise would make, that Tab
   switches cards, and that S saves the one that's showing.
-- That a card warns of a bus that picks up more than once at her stop.
+- That a card warns of a bus that picks up more than once at her stop, and that only one with times
+  has her ask the driver when her bus gets there.
 - That the allowed surprises are those that the helper last chose, even if a save has failed.
 - That an allowed surprise does happen if it fits the trip, that held-up buses come together, and
   that a stop closes only if there's another way.
@@ -138,4 +151,5 @@ the program runs.
   disk leaves the old town or the new one, and keeps her cards.
 
 test/run.stet drives the built program across a city of 1,600 stops, with 50 trips that have due times.
-Each of those takes one search, of some 15 ms there, at the start and when a changed town is saved.
+Each of those takes one search, of some 15 ms there, at the start and when a changed town is saved. It
+crosses the city again with change minutes, which take a second search where no way has them.
