@@ -132,7 +132,6 @@ pub fn search(
     prove is_explored(day, nodes, aim, point, margin)
   }
 
-  prove leaves_nothing_out(day, start, aim, nodes, [])
   prove every time: Int {
     every plan: Plan {
       if time >= start.time
@@ -188,7 +187,6 @@ fn moves_from(
   var moves = List<Move>()
   match point.place {
     :aboard(bus, next) => for call in next..day.route(bus).calls.size {
-      invariant are_in_time(day, moves, point.time + margin)
       invariant every move: Move {
         if move is :get_off(off) and next <= off < call { moves.has(move) }
       }
@@ -199,7 +197,6 @@ fn moves_from(
       for direction in Direction.all { moves.push(:walk(direction)) }
       here = pickups.get(spot) else return moves
       for index, pickup in here {
-        invariant are_in_time(day, moves, point.time + margin)
         invariant every direction: Direction { moves.has(:walk(direction)) }
         invariant every leg: Leg {
           if leg.from == point

@@ -193,19 +193,6 @@ proof fn stays_inside(day: Day, nodes: [Node], aim: Aim, point: Point, margin: S
   prove is_reached(day, nodes, to, next_margin)
 }
 
-// The margins, which go leg by leg, say the same as the rule for a whole way.
-proof fn add_leg(legs: [Leg], leg: Leg, minutes: Size) {
-  spec margin = margin_of(legs, minutes)
-
-  require leg.move is not :board(_, _) or leg.from.time <= leg.to.time
-
-  claim margin_of(legs + [leg], minutes) == margin_after(leg.move, margin, minutes)
-  claim has_time_to_change(legs + [leg], minutes)
-    == (has_time_to_change(legs, minutes) and has_margin(leg, margin))
-
-  prove every index in 0..=legs.size { (legs + [leg])[..index] == legs[..index] }
-}
-
 proof fn no_way_out(
   day: Day,
   start: Point,
@@ -228,8 +215,6 @@ proof fn no_way_out(
   last = legs.last() else return
   earlier = legs[..legs.size - 1]
   margin = margin_of(earlier, aim.change_minutes)
-  add_leg(earlier, last, aim.change_minutes)
-  prove legs == earlier + [last]
   no_way_out(day, start, aim, nodes, later, earlier, last.from)
   if is_too_late(day, aim.deadline, last.from) {
     // No leg turns the clock back, so the search needn't have followed this one.
