@@ -55,9 +55,10 @@ to 60. A trip that can't be on time is listed with "no way in time", and doesn't
 
 If she needs a moment to find the stop and settle when she changes buses, add `change minutes: 3`, or
 anything from 0 to 15. The hints, her start and the usual way's card then go by the easiest way that
-has her at the next stop that long before its bus. They use a quicker change only if nothing else
-gets her there, or gets her there on time. She may still get on any bus that's at her stop. If two
-timetables bring her bus's sign in the same minute, a card with times has her ask the driver.
+has her at the next stop that long before its bus. If there's no such way, or only a quicker one is on
+time, they ignore the setting at every change, and don't warn her. She may still get on any bus
+that's at her stop. If two timetables bring her bus's sign in the same minute, a card with times has
+her ask the driver.
 
 Another program's edit reaches the trips only at the next save or start. If the file is moved away
 while the program runs, the editor and the boxes start from the text of the town that's running, as
@@ -68,57 +69,63 @@ she walks need to be to scale, since the buses keep to their timetables.
 
 ## What's proved
 
-- **Hints.** Whatever she has done, the way that the hints follow starts where she is and ends
-  where she's going. Each bus on it is in the timetable, isn't canceled or full, and leaves an open
-  stop no sooner than she can get there. The step that a hint gives is never refused. Unless a
-  surprise comes, it's no setback, brings her nearer and keeps the same time of arrival.
-- **Calling her helper.** Until she arrives there's always a next step, unless no way is left that
-  day, even with a fresh longest walk from where she stands. Only then is the step to phone for help.
-  It's to phone ahead exactly when the hints' way is late and she hasn't yet done so. That call
-  changes nothing in her trip or her way.
-- **Being on time.** The first hint's way is on time if any is. The hints go from a way that's on
-  time to one that isn't, or to none, only if no way is on time even with a fresh longest walk from
-  where she stands. That's always a setback, which brings the hints back.
-- **Changing buses.** Whenever the hints choose a way, it has her at the stop the change minutes
-  early for each bus that follows a ride that she's on or has yet to take. The exceptions are that no
-  way within the count of her walk does so, or that the chosen way is on time and none of those is.
-  The same goes for the usual way. She can still use those minutes up on a way that's already chosen.
-- **The longest walk.** The hints never lead her further at a stretch than the helper allows. A bus
-  or a step of her own starts the count again. A wait or a surprise does so only if she had a way, and
-  the minutes that she has walked would now leave her none, or would make her late when a fresh walk
-  doesn't. That's always shown as a setback.
-- **Buses at a stop.** Its list has every bus that's really coming and no other, the earliest first.
-  Those that she can choose from are just the ones that are there in that minute, and if they don't
-  all fit, each look further brings the next few. The hint's bus is among them, and is the first
-  with the sign that the hint names.
+A *way* is the walks and rides that would finish her trip, with no walk longer than the helper
+allows. The *usual way* is the one that the first hint takes when nothing goes wrong. A *setback* is
+a mistake or a surprise that she's told about. A *fresh walk* is the whole longest walk, counted from
+where she stands.
+
+- **Hints.** Whatever she has done, the hints' way starts where she is and ends where she's going.
+  Each bus on it is in the timetable, isn't canceled or full, and leaves an open stop no sooner than
+  she can get there. The step that a hint gives is never refused. Unless a surprise comes, that step
+  is no setback, brings her nearer and keeps the same time of arrival.
+- **Calling her helper.** She's told to phone for help only when no way is left that day, even with
+  a fresh walk. She's told to phone ahead exactly when the hints' way is late and she hasn't yet done
+  so, and that call changes nothing in her trip or her way. At any other time before she arrives, the
+  hint has a next step.
+- **Being on time.** The first hint's way is on time if any is. The hints give up being on time only
+  if no way is on time, even with a fresh walk. That's always a setback, and shows the hints again if
+  they were hidden.
+- **Changing buses.** The usual way, the hints' first way and each that replaces a lost one give her
+  the change minutes at every change that's ahead. If she's on foot, her next bus doesn't count as a
+  change. There are two exceptions, and then any of the changes may be quick: no way has the minutes
+  without a fresh walk, or only a quicker way is on time. That the hints otherwise keep to the same
+  buses is only tested. They do so even if she uses the minutes up.
+- **The longest walk.** The hints count the minutes that they have her walk, and never go over the
+  helper's limit. A bus or a step of her own starts the count again. A wait or a surprise does so only
+  if it takes her way from her, and the old count would leave no other, or would make her late when a
+  fresh walk doesn't. That's always a setback, and her whole walk may then be over the limit.
+- **Buses at a stop.** Its list has every bus that's really coming and no other, the earliest first,
+  though the screen shows only the first few. She chooses from just the buses that are there in that
+  minute, and if they don't all fit, Tab brings the next few. The hint's bus is among them, and is
+  the first with the sign that the hint names.
 - **Signs.** Each of those buses has its own route's number and last stop on its sign, and that stop
   is still ahead. Buses with the same sign have the same stops in the same order.
-- **Riding.** She can get on a bus exactly when it's at her open stop and isn't canceled or full.
-  She gets on only the bus that she chose, and it reaches its stops one by one. Its doors open only
-  at the first open stop after she rings, and at the end of its route.
-- **Cards.** There's a card exactly when she has arrived. Today's holds each ride that she took, in
-  order, with just that ride's stops, in order. If there's a usual way with other stops, its card
-  comes first, and holds its rides likewise. Otherwise there's just today's. Each names her trip and
-  her helper, and no mistake or surprise changes the usual way. Finding that way is only tested.
-- **A card's times.** Only the usual way's card has times, and only with a due time. It then has that
-  way's signs, even if it's the only card. Its stops and times for getting on are those of a way that
-  starts when she sets out, catches each bus and is on time, on a day when nothing goes wrong. A card
-  holds each ride's time for getting off, and marks just those rides for which another timetable
-  brings the same sign in the same minute. Printing the question for the driver is only tested.
+- **Riding.** She can get on a bus exactly when it's at her open stop and isn't canceled, full or at
+  the end of its route. She gets on only the bus that she chose, and it reaches its stops one by one.
+  Its doors open only at the first open stop after she rings, and at the end of its route.
+- **Cards.** There's a card exactly when she has arrived. Today's has each ride that she took, in
+  order, with just that ride's stops, in order. If the usual way has other stops, its card comes
+  first, and has its rides and stops in order too. Each card names her trip and her helper, and no
+  mistake or surprise changes the usual way.
+- **A card's times.** Only the usual way's card has times, and only on a trip with a due time. It then
+  has that way's signs, even if she took other buses along the same stops. Its times for getting on
+  are those of a way that starts when she sets out, catches each bus and is on time, if nothing goes
+  wrong. A ride is marked for asking the driver exactly when another timetable brings the same sign
+  to her stop in the same minute, and the time to ask about is when her own bus gets her there.
 - **Time.** Drawing the screen changes nothing in her trip unless a key was pressed. The clock never
   runs backward. A step or a wait takes a minute, a ride takes as long as the bus does, and a move
-  that's refused changes nothing in the trip. W never lets a bus come and go. It ends when a bus is
-  there or at a setback, and takes no time if no bus is coming.
+  that's refused changes nothing in the trip. W never waits past the next bus to come, and stops
+  sooner only at a setback. It takes no time if no bus is coming.
 - **Surprises.** A trip starts on a day when nothing is wrong, and has at most one surprise, which
   the helper allows. Nothing changes in the day but that surprise's own kind of trouble, so with
   none allowed, nothing changes at all.
-- **Files.** Only saving a card, the town or the choice of surprises changes a file. A card is
-  saved only by a call that won't replace a file.
+- **Files.** Only saving a card, the town or the choice of surprises changes a file. Saving a card
+  never replaces a file.
 
-The proofs are about calls that return, so they don't rule out a panic or a search that never ends.
-They take the town as it was read, with its sidewalks, crossings and allowed surprises, and they stop
-at what's handed to the screen. That a route has two stops or more, in order of time, is checked as
-the program runs.
+These rules share some gaps. Reading the town, its sidewalks and crossings, finding the usual way,
+what each key does, and the text of the screens and the printed cards are only tested. The proofs
+don't rule out a crash, or a search that never ends. That a route has two stops or more, in order of
+time, is checked as the program runs.
 
 ## What's only tested
 
