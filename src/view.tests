@@ -827,6 +827,38 @@ test "changes are thrown away only after a yes" {
   expect player.press("y").contains("Which surprises") and Fs.files["town.txt"] == ely
 }
 
+// A terminal sends Alt and a key as Esc and that key, together.
+fn alt(key: Str) -> Text { "{escape}{key}" }
+
+const backspace = "\x7f"
+
+test "Alt-Backspace doesn't throw away what's been typed" {
+  var player = Player()
+  _ = player.press("he\r{up}bus 9: 7:00 to 21:00 evry")
+  _ = player.press(alt(backspace))
+  screen = player.press("every 20")
+  expect screen.contains("Editing") and screen.contains("bus 9: 7:00 to 21:00 every 20")
+  expect Fs.files.is_empty()
+}
+
+test "Alt-B and Alt-Y ask nothing, lose nothing and don't leave the editor or its map" {
+  var player = in_editor(ely)
+  screen = player.press("{each("", "# A note\r")}{each("", "\t")}")
+  expect player.press(alt(each("b", "y"))) == screen
+}
+
+test "at the question, another key goes back to editing, and types nothing" {
+  var player = in_editor(ely)
+  expect player.press("#{escape}").contains("Throw away your changes?")
+  screen = player.press("every")
+  expect screen.contains("#verystreet Fore Hill") and not screen.contains("Throw away")
+}
+
+test "outside the editor, Esc and a quick second key are two keys" {
+  expect screen_after("h{escape}\r").contains("Going to Swimming Pool")
+  expect screen_after("\rp{escape}{down}").contains("Time 8:55")
+}
+
 test "another program's change is replaced only after a warning" {
   var player = in_editor(ely)
   Fs.files["town.txt"] = copy "town: Theirs".bytes
