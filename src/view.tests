@@ -859,6 +859,81 @@ test "outside the editor, Esc and a quick second key are two keys" {
   expect screen_after("\rp{escape}{down}").contains("Time 8:55")
 }
 
+type EditorPage = text | map | question | closed
+
+fn Player.editor_page(self) -> EditorPage {
+  :editing(draft) = @app.screen else return :closed
+  if @app.dialog is not none { return :question }
+  if draft.map_center is none { :text } else { :map }
+}
+
+fn Player.typed_text(self) -> Text? {
+  if @app.screen is :editing(draft) { draft.editor.text() } else { none }
+}
+
+const ctrl_c = "\x03"
+const page_down = "\x1b[6~"
+
+const editor_keys: List<Text> = [
+  ctrl_c,
+  "y",
+  "Y",
+  "#",
+  " ",
+  "\r",
+  "\t",
+  backspace,
+  down,
+  page_down,
+  save,
+  "\x1a",
+  "\x19",
+]
+
+// Some terminals give Alt a code of its own. These are Esc, Y, Tab and Page Down.
+const coded_alt_keys: List<Text> = ["\x1b[27;3u", "\x1b[121;3u", "\x1b[9;3u", "\x1b[6;3~"]
+
+type EditorKey = esc | alone(u8) | with_alt(u8) | with_coded_alt(u8)
+
+fn EditorKey.sent(self) -> Text {
+  match self {
+    :esc => escape
+    :alone(index) => editor_keys[index % editor_keys.size]
+    :with_alt(index) => alt(editor_keys[index % editor_keys.size])
+    :with_coded_alt(index) => coded_alt_keys[index % coded_alt_keys.size]
+  }
+}
+
+test "whatever is pressed, unsaved text is dropped only by asking to leave and then Y" (
+  keys: [EditorKey; 12],
+  starts_on_map: Bool,
+) {
+  set_time_limit(120s)
+  var player = in_editor(ely)
+  _ = player.press("# A note\r{if starts_on_map { "\t" } else { "" }}")
+  for key in keys {
+    (page, file, screen) = (player.editor_page(), io.read_text("town.txt"), player.press(""))
+    text = player.typed_text() else return
+    sent = key.sent()
+    after = player.press(sent)
+    if page is :question {
+      is_yes = sent == "y" or sent == "Y"
+      expect player.editor_page() == if is_yes { :closed } else { :text }
+      expect is_yes or player.typed_text() == text
+    } else if page is :text and (sent == escape or sent == ctrl_c) {
+      expect player.editor_page() == if text == file { :closed } else { :question }
+    } else if key is :alone(_) | :esc {
+      expect player.editor_page() is :text | :map
+    } else if page is :text and sent == alt(backspace) {
+      expect player.editor_page() is :text
+    } else {
+      expect after == screen
+    }
+
+    expect io.read_text("town.txt") == file or (page is :text and sent == save)
+  }
+}
+
 test "another program's change is replaced only after a warning" {
   var player = in_editor(ely)
   Fs.files["town.txt"] = copy "town: Theirs".bytes
