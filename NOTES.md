@@ -24,6 +24,7 @@
    walk from where I stand.
 9. If I keep to my card's times and nothing goes wrong, I catch each of its buses and arrive on time.
 10. The change minutes never stop me from getting on a bus that's at my stop.
+11. The editor drops my unsaved text only when I ask to leave, and then press Y.
 
 ## Other rules
 - Each step, to the next square or across a road, takes a minute. So does Space. Getting on, ringing,
@@ -98,6 +99,11 @@
   that comma.
 - The editor doesn't save a town that has a mistake. A file that has one stops the program at its
   start, with the line and what to mend.
+- In the editor and on its map, a key with Alt is neither Esc nor that key. In the text, Backspace, B,
+  F, Left and Right go by a word, and the others do nothing. Esc and a key within 50 ms count as Alt
+  there, and as two keys on the other screens. Most terminals send Alt-Esc just as Esc twice.
+- At "Throw away your changes?", any key but Y goes back to editing, and does nothing else. So does a
+  paste.
 - A box on the helper's page changes just that surprise in the file. A choice that couldn't be saved
   goes with the next save, and the editor opens with it in the text.
 - A town's file that has gone counts as holding the running town's text. So moving it away while

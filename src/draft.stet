@@ -13,6 +13,8 @@ pub type Draft {
   pub readonly review: Review,
   // The middle of the map, while that's showing in place of the text.
   pub readonly map_center: Square? = none,
+  // An Esc has come, which may yet turn out to be Alt.
+  pub holds_escape: Bool = false,
   // The text that `review` is about.
   reviewed: Text,
 }

@@ -1,7 +1,7 @@
 // The screen on which a helper types in streets, stops and timetables.
 import io
 import extra/term_ui as ui
-import extra/tui { StyledRange }
+import extra/tui { Event, StyledRange }
 import ./app { App }
 import ./day { Day }
 import ./draft { Draft, Review }
@@ -44,27 +44,31 @@ pub fn show(edit app: App, edit draft: Draft) -> Bool {
     ("Ctrl-G", "find problem"),
     ("Esc", "back"),
   ])
-  if app.dialog is not none { return confirm_leaving(edit app) }
+  if app.dialog is not none { return confirm_leaving(edit app, edit draft) }
 
   // The input has its own uses for some of these keys.
   var wants_to_leave = false
-  ui.intercept_keys(event => {
+  take_keys(edit draft, (edit current, event) => {
     match event {
-      :key(:char('s'), :ctrl) => app.notice = save(edit app, edit draft)
-      :key(:char('g'), :ctrl) => if draft.review is :bad(problem) {
-        draft.go_to_line(problem.line_number)
+      // These move or delete by a word.
+      :key(:left | :right | :char('b' | 'f') | :backspace, :alt) =>
+        _ = current.editor.handle_event(event)
+      :key(_, :alt) => {}
+      :key(:char('s'), :ctrl) => app.notice = save(edit app, edit current)
+      :key(:char('g'), :ctrl) => if current.review is :bad(problem) {
+        current.go_to_line(problem.line_number)
       }
-      :key(:char('z'), :ctrl) => _ = draft.editor.undo()
+      :key(:char('z'), :ctrl) => _ = current.editor.undo()
       :key(:tab, _) => {
-        _ = draft.refresh()
-        if draft.review is :good(_) {
-          draft.open_map()
+        _ = current.refresh()
+        if current.review is :good(_) {
+          current.open_map()
         } else {
           app.notice = "To see the map, mend this:"
         }
       }
-      :key(:page_up, _) => draft.go_to_line(draft.line_number() - page_lines)
-      :key(:page_down, _) => draft.go_to_line(draft.line_number() + page_lines)
+      :key(:page_up, _) => current.go_to_line(current.line_number() - page_lines)
+      :key(:page_down, _) => current.go_to_line(current.line_number() + page_lines)
       :key(:escape, _) | :key(:char('c'), :ctrl) => wants_to_leave = true
       :key(:char('r'), :ctrl) => {}  // There's no history to search.
       else => return false
@@ -84,22 +88,50 @@ fn map_page(edit draft: Draft, town: Frozen<Town>, center: Square) {
   if widgets.pressed_arrow() is some(direction) { draft.move_map(direction) }
 
   // Ctrl-C mustn't end the program while there's a draft to lose.
-  ui.intercept_keys(event => {
-    is_back = event is :key(:tab | :escape, _) | :key(:char('c'), :ctrl)
-    if is_back { draft.close_map() }
+  take_keys(edit draft, (edit current, event) => {
+    is_back =
+      event is not :key(_, :alt) and event is :key(:tab | :escape, _) | :key(:char('c'), :ctrl)
+    if is_back { current.close_map() }
     is_back
   })
 }
 
-fn confirm_leaving(edit app: App) -> Bool {
-  var is_confirmed = false
+// Any key but Y goes back to editing, so that a y in later typing can't answer the question.
+fn confirm_leaving(edit app: App, edit draft: Draft) -> Bool {
   ui.dialog("discard", "Throw away your changes?", () => {
     widgets.keys([("Y", "throw them away"), ("Esc", "keep editing")])
-    is_confirmed = widgets.is_letter_pressed('y')
-    if ui.is_pressed(:escape) or ui.is_pressed(:char('c'), :ctrl) { app.dialog = none }
+  })
+
+  var is_confirmed = false
+  take_keys(edit draft, (edit _, event) => {
+    is_confirmed = event is :key(:char('y' | 'Y'), :plain)
+    app.dialog = none
+    true
   })
 
   is_confirmed
+}
+
+// Like `ui.intercept_keys`, but a key with Alt comes as `:key(key, :alt)`, and goes no further.
+//
+// A terminal sends Alt as an Esc before the key, and the program reads those as two keys. So an Esc
+// is held until the next tick, which comes after all the keys that were read with it.
+fn take_keys(edit draft: Draft, handler: fn(edit Draft, Event) -> Bool) {
+  ui.intercept_keys(event => {
+    follows_escape = replace(edit draft.holds_escape, false)
+    match event {
+      :key(key, mods) if follows_escape or mods.has_alt => _ = handler(edit draft, :key(key, :alt))
+      :key(:escape, _) => draft.holds_escape = true
+      else => return handler(edit draft, event)
+    }
+
+    true
+  })
+
+  if draft.holds_escape and ui.every("escape", 1ms) {
+    draft.holds_escape = false
+    _ = handler(edit draft, :key(:escape, :plain))
+  }
 }
 
 // Fades the notes, and marks the line that has a problem.

@@ -29,7 +29,7 @@ Options is cli.Cli { town as "TOWN" }
 // How long the program has to finish after a signal such as SIGTERM.
 const time_to_stop = 5s
 
-// Every key counts by itself, and a stray click does nothing.
+// Every key counts by itself, and a stray click does nothing. Only the editor tells Alt from Esc.
 const screen_options = ui.Options { uses_mouse: false, uses_alt: false }
 
 // Takes over the terminal, runs the view until it ends, and then puts the terminal back.

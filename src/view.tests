@@ -29,6 +29,14 @@ fn Player.new(town: Str = town_file.invented, seed: Int = 1) -> Player {
 // Types the keys, and returns what's then on the screen.
 fn Player.press(edit self, keys: Str) -> Text {
   @session.send_keys(keys, uses_alt: false)
+  screen = @draw()
+
+  // The editor waits a moment after Esc, in case it's Alt.
+  @session.advance(@session.next_timeout() else return screen)
+  @draw()
+}
+
+fn Player.draw(edit self) -> Text {
   @session.render((edit provider) => with ui.View = edit provider { show(edit @app) }).text()
 }
 
@@ -822,7 +830,7 @@ test "and of one with no way in time, which the list shows until a save mends it
 test "changes are thrown away only after a yes" {
   var player = in_editor(ely)
   expect player.press("#{each(escape, "\x03")}").contains("Throw away your changes?")
-  expect player.press("n\r{escape}").contains("#street Fore Hill")
+  expect player.press(each("n", "\r", escape)).contains("#street Fore Hill")
   _ = player.press(escape)
   expect player.press("y").contains("Which surprises") and Fs.files["town.txt"] == ely
 }
@@ -843,8 +851,10 @@ test "Alt-Backspace doesn't throw away what's been typed" {
 
 test "Alt-B and Alt-Y ask nothing, lose nothing and don't leave the editor or its map" {
   var player = in_editor(ely)
-  screen = player.press("{each("", "# A note\r")}{each("", "\t")}")
-  expect player.press(alt(each("b", "y"))) == screen
+  _ = player.press("{each("", "# A note\r")}{each("", "\t")}")
+  before = (player.editor_page(), player.typed_text())
+  _ = player.press(alt(each("b", "y")))
+  expect (player.editor_page(), player.typed_text()) == before
 }
 
 test "at the question, another key goes back to editing, and types nothing" {

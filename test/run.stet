@@ -184,7 +184,11 @@ fn cross_city(change_minutes: Int, first_card: Str, timed_card: Str) {
   press(terminal, edit screen, "\rhe", "1,600 stops, 80 bus routes")
   press_ten_times(terminal, edit screen, "\r", time_to_start)
   press(terminal, edit screen, "x", "Line 11:")
-  press(terminal, edit screen, "\x03yq", "Which trip")
+
+  // However long a key takes, Alt-Y isn't Esc and then Y.
+  press(terminal, edit screen, "\x1byz", "xz")
+  press(terminal, edit screen, "\x1b", "Throw away your changes?")
+  press(terminal, edit screen, "n\x03yq", "Which trip")
   terminal.add("q".bytes)
 
   // Read to the end, since it can't end while the terminal's buffer is full.
