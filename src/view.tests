@@ -603,6 +603,13 @@ test "a file from Notepad is saved with no false warning, and loses no line" {
   expect Fs.files["town.txt"] == "{lines}surprises: late\n".replace("\n", "\r\n")
 }
 
+test "a new first line can be saved in a file from Notepad" {
+  line = each("change minutes: 3", "# A note", "")
+  var player = in_editor("\u{feff}{two_bus_ely}")
+  expect player.press("{line}\r{save}").contains("Saved.")
+  expect town_from(io.read_text("town.txt")) == town_from("{line}\n{two_bus_ely}")
+}
+
 test "a closed stop and a broken display are shown" {
   var player = Player(maple_bay_allowing([:closed_stop]))
   expect player.press(to_bakery).contains("STOP CLOSED") and player.press("{right}").contains("XXX")
