@@ -951,6 +951,21 @@ test "whatever is pressed, unsaved text is dropped only by asking to leave and t
   }
 }
 
+// What the editor shows after each key, and the lines of the file that it leaves.
+fn editing_session(file: Str, keys: [Str]) -> (List<Text>, List<Text>) {
+  var player = in_editor(file)
+  shown = keys.map(key => player.press(key))
+  (shown, io.read_text("town.txt").replace("\u{feff}", "").lines().map(line => "{line}"))
+}
+
+test "whatever is done at its start, a file from Notepad edits and saves just like a plain one" {
+  set_time_limit(120s)
+  file = each("\u{feff}{ely}", "\u{feff}\u{feff}{ely.replace("\n", "\r\n")}")
+  edits: List<Str> = ["\r", "#", " ", right, backspace, "\x1b[3~", delete_line]
+  keys = [each(edits), each(edits), escape, "n", save]
+  expect editing_session(file, keys) == editing_session(ely, keys)
+}
+
 test "another program's change is replaced only after a warning" {
   var player = in_editor(ely)
   Fs.files["town.txt"] = copy "town: Theirs".bytes
