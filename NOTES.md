@@ -104,6 +104,7 @@
   there, and as two keys on the other screens. Most terminals send Alt-Esc just as Esc twice.
 - At "Throw away your changes?", any key but Y goes back to editing, and does nothing else. So does a
   paste.
+- A byte order mark at the start of a town's file is dropped when the file is saved.
 - A box on the helper's page changes just that surprise in the file. A choice that couldn't be saved
   goes with the next save, and the editor opens with it in the text.
 - A town's file that has gone counts as holding the running town's text. So moving it away while

@@ -595,7 +595,7 @@ test "a file from Notepad is saved with no false warning, and loses no line" {
   lines = "# Jo's notes\n{ely}\n"
   file = "\u{feff}{lines}".replace("\n", "\r\n")
   var player = in_editor(file)
-  expect player.press(save).contains("Saved.") and Fs.files["town.txt"] == "\u{feff}{lines}"
+  expect player.press(save).contains("Saved.") and Fs.files["town.txt"] == lines
 
   player = in_editor(file)
   _ = player.press(escape)
