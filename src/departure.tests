@@ -1,8 +1,8 @@
 import random
 import ./minutes
 import ./samples {
-  ely_with_change, ely_with_trip, random_town, random_trip_with_change, time, town_from,
-  ways_by_playing,
+  ely_with_buses, ely_with_change, ely_with_trip, random_town, random_trip_with_change, time,
+  town_from, ways_by_playing,
 }
 
 fn sets_out(town_text: Str) -> Text {
@@ -55,6 +55,15 @@ test "she sets out for a way that leaves her time to change, if one is on time" 
     ("8:00 by 8:20", 3, "8:00"),
   )
   expect sets_out(ely_with_change(times, change_minutes)) == expected
+}
+
+test "she sets out up to 30 minutes sooner for time to change, and no more" {
+  (seven, three, expected) = each(
+    ("7: 8:05, 17:05", "3: 8:12, 17:12", "16:58"),
+    ("7: 16:34, 17:05", "3: 17:12", "16:58"),
+    ("7: 16:35, 17:05", "3: 17:12", "16:28"),
+  )
+  expect sets_out(ely_with_buses("by 18:00", 3, [seven, three])) == expected
 }
 
 test "a long last walk isn't given up for a bus that's easier, but is too quick a change" {

@@ -1,7 +1,7 @@
 import ./routes { Site }
 import ./samples {
-  bus, bus_from_mill, choices, ely_with_change, ely_with_trip, from_bakery, maple_bay, random_trip,
-  random_trip_with_due_time, time, town_from, two_bus_ely, ways_by_playing,
+  bus, bus_from_mill, choices, ely_with_buses, ely_with_change, ely_with_trip, from_bakery,
+  maple_bay, random_trip, random_trip_with_due_time, time, town_from, two_bus_ely, ways_by_playing,
 }
 import ./streets { Direction }
 
@@ -375,6 +375,16 @@ test "a quick change is better than being late, but not if she's late anyway" {
     ("8:19", by_the_five),
   )
   expect journey_in(ely_with_change("8:00 by {due}")) == expected
+}
+
+test "time to change may add 30 to the sum, and no more" {
+  (five, expected) = each(
+    ("17:14", "3 at 8:12, arrives 8:21"),
+    ("8:43", "3 at 8:12, arrives 8:21"),
+    ("8:42", "5 at 8:42, arrives 8:51"),
+  )
+  text = ely_with_buses(each("8:00", "8:00 by 18:00"), 3, ["7: 8:05", "3: 8:12", "5: {five}"])
+  expect journey_in(text) == "7 at 8:05, {expected}"
 }
 
 test "time to change doesn't earn a fresh longest walk" {

@@ -102,6 +102,23 @@ pub fn ely_with_change(times: Str, change_minutes: Int = 3) -> Text {
     """
 }
 
+// That town with just these buses, each as in "7: 8:05, 8:25". The 7 goes from Bridge to Market,
+// and the others from Market to Church.
+pub fn ely_with_buses(times: Str, change_minutes: Int, buses: [Str]) -> Text {
+  var text: Text = ely_with_change(times, change_minutes).cut_text("bus 7").0
+  for bus in buses {
+    (from, ride) = if bus.starts_with("7") {
+      ("Bridge", "5 Market")
+    } else {
+      ("Market", "8 Church")
+    }
+
+    text.add("bus {bus}\n+0 {from}, south\n+{ride}, south\n")
+  }
+
+  "{text}trip Home to Work: {times}\n"
+}
+
 pub fn time(text: Str) -> Int { minutes.parse(text) else panic("not a time") }
 
 // The bus with this sign that leaves its first stop at this time.
