@@ -1,8 +1,8 @@
 import random
 import ./minutes
 import ./samples {
-  ely_with_buses, ely_with_change, ely_with_trip, random_town, random_trip_with_change, time,
-  town_from, ways_by_playing,
+  ely_with_buses, ely_with_change, ely_with_trip, random_town, random_trip_with_change,
+  random_trip_with_waits, time, town_from, ways_by_playing,
 }
 
 fn sets_out(town_text: Str) -> Text {
@@ -102,4 +102,25 @@ test "so it is among the ways that leave her time to change, or else among all" 
   best = start_by_trying_all(town, due, town.change_minutes) else start_by_trying_all(town, due, 0)
   expect time_for(town, Outing { ..town.outings[0], leaves: none, due }, due)
     == best.map(start => max(start - town.spare_minutes, 0))
+}
+
+// The least that setting out then can add up to, with no change minutes.
+fn least_sum_from(town: Frozen<Town>, start: Int, due: Int) -> Int {
+  trip = Trip(Day { town }, Outing { ..town.outings[0], leaves: start })
+  ways_by_playing(trip, 0, due).map(way => due - start + way.effort).min() else panic("she's late")
+}
+
+test "the change minutes cost her start at most 30, and never leave her without one" (seed: u32) {
+  set_time_limit(120s)
+  var rng = random.new(seed)
+  for _ in 0..5 {
+    town = Frozen.of(Town { ..random_trip_with_waits(edit rng).day.town.value, spare_minutes: 0 })
+    without = Frozen.of(Town { ..town.value, change_minutes: 0 })
+    due = 60 + rng.below(30)
+    outing = Outing { ..town.outings[0], leaves: none, due }
+    (hers, best) = (time_for(town, outing, due), time_for(without, outing, due))
+    expect (hers is none) == (best is none)
+    (some(start), some(easiest)) = (hers, best) else continue
+    expect least_sum_from(town, start, due) <= least_sum_from(town, easiest, due) + 30
+  }
 }

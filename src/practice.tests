@@ -1,7 +1,8 @@
 import ./routes { Site }
 import ./samples {
   bus, bus_from_mill, choices, ely_with_buses, ely_with_change, ely_with_trip, from_bakery,
-  maple_bay, random_trip, random_trip_with_due_time, time, town_from, two_bus_ely, ways_by_playing,
+  maple_bay, random_trip, random_trip_with_due_time, random_trip_with_waits, time, town_from,
+  two_bus_ely, ways_by_playing,
 }
 import ./streets { Direction }
 
@@ -459,6 +460,27 @@ test "whatever happens, the hints are late only if every way is" (
       practice.phone_ahead()
       has_called = true
     }
+  }
+}
+
+test "wherever the hints choose, the change minutes cost her at most 30, and never being on time" (
+  seed: u32,
+) {
+  set_time_limit(120s)
+  var rng = random.new(seed)
+  start = random_trip_with_waits(edit rng)
+  var practice = Practice(start.day, start.outing, seed)
+  for turn in 0..25 {
+    if turn == 0 or practice.is_setback {
+      on_time = least_sum(practice.trip, practice.walked, start.outing.due)
+      least = on_time else least_sum(practice.trip, practice.walked, none) else return
+      expect practice.sum_of_way() is some(sum) and sum <= least + 30
+      expect practice.is_on_time() == (on_time is not none)
+    }
+
+    options = choices(practice.trip)
+    slip = options[rng.below(options.size)]
+    practice.act(if rng.below(4) == 0 { slip } else { practice.hint().action else slip })
   }
 }
 

@@ -209,6 +209,27 @@ pub fn random_trip_with_change(edit rng: random.Rng) -> Trip {
   }
 }
 
+// A trip in Ely that takes one change or two. Its buses may come close together, or an hour apart.
+pub fn random_trip_with_waits(edit rng: random.Rng) -> Trip {
+  var text = ely_with_buses("0:00", 1 + rng.below(15), [])
+  if rng.below(2) == 0 { text = text.replace("Mill: O1", "Mill: S1") }
+  rides: List<(Str, Str, Int)> = [
+    ("Bridge", "Market", 5),
+    ("Market", "Mill", 12),
+    ("Mill", "Church", 19),
+    ("Market", "Church", 12),
+  ]
+  for number, (from, to, first) in rides.first_items(3 + rng.below(2)) {
+    starts = [0, rng.below(12), 20 + rng.below(30)].filter(_ => rng.below(5) > 0) + [45]
+    times = starts.map(start => minutes.clock(first + start + rng.below(5))).join(", ")
+    text.add("bus {number}: {times}\n+0 {from}, south\n+{3 + rng.below(3)} {to}, south\n")
+  }
+
+  town = town_from(text.replace("walk: 5", "walk: 2"))
+  due = if rng.below(2) == 0 { none } else { some(25 + rng.below(60)) }
+  Trip(Day { town }, Outing { ..town.outings[0], due })
+}
+
 // A random trip with a due time a little before or after the soonest that she could arrive.
 pub fn random_trip_with_due_time(
   edit rng: random.Rng,
@@ -231,6 +252,18 @@ pub fn choices(trip: Trip) -> List<Action> {
     + [:wait]
 }
 
+// When the day's last bus gets to the end of its route.
+fn end_of_service(day: Day) -> Int {
+  var end = 0
+  for index, route in day.town.network.routes {
+    for start in route.starts {
+      end = max(end, day.time_at(Bus { route: index, start }, route.last_call()))
+    }
+  }
+
+  end
+}
+
 pub data Played { arrives: Int, effort: Int }
 
 // The ways to arrive, with the least effort for each time among them, found by trying every key in
@@ -242,12 +275,12 @@ pub fn ways_by_playing(
   deadline: Int?,
   change_minutes: Size = 0,
 ) -> List<Played> {
+  last_minute = max(first.clock, end_of_service(first.day)) + first.day.town.longest_walk + 1
   var ways = List<Played>()
   var efforts = Map<(Position, Int, Int, Int, Bool), Int>(), to_try = Deque<(Trip, Int, Int, Int)>()
   to_try.push_back((first, already_walked, 0, 0))
   while to_try.pop_front() is some((trip, walked, stood, effort)) {
-    // No bus of a random town runs after minute 56.
-    if trip.clock > max(first.clock, 60) + 6 or walked > trip.day.town.longest_walk { continue }
+    if trip.clock > last_minute or walked > trip.day.town.longest_walk { continue }
     if deadline is some(last) and trip.clock > last { continue }
     needed = if trip.rides.size > first.rides.size { change_minutes } else { 0 }
     situation = (trip.position, trip.clock, walked, min(stood, needed), needed > 0)
