@@ -25,6 +25,8 @@
 9. If I keep to my card's times and nothing goes wrong, I catch each of its buses and arrive on time.
 10. The change minutes never stop me from getting on a bus that's at my stop.
 11. The editor drops my unsaved text only when I ask to leave, and then press Y.
+12. The change minutes never cost me more than 30 in the sum that picks the easiest way, or my
+    being on time.
 
 ## Other rules
 - Each step, to the next square or across a road, takes a minute. So does Space. Getting on, ringing,

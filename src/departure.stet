@@ -22,10 +22,13 @@ fn time_for(town: Frozen<Town>, outing: Outing, due: Int) -> Int? {
     return planner.search(Trip(Day { town }, outing), deadline: due).map(_ => leaves)
   }
 
-  // As in the hints, a quick change is better than no way in time.
-  var start = easiest_start(town, outing, due, town.change_minutes)
-  if start is none and town.change_minutes > 0 { start = easiest_start(town, outing, due, 0) }
-  max(try start - town.spare_minutes, 0)
+  home = try planner.with_time_to_change(
+    town.change_minutes,
+    change_minutes => easiest_start(town, outing, due, change_minutes),
+    cost => cost.time + cost.effort,
+  )
+
+  max(due - home.time - town.spare_minutes, 0)
 }
 
 // A spot from which she can be on time. Its cost's time is the minutes before the due time that she
@@ -40,7 +43,8 @@ fn comes_first(one: Lead, other: Lead) -> Bool {
 }
 
 // This is the planner's search run backward from the due time, which covers every start at once.
-fn easiest_start(town: Town, outing: Outing, due: Int, change_minutes: Size) -> Int? {
+// It returns the cost from where she sets out.
+fn easiest_start(town: Town, outing: Outing, due: Int, change_minutes: Size) -> Cost? {
   drop_offs = drop_offs_by_spot(town)
   var costs = Map<Spot, List<Cost>>(), leads = Heap<Lead>()
   leads.push(
@@ -48,7 +52,7 @@ fn easiest_start(town: Town, outing: Outing, due: Int, change_minutes: Size) -> 
     comes_first,
   )
   while leads.pop(comes_first) is some(lead) {
-    if lead.spot == outing.from.spot { return due - lead.cost.time }
+    if lead.spot == outing.from.spot { return lead.cost }
 
     var earlier = walks_to(town, lead)
     if drop_offs.get(lead.spot) is some(here) {

@@ -1,8 +1,8 @@
 import random
 import ./minutes
 import ./samples {
-  ely_with_buses, ely_with_change, ely_with_trip, random_town, random_trip_with_change,
-  random_trip_with_waits, time, town_from, ways_by_playing,
+  ely_with_buses, ely_with_change, ely_with_trip, minutes_to_get, random_town,
+  random_trip_with_change, random_trip_with_waits, time, town_from, ways_by_playing,
 }
 
 fn sets_out(town_text: Str) -> Text {
@@ -66,14 +66,18 @@ test "she sets out up to 30 minutes sooner for time to change, and no more" {
   expect sets_out(ely_with_buses("by 18:00", 3, [seven, three])) == expected
 }
 
+fn start_with(town: Frozen<Town>, due: Int, change_minutes: Size) -> Int? {
+  easiest_start(town, town.outings[0], due, change_minutes).map(cost => due - cost.time)
+}
+
 test "a long last walk isn't given up for a bus that's easier, but is too quick a change" {
   // Market is too far to walk to. From there, Work is 12 minutes on foot, or 11 by the 3 at 8:11.
   town = town_from(ely_with_change("by 8:22").replace("walk: 5", "walk: 12").replace("M1", "N1"))
-  expect easiest_start(town, town.outings[0], time("8:22"), 3) == time("8:03")
+  expect start_with(town, time("8:22"), 3) == time("8:03")
 }
 
-// The rule for her start, by playing every way from every start.
-fn start_by_trying_all(town: Frozen<Town>, due: Int, change_minutes: Size) -> Int? {
+// The rule for her start, by playing every way from every start. Returns its sum and the start.
+fn start_by_trying_all(town: Frozen<Town>, due: Int, change_minutes: Size) -> (Int, Int)? {
   var sums = List<(Int, Int)>()
   for start in 0..=due {
     trip = Trip(Day { town }, Outing { ..town.outings[0], leaves: start })
@@ -81,7 +85,7 @@ fn start_by_trying_all(town: Frozen<Town>, due: Int, change_minutes: Size) -> In
     if efforts.min() is some(effort) { sums.push((due - start + effort, -start)) }
   }
 
-  sums.min().map(((_, negated)) => -negated)
+  sums.min().map(((sum, negated)) => (sum, -negated))
 }
 
 test "her start is the best of every start and every way" (seed: u32) {
@@ -90,18 +94,21 @@ test "her start is the best of every start and every way" (seed: u32) {
   for _ in 0..3 {
     town = Frozen.of(random_town(edit rng))
     due = rng.below(45)
-    expect easiest_start(town, town.outings[0], due, 0) == start_by_trying_all(town, due, 0)
+    expect start_with(town, due, 0) == start_by_trying_all(town, due, 0)?.1
   }
 }
 
-test "so it is among the ways that leave her time to change, or else among all" (seed: u32) {
+test "so it is among the ways with the change minutes that she should get" (seed: u32) {
   set_time_limit(120s)
   var rng = random.new(seed)
   town = random_trip_with_change(edit rng).day.town
   due = 15 + rng.below(35)
-  best = start_by_trying_all(town, due, town.change_minutes) else start_by_trying_all(town, due, 0)
+  best = minutes_to_get(town.change_minutes, each_change => {
+    start_by_trying_all(town, due, each_change)?.0
+  }).map(each_change => start_by_trying_all(town, due, each_change) else panic("it has gone"))
+
   expect time_for(town, Outing { ..town.outings[0], leaves: none, due }, due)
-    == best.map(start => max(start - town.spare_minutes, 0))
+    == best.map(((_, start)) => max(start - town.spare_minutes, 0))
 }
 
 // The least that setting out then can add up to, with no change minutes.

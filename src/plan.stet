@@ -120,6 +120,39 @@ pub spec fn has_only_quick_ways(trip: Trip, start: Point, deadline: Int?, minute
   }
 }
 
+// The sum that picks the easiest way: its time, its minutes of walking, and ten for each bus.
+pub spec fn Plan.sum(self) -> Int { @end.time + effort_in(@legs) }
+
+pub spec fn effort_in(legs: [Leg]) -> Int {
+  legs.sum(leg => match leg.move {
+    :walk(_) => 1
+    :board(_, _) => 10
+    :get_off(_) => 0
+  })
+}
+
+pub spec fn Plan.finishes_by(self, trip: Trip, start: Point, deadline: Int?) -> Bool {
+  @finishes(trip, start) and not (deadline is some(last) and @end.time > last)
+}
+
+// It makes the deadline, and its sum is at most 30 over that of any other way that does.
+pub spec fn Plan.is_affordable(self, trip: Trip, start: Point, deadline: Int?) -> Bool {
+  @finishes_by(trip, start, deadline) and every other: Plan {
+    if other.finishes_by(trip, start, deadline) { @sum() <= other.sum() + 30 }
+  }
+}
+
+// The rule for what the change minutes may cost. The way is affordable, and has the helper's
+// minutes at each change if any that's affordable does.
+pub spec fn Plan.is_unhurried(self, trip: Trip, start: Point, deadline: Int?) -> Bool {
+  needed = trip.day.town.change_minutes
+  @is_affordable(trip, start, deadline) and every other: Plan {
+    if other.is_affordable(trip, start, deadline) and has_time_to_change(other.legs, needed) {
+      has_time_to_change(@legs, needed)
+    }
+  }
+}
+
 pub spec fn is_stranded(trip: Trip, start: Point) -> Bool { has_no_way_by(trip, start, none) }
 
 pub fn Plan.bus_count(self) -> Size { @legs.count(leg => leg.move is :board(_, _)) }

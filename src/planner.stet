@@ -17,6 +17,9 @@ part planner_proof
 // change of bus just to save a few minutes.
 pub const boarding_effort = 10
 
+// The most that the change minutes may add to the sum that picks the easiest way.
+const most_for_changing = 30
+
 // `margin` is the minutes that a bus has to leave her to change, if the search adds one next.
 pub data Cost { time: Int, effort: Int, walked: Size, margin: Size = 0 }
 
@@ -145,6 +148,25 @@ pub fn search(
   }
 
   none
+}
+
+// What the search makes least: the time of arrival plus the effort.
+pub fn sum_of(way: Plan) -> Int { way.end.time + way.legs.sum(leg => effort_of(leg.move)) }
+
+// The easiest way that has the change minutes, unless that costs too much. `easiest` finds the one
+// that has so many minutes at each change, and `sum` says what it's judged by.
+pub fn with_time_to_change<T>(
+  change_minutes: Size,
+  easiest: fn(Size) -> T?,
+  sum: fn(T) -> Int,
+) -> T? {
+  best = try easiest(0)
+  limit = sum(best) + most_for_changing
+  if change_minutes > 0 and easiest(change_minutes) is some(way) and sum(way) <= limit {
+    return way
+  }
+
+  best
 }
 
 // Adds a cost to those that are known for a place, unless one of them is as good in every way.

@@ -5,8 +5,7 @@ import ./day { Arrival, Bus, Day }
 import ./hints { Hint }
 import ./minutes
 import ./plan {
-  Plan, Point, boardings_before, is_way, can_rejoin, has_no_way_by, has_only_quick_ways,
-  has_time_to_change, is_stranded, point_of, retrace,
+  Plan, Point, boardings_before, is_way, can_rejoin, has_no_way_by, is_stranded, point_of, retrace,
 }
 import ./planner
 import ./streets { Spot }
@@ -171,14 +170,11 @@ pub spec fn Practice.is_out_of_time(self) -> Bool {
   has_no_way_by(@trip, point_of(@trip, 0), @trip.outing.due)
 }
 
-// The way leaves her the helper's minutes at each change that's ahead. If not, then no way from
-// here does, or else this one is on time and none of those is.
+// The way keeps the rule for change minutes, among those that are on time if it is.
 spec fn avoids_quick_changes(trip: Trip, walked: Size, plan: Plan?) -> Bool {
   way = plan else return true
-  needed = trip.day.town.change_minutes
   deadline = if arrives_on_time(trip, plan) { trip.outing.due } else { none }
-  has_time_to_change(way.legs, needed)
-    or has_only_quick_ways(trip, point_of(trip, walked), deadline, needed)
+  way.is_unhurried(trip, point_of(trip, walked), deadline)
 }
 
 // The action is the next step on the hints' way.
@@ -400,21 +396,17 @@ fn choose(trip: Trip, walked: Size) -> Plan? {
 }
 
 // The easiest way that leaves her time to change buses. A quick change is still better than being
-// late or having no way.
+// late, having no way or waiting for hours.
 fn choose_by(trip: Trip, walked: Size, deadline: Int?) -> Plan? {
   spec start = point_of(trip, walked)
-  spec needed = trip.day.town.change_minutes
   claim if result is none { has_no_way_by(trip, start, deadline) }
-  claim if result is some(way) {
-    way.finishes(trip, start)
-      and not (deadline is some(last) and way.end.time > last)
-      and (has_time_to_change(way.legs, needed)
-        or has_only_quick_ways(trip, start, deadline, needed))
-  }
+  claim if result is some(way) { way.is_unhurried(trip, start, deadline) }
 
-  change_minutes = trip.day.town.change_minutes
-  way = planner.search(trip, walked, deadline, change_minutes)
-  if way is none and change_minutes > 0 { planner.search(trip, walked, deadline) } else { way }
+  planner.with_time_to_change(
+    trip.day.town.change_minutes,
+    change_minutes => planner.search(trip, walked, deadline, change_minutes),
+    planner.sum_of,
+  )
 }
 
 // Returns a way in place of one that she has lost, and how much of her longest walk is used up at

@@ -1,8 +1,8 @@
 import ./routes { Site }
 import ./samples {
   bus, bus_from_mill, choices, ely_with_buses, ely_with_change, ely_with_trip, from_bakery,
-  maple_bay, random_trip, random_trip_with_due_time, random_trip_with_waits, time, town_from,
-  two_bus_ely, ways_by_playing,
+  maple_bay, minutes_to_get, random_trip, random_trip_with_due_time, random_trip_with_waits, time,
+  town_from, two_bus_ely, ways_by_playing,
 }
 import ./streets { Direction }
 
@@ -402,11 +402,15 @@ fn least_sum(trip: Trip, walked: Size, deadline: Int?, change_minutes: Size = 0)
 
 // That sum for the way that the hints should choose from here, by their order of preference.
 fn Practice.sum_to_choose(self) -> Int? {
-  (due, change) = (@trip.outing.due, @trip.day.town.change_minutes)
-  least_sum(@trip, @walked, due, change)
-    else least_sum(@trip, @walked, due)
-    else least_sum(@trip, @walked, none, change)
-    else least_sum(@trip, @walked, none)
+  for deadline in [@trip.outing.due, none] {
+    change = minutes_to_get(@trip.day.town.change_minutes, each_change => {
+      least_sum(@trip, @walked, deadline, each_change)
+    })
+
+    return least_sum(@trip, @walked, deadline, change else continue)
+  }
+
+  none
 }
 
 fn Practice.sum_of_way(self) -> Int? {

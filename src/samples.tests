@@ -302,3 +302,10 @@ pub fn ways_by_playing(
 
   ways
 }
+
+// The minutes that she should get at each change, or none if there's no way. `least_sum` gives the
+// least sum of any way that has so many.
+pub fn minutes_to_get(setting: Size, least_sum: fn(Size) -> Int?) -> Size? {
+  with_no_setting = try least_sum(0)
+  if least_sum(setting) is some(sum) and sum - with_no_setting <= 30 { setting } else { 0 }
+}
