@@ -66,6 +66,11 @@ test "she sets out up to 30 minutes sooner for time to change, and no more" {
   expect sets_out(ely_with_buses("by 18:00", 3, [seven, three])) == expected
 }
 
+test "she sets out for the most change minutes that can be had" {
+  text = ely_with_buses("by 9:00", each(4, 5, 15), ["7: 8:01, 8:03, 8:05", "3: 8:10"])
+  expect sets_out(text) == "7:54"
+}
+
 fn start_with(town: Frozen<Town>, due: Int, change_minutes: Size) -> Int? {
   easiest_start(town, town.outings[0], due, change_minutes).map(cost => due - cost.time)
 }

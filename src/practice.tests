@@ -1,8 +1,8 @@
 import ./routes { Site }
 import ./samples {
-  bus, bus_from_mill, choices, ely_with_buses, ely_with_change, ely_with_trip, from_bakery,
-  maple_bay, minutes_to_get, random_trip, random_trip_with_due_time, random_trip_with_waits, time,
-  town_from, two_bus_ely, ways_by_playing,
+  bus, bus_from_mill, choices, ely_with_buses, ely_with_change, ely_with_trip, ely_with_two_changes,
+  from_bakery, maple_bay, minutes_to_get, random_trip, random_trip_with_due_time,
+  random_trip_with_waits, time, town_from, two_bus_ely, ways_by_playing,
 }
 import ./streets { Direction }
 
@@ -386,6 +386,21 @@ test "time to change may add 30 to the sum, and no more" {
   )
   text = ely_with_buses(each("8:00", "8:00 by 18:00"), 3, ["7: 8:05", "3: 8:12", "5: {five}"])
   expect journey_in(text) == "7 at 8:05, {expected}"
+}
+
+test "asking for more minutes than can be had gives her the most that can" {
+  (change, expected) = each(
+    (4, by_the_five),
+    (5, by_the_five),
+    (15, by_the_five),
+    (0, "7 at 8:05, 3 at 8:10, arrives 8:19"),
+  )
+  text = ely_with_buses("8:00 by 9:00", change, ["7: 8:05", "3: 8:10", "5: 8:14"])
+  expect journey_in(text) == expected
+}
+
+test "a quick change that can't be helped doesn't bring a needless one" {
+  expect journey_in(ely_with_two_changes()) == "7 at 8:05, 3 at 8:12, 5 at 8:20, arrives 8:29"
 }
 
 test "time to change doesn't earn a fresh longest walk" {

@@ -119,6 +119,14 @@ pub fn ely_with_buses(times: Str, change_minutes: Int, buses: [Str]) -> Text {
   "{text}trip Home to Work: {times}\n"
 }
 
+// The 3 leaves Market two minutes after the 7 gets there. It's at Mill at 8:15, for either 5.
+pub fn ely_with_two_changes() -> Text {
+  text = ely_with_buses("8:00 by 9:00", 3, ["7: 8:05"]).replace("walk: 5", "walk: 4")
+  text.replace("Mill: O1", "Mill: T1")
+    + "bus 3: 8:12\n+0 Market, south\n+3 Mill, south\n"
+    + "bus 5: 8:15, 8:20\n+0 Mill, south\n+8 Church, south\n"
+}
+
 pub fn time(text: Str) -> Int { minutes.parse(text) else panic("not a time") }
 
 // The bus with this sign that leaves its first stop at this time.
