@@ -136,3 +136,19 @@ test "the change minutes cost her start at most 30, and never leave her without 
     expect least_sum_from(town, start, due) <= least_sum_from(town, easiest, due) + 30
   }
 }
+
+// The search for one number of minutes is tested above, so this can try every number.
+test "her start has the most minutes that can be had for that" (seed: u32) {
+  set_time_limit(120s)
+  var rng = random.new(seed)
+  for _ in 0..10 {
+    town = Frozen.of(Town { ..random_trip_with_waits(edit rng).day.town.value, spare_minutes: 0 })
+    due = 25 + rng.below(60)
+    change = minutes_to_get(town.change_minutes, each_change => {
+      easiest_start(town, town.outings[0], due, each_change).map(cost => cost.time + cost.effort)
+    }) else continue
+
+    expect time_for(town, Outing { ..town.outings[0], leaves: none, due }, due)
+      == start_with(town, due, change)
+  }
+}

@@ -142,13 +142,16 @@ pub spec fn Plan.is_affordable(self, trip: Trip, start: Point, deadline: Int?) -
   }
 }
 
-// The rule for what the change minutes may cost. The way is affordable, and has the helper's
-// minutes at each change if any that's affordable does.
+// The rule for change minutes. The way is affordable. Up to the helper's setting, it has as many
+// minutes at each change as any other that's affordable.
 pub spec fn Plan.is_unhurried(self, trip: Trip, start: Point, deadline: Int?) -> Bool {
-  needed = trip.day.town.change_minutes
   @is_affordable(trip, start, deadline) and every other: Plan {
-    if other.is_affordable(trip, start, deadline) and has_time_to_change(other.legs, needed) {
-      has_time_to_change(@legs, needed)
+    every minutes: Size {
+      if minutes <= trip.day.town.change_minutes
+          and other.is_affordable(trip, start, deadline)
+          and has_time_to_change(other.legs, minutes) {
+        has_time_to_change(@legs, minutes)
+      }
     }
   }
 }

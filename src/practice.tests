@@ -415,17 +415,30 @@ fn least_sum(trip: Trip, walked: Size, deadline: Int?, change_minutes: Size = 0)
   ways_by_playing(trip, walked, deadline, change_minutes).map(way => way.arrives + way.effort).min()
 }
 
-// That sum for the way that the hints should choose from here, by their order of preference.
-fn Practice.sum_to_choose(self) -> Int? {
+// The minutes that the hints' way should have at each change, if they choose here, and its sum.
+fn Practice.way_to_choose(self) -> (Size, Int?) {
   for deadline in [@trip.outing.due, none] {
     change = minutes_to_get(@trip.day.town.change_minutes, each_change => {
       least_sum(@trip, @walked, deadline, each_change)
-    })
+    }) else continue
 
-    return least_sum(@trip, @walked, deadline, change else continue)
+    return (change, least_sum(@trip, @walked, deadline, change))
   }
 
-  none
+  (0, none)
+}
+
+// How long she stands at the stop at each change of the hints' way.
+fn Practice.waits_at_changes(self) -> List<Int> {
+  legs = @plan?.legs else return []
+  boardings = legs.filter(leg => leg.move is :board(_, _))
+  changes = if @trip.position is :aboard(_) { boardings.size } else { max(boardings.size - 1, 0) }
+  boardings.last_items(changes).map(leg => leg.to.time - leg.from.time)
+}
+
+fn Practice.expect_the_right_choice(self) {
+  (change, sum) = @way_to_choose()
+  expect @sum_of_way() == sum and @waits_at_changes().all(wait => wait >= change)
 }
 
 fn Practice.sum_of_way(self) -> Int? {
@@ -443,7 +456,7 @@ test "whatever happens, the hints are late only if every way is" (
   start = random_trip_with_due_time(edit rng, allowed, has_change)
   due = start.outing.due
   var practice = Practice(start.day, start.outing, seed), has_called = false
-  expect practice.sum_of_way() == practice.sum_to_choose()
+  practice.expect_the_right_choice()
   for _ in 0..25 {
     if practice.trip.has_arrived() { break }
     before = copy practice
@@ -466,7 +479,7 @@ test "whatever happens, the hints are late only if every way is" (
 
     // A way that has just been chosen is the easiest.
     if practice.is_setback and not practice.is_display_broken() {
-      expect practice.sum_of_way() == practice.sum_to_choose()
+      practice.expect_the_right_choice()
     }
 
     is_asked = practice.hint().instruction.starts_with("Press P to tell")
@@ -500,6 +513,20 @@ test "wherever the hints choose, the change minutes cost her at most 30, and nev
     options = choices(practice.trip)
     slip = options[rng.below(options.size)]
     practice.act(if rng.below(4) == 0 { slip } else { practice.hint().action else slip })
+  }
+}
+
+test "and they give her the most minutes that can be had for that, by the easiest way" (seed: u32) {
+  set_time_limit(120s)
+  var rng = random.new(seed)
+  start = random_trip_with_waits(edit rng)
+  var practice = Practice(start.day, start.outing, seed)
+  practice.expect_the_right_choice()
+  for _ in 0..15 {
+    options = choices(practice.trip)
+    slip = options[rng.below(options.size)]
+    practice.act(if rng.below(4) == 0 { slip } else { practice.hint().action else slip })
+    if practice.is_setback { practice.expect_the_right_choice() }
   }
 }
 

@@ -315,5 +315,9 @@ pub fn ways_by_playing(
 // least sum of any way that has so many.
 pub fn minutes_to_get(setting: Size, least_sum: fn(Size) -> Int?) -> Size? {
   with_no_setting = try least_sum(0)
-  if least_sum(setting) is some(sum) and sum - with_no_setting <= 30 { setting } else { 0 }
+  for change in reverse 1..=setting {
+    if least_sum(change) is some(sum) and sum - with_no_setting <= 30 { return change }
+  }
+
+  0
 }
