@@ -1,13 +1,7 @@
 # Notes
 
 ## Open questions
-- The change minutes clash with rules 2 and 8 when every way that's left, or every way that's on
-  time, has a change that's too quick. Those rules win: the hints take the easiest such way, as if
-  there were no setting, and her start and her card go by it. Should the hint or the card warn her
-  that the change is quick?
-- After she loses her bus, a fresh longest walk might reach a way that has the change minutes, where
-  the old count leaves only one that hasn't. The hints keep to the old count. Would the longer walk
-  be better than the quick change?
+None.
 
 ## Rules that must always hold
 1. A hint never sends me to a bus that I can't reach in time, or that won't let me on.
@@ -42,7 +36,9 @@
   really does, so a walk between stops doesn't count. Only a bus that follows a ride that's still
   ahead, or that she's on, needs them. If the hints choose while she's on foot, her next bus doesn't.
 - Wherever the hints choose the easiest way, it's the easiest that has the change minutes at each
-  change, if there is one. Being on time and the count of her walk both come before those minutes.
+  change, if that adds at most 30 to the sum of the way with no setting. If not, it's the easiest
+  with the largest smaller number that does. Being on time and the count of her walk both come
+  first, so those minutes never earn a fresh walk.
   Using them up on a way that's already chosen is no mistake, and doesn't change the way.
 - It counts as a mistake only if it makes her later, adds a bus or leaves no way. A step never does
   while she could still walk to her bus in time and within the longest walk, even if the hints go
@@ -59,8 +55,8 @@
 - With only a due time, her start is that of the easiest way that's on time, with no surprise and
   with its time counted up to the due time. Ties go to the later start. She sets out the spare
   minutes before that, but not before 0:00. If they let her catch an earlier bus, the hints may
-  take it, and it's then the usual way. Only ways that have the change minutes count, unless none
-  of those is on time from any start.
+  take it, and it's then the usual way. The change minutes count as they do in the hints, by this
+  sum and among the ways from every start.
 - A trip with no way in time is no mistake in the town. It doesn't start, and saving in the editor
   names it among the trips that can't be made.
 - With a due time, the hints choose the easiest way that's on time within the count of her walk. If

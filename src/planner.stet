@@ -153,17 +153,27 @@ pub fn search(
 // What the search makes least: the time of arrival plus the effort.
 pub fn sum_of(way: Plan) -> Int { way.end.time + way.legs.sum(leg => effort_of(leg.move)) }
 
-// The easiest way that has the change minutes, unless that costs too much. `easiest` finds the one
-// that has so many minutes at each change, and `sum` says what it's judged by.
+// The easiest way that has the change minutes, or else the most minutes that don't cost too much.
+// `easiest` finds the way with so many minutes at each change, and `sum` says what it's judged by.
 pub fn with_time_to_change<T>(
   change_minutes: Size,
   easiest: fn(Size) -> T?,
   sum: fn(T) -> Int,
 ) -> T? {
-  best = try easiest(0)
+  var best = try easiest(0)
   limit = sum(best) + most_for_changing
-  if change_minutes > 0 and easiest(change_minutes) is some(way) and sum(way) <= limit {
-    return way
+
+  // More minutes never make a way easier. So if the whole setting can't be had, each search halves
+  // the numbers that are left to try.
+  var enough: Size = 0, too_many = change_minutes + 1, tried = change_minutes
+  while tried > enough {
+    if easiest(tried) is some(way) and sum(way) <= limit {
+      (best, enough) = (way, tried)
+    } else {
+      too_many = tried
+    }
+
+    tried = (enough + too_many) / 2
   }
 
   best

@@ -364,8 +364,8 @@ test "a quick change is better than no way, even after a missed bus" {
   expect practice.plan?.end.time == time("8:40")
   practice.follow_hints(until: "Get on")
   practice.act(:wait)
-  expect practice.journey() == "7 at 8:25, 3 at 8:31, arrives 8:40"
-  expect journey_in(text.replace(", 8:31", "").replace(", 8:34", "")) == by_the_first_three
+  expect practice.journey() == "7 at 8:25, 5 at 8:34, arrives 8:43"
+  expect journey_in(text.replace(", 8:31", "").replace(", 8:34", "")) == by_the_second_three
 }
 
 test "a quick change is better than being late, but not if she's late anyway" {
