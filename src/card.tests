@@ -3,8 +3,8 @@ import ./practice { Practice }
 import ./departure
 import ./routes { Call, Route }
 import ./samples {
-  act_all, choices, ely_with_change, ely_with_trip, from_bakery, maple_bay, random_town,
-  random_trip, ready_outings, time, town_from, two_bus_ely,
+  act_all, choices, ely_with_buses, ely_with_change, ely_with_trip, ely_with_two_changes,
+  from_bakery, maple_bay, random_town, random_trip, ready_outings, time, town_from, two_bus_ely,
 }
 import ./streets { Direction }
 import ./town { Surprise, Town }
@@ -92,12 +92,7 @@ test "after another bus along the same stops, a card with times keeps the usual 
 }
 
 // The card of a trip that's made by the hints, as one line.
-fn card_words_in(town_text: Str) -> Text {
-  town = town_from(town_text)
-  var practice = Practice(Day { town }, ready_outings(town)[0], 1)
-  finish(edit practice)
-  words_of(practice.cards()[0])
-}
+fn card_words_in(town_text: Str) -> Text { words_of(first_card_in(town_text)) }
 
 fn words_of(card: Card) -> Text {
   card.lines().map(line => line.trim_chars("|").trim()).join(" ")
@@ -112,6 +107,48 @@ test "the card has the buses that leave her time to change, if any are on time" 
   )
   words = card_words_in(ely_with_change(times, change_minutes))
   expect words.contains("Take the {first}") and words.contains("Take the {second}")
+}
+
+// A card's buses and warnings of a quick change, as in "7 at 8:05, quick, 3 at 8:12".
+fn buses_on(card: Card) -> Text {
+  rows = card.lines().map(line => "{line.trim_chars("|").trim()}")
+  rows
+    .filter_map(row => match row.trim_suffix(".").words().list() {
+      ["This", "change", "is", "quick"] => some("quick")
+      ["Take", "the", number, "to", _, "at", at] => "{number} at {at}"
+      ["Take", "the", number, "to", _] => "{number}"
+      else => none
+    })
+    .join(", ")
+}
+
+fn first_card_in(town_text: Str) -> Card {
+  town = town_from(town_text)
+  var practice = Practice(Day { town }, ready_outings(town)[0], 1)
+  finish(edit practice)
+  practice.cards()[0]
+}
+
+test "a card with times warns of a quick change, just above the bus that follows it" {
+  card = first_card_in(ely_with_two_changes())
+  expect buses_on(card) == "7 at 8:05, quick, 3 at 8:12, 5 at 8:20"
+  expect words_of(card).contains("Fore Hill. This change is quick. Take the 3 to Mill at 8:12.")
+}
+
+test "a change is quick if it has fewer minutes than the setting" {
+  (change, expected) =
+    each((0, "3 at 8:10"), (4, "5 at 8:14"), (5, "quick, 5 at 8:14"), (15, "quick, 5 at 8:14"))
+  text = ely_with_buses("8:00 by 9:00", change, ["7: 8:05", "3: 8:10", "5: 8:14"])
+  expect buses_on(first_card_in(text)) == "7 at 8:05, {expected}"
+}
+
+test "so it is with only a due time, but a card with no times never says so" {
+  (times, seven, three, expected) = each(
+    ("by 18:00", "7: 8:05, 17:05", "3: 8:12, 17:12", "7 at 17:05, quick, 3 at 17:12"),
+    ("by 18:00", "7: 16:35, 17:05", "3: 17:12", "7 at 16:35, 3 at 17:12"),
+    ("8:00", "7: 8:05", "3: 8:12", "7, 3"),
+  )
+  expect buses_on(first_card_in(ely_with_buses(times, 3, [seven, three]))) == expected
 }
 
 const slow_seven = "bus 7: 8:05\n+0 Bridge, south\n+9 Market, south"

@@ -403,6 +403,48 @@ test "a quick change that can't be helped doesn't bring a needless one" {
   expect journey_in(ely_with_two_changes()) == "7 at 8:05, 3 at 8:12, 5 at 8:20, arrives 8:29"
 }
 
+const quick_warning = "Your next change is quick."
+
+// The buses on which the hints warn her, as she follows them to the end.
+fn warned_on(town_text: Str) -> Text {
+  var practice = in_ely(town_text), buses = List<Text>()
+  while practice.hint().action is some(action) {
+    if practice.advice().contains(quick_warning) {
+      :aboard(seat) = practice.trip.position else panic("she's warned on foot")
+      _ = buses.push_unique(practice.trip.day.sign(seat.bus).number)
+    }
+
+    practice.act(action)
+  }
+
+  buses.join(", ")
+}
+
+test "she's warned as she rides to a quick change" {
+  (five, expected) = each(("17:14", "7"), ("8:43", "7"), ("8:42", ""))
+  expect warned_on(ely_with_buses("8:00", 3, ["7: 8:05", "3: 8:12", "5: {five}"])) == expected
+  expect warned_on(ely_with_two_changes()) == "7"
+}
+
+test "and still is while she's asked to phone ahead" {
+  var practice = in_ely(ely_with_buses("8:00 by 8:20", 3, ["7: 8:05", "3: 8:12"]))
+  for _ in 0..2 { practice.act(:walk(:east)) }
+  practice.wait_for_bus()
+  practice.act(:board(bus(practice.trip.day, "7 to Market", "8:05"), 0))
+  expect practice.advice().starts_with("Press P to tell Jo")
+    and practice.advice().ends_with(quick_warning)
+}
+
+test "the warning goes by the times that the buses really keep" {
+  (number, start, three, is_quick) =
+    each(("7 to Market", "8:05", "8:14", true), ("3 to Church", "8:12", "8:12", false))
+  var day = Day { town: town_from(ely_with_buses("8:00", 3, ["7: 8:05", "3: {three}"])) }
+  day.troubles[bus(day, number, start)] = :late(2)
+  var practice = Practice(day, day.town.outings[0], 1)
+  practice.follow_hints(until: "Ring")
+  expect practice.advice().ends_with(quick_warning) == is_quick
+}
+
 test "time to change doesn't earn a fresh longest walk" {
   quick = "stop Ferry: P1\nbus 1: 8:10\n+0 Bridge, south\n+5 Ferry, south"
     + "\nbus 2: 8:16\n+0 Ferry, south\n+5 Church, south"
