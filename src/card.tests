@@ -4,7 +4,8 @@ import ./departure
 import ./routes { Call, Route }
 import ./samples {
   act_all, choices, ely_with_buses, ely_with_change, ely_with_trip, ely_with_two_changes,
-  from_bakery, maple_bay, random_town, random_trip, ready_outings, time, town_from, two_bus_ely,
+  from_bakery, maple_bay, random_town, random_trip, random_trip_with_waits, ready_outings, time,
+  town_from, two_bus_ely,
 }
 import ./streets { Direction }
 import ./town { Surprise, Town }
@@ -217,12 +218,16 @@ fn walk_to(edit trip: Trip, goal: Site) {
 }
 
 // Makes the trip with no hints, by the printed times and signs, on a day when nothing goes wrong.
+// The card has to warn of just those changes that leave her too few minutes.
 fn expect_to_be_on_time_by(card: Card, town: Frozen<Town>) {
   words = words_of(card)
   var trip = Trip(Day { town }, Outing { ..card.outing, leaves: time_after(words, "Leave at ") })
-  for index, ride in words.split_text("Take the ").list()[1..] {
+  sections = words.split_text("Take the ").list()
+  for index, ride in sections[1..] {
     stops = card.parts[index].stops
     walk_to(edit trip, stops[0])
+    is_quick = index > 0 and time_after(ride, " at ") - trip.clock < town.change_minutes
+    expect sections[index].ends_with("This change is quick. ") == is_quick
     while trip.clock < time_after(ride, " at ") { act_all(edit trip, [:wait]) }
     expect trip.clock == time_after(ride, " at ")
 
@@ -269,8 +274,14 @@ test "whatever happened today, keeping to the first card's times gets her there 
 ) {
   set_time_limit(120s)
   var rng = random.new(seed)
-  for _ in 0..20 {
-    var drawn = Town { ..random_town(edit rng), surprises: allowed, spare_minutes: rng.below(8) }
+  for round in 0..28 {
+    var drawn = if round % 4 == 0 {
+      random_trip_with_waits(edit rng).day.town.into_owned()
+    } else {
+      random_town(edit rng)
+    }
+
+    (drawn.surprises, drawn.spare_minutes) = (allowed, rng.below(8))
     for route in copy drawn.network.routes {
       if rng.below(2) == 0 { drawn.network.add(slower(route, edit rng)) }
     }
@@ -291,6 +302,7 @@ test "whatever happened today, keeping to the first card's times gets her there 
     cards = practice.cards()
     expect_to_be_on_time_by(cards.first() else continue, town)
     expect cards[1..].all(detour => not detour.lines().join("").contains(":"))
+    expect cards[1..].all(detour => not words_of(detour).contains("quick"))
   }
 }
 

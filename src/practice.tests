@@ -5,6 +5,7 @@ import ./samples {
   random_trip_with_waits, time, town_from, two_bus_ely, ways_by_playing,
 }
 import ./streets { Direction }
+import ./town { Town }
 
 fn first_trip() -> Practice {
   day = maple_bay()
@@ -569,6 +570,41 @@ test "and they give her the most minutes that can be had for that, by the easies
     slip = options[rng.below(options.size)]
     practice.act(if rng.below(4) == 0 { slip } else { practice.hint().action else slip })
     if practice.is_setback { practice.expect_the_right_choice() }
+  }
+}
+
+// How long she'd stand at her next bus's stop, by following the hints with no surprise to come.
+fn minutes_at_next_stop(take practice: Practice) -> Int? {
+  practice.waiting.clear()
+  practice.phone_ahead()
+  var stood = 0
+  while practice.hint().action is some(action) {
+    if action is :board(_, _) { return stood }
+    stood = if action is :wait { stood + 1 } else { 0 }
+    practice.act(action)
+  }
+
+  none
+}
+
+test "whatever happens, she's warned just while she rides to a change with too few minutes" (
+  seed: u32,
+  allowed: List<Surprise>,
+) {
+  set_time_limit(120s)
+  var rng = random.new(seed)
+  start = random_trip_with_waits(edit rng)
+  town = Frozen.of(Town { ..start.day.town.value, surprises: allowed })
+  var practice = Practice(Day { town }, start.outing, seed)
+  for _ in 0..40 {
+    is_quick = practice.trip.position is :aboard(_)
+      and minutes_at_next_stop(practice) is some(stood)
+      and stood < town.change_minutes
+    expect practice.advice().contains(quick_warning) == is_quick
+
+    options = choices(practice.trip)
+    slip = options[rng.below(options.size)]
+    practice.act(if rng.below(8) == 0 { slip } else { practice.hint().action else slip })
   }
 }
 
