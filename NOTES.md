@@ -40,6 +40,10 @@ None.
   with the largest smaller number that does. Being on time and the count of her walk both come
   first, so those minutes never earn a fresh walk.
   Using them up on a way that's already chosen is no mistake, and doesn't change the way.
+- A change is quick if it has fewer minutes than the setting. While she's on the bus before one, by
+  the times that the buses really keep, every hint adds "Your next change is quick.", even one to get
+  off or to phone ahead. A card with times says "This change is quick." just above the bus that
+  follows one, by the timetable. Other cards don't.
 - It counts as a mistake only if it makes her later, adds a bus or leaves no way. A step never does
   while she could still walk to her bus in time and within the longest walk, even if the hints go
   over to a later bus that's easier from there. Later goes by the hints' new way, so another bus that

@@ -22,6 +22,8 @@ pub data Part {
   has_twin: Bool,
   // If so, a bus at her stop may have this sign and yet have been where she's going already.
   comes_more_than_once: Bool,
+  // If so, the timetable leaves her fewer minutes than the helper asked for to change to this bus.
+  follows_quick_change: Bool,
 }
 
 pub data Card {
@@ -33,14 +35,15 @@ pub data Card {
 }
 
 // The cards of a trip, in the order that she's shown them. `usual` has the rides that the first
-// hint had in mind, and is none if that hint was to phone.
-pub fn all_of(trip: Trip, usual: List<Ride>?) -> List<Card> {
+// hint had in mind, and is none if that hint was to phone. `quick` has the indexes of those that
+// follow a quick change.
+pub fn all_of(trip: Trip, usual: List<Ride>?, quick: [Size] = []) -> List<Card> {
   claim are_cards_of(result, trip, usual)
 
   if not trip.has_arrived() { return [] }
 
   // With no usual way, a card that has any bus on it says that it isn't the usual way.
-  var usual_card = card_for(trip, usual else [])
+  var usual_card = card_for(trip, usual else [], quick)
   usual_card.shows_times = usual is not none and trip.outing.due is not none
   var today = card_for(trip, trip.rides)
   today.is_usual_way = today.stops() == usual_card.stops()
@@ -116,17 +119,17 @@ spec fn is_twin_due(day: Day, hers: Bus, spot: Spot, time: Int) -> Bool {
   }
 }
 
-fn card_for(trip: Trip, rides: [Ride]) -> Card {
+fn card_for(trip: Trip, rides: [Ride], quick: [Size] = []) -> Card {
   claim result.is_record_of(trip, rides) and result.is_usual_way and not result.shows_times
 
   var parts = List<Part>()
-  for ride in rides { parts.push(part_for(trip.day, ride)) }
+  for index, ride in rides { parts.push(part_for(trip.day, ride, quick.has(index))) }
   Card { outing: trip.outing, parts, helper: trip.day.town.helper, is_usual_way: true }
 }
 
 fn Card.stops(self) -> List<List<Site>> { @parts.map(part => part.stops) }
 
-fn part_for(day: Day, ride: Ride) -> Part {
+fn part_for(day: Day, ride: Ride, follows_quick_change: Bool) -> Part {
   claim lists_stops(result.stops, day, ride) and names_bus(result, day, ride)
 
   route = day.route(ride.bus)
@@ -139,6 +142,7 @@ fn part_for(day: Day, ride: Ride) -> Part {
     off_time: ride.bus.start + route.calls[ride.off].offset,
     has_twin: has_twin(day, ride.bus, spot, time),
     comes_more_than_once: route.picks_up_more_than_once(spot),
+    follows_quick_change,
   }
 }
 
@@ -169,6 +173,7 @@ pub fn Card.lines(self) -> List<Text> {
     (first, last) = (part.stops[0], part.stops[part.stops.size - 1])
     verb = if first.spot == spot { "Wait at" } else { "Walk to" }
     rows.append(wrapped("", "{verb} the {first.name} stop, on {first.address()}."))
+    if @shows_times and part.follows_quick_change { rows.push("This change is quick.") }
     at = if @shows_times { " at {minutes.clock(part.time)}" } else { "" }
     rows.append(wrapped("", "Take the {part.sign.words()}{at}."))
     if @shows_times and part.has_twin {

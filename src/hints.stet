@@ -31,7 +31,7 @@ pub fn next(trip: Trip, way: Plan?) -> Hint {
     (:get_off(_), :on_foot(_)) => panic("a plan starts where she is")
   }
 
-  if plan.next_boarding() is some(wait) and wait.to.time - wait.from.time > long_wait {
+  if plan.next_boarding() is some(next_bus) and next_bus.wait() > long_wait {
     hint.reason.add(" It's a long wait for your next bus. You can press P to call {helper}.")
   }
 
@@ -43,6 +43,15 @@ pub fn phoning_ahead(trip: Trip, arrival: Int) -> Hint {
     action: none,
     instruction: "Press P to tell {trip.day.town.helper.name} that you will be late.",
     reason: "You can still get to {trip.outing.to.name}, at {minutes.clock(arrival)}. It's good to phone ahead.",
+  }
+}
+
+// The plan's times are those that the buses really keep today.
+pub fn Hint.warn_of_quick_change(edit self, trip: Trip, way: Plan?) {
+  if trip.position is :aboard(_)
+      and way?.next_boarding() is some(change)
+      and change.wait() < trip.day.town.change_minutes {
+    @reason.add(" Your next change is quick.")
   }
 }
 

@@ -9,8 +9,10 @@ longest walk: 8
 
 # If she needs a moment to settle when she changes buses, add one line
 # such as "change minutes: 3", from 0 to 15. The hints then get her to the
-# next stop that long before its bus. They use a quicker change only if
-# nothing else gets her there, or gets her there on time.
+# next stop that long before its bus. If that would make her late, leave
+# her no way, or add more than 30 minutes, they give her as many of those
+# minutes as they can. A minute of walking counts as two there, and a bus
+# as ten more. The hint, and a card with times, warn her of a quick change.
 
 # Any of: late, canceled, full, together, closed, display.
 surprises: none

@@ -14,6 +14,9 @@ pub type Move = walk(Direction) | board(bus: Bus, call: Size) | get_off(call: Si
 
 pub data Leg { from: Point, move: Move, to: Point }
 
+// For a leg that boards a bus, how long she stands at its stop.
+pub fn Leg.wait(self) -> Int { @to.time - @from.time }
+
 pub fn point_of(trip: Trip, walked: Size) -> Point {
   // A plan starts where she is now, and can't count on doors that are shut.
   claim result.time == trip.clock and result.walked == walked
@@ -161,6 +164,16 @@ pub spec fn is_stranded(trip: Trip, start: Point) -> Bool { has_no_way_by(trip, 
 pub fn Plan.bus_count(self) -> Size { @legs.count(leg => leg.move is :board(_, _)) }
 
 pub fn Plan.next_boarding(self) -> Leg? { @legs.first_where(leg => leg.move is :board(_, _)) }
+
+// The rides, counted from 0, that follow a change with fewer minutes than these.
+pub fn Plan.rides_after_quick_changes(self, minutes: Size) -> List<Size> {
+  var rides = List<Size>()
+  for ride, leg in @legs.filter(leg => leg.move is :board(_, _)) {
+    if ride > 0 and leg.wait() < minutes { rides.push(ride) }
+  }
+
+  rides
+}
 
 // The rides that begin and end within the plan.
 pub fn Plan.rides(self) -> List<Ride> {

@@ -118,7 +118,8 @@ pub fn Practice.cards(self) -> List<Card> {
     }
   }
 
-  card.all_of(@trip, @usual_way.map(way => way.rides()))
+  quick = @usual_way.map(way => way.rides_after_quick_changes(@trip.day.town.change_minutes))
+  card.all_of(@trip, @usual_way.map(way => way.rides()), quick else [])
 }
 
 spec fn is_whole_trip(day: Day, outing: Outing, way: Plan) -> Bool {
@@ -251,8 +252,13 @@ pub fn Practice.hint(self) -> Hint {
       and result.instruction == "Get on the {sign.words()}."
   }
 
-  if @arrival_to_report() is some(arrival) { return hints.phoning_ahead(@trip, arrival) }
-  hints.next(@trip, @plan)
+  var hint = match @arrival_to_report() {
+    some(arrival) => hints.phoning_ahead(@trip, arrival)
+    none => hints.next(@trip, @plan)
+  }
+
+  hint.warn_of_quick_change(@trip, @plan)
+  hint
 }
 
 pub fn Practice.act(edit self, action: Action) uses nothing {

@@ -3,8 +3,8 @@ import io
 import random
 import system { FakeDisk }
 import ./samples {
-  bus_from_mill, choices, ely_with_change, ely_with_trip, maple_bay, random_town, town_from,
-  two_bus_ely,
+  bus_from_mill, choices, ely_with_change, ely_with_trip, ely_with_two_changes, maple_bay,
+  random_town, town_from, two_bus_ely,
 }
 import ./storage
 import ./town { Surprise, Town }
@@ -421,6 +421,13 @@ test "saving other change minutes changes her start and her card" {
   expect player.edit_town("change minutes: 5\r{save}")
   expect player.press(escape).contains("▶  7:58  Home to Work")
   expect player.first_card_after("\r").contains("Take the 3 to Church at 8:16.")
+}
+
+test "a quick change is on the screen as she rides, and on the card that's saved" {
+  var player = Player(ely_with_two_changes())
+  expect player.press("\r{right}{right}wa").contains("Your next change is quick.")
+  card = player.first_card_after("")
+  expect card.contains("| This change is quick.                  |\n| Take the 3 to Mill at 8:12.")
 }
 
 test "Maple Bay's last trip has a due time" {
