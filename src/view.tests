@@ -3,8 +3,8 @@ import io
 import random
 import system { FakeDisk }
 import ./samples {
-  bus_from_mill, choices, ely_with_change, ely_with_trip, ely_with_two_changes, maple_bay,
-  random_town, town_from, two_bus_ely,
+  bus_from_mill, choices, ely_with_buses, ely_with_change, ely_with_trip, ely_with_two_changes,
+  maple_bay, random_town, town_from, two_bus_ely,
 }
 import ./storage
 import ./town { Surprise, Town }
@@ -428,6 +428,44 @@ test "a quick change is on the screen as she rides, and on the card that's saved
   expect player.press("\r{right}{right}wa").contains("Your next change is quick.")
   card = player.first_card_after("")
   expect card.contains("| This change is quick.                  |\n| Take the 3 to Mill at 8:12.")
+}
+
+// From Bridge, which is two minutes from Home, the 9 is five minutes ahead of the 7.
+fn ely_with_earlier_bus(times: Str) -> Text {
+  calls = "+0 Bridge, south\n+15 Church, south"
+  "{ely_with_buses(times, 3, [])}bus 9: 8:30\n{calls}\nbus 7: 8:35\n{calls}"
+}
+
+const to_bridge = "\r{right}{right}"
+
+test "the spare minutes don't put an earlier bus in the hints, or on her card" {
+  var player = Player(ely_with_earlier_bus("by 9:00"))
+  expect player.press("").contains("▶  8:28  Home to Work")
+  screen = player.press(to_bridge)
+  expect screen.contains("Don't get on yet") and screen.contains("7 to Church. It comes at 8:35")
+  card = player.first_card_after("")
+  expect card.contains("Leave at 8:28.") and card.contains("Take the 7 to Church at 8:35.")
+  expect player.press("").contains("You arrived at 8:51")
+}
+
+test "she may take the earlier bus herself, and her card stays the same" {
+  var player = Player(ely_with_earlier_bus("by 9:00"))
+  screen = player.press("{to_bridge}a")
+  expect screen.contains("You are on the 9") and not screen.contains("That's okay")
+  expect player.first_card_after("").contains("Take the 7 to Church at 8:35.")
+  expect player.press("").contains("You arrived at 8:46")
+}
+
+test "with a given start, the hints and the card have the earlier bus" {
+  var player = Player(ely_with_earlier_bus("8:28 by 9:00"))
+  expect player.press(to_bridge).contains("Get on the 9 to Church.")
+  expect player.first_card_after("").contains("Take the 9 to Church at 8:30.")
+}
+
+test "a start that's held at 0:00 is still for the bus that it was worked out for" {
+  town = ely_with_earlier_bus("by 1:00").replace("8:30", "0:02").replace("8:35", "0:04")
+  card = card_after(town, "\r")
+  expect card.contains("Leave at 0:00.") and card.contains("Take the 7 to Church at 0:04.")
 }
 
 test "Maple Bay's last trip has a due time" {
