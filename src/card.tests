@@ -219,9 +219,10 @@ fn walk_to(edit trip: Trip, goal: Site) {
 
 // Makes the trip with no hints, by the printed times and signs, on a day when nothing goes wrong.
 // The card has to warn of just those changes that leave her too few minutes.
-fn expect_to_be_on_time_by(card: Card, town: Frozen<Town>) {
+fn expect_to_be_on_time_by(card: Card, town: Frozen<Town>, minutes_late: Int) {
   words = words_of(card)
-  var trip = Trip(Day { town }, Outing { ..card.outing, leaves: time_after(words, "Leave at ") })
+  leaves = time_after(words, "Leave at ") + minutes_late
+  var trip = Trip(Day { town }, Outing { ..card.outing, leaves })
   sections = words.split_text("Take the ").list()
   for index, ride in sections[1..] {
     stops = card.parts[index].stops
@@ -268,7 +269,7 @@ fn slower(route: Route, edit rng: random.Rng) -> Route {
   Route { ..route, calls }
 }
 
-test "whatever happened today, keeping to the first card's times gets her there on time" (
+test "whatever happened today, her first card gets her there on time, even its spare minutes late" (
   seed: u32,
   allowed: List<Surprise>,
 ) {
@@ -289,8 +290,9 @@ test "whatever happened today, keeping to the first card's times gets her there 
     drawn.outings[0].due = 15 + rng.below(40)
     if rng.below(2) == 0 { drawn.outings[0].leaves = none }
     town = Frozen.of(drawn)
-    leaves = departure.times_in(town).get(town.outings[0]) else continue
-    var practice = Practice(Day { town }, Outing { ..town.outings[0], leaves }, seed)
+    if departure.times_in(town).is_empty() { continue }
+    outing = ready_outings(town)[0]
+    var practice = Practice(Day { town }, outing, seed)
     for _ in 0..rng.below(20) {
       options = choices(practice.trip)
       slip = options[rng.below(options.size)]
@@ -300,9 +302,35 @@ test "whatever happened today, keeping to the first card's times gets her there 
     practice.phone_ahead()
     finish(edit practice)
     cards = practice.cards()
-    expect_to_be_on_time_by(cards.first() else continue, town)
+    usual = cards.first() else continue
+    expect_to_be_on_time_by(usual, town, 0)
+    if town.outings[0].leaves is none and outing.leaves != 0 {
+      expect_to_be_on_time_by(usual, town, town.spare_minutes)
+    }
+
     expect cards[1..].all(detour => not detour.lines().join("").contains(":"))
     expect cards[1..].all(detour => not words_of(detour).contains("quick"))
+  }
+}
+
+// The rides that the hints take, and then those on her card.
+fn buses_with_spare_minutes(take drawn: Town, spare_minutes: Size) -> (List<Ride>, List<Part>) {
+  town = Frozen.of(Town { ..drawn, spare_minutes })
+  var practice = Practice(Day { town }, ready_outings(town)[0], 1)
+  finish(edit practice)
+  (practice.trip.rides, practice.cards()[0].parts)
+}
+
+test "the spare minutes never change the buses that the hints take, or those on her card" (
+  seed: u32,
+) {
+  set_time_limit(120s)
+  var rng = random.new(seed)
+  for _ in 0..20 {
+    var town = random_town(edit rng)
+    (town.outings[0].leaves, town.outings[0].due) = (none, 15 + rng.below(40))
+    if departure.times_in(Frozen.of(town)).is_empty() { continue }
+    expect buses_with_spare_minutes(town, rng.below(61)) == buses_with_spare_minutes(town, 0)
   }
 }
 
