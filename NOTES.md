@@ -21,6 +21,8 @@ None.
 11. The editor drops my unsaved text only when I ask to leave, and then press Y.
 12. The change minutes never cost me more than 30 in the sum that picks the easiest way, or my
     being on time.
+13. With only a due time, I can leave the spare minutes late and still catch each bus on my card,
+    unless my start was held at 0:00.
 
 ## Other rules
 - Each step, to the next square or across a road, takes a minute. So does Space. Getting on, ringing,
@@ -58,8 +60,8 @@ None.
   day. It never ends a trip: no bus will do only once there's no way left that day.
 - With only a due time, her start is that of the easiest way that's on time, with no surprise and
   with its time counted up to the due time. Ties go to the later start. She sets out the spare
-  minutes before that, but not before 0:00. If they let her catch an earlier bus, the hints may
-  take it, and it's then the usual way. The change minutes count as they do in the hints, by this
+  minutes before that, but not before 0:00. The first hint and the usual way choose as if she
+  hadn't, and the hints keep to that way as they do to any other. The change minutes count as they do in the hints, by this
   sum and among the ways from every start.
 - A trip with no way in time is no mistake in the town. It doesn't start, and saving in the editor
   names it among the trips that can't be made.

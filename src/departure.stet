@@ -6,20 +6,20 @@ import ./streets { Spot }
 import ./town { Outing, Town }
 import ./trip { Trip }
 
-// A trip with no way in time is left out, and so is one with no due time.
-pub fn times_in(town: Frozen<Town>) -> Map<Outing, Int> {
-  var times = Map<Outing, Int>()
+// Gives each trip its start. One with no way in time is left out, and so is one with no due time.
+pub fn times_in(town: Frozen<Town>) -> Map<Outing, Outing> {
+  var times = Map<Outing, Outing>()
   for outing in town.outings {
     due = outing.due else continue
-    if time_for(town, outing, due) is some(leaves) { times[outing] = leaves }
+    if with_start(town, outing, due) is some(ready) { times[outing] = ready }
   }
 
   times
 }
 
-fn time_for(town: Frozen<Town>, outing: Outing, due: Int) -> Int? {
-  if outing.leaves is some(leaves) {
-    return planner.search(Trip(Day { town }, outing), deadline: due).map(_ => leaves)
+fn with_start(town: Frozen<Town>, outing: Outing, due: Int) -> Outing? {
+  if outing.leaves is not none {
+    return planner.search(Trip(Day { town }, outing), deadline: due).map(_ => outing)
   }
 
   home = try planner.with_time_to_change(
@@ -28,7 +28,9 @@ fn time_for(town: Frozen<Town>, outing: Outing, due: Int) -> Int? {
     cost => cost.time + cost.effort,
   )
 
-  max(due - home.time - town.spare_minutes, 0)
+  start = due - home.time
+  leaves = max(start - town.spare_minutes, 0)
+  Outing { ..outing, leaves, spare: start - leaves }
 }
 
 // A spot from which she can be on time. Its cost's time is the minutes before the due time that she

@@ -7,7 +7,11 @@ import ./samples {
 
 fn sets_out(town_text: Str) -> Text {
   town = town_from(town_text)
-  minutes.clock(times_in(town).get(town.outings[0]) else return "no way in time")
+  minutes.clock(times_in(town).get(town.outings[0])?.leaves else return "no way in time")
+}
+
+fn time_for(town: Frozen<Town>, outing: Outing, due: Int) -> Int? {
+  with_start(town, outing, due)?.leaves
 }
 
 test "she sets out for the easiest way, and not for the last" {

@@ -28,7 +28,7 @@ pub type Practice {
   pub readonly is_setback: Bool = false,
   pub shows_hints: Bool = true,
   pub readonly has_phoned_ahead: Bool = false,
-  // The first plan, before any mistake or surprise, or none if no way was on time.
+  // The way that was chosen first, before any mistake or surprise, or none if none was on time.
   usual_way: Plan?,
   // The surprises that may still happen. The last has the first chance.
   waiting: List<Surprise>,
@@ -54,7 +54,7 @@ pub type Practice {
   // She never has to say twice that she'll be late.
   claim every method { @has_phoned_ahead or not old @has_phoned_ahead }
 
-  // The usual way starts when she sets out and is on time, on the day as it began.
+  // The usual way starts when her spare minutes are up, and is on time, on the day as it began.
   claim if @usual_way is some(way) { is_whole_trip(@day_at_start, @trip.outing, way) }
 
   // No mistake or surprise changes the usual way.
@@ -80,14 +80,21 @@ pub fn Practice.new(take day: Day, take outing: Outing, seed: u32) -> Practice {
   claim result.walked == 0
   claim result.is_on_time() or result.is_out_of_time()
   claim avoids_quick_changes(result.trip, 0, result.plan)
-  claim avoids_quick_changes(Trip(old day, old outing), 0, result.usual_way)
+    or (result.usual_way is some(way) and result.plan == retrace(result.trip, 0, way, 0))
+  claim avoids_quick_changes(Trip(old day, (old outing).without_spare()), 0, result.usual_way)
   claim result.trip.clock == (old outing).leaves
     and result.trip.position == :on_foot((old outing).from.spot)
     and result.trip.rides.is_empty()
 
+  // The spare minutes are for being slow, and not for catching an earlier bus.
+  var plan = choose(Trip(day, outing.without_spare()), 0)
   trip = Trip(day, outing)
-  plan = choose(trip, 0)
   usual_way = if arrives_on_time(trip, plan) { plan } else { none }
+  if trip.outing.spare > 0 {
+    way = usual_way else panic("her start was worked out for a way that's on time")
+    plan = retrace(trip, 0, way, 0)
+  }
+
   var waiting = copy trip.day.town.surprises, rng = random.new(seed)
   rng.shuffle(edit waiting)
   fitting = plan.map(way => surprises.rides_that_fit(trip, way)) else []
@@ -109,7 +116,8 @@ pub fn Practice.new(take day: Day, take outing: Outing, seed: u32) -> Practice {
 pub fn Practice.cards(self) -> List<Card> {
   claim card.are_cards_of(result, @trip, @usual_way.map(way => way.rides()))
 
-  // If she keeps to a card's times and nothing goes wrong, she catches each bus and is on time.
+  // If she keeps to a card's times and nothing goes wrong, she catches each bus and is on time,
+  // even if she leaves her spare minutes late.
   claim every shown in result {
     if shown.shows_times and @day_at_start.troubles.is_empty() {
       @usual_way is some(way)
@@ -123,8 +131,12 @@ pub fn Practice.cards(self) -> List<Card> {
 }
 
 spec fn is_whole_trip(day: Day, outing: Outing, way: Plan) -> Bool {
-  outing.leaves is some(time)
-    and is_way(day, Point { place: :on_foot(outing.from.spot), time }, way.legs, way.end)
+  start = way.legs.first()?.from else way.end
+  outing.leaves is some(leaves)
+    and start.place == :on_foot(outing.from.spot)
+    and start.time == leaves + outing.spare
+    and start.walked == 0
+    and is_way(day, start, way.legs, way.end)
     and way.end.place == :on_foot(outing.to.spot)
     and not (outing.due is some(due) and way.end.time > due)
 }

@@ -19,7 +19,7 @@ pub fn maple_bay() -> Day { Day { town: town_from(town_file.invented) } }
 // A town's trips, each with the start that the list would give it.
 pub fn ready_outings(town: Frozen<Town>) -> List<Outing> {
   times = departure.times_in(town)
-  town.outings.map(outing => Outing { ..outing, leaves: times.get(outing) else outing.leaves })
+  town.outings.map(outing => times.get(outing) else outing)
 }
 
 // Home is four minutes from Bridge, for the 9, and Mill is three more, for the 7.

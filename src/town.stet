@@ -3,8 +3,14 @@ import ./routes { Network, Site }
 import ./streets { Spot, Streets }
 
 // A trip to practice. `due` is the last minute in which she's on time. If the helper gave only
-// that, `leaves` is none until the trip is about to start.
-pub data Outing { from: Site, to: Site, leaves: Int?, due: Int? = none }
+// that, `leaves` is none until the trip is about to start. It's then `spare` minutes before the
+// start that was worked out.
+pub data Outing { from: Site, to: Site, leaves: Int?, due: Int? = none, spare: Size = 0 }
+
+// The same trip, if she used up her spare minutes before she set out.
+pub fn Outing.without_spare(self) -> Outing {
+  Outing { ..self, leaves: @leaves.map(leaves => leaves + @spare), spare: 0 }
+}
 
 pub fn Outing.title(self) -> Text { "{@from.name} to {@to.name}" }
 
