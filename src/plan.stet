@@ -85,6 +85,8 @@ pub spec fn is_way(day: Day, start: Point, legs: [Leg], end: Point) -> Bool {
 
 pub data Plan { legs: List<Leg>, end: Point }
 
+pub spec fn Plan.start(self) -> Point { @legs.first()?.from else @end }
+
 pub spec fn Plan.finishes(self, trip: Trip, start: Point) -> Bool {
   is_way(trip.day, start, @legs, @end) and @end.place == :on_foot(trip.outing.to.spot)
 }
@@ -136,6 +138,21 @@ pub spec fn effort_in(legs: [Leg]) -> Int {
 
 pub spec fn Plan.finishes_by(self, trip: Trip, start: Point, deadline: Int?) -> Bool {
   @finishes(trip, start) and not (deadline is some(last) and @end.time > last)
+}
+
+// No way from here that makes the deadline, and has these minutes at each change, has a lower sum.
+pub spec fn has_none_easier(
+  trip: Trip,
+  start: Point,
+  deadline: Int?,
+  minutes: Size,
+  sum: Int,
+) -> Bool {
+  every plan: Plan {
+    if plan.finishes_by(trip, start, deadline) and has_time_to_change(plan.legs, minutes) {
+      plan.sum() >= sum
+    }
+  }
 }
 
 // It makes the deadline, and its sum is at most 30 over that of any other way that does.
@@ -251,6 +268,11 @@ pub spec fn can_rejoin(day: Day, start: Point, legs: [Leg], end: Point) -> Bool 
   is_possible(day, Leg { ..legs[0], from: start }) and is_way(day, legs[0].from, legs, end)
 }
 
+// She's at the same place, with as much of her walk left, and no later.
+spec fn is_ahead_of(one: Point, other: Point) -> Bool {
+  one.place == other.place and one.walked == other.walked and one.time <= other.time
+}
+
 // Times some legs again from where she is now. Returns none if they no longer get her there.
 pub fn retrace(trip: Trip, walked: Size, way: Plan, done: Size) -> Plan? {
   require done <= way.legs.size
@@ -268,11 +290,18 @@ pub fn retrace(trip: Trip, walked: Size, way: Plan, done: Size) -> Plan? {
       }
   }
 
+  // Being early for a way never loses it, or makes her later.
+  spec is_early = done == 0
+    and is_ahead_of(point_of(trip, walked), way.start())
+    and way.finishes(trip, way.start())
+  claim if is_early { result is some(plan) and plan.end.time <= way.end.time }
+
   start = point_of(trip, walked)
   var legs = List<Leg>(), end = start
   for count, planned in way.legs[done..] {
     // The legs so far are a way from the start to `end`.
     invariant is_way(trip.day, start, legs, end)
+    invariant if is_early { is_ahead_of(end, way.legs.get(count)?.from else way.end) }
     invariant legs.size == count
     invariant if can_rejoin(trip.day, start, rest, way.end) {
       every index, leg in legs { leg.move == rest[index].move and leg.to == rest[index].to }

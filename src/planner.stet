@@ -5,9 +5,10 @@
 // need to be early for the next bus.
 import ./day { Bus, Day }
 import ./plan {
-  Leg, Move, Plan, Point, Whereabouts, gets_off, has_no_way_by, has_only_quick_ways,
-  has_time_to_change, is_possible, is_way, leg_from, point_of,
+  Leg, Move, Plan, Point, Whereabouts, effort_in, gets_off, has_no_way_by, has_none_easier,
+  has_only_quick_ways, has_time_to_change, is_possible, is_way, leg_from, point_of,
 }
+import ./routes { Route }
 import ./streets { Direction, Spot }
 import ./trip { Trip }
 
@@ -45,20 +46,25 @@ fn margin_after(move: Move, margin: Size, change_minutes: Size) -> Size {
   if move is :get_off(_) { change_minutes } else { margin }
 }
 
-// A leg, the node of the leg before it, and the margin after it. The first leg has no parent.
-data Node { leg: Leg, parent: Size?, margin: Size }
+// A leg, the node of the leg before it, and the margin and effort after it. The first leg has no
+// parent.
+data Node { leg: Leg, parent: Size?, margin: Size, effort: Int }
 
 fn margin_at(nodes: [Node], node: Size?) -> Size {
   if node is some(index) { nodes[index].margin } else { 0 }
 }
 
-// Somewhere to search on from, which is the end of a node or else the start.
-data Lead { cost: Cost, node: Size? }
+fn effort_at(nodes: [Node], node: Size?) -> Int {
+  if node is some(index) { nodes[index].effort } else { 0 }
+}
+
+// Somewhere to search on from, which is the end of a node or else the start. `sum` is its time plus
+// its effort.
+data Lead { sum: Int, node: Size? }
 
 // Ties go to the lead that was found first, so the same question always gets the same answer.
 fn comes_first(one: Lead, other: Lead) -> Bool {
-  (one.cost.time + one.cost.effort, one.node else 0)
-    < (other.cost.time + other.cost.effort, other.node else 0)
+  (one.sum, one.node else 0) < (other.sum, other.node else 0)
 }
 
 // Returns none if no way is left today, or none that arrives by the deadline. `walked` is how much
@@ -73,6 +79,10 @@ pub fn search(
   claim if result is some(plan) { plan.finishes(trip, point_of(trip, walked)) }
   claim if result is some(plan) and deadline is some(last) { plan.end.time <= last }
   claim if result is some(plan) { has_time_to_change(plan.legs, change_minutes) }
+  claim if result is some(plan) {
+    has_none_easier(trip, point_of(trip, walked), deadline, change_minutes, plan.sum())
+  }
+
   claim if result is none {
     has_only_quick_ways(trip, point_of(trip, walked), deadline, change_minutes)
   }
@@ -83,19 +93,27 @@ pub fn search(
 
   day = trip.day
   start = point_of(trip, walked)
-  spec aim = Aim { goal: trip.outing.to.spot, deadline, change_minutes }
+  spec aim = Aim { goal: trip.outing.to.spot, deadline, change_minutes, under: none }
   pickups = pickups_by_spot(day)
   var nodes = List<Node>(), costs = Map<Whereabouts, List<Cost>>(), leads = Heap<Lead>()
-  leads.push(Lead { cost: cost_at(start, 0, 0), node: none }, comes_first)
+  leads.push(Lead { sum: start.time, node: none }, comes_first)
   while leads.pop(comes_first) is some(lead) {
     invariant is_tree(day, start, nodes) and keeps_margins(nodes, change_minutes)
     invariant are_reached(day, nodes, costs)
     invariant leaves_nothing_out(day, start, aim, nodes, leads.items())
+    invariant are_true_leads(start, nodes, leads.items()) and is_heap(leads.items(), comes_first)
 
     point = if lead.node is some(index) { nodes[index].leg.to } else { start }
     margin = margin_at(nodes, lead.node)
+    effort = effort_at(nodes, lead.node)
     if point.place is :on_foot(_) and deadline is some(last) and point.time > last { continue }
     if point.place == :on_foot(trip.outing.to.spot) {
+      // Each lead that's left has as great a sum, so it can't lead to an easier way.
+      prove every other in leads.items() { other.sum >= lead.sum }
+      prove has_none_easier(trip, start, deadline, change_minutes, point.time + effort) by {
+        none_is_easier(trip, walked, aim, nodes, leads.items() + [lead], point.time + effort)
+      }
+
       return Plan { legs: legs_to(day, start, nodes, lead.node), end: point }
     }
 
@@ -104,35 +122,33 @@ pub fn search(
       invariant are_reached(day, nodes, costs)
       invariant keeps_margins(nodes, change_minutes) and margin == margin_at(nodes, lead.node)
       invariant leaves_nothing_out(day, start, aim, nodes, leads.items() + [lead])
+      invariant are_true_leads(start, nodes, leads.items()) and is_heap(leads.items(), comes_first)
+      invariant effort == effort_at(nodes, lead.node)
       invariant every leg: Leg {
         if leg.from == point and is_possible(day, leg) and moves[..tried].has(leg.move) {
-          is_reached(day, nodes, leg.to, margin_after(leg.move, margin, change_minutes))
+          is_followed(day, nodes, leg, margin, effort, change_minutes)
         }
       }
 
       invariant if lead.node is some(index) { index < nodes.size and nodes[index].leg.to == point }
 
       leg = leg_from(day, point, move) else continue
-      cost = cost_at(
-        leg.to,
-        lead.cost.effort + effort_of(move),
-        margin_after(move, margin, change_minutes),
-      )
+      cost = cost_at(leg.to, effort + effort_of(move), margin_after(move, margin, change_minutes))
       if not admit(edit costs.get_or_insert(leg.to.place, []), cost) { continue }
 
-      leads.push(Lead { cost, node: nodes.size }, comes_first)
-      nodes.push(Node { leg, parent: lead.node, margin: cost.margin })
+      leads.push(Lead { sum: cost.time + cost.effort, node: nodes.size }, comes_first)
+      nodes.push(Node { leg, parent: lead.node, margin: cost.margin, effort: cost.effort })
     }
 
     prove every leg: Leg {
       if leg.from == point and is_possible(day, leg) and has_margin(leg, margin) {
-        is_reached(day, nodes, leg.to, margin_after(leg.move, margin, change_minutes))
+        is_followed(day, nodes, leg, margin, effort, change_minutes)
       }
     } by {
-      is_covered(day, nodes, moves, leg, margin, change_minutes)
+      is_covered(day, nodes, moves, leg, margin, effort, change_minutes)
     }
 
-    prove is_explored(day, nodes, aim, point, margin)
+    prove is_explored(day, nodes, aim, point, margin, effort)
   }
 
   prove every time: Int {
@@ -151,7 +167,11 @@ pub fn search(
 }
 
 // What the search makes least: the time of arrival plus the effort.
-pub fn sum_of(way: Plan) -> Int { way.end.time + way.legs.sum(leg => effort_of(leg.move)) }
+pub fn sum_of(way: Plan) -> Int {
+  claim result == way.sum()
+
+  way.end.time + way.legs.sum(leg => effort_of(leg.move))
+}
 
 // The easiest way that has the change minutes, or else the most minutes that don't cost too much.
 // `easiest` finds the way with so many minutes at each change, and `sum` says what it's judged by.
@@ -160,6 +180,17 @@ pub fn with_time_to_change<T>(
   easiest: fn(Size) -> T?,
   sum: fn(T) -> Int,
 ) -> T? {
+  claim (result is none) == (easiest(0) is none)
+
+  // The way is within the limit, and the one with a minute more is not, or isn't asked for.
+  claim if result is some(way) and easiest(0) is some(plain) {
+    sum(way) <= sum(plain) + 30 and any minutes: Size {
+      identical(easiest(minutes), some(way))
+        and (minutes >= change_minutes
+          or not (easiest(minutes + 1) is some(more) and sum(more) <= sum(plain) + 30))
+    }
+  }
+
   var best = try easiest(0)
   limit = sum(best) + most_for_changing
 
@@ -167,6 +198,11 @@ pub fn with_time_to_change<T>(
   // the numbers that are left to try.
   var enough: Size = 0, too_many = change_minutes + 1, tried = change_minutes
   while tried > enough {
+    invariant identical(easiest(enough), some(best)) and sum(best) <= limit
+    invariant enough <= tried < too_many and (tried > enough or too_many == enough + 1)
+    invariant too_many == change_minutes + 1
+      or (too_many <= change_minutes and not (easiest(too_many) is some(way) and sum(way) <= limit))
+
     if easiest(tried) is some(way) and sum(way) <= limit {
       (best, enough) = (way, tried)
     } else {
@@ -267,12 +303,14 @@ fn next_bus(day: Day, pickup: Pickup, time: Int) -> Bus? {
     .min_by(bus => day.time_at(bus, pickup.call))
 }
 
-// Every node's leg is possible, and begins where its parent's ends.
+// Every node's leg is possible, begins where its parent's ends, and adds its own effort.
 spec fn is_tree(day: Day, start: Point, nodes: [Node]) -> Bool {
   every index, node in nodes {
     is_possible(day, node.leg) and match node.parent {
-      some(parent) => parent < index and nodes[parent].leg.to == node.leg.from
-      none => node.leg.from == start
+      some(parent) => parent < index
+        and nodes[parent].leg.to == node.leg.from
+        and node.effort == nodes[parent].effort + effort_of(node.leg.move)
+      none => node.leg.from == start and node.effort == effort_of(node.leg.move)
     }
   }
 }
@@ -289,6 +327,7 @@ spec fn keeps_margins(nodes: [Node], change_minutes: Size) -> Bool {
 fn legs_to(day: Day, start: Point, nodes: [Node], last: Size?) -> List<Leg> {
   proved require is_tree(day, start, nodes)
   claim is_way(day, start, result, if last is some(index) { nodes[index].leg.to } else { start })
+  claim effort_in(result) == effort_at(nodes, last)
   claim every minutes: Size {
     if keeps_margins(nodes, minutes) {
       has_time_to_change(result, minutes) and margin_at(nodes, last) == margin_of(result, minutes)

@@ -131,7 +131,7 @@ pub fn Practice.cards(self) -> List<Card> {
 }
 
 spec fn is_whole_trip(day: Day, outing: Outing, way: Plan) -> Bool {
-  start = way.legs.first()?.from else way.end
+  start = way.start()
   outing.leaves is some(leaves)
     and start.place == :on_foot(outing.from.spot)
     and start.time == leaves + outing.spare
