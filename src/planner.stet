@@ -8,7 +8,6 @@ import ./plan {
   Leg, Move, Plan, Point, Whereabouts, effort_in, gets_off, has_no_way_by, has_none_easier,
   has_only_quick_ways, has_time_to_change, is_possible, is_way, leg_from, point_of,
 }
-import ./routes { Route }
 import ./streets { Direction, Spot }
 import ./trip { Trip }
 

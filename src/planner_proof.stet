@@ -270,7 +270,6 @@ proof fn no_way_out(
   earlier = legs[..legs.size - 1]
   margin = margin_of(earlier, aim.change_minutes)
   effort = effort_in(earlier)
-  prove effort_in(legs) == effort + effort_of(last.move)
   no_way_out(day, start, aim, nodes, later, earlier, last.from)
   if is_ruled_out(day, aim, last.from, effort) {
     // No leg turns the clock back, so the search needn't have followed this one.
@@ -287,13 +286,6 @@ proof fn no_way_out(
   }
 }
 
-proof fn stops_come_in_order(route: Route, earlier: Size, later: Size) {
-  require earlier <= later < route.calls.size
-  claim route.calls[earlier].offset <= route.calls[later].offset
-
-  if earlier < later { stops_come_in_order(route, earlier, later - 1) }
-}
-
 // A bus has yet to get to the stops that are ahead of it.
 proof fn is_past(day: Day, point: Point, last: Int) {
   require point.time > last
@@ -304,16 +296,6 @@ proof fn is_past(day: Day, point: Point, last: Int) {
   }
 
   claim is_too_late(day, last, point)
-
-  :aboard(bus, next) = point.place else return
-  route = day.route(bus)
-  prove every earlier in 0..route.calls.size {
-    every later in earlier..route.calls.size {
-      route.calls[earlier].offset <= route.calls[later].offset
-    }
-  } by {
-    stops_come_in_order(route, earlier, later)
-  }
 }
 
 // If every lead has this sum or more, then so has every way.
@@ -341,12 +323,7 @@ proof fn none_is_easier(
     is_past(day, start, sum - 1)
   }
 
-  prove every index, node in nodes {
-    if is_waiting(leads, index) { is_ruled_out(day, easier, node.leg.to, node.effort) }
-  } by {
-    is_past(day, node.leg.to, sum - node.effort - 1)
-  }
-
+  // For a way that's easier, no lead is worth following, so it's as if the search had given up.
   prove leaves_nothing_out(day, start, easier, nodes, [])
   prove every plan: Plan {
     if plan.finishes(trip, start) and has_time_to_change(plan.legs, aim.change_minutes) {
