@@ -1,7 +1,11 @@
 # Notes
 
 ## Open questions
-None.
+- With only a due time, her start and her first hint each apply the limit of 30 by their own sum, so
+  they can disagree. In Ely with `by 9:00` and three change minutes, run the 7 at 8:05 and 8:35 and
+  the 3 at 8:10 and 8:41. She sets out 30 minutes sooner, to have time for the 3 at 8:41. But from
+  there that bus costs 31 more than the 8:10, so her card has a change of no minutes, with its
+  warning. Should the first hint keep the minutes that her start was worked out for?
 
 ## Rules that must always hold
 1. A hint never sends me to a bus that I can't reach in time, or that won't let me on.

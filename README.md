@@ -51,14 +51,17 @@ A trip to a shift or a class can have a due time, as in `trip Home to Work: 8:00
 then keep her on time if any way will, and ask her to phone ahead if none will. Her card says when to
 leave and when each bus comes. With just `by 9:00`, the program finds the easiest way that's on time,
 and has her set out five minutes early for it. `spare minutes: 10` changes that, to anything from 0
-to 60. A trip that can't be on time is listed with "no way in time", and doesn't start.
+to 60. The hints and her card don't use those minutes to catch an earlier bus. A trip that can't be on
+time is listed with "no way in time", and doesn't start.
 
 If she needs a moment to find the stop and settle when she changes buses, add `change minutes: 3`, or
 anything from 0 to 15. The hints, her start and the usual way's card then go by the easiest way that
-has her at the next stop that long before its bus. If there's no such way, or only a quicker one is on
-time, they ignore the setting at every change, and don't warn her. She may still get on any bus
-that's at her stop. If two timetables bring her bus's sign in the same minute, a card with times has
-her ask the driver.
+has her at the next stop that long before its bus. If there's no such way, or it's late when another
+isn't, or it adds more than 30 to the *sum*, they give her the most minutes that can be had at every
+change. A way's sum is its time, plus its minutes of walking and ten for each bus, and the easiest
+way has the least. The hint warns her as she rides to a change with fewer minutes than you set, and
+so does a card with times. She may still get on any bus that's at her stop. If two timetables bring
+her bus's sign in the same minute, a card with times has her ask the driver.
 
 Another program's edit reaches the trips only at the next save or start. If the file is moved away
 while the program runs, the editor and the boxes start from the text of the town that's running, as
@@ -85,11 +88,12 @@ where she stands.
 - **Being on time.** The first hint's way is on time if any is. The hints give up being on time only
   if no way is on time, even with a fresh walk. That's always a setback, and shows the hints again if
   they were hidden.
-- **Changing buses.** The usual way, the hints' first way and each that replaces a lost one give her
-  the change minutes at every change that's ahead. If she's on foot, her next bus doesn't count as a
-  change. There are two exceptions, and then any of the changes may be quick: no way has the minutes
-  without a fresh walk, or only a quicker way is on time. That the hints otherwise keep to the same
-  buses is only tested. They do so even if she uses the minutes up.
+- **Changing buses.** This goes for the usual way, the hints' first way and each that replaces a lost
+  one. Its sum is at most 30 over that of any other way. At every change that's ahead it has the
+  change minutes, or else as many as any way within that limit has. Only ways that need no fresh walk
+  count, and if hers is on time, only those that are too. If she's on foot, her next bus doesn't
+  count as a change. A first way is judged from when her spare minutes are up. That the hints
+  otherwise keep to the same buses is only tested. They do so even if she uses the minutes up.
 - **The longest walk.** The hints count the minutes that they have her walk, and never go over the
   helper's limit. A bus or a step of her own starts the count again. A wait or a surprise does so only
   if it takes her way from her, and the old count would leave no other, or would make her late when a
@@ -109,9 +113,10 @@ where she stands.
   mistake or surprise changes the usual way.
 - **A card's times.** Only the usual way's card has times, and only on a trip with a due time. It then
   has that way's signs, even if she took other buses along the same stops. Its times for getting on
-  are those of a way that starts when she sets out, catches each bus and is on time, if nothing goes
-  wrong. A ride is marked for asking the driver exactly when another timetable brings the same sign
-  to her stop in the same minute, and the time to ask about is when her own bus gets her there.
+  are those of a way that starts when her spare minutes are up, catches each bus and is on time, if
+  nothing goes wrong. That she's given the spare minutes that the helper set is only tested. A ride
+  is marked for asking the driver exactly when another timetable brings the same sign to her stop in
+  the same minute, and the time to ask about is when her own bus gets her there.
 - **Time.** Drawing the screen changes nothing in her trip unless a key was pressed. The clock never
   runs backward. A step or a wait takes a minute, a ride takes as long as the bus does, and a move
   that's refused changes nothing in the trip. W never waits past the next bus to come, and stops
@@ -125,15 +130,18 @@ where she stands.
 These rules share some gaps. Reading the town, its sidewalks and crossings, finding the usual way,
 what each key does, and the text of the screens and the printed cards are only tested. The proofs
 don't rule out a crash, or a search that never ends. That a route has two stops or more, in order of
-time, is checked as the program runs.
+time, is checked as the program runs. So is that a start with spare minutes has a way that's on time.
 
 ## What's only tested
 
-- That the hints' way is the easiest, and that what the proofs call a way leaves out nothing that
-  she could do. The search is compared with trying every key, in random towns.
-- When she sets out for a due time, with or without change minutes, and which trips have no way in
-  time. The start is compared with trying every key from every start, and the list has to follow
-  each save.
+- That the hints' way is the easiest of those with its minutes to change, and that what the proofs
+  call a way leaves out nothing that she could do. The hints are compared with trying every key, in
+  random towns.
+- When she sets out for a due time, what the change minutes may cost her start, and which trips have
+  no way in time. The start is compared with trying every key from every start, and the list has to
+  follow each save.
+- That the spare minutes never change the buses that the hints take.
+- That the hint and a card with times warn of just the changes that are quick.
 - That once she's late, the hints go back to being on time if the count of her walk allows it.
 - That keeping to a card's printed times gets her there on time, and what the last screen says of her
   arrival and her call.
@@ -152,6 +160,8 @@ time, is checked as the program runs.
 - The sidewalks and crossings.
 - Drawing the screens, the signs and the card's text.
 - That a town whose file has gone is saved and edited from its own text.
+- That the editor drops unsaved text only at Esc or Ctrl-C and then Y, that it tells Alt from Esc, and
+  that a file with a byte order mark edits like any other.
 - Reading a town, which includes refusing a setting that's given twice and a stop's name that ends in
   a side.
 - That saving never replaces another program's edit without a warning, and that a crash or a failing
@@ -159,4 +169,5 @@ time, is checked as the program runs.
 
 test/run.stet drives the built program across a city of 1,600 stops, with 50 trips that have due times.
 Each of those takes one search, of some 15 ms there, at the start and when a changed town is saved. It
-crosses the city again with change minutes, which take a second search where no way has them.
+crosses the city again with change minutes, which take two searches, or up to six where they can't
+all be had.
