@@ -44,8 +44,8 @@
 - Wherever the hints choose the easiest way, it's the easiest that has the change minutes at each
   change, if that adds at most 30 to the sum of the way with no setting. If not, it's the easiest
   with the largest smaller number that does. Being on time and the count of her walk both come
-  first, so those minutes never earn a fresh walk.
-  Using them up on a way that's already chosen is no mistake, and doesn't change the way.
+  first, so those minutes never earn a fresh walk. Using them up on a way that's already chosen is no
+  mistake, and doesn't change the way.
 - A change is quick if it has fewer minutes than the setting. While she's on the bus before one, by
   the times that the buses really keep, every hint adds "Your next change is quick.", even one to get
   off or to phone ahead. A card with times says "This change is quick." just above the bus that
@@ -65,8 +65,8 @@
 - With only a due time, her start is that of the easiest way that's on time, with no surprise and
   with its time counted up to the due time. Ties go to the later start. She sets out the spare
   minutes before that, but not before 0:00. The first hint and the usual way choose as if she
-  hadn't, and the hints keep to that way as they do to any other. The change minutes count as they do in the hints, by this
-  sum and among the ways from every start.
+  hadn't, and the hints keep to that way as they do to any other. The change minutes count as they do
+  in the hints, by this sum and among the ways from every start.
 - A trip with no way in time is no mistake in the town. It doesn't start, and saving in the editor
   names it among the trips that can't be made.
 - With a due time, the hints choose the easiest way that's on time within the count of her walk. If

@@ -1,7 +1,7 @@
 // Which screen is showing, and the ways from one to another.
 import random
 import ./day { Day }
-import ./departure
+import ./departure { Start }
 import ./draft { Draft }
 import ./minutes
 import ./practice { Practice }
@@ -18,7 +18,7 @@ pub data App {
   town: Frozen<Town>,
   // These are kept from `departure.times_in`, since each takes a search, which is too slow for
   // every key.
-  departures: Map<Outing, Outing>,
+  departures: Map<Outing, Start>,
   // The text that `town` was read from or saved as. It stands in for the file if that's gone.
   town_text: Text,
   // Choices that `town` has, but that couldn't be saved. The next save of the file takes them
@@ -58,25 +58,24 @@ pub fn App.use_saved_town(edit self, take text: Text, take town: Frozen<Town>) {
   if @selected_trip >= @town.outings.size { @selected_trip = 0 }
 }
 
-// The trip with its start, or none if no way is on time.
-pub fn App.with_start(self, outing: Outing) -> Outing? {
-  if outing.due is none { outing } else { @departures.get(outing) }
+// Returns none if no way is on time.
+pub fn App.sets_out(self, outing: Outing) -> Start? {
+  if outing.due is none { Start { leaves: try outing.leaves } } else { @departures.get(outing) }
 }
 
 // Starts the selected trip, if the town has one, or else says why it can't.
 pub fn App.start_trip(edit self) {
   // Each trip begins on a day when nothing has gone wrong, in the town as the helper has it now.
-  claim if @town.outings.get(@selected_trip) is some(outing)
-      and @with_start(outing) is some(ready) {
+  claim if @town.outings.get(@selected_trip) is some(outing) and @sets_out(outing) is some(start) {
     @screen is :practicing(practice)
-      and practice.trip.outing == ready
+      and practice.trip.outing == Outing { ..outing, leaves: start.leaves, spare: start.spare }
       and identical(practice.day_at_start.town, old @town)
       and practice.day_at_start.troubles.is_empty()
       and practice.day_at_start.closed.is_empty()
   }
 
   outing = @town.outings.get(@selected_trip) else return
-  ready = @with_start(outing) else {
+  start = @sets_out(outing) else {
     due = minutes.clock(outing.due else panic("only a due time leaves no way in time"))
     return @go_to(
       :trips,
@@ -85,5 +84,6 @@ pub fn App.start_trip(edit self) {
   }
 
   seed = u32.wrap(@rng.next())
+  ready = Outing { ..outing, leaves: start.leaves, spare: start.spare }
   @go_to(:practicing(Practice(Day { town: @town }, ready, seed)))
 }

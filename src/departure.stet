@@ -6,20 +6,23 @@ import ./streets { Spot }
 import ./town { Outing, Town }
 import ./trip { Trip }
 
-// Gives each trip its start. One with no way in time is left out, and so is one with no due time.
-pub fn times_in(town: Frozen<Town>) -> Map<Outing, Outing> {
-  var times = Map<Outing, Outing>()
+// She `leaves` with this many minutes to `spare`. She has none if the helper gave her start.
+pub data Start { leaves: Int, spare: Size = 0 }
+
+// A trip with no way in time is left out, and so is one with no due time.
+pub fn times_in(town: Frozen<Town>) -> Map<Outing, Start> {
+  var times = Map<Outing, Start>()
   for outing in town.outings {
     due = outing.due else continue
-    if with_start(town, outing, due) is some(ready) { times[outing] = ready }
+    if time_for(town, outing, due) is some(start) { times[outing] = start }
   }
 
   times
 }
 
-fn with_start(town: Frozen<Town>, outing: Outing, due: Int) -> Outing? {
-  if outing.leaves is not none {
-    return planner.search(Trip(Day { town }, outing), deadline: due).map(_ => outing)
+fn time_for(town: Frozen<Town>, outing: Outing, due: Int) -> Start? {
+  if outing.leaves is some(leaves) {
+    return planner.search(Trip(Day { town }, outing), deadline: due).map(_ => Start { leaves })
   }
 
   home = try planner.with_time_to_change(
@@ -28,9 +31,9 @@ fn with_start(town: Frozen<Town>, outing: Outing, due: Int) -> Outing? {
     cost => cost.time + cost.effort,
   )
 
-  start = due - home.time
-  leaves = max(start - town.spare_minutes, 0)
-  Outing { ..outing, leaves, spare: start - leaves }
+  worked_out = due - home.time
+  leaves = max(worked_out - town.spare_minutes, 0)
+  Start { leaves, spare: worked_out - leaves }
 }
 
 // A spot from which she can be on time. Its cost's time is the minutes before the due time that she

@@ -10,8 +10,8 @@ fn sets_out(town_text: Str) -> Text {
   minutes.clock(times_in(town).get(town.outings[0])?.leaves else return "no way in time")
 }
 
-fn time_for(town: Frozen<Town>, outing: Outing, due: Int) -> Int? {
-  with_start(town, outing, due)?.leaves
+fn leaves_for(town: Frozen<Town>, outing: Outing, due: Int) -> Int? {
+  time_for(town, outing, due)?.leaves
 }
 
 test "she sets out for the easiest way, and not for the last" {
@@ -116,7 +116,7 @@ test "so it is among the ways with the change minutes that she should get" (seed
     start_by_trying_all(town, due, each_change)?.0
   }).map(each_change => start_by_trying_all(town, due, each_change) else panic("it has gone"))
 
-  expect time_for(town, Outing { ..town.outings[0], leaves: none, due }, due)
+  expect leaves_for(town, Outing { ..town.outings[0], leaves: none, due }, due)
     == best.map(((_, start)) => max(start - town.spare_minutes, 0))
 }
 
@@ -134,7 +134,7 @@ test "the change minutes cost her start at most 30, and never leave her without 
     without = Frozen.of(Town { ..town.value, change_minutes: 0 })
     due = 60 + rng.below(30)
     outing = Outing { ..town.outings[0], leaves: none, due }
-    (hers, best) = (time_for(town, outing, due), time_for(without, outing, due))
+    (hers, best) = (leaves_for(town, outing, due), leaves_for(without, outing, due))
     expect (hers is none) == (best is none)
     (some(start), some(easiest)) = (hers, best) else continue
     expect least_sum_from(town, start, due) <= least_sum_from(town, easiest, due) + 30
@@ -152,7 +152,7 @@ test "her start has the most minutes that can be had for that" (seed: u32) {
       easiest_start(town, town.outings[0], due, each_change).map(cost => cost.time + cost.effort)
     }) else continue
 
-    expect time_for(town, Outing { ..town.outings[0], leaves: none, due }, due)
+    expect leaves_for(town, Outing { ..town.outings[0], leaves: none, due }, due)
       == start_with(town, due, change)
   }
 }

@@ -182,7 +182,7 @@ fn save(edit app: App, edit draft: Draft) -> Text {
   draft.saved = text
   app.use_saved_town(text, town)
   stuck = town.outings.filter(outing => match outing.due {
-    some(_) => app.with_start(outing) is none
+    some(_) => app.sets_out(outing) is none
     none => planner.search(Trip(Day { town }, outing)) is none
   })
 

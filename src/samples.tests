@@ -19,7 +19,10 @@ pub fn maple_bay() -> Day { Day { town: town_from(town_file.invented) } }
 // A town's trips, each with the start that the list would give it.
 pub fn ready_outings(town: Frozen<Town>) -> List<Outing> {
   times = departure.times_in(town)
-  town.outings.map(outing => times.get(outing) else outing)
+  town.outings.map(outing => {
+    start = times.get(outing) else return outing
+    Outing { ..outing, leaves: start.leaves, spare: start.spare }
+  })
 }
 
 // Home is four minutes from Bridge, for the 9, and Mill is three more, for the 7.

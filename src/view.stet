@@ -95,7 +95,7 @@ fn trip_list(edit app: App) {
     outings = app.town.outings
     if outings.is_empty() { ui.text("There are no trips yet. Your helper can add one.") }
     app.selected_trip = ui.list("trips", outings.size, app.selected_trip, index => {
-      trip_row(outings[index], app.with_start(outings[index])?.leaves, index == app.selected_trip)
+      trip_row(outings[index], app.sets_out(outings[index])?.leaves, index == app.selected_trip)
     })
   })
 
