@@ -383,6 +383,9 @@ pub fn Practice.act(edit self, action: Action) uses nothing {
     not @is_setback and earlier is some(before) and @plan is some(now) and now.end == before.end
   }
 
+  // A fresh walk here is a setback, so no surprise follows it. Saying so halves the proof's time.
+  prove @walked == count or (@has_fresh_walk(count) and earlier is not none and action is :wait)
+
   // One setback at a time is enough.
   if not @is_setback { @spring_surprise() }
 }
