@@ -91,7 +91,10 @@ fn start_by_trying_all(town: Frozen<Town>, due: Int, change_minutes: Size) -> (I
   for start in 0..=due {
     trip = Trip(Day { town }, Outing { ..town.outings[0], leaves: start })
     efforts = ways_by_playing(trip, 0, due, change_minutes).map(way => way.effort)
-    if efforts.min() is some(effort) { sums.push((due - start + effort, -start)) }
+
+    // Waiting is one of the keys, so no later start can have a way if this one has none.
+    effort = efforts.min() else break
+    sums.push((due - start + effort, -start))
   }
 
   sums.min().map(((sum, negated)) => (sum, -negated))
@@ -112,12 +115,15 @@ test "so it is among the ways with the change minutes that she should get" (seed
   var rng = random.new(seed)
   town = random_trip_with_change(edit rng).day.town
   due = 15 + rng.below(35)
-  best = minutes_to_get(town.change_minutes, each_change => {
-    start_by_trying_all(town, due, each_change)?.0
-  }).map(each_change => start_by_trying_all(town, due, each_change) else panic("it has gone"))
+  var starts = Map<Size, Int>()
+  change = minutes_to_get(town.change_minutes, each_change => {
+    (sum, start) = try start_by_trying_all(town, due, each_change)
+    starts[each_change] = start
+    sum
+  })
 
   expect leaves_for(town, Outing { ..town.outings[0], leaves: none, due }, due)
-    == best.map(((_, start)) => max(start - town.spare_minutes, 0))
+    == change.map(each_change => max(starts[each_change] - town.spare_minutes, 0))
 }
 
 // The least that setting out then can add up to, with no change minutes.
