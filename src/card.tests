@@ -152,7 +152,6 @@ test "so it is with only a due time, but a card with no times never says so" {
   expect buses_on(first_card_in(ely_with_buses(times, 3, [seven, three]))) == expected
 }
 
-// This is the open question in NOTES.md.
 test "her start and her first hint each keep to the limit by their own sum" {
   card = first_card_in(ely_with_buses("by 9:00", 3, ["7: 8:05, 8:35", "3: 8:10, 8:41"]))
   expect words_of(card).contains("Leave at 7:58.")
