@@ -1,10 +1,10 @@
 import random
+import ./minutes
+import ./practice { Practice }
 import ./samples {
   act_all, bus, choices, ely_with_change, ely_with_trip, from_bakery, maple_bay, random_trip,
   random_trip_with_change, ready_outings, stop, town_from, ways_by_playing,
 }
-import ./minutes
-import ./practice { Practice }
 
 // The buses of the way that's found, as in "9:03 12 to Hospital > Sports Field".
 fn buses(trip: Trip) -> Text {

@@ -16,6 +16,15 @@ pub fn town_from(text: Str) -> Frozen<Town> {
 
 pub fn maple_bay() -> Day { Day { town: town_from(town_file.invented) } }
 
+pub fn surprises_line(allowed: [Surprise]) -> Text {
+  words = allowed.map(surprise => surprise.word).join(", ")
+  "surprises: {if allowed.is_empty() { "none" } else { words[..] }}"
+}
+
+pub fn maple_bay_allowing(allowed: [Surprise]) -> Text {
+  town_file.invented.replace("surprises: none", surprises_line(allowed))
+}
+
 // A town's trips, each with the start that the list would give it.
 pub fn ready_outings(town: Frozen<Town>) -> List<Outing> {
   times = departure.times_in(town)

@@ -1,49 +1,20 @@
-// A Session runs the view with no terminal.
 import io
 import random
 import system { FakeDisk }
+import ./keys {
+  alt, backspace, ctrl_c, ctrl_g, ctrl_k, ctrl_s, ctrl_y, ctrl_z, delete, down, end_key, escape,
+  left, page_down, page_up, right, up,
+}
+import ./player { Player, in_editor, key_below, miss_the_nine, screen_after, tell_jo, to_bakery }
 import ./samples {
   bus_from_mill, choices, ely_with_buses, ely_with_change, ely_with_trip, ely_with_two_changes,
-  maple_bay, random_town, town_from, two_bus_ely,
+  maple_bay, maple_bay_allowing, random_town, surprises_line, town_from, two_bus_ely,
 }
 import ./storage
 import ./town { Surprise, Town }
 import ./town_file
 
 with Fs, Disk, FileInfo, FileControl = FakeDisk.new()
-
-const up = "\x1b[A"
-const down = "\x1b[B"
-const right = "\x1b[C"
-const left = "\x1b[D"
-
-// Starts the first trip, and walks to the right stop for it.
-const to_bakery = "\r{down}{down}{down}{right}{right}"
-
-type Player { app: App, session: ui.Session }
-
-fn Player.new(town: Str = town_file.invented, seed: Int = 1) -> Player {
-  Player { app: App("town.txt", town, town_from(town), seed), session: ui.Session.new((80, 24)) }
-}
-
-// Types the keys, and returns what's then on the screen.
-fn Player.press(edit self, keys: Str) -> Text {
-  @session.send_keys(keys, uses_alt: false)
-  screen = @draw()
-
-  // The editor waits a moment after Esc, in case it's Alt.
-  @session.advance(@session.next_timeout() else return screen)
-  @draw()
-}
-
-fn Player.draw(edit self) -> Text {
-  @session.render((edit provider) => with ui.View = edit provider { show(edit @app) }).text()
-}
-
-fn screen_after(keys: Str) -> Text {
-  var player = Player()
-  player.press(keys)
-}
 
 test "a trip is chosen from a list" {
   expect screen_after("").contains("▶  8:54  Home to Swimming Pool")
@@ -109,18 +80,6 @@ test "time passes only when a key is pressed" {
   before = player.press("\r{left}")
   player.session.advance(3h)
   expect player.press("") == before and player.session.next_timeout() is none
-}
-
-// The key that's drawn below this destination, read from the screen as a learner would.
-fn key_below(screen: Str, destination: Str) -> Text {
-  row = screen.lines()[2..].first_where(line => line.contains("│") and line.contains(destination))
-  (before, _) = (row else panic("no such sign")).cut_text(destination)
-  "{Char('a' + u8(before.char_count() / 26))}"
-}
-
-// Walks to the stop, and gets on one of the three buses that come together.
-fn Player.take_bus_to(edit self, destination: Str) -> Text {
-  @press(key_below(@press("{to_bakery}w"), destination))
 }
 
 test "a stop shows its next buses" {
@@ -209,14 +168,9 @@ test "the phone gives her the words, and takes no time" {
   before = player.take_bus_to("College")
   screen = player.press("p ")
   expect screen.contains("555-0142") and screen.contains("I am on the 21 to College.")
-  expect player.press("\x1b") == before
+  expect player.press(escape) == before
   expect player.press("p\r").contains("You called Sam")
 }
-
-// Starts the trip in Ely, walks to Bridge, and lets the 9 at 8:35 go.
-const miss_the_nine = "\r{right}{right}{right}{right}w "
-
-const tell_jo = "Press P to tell Jo that you will be late."
 
 test "once she'll be late, she's asked to phone ahead, and the trip goes on" {
   var player = Player(ely_with_trip("by 9:00"))
@@ -259,7 +213,7 @@ test "she isn't asked to phone if a fresh walk keeps her on time" {
 }
 
 test "she's asked before she leaves a trip" {
-  expect screen_after("\rqq\x1b").contains("Going to Swimming Pool")
+  expect screen_after("\rqq{escape}").contains("Going to Swimming Pool")
   expect screen_after("\rq\r").contains("Which trip")
 }
 
@@ -276,14 +230,6 @@ test "arriving shows the card, and she can go again" {
   expect not screen.contains("usual way") and not screen.contains("Press Down")
   expect not screen.contains("You arrived")
   expect player.press("t").contains("You are at Home")
-}
-
-fn Player.follow_hints(edit self) -> Text {
-  if edit @app.screen is :practicing(practice) {
-    while practice.hint().action is some(action) { practice.act(action) }
-  }
-
-  @press("")
 }
 
 test "the last screen says that she's on time, even in the very minute" {
@@ -378,20 +324,6 @@ test "if the first hint was to phone, there's only today's card" {
   expect not screen.contains("Try")
 }
 
-// Presses S, and returns the text that was saved, if any was.
-fn Player.save_card(edit self) -> Text? {
-  name = try @press("s").words().first_where(word => word.starts_with("pocket-cards/"))
-  Fs.files[name].utf8_lossy()
-}
-
-// Makes the trip in Ely, by the hints once these keys are pressed, and saves the first card.
-fn Player.first_card_after(edit self, keys: Str) -> Text {
-  _ = @press(keys)
-  if @follow_hints().contains(tell_jo) { _ = @press("p\r") }
-  _ = @follow_hints()
-  @save_card() else panic("she didn't arrive")
-}
-
 fn card_after(town: Str, keys: Str, seed: Int = 1) -> Text {
   var player = Player(town, seed)
   player.first_card_after(keys)
@@ -418,7 +350,7 @@ test "saving other change minutes changes her start and her card" {
   var player = Player(ely_with_change("by 9:00").replace("change minutes: 3", ""))
   expect player.press("").contains("▶  8:18  Home to Work")
   _ = player.press("h")
-  expect player.edit_town("change minutes: 5\r{save}")
+  expect player.edit_town("change minutes: 5\r{ctrl_s}")
   expect player.press(escape).contains("▶  7:58  Home to Work")
   expect player.first_card_after("\r").contains("Take the 3 to Church at 8:16.")
 }
@@ -553,7 +485,7 @@ test "a helper's choice of surprises is saved, and used on the next trip" {
   var player = Player()
   expect player.press("h{down} ").contains("[x] Her bus doesn't come")
   expect Fs.files["town.txt"].contains("surprises: canceled\n")
-  expect player.press("\x1b").contains("Which trip")
+  expect player.press(escape).contains("Which trip")
   expect player.press(to_bakery).contains("Surprise! The 12 to Hospital at 9:03 is canceled")
   expect not player.press("q\rh ").contains("[x]")
   expect Fs.files["town.txt"] == town_file.invented
@@ -572,21 +504,6 @@ test "choosing a surprise keeps the surprises that another program chose" {
   screen = player.press("h{down} ")
   expect Fs.files["town.txt"] == "surprises: closed, canceled\n"
   expect screen.contains("[ ] Her bus is late") and screen.contains("[x] Her stop is closed")
-}
-
-// Presses Space on a surprise's box, on the helper's page.
-fn Player.toggle(edit self, surprise: Surprise) {
-  @app.selected_surprise = Int(surprise)
-  _ = @press(" ")
-}
-
-fn surprises_line(allowed: [Surprise]) -> Text {
-  words = allowed.map(surprise => surprise.word).join(", ")
-  "surprises: {if allowed.is_empty() { "none" } else { words[..] }}"
-}
-
-fn maple_bay_allowing(allowed: [Surprise]) -> Text {
-  town_file.invented.replace("surprises: none", surprises_line(allowed))
 }
 
 test "a box changes its own surprise, and nothing else that another program wrote" (
@@ -629,7 +546,7 @@ test "a file that isn't UTF-8 is never written over" {
   var player = in_editor(ely)
   latin_1 = concat(["town: Mal", [0xe9]])
   Fs.files["town.txt"] = latin_1
-  expect player.press("{save}{save}").contains("It wasn't saved")
+  expect player.press("{ctrl_s}{ctrl_s}").contains("It wasn't saved")
   _ = player.press(escape)
   expect player.press(" ").contains("wasn't saved")
   expect player.press("e").contains("The town can't be read")
@@ -640,7 +557,7 @@ test "a file from Notepad is saved with no false warning, and loses no line" {
   lines = "# Jo's notes\n{ely}\n"
   file = "\u{feff}{lines}".replace("\n", "\r\n")
   var player = in_editor(file)
-  expect player.press(save).contains("Saved.") and Fs.files["town.txt"] == lines
+  expect player.press(ctrl_s).contains("Saved.") and Fs.files["town.txt"] == lines
 
   player = in_editor(file)
   _ = player.press(escape)
@@ -651,7 +568,7 @@ test "a file from Notepad is saved with no false warning, and loses no line" {
 test "a new first line can be saved in a file from Notepad" {
   line = each("change minutes: 3", "# A note", "")
   var player = in_editor("\u{feff}{two_bus_ely}")
-  expect player.press("{line}\r{save}").contains("Saved.")
+  expect player.press("{line}\r{ctrl_s}").contains("Saved.")
   expect town_from(io.read_text("town.txt")) == town_from("{line}\n{two_bus_ely}")
 }
 
@@ -669,9 +586,6 @@ test "a town may have no trips yet" {
   expect player.press("\r").contains("There are no trips yet")
 }
 
-const save = "\x13"
-const escape = "\x1b"
-
 const ely = """
   street Fore Hill: A1 Z1
   stop Bridge: A1 south
@@ -684,18 +598,11 @@ const ely = """
   trip Home to Work: 8:00
   """
 
-fn in_editor(file: Str) -> Player {
-  Fs.files["town.txt"] = copy file.bytes
-  var player = Player(file)
-  _ = player.press("he")
-  player
-}
-
 test "a helper types in a town, and the learner practices in it" {
   var player = in_editor("")
   screen = player.press(ely.replace("\n", "\r"))
   expect screen.contains("has 2 stops, 1 bus route and 1 trip.") and screen.contains("(not saved)")
-  expect player.press(save).contains("Saved.") and Fs.files["town.txt"] == ely
+  expect player.press(ctrl_s).contains("Saved.") and Fs.files["town.txt"] == ely
   _ = player.press(escape)
   _ = player.press(escape)
   expect player.press("\r{left}wa g{left}").contains("You made it to Work!")
@@ -703,10 +610,10 @@ test "a helper types in a town, and the learner practices in it" {
 
 test "a town with a problem isn't saved, and Ctrl-G finds the line" {
   var player = in_editor(ely)
-  screen = player.press("\x1b[6~x\x1b[5~{save}")
+  screen = player.press("{page_down}x{page_up}{ctrl_s}")
   expect screen.contains("It wasn't saved") and screen.contains("Line 9: Begin the line with")
   expect Fs.files["town.txt"] == ely
-  expect player.press("\x07\x1b[3~").contains("has 2 stops")
+  expect player.press("{ctrl_g}{delete}").contains("has 2 stops")
 }
 
 test "the editor won't save a setting that's given twice" {
@@ -715,7 +622,7 @@ test "the editor won't save a setting that's given twice" {
     ("surprises: none", `"surprises" is on both line 3 and line 5.`),
   )
   var player = in_editor(two_bus_ely)
-  screen = player.press("{down}{down}{typed}\r{save}")
+  screen = player.press("{down}{down}{typed}\r{ctrl_s}")
   expect screen.contains("It wasn't saved") and screen.contains(advice)
   expect Fs.files["town.txt"] == two_bus_ely
 }
@@ -723,34 +630,21 @@ test "the editor won't save a setting that's given twice" {
 test "Ctrl-Z undoes typing" {
   var player = in_editor(ely)
   before = player.press("")
-  expect player.press("xyz") != before and player.press("\x1a") == before
+  expect player.press("xyz") != before and player.press(ctrl_z) == before
 }
 
 test "a surprise that was turned off stays off after the file is mended in the editor" {
   var player = Player("surprises: late")
   Fs.files["town.txt"] = copy "oops\nsurprises: late\n".bytes
   expect player.press("h ").contains("That holds until you quit")
-  expect player.press("e#{save}").contains("Saved.")
+  expect player.press("e#{ctrl_s}").contains("Saved.")
   expect player.press(escape).contains("[ ] Her bus is late")
   expect Fs.files["town.txt"] == "#oops\nsurprises: none\n"
 }
 
 type HelperStep = press_box(Surprise) | type_surprises(Surprise?) | type_note | throw_away_edit
 
-const delete_line = "\x0b"
-const new_last_line = "\x1b[6~\x1b[F\r"
-
-fn Player.leave_editor(edit self) {
-  if @press(escape).contains("Throw away") { _ = @press("y") }
-  expect @app.screen is :helper
-}
-
-// Types at the top of the town in the editor, goes back, and says whether the town was saved.
-fn Player.edit_town(edit self, keys: Str) -> Bool {
-  screen = @press("e{keys}")
-  @leave_editor()
-  screen.contains("Saved.")
-}
+const new_last_line = "{page_down}{end_key}\r"
 
 test "the surprises are those that the helper last chose, whichever saves fail" (
   at_start: List<Surprise>,
@@ -771,12 +665,12 @@ test "the surprises are those that the helper last chose, whichever saves fail" 
       }
       :type_surprises(typed) => {
         allowed = Surprise.all.filter(surprise => surprise == typed)
-        is_saved = player.edit_town("{delete_line}{surprises_line(allowed)}{save}")
+        is_saved = player.edit_town("{ctrl_k}{surprises_line(allowed)}{ctrl_s}")
         expect is_saved or is_disk_full
         if is_saved { wanted = Set.of(allowed) }
       }
-      :type_note => is_saved = player.edit_town("{new_last_line}# A note{save}")
-      :throw_away_edit => _ = player.edit_town("{delete_line}surprises: late")
+      :type_note => is_saved = player.edit_town("{new_last_line}# A note{ctrl_s}")
+      :throw_away_edit => _ = player.edit_town("{ctrl_k}surprises: late")
     }
 
     expect Set.of(player.app.town.surprises) == wanted
@@ -803,7 +697,7 @@ test "if the file has been moved away, a box saves the town that's running" {
 test "and the editor opens on that town, and saves it" {
   var player = with_file_moved_away(two_bus_ely)
   expect player.press("e").contains("town: Ely")
-  expect player.press(save).contains("Saved.") and Fs.files["town.txt"] == two_bus_ely
+  expect player.press(ctrl_s).contains("Saved.") and Fs.files["town.txt"] == two_bus_ely
 }
 
 type FileStep = move_away | write_another_town | press_box | save_a_note | only_look
@@ -836,7 +730,7 @@ test "a save starts from the file, or else from the town that's running, whichev
         file = without_surprises("town: Number {index}")
       }
       :press_box => if not player.press(" ").contains("wasn't saved") { saved = start }
-      :save_a_note => if player.edit_town("# Note {index}\r{save}") {
+      :save_a_note => if player.edit_town("# Note {index}\r{ctrl_s}") {
         saved = ["# Note {index}"] + start
       }
       :only_look => {
@@ -855,12 +749,12 @@ test "a save starts from the file, or else from the town that's running, whichev
 
 test "the helper is told of a trip that can't be made" {
   var player = in_editor(ely)
-  expect player.press("trip Work to Home: 9:00\r{save}").contains("Work to Home.")
+  expect player.press("trip Work to Home: 9:00\r{ctrl_s}").contains("Work to Home.")
 }
 
 test "and of one with no way in time, which the list shows until a save mends it" {
   var player = in_editor(ely_with_trip("8:37 by 9:00"))
-  expect player.press(save).contains("Home to Work.")
+  expect player.press(ctrl_s).contains("Home to Work.")
   player.leave_editor()
   player.toggle(:late_bus)
   expect player.press(escape).contains("no way in time")
@@ -869,7 +763,7 @@ test "and of one with no way in time, which the list shows until a save mends it
   extra_bus = "bus 9: 8:42\n+0 Bridge, south\n+10 Church, south\n"
   _ = player.press("h")
   if each(true, false) {
-    expect player.edit_town("{extra_bus.replace("\n", "\r")}{save}")
+    expect player.edit_town("{extra_bus.replace("\n", "\r")}{ctrl_s}")
   } else {
     Fs.files["town.txt"].extend(extra_bus)
     player.toggle(:late_bus)
@@ -881,16 +775,11 @@ test "and of one with no way in time, which the list shows until a save mends it
 
 test "changes are thrown away only after a yes" {
   var player = in_editor(ely)
-  expect player.press("#{each(escape, "\x03")}").contains("Throw away your changes?")
+  expect player.press("#{each(escape, ctrl_c)}").contains("Throw away your changes?")
   expect player.press(each("n", "\r", escape)).contains("#street Fore Hill")
   _ = player.press(escape)
   expect player.press("y").contains("Which surprises") and Fs.files["town.txt"] == ely
 }
-
-// A terminal sends Alt and a key as Esc and that key, together.
-fn alt(key: Str) -> Text { "{escape}{key}" }
-
-const backspace = "\x7f"
 
 test "Alt-Backspace doesn't throw away what's been typed" {
   var player = Player()
@@ -933,9 +822,6 @@ fn Player.typed_text(self) -> Text? {
   if @app.screen is :editing(draft) { draft.editor.text() } else { none }
 }
 
-const ctrl_c = "\x03"
-const page_down = "\x1b[6~"
-
 const editor_keys: List<Text> = [
   ctrl_c,
   "y",
@@ -947,9 +833,9 @@ const editor_keys: List<Text> = [
   backspace,
   down,
   page_down,
-  save,
-  "\x1a",
-  "\x19",
+  ctrl_s,
+  ctrl_z,
+  ctrl_y,
 ]
 
 // Some terminals give Alt a code of its own. These are Esc, Y, Tab and Page Down.
@@ -992,7 +878,7 @@ test "whatever is pressed, unsaved text is dropped only by asking to leave and t
       expect after == screen
     }
 
-    expect io.read_text("town.txt") == file or (page is :text and sent == save)
+    expect io.read_text("town.txt") == file or (page is :text and sent == ctrl_s)
   }
 }
 
@@ -1006,23 +892,23 @@ fn editing_session(file: Str, keys: [Str]) -> (List<Text>, List<Text>) {
 test "whatever is done at its start, a file from Notepad edits and saves just like a plain one" {
   set_time_limit(120s)
   file = each("\u{feff}{ely}", "\u{feff}\u{feff}{ely.replace("\n", "\r\n")}")
-  edits: List<Str> = ["\r", "#", " ", right, backspace, "\x1b[3~", delete_line]
-  keys = [each(edits), each(edits), escape, "n", save]
+  edits: List<Str> = ["\r", "#", " ", right, backspace, delete, ctrl_k]
+  keys = [each(edits), each(edits), escape, "n", ctrl_s]
   expect editing_session(file, keys) == editing_session(ely, keys)
 }
 
 test "another program's change is replaced only after a warning" {
   var player = in_editor(ely)
   Fs.files["town.txt"] = copy "town: Theirs".bytes
-  expect player.press("town: Mine\r{save}").contains("Something else has changed the file")
+  expect player.press("town: Mine\r{ctrl_s}").contains("Something else has changed the file")
   expect Fs.files["town.txt"] == "town: Theirs"
-  expect player.press(save).contains("Saved.") and Fs.files["town.txt"].starts_with("town: Mine")
+  expect player.press(ctrl_s).contains("Saved.") and Fs.files["town.txt"].starts_with("town: Mine")
 }
 
 test "a save that fails keeps the draft" {
   var player = in_editor(ely)
   Fs.free_bytes = 0
-  screen = player.press("town: Mine\r{save}")
+  screen = player.press("town: Mine\r{ctrl_s}")
   expect screen.contains("It wasn't saved") and screen.contains("(not saved)")
   expect Fs.files["town.txt"] == ely
 }
@@ -1034,7 +920,7 @@ test "Tab shows the draft's map, at the square that's being edited" {
   expect screen.contains("Around M1") and screen.contains("Pond")
   expect screen.lines()[1].words().list().join("") == "IJKLMNOPQ"
   expect player.press("{up}{right}").contains("Around N1")
-  expect player.press("\x03").contains("stop Pond: M1") and not player.session.has_quit()
+  expect player.press(ctrl_c).contains("stop Pond: M1") and not player.session.has_quit()
 }
 
 const some_keys: List<Text> = [
@@ -1061,7 +947,7 @@ const some_keys: List<Text> = [
   "\r",
   "\t",
   escape,
-  save,
+  ctrl_s,
 ]
 
 test "any keys can be pressed on a screen of any size" (keys: List<u8>, size: (u8, u8), seed: u8) {
