@@ -1,11 +1,14 @@
 import random
+import ./ely {
+  Ely, ely_with_backup_bus, ely_with_choice_of_changes, ely_with_harder_way, ely_with_two_changes,
+  five, from_mill, nine, seven, three, timetable,
+}
 import ./practice { Practice }
 import ./departure
 import ./routes { Call, Route }
 import ./samples {
-  act_all, choices, ely_with_buses, ely_with_change, ely_with_trip, ely_with_two_changes,
-  from_bakery, maple_bay, random_town, random_trip, random_trip_with_waits, ready_outings, time,
-  town_from, two_bus_ely,
+  act_all, choices, from_bakery, maple_bay, random_town, random_trip, random_trip_with_waits,
+  ready_outings, time,
 }
 import ./streets { Direction }
 import ./town { Surprise, Town }
@@ -50,7 +53,7 @@ test "a trip with a change of bus" {
 }
 
 test "with a due time, the card has times" {
-  town = town_from(ely_with_trip("8:36 by 9:00"))
+  town = ely_with_harder_way("8:36 by 9:00").town()
   var practice = Practice(Day { town }, town.outings[0], 1)
   finish(edit practice)
   expect card_text(practice) == """
@@ -83,7 +86,7 @@ test "with a due time, the card has times" {
 test "after another bus along the same stops, a card with times keeps the usual sign" {
   (times, expected) =
     each(("8:26 by 9:00", "Take the 9 to Church at 8:35."), ("8:26", "Take the X9 to Church."))
-  town = town_from("{ely_with_trip(times)}\nbus X9: 8:37\n+0 Bridge, south\n+20 Church, south")
+  town = ely_with_harder_way(times).with_bus(timetable("X9", "8:37", "Bridge", "Church", 20)).town()
   var practice = Practice(Day { town }, town.outings[0], 1)
   for _ in 0..4 { practice.act(:walk(:east)) }
   for _ in 0..6 { practice.act(:wait) }
@@ -93,7 +96,7 @@ test "after another bus along the same stops, a card with times keeps the usual 
 }
 
 // The card of a trip that's made by the hints, as one line.
-fn card_words_in(town_text: Str) -> Text { words_of(first_card_in(town_text)) }
+fn card_words_in(ely: Ely) -> Text { words_of(first_card_in(ely)) }
 
 fn words_of(card: Card) -> Text {
   card.lines().map(line => line.trim_chars("|").trim()).join(" ")
@@ -106,7 +109,7 @@ test "the card has the buses that leave her time to change, if any are on time" 
     ("by 9:00", 5, "7 to Market at 8:05.", "3 to Church at 8:16."),
     ("by 8:20", 3, "7 to Market at 8:05.", "3 to Church at 8:11."),
   )
-  words = card_words_in(ely_with_change(times, change_minutes))
+  words = card_words_in(ely_with_choice_of_changes(times, change_minutes))
   expect words.contains("Take the {first}") and words.contains("Take the {second}")
 }
 
@@ -123,8 +126,8 @@ fn buses_on(card: Card) -> Text {
     .join(", ")
 }
 
-fn first_card_in(town_text: Str) -> Card {
-  town = town_from(town_text)
+fn first_card_in(ely: Ely) -> Card {
+  town = ely.town()
   var practice = Practice(Day { town }, ready_outings(town)[0], 1)
   finish(edit practice)
   practice.cards()[0]
@@ -139,29 +142,34 @@ test "a card with times warns of a quick change, just above the bus that follows
 test "a change is quick if it has fewer minutes than the setting" {
   (change, expected) =
     each((0, "3 at 8:10"), (4, "5 at 8:14"), (5, "quick, 5 at 8:14"), (15, "quick, 5 at 8:14"))
-  text = ely_with_buses("8:00 by 9:00", change, ["7: 8:05", "3: 8:10", "5: 8:14"])
-  expect buses_on(first_card_in(text)) == "7 at 8:05, {expected}"
+  ely = Ely {
+    times: "8:00 by 9:00",
+    buses: [seven("8:05"), three("8:10"), five("8:14")],
+    change_minutes: change,
+  }
+
+  expect buses_on(first_card_in(ely)) == "7 at 8:05, {expected}"
 }
 
 test "so it is with only a due time, but a card with no times never says so" {
-  (times, seven, three, expected) = each(
-    ("by 18:00", "7: 8:05, 17:05", "3: 8:12, 17:12", "7 at 17:05, quick, 3 at 17:12"),
-    ("by 18:00", "7: 16:35, 17:05", "3: 17:12", "7 at 16:35, 3 at 17:12"),
-    ("8:00", "7: 8:05", "3: 8:12", "7, 3"),
+  (times, sevens, threes, expected) = each(
+    ("by 18:00", "8:05, 17:05", "8:12, 17:12", "7 at 17:05, quick, 3 at 17:12"),
+    ("by 18:00", "16:35, 17:05", "17:12", "7 at 16:35, 3 at 17:12"),
+    ("8:00", "8:05", "8:12", "7, 3"),
   )
-  expect buses_on(first_card_in(ely_with_buses(times, 3, [seven, three]))) == expected
+  expect buses_on(first_card_in(Ely { times, buses: [seven(sevens), three(threes)] })) == expected
 }
 
 test "her start and her first hint each keep to the limit by their own sum" {
-  card = first_card_in(ely_with_buses("by 9:00", 3, ["7: 8:05, 8:35", "3: 8:10, 8:41"]))
+  card = first_card_in(Ely { times: "by 9:00", buses: [seven("8:05, 8:35"), three("8:10, 8:41")] })
   expect words_of(card).contains("Leave at 7:58.")
   expect buses_on(card) == "7 at 8:05, quick, 3 at 8:10"
 }
 
-const slow_seven = "bus 7: 8:05\n+0 Bridge, south\n+9 Market, south"
+fn slow_seven() -> Text { seven("8:05", 9) }
 
 test "if two timetables bring her sign in one minute, she's to ask the driver" {
-  words = card_words_in("{ely_with_change("8:00 by 9:00")}\n{slow_seven}")
+  words = card_words_in(ely_with_choice_of_changes("8:00 by 9:00").with_bus(slow_seven()))
   expect words.contains(
     "Take the 7 to Market at 8:05. Ask the driver if this bus gets to Market at 8:10. 1. Bridge"
   )
@@ -170,14 +178,15 @@ test "if two timetables bring her sign in one minute, she's to ask the driver" {
 
 test "but not with no due time, or for a bus with another sign, minute or stop" {
   (times, other) = each(
-    ("8:00", slow_seven),
+    ("8:00", slow_seven()),
     ("8:00 by 9:00", ""),
-    ("8:00 by 9:00", "bus 7: 8:06\n+0 Bridge, south\n+9 Market, south"),
-    ("8:00 by 9:00", "bus 7: 8:00\n+0 Bridge, south\n+5 Market, south"),
-    ("8:00 by 9:00", "bus 8: 8:05\n+0 Bridge, south\n+9 Market, south"),
-    ("8:00 by 9:00", "bus 7: 8:05\n+0 Bridge, south\n+30 Mill, south"),
+    ("8:00 by 9:00", seven("8:06", 9)),
+    ("8:00 by 9:00", seven("8:00")),
+    ("8:00 by 9:00", timetable("8", "8:05", "Bridge", "Market", 9)),
+    ("8:00 by 9:00", timetable("7", "8:05", "Bridge", "Mill", 30)),
   )
-  expect not card_words_in("{ely_with_change(times)}\n{other}").contains("Ask the driver")
+  expect not card_words_in(ely_with_choice_of_changes(times).with_bus(other))
+    .contains("Ask the driver")
 }
 
 test "on a loop, the twin may be on its second time round, but not at its end or on her timetable" {
@@ -185,10 +194,8 @@ test "on a loop, the twin may be on its second time round, but not at its end or
     each(("8:05", "7:50", true), ("8:05", "7:40", false), ("7:50, 8:05", "7:00", false))
   calls =
     "+0 Bridge, south\n+6 Church, south\n+15 Bridge, south\n+20 Mill, south\n+25 Bridge, south"
-  town = two_bus_ely.cut_text("bus 9").0
-  words = card_words_in(
-    "{town}bus 9: {starts}\n{calls}\nbus 9: {twin_start}\n{calls}\ntrip Home to Work: 8:00 by 9:00"
-  )
+  buses: List<Text> = ["bus 9: {starts}\n{calls}", "bus 9: {twin_start}\n{calls}"]
+  words = card_words_in(Ely { ..ely_with_backup_bus(), times: "8:00 by 9:00", buses })
   question = if asks { "Ask the driver if this bus gets to Church at 8:11. " } else { "" }
   expect words.contains(
     "Take the 9 to Bridge at 8:05. {question}This bus comes here more than once."
@@ -196,8 +203,9 @@ test "on a loop, the twin may be on its second time round, but not at its end or
 }
 
 test "the question is on the usual way's card whatever happened today, and never on a detour's" {
-  text = ely_with_change("8:00 by 9:00").replace("none", each("canceled", "late", "closed"))
-  town = town_from("{text}\n{slow_seven}")
+  surprises = each("canceled", "late", "closed")
+  town =
+    Ely { ..ely_with_choice_of_changes("8:00 by 9:00"), surprises }.with_bus(slow_seven()).town()
   var practice = Practice(Day { town }, town.outings[0], u32(each(0..4)))
   finish(edit practice)
   cards = practice.cards()
@@ -360,7 +368,11 @@ test "a detour is on the card, which says so, but a later bus isn't a detour" {
 // The card of a trip by the 9 from Bridge to Church, with these stops added to the end of its
 // route.
 fn card_with_longer_route(calls: Str) -> Text {
-  town = town_from(two_bus_ely.replace("bus 7", "{calls}\nbus 7"))
+  town = Ely {
+    ..ely_with_backup_bus(),
+    buses: ["{nine("8:05", 6)}\n{calls}", from_mill("7", "8:30", 6)],
+  }.town()
+
   var practice = Practice(Day { town }, town.outings[0], 1)
   finish(edit practice)
   card_text(practice)

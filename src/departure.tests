@@ -1,12 +1,13 @@
 import random
+import ./ely { Ely, ely_with_choice_of_changes, ely_with_harder_way, nine, seven, three }
 import ./minutes
 import ./samples {
-  ely_with_buses, ely_with_change, ely_with_trip, minutes_to_get, random_town,
-  random_trip_with_change, random_trip_with_waits, time, town_from, ways_by_playing,
+  minutes_to_get, random_town, random_trip_with_change, random_trip_with_waits, time, town_from,
+  ways_by_playing,
 }
 
-fn sets_out(town_text: Str) -> Text {
-  town = town_from(town_text)
+fn sets_out(ely: Ely, setting: Str = "") -> Text {
+  town = town_from("{ely.text()}\n{setting}")
   minutes.clock(times_in(town).get(town.outings[0])?.leaves else return "no way in time")
 }
 
@@ -27,24 +28,24 @@ test "she sets out for the easiest way, and not for the last" {
     ("8:36 by 9:00", "spare minutes: 60", "8:36"),
     ("8:37 by 9:00", "", "no way in time"),
   )
-  expect sets_out("{ely_with_trip(times)}\n{setting}") == expected
+  expect sets_out(ely_with_harder_way(times), setting) == expected
 }
 
 test "a tie goes to the later start" {
   // The 7 and the 3 then sum to 44 as the 9 does, or to 45.
-  (seven, expected) = each(("8:45", "8:36"), ("8:44", "8:26"))
-  text = ely_with_trip("by 9:00").replace("8:35, 8:45", "8:35").replace("8:40", seven)
-  expect sets_out(text.replace("+4 Market", "+1 Market")) == expected
+  (seven_at, expected) = each(("8:45", "8:36"), ("8:44", "8:26"))
+  buses: List<Text> = [nine("8:05, 8:35", 20), seven(seven_at, 1), three("8:46", 13)]
+  expect sets_out(Ely { ..ely_with_harder_way("by 9:00"), buses }) == expected
 }
 
 test "she never sets out before 0:00" {
   (first_bus, expected) =
     each(("0:10", "0:01"), ("0:08", "0:00"), ("0:04", "0:00"), ("0:03", "no way in time"))
-  expect sets_out(ely_with_trip("by 1:00").replace("8:05", first_bus)) == expected
+  expect sets_out(ely_with_harder_way("by 1:00").with_bus(nine(first_bus, 20))) == expected
 }
 
 test "a way may be all on foot" {
-  expect sets_out(ely_with_trip("by 9:00").replace("Work: Z1", "Work: F1")) == "8:50"
+  expect sets_out(Ely { ..ely_with_harder_way("by 9:00"), work: "F1" }) == "8:50"
 }
 
 test "she sets out for a way that leaves her time to change, if one is on time" {
@@ -58,21 +59,26 @@ test "she sets out for a way that leaves her time to change, if one is on time" 
     ("by 8:19", 3, "no way in time"),
     ("8:00 by 8:20", 3, "8:00"),
   )
-  expect sets_out(ely_with_change(times, change_minutes)) == expected
+  expect sets_out(ely_with_choice_of_changes(times, change_minutes)) == expected
 }
 
 test "she sets out up to 30 minutes sooner for time to change, and no more" {
-  (seven, three, expected) = each(
-    ("7: 8:05, 17:05", "3: 8:12, 17:12", "16:58"),
-    ("7: 16:34, 17:05", "3: 17:12", "16:58"),
-    ("7: 16:35, 17:05", "3: 17:12", "16:28"),
+  (sevens, threes, expected) = each(
+    ("8:05, 17:05", "8:12, 17:12", "16:58"),
+    ("16:34, 17:05", "17:12", "16:58"),
+    ("16:35, 17:05", "17:12", "16:28"),
   )
-  expect sets_out(ely_with_buses("by 18:00", 3, [seven, three])) == expected
+  expect sets_out(Ely { times: "by 18:00", buses: [seven(sevens), three(threes)] }) == expected
 }
 
 test "she sets out for the most change minutes that can be had" {
-  text = ely_with_buses("by 9:00", each(4, 5, 15), ["7: 8:01, 8:03, 8:05", "3: 8:10"])
-  expect sets_out(text) == "7:54"
+  ely = Ely {
+    times: "by 9:00",
+    buses: [seven("8:01, 8:03, 8:05"), three("8:10")],
+    change_minutes: each(4, 5, 15),
+  }
+
+  expect sets_out(ely) == "7:54"
 }
 
 fn start_with(town: Frozen<Town>, due: Int, change_minutes: Size) -> Int? {
@@ -81,7 +87,7 @@ fn start_with(town: Frozen<Town>, due: Int, change_minutes: Size) -> Int? {
 
 test "a long last walk isn't given up for a bus that's easier, but is too quick a change" {
   // Market is too far to walk to. From there, Work is 12 minutes on foot, or 11 by the 3 at 8:11.
-  town = town_from(ely_with_change("by 8:22").replace("walk: 5", "walk: 12").replace("M1", "N1"))
+  town = Ely { ..ely_with_choice_of_changes("by 8:22"), longest_walk: 12, market: "N1" }.town()
   expect start_with(town, time("8:22"), 3) == time("8:03")
 }
 

@@ -3,7 +3,7 @@ import sockets { FakeSignals }
 import system { FakeDisk, FakeEnv, FakeLog, FakeStdin, FakeStdout }
 import tasks
 import unix { FakeTerminal }
-import ./samples { two_bus_ely }
+import ./ely { ely_with_backup_bus }
 
 with Env = FakeEnv.new(),
   Fs, Disk, FileInfo, FileControl = FakeDisk.new(),
@@ -57,7 +57,7 @@ test "a town with a mistake is refused, with its line" {
 test "a town with two helpers is refused, with both of their lines" {
   run_as_written()
   Fs.files["my-town.txt"] =
-    two_bus_ely.replace("0100\n", "0100\nhelper: Sam, 555-0142\n").into_bytes()
+    ely_with_backup_bus().text().replace("0100\n", "0100\nhelper: Sam, 555-0142\n").into_bytes()
   Stdin.after(1s, "q")
   expect main() == 1 and Stdout.out.is_empty()
   expect Log.lines.any(line => line.contains(`"helper" is on both line 2 and line 3.`))

@@ -1,9 +1,10 @@
 import random
+import ./ely { Ely, ely_with_choice_of_changes, ely_with_harder_way, five, seven, three }
 import ./minutes
 import ./practice { Practice }
 import ./samples {
-  act_all, bus, choices, ely_with_change, ely_with_trip, from_bakery, maple_bay, random_trip,
-  random_trip_with_change, ready_outings, stop, town_from, ways_by_playing,
+  act_all, bus, choices, from_bakery, maple_bay, random_trip, random_trip_with_change,
+  ready_outings, stop, ways_by_playing,
 }
 
 // The buses of the way that's found, as in "9:03 12 to Hospital > Sports Field".
@@ -73,12 +74,12 @@ test "a harder way is taken if the easiest would miss the deadline" {
     ("8:32 by 9:00", "8:40 7 to Market > Market > 8:46 3 to Church > Church"),
     ("8:32 by 8:59", "no way"),
   )
-  town = town_from(ely_with_trip(times))
+  town = ely_with_harder_way(times).town()
   expect buses(Trip(Day { town }, town.outings[0])) == expected
 }
 
-fn first_trip_in(text: Str) -> Trip {
-  town = town_from(text)
+fn first_trip_in(ely: Ely) -> Trip {
+  town = ely.town()
   Trip(Day { town }, town.outings[0])
 }
 
@@ -90,12 +91,17 @@ test "a change leaves her the minutes that are asked for, and the first bus need
     (5, "8:05 7 to Market > Market > 8:16 3 to Church > Church"),
     (15, "8:05 7 to Market > Market > 8:31 3 to Church > Church"),
   )
-  expect buses(first_trip_in(ely_with_change("8:03", change_minutes))) == expected
+  expect buses(first_trip_in(ely_with_choice_of_changes("8:03", change_minutes))) == expected
 }
 
 test "a long walk to a bus isn't given up for a ride that's sooner, but makes it a change" {
-  text = ely_with_change("7:59").replace("walk: 5", "walk: 12").replace("8:05, 8:25", "8:01")
-  expect buses(first_trip_in(text.replace("+5 Market", "+8 Market"))) == "8:11 3 to Church > Church"
+  ely = Ely {
+    times: "7:59",
+    buses: [seven("8:01", 8), three("8:11, 8:16, 8:31"), five("8:14, 8:34")],
+    longest_walk: 12,
+  }
+
+  expect buses(first_trip_in(ely)) == "8:11 3 to Church > Church"
 }
 
 // The way's time of arrival plus its effort.

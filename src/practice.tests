@@ -1,8 +1,12 @@
+import ./ely {
+  Ely, ely_with_backup_bus, ely_with_choice_of_changes, ely_with_harder_way,
+  ely_with_harder_way_and_far_bus, ely_with_two_changes, five, from_mill, nine, seven, three,
+  timetable,
+}
 import ./routes { Site }
 import ./samples {
-  bus, bus_from_mill, choices, ely_with_buses, ely_with_change, ely_with_trip, ely_with_two_changes,
-  from_bakery, maple_bay, minutes_to_get, random_trip, random_trip_with_due_time,
-  random_trip_with_waits, time, town_from, two_bus_ely, ways_by_playing,
+  bus, choices, from_bakery, maple_bay, minutes_to_get, random_trip, random_trip_with_due_time,
+  random_trip_with_waits, time, town_from, ways_by_playing,
 }
 import ./streets { Direction }
 import ./town { Town }
@@ -131,9 +135,8 @@ test "after the last bus, the hint is to call her helper" {
 }
 
 // She walks so many steps toward Bridge, and waits until it's too late for the 9.
-fn after_missing_the_nine(town_text: Str, steps: Int = 4) -> Practice {
-  town = town_from(town_text)
-  var practice = Practice(Day { town }, town.outings[0], 1)
+fn after_missing_the_nine(ely: Ely, steps: Int = 4) -> Practice {
+  var practice = in_ely(ely)
   for _ in 0..steps { practice.act(:walk(:east)) }
   practice.shows_hints = false
   for _ in 0..2 { practice.act(:wait) }
@@ -143,7 +146,7 @@ fn after_missing_the_nine(town_text: Str, steps: Int = 4) -> Practice {
 
 test "after a missed bus, a fresh longest walk gets her to another" {
   (steps, now) = each((4, "8:06"), (3, "8:05"))
-  var practice = after_missing_the_nine(two_bus_ely, steps)
+  var practice = after_missing_the_nine(ely_with_backup_bus(), steps)
   expect practice.trip.clock == time(now)
   expect practice.advice()
     == "Walk east: press Right → Go to the Mill stop on the south side of Fore Hill, "
@@ -153,26 +156,28 @@ test "after a missed bus, a fresh longest walk gets her to another" {
 }
 
 test "she's told to phone if even a fresh walk is too short" {
-  practice = after_missing_the_nine(two_bus_ely.replace("Mill: H1", "Mill: K1"))
+  practice = after_missing_the_nine(Ely { ..ely_with_backup_bus(), mill: "K1" })
   expect practice.advice().starts_with("Press P to call Jo.")
 }
 
 test "a way within the old count comes before a sooner one with a fresh walk" {
-  practice = after_missing_the_nine(two_bus_ely.replace("bus 9: 8:05", "bus 9: 8:05, 9:05"))
+  practice = after_missing_the_nine(Ely {
+    ..ely_with_backup_bus(),
+    buses: [nine("8:05, 9:05", 6), from_mill("7", "8:30", 6)],
+  })
+
   expect practice.advice()
     .starts_with("Wait here: press W. Your bus is the 9 to Church. It comes at 9:05")
 }
 
 test "she's told that her bus has gone, even if a fresh walk gets her there sooner" {
-  practice = after_missing_the_nine(
-    two_bus_ely.replace("Work: Z1", "Work: H1").replace("Church: Y1", "Church: I1")
-  )
+  practice = after_missing_the_nine(Ely { ..ely_with_backup_bus(), work: "H1", church: "I1" })
   expect practice.news.starts_with("Your bus has left without you.")
   expect practice.advice().contains("Work is 3 minutes away")
 }
 
-fn in_ely(town_text: Str, seed: u32 = 1) -> Practice {
-  town = town_from(town_text)
+fn in_ely(ely: Ely, seed: u32 = 1) -> Practice {
+  town = ely.town()
   Practice(Day { town }, town.outings[0], seed)
 }
 
@@ -182,8 +187,8 @@ fn Practice.let_a_bus_go(edit self) {
 }
 
 // She walks to Bridge, and lets the 9 at 8:35 go.
-fn at_bridge_at_8_36(town_text: Str) -> Practice {
-  var practice = in_ely(town_text)
+fn at_bridge_at_8_36(ely: Ely) -> Practice {
+  var practice = in_ely(ely)
   for _ in 0..4 { practice.act(:walk(:east)) }
   practice.let_a_bus_go()
   expect practice.trip.clock == time("8:36") and practice.is_setback
@@ -196,14 +201,14 @@ test "after a missed bus, the hints take a harder way if only that is on time" {
     ("8:26 by 9:06", "9 to Church. It comes at 8:45", "9:06"),
     ("8:26", "9 to Church. It comes at 8:45", "9:06"),
   )
-  var practice = at_bridge_at_8_36(ely_with_trip(times))
+  var practice = at_bridge_at_8_36(ely_with_harder_way(times))
   expect practice.advice().starts_with("Wait here: press W. Your bus is the {hers}")
   practice.follow_hints()
   expect practice.trip.has_arrived() and practice.trip.clock == time(arrives)
 }
 
 test "a fresh walk keeps her on time, but only once the old count won't" {
-  var practice = at_bridge_at_8_36("{ely_with_trip("8:26 by 9:00")}\n{bus_from_mill}")
+  var practice = at_bridge_at_8_36(ely_with_harder_way_and_far_bus("8:26 by 9:00"))
   expect practice.advice().contains("7 to Market") and practice.walked == 4
   practice.let_a_bus_go()
   expect practice.is_setback and practice.walked == 0
@@ -216,13 +221,13 @@ test "a fresh walk keeps her on time, but only once the old count won't" {
 
 test "a fresh walk that's late too doesn't start the count again" {
   var practice =
-    at_bridge_at_8_36("{ely_with_trip("8:26 by 9:00")}\n{bus_from_mill.replace("+8", "+10")}")
+    at_bridge_at_8_36(ely_with_harder_way("8:26 by 9:00").with_bus(from_mill("5", "8:50", 10)))
   practice.let_a_bus_go()
   expect practice.walked == 4 and practice.plan?.end.time == time("9:06")
 }
 
 test "dawdling on the final walk is a setback just once, in the minute that it makes her late" {
-  var practice = in_ely(ely_with_trip("8:26 by 9:00"))
+  var practice = in_ely(ely_with_harder_way("8:26 by 9:00"))
   while practice.trip.rides.is_empty() { practice.act(practice.hint().action else break) }
   for count in 1..=7 {
     practice.shows_hints = false
@@ -236,8 +241,7 @@ test "dawdling on the final walk is a setback just once, in the minute that it m
 
 // She sets out too late for any way but the 9 at 8:45, and its stop is within a fresh walk of Mill.
 fn late_at_bridge(surprises: Str, seed: u32 = 1) -> Practice {
-  text = ely_with_trip("8:37 by 9:00").replace("none", surprises)
-  var practice = in_ely("{text}\n{bus_from_mill}", seed)
+  var practice = in_ely(Ely { ..ely_with_harder_way_and_far_bus("8:37 by 9:00"), surprises }, seed)
   for _ in 0..4 { practice.act(:walk(:east)) }
   practice
 }
@@ -266,8 +270,8 @@ fn Practice.journey(edit self) -> Text {
   "{rides.join(", ")}, arrives {minutes.clock(@trip.clock)}"
 }
 
-fn journey_in(town_text: Str) -> Text {
-  var practice = in_ely(town_text)
+fn journey_in(ely: Ely) -> Text {
+  var practice = in_ely(ely)
   practice.journey()
 }
 
@@ -276,29 +280,33 @@ const by_the_five = "7 at 8:05, 5 at 8:14, arrives 8:23"
 const by_the_second_three = "7 at 8:05, 3 at 8:16, arrives 8:25"
 
 test "the hints take the easiest way that leaves her time to change buses" {
-  (setting, expected) = each(
-    ("change minutes: 3", by_the_five),
-    ("change minutes: 4", by_the_five),
-    ("change minutes: 5", by_the_second_three),
-    ("change minutes: 1", by_the_first_three),
-    ("change minutes: 0", by_the_first_three),
-    ("", by_the_first_three),
+  (change, expected) = each<(Int?, Str)>(
+    (3, by_the_five),
+    (4, by_the_five),
+    (5, by_the_second_three),
+    (1, by_the_first_three),
+    (0, by_the_first_three),
+    (none, by_the_first_three),
   )
-  expect journey_in(ely_with_change("8:00").replace("change minutes: 3", setting)) == expected
+  expect journey_in(ely_with_choice_of_changes("8:00", change)) == expected
 }
 
 // The 5 goes from Mill, which is two minutes' walk from Market.
-fn with_five_from_mill(town_text: Str) -> Text {
-  town_text.replace("8:34\n  +0 Market, south\n  +8", "8:34\n  +0 Mill, south\n  +6")
+fn ely_with_walk_between_buses(change_minutes: Int) -> Ely {
+  Ely {
+    buses: [seven("8:05, 8:25"), three("8:11, 8:16, 8:31"), from_mill("5", "8:14, 8:34", 6)],
+    change_minutes,
+    mill: "O1",
+  }
 }
 
 test "a walk between two stops doesn't count as time to change" {
   (change, expected) = each((2, "7 at 8:05, 5 at 8:14, arrives 8:21"), (3, by_the_second_three))
-  expect journey_in(with_five_from_mill(ely_with_change("8:00", change))) == expected
+  expect journey_in(ely_with_walk_between_buses(change)) == expected
 }
 
 test "her first bus needs no change minutes" {
-  var practice = in_ely(ely_with_change("8:03"))
+  var practice = in_ely(ely_with_choice_of_changes("8:03"))
   for _ in 0..2 { practice.act(:walk(:east)) }
   expect practice.trip.clock == time("8:05")
   expect practice.hint().instruction == "Get on the 7 to Market."
@@ -306,15 +314,15 @@ test "her first bus needs no change minutes" {
 }
 
 // She follows the hints until she has got off the 7.
-fn at_market(town_text: Str) -> Practice {
-  var practice = in_ely(town_text)
+fn at_market(ely: Ely) -> Practice {
+  var practice = in_ely(ely)
   practice.follow_hints(until: "Get off")
   practice.act(:get_off)
   practice
 }
 
 test "she may make a quicker change than the hints would, and it's no setback" {
-  var practice = at_market(ely_with_change("8:00"))
+  var practice = at_market(ely_with_choice_of_changes("8:00"))
   practice.wait_for_bus()
   expect practice.advice().starts_with("Don't get on yet: press W to wait. Your bus is the 5")
   practice.act(:board(bus(practice.trip.day, "3 to Church", "8:11"), 0))
@@ -322,7 +330,7 @@ test "she may make a quicker change than the hints would, and it's no setback" {
 }
 
 test "if the hints choose while she's on foot, her next bus needs no change minutes" {
-  var practice = at_market(ely_with_change("8:00"))
+  var practice = at_market(ely_with_choice_of_changes("8:00"))
   practice.follow_hints(until: "Get on")
   practice.act(:wait)
   expect practice.trip.clock == time("8:15") and practice.is_setback
@@ -332,7 +340,7 @@ test "if the hints choose while she's on foot, her next bus needs no change minu
 }
 
 test "but the one after that does" {
-  var practice = in_ely(ely_with_change("8:00"))
+  var practice = in_ely(ely_with_choice_of_changes("8:00"))
   practice.follow_hints(until: "Get on")
   practice.act(:wait)
   expect practice.journey() == "7 at 8:25, 5 at 8:34, arrives 8:43"
@@ -341,8 +349,8 @@ test "but the one after that does" {
 test "if they choose while she's riding, her next bus needs them" {
   (minutes_to_market, expected, is_later) =
     each((7, "5 at 8:14, arrives 8:23", false), (8, "3 at 8:16, arrives 8:25", true))
-  other_bus = "bus 8: 8:04\n+0 Bridge, south\n+{minutes_to_market} Market, south"
-  var practice = in_ely("{ely_with_change("8:00")}\n{other_bus}")
+  other_bus = timetable("8", "8:04", "Bridge", "Market", minutes_to_market)
+  var practice = in_ely(ely_with_choice_of_changes("8:00").with_bus(other_bus))
   for _ in 0..2 { practice.act(:walk(:east)) }
   practice.wait_for_bus()
   practice.act(:board(bus(practice.trip.day, "8 to Market", "8:04"), 0))
@@ -350,7 +358,7 @@ test "if they choose while she's riding, her next bus needs them" {
 }
 
 test "she can use up her change minutes, and the hints keep to their way" {
-  var practice = at_market(with_five_from_mill(ely_with_change("8:00", 2)))
+  var practice = at_market(ely_with_walk_between_buses(2))
   for _ in 0..2 {
     practice.act(:wait)
     expect not practice.is_setback
@@ -360,13 +368,15 @@ test "she can use up her change minutes, and the hints keep to their way" {
 }
 
 test "a quick change is better than no way, even after a missed bus" {
-  text = ely_with_change("8:00", 15)
-  var practice = in_ely(text)
+  ely = ely_with_choice_of_changes("8:00", 15)
+  var practice = in_ely(ely)
   expect practice.plan?.end.time == time("8:40")
   practice.follow_hints(until: "Get on")
   practice.act(:wait)
   expect practice.journey() == "7 at 8:25, 5 at 8:34, arrives 8:43"
-  expect journey_in(text.replace(", 8:31", "").replace(", 8:34", "")) == by_the_second_three
+
+  no_later_buses = Ely { ..ely, buses: [seven("8:05, 8:25"), three("8:11, 8:16"), five("8:14")] }
+  expect journey_in(no_later_buses) == by_the_second_three
 }
 
 test "a quick change is better than being late, but not if she's late anyway" {
@@ -376,17 +386,21 @@ test "a quick change is better than being late, but not if she's late anyway" {
     ("8:20", by_the_first_three),
     ("8:19", by_the_five),
   )
-  expect journey_in(ely_with_change("8:00 by {due}")) == expected
+  expect journey_in(ely_with_choice_of_changes("8:00 by {due}")) == expected
 }
 
 test "time to change may add 30 to the sum, and no more" {
-  (five, expected) = each(
+  (five_at, expected) = each(
     ("17:14", "3 at 8:12, arrives 8:21"),
     ("8:43", "3 at 8:12, arrives 8:21"),
     ("8:42", "5 at 8:42, arrives 8:51"),
   )
-  text = ely_with_buses(each("8:00", "8:00 by 18:00"), 3, ["7: 8:05", "3: 8:12", "5: {five}"])
-  expect journey_in(text) == "7 at 8:05, {expected}"
+  ely = Ely {
+    times: each("8:00", "8:00 by 18:00"),
+    buses: [seven("8:05"), three("8:12"), five(five_at)],
+  }
+
+  expect journey_in(ely) == "7 at 8:05, {expected}"
 }
 
 test "asking for more minutes than can be had gives her the most that can" {
@@ -396,8 +410,13 @@ test "asking for more minutes than can be had gives her the most that can" {
     (15, by_the_five),
     (0, "7 at 8:05, 3 at 8:10, arrives 8:19"),
   )
-  text = ely_with_buses("8:00 by 9:00", change, ["7: 8:05", "3: 8:10", "5: 8:14"])
-  expect journey_in(text) == expected
+  ely = Ely {
+    times: "8:00 by 9:00",
+    buses: [seven("8:05"), three("8:10"), five("8:14")],
+    change_minutes: change,
+  }
+
+  expect journey_in(ely) == expected
 }
 
 test "a quick change that can't be helped doesn't bring a needless one" {
@@ -407,8 +426,8 @@ test "a quick change that can't be helped doesn't bring a needless one" {
 const quick_warning = "Your next change is quick."
 
 // The buses on which the hints warn her, as she follows them to the end.
-fn warned_on(town_text: Str) -> Text {
-  var practice = in_ely(town_text), buses = List<Text>()
+fn warned_on(ely: Ely) -> Text {
+  var practice = in_ely(ely), buses = List<Text>()
   while practice.hint().action is some(action) {
     if practice.advice().contains(quick_warning) {
       :aboard(seat) = practice.trip.position else panic("she's warned on foot")
@@ -422,13 +441,13 @@ fn warned_on(town_text: Str) -> Text {
 }
 
 test "she's warned as she rides to a quick change" {
-  (five, expected) = each(("17:14", "7"), ("8:43", "7"), ("8:42", ""))
-  expect warned_on(ely_with_buses("8:00", 3, ["7: 8:05", "3: 8:12", "5: {five}"])) == expected
+  (five_at, expected) = each(("17:14", "7"), ("8:43", "7"), ("8:42", ""))
+  expect warned_on(Ely { buses: [seven("8:05"), three("8:12"), five(five_at)] }) == expected
   expect warned_on(ely_with_two_changes()) == "7"
 }
 
 test "and still is while she's asked to phone ahead" {
-  var practice = in_ely(ely_with_buses("8:00 by 8:20", 3, ["7: 8:05", "3: 8:12"]))
+  var practice = in_ely(Ely { times: "8:00 by 8:20", buses: [seven("8:05"), three("8:12")] })
   for _ in 0..2 { practice.act(:walk(:east)) }
   practice.wait_for_bus()
   practice.act(:board(bus(practice.trip.day, "7 to Market", "8:05"), 0))
@@ -437,9 +456,9 @@ test "and still is while she's asked to phone ahead" {
 }
 
 test "the warning goes by the times that the buses really keep" {
-  (number, start, three, is_quick) =
+  (number, start, three_at, is_quick) =
     each(("7 to Market", "8:05", "8:14", true), ("3 to Church", "8:12", "8:12", false))
-  var day = Day { town: town_from(ely_with_buses("8:00", 3, ["7: 8:05", "3: {three}"])) }
+  var day = Day { town: Ely { buses: [seven("8:05"), three(three_at)] }.town() }
   day.troubles[bus(day, number, start)] = :late(2)
   var practice = Practice(day, day.town.outings[0], 1)
   practice.follow_hints(until: "Ring")
@@ -447,9 +466,10 @@ test "the warning goes by the times that the buses really keep" {
 }
 
 test "time to change doesn't earn a fresh longest walk" {
-  quick = "stop Ferry: P1\nbus 1: 8:10\n+0 Bridge, south\n+5 Ferry, south"
-    + "\nbus 2: 8:16\n+0 Ferry, south\n+5 Church, south"
-  var practice = after_missing_the_nine("{two_bus_ely}\n{quick}\nchange minutes: 3")
+  ely = Ely { ..ely_with_backup_bus(), change_minutes: 3, market: "P1" }
+    .with_bus(timetable("1", "8:10", "Bridge", "Market", 5))
+    .with_bus(timetable("2", "8:16", "Market", "Church", 5))
+  var practice = after_missing_the_nine(ely)
   expect practice.walked == 4 and practice.journey() == "1 at 8:10, 2 at 8:16, arrives 8:22"
 }
 

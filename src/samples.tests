@@ -2,6 +2,7 @@
 import random
 import ./day { Bus, Day }
 import ./departure
+import ./ely { Ely, timetable }
 import ./minutes
 import ./planner
 import ./routes { Call, Route, Site }
@@ -32,111 +33,6 @@ pub fn ready_outings(town: Frozen<Town>) -> List<Outing> {
     start = times.get(outing) else return outing
     Outing { ..outing, leaves: start.leaves, spare: start.spare }
   })
-}
-
-// Home is four minutes from Bridge, for the 9, and Mill is three more, for the 7.
-pub const two_bus_ely = """
-  town: Ely
-  helper: Jo, 555-0100
-  longest walk: 5
-  surprises: none
-  street Fore Hill: A1 Z1
-  stop Bridge: E1
-  stop Mill: H1
-  stop Church: Y1
-  place Home: A1 south
-  place Work: Z1 south
-  bus 9: 8:05
-    +0 Bridge, south
-    +6 Church, south
-  bus 7: 8:30
-    +0 Mill, south
-    +6 Church, south
-  trip Home to Work: 8:00
-  """
-
-// The 9 at 8:35 is the easiest way to be at work by 9:00. The 7 and the 3 are the last that will
-// do.
-pub fn ely_with_trip(times: Str) -> Text {
-  """
-    town: Ely
-    helper: Jo, 555-0100
-    longest walk: 5
-    surprises: none
-    street Fore Hill: A1 Z1
-    stop Bridge: E1
-    stop Mill: H1
-    stop Market: P1
-    stop Church: Y1
-    place Home: A1 south
-    place Work: Z1 south
-    bus 9: 8:05, 8:35, 8:45
-      +0 Bridge, south
-      +20 Church, south
-    bus 7: 8:40
-      +0 Bridge, south
-      +4 Market, south
-    bus 3: 8:46
-      +0 Market, south
-      +13 Church, south
-    trip Home to Work: {times}
-    """
-}
-
-// The 5 is on time too, but Mill is beyond the longest walk from Home.
-pub const bus_from_mill = "bus 5: 8:50\n+0 Mill, south\n+8 Church, south"
-
-// The 7 gets to Market at 8:10. From there the 3 leaves at 8:11 and 8:16, and the 5 at 8:14.
-pub fn ely_with_change(times: Str, change_minutes: Int = 3) -> Text {
-  """
-    town: Ely
-    helper: Jo, 555-0100
-    longest walk: 5
-    surprises: none
-    change minutes: {change_minutes}
-    street Fore Hill: A1 Z1
-    stop Bridge: C1
-    stop Market: M1
-    stop Mill: O1
-    stop Church: Y1
-    place Home: A1 south
-    place Work: Z1 south
-    bus 7: 8:05, 8:25
-      +0 Bridge, south
-      +5 Market, south
-    bus 3: 8:11, 8:16, 8:31
-      +0 Market, south
-      +8 Church, south
-    bus 5: 8:14, 8:34
-      +0 Market, south
-      +8 Church, south
-    trip Home to Work: {times}
-    """
-}
-
-// That town with just these buses, each as in "7: 8:05, 8:25". The 7 goes from Bridge to Market,
-// and the others from Market to Church.
-pub fn ely_with_buses(times: Str, change_minutes: Int, buses: [Str]) -> Text {
-  var text: Text = ely_with_change(times, change_minutes).cut_text("bus 7").0
-  for bus in buses {
-    (from, ride) = if bus.starts_with("7") {
-      ("Bridge", "5 Market")
-    } else {
-      ("Market", "8 Church")
-    }
-
-    text.add("bus {bus}\n+0 {from}, south\n+{ride}, south\n")
-  }
-
-  "{text}trip Home to Work: {times}\n"
-}
-
-// The 3 leaves Market two minutes after the 7 gets there. It's at Mill at 8:15, for either 5.
-pub fn ely_with_two_changes() -> Text {
-  text = ely_with_buses("8:00 by 9:00", 3, ["7: 8:05"]).replace("walk: 5", "walk: 4")
-  text.replace("Mill: O1", "Mill: T1")
-    + "bus 3: 8:12\n+0 Market, south\n+3 Mill, south\n"
-    + "bus 5: 8:15, 8:20\n+0 Mill, south\n+8 Church, south\n"
 }
 
 pub fn time(text: Str) -> Int { minutes.parse(text) else panic("not a time") }
@@ -231,8 +127,8 @@ pub fn random_trip_with_change(edit rng: random.Rng) -> Trip {
 
 // A trip in Ely that takes one change or two. Its buses may come close together, or an hour apart.
 pub fn random_trip_with_waits(edit rng: random.Rng) -> Trip {
-  var text = ely_with_buses("0:00", 1 + rng.below(15), [])
-  if rng.below(2) == 0 { text = text.replace("Mill: O1", "Mill: S1") }
+  var ely = Ely { times: "0:00", longest_walk: 2, change_minutes: 1 + rng.below(15), mill: "O1" }
+  if rng.below(2) == 0 { ely.mill = "S1" }
   rides: List<(Str, Str, Int)> = [
     ("Bridge", "Market", 5),
     ("Market", "Mill", 12),
@@ -242,10 +138,10 @@ pub fn random_trip_with_waits(edit rng: random.Rng) -> Trip {
   for number, (from, to, first) in rides.first_items(3 + rng.below(2)) {
     starts = [0, rng.below(12), 20 + rng.below(30)].filter(_ => rng.below(5) > 0) + [45]
     times = starts.map(start => minutes.clock(first + start + rng.below(5))).join(", ")
-    text.add("bus {number}: {times}\n+0 {from}, south\n+{3 + rng.below(3)} {to}, south\n")
+    ely.buses.push(timetable("{number}", times, from, to, 3 + rng.below(3)))
   }
 
-  town = town_from(text.replace("walk: 5", "walk: 2"))
+  town = ely.town()
   due = if rng.below(2) == 0 { none } else { some(25 + rng.below(60)) }
   Trip(Day { town }, Outing { ..town.outings[0], due })
 }

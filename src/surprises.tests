@@ -1,9 +1,9 @@
 import ./day { Day }
-import ./practice { Practice }
-import ./samples {
-  choices, ely_with_change, ely_with_trip, maple_bay, random_town, ready_outings, time, town_from,
-  two_bus_ely,
+import ./ely {
+  Ely, ely_with_backup_bus, ely_with_harder_way, five, from_mill, seven, three, timetable,
 }
+import ./practice { Practice }
+import ./samples { choices, maple_bay, random_town, ready_outings, time, town_from }
 import ./town { Town }
 
 fn allowing(take town: Town, allowed: [Surprise]) -> Day {
@@ -104,20 +104,27 @@ test "a wait isn't a rest, but a step of her own is" {
 }
 
 test "after a canceled or full bus, a fresh longest walk gets her to another" {
-  day = allowing(town_from(two_bus_ely).into_owned(), [each(Surprise.canceled_bus, :full_bus)])
+  day = allowing(ely_with_backup_bus().town().into_owned(), [
+    each(Surprise.canceled_bus, :full_bus),
+  ])
   var practice = Practice(day, day.town.outings[0], 1)
   expect practice.meet_surprise().starts_with("The 9 to Church")
   expect practice.hint().reason.starts_with("Go to the Mill stop")
 }
 
 test "so does one when a late bus would miss her connection" {
-  connection = "stop Ferry: P1\nbus 5: 8:12\n+0 Ferry, south\n+2 Church, south"
-  text = two_bus_ely.replace("+6 Church, south\nbus 7", "+6 Ferry, south\n{connection}\nbus 7")
-  day = allowing(town_from(text).into_owned(), [:late_bus])
+  buses: List<Text> = [
+    timetable("9", "8:05", "Bridge", "Market", 6),
+    timetable("5", "8:12", "Market", "Church", 2),
+    from_mill("7", "8:30", 6),
+  ]
+  day = allowing(Ely { ..ely_with_backup_bus(), buses, market: "P1" }.town().into_owned(), [
+    :late_bus,
+  ])
   var heard = Set<Text>()
   for seed in 0..10 {
     var practice = Practice(day, day.town.outings[0], u32(seed))
-    if practice.meet_surprise().starts_with("The 9 to Ferry") { heard.add(practice.hint().reason) }
+    if practice.meet_surprise().starts_with("The 9 to Market") { heard.add(practice.hint().reason) }
   }
 
   expect heard.keys()
@@ -125,7 +132,7 @@ test "so does one when a late bus would miss her connection" {
 }
 
 test "after a canceled bus, the hints take the way that's on time" {
-  day = allowing(town_from(ely_with_trip("8:26 by 9:00")).into_owned(), [:canceled_bus])
+  day = allowing(ely_with_harder_way("8:26 by 9:00").town().into_owned(), [:canceled_bus])
   var practice = Practice(day, day.town.outings[0], 1)
   expect practice.meet_surprise().starts_with("The 9 to Church at 8:35 is canceled.")
   while practice.hint().action is some(action) { practice.act(action) }
@@ -134,8 +141,11 @@ test "after a canceled bus, the hints take the way that's on time" {
 }
 
 test "after a late bus, the hints leave her time to change from when it really comes" {
-  text = ely_with_change("8:00").replace("8:14, 8:34", "8:14 to 8:34 every 1")
-  day = allowing(town_from(text).into_owned(), [:late_bus])
+  ely = Ely {
+    buses: [seven("8:05, 8:25"), three("8:11, 8:16, 8:31"), five("8:14 to 8:34 every 1")],
+  }
+
+  day = allowing(ely.town().into_owned(), [:late_bus])
   var late_sevens = 0
   for seed in 0..20 {
     var practice = Practice(day, day.town.outings[0], u32(seed))

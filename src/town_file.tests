@@ -1,4 +1,5 @@
-import ./samples { ely_with_trip, time, two_bus_ely }
+import ./ely { ely_with_backup_bus, ely_with_harder_way }
+import ./samples { time }
 
 const base = """
   street High Street: A2 H2
@@ -108,7 +109,7 @@ test "a trip may have a due time" {
     ("by 9:00", none, time("9:00")),
     ("8:59  By  9:00", time("8:59"), time("9:00")),
   )
-  outing = parse(ely_with_trip(times)).outings[0]
+  outing = parse(ely_with_harder_way(times).text()).outings[0]
   expect outing.leaves == leaves and outing.due == due
 }
 
@@ -123,7 +124,7 @@ test "a due time that can't be is a mistake, with its line" {
     ("8:00 by 9:00 by 9:30", "like this: 8:00 by 9:00"),
     ("8:00 9:00", "8:00 9:00 isn't a time"),
   )
-  _ = parse(ely_with_trip(times)) catch problem {
+  _ = parse(ely_with_harder_way(times).text()) catch problem {
     expect problem.line_number == 21 and problem.advice.contains(expected)
     return
   }
@@ -140,13 +141,19 @@ test "a stop's name can't end in a comma and a direction" {
     ("Mill,, North", "Mill North"),
     (", North", "North"),
   )
-  expect parse("{two_bus_ely}\nstop {name}: K1") fails Problem { line_number: 18, .. }
+  expect parse("{ely_with_backup_bus().text()}\nstop {name}: K1") fails Problem {
+    line_number: 19,
+    ..,
+  }
+
   expect advice("stop {name}: C2").ends_with("Write it without the comma: {suggestion}")
 }
 
 test "it can have any other comma or direction, and a place's name can end that way" {
   name = each("Mill, Lower", "Mill North", "North", "Mill, North Gate", "Mill, Northeast")
-  expect parse("{two_bus_ely}\nstop {name}: K1\nplace Mill, North: K1 north") succeeds
+  expect parse(
+    "{ely_with_backup_bus().text()}\nstop {name}: K1\nplace Mill, North: K1 north"
+  ) succeeds
 }
 
 type Joint = space | comma | both | doubled

@@ -1,15 +1,16 @@
 import io
 import random
 import system { FakeDisk }
+import ./ely {
+  Ely, ely_with_backup_bus, ely_with_choice_of_changes, ely_with_harder_way,
+  ely_with_harder_way_and_far_bus, ely_with_two_changes, nine, timetable,
+}
 import ./keys {
   alt, backspace, ctrl_c, ctrl_g, ctrl_k, ctrl_s, ctrl_y, ctrl_z, delete, down, end_key, escape,
   left, page_down, page_up, right, up,
 }
 import ./player { Player, in_editor, key_below, miss_the_nine, screen_after, tell_jo, to_bakery }
-import ./samples {
-  bus_from_mill, choices, ely_with_buses, ely_with_change, ely_with_trip, ely_with_two_changes,
-  maple_bay, maple_bay_allowing, random_town, surprises_line, town_from, two_bus_ely,
-}
+import ./samples { choices, maple_bay, maple_bay_allowing, random_town, surprises_line, town_from }
 import ./storage
 import ./town { Surprise, Town }
 import ./town_file
@@ -25,7 +26,7 @@ test "a trip is chosen from a list" {
 
 test "a due time is in the list, and stays beside the clock" {
   name = each("Work", "Work{" and Play".repeat(9)}")
-  var player = Player(ely_with_trip("8:26 by 9:00").replace("Work", name))
+  var player = Player(ely_with_harder_way("8:26 by 9:00").text().replace("Work", name))
   expect player.press("").contains("▶  8:26  Home to Work") and player.press("").contains("by 9:00")
   for (keys, now) in [
     ("\r", "8:26"),
@@ -38,7 +39,8 @@ test "a due time is in the list, and stays beside the clock" {
 }
 
 test "a trip with no way in time says so, and doesn't start, but the others do" {
-  var player = Player("{ely_with_trip("8:37 by 9:00")}\ntrip Home to Work: 8:36 by 9:00")
+  var player =
+    Player("{ely_with_harder_way("8:37 by 9:00").text()}\ntrip Home to Work: 8:36 by 9:00")
   rows = player.press("")
     .lines()
     .filter(line => line.contains("Home to Work"))
@@ -51,7 +53,7 @@ test "a trip with no way in time says so, and doesn't start, but the others do" 
 }
 
 test "with only a due time, the list says when she sets out, and the trip starts then" {
-  var player = Player("{ely_with_trip("by 8:25")}\ntrip Home to Work: by 9:00")
+  var player = Player("{ely_with_harder_way("by 8:25").text()}\ntrip Home to Work: by 9:00")
   screen = player.press("\r")
   expect screen.contains("▶        Home to Work, by 8:25 (no way in time)")
   expect screen.contains("no way to get from Home to Work by 8:25.")
@@ -60,7 +62,7 @@ test "with only a due time, the list says when she sets out, and the trip starts
 }
 
 test "a trip with no due time shows none" {
-  var player = Player(ely_with_trip("8:26"))
+  var player = Player(ely_with_harder_way("8:26").text())
   expect not player.press("").contains("by") and not player.press("\r").contains("Be there")
 }
 
@@ -173,7 +175,7 @@ test "the phone gives her the words, and takes no time" {
 }
 
 test "once she'll be late, she's asked to phone ahead, and the trip goes on" {
-  var player = Player(ely_with_trip("by 9:00"))
+  var player = Player(ely_with_harder_way("by 9:00").text())
   expect player.press(miss_the_nine).contains("Your bus is the 7 to Market. It comes at 8:40")
   expect player.press("p").contains("I need some help")
   _ = player.press(escape)
@@ -191,14 +193,14 @@ test "once she'll be late, she's asked to phone ahead, and the trip goes on" {
 }
 
 test "with no way left, P is the call for help, whether or not she has phoned ahead" {
-  var player = Player(ely_with_trip("by 9:00"))
+  var player = Player(ely_with_harder_way("by 9:00").text())
   expect player.press("{miss_the_nine}w {each("", "p\r")}w ").contains("Press P to call Jo.")
   expect player.press("p").contains("I need some help")
   expect player.press("\r").contains("You called Jo and said where you were.")
 }
 
 test "she can go on without phoning, and phone from the bus" {
-  var player = Player(ely_with_trip("by 9:00"))
+  var player = Player(ely_with_harder_way("by 9:00").text())
   screen = player.press("{miss_the_nine}w wa")
   expect screen.contains("You are on the 9 to Church.") and screen.contains(tell_jo)
   expect player.press("p").contains("I will be late. I am on the 9 to Church.")
@@ -206,7 +208,7 @@ test "she can go on without phoning, and phone from the bus" {
 }
 
 test "she isn't asked to phone if a fresh walk keeps her on time" {
-  var player = Player("{ely_with_trip("by 9:00")}\n{bus_from_mill}")
+  var player = Player(ely_with_harder_way_and_far_bus("by 9:00").text())
   expect player.press(miss_the_nine).contains("Time 8:36")
   expect player.press("w ").contains("Go to the Mill stop")
   expect player.follow_hints().contains("You made it to Work!")
@@ -234,14 +236,14 @@ test "arriving shows the card, and she can go again" {
 
 test "the last screen says that she's on time, even in the very minute" {
   (keys, arrives) = each(("\r"[..], "8:56"), (miss_the_nine, "9:00"))
-  var player = Player(ely_with_trip("by 9:00"))
+  var player = Player(ely_with_harder_way("by 9:00").text())
   _ = player.press(keys)
   screen = player.follow_hints()
   expect screen.contains("You arrived at {arrives}, on time.") and not screen.contains("phone")
 }
 
 test "if she's late, it still praises her, and her call too" {
-  var player = Player(ely_with_trip("by 9:00"))
+  var player = Player(ely_with_harder_way("by 9:00").text())
   _ = player.press("{miss_the_nine}w p\r")
   screen = player.follow_hints()
   expect screen.contains("You arrived at 9:06, 6 minutes late.") and screen.contains("Well done!")
@@ -253,7 +255,7 @@ test "if she's late, it still praises her, and her call too" {
 }
 
 test "if she's late and didn't phone, it reminds her" {
-  var player = Player(ely_with_trip("by 9:00"))
+  var player = Player(ely_with_harder_way("by 9:00").text())
   expect player.press("\r{right.repeat(4)}war g").contains("Time 8:55")
   expect player.press("    ").contains("Walk east")
   expect player.press(" ").contains(tell_jo)
@@ -264,7 +266,7 @@ test "if she's late and didn't phone, it reminds her" {
 
 test "her call is praised even if she's on time after all" {
   // Mill is a step beyond a fresh walk from Bridge, until she takes that step herself.
-  var player = Player("{ely_with_trip("by 9:00").replace("Mill: H1", "Mill: K1")}\n{bus_from_mill}")
+  var player = Player(Ely { ..ely_with_harder_way_and_far_bus("by 9:00"), mill: "K1" }.text())
   expect player.press("{miss_the_nine}w ").contains(tell_jo)
   _ = player.press("p\r{right}")
   screen = player.follow_hints()
@@ -314,7 +316,7 @@ test "each card is shown from its top, and the next trip's usual card comes firs
 }
 
 test "if the first hint was to phone, there's only today's card" {
-  var player = Player(two_bus_ely.replace("longest walk: 5", "longest walk: 2"))
+  var player = Player(Ely { ..ely_with_backup_bus(), longest_walk: 2 }.text())
   expect player.press("\r").contains("Press P to call Jo.")
   _ = player.press("{right}{right}")
   screen = player.follow_hints()
@@ -330,7 +332,7 @@ fn card_after(town: Str, keys: Str, seed: Int = 1) -> Text {
 }
 
 test "the usual card has its times, and a detour's has none" {
-  town = ely_with_trip("by 9:00")
+  town = ely_with_harder_way("by 9:00").text()
   usual = card_after(town, "\r")
   for line in ["Leave at 8:26.", "Take the 9 to Church at 8:35.", "Be there by 9:00."] {
     expect usual.contains(line)
@@ -342,12 +344,12 @@ test "the usual card has its times, and a detour's has none" {
   expect screen.contains("Take the 7 to Market.") and screen.contains("Take the 3 to Church.")
   expect player.save_card() is some(today) and not today.contains(":")
 
-  untimed = card_after(ely_with_trip("8:26"), miss_the_nine)
+  untimed = card_after(ely_with_harder_way("8:26").text(), miss_the_nine)
   expect untimed.contains("Take the 9 to Church.") and not untimed.contains(":")
 }
 
 test "saving other change minutes changes her start and her card" {
-  var player = Player(ely_with_change("by 9:00").replace("change minutes: 3", ""))
+  var player = Player(ely_with_choice_of_changes("by 9:00", none).text())
   expect player.press("").contains("▶  8:18  Home to Work")
   _ = player.press("h")
   expect player.edit_town("change minutes: 5\r{ctrl_s}")
@@ -356,22 +358,21 @@ test "saving other change minutes changes her start and her card" {
 }
 
 test "a quick change is on the screen as she rides, and on the card that's saved" {
-  var player = Player(ely_with_two_changes())
+  var player = Player(ely_with_two_changes().text())
   expect player.press("\r{right}{right}wa").contains("Your next change is quick.")
   card = player.first_card_after("")
   expect card.contains("| This change is quick.                  |\n| Take the 3 to Mill at 8:12.")
 }
 
-// From Bridge, which is two minutes from Home, the 9 is five minutes ahead of the 7.
-fn ely_with_earlier_bus(times: Str) -> Text {
-  calls = "+0 Bridge, south\n+15 Church, south"
-  "{ely_with_buses(times, 3, [])}bus 9: 8:30\n{calls}\nbus 7: 8:35\n{calls}"
+// From Bridge, which is two minutes from Home, the 9 is a little ahead of a 7 that's just as fast.
+fn ely_with_earlier_bus(times: Str, nine_at: Str = "8:30", seven_at: Str = "8:35") -> Ely {
+  Ely { times, buses: [nine(nine_at, 15), timetable("7", seven_at, "Bridge", "Church", 15)] }
 }
 
 const to_bridge = "\r{right}{right}"
 
 test "the spare minutes don't put an earlier bus in the hints, or on her card" {
-  var player = Player(ely_with_earlier_bus("by 9:00"))
+  var player = Player(ely_with_earlier_bus("by 9:00").text())
   expect player.press("").contains("▶  8:28  Home to Work")
   screen = player.press(to_bridge)
   expect screen.contains("Don't get on yet") and screen.contains("7 to Church. It comes at 8:35")
@@ -381,7 +382,7 @@ test "the spare minutes don't put an earlier bus in the hints, or on her card" {
 }
 
 test "she may take the earlier bus herself, and her card stays the same" {
-  var player = Player(ely_with_earlier_bus("by 9:00"))
+  var player = Player(ely_with_earlier_bus("by 9:00").text())
   screen = player.press("{to_bridge}a")
   expect screen.contains("You are on the 9") and not screen.contains("That's okay")
   expect player.first_card_after("").contains("Take the 7 to Church at 8:35.")
@@ -389,13 +390,13 @@ test "she may take the earlier bus herself, and her card stays the same" {
 }
 
 test "with a given start, the hints and the card have the earlier bus" {
-  var player = Player(ely_with_earlier_bus("8:28 by 9:00"))
+  var player = Player(ely_with_earlier_bus("8:28 by 9:00").text())
   expect player.press(to_bridge).contains("Get on the 9 to Church.")
   expect player.first_card_after("").contains("Take the 9 to Church at 8:30.")
 }
 
 test "a start that's held at 0:00 is still for the bus that it was worked out for" {
-  town = ely_with_earlier_bus("by 1:00").replace("8:30", "0:02").replace("8:35", "0:04")
+  town = ely_with_earlier_bus("by 1:00", "0:02", "0:04").text()
   card = card_after(town, "\r")
   expect card.contains("Leave at 0:00.") and card.contains("Take the 7 to Church at 0:04.")
 }
@@ -410,7 +411,7 @@ test "Maple Bay's last trip has a due time" {
 }
 
 test "a later, delayed or canceled bus doesn't change the usual card's times" {
-  town = ely_with_trip("by 9:00")
+  town = ely_with_harder_way("by 9:00").text()
   usual = card_after(town, "\r")
   var player = Player(town)
   expect player.first_card_after("{miss_the_nine}w ") == usual
@@ -543,7 +544,7 @@ test "and the next save takes it along" {
 }
 
 test "a file that isn't UTF-8 is never written over" {
-  var player = in_editor(ely)
+  var player = in_editor(short_town)
   latin_1 = concat(["town: Mal", [0xe9]])
   Fs.files["town.txt"] = latin_1
   expect player.press("{ctrl_s}{ctrl_s}").contains("It wasn't saved")
@@ -554,7 +555,7 @@ test "a file that isn't UTF-8 is never written over" {
 }
 
 test "a file from Notepad is saved with no false warning, and loses no line" {
-  lines = "# Jo's notes\n{ely}\n"
+  lines = "# Jo's notes\n{short_town}\n"
   file = "\u{feff}{lines}".replace("\n", "\r\n")
   var player = in_editor(file)
   expect player.press(ctrl_s).contains("Saved.") and Fs.files["town.txt"] == lines
@@ -567,9 +568,9 @@ test "a file from Notepad is saved with no false warning, and loses no line" {
 
 test "a new first line can be saved in a file from Notepad" {
   line = each("change minutes: 3", "# A note", "")
-  var player = in_editor("\u{feff}{two_bus_ely}")
+  var player = in_editor("\u{feff}{ely_with_backup_bus().text()}")
   expect player.press("{line}\r{ctrl_s}").contains("Saved.")
-  expect town_from(io.read_text("town.txt")) == town_from("{line}\n{two_bus_ely}")
+  expect town_from(io.read_text("town.txt")) == town_from("{line}\n{ely_with_backup_bus().text()}")
 }
 
 test "a closed stop and a broken display are shown" {
@@ -586,7 +587,8 @@ test "a town may have no trips yet" {
   expect player.press("\r").contains("There are no trips yet")
 }
 
-const ely = """
+// A whole town in nine lines, with no settings.
+const short_town = """
   street Fore Hill: A1 Z1
   stop Bridge: A1 south
   stop Church: Z1 south
@@ -600,19 +602,19 @@ const ely = """
 
 test "a helper types in a town, and the learner practices in it" {
   var player = in_editor("")
-  screen = player.press(ely.replace("\n", "\r"))
+  screen = player.press(short_town.replace("\n", "\r"))
   expect screen.contains("has 2 stops, 1 bus route and 1 trip.") and screen.contains("(not saved)")
-  expect player.press(ctrl_s).contains("Saved.") and Fs.files["town.txt"] == ely
+  expect player.press(ctrl_s).contains("Saved.") and Fs.files["town.txt"] == short_town
   _ = player.press(escape)
   _ = player.press(escape)
   expect player.press("\r{left}wa g{left}").contains("You made it to Work!")
 }
 
 test "a town with a problem isn't saved, and Ctrl-G finds the line" {
-  var player = in_editor(ely)
+  var player = in_editor(short_town)
   screen = player.press("{page_down}x{page_up}{ctrl_s}")
   expect screen.contains("It wasn't saved") and screen.contains("Line 9: Begin the line with")
-  expect Fs.files["town.txt"] == ely
+  expect Fs.files["town.txt"] == short_town
   expect player.press("{ctrl_g}{delete}").contains("has 2 stops")
 }
 
@@ -621,14 +623,14 @@ test "the editor won't save a setting that's given twice" {
     ("helper: Sam, 555-0142", `"helper" is on both line 2 and line 3.`),
     ("surprises: none", `"surprises" is on both line 3 and line 5.`),
   )
-  var player = in_editor(two_bus_ely)
+  var player = in_editor(ely_with_backup_bus().text())
   screen = player.press("{down}{down}{typed}\r{ctrl_s}")
   expect screen.contains("It wasn't saved") and screen.contains(advice)
-  expect Fs.files["town.txt"] == two_bus_ely
+  expect Fs.files["town.txt"] == ely_with_backup_bus().text()
 }
 
 test "Ctrl-Z undoes typing" {
-  var player = in_editor(ely)
+  var player = in_editor(short_town)
   before = player.press("")
   expect player.press("xyz") != before and player.press(ctrl_z) == before
 }
@@ -688,16 +690,18 @@ fn with_file_moved_away(file: Str) -> Player {
 }
 
 test "if the file has been moved away, a box saves the town that's running" {
-  var player = with_file_moved_away(two_bus_ely)
+  var player = with_file_moved_away(ely_with_backup_bus().text())
   expect player.press(" ").contains("[x] Her bus is late")
-  expect Fs.files["town.txt"] == two_bus_ely.replace("surprises: none", "surprises: late") + "\n"
+  expect Fs.files["town.txt"]
+    == ely_with_backup_bus().text().replace("surprises: none", "surprises: late") + "\n"
   expect player.press(escape).contains("8:00  Home to Work")
 }
 
 test "and the editor opens on that town, and saves it" {
-  var player = with_file_moved_away(two_bus_ely)
+  var player = with_file_moved_away(ely_with_backup_bus().text())
   expect player.press("e").contains("town: Ely")
-  expect player.press(ctrl_s).contains("Saved.") and Fs.files["town.txt"] == two_bus_ely
+  expect player.press(ctrl_s).contains("Saved.")
+    and Fs.files["town.txt"] == ely_with_backup_bus().text()
 }
 
 type FileStep = move_away | write_another_town | press_box | save_a_note | only_look
@@ -748,12 +752,12 @@ test "a save starts from the file, or else from the town that's running, whichev
 }
 
 test "the helper is told of a trip that can't be made" {
-  var player = in_editor(ely)
+  var player = in_editor(short_town)
   expect player.press("trip Work to Home: 9:00\r{ctrl_s}").contains("Work to Home.")
 }
 
 test "and of one with no way in time, which the list shows until a save mends it" {
-  var player = in_editor(ely_with_trip("8:37 by 9:00"))
+  var player = in_editor(ely_with_harder_way("8:37 by 9:00").text())
   expect player.press(ctrl_s).contains("Home to Work.")
   player.leave_editor()
   player.toggle(:late_bus)
@@ -774,11 +778,11 @@ test "and of one with no way in time, which the list shows until a save mends it
 }
 
 test "changes are thrown away only after a yes" {
-  var player = in_editor(ely)
+  var player = in_editor(short_town)
   expect player.press("#{each(escape, ctrl_c)}").contains("Throw away your changes?")
   expect player.press(each("n", "\r", escape)).contains("#street Fore Hill")
   _ = player.press(escape)
-  expect player.press("y").contains("Which surprises") and Fs.files["town.txt"] == ely
+  expect player.press("y").contains("Which surprises") and Fs.files["town.txt"] == short_town
 }
 
 test "Alt-Backspace doesn't throw away what's been typed" {
@@ -791,7 +795,7 @@ test "Alt-Backspace doesn't throw away what's been typed" {
 }
 
 test "Alt-B and Alt-Y ask nothing, lose nothing and don't leave the editor or its map" {
-  var player = in_editor(ely)
+  var player = in_editor(short_town)
   _ = player.press("{each("", "# A note\r")}{each("", "\t")}")
   before = (player.editor_page(), player.typed_text())
   _ = player.press(alt(each("b", "y")))
@@ -799,7 +803,7 @@ test "Alt-B and Alt-Y ask nothing, lose nothing and don't leave the editor or it
 }
 
 test "at the question, another key goes back to editing, and types nothing" {
-  var player = in_editor(ely)
+  var player = in_editor(short_town)
   expect player.press("#{escape}").contains("Throw away your changes?")
   screen = player.press("every")
   expect screen.contains("#verystreet Fore Hill") and not screen.contains("Throw away")
@@ -857,7 +861,7 @@ test "whatever is pressed, unsaved text is dropped only by asking to leave and t
   starts_on_map: Bool,
 ) {
   set_time_limit(120s)
-  var player = in_editor(ely)
+  var player = in_editor(short_town)
   _ = player.press("# A note\r{if starts_on_map { "\t" } else { "" }}")
   for key in keys {
     (page, file, screen) = (player.editor_page(), io.read_text("town.txt"), player.press(""))
@@ -891,14 +895,14 @@ fn editing_session(file: Str, keys: [Str]) -> (List<Text>, List<Text>) {
 
 test "whatever is done at its start, a file from Notepad edits and saves just like a plain one" {
   set_time_limit(120s)
-  file = each("\u{feff}{ely}", "\u{feff}\u{feff}{ely.replace("\n", "\r\n")}")
+  file = each("\u{feff}{short_town}", "\u{feff}\u{feff}{short_town.replace("\n", "\r\n")}")
   edits: List<Str> = ["\r", "#", " ", right, backspace, delete, ctrl_k]
   keys = [each(edits), each(edits), escape, "n", ctrl_s]
-  expect editing_session(file, keys) == editing_session(ely, keys)
+  expect editing_session(file, keys) == editing_session(short_town, keys)
 }
 
 test "another program's change is replaced only after a warning" {
-  var player = in_editor(ely)
+  var player = in_editor(short_town)
   Fs.files["town.txt"] = copy "town: Theirs".bytes
   expect player.press("town: Mine\r{ctrl_s}").contains("Something else has changed the file")
   expect Fs.files["town.txt"] == "town: Theirs"
@@ -906,15 +910,15 @@ test "another program's change is replaced only after a warning" {
 }
 
 test "a save that fails keeps the draft" {
-  var player = in_editor(ely)
+  var player = in_editor(short_town)
   Fs.free_bytes = 0
   screen = player.press("town: Mine\r{ctrl_s}")
   expect screen.contains("It wasn't saved") and screen.contains("(not saved)")
-  expect Fs.files["town.txt"] == ely
+  expect Fs.files["town.txt"] == short_town
 }
 
 test "Tab shows the draft's map, at the square that's being edited" {
-  var player = in_editor(ely)
+  var player = in_editor(short_town)
   expect player.press("stop Pond: M1\t").contains("To see the map, mend this")
   screen = player.press("\r{up}\t")
   expect screen.contains("Around M1") and screen.contains("Pond")
