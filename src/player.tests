@@ -49,7 +49,10 @@ pub fn Player.take_bus_to(edit self, destination: Str) -> Text {
   @press(key_below(@press("{to_bakery}w"), destination))
 }
 
-// Starts the trip in Ely, walks to Bridge, and lets the 9 at 8:35 go.
+// Starts the trip in the plain Ely, and walks to its first stop.
+pub const to_bridge = "\r{right}{right}"
+
+// Starts the trip in `ely_with_harder_way`, walks to Bridge, and lets the 9 at 8:35 go.
 pub const miss_the_nine = "\r{right}{right}{right}{right}w "
 
 pub const tell_jo = "Press P to tell Jo that you will be late."

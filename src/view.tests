@@ -9,7 +9,9 @@ import ./keys {
   alt, backspace, ctrl_c, ctrl_g, ctrl_k, ctrl_s, ctrl_y, ctrl_z, delete, down, end_key, escape,
   left, page_down, page_up, right, up,
 }
-import ./player { Player, in_editor, key_below, miss_the_nine, screen_after, tell_jo, to_bakery }
+import ./player {
+  Player, in_editor, key_below, miss_the_nine, screen_after, tell_jo, to_bakery, to_bridge,
+}
 import ./samples { choices, maple_bay, maple_bay_allowing, random_town, surprises_line, town_from }
 import ./storage
 import ./town { Surprise, Town }
@@ -368,8 +370,6 @@ test "a quick change is on the screen as she rides, and on the card that's saved
 fn ely_with_earlier_bus(times: Str, nine_at: Str = "8:30", seven_at: Str = "8:35") -> Ely {
   Ely { times, buses: [nine(nine_at, 15), timetable("7", seven_at, "Bridge", "Church", 15)] }
 }
-
-const to_bridge = "\r{right}{right}"
 
 test "the spare minutes don't put an earlier bus in the hints, or on her card" {
   var player = Player(ely_with_earlier_bus("by 9:00").text())
