@@ -3,12 +3,13 @@ import ./ely {
   Ely, ely_with_backup_bus, ely_with_choice_of_changes, ely_with_harder_way, ely_with_two_changes,
   five, from_mill, nine, seven, three, timetable,
 }
+import ./play { hint_or_slip, random_slip }
 import ./practice { Practice }
 import ./departure
 import ./routes { Call, Route }
 import ./samples {
-  act_all, choices, from_bakery, maple_bay, random_town, random_trip, random_trip_with_waits,
-  ready_outings, time,
+  act_all, from_bakery, maple_bay, random_town, random_trip, random_trip_with_waits, ready_outings,
+  time,
 }
 import ./streets { Direction }
 import ./town { Surprise, Town }
@@ -307,11 +308,7 @@ test "whatever happened today, her first card gets her there on time, even its s
     if departure.times_in(town).is_empty() { continue }
     outing = ready_outings(town)[0]
     var practice = Practice(Day { town }, outing, seed)
-    for _ in 0..rng.below(20) {
-      options = choices(practice.trip)
-      slip = options[rng.below(options.size)]
-      practice.act(if rng.below(3) == 0 { slip } else { practice.hint().action else slip })
-    }
+    for _ in 0..rng.below(20) { practice.act(hint_or_slip(practice, edit rng, one_in: 3)) }
 
     practice.phone_ahead()
     finish(edit practice)
@@ -435,10 +432,9 @@ test "the printed stops are those that she saw from the bus, in order" (
 
   var practice = Practice(start.day, start.outing, seed), seen = List<Text>()
   for turn in 0..1000 {
-    options = choices(practice.trip)
     slips = turn < 60 and rng.below(5) == 0
     action = if slips {
-      options[rng.below(options.size)]
+      random_slip(practice.trip, edit rng)
     } else {
       practice.hint().action else break
     }
@@ -477,10 +473,7 @@ test "every card warns of just those rides whose bus she could board twice at th
   for _ in 0..10 {
     start = random_trip(edit rng)
     var practice = Practice(start.day, start.outing, seed)
-    for _ in 0..rng.below(20) {
-      options = choices(practice.trip)
-      practice.act(options[rng.below(options.size)])
-    }
+    for _ in 0..rng.below(20) { practice.act(random_slip(practice.trip, edit rng)) }
 
     finish(edit practice)
     for card in practice.cards() {

@@ -1,10 +1,11 @@
 import random
 import ./ely { Ely, ely_with_choice_of_changes, ely_with_harder_way, five, seven, three }
 import ./minutes
+import ./play { random_slip }
 import ./practice { Practice }
 import ./samples {
-  act_all, bus, choices, from_bakery, maple_bay, random_trip, random_trip_with_change,
-  ready_outings, stop, ways_by_playing,
+  act_all, bus, from_bakery, maple_bay, random_trip, random_trip_with_change, ready_outings, stop,
+  ways_by_playing,
 }
 
 // The buses of the way that's found, as in "9:03 12 to Hospital > Sports Field".
@@ -131,8 +132,7 @@ test "after any wandering, a way is found if there is one, and it's the easiest"
   var rng = random.new(seed)
   var trip = random_trip(edit rng)
   for _ in 0..rng.below(20) {
-    options = choices(trip)
-    _ = trip.act(options[rng.below(options.size)]) catch _ { continue }
+    _ = trip.act(random_slip(trip, edit rng)) catch _ { continue }
   }
 
   longest = trip.day.town.longest_walk

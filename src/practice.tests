@@ -3,9 +3,10 @@ import ./ely {
   ely_with_harder_way_and_far_bus, ely_with_two_changes, five, from_mill, nine, seven, three,
   timetable,
 }
+import ./play { choices, hint_or_slip }
 import ./routes { Site }
 import ./samples {
-  bus, choices, from_bakery, maple_bay, minutes_to_get, random_trip, random_trip_with_due_time,
+  bus, from_bakery, maple_bay, minutes_to_get, random_trip, random_trip_with_due_time,
   random_trip_with_waits, time, town_from, ways_by_playing,
 }
 import ./streets { Direction }
@@ -523,9 +524,7 @@ test "whatever happens, the hints are late only if every way is" (
   for _ in 0..25 {
     if practice.trip.has_arrived() { break }
     before = copy practice
-    options = choices(practice.trip)
-    slip = options[rng.below(options.size)]
-    action = if rng.below(3) == 0 { slip } else { practice.hint().action else slip }
+    action = hint_or_slip(practice, edit rng, one_in: 3)
     practice.act(action)
 
     on_time = least_sum(practice.trip, practice.walked, due)
@@ -573,9 +572,7 @@ test "wherever the hints choose, the change minutes cost her at most 30, and nev
       expect practice.is_on_time() == (on_time is not none)
     }
 
-    options = choices(practice.trip)
-    slip = options[rng.below(options.size)]
-    practice.act(if rng.below(4) == 0 { slip } else { practice.hint().action else slip })
+    practice.act(hint_or_slip(practice, edit rng, one_in: 4))
   }
 }
 
@@ -586,9 +583,7 @@ test "and they give her the most minutes that can be had for that, by the easies
   var practice = Practice(start.day, start.outing, seed)
   practice.expect_the_right_choice()
   for _ in 0..15 {
-    options = choices(practice.trip)
-    slip = options[rng.below(options.size)]
-    practice.act(if rng.below(4) == 0 { slip } else { practice.hint().action else slip })
+    practice.act(hint_or_slip(practice, edit rng, one_in: 4))
     if practice.is_setback { practice.expect_the_right_choice() }
   }
 }
@@ -622,9 +617,7 @@ test "whatever happens, she's warned just while she rides to a change with too f
       and stood < town.change_minutes
     expect practice.advice().contains(quick_warning) == is_quick
 
-    options = choices(practice.trip)
-    slip = options[rng.below(options.size)]
-    practice.act(if rng.below(8) == 0 { slip } else { practice.hint().action else slip })
+    practice.act(hint_or_slip(practice, edit rng, one_in: 8))
   }
 }
 
@@ -684,10 +677,8 @@ test "after any mistakes, the hints get her there or say to call" (seed: u32, in
 
   var practice = Practice(start.day, start.outing, seed), walked = 0
   for _ in 0..rng.below(50) {
-    options = choices(practice.trip)
-    slip = options[rng.below(options.size)]
     hinted = practice.hint().action
-    action = if rng.below(3) == 0 { slip } else { hinted else slip }
+    action = hint_or_slip(practice, edit rng, one_in: 3)
     before = practice.trip.position
     practice.act(action)
     if practice.trip.position != before {
@@ -756,13 +747,11 @@ test "she's told that she has lost her bus only if she has, wherever she steps" 
   start = random_trip(edit rng)
   var practice = Practice(start.day, start.outing, seed)
   for _ in 0..20 {
-    options = choices(practice.trip)
-    for action in options.filter(option => option is :walk(_) | :wait) {
+    for action in choices(practice.trip).filter(option => option is :walk(_) | :wait) {
       var trial = copy practice
       trial.expect_true_news(action)
     }
 
-    slip = options[rng.below(options.size)]
-    practice.act(if rng.below(3) == 0 { slip } else { practice.hint().action else slip })
+    practice.act(hint_or_slip(practice, edit rng, one_in: 3))
   }
 }

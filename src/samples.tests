@@ -5,6 +5,7 @@ import ./departure
 import ./ely { Ely, timetable }
 import ./minutes
 import ./planner
+import ./play { choices }
 import ./routes { Call, Route, Site }
 import ./streets { Direction }
 import ./town { Outing, Surprise, Town }
@@ -158,14 +159,6 @@ pub fn random_trip_with_due_time(
     town = Frozen.of(Town { ..trip.day.town.value, surprises: copy allowed })
     return Trip(Day { ..trip.day, town }, Outing { ..trip.outing, due: soonest + rng.below(8) - 1 })
   }
-}
-
-// All that she could try next, including what would be refused.
-pub fn choices(trip: Trip) -> List<Action> {
-  if trip.position is :aboard(_) { return [:ring, :ride, :get_off] }
-  Direction.all.map(direction => Action.walk(direction))
-    + trip.buses_here().map(arrival => Action.board(arrival.bus, arrival.call))
-    + [:wait]
 }
 
 // When the day's last bus gets to the end of its route.

@@ -2,8 +2,9 @@ import ./day { Day }
 import ./ely {
   Ely, ely_with_backup_bus, ely_with_harder_way, five, from_mill, seven, three, timetable,
 }
+import ./play { random_slip }
 import ./practice { Practice }
-import ./samples { choices, maple_bay, random_town, ready_outings, time, town_from }
+import ./samples { maple_bay, random_town, ready_outings, time, town_from }
 import ./town { Town }
 
 fn allowing(take town: Town, allowed: [Surprise]) -> Day {
@@ -239,10 +240,9 @@ test "only what's allowed goes wrong, once, and the hints still end well" (
   var count = if practice.is_setback { 1 } else { 0 }
   for turn in 0..1000 {
     if practice.arrival_to_report() is not none { practice.phone_ahead() }
-    options = choices(practice.trip)
     slips = turn < 40 and rng.below(8) == 0
     action = if slips {
-      options[rng.below(options.size)]
+      random_slip(practice.trip, edit rng)
     } else {
       practice.hint().action else break
     }

@@ -9,10 +9,11 @@ import ./keys {
   alt, backspace, ctrl_c, ctrl_g, ctrl_k, ctrl_s, ctrl_y, ctrl_z, delete, down, end_key, escape,
   left, page_down, page_up, right, up,
 }
+import ./play { hint_or_slip }
 import ./player {
   Player, in_editor, key_below, miss_the_nine, screen_after, tell_jo, to_bakery, to_bridge,
 }
-import ./samples { choices, maple_bay, maple_bay_allowing, random_town, surprises_line, town_from }
+import ./samples { maple_bay, maple_bay_allowing, random_town, surprises_line, town_from }
 import ./storage
 import ./town { Surprise, Town }
 import ./town_file
@@ -430,11 +431,7 @@ fn after_playing(take town: Town, outing: Size, slips: Int, edit rng: random.Rng
   player.app.rng = random.new(rng.below(1000))
   player.app.start_trip()
   if edit player.app.screen is :practicing(practice) {
-    for _ in 0..slips {
-      options = choices(practice.trip)
-      slip = options[rng.below(options.size)]
-      practice.act(if rng.below(4) == 0 { slip } else { practice.hint().action else slip })
-    }
+    for _ in 0..slips { practice.act(hint_or_slip(practice, edit rng, one_in: 4)) }
   }
 
   _ = player.follow_hints()
