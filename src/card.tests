@@ -3,30 +3,24 @@ import ./ely {
   Ely, ely_with_backup_bus, ely_with_choice_of_changes, ely_with_harder_way, ely_with_two_changes,
   five, from_mill, nine, seven, three, timetable,
 }
-import ./play { hint_or_slip, random_slip }
+import ./play { follow_hints, follow_hints_to, hint_or_slip, practice_in, practice_of, random_slip }
 import ./practice { Practice }
 import ./departure
 import ./routes { Call, Route }
 import ./samples {
-  act_all, from_bakery, maple_bay, random_town, random_trip, random_trip_with_waits, ready_outings,
-  time,
+  act_all, from_bakery, maple_bay, random_town, random_trip, random_trip_with_waits, time, trip_in,
 }
 import ./streets { Direction }
 import ./town { Surprise, Town }
 import ./trip { Action }
-
-fn finish(edit practice: Practice) {
-  while practice.hint().action is some(action) { practice.act(action) }
-}
 
 fn card_text(practice: Practice) -> Text {
   (practice.cards().last() else panic("no card")).lines().join("\n")
 }
 
 test "a trip with a change of bus" {
-  day = maple_bay()
-  var practice = Practice(day, day.town.outings[4], 1)
-  finish(edit practice)
+  var practice = practice_of(trip_in(maple_bay().town, 4))
+  follow_hints(edit practice)
   expect card_text(practice) == """
     +----------------------------------------+
     | Home to Beach Cafe                     |
@@ -55,8 +49,8 @@ test "a trip with a change of bus" {
 
 test "with a due time, the card has times" {
   town = ely_with_harder_way("8:36 by 9:00").town()
-  var practice = Practice(Day { town }, town.outings[0], 1)
-  finish(edit practice)
+  var practice = practice_in(town)
+  follow_hints(edit practice)
   expect card_text(practice) == """
     +----------------------------------------+
     | Home to Work                           |
@@ -88,10 +82,10 @@ test "after another bus along the same stops, a card with times keeps the usual 
   (times, expected) =
     each(("8:26 by 9:00", "Take the 9 to Church at 8:35."), ("8:26", "Take the X9 to Church."))
   town = ely_with_harder_way(times).with_bus(timetable("X9", "8:37", "Bridge", "Church", 20)).town()
-  var practice = Practice(Day { town }, town.outings[0], 1)
+  var practice = practice_in(town)
   for _ in 0..4 { practice.act(:walk(:east)) }
   for _ in 0..6 { practice.act(:wait) }
-  finish(edit practice)
+  follow_hints(edit practice)
   expect practice.trip.clock == time("8:58") and practice.cards().size == 1
   expect card_text(practice).contains(expected)
 }
@@ -128,9 +122,8 @@ fn buses_on(card: Card) -> Text {
 }
 
 fn first_card_in(ely: Ely) -> Card {
-  town = ely.town()
-  var practice = Practice(Day { town }, ready_outings(town)[0], 1)
-  finish(edit practice)
+  var practice = practice_in(ely.town())
+  follow_hints(edit practice)
   practice.cards()[0]
 }
 
@@ -207,8 +200,8 @@ test "the question is on the usual way's card whatever happened today, and never
   surprises = each("canceled", "late", "closed")
   town =
     Ely { ..ely_with_choice_of_changes("8:00 by 9:00"), surprises }.with_bus(slow_seven()).town()
-  var practice = Practice(Day { town }, town.outings[0], u32(each(0..4)))
-  finish(edit practice)
+  var practice = practice_in(town, u32(each(0..4)))
+  follow_hints(edit practice)
   cards = practice.cards()
   expect words_of(cards[0]).contains("Ask the driver if this bus gets to Market at 8:10.")
   expect cards[1..].all(detour => not words_of(detour).contains("Ask the driver"))
@@ -306,16 +299,15 @@ test "whatever happened today, her first card gets her there on time, even its s
     if rng.below(2) == 0 { drawn.outings[0].leaves = none }
     town = Frozen.of(drawn)
     if departure.times_in(town).is_empty() { continue }
-    outing = ready_outings(town)[0]
-    var practice = Practice(Day { town }, outing, seed)
+    var practice = practice_in(town, seed)
     for _ in 0..rng.below(20) { practice.act(hint_or_slip(practice, edit rng, one_in: 3)) }
 
     practice.phone_ahead()
-    finish(edit practice)
+    follow_hints(edit practice)
     cards = practice.cards()
     usual = cards.first() else continue
     expect_to_be_on_time_by(usual, town, 0)
-    if town.outings[0].leaves is none and outing.leaves != 0 {
+    if town.outings[0].leaves is none and usual.outing.leaves != 0 {
       expect_to_be_on_time_by(usual, town, town.spare_minutes)
     }
 
@@ -327,8 +319,8 @@ test "whatever happened today, her first card gets her there on time, even its s
 // The rides that the hints take, and then those on her card.
 fn buses_with_spare_minutes(take drawn: Town, spare_minutes: Size) -> (List<Ride>, List<Part>) {
   town = Frozen.of(Town { ..drawn, spare_minutes })
-  var practice = Practice(Day { town }, ready_outings(town)[0], 1)
-  finish(edit practice)
+  var practice = practice_in(town)
+  follow_hints(edit practice)
   (practice.trip.rides, practice.cards()[0].parts)
 }
 
@@ -350,14 +342,13 @@ test "there's no card before she arrives" {
 }
 
 test "a detour is on the card, which says so, but a later bus isn't a detour" {
-  day = maple_bay()
-  var practice = Practice(day, day.town.outings[0], 1)
+  var practice = practice_in(maple_bay().town)
   (slip_at, slip, is_detour) =
-    each<(Action, Action, Bool)>((:ring, :ride, true), (:wait, :walk(:west), false))
-  while practice.hint().action is some(action) and action != slip_at { practice.act(action) }
+    each(("Ring", Action.ride, true), ("Wait", Action.walk(:west), false))
+  follow_hints_to(edit practice, slip_at)
   practice.act(slip)
   for _ in 0..10 { practice.act(:wait) }
-  finish(edit practice)
+  follow_hints(edit practice)
   expect card_text(practice).contains("6. Hospital - GET OFF") == is_detour
   expect card_text(practice).contains("This isn't the usual way.") == is_detour
 }
@@ -370,8 +361,8 @@ fn card_with_longer_route(calls: Str) -> Text {
     buses: ["{nine("8:05", 6)}\n{calls}", from_mill("7", "8:30", 6)],
   }.town()
 
-  var practice = Practice(Day { town }, town.outings[0], 1)
-  finish(edit practice)
+  var practice = practice_in(town)
+  follow_hints(edit practice)
   card_text(practice)
 }
 
@@ -423,14 +414,8 @@ test "the printed stops are those that she saw from the bus, in order" (
   in_maple_bay: Bool,
 ) {
   var rng = random.new(seed)
-  day = maple_bay()
-  start = if in_maple_bay {
-    Trip(day, day.town.outings[rng.below(6)])
-  } else {
-    random_trip(edit rng)
-  }
-
-  var practice = Practice(start.day, start.outing, seed), seen = List<Text>()
+  start = if in_maple_bay { trip_in(maple_bay().town, rng.below(6)) } else { random_trip(edit rng) }
+  var practice = practice_of(start, seed), seen = List<Text>()
   for turn in 0..1000 {
     slips = turn < 60 and rng.below(5) == 0
     action = if slips {
@@ -472,10 +457,10 @@ test "every card warns of just those rides whose bus she could board twice at th
   var rng = random.new(seed)
   for _ in 0..10 {
     start = random_trip(edit rng)
-    var practice = Practice(start.day, start.outing, seed)
+    var practice = practice_of(start, seed)
     for _ in 0..rng.below(20) { practice.act(random_slip(practice.trip, edit rng)) }
 
-    finish(edit practice)
+    follow_hints(edit practice)
     for card in practice.cards() {
       rides = words_of(card).split_text("Take the ").list()[1..]
       expect rides.size == card.parts.size

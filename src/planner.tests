@@ -1,10 +1,9 @@
 import random
 import ./ely { Ely, ely_with_choice_of_changes, ely_with_harder_way, five, seven, three }
 import ./minutes
-import ./play { random_slip }
-import ./practice { Practice }
+import ./play { practice_of, random_slip }
 import ./samples {
-  act_all, bus, from_bakery, maple_bay, random_trip, random_trip_with_change, ready_outings, stop,
+  act_all, bus, from_bakery, maple_bay, random_trip, random_trip_with_change, stop, trip_in,
   ways_by_playing,
 }
 
@@ -26,8 +25,8 @@ fn buses(trip: Trip) -> Text {
 }
 
 test "every trip in the invented town has a way" {
-  day = maple_bay()
-  expect ready_outings(day.town).map(outing => buses(Trip(day, outing))) == [
+  town = maple_bay().town
+  expect List.filled_by(town.outings.size, index => buses(trip_in(town, index))) == [
     "9:03 12 to Hospital > Sports Field",
     "11:12 12 to Old Mill > Bakery",
     "13:43 21 to College > College",
@@ -75,13 +74,7 @@ test "a harder way is taken if the easiest would miss the deadline" {
     ("8:32 by 9:00", "8:40 7 to Market > Market > 8:46 3 to Church > Church"),
     ("8:32 by 8:59", "no way"),
   )
-  town = ely_with_harder_way(times).town()
-  expect buses(Trip(Day { town }, town.outings[0])) == expected
-}
-
-fn first_trip_in(ely: Ely) -> Trip {
-  town = ely.town()
-  Trip(Day { town }, town.outings[0])
+  expect buses(trip_in(ely_with_harder_way(times).town())) == expected
 }
 
 test "a change leaves her the minutes that are asked for, and the first bus needs none" {
@@ -92,7 +85,7 @@ test "a change leaves her the minutes that are asked for, and the first bus need
     (5, "8:05 7 to Market > Market > 8:16 3 to Church > Church"),
     (15, "8:05 7 to Market > Market > 8:31 3 to Church > Church"),
   )
-  expect buses(first_trip_in(ely_with_choice_of_changes("8:03", change_minutes))) == expected
+  expect buses(trip_in(ely_with_choice_of_changes("8:03", change_minutes).town())) == expected
 }
 
 test "a long walk to a bus isn't given up for a ride that's sooner, but makes it a change" {
@@ -102,7 +95,7 @@ test "a long walk to a bus isn't given up for a ride that's sooner, but makes it
     longest_walk: 12,
   }
 
-  expect buses(first_trip_in(ely)) == "8:11 3 to Church > Church"
+  expect buses(trip_in(ely.town())) == "8:11 3 to Church > Church"
 }
 
 // The way's time of arrival plus its effort.
@@ -116,7 +109,7 @@ test "from anywhere on a trip with a change, the way is the easiest that has the
   set_time_limit(120s)
   var rng = random.new(seed)
   start = random_trip_with_change(edit rng)
-  var practice = Practice(start.day, start.outing, seed)
+  var practice = practice_of(start, seed)
   for _ in 0..4 {
     change_minutes = Size(1 + rng.below(15))
     deadline = if rng.below(2) == 0 { none } else { some(practice.trip.clock + rng.below(40)) }

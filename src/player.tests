@@ -3,6 +3,7 @@ import io
 import extra/term_ui as ui
 import ./app { App }
 import ./keys { down, escape, right }
+import ./play { follow_hints }
 import ./samples { town_from }
 import ./town { Surprise }
 import ./town_file
@@ -58,10 +59,7 @@ pub const miss_the_nine = "\r{right}{right}{right}{right}w "
 pub const tell_jo = "Press P to tell Jo that you will be late."
 
 pub fn Player.follow_hints(edit self) -> Text {
-  if edit @app.screen is :practicing(practice) {
-    while practice.hint().action is some(action) { practice.act(action) }
-  }
-
+  if edit @app.screen is :practicing(practice) { follow_hints(edit practice) }
   @press("")
 }
 

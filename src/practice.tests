@@ -3,44 +3,25 @@ import ./ely {
   ely_with_harder_way_and_far_bus, ely_with_two_changes, five, from_mill, nine, seven, three,
   timetable,
 }
-import ./play { choices, hint_or_slip }
+import ./play {
+  choices, follow_hints, follow_hints_to, follow_hints_until, hint_or_slip, practice_in,
+  practice_of, steps_by_hints,
+}
 import ./routes { Site }
 import ./samples {
-  bus, from_bakery, maple_bay, minutes_to_get, random_trip, random_trip_with_due_time,
-  random_trip_with_waits, time, town_from, ways_by_playing,
+  allowing, bus, from_bakery, maple_bay, minutes_to_get, random_trip, random_trip_with_due_time,
+  random_trip_with_waits, time, town_from, trip_in, ways_by_playing,
 }
 import ./streets { Direction }
 import ./town { Town }
 
-fn first_trip() -> Practice {
-  day = maple_bay()
-  Practice(day, day.town.outings[0], 1)
-}
-
-// Does what the hints say, which must never be refused or turn out to be a mistake.
-fn Practice.follow_hints(edit self, until: Str = "never") {
-  for _ in 0..2000 {
-    hint = @hint()
-    if hint.instruction.starts_with(until) { return }
-    action = hint.action else return
-    var trial = copy @trip
-    expect trial.act(action) succeeds
-    @act(action)
-    expect not @is_setback
-  }
-
-  panic("the hints go round in circles")
-}
+fn to_the_pool() -> Practice { practice_in(maple_bay().town) }
 
 fn Practice.advice(self) -> Text { "{@hint().instruction} {@hint().reason}" }
 
 test "the hints for a whole trip" {
-  var practice = first_trip(), said = List<Text>()
-  while practice.hint().action is some(action) {
-    said.push(practice.hint().instruction)
-    practice.act(action)
-  }
-
+  var practice = to_the_pool()
+  var said = steps_by_hints(edit practice).map(step => step.hint().instruction)
   said.dedup()
   expect practice.trip.has_arrived()
     and said == [
@@ -60,8 +41,8 @@ test "the hints for a whole trip" {
 }
 
 test "after a missed bus, the hint comes back and names the next one" {
-  var practice = first_trip()
-  practice.follow_hints(until: "Get on")
+  var practice = to_the_pool()
+  follow_hints_to(edit practice, "Get on")
   practice.shows_hints = false
   practice.act(:wait)
   expect practice.shows_hints and practice.news.starts_with("Your bus has left without you.")
@@ -70,7 +51,7 @@ test "after a missed bus, the hint comes back and names the next one" {
 }
 
 test "a bus is given up in the minute that it can no longer be reached" {
-  var practice = first_trip()
+  var practice = to_the_pool()
   for _ in 0..4 { practice.act(:wait) }
   expect not practice.is_setback and practice.advice().ends_with("12 to Hospital at 9:03.")
   practice.act(:wait)
@@ -97,7 +78,7 @@ const town_with_two_ways = """
 test "she isn't told that there's no time for a bus that's four minutes away and due in 19" {
   longest = each(3, 4)
   town = town_from("{town_with_two_ways}\nlongest walk: {longest}")
-  var practice = Practice(Day { town }, town.outings[0], 1)
+  var practice = practice_in(town)
   expect practice.advice().ends_with("for the 9 to Mill at 8:20.")
   practice.act(:walk(:east))
   expect practice.advice().ends_with("for the 10 to Mill at 8:20.")
@@ -108,28 +89,27 @@ test "she isn't told that there's no time for a bus that's four minutes away and
 }
 
 test "on the wrong bus, she's told to ring" {
-  var practice = first_trip()
-  practice.follow_hints(until: "Get on")
+  var practice = to_the_pool()
+  follow_hints_to(edit practice, "Get on")
   practice.act(:board(bus(practice.trip.day, "21 to College", "9:00"), 1))
   expect practice.news.starts_with("This isn't the bus that you wanted.")
   expect practice.advice() == "Ring the bell: press R. Get off at the next stop, Library."
-  practice.follow_hints()
+  follow_hints(edit practice)
   expect practice.trip.has_arrived()
 }
 
 test "past her stop, she's walked back from the next" {
-  var practice = first_trip()
-  practice.follow_hints(until: "Ring")
+  var practice = to_the_pool()
+  follow_hints_to(edit practice, "Ring")
   practice.act(:ride)
   expect practice.news.starts_with("You have gone past your stop.")
-  practice.follow_hints()
+  follow_hints(edit practice)
   expect practice.trip.has_arrived() and practice.trip.rides.map(ride => ride.off) == [6]
 }
 
 test "after the last bus, the hint is to call her helper" {
-  day = maple_bay()
-  var practice = Practice(day, day.town.outings[5], 1)
-  practice.follow_hints(until: "Get on")
+  var practice = practice_of(trip_in(maple_bay().town, 5))
+  follow_hints_to(edit practice, "Get on")
   practice.act(:wait)
   expect practice.is_setback and practice.hint().action is none
   expect practice.advice().starts_with("Press P to call Sam. No bus will get you to Home")
@@ -137,7 +117,7 @@ test "after the last bus, the hint is to call her helper" {
 
 // She walks so many steps toward Bridge, and waits until it's too late for the 9.
 fn after_missing_the_nine(ely: Ely, steps: Int = 4) -> Practice {
-  var practice = in_ely(ely)
+  var practice = practice_in(ely.town())
   for _ in 0..steps { practice.act(:walk(:east)) }
   practice.shows_hints = false
   for _ in 0..2 { practice.act(:wait) }
@@ -152,7 +132,7 @@ test "after a missed bus, a fresh longest walk gets her to another" {
   expect practice.advice()
     == "Walk east: press Right → Go to the Mill stop on the south side of Fore Hill, "
       + "for the 7 to Church at 8:30."
-  practice.follow_hints()
+  follow_hints(edit practice)
   expect practice.trip.has_arrived() and practice.trip.clock == time("8:37")
 }
 
@@ -177,11 +157,6 @@ test "she's told that her bus has gone, even if a fresh walk gets her there soon
   expect practice.advice().contains("Work is 3 minutes away")
 }
 
-fn in_ely(ely: Ely, seed: u32 = 1) -> Practice {
-  town = ely.town()
-  Practice(Day { town }, town.outings[0], seed)
-}
-
 fn Practice.let_a_bus_go(edit self) {
   @wait_for_bus()
   @act(:wait)
@@ -189,7 +164,7 @@ fn Practice.let_a_bus_go(edit self) {
 
 // She walks to Bridge, and lets the 9 at 8:35 go.
 fn at_bridge_at_8_36(ely: Ely) -> Practice {
-  var practice = in_ely(ely)
+  var practice = practice_in(ely.town())
   for _ in 0..4 { practice.act(:walk(:east)) }
   practice.let_a_bus_go()
   expect practice.trip.clock == time("8:36") and practice.is_setback
@@ -204,7 +179,7 @@ test "after a missed bus, the hints take a harder way if only that is on time" {
   )
   var practice = at_bridge_at_8_36(ely_with_harder_way(times))
   expect practice.advice().starts_with("Wait here: press W. Your bus is the {hers}")
-  practice.follow_hints()
+  follow_hints(edit practice)
   expect practice.trip.has_arrived() and practice.trip.clock == time(arrives)
 }
 
@@ -216,7 +191,7 @@ test "a fresh walk keeps her on time, but only once the old count won't" {
   expect practice.advice()
     == "Walk east: press Right → Go to the Mill stop on the south side of Fore Hill, "
       + "for the 5 to Church at 8:50."
-  practice.follow_hints()
+  follow_hints(edit practice)
   expect practice.trip.has_arrived() and practice.trip.clock == time("8:59")
 }
 
@@ -228,8 +203,8 @@ test "a fresh walk that's late too doesn't start the count again" {
 }
 
 test "dawdling on the final walk is a setback just once, in the minute that it makes her late" {
-  var practice = in_ely(ely_with_harder_way("8:26 by 9:00"))
-  while practice.trip.rides.is_empty() { practice.act(practice.hint().action else break) }
+  var practice = practice_in(ely_with_harder_way("8:26 by 9:00").town())
+  follow_hints_until(edit practice, now => not now.trip.rides.is_empty())
   for count in 1..=7 {
     practice.shows_hints = false
     practice.act(:wait)
@@ -242,7 +217,8 @@ test "dawdling on the final walk is a setback just once, in the minute that it m
 
 // She sets out too late for any way but the 9 at 8:45, and its stop is within a fresh walk of Mill.
 fn late_at_bridge(surprises: Str, seed: u32 = 1) -> Practice {
-  var practice = in_ely(Ely { ..ely_with_harder_way_and_far_bus("8:37 by 9:00"), surprises }, seed)
+  var practice =
+    practice_in(Ely { ..ely_with_harder_way_and_far_bus("8:37 by 9:00"), surprises }.town(), seed)
   for _ in 0..4 { practice.act(:walk(:east)) }
   practice
 }
@@ -262,7 +238,7 @@ test "once she's late, the hints lead her no further than is allowed unless she 
 // Follows the hints to the end, and says which buses she took, as in "7 at 8:05, arrives 8:11".
 fn Practice.journey(edit self) -> Text {
   if @arrival_to_report() is not none { @phone_ahead() }
-  @follow_hints()
+  follow_hints(edit self)
   expect @trip.has_arrived()
   rides = @trip.rides.map(ride => {
     "{@trip.day.sign(ride.bus).number} at {minutes.clock(@trip.day.time_at(ride.bus, ride.on))}"
@@ -272,7 +248,7 @@ fn Practice.journey(edit self) -> Text {
 }
 
 fn journey_in(ely: Ely) -> Text {
-  var practice = in_ely(ely)
+  var practice = practice_in(ely.town())
   practice.journey()
 }
 
@@ -307,7 +283,7 @@ test "a walk between two stops doesn't count as time to change" {
 }
 
 test "her first bus needs no change minutes" {
-  var practice = in_ely(ely_with_choice_of_changes("8:03"))
+  var practice = practice_in(ely_with_choice_of_changes("8:03").town())
   for _ in 0..2 { practice.act(:walk(:east)) }
   expect practice.trip.clock == time("8:05")
   expect practice.hint().instruction == "Get on the 7 to Market."
@@ -316,8 +292,8 @@ test "her first bus needs no change minutes" {
 
 // She follows the hints until she has got off the 7.
 fn at_market(ely: Ely) -> Practice {
-  var practice = in_ely(ely)
-  practice.follow_hints(until: "Get off")
+  var practice = practice_in(ely.town())
+  follow_hints_to(edit practice, "Get off")
   practice.act(:get_off)
   practice
 }
@@ -332,7 +308,7 @@ test "she may make a quicker change than the hints would, and it's no setback" {
 
 test "if the hints choose while she's on foot, her next bus needs no change minutes" {
   var practice = at_market(ely_with_choice_of_changes("8:00"))
-  practice.follow_hints(until: "Get on")
+  follow_hints_to(edit practice, "Get on")
   practice.act(:wait)
   expect practice.trip.clock == time("8:15") and practice.is_setback
   expect practice.advice()
@@ -341,8 +317,8 @@ test "if the hints choose while she's on foot, her next bus needs no change minu
 }
 
 test "but the one after that does" {
-  var practice = in_ely(ely_with_choice_of_changes("8:00"))
-  practice.follow_hints(until: "Get on")
+  var practice = practice_in(ely_with_choice_of_changes("8:00").town())
+  follow_hints_to(edit practice, "Get on")
   practice.act(:wait)
   expect practice.journey() == "7 at 8:25, 5 at 8:34, arrives 8:43"
 }
@@ -351,7 +327,7 @@ test "if they choose while she's riding, her next bus needs them" {
   (minutes_to_market, expected, is_later) =
     each((7, "5 at 8:14, arrives 8:23", false), (8, "3 at 8:16, arrives 8:25", true))
   other_bus = timetable("8", "8:04", "Bridge", "Market", minutes_to_market)
-  var practice = in_ely(ely_with_choice_of_changes("8:00").with_bus(other_bus))
+  var practice = practice_in(ely_with_choice_of_changes("8:00").with_bus(other_bus).town())
   for _ in 0..2 { practice.act(:walk(:east)) }
   practice.wait_for_bus()
   practice.act(:board(bus(practice.trip.day, "8 to Market", "8:04"), 0))
@@ -370,9 +346,9 @@ test "she can use up her change minutes, and the hints keep to their way" {
 
 test "a quick change is better than no way, even after a missed bus" {
   ely = ely_with_choice_of_changes("8:00", 15)
-  var practice = in_ely(ely)
+  var practice = practice_in(ely.town())
   expect practice.plan?.end.time == time("8:40")
-  practice.follow_hints(until: "Get on")
+  follow_hints_to(edit practice, "Get on")
   practice.act(:wait)
   expect practice.journey() == "7 at 8:25, 5 at 8:34, arrives 8:43"
 
@@ -428,14 +404,10 @@ const quick_warning = "Your next change is quick."
 
 // The buses on which the hints warn her, as she follows them to the end.
 fn warned_on(ely: Ely) -> Text {
-  var practice = in_ely(ely), buses = List<Text>()
-  while practice.hint().action is some(action) {
-    if practice.advice().contains(quick_warning) {
-      :aboard(seat) = practice.trip.position else panic("she's warned on foot")
-      _ = buses.push_unique(practice.trip.day.sign(seat.bus).number)
-    }
-
-    practice.act(action)
+  var practice = practice_in(ely.town()), buses = List<Text>()
+  for step in steps_by_hints(edit practice).filter(step => step.advice().contains(quick_warning)) {
+    :aboard(seat) = step.trip.position else panic("she's warned on foot")
+    _ = buses.push_unique(step.trip.day.sign(seat.bus).number)
   }
 
   buses.join(", ")
@@ -448,7 +420,8 @@ test "she's warned as she rides to a quick change" {
 }
 
 test "and still is while she's asked to phone ahead" {
-  var practice = in_ely(Ely { times: "8:00 by 8:20", buses: [seven("8:05"), three("8:12")] })
+  var practice =
+    practice_in(Ely { times: "8:00 by 8:20", buses: [seven("8:05"), three("8:12")] }.town())
   for _ in 0..2 { practice.act(:walk(:east)) }
   practice.wait_for_bus()
   practice.act(:board(bus(practice.trip.day, "7 to Market", "8:05"), 0))
@@ -462,7 +435,7 @@ test "the warning goes by the times that the buses really keep" {
   var day = Day { town: Ely { buses: [seven("8:05"), three(three_at)] }.town() }
   day.troubles[bus(day, number, start)] = :late(2)
   var practice = Practice(day, day.town.outings[0], 1)
-  practice.follow_hints(until: "Ring")
+  follow_hints_to(edit practice, "Ring")
   expect practice.advice().ends_with(quick_warning) == is_quick
 }
 
@@ -519,7 +492,7 @@ test "whatever happens, the hints are late only if every way is" (
   var rng = random.new(seed)
   start = random_trip_with_due_time(edit rng, allowed, has_change)
   due = start.outing.due
-  var practice = Practice(start.day, start.outing, seed), has_called = false
+  var practice = practice_of(start, seed), has_called = false
   practice.expect_the_right_choice()
   for _ in 0..25 {
     if practice.trip.has_arrived() { break }
@@ -563,7 +536,7 @@ test "wherever the hints choose, the change minutes cost her at most 30, and nev
   set_time_limit(120s)
   var rng = random.new(seed)
   start = random_trip_with_waits(edit rng)
-  var practice = Practice(start.day, start.outing, seed)
+  var practice = practice_of(start, seed)
   for turn in 0..25 {
     if turn == 0 or practice.is_setback {
       on_time = least_sum(practice.trip, practice.walked, start.outing.due)
@@ -580,7 +553,7 @@ test "and they give her the most minutes that can be had for that, by the easies
   set_time_limit(120s)
   var rng = random.new(seed)
   start = random_trip_with_waits(edit rng)
-  var practice = Practice(start.day, start.outing, seed)
+  var practice = practice_of(start, seed)
   practice.expect_the_right_choice()
   for _ in 0..15 {
     practice.act(hint_or_slip(practice, edit rng, one_in: 4))
@@ -593,13 +566,14 @@ fn minutes_at_next_stop(take practice: Practice) -> Int? {
   practice.waiting.clear()
   practice.phone_ahead()
   var stood = 0
-  while practice.hint().action is some(action) {
-    if action is :board(_, _) { return stood }
-    stood = if action is :wait { stood + 1 } else { 0 }
-    practice.act(action)
-  }
+  follow_hints_until(edit practice, now => {
+    action = now.hint().action
+    if action is some(:board(_, _)) { return true }
+    stood = if action is some(:wait) { stood + 1 } else { 0 }
+    false
+  })
 
-  none
+  practice.hint().action.map(_ => stood)
 }
 
 test "whatever happens, she's warned just while she rides to a change with too few minutes" (
@@ -609,7 +583,7 @@ test "whatever happens, she's warned just while she rides to a change with too f
   set_time_limit(120s)
   var rng = random.new(seed)
   start = random_trip_with_waits(edit rng)
-  town = Frozen.of(Town { ..start.day.town.value, surprises: allowed })
+  town = allowing(start.day.town, allowed)
   var practice = Practice(Day { town }, start.outing, seed)
   for _ in 0..40 {
     is_quick = practice.trip.position is :aboard(_)
@@ -625,7 +599,7 @@ test "a long wait comes with the offer of the phone" {
   day = maple_bay()
   practice = Practice(day, Outing { ..day.town.outings[0], leaves: time("5:00") }, 1)
   expect practice.advice().ends_with("You can press P to call Sam.")
-  expect not first_trip().advice().contains("call Sam")
+  expect not to_the_pool().advice().contains("call Sam")
 }
 
 test "W waits for the next bus, whatever its sign, and takes no time if none is coming" {
@@ -656,8 +630,8 @@ const town_with_a_loop = """
 
 test "of two buses with the hint's sign, the first is hers" {
   town = town_from(town_with_a_loop)
-  var practice = Practice(Day { town }, town.outings[0], u32(each(0..10)))
-  practice.follow_hints(until: "Get on")
+  var practice = practice_in(town, u32(each(0..10)))
+  follow_hints_to(edit practice, "Get on")
   [first, second] = practice.buses_in_view(3) else panic("there aren't two buses")
   expect first.sign == second.sign
   advice = practice.advice()
@@ -668,14 +642,8 @@ test "of two buses with the hint's sign, the first is hers" {
 
 test "after any mistakes, the hints get her there or say to call" (seed: u32, in_maple_bay: Bool) {
   var rng = random.new(seed)
-  day = maple_bay()
-  start = if in_maple_bay {
-    Trip(day, day.town.outings[rng.below(6)])
-  } else {
-    random_trip(edit rng)
-  }
-
-  var practice = Practice(start.day, start.outing, seed), walked = 0
+  start = if in_maple_bay { trip_in(maple_bay().town, rng.below(6)) } else { random_trip(edit rng) }
+  var practice = practice_of(start, seed), walked = 0
   for _ in 0..rng.below(50) {
     hinted = practice.hint().action
     action = hint_or_slip(practice, edit rng, one_in: 3)
@@ -693,7 +661,7 @@ test "after any mistakes, the hints get her there or say to call" (seed: u32, in
   has_way = planner.search(practice.trip) is not none
   expect practice.hint().instruction.starts_with("Press P") == not has_way
   promised = practice.plan?.end.time
-  practice.follow_hints()
+  follow_hints(edit practice)
   expect practice.trip.has_arrived() == has_way
   if has_way { expect practice.trip.clock == promised }
 }
@@ -745,7 +713,7 @@ test "she's told that she has lost her bus only if she has, wherever she steps" 
   set_time_limit(120s)
   var rng = random.new(seed)
   start = random_trip(edit rng)
-  var practice = Practice(start.day, start.outing, seed)
+  var practice = practice_of(start, seed)
   for _ in 0..20 {
     for action in choices(practice.trip).filter(option => option is :walk(_) | :wait) {
       var trial = copy practice

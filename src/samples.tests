@@ -27,13 +27,16 @@ pub fn maple_bay_allowing(allowed: [Surprise]) -> Text {
   town_file.invented.replace("surprises: none", surprises_line(allowed))
 }
 
-// A town's trips, each with the start that the list would give it.
-pub fn ready_outings(town: Frozen<Town>) -> List<Outing> {
-  times = departure.times_in(town)
-  town.outings.map(outing => {
-    start = times.get(outing) else return outing
-    Outing { ..outing, leaves: start.leaves, spare: start.spare }
-  })
+pub fn allowing(town: Town, allowed: [Surprise]) -> Frozen<Town> {
+  Frozen.of(Town { ..town, surprises: copy allowed })
+}
+
+// One of a town's trips, about to begin. With only a due time, it starts when the list would say.
+pub fn trip_in(town: Frozen<Town>, index: Size = 0) -> Trip {
+  outing = town.outings[index]
+  if outing.leaves is not none { return Trip(Day { town }, outing) }
+  start = departure.times_in(town).get(outing) else panic("it has no way in time")
+  Trip(Day { town }, Outing { ..outing, leaves: start.leaves, spare: start.spare })
 }
 
 pub fn time(text: Str) -> Int { minutes.parse(text) else panic("not a time") }
@@ -156,7 +159,7 @@ pub fn random_trip_with_due_time(
   loop {
     trip = if has_change { random_trip_with_change(edit rng) } else { random_trip(edit rng) }
     soonest = ways_by_playing(trip, 0, none).map(way => way.arrives).min() else continue
-    town = Frozen.of(Town { ..trip.day.town.value, surprises: copy allowed })
+    town = allowing(trip.day.town, allowed)
     return Trip(Day { ..trip.day, town }, Outing { ..trip.outing, due: soonest + rng.below(8) - 1 })
   }
 }

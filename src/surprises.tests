@@ -1,25 +1,18 @@
-import ./day { Day }
 import ./ely {
   Ely, ely_with_backup_bus, ely_with_harder_way, five, from_mill, seven, three, timetable,
 }
-import ./play { random_slip }
+import ./play { follow_hints, follow_hints_until, practice_in, practice_of, random_slip }
 import ./practice { Practice }
-import ./samples { maple_bay, random_town, ready_outings, time, town_from }
-import ./town { Town }
+import ./samples { allowing, maple_bay, random_town, time, town_from, trip_in }
 
-fn allowing(take town: Town, allowed: [Surprise]) -> Day {
-  Day { town: Frozen.of(Town { ..town, surprises: copy allowed }) }
-}
-
-fn in_maple_bay(allowed: [Surprise], outing: Size, seed: u32 = 1) -> Practice {
-  day = allowing(maple_bay().town.into_owned(), allowed)
-  Practice(day, day.town.outings[outing], seed)
+fn in_maple_bay(allowed: [Surprise], trip: Size, seed: u32 = 1) -> Practice {
+  practice_of(trip_in(allowing(maple_bay().town, allowed), trip), seed)
 }
 
 // Follows the hints until there's a surprise, and returns its news.
 fn Practice.meet_surprise(edit self) -> Text {
-  while not @news.starts_with("Surprise!") { @act(@hint().action else return "no surprise") }
-  @news.trim_prefix("Surprise! ")
+  follow_hints_until(edit self, now => now.news.starts_with("Surprise!"))
+  @news.strip_prefix("Surprise! ") else "no surprise"
 }
 
 test "a late bus is waited for" {
@@ -77,12 +70,12 @@ const town_with_one_bus = """
 test "a surprise starts the count of her walk again only if she has no other way" {
   (surprise, longest) = (each(Surprise.canceled_bus, :full_bus, :closed_stop), each(3, 7, 8))
   text = town_with_one_bus.replace("Home: A1", if longest == 3 { "Home: B1" } else { "Home: A1" })
-  day = allowing(town_from("{text}\nlongest walk: {longest}").into_owned(), [surprise])
-  var practice = Practice(day, day.town.outings[0], 1), steps = 0
-  while practice.trip.position is :on_foot(_) and practice.hint().action is some(action) {
-    if action is :walk(_) { steps += 1 }
-    practice.act(action)
-  }
+  town = allowing(town_from("{text}\nlongest walk: {longest}"), [surprise])
+  var practice = practice_in(town), steps = 0
+  follow_hints_until(edit practice, now => {
+    if now.hint().action is some(:walk(_)) { steps += 1 }
+    now.trip.position is :aboard(_)
+  })
 
   // Bridge closes only if Church is within the old count.
   stays_open = surprise is :closed_stop and longest < 8
@@ -95,8 +88,8 @@ test "a surprise starts the count of her walk again only if she has no other way
 
 test "a wait isn't a rest, but a step of her own is" {
   text = town_with_one_bus.replace("bus 9: 8:05", "bus 9: 8:05, 9:05")
-  day = allowing(town_from("{text}\nlongest walk: 7").into_owned(), [])
-  var practice = Practice(day, day.town.outings[0], 1)
+  town = allowing(town_from("{text}\nlongest walk: 7"), [])
+  var practice = practice_in(town)
   for _ in 0..4 { practice.act(:walk(:east)) }
   for _ in 0..2 { practice.act(:wait) }
   expect practice.is_setback and practice.hint().reason.contains("It comes at 9:05")
@@ -105,10 +98,8 @@ test "a wait isn't a rest, but a step of her own is" {
 }
 
 test "after a canceled or full bus, a fresh longest walk gets her to another" {
-  day = allowing(ely_with_backup_bus().town().into_owned(), [
-    each(Surprise.canceled_bus, :full_bus),
-  ])
-  var practice = Practice(day, day.town.outings[0], 1)
+  town = allowing(ely_with_backup_bus().town(), [each(Surprise.canceled_bus, :full_bus)])
+  var practice = practice_in(town)
   expect practice.meet_surprise().starts_with("The 9 to Church")
   expect practice.hint().reason.starts_with("Go to the Mill stop")
 }
@@ -119,12 +110,10 @@ test "so does one when a late bus would miss her connection" {
     timetable("5", "8:12", "Market", "Church", 2),
     from_mill("7", "8:30", 6),
   ]
-  day = allowing(Ely { ..ely_with_backup_bus(), buses, market: "P1" }.town().into_owned(), [
-    :late_bus,
-  ])
+  town = allowing(Ely { ..ely_with_backup_bus(), buses, market: "P1" }.town(), [:late_bus])
   var heard = Set<Text>()
   for seed in 0..10 {
-    var practice = Practice(day, day.town.outings[0], u32(seed))
+    var practice = practice_in(town, u32(seed))
     if practice.meet_surprise().starts_with("The 9 to Market") { heard.add(practice.hint().reason) }
   }
 
@@ -133,11 +122,11 @@ test "so does one when a late bus would miss her connection" {
 }
 
 test "after a canceled bus, the hints take the way that's on time" {
-  day = allowing(ely_with_harder_way("8:26 by 9:00").town().into_owned(), [:canceled_bus])
-  var practice = Practice(day, day.town.outings[0], 1)
+  town = allowing(ely_with_harder_way("8:26 by 9:00").town(), [:canceled_bus])
+  var practice = practice_in(town)
   expect practice.meet_surprise().starts_with("The 9 to Church at 8:35 is canceled.")
-  while practice.hint().action is some(action) { practice.act(action) }
-  expect practice.trip.rides.map(ride => day.sign(ride.bus).number) == ["7", "3"]
+  follow_hints(edit practice)
+  expect practice.trip.rides.map(ride => practice.trip.day.sign(ride.bus).number) == ["7", "3"]
   expect practice.trip.has_arrived() and practice.trip.clock == time("9:00")
 }
 
@@ -146,13 +135,13 @@ test "after a late bus, the hints leave her time to change from when it really c
     buses: [seven("8:05, 8:25"), three("8:11, 8:16, 8:31"), five("8:14 to 8:34 every 1")],
   }
 
-  day = allowing(ely.town().into_owned(), [:late_bus])
+  town = allowing(ely.town(), [:late_bus])
   var late_sevens = 0
   for seed in 0..20 {
-    var practice = Practice(day, day.town.outings[0], u32(seed))
+    var practice = practice_in(town, u32(seed))
     if not practice.meet_surprise().starts_with("The 7") { continue }
     late_sevens += 1
-    while practice.hint().action is some(action) { practice.act(action) }
+    follow_hints(edit practice)
     [first, second] = practice.trip.rides else panic("she didn't change buses")
     today = practice.trip.day
     expect today.time_at(second.bus, second.on) == today.time_at(first.bus, first.off) + 3
@@ -163,8 +152,8 @@ test "after a late bus, the hints leave her time to change from when it really c
 
 test "a stop may close even if that makes her late" {
   text = town_with_one_bus.replace("8:00", "8:00 by 8:16").replace("+5 Church\n+10", "+10")
-  day = allowing(town_from(text).into_owned(), [:closed_stop])
-  var practice = Practice(day, day.town.outings[0], 1)
+  town = allowing(town_from(text), [:closed_stop])
+  var practice = practice_in(town)
   expect practice.is_on_time() and practice.meet_surprise().contains("the Bridge stop is closed")
   expect practice.plan?.end.time == time("8:26")
 }
@@ -190,10 +179,10 @@ test "whether a trip has a surprise isn't left to chance" (
   var rng = random.new(seed)
   allowed = Surprise.all.filter(surprise => surprise == one or surprise == other)
   for _ in 0..20 {
-    day = allowing(random_town(edit rng), allowed)
+    town = allowing(random_town(edit rng), allowed)
     var outcomes = Set<Bool>(), takes_a_bus = false
     for _ in 0..6 {
-      var practice = Practice(day, day.town.outings[0], u32.wrap(rng.next()))
+      var practice = practice_in(town, u32.wrap(rng.next()))
       outcomes.add(practice.meet_surprise() != "no surprise")
       takes_a_bus = not practice.trip.rides.is_empty()
     }
@@ -208,7 +197,7 @@ test "whether a trip has a surprise isn't left to chance" (
 test "a broken display lasts for one ride" {
   var practice = in_maple_bay([:broken_display], 0)
   expect practice.meet_surprise().starts_with("The display") and practice.is_display_broken()
-  while practice.trip.position is :aboard(_) { practice.act(practice.hint().action else break) }
+  follow_hints_until(edit practice, now => now.trip.position is :on_foot(_))
   expect not practice.is_display_broken()
 }
 
@@ -232,11 +221,9 @@ test "only what's allowed goes wrong, once, and the hints still end well" (
   allowed: List<Surprise>,
 ) {
   var rng = random.new(seed)
-  day = allowing(
-    if seed % 2 == 0 { random_town(edit rng) } else { maple_bay().town.into_owned() },
-    allowed,
-  )
-  var practice = Practice(day, ready_outings(day.town)[rng.below(day.town.outings.size)], seed)
+  drawn = if seed % 2 == 0 { random_town(edit rng) } else { maple_bay().town.into_owned() }
+  town = allowing(drawn, allowed)
+  var practice = practice_of(trip_in(town, rng.below(town.outings.size)), seed)
   var count = if practice.is_setback { 1 } else { 0 }
   for turn in 0..1000 {
     if practice.arrival_to_report() is not none { practice.phone_ahead() }
