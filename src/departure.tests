@@ -1,10 +1,8 @@
 import random
 import ./ely { Ely, ely_with_choice_of_changes, ely_with_harder_way, nine, seven, three }
 import ./minutes
-import ./samples {
-  minutes_to_get, random_town, random_trip_with_change, random_trip_with_waits, time, town_from,
-  ways_by_playing,
-}
+import ./model { minutes_to_get, ways_by_playing }
+import ./samples { random_town, random_trip_with_change, random_trip_with_waits, time, town_from }
 
 fn sets_out(ely: Ely, setting: Str = "") -> Text {
   town = town_from("{ely.text()}\n{setting}")

@@ -1,10 +1,10 @@
 import random
 import ./ely { Ely, ely_with_choice_of_changes, ely_with_harder_way, five, seven, three }
 import ./minutes
+import ./model { least_sum, sum_of_way }
 import ./play { practice_of, random_slip }
 import ./samples {
   act_all, bus, from_bakery, maple_bay, random_trip, random_trip_with_change, stop, trip_in,
-  ways_by_playing,
 }
 
 // The buses of the way that's found, as in "9:03 12 to Hospital > Sports Field".
@@ -98,11 +98,6 @@ test "a long walk to a bus isn't given up for a ride that's sooner, but makes it
   expect buses(trip_in(ely.town())) == "8:11 3 to Church > Church"
 }
 
-// The way's time of arrival plus its effort.
-fn score(way: Plan) -> Int {
-  way.end.time + way.legs.count(leg => leg.move is :walk(_)) + 10 * way.bus_count()
-}
-
 test "from anywhere on a trip with a change, the way is the easiest that has the minutes" (
   seed: u32,
 ) {
@@ -113,9 +108,8 @@ test "from anywhere on a trip with a change, the way is the easiest that has the
   for _ in 0..4 {
     change_minutes = Size(1 + rng.below(15))
     deadline = if rng.below(2) == 0 { none } else { some(practice.trip.clock + rng.below(40)) }
-    played = ways_by_playing(practice.trip, 0, deadline, change_minutes)
-    expect search(practice.trip, 0, deadline, change_minutes).map(way => score(way))
-      == played.map(way => way.arrives + way.effort).min()
+    expect sum_of_way(search(practice.trip, 0, deadline, change_minutes))
+      == least_sum(practice.trip, 0, deadline, change_minutes)
     for _ in 0..rng.below(10) { practice.act(practice.hint().action else return) }
   }
 }
@@ -131,8 +125,7 @@ test "after any wandering, a way is found if there is one, and it's the easiest"
   longest = trip.day.town.longest_walk
   walked = if trip.position is :on_foot(_) { each(0, Size(rng.below(longest + 1))) } else { 0 }
   deadline = each<Int?>(none, trip.clock + rng.below(30))
-  expect search(trip, walked, deadline).map(way => score(way))
-    == ways_by_playing(trip, walked, deadline).map(way => way.arrives + way.effort).min()
+  expect sum_of_way(search(trip, walked, deadline)) == least_sum(trip, walked, deadline)
 }
 
 test "random trips need no bus, one bus or several, or have no way" {

@@ -3,14 +3,15 @@ import ./ely {
   ely_with_harder_way_and_far_bus, ely_with_two_changes, five, from_mill, nine, seven, three,
   timetable,
 }
+import ./model { least_sum, minutes_to_get, sum_of_way }
 import ./play {
   choices, follow_hints, follow_hints_to, follow_hints_until, hint_or_slip, practice_in,
   practice_of, steps_by_hints,
 }
 import ./routes { Site }
 import ./samples {
-  allowing, bus, from_bakery, maple_bay, minutes_to_get, random_trip, random_trip_with_due_time,
-  random_trip_with_waits, time, town_from, trip_in, ways_by_playing,
+  allowing, bus, from_bakery, maple_bay, random_trip, random_trip_with_due_time,
+  random_trip_with_waits, time, town_from, trip_in,
 }
 import ./streets { Direction }
 import ./town { Town }
@@ -447,11 +448,6 @@ test "time to change doesn't earn a fresh longest walk" {
   expect practice.walked == 4 and practice.journey() == "1 at 8:10, 2 at 8:16, arrives 8:22"
 }
 
-// The least time plus effort of any way that she could play, within this count and by a deadline.
-fn least_sum(trip: Trip, walked: Size, deadline: Int?, change_minutes: Size = 0) -> Int? {
-  ways_by_playing(trip, walked, deadline, change_minutes).map(way => way.arrives + way.effort).min()
-}
-
 // The minutes that the hints' way should have at each change, if they choose here, and its sum.
 fn Practice.way_to_choose(self) -> (Size, Int?) {
   for deadline in [@trip.outing.due, none] {
@@ -475,12 +471,7 @@ fn Practice.waits_at_changes(self) -> List<Int> {
 
 fn Practice.expect_the_right_choice(self) {
   (change, sum) = @way_to_choose()
-  expect @sum_of_way() == sum and @waits_at_changes().all(wait => wait >= change)
-}
-
-fn Practice.sum_of_way(self) -> Int? {
-  way = try @plan
-  way.end.time + way.legs.count(leg => leg.move is :walk(_)) + 10 * way.bus_count()
+  expect sum_of_way(@plan) == sum and @waits_at_changes().all(wait => wait >= change)
 }
 
 test "whatever happens, the hints are late only if every way is" (
@@ -541,7 +532,7 @@ test "wherever the hints choose, the change minutes cost her at most 30, and nev
     if turn == 0 or practice.is_setback {
       on_time = least_sum(practice.trip, practice.walked, start.outing.due)
       least = on_time else least_sum(practice.trip, practice.walked, none) else return
-      expect practice.sum_of_way() is some(sum) and sum <= least + 30
+      expect sum_of_way(practice.plan) is some(sum) and sum <= least + 30
       expect practice.is_on_time() == (on_time is not none)
     }
 
