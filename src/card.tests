@@ -18,7 +18,7 @@ fn card_text(practice: Practice) -> Text {
   (practice.cards().last() else panic("no card")).lines().join("\n")
 }
 
-test "a trip with a change of bus" {
+test "the card of a trip with a change of bus has both rides" {
   var practice = practice_of(trip_in(maple_bay().town, 4))
   follow_hints(edit practice)
   expect card_text(practice) == """
@@ -145,7 +145,7 @@ test "a change is quick if it has fewer minutes than the setting" {
   expect buses_on(first_card_in(ely)) == "7 at 8:05, {expected}"
 }
 
-test "so it is with only a due time, but a card with no times never says so" {
+test "a card warns of a quick change with only a due time too, but never if it has no times" {
   (times, sevens, threes, expected) = each(
     ("by 18:00", "8:05, 17:05", "8:12, 17:12", "7 at 17:05, quick, 3 at 17:12"),
     ("by 18:00", "16:35, 17:05", "17:12", "7 at 16:35, 3 at 17:12"),
@@ -170,7 +170,7 @@ test "if two timetables bring her sign in one minute, she's to ask the driver" {
   expect words.contains("Take the 5 to Church at 8:14. 1. Market")
 }
 
-test "but not with no due time, or for a bus with another sign, minute or stop" {
+test "she isn't to ask the driver with no due time, or about another sign, minute or stop" {
   (times, other) = each(
     ("8:00", slow_seven()),
     ("8:00 by 9:00", ""),
@@ -183,7 +183,7 @@ test "but not with no due time, or for a bus with another sign, minute or stop" 
     .contains("Ask the driver")
 }
 
-test "on a loop, the twin may be on its second time round, but not at its end or on her timetable" {
+test "on a loop, she asks about a bus's second time round, but not its end or her own timetable" {
   (starts, twin_start, asks) =
     each(("8:05", "7:50", true), ("8:05", "7:40", false), ("7:50, 8:05", "7:00", false))
   calls =
@@ -196,7 +196,7 @@ test "on a loop, the twin may be on its second time round, but not at its end or
   )
 }
 
-test "the question is on the usual way's card whatever happened today, and never on a detour's" {
+test "the question for the driver is on the usual card whatever happened, and never a detour's" {
   surprises = each("canceled", "late", "closed")
   town =
     Ely { ..ely_with_choice_of_changes("8:00 by 9:00"), surprises }.with_bus(slow_seven()).town()
@@ -376,7 +376,7 @@ test "a card warns of a bus that picks up twice at her stop" {
     """)
 }
 
-test "but not of one that ends there, or that comes back on the other side or to another stop" {
+test "a card doesn't warn of a bus that ends at her stop, or comes back to another side or stop" {
   calls = each(
     "+12 Bridge, south",
     "+12 Bridge, north\n+14 Mill, south",
@@ -387,12 +387,12 @@ test "but not of one that ends there, or that comes back on the other side or to
 
 test "a long or wide name wraps inside the card" (name: Text) { expect_to_fit(name) }
 
-test "so does a name with a control character at the card's edge" {
+test "a name with a control character at the card's edge stays inside it" {
   expect_to_fit("aaaaaaaaaaaaaaaaaaaaaaaaaaaaaaaa中😀aa\x0b")
   expect_to_fit("{"a".repeat(each(36..=39))}{each("\t", "\x0c", "\x1b", "\u{85}", "\u{2028}")}")
 }
 
-test "and one with any kind of space there" {
+test "a name with any kind of space at the card's edge stays inside it" {
   expect_to_fit("\u{200a}a\x08\x00")
   space = each("\u{a0}", "\u{1680}", "\u{2003}", "\u{2007}", "\u{200a}", "\u{202f}", "\u{3000}")
   expect_to_fit("{"a".repeat(each(36..=39))}{space}{space}駅")

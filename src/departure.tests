@@ -29,7 +29,7 @@ test "she sets out for the easiest way, and not for the last" {
   expect sets_out(ely_with_harder_way(times), setting) == expected
 }
 
-test "a tie goes to the later start" {
+test "of two starts that are as easy, she's given the later" {
   // The 7 and the 3 then sum to 44 as the 9 does, or to 45.
   (seven_at, expected) = each(("8:45", "8:36"), ("8:44", "8:26"))
   buses: List<Text> = [nine("8:05, 8:35", 20), seven(seven_at, 1), three("8:46", 13)]
@@ -42,7 +42,7 @@ test "she never sets out before 0:00" {
   expect sets_out(ely_with_harder_way("by 1:00").with_bus(nine(first_bus, 20))) == expected
 }
 
-test "a way may be all on foot" {
+test "her start may be for a way that's all on foot" {
   expect sets_out(Ely { ..ely_with_harder_way("by 9:00"), work: "F1" }) == "8:50"
 }
 
@@ -114,7 +114,7 @@ test "her start is the best of every start and every way" (seed: u32) {
   }
 }
 
-test "so it is among the ways with the change minutes that she should get" (seed: u32) {
+test "her start is the best of those with the change minutes that she should get" (seed: u32) {
   set_time_limit(120s)
   var rng = random.new(seed)
   town = random_trip_with_change(edit rng).day.town
@@ -152,7 +152,7 @@ test "the change minutes cost her start at most 30, and never leave her without 
 }
 
 // The search for one number of minutes is tested above, so this can try every number.
-test "her start has the most minutes that can be had for that" (seed: u32) {
+test "her start has the most change minutes that can be had within the limit of 30" (seed: u32) {
   set_time_limit(120s)
   var rng = random.new(seed)
   for _ in 0..10 {

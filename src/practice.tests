@@ -20,7 +20,7 @@ fn to_the_pool() -> Practice { practice_in(maple_bay().town) }
 
 fn Practice.advice(self) -> Text { "{@hint().instruction} {@hint().reason}" }
 
-test "the hints for a whole trip" {
+test "the hints lead her through a whole trip, one step at a time" {
   var practice = to_the_pool()
   var said = steps_by_hints(edit practice).map(step => step.hint().instruction)
   said.dedup()
@@ -317,14 +317,14 @@ test "if the hints choose while she's on foot, her next bus needs no change minu
   expect practice.journey() == by_the_second_three
 }
 
-test "but the one after that does" {
+test "if the hints choose while she's on foot, the bus after her next needs the change minutes" {
   var practice = practice_in(ely_with_choice_of_changes("8:00").town())
   follow_hints_to(edit practice, "Get on")
   practice.act(:wait)
   expect practice.journey() == "7 at 8:25, 5 at 8:34, arrives 8:43"
 }
 
-test "if they choose while she's riding, her next bus needs them" {
+test "if the hints choose while she's riding, her next bus needs the change minutes" {
   (minutes_to_market, expected, is_later) =
     each((7, "5 at 8:14, arrives 8:23", false), (8, "3 at 8:16, arrives 8:25", true))
   other_bus = timetable("8", "8:04", "Bridge", "Market", minutes_to_market)
@@ -381,7 +381,7 @@ test "time to change may add 30 to the sum, and no more" {
   expect journey_in(ely) == "7 at 8:05, {expected}"
 }
 
-test "asking for more minutes than can be had gives her the most that can" {
+test "asking for more change minutes than can be had gives her the most that can" {
   (change, expected) = each(
     (4, by_the_five),
     (5, by_the_five),
@@ -420,7 +420,7 @@ test "she's warned as she rides to a quick change" {
   expect warned_on(ely_with_two_changes()) == "7"
 }
 
-test "and still is while she's asked to phone ahead" {
+test "she's warned of a quick change even while she's asked to phone ahead" {
   var practice =
     practice_in(Ely { times: "8:00 by 8:20", buses: [seven("8:05"), three("8:12")] }.town())
   for _ in 0..2 { practice.act(:walk(:east)) }
@@ -430,7 +430,7 @@ test "and still is while she's asked to phone ahead" {
     and practice.advice().ends_with(quick_warning)
 }
 
-test "the warning goes by the times that the buses really keep" {
+test "the hint's warning of a quick change goes by the times that the buses really keep" {
   (number, start, three_at, is_quick) =
     each(("7 to Market", "8:05", "8:14", true), ("3 to Church", "8:12", "8:12", false))
   var day = Day { town: Ely { buses: [seven("8:05"), three(three_at)] }.town() }
@@ -540,7 +540,9 @@ test "wherever the hints choose, the change minutes cost her at most 30, and nev
   }
 }
 
-test "and they give her the most minutes that can be had for that, by the easiest way" (seed: u32) {
+test "wherever the hints choose, it's the easiest way with the most change minutes to be had" (
+  seed: u32,
+) {
   set_time_limit(120s)
   var rng = random.new(seed)
   start = random_trip_with_waits(edit rng)

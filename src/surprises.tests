@@ -104,7 +104,7 @@ test "after a canceled or full bus, a fresh longest walk gets her to another" {
   expect practice.hint().reason.starts_with("Go to the Mill stop")
 }
 
-test "so does one when a late bus would miss her connection" {
+test "when a late bus would miss her connection, a fresh longest walk gets her to another" {
   buses: List<Text> = [
     timetable("9", "8:05", "Bridge", "Market", 6),
     timetable("5", "8:12", "Market", "Church", 2),

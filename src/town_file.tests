@@ -149,7 +149,7 @@ test "a stop's name can't end in a comma and a direction" {
   expect advice("stop {name}: C2").ends_with("Write it without the comma: {suggestion}")
 }
 
-test "it can have any other comma or direction, and a place's name can end that way" {
+test "a stop's name can have a comma or a direction elsewhere, and a place's can end in both" {
   name = each("Mill, Lower", "Mill North", "North", "Mill, North Gate", "Mill, Northeast")
   expect parse(
     "{ely_with_backup_bus().text()}\nstop {name}: K1\nplace Mill, North: K1 north"

@@ -245,7 +245,7 @@ test "the last screen says that she's on time, even in the very minute" {
   expect screen.contains("You arrived at {arrives}, on time.") and not screen.contains("phone")
 }
 
-test "if she's late, it still praises her, and her call too" {
+test "if she's late, the last screen still praises her, and her call too" {
   var player = Player(ely_with_harder_way("by 9:00").text())
   _ = player.press("{miss_the_nine}w p\r")
   screen = player.follow_hints()
@@ -257,7 +257,7 @@ test "if she's late, it still praises her, and her call too" {
   expect again.contains("You arrived at 8:56, on time.") and not again.contains("phone")
 }
 
-test "if she's late and didn't phone, it reminds her" {
+test "if she's late and didn't phone, the last screen reminds her" {
   var player = Player(ely_with_harder_way("by 9:00").text())
   expect player.press("\r{right.repeat(4)}war g").contains("Time 8:55")
   expect player.press("    ").contains("Walk east")
@@ -382,7 +382,7 @@ test "the spare minutes don't put an earlier bus in the hints, or on her card" {
   expect player.press("").contains("You arrived at 8:51")
 }
 
-test "she may take the earlier bus herself, and her card stays the same" {
+test "she may use her spare minutes to take an earlier bus, and her card stays the same" {
   var player = Player(ely_with_earlier_bus("by 9:00").text())
   screen = player.press("{to_bridge}a")
   expect screen.contains("You are on the 9") and not screen.contains("That's okay")
@@ -390,7 +390,7 @@ test "she may take the earlier bus herself, and her card stays the same" {
   expect player.press("").contains("You arrived at 8:46")
 }
 
-test "with a given start, the hints and the card have the earlier bus" {
+test "with a given start, the hints and the card have the first bus that she can catch" {
   var player = Player(ely_with_earlier_bus("8:28 by 9:00").text())
   expect player.press(to_bridge).contains("Get on the 9 to Church.")
   expect player.first_card_after("").contains("Take the 9 to Church at 8:30.")
@@ -530,7 +530,7 @@ test "a choice that can't be saved still holds for now" {
   expect Fs.files["town.txt"] == "a shopping list"
 }
 
-test "and the next save takes it along" {
+test "a choice that couldn't be saved goes with the next save" {
   var player = Player()
   _ = player.press("h")
   room = replace(edit Fs.free_bytes, 0)
@@ -694,7 +694,7 @@ test "if the file has been moved away, a box saves the town that's running" {
   expect player.press(escape).contains("8:00  Home to Work")
 }
 
-test "and the editor opens on that town, and saves it" {
+test "if the file has been moved away, the editor opens on the town that's running, and saves it" {
   var player = with_file_moved_away(ely_with_backup_bus().text())
   expect player.press("e").contains("town: Ely")
   expect player.press(ctrl_s).contains("Saved.")
@@ -753,7 +753,7 @@ test "the helper is told of a trip that can't be made" {
   expect player.press("trip Work to Home: 9:00\r{ctrl_s}").contains("Work to Home.")
 }
 
-test "and of one with no way in time, which the list shows until a save mends it" {
+test "the helper is told of a trip with no way in time, and the list shows it until it's mended" {
   var player = in_editor(ely_with_harder_way("8:37 by 9:00").text())
   expect player.press(ctrl_s).contains("Home to Work.")
   player.leave_editor()
@@ -799,7 +799,7 @@ test "Alt-B and Alt-Y ask nothing, lose nothing and don't leave the editor or it
   expect (player.editor_page(), player.typed_text()) == before
 }
 
-test "at the question, another key goes back to editing, and types nothing" {
+test "at the question about unsaved changes, any key but Y goes back to editing, and types nothing" {
   var player = in_editor(short_town)
   expect player.press("#{escape}").contains("Throw away your changes?")
   screen = player.press("every")
