@@ -9,8 +9,8 @@ import ./town { Choices, Outing, Town }
 
 pub type Screen = trips | practicing(Practice) | helper | editing(Draft)
 
-// A question that's asked over a screen.
-pub type Dialog = phone | phone_ahead(arrival: Int) | leave
+// A question that's asked over a trip's screen.
+pub type TripDialog = phone_for_help | phone_ahead(arrival: Int) | leave
 
 pub data App {
   // Where the helper's town is kept.
@@ -29,7 +29,7 @@ pub data App {
   selected_surprise: Size = 0,
   // Which of a finished trip's cards is showing.
   selected_card: Size = 0,
-  dialog: Dialog? = none,
+  trip_dialog: TripDialog? = none,
   // A line for the screen that's showing.
   notice: Text = "",
   rng: random.Rng,
@@ -42,7 +42,7 @@ pub fn App.new(take path: Path, take town_text: Text, take town: Frozen<Town>, s
 pub fn App.go_to(edit self, take screen: Screen, notice: Str = "") {
   @screen = screen
   @selected_card = 0
-  @dialog = none
+  @trip_dialog = none
   @notice = notice
 }
 

@@ -6,13 +6,16 @@ import ./town_file { Problem }
 
 pub type Review = good(Frozen<Town>) | bad(Problem)
 
+// The map is drawn in place of the text, and the question before changes are thrown away is over
+// it.
+pub type Page = text | map(town: Frozen<Town>, center: Square) | discard_question
+
 pub type Draft {
   pub editor: Editor,
   // What the file held when it was last read or saved.
   pub saved: Text,
   pub readonly review: Review,
-  // The middle of the map, while that's showing in place of the text.
-  pub readonly map_center: Square? = none,
+  pub page: Page = :text,
   // An Esc has come, which may yet turn out to be Alt.
   pub holds_escape: Bool = false,
   // The text that `review` is about.
@@ -62,18 +65,20 @@ pub fn Draft.go_to_line(edit self, number: Int) {
 }
 
 // Opens the map at the first square that the cursor's line names, or else near the top left.
-pub fn Draft.open_map(edit self) {
+// Returns false if the text has a mistake, and so has no map.
+pub fn Draft.open_map(edit self) -> Bool {
+  _ = @refresh()
+  :good(town) = @review else return false
   text = @editor.text()
   (_, value) = (text.split('\n').get(@line_number() - 1) else "").cut(':')
   named = (value else "").words().filter_map(word => Square.parse(word))
-  @map_center = named.first() else Square { column: 4, row: 3 }
+  @page = :map(town, named.first() else Square { column: 4, row: 3 })
+  true
 }
-
-pub fn Draft.close_map(edit self) { @map_center = none }
 
 // There are no squares to the north or west of A1.
 pub fn Draft.move_map(edit self, direction: Direction) {
-  center = @map_center else return
+  :map(town, center) = @page else return
   next = center.next(direction)
-  if next.column >= 0 and next.row >= 0 { @map_center = next }
+  if next.column >= 0 and next.row >= 0 { @page = :map(town, next) }
 }

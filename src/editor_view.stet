@@ -18,7 +18,7 @@ const page_lines = 15
 
 // Returns true when the helper has finished.
 pub fn show(edit app: App, edit draft: Draft) -> Bool {
-  if draft.map_center is some(center) and draft.review is :good(town) {
+  if draft.page is :map(town, center) {
     map_page(edit draft, copy town, center)
     return false
   }
@@ -44,7 +44,7 @@ pub fn show(edit app: App, edit draft: Draft) -> Bool {
     ("Ctrl-G", "find problem"),
     ("Esc", "back"),
   ])
-  if app.dialog is not none { return confirm_leaving(edit app, edit draft) }
+  if draft.page is :discard_question { return confirm_leaving(edit draft) }
 
   // The input has its own uses for some of these keys.
   var wants_to_leave = false
@@ -59,14 +59,7 @@ pub fn show(edit app: App, edit draft: Draft) -> Bool {
         current.go_to_line(problem.line_number)
       }
       :key(:char('z'), :ctrl) => _ = current.editor.undo()
-      :key(:tab, _) => {
-        _ = current.refresh()
-        if current.review is :good(_) {
-          current.open_map()
-        } else {
-          app.notice = "To see the map, mend this:"
-        }
-      }
+      :key(:tab, _) => if not current.open_map() { app.notice = "To see the map, mend this:" }
       :key(:page_up, _) => current.go_to_line(current.line_number() - page_lines)
       :key(:page_down, _) => current.go_to_line(current.line_number() + page_lines)
       :key(:escape, _) | :key(:char('c'), :ctrl) => wants_to_leave = true
@@ -77,7 +70,7 @@ pub fn show(edit app: App, edit draft: Draft) -> Bool {
     true
   })
 
-  if wants_to_leave and draft.has_changes() { app.dialog = :leave }
+  if wants_to_leave and draft.has_changes() { draft.page = :discard_question }
   wants_to_leave and not draft.has_changes()
 }
 
@@ -91,21 +84,21 @@ fn map_page(edit draft: Draft, town: Frozen<Town>, center: Square) {
   take_keys(edit draft, (edit current, event) => {
     is_back =
       event is not :key(_, :alt) and event is :key(:tab | :escape, _) | :key(:char('c'), :ctrl)
-    if is_back { current.close_map() }
+    if is_back { current.page = :text }
     is_back
   })
 }
 
 // Any key but Y goes back to editing, so that a y in later typing can't answer the question.
-fn confirm_leaving(edit app: App, edit draft: Draft) -> Bool {
+fn confirm_leaving(edit draft: Draft) -> Bool {
   ui.dialog("discard", "Throw away your changes?", () => {
     widgets.keys([("Y", "throw them away"), ("Esc", "keep editing")])
   })
 
   var is_confirmed = false
-  take_keys(edit draft, (edit _, event) => {
+  take_keys(edit draft, (edit current, event) => {
     is_confirmed = event is :key(:char('y' | 'Y'), :plain)
-    app.dialog = none
+    current.page = :text
     true
   })
 

@@ -75,26 +75,6 @@ fn at_least_two_rows(words: Str, style: tui.Style) {
   })
 }
 
-// What to say on the phone.
-pub fn call_script(trip: Trip) -> Text {
-  "\"Hello, I need some help. {where_i_am(trip)} I want to go to {trip.outing.to.name}.\""
-}
-
-pub fn late_script(trip: Trip, arrival: Int) -> Text {
-  "\"Hello, I will be late. {where_i_am(trip)} "
-    + "I will get to {trip.outing.to.name} at {minutes.clock(arrival)}.\""
-}
-
-fn where_i_am(trip: Trip) -> Text {
-  last_stop = if trip.position is :aboard(seat) {
-    " The bus has got as far as {trip.day.stop(seat.bus, seat.call).name}."
-  } else {
-    ""
-  }
-
-  "I am {whereabouts(trip)}.{last_stop}"
-}
-
 fn key_list(trip: Trip) -> List<(Str, Str)> {
   moves: List<(Str, Str)> = match trip.position {
     :aboard(_) => [("Space", "ride on"), ("R", "ring"), ("G", "get off")]
@@ -110,7 +90,7 @@ fn key_list(trip: Trip) -> List<(Str, Str)> {
 }
 
 // Finishes the sentence "You are …".
-fn whereabouts(trip: Trip) -> Text {
+pub fn whereabouts(trip: Trip) -> Text {
   town = trip.day.town
   match trip.position {
     :aboard(seat) => "on the {trip.day.sign(seat.bus).words()}"

@@ -815,8 +815,11 @@ type EditorPage = text | map | question | closed
 
 fn Player.editor_page(self) -> EditorPage {
   :editing(draft) = @app.screen else return :closed
-  if @app.dialog is not none { return :question }
-  if draft.map_center is none { :text } else { :map }
+  match draft.page {
+    :text => :text
+    :map(_, _) => :map
+    :discard_question => :question
+  }
 }
 
 fn Player.typed_text(self) -> Text? {
