@@ -63,6 +63,14 @@ pub fn App.sets_out(self, outing: Outing) -> Start? {
   if outing.due is none { Start { leaves: try outing.leaves } } else { @departures.get(outing) }
 }
 
+// The trips that can't be made in time, or at all. One with no due time takes a search.
+pub fn App.trips_with_no_way(self) -> List<Outing> {
+  @town.outings.filter(outing => match outing.due {
+    some(_) => @sets_out(outing) is none
+    none => not departure.has_way(@town, outing)
+  })
+}
+
 // Starts the selected trip, if the town has one, or else says why it can't.
 pub fn App.start_trip(edit self) {
   // Each trip begins on a day when nothing has gone wrong, in the town as the helper has it now.

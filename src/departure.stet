@@ -20,9 +20,14 @@ pub fn times_in(town: Frozen<Town>) -> Map<Outing, Start> {
   times
 }
 
+// Whether she can make the trip if nothing goes wrong, and by its due time if it has one.
+pub fn has_way(town: Frozen<Town>, outing: Outing) -> Bool {
+  planner.search(Trip(Day { town }, outing), deadline: outing.due) is not none
+}
+
 fn time_for(town: Frozen<Town>, outing: Outing, due: Int) -> Start? {
   if outing.leaves is some(leaves) {
-    return planner.search(Trip(Day { town }, outing), deadline: due).map(_ => Start { leaves })
+    return if has_way(town, outing) { Start { leaves } } else { none }
   }
 
   home = try planner.with_time_to_change(

@@ -2,6 +2,7 @@
 import extra/term_ui as ui
 import ./app { App }
 import ./card_view
+import ./editor_keys
 import ./editor_view
 import ./helper_view
 import ./list_view
@@ -23,7 +24,8 @@ pub fn show(edit app: App) {
     :editing(draft) => {
       // The editor changes the app too, so it works on a copy of the app's draft.
       var edited = draft
-      is_done = editor_view.show(edit app, edit edited)
+      editor_view.show(edit app, edit edited)
+      is_done = editor_keys.handle(edit app, edit edited)
       if is_done { app.go_to(:helper) } else { app.screen = :editing(edited) }
     }
     :practicing(practice) => {

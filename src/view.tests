@@ -826,7 +826,7 @@ fn Player.typed_text(self) -> Text? {
   if @app.screen is :editing(draft) { draft.editor.text() } else { none }
 }
 
-const editor_keys: List<Text> = [
+const keys_to_edit_with: List<Text> = [
   ctrl_c,
   "y",
   "Y",
@@ -850,8 +850,8 @@ type EditorKey = esc | alone(u8) | with_alt(u8) | with_coded_alt(u8)
 fn EditorKey.sent(self) -> Text {
   match self {
     :esc => escape
-    :alone(index) => editor_keys[index % editor_keys.size]
-    :with_alt(index) => alt(editor_keys[index % editor_keys.size])
+    :alone(index) => keys_to_edit_with[index % keys_to_edit_with.size]
+    :with_alt(index) => alt(keys_to_edit_with[index % keys_to_edit_with.size])
     :with_coded_alt(index) => coded_alt_keys[index % coded_alt_keys.size]
   }
 }
