@@ -18,6 +18,19 @@ pub fn town_from(text: Str) -> Frozen<Town> {
 
 pub fn maple_bay() -> Day { Day { town: town_from(town_file.invented) } }
 
+// A whole town in nine lines, with no settings.
+pub const short_town = """
+  street Fore Hill: A1 Z1
+  stop Bridge: A1 south
+  stop Church: Z1 south
+  place Home: B1 south
+  place Work: Y1 south
+  bus 9: 8:05
+  +0 Bridge
+  +6 Church
+  trip Home to Work: 8:00
+  """
+
 pub fn surprises_line(allowed: [Surprise]) -> Text {
   words = allowed.map(surprise => surprise.word).join(", ")
   "surprises: {if allowed.is_empty() { "none" } else { words[..] }}"
