@@ -26,18 +26,9 @@ fn review_of(text: Str) -> Review {
   :good(Frozen.of(town_file.parse(text) catch problem { return :bad(problem) }))
 }
 
-const byte_order_mark = "\u{feff}"
-
-// A file's text without what Notepad adds, which the helper couldn't see in the editor.
-fn plain_text(file: Str) -> Text {
-  var text = file
-  while text.strip_prefix(byte_order_mark) is some(rest) { text = rest }
-  text.replace("\r\n", "\n")
-}
-
 // Choices that the file lacks are written into the text, where the helper can see and change them.
 pub fn Draft.new(saved: Str, unsaved: Choices) -> Draft {
-  var text = plain_text(saved)
+  var text = town_file.plain_text(saved)
   if not unsaved.is_empty() { text = town_file.with_choices(text, unsaved) }
   var editor = Editor.with_text(text, [])
   editor.set_cursor(0)
@@ -53,7 +44,7 @@ pub fn Draft.refresh(edit self) -> Bool {
   true
 }
 
-pub fn Draft.has_changes(self) -> Bool { @editor.text() != plain_text(@saved) }
+pub fn Draft.has_changes(self) -> Bool { @editor.text() != town_file.plain_text(@saved) }
 
 pub fn Draft.line_number(self) -> Int { @editor.before_cursor.count("\n") + 1 }
 

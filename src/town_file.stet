@@ -7,6 +7,12 @@ import ./town { Choices, Helper, Outing, Surprise, Town }
 
 pub const invented: Str = embed "maple_bay.txt"
 
+const most_spare_minutes = 60
+const most_change_minutes = 15
+
+// Notepad may begin a file with this. It can't be seen, and isn't part of the first line.
+const byte_order_mark = "\u{feff}"
+
 // What's wrong, in words for the helper.
 pub data Problem { line_number: Int, line: Text, advice: Text }
 
@@ -61,6 +67,13 @@ pub fn parse(text: Str) -> Town fails Problem {
   town
 }
 
+// A file's text without what Notepad adds, which the helper couldn't see in the editor.
+pub fn plain_text(file: Str) -> Text {
+  var text = file
+  while text.strip_prefix(byte_order_mark) is some(rest) { text = rest }
+  text.replace("\r\n", "\n")
+}
+
 // Returns the text with these choices in its line of surprises, which is added if there's none. All
 // else is kept, even a mistake.
 pub fn with_choices(text: Str, choices: Choices) -> Text {
@@ -88,7 +101,7 @@ pub fn with_choices(text: Str, choices: Choices) -> Text {
 }
 
 fn is_surprises_line(line: Str) -> Bool {
-  (head, value) = line.trim_prefix("\u{feff}").cut(':')
+  (head, value) = line.trim_prefix(byte_order_mark).cut(':')
   value is not none and unicode.trim(head).lower_ascii() == Kind.surprises.word
 }
 
@@ -99,7 +112,7 @@ fn surprise_words(value: Str) -> List<Text> {
 
 fn read_entries(text: Str) -> List<Entry> {
   var entries = List<Entry>()
-  for index, raw in text.trim_prefix("\u{feff}").lines() {
+  for index, raw in text.trim_prefix(byte_order_mark).lines() {
     line = Line { number: index + 1, text: unicode.trim(raw) }
     if line.text.is_empty() or line.text.starts_with("#") { continue }
     if not line.text.starts_with("+") {
@@ -139,9 +152,12 @@ fn add_entry(edit town: Town, edit stop_names: StopNames, entry: Entry) {
   match entry.kind {
     :town => town.name = entry.value
     :helper => town.helper = read_helper(entry)
-    :longest_walk => town.longest_walk = read_longest_walk(entry)
-    :spare_minutes => town.spare_minutes = read_spare_minutes(entry)
-    :change_minutes => town.change_minutes = read_change_minutes(entry)
+    :longest_walk =>
+      town.longest_walk = read_minutes(entry, minutes.per_day, "A walk has to finish within a day.")
+    :spare_minutes => town.spare_minutes =
+      read_minutes(entry, most_spare_minutes, "Spare minutes go from 0 to {most_spare_minutes}.")
+    :change_minutes => town.change_minutes =
+      read_minutes(entry, most_change_minutes, "Change minutes go from 0 to {most_change_minutes}.")
     :surprises => town.surprises = read_surprises(entry)
     :street => add_street(edit town, entry)
     :crossing => add_crossings(edit town, entry)
@@ -166,34 +182,10 @@ fn read_helper(entry: Entry) -> Helper {
   Helper { name: name.trim(), phone: (phone else "").trim() }
 }
 
-fn read_longest_walk(entry: Entry) -> Size {
+// `advice` is for a number that's over `most`.
+fn read_minutes(entry: Entry, most: Size, advice: Str) -> Size {
   count = read_count(entry.value) else fail entry.misshapen()
-  if count > minutes.per_day {
-    fail entry.line.problem("A walk has to finish within a day.")
-  }
-
-  count
-}
-
-const most_spare_minutes = 60
-
-fn read_spare_minutes(entry: Entry) -> Size {
-  count = read_count(entry.value) else fail entry.misshapen()
-  if count > most_spare_minutes {
-    fail entry.line.problem("Spare minutes go from 0 to {most_spare_minutes}.")
-  }
-
-  count
-}
-
-const most_change_minutes = 15
-
-fn read_change_minutes(entry: Entry) -> Size {
-  count = read_count(entry.value) else fail entry.misshapen()
-  if count > most_change_minutes {
-    fail entry.line.problem("Change minutes go from 0 to {most_change_minutes}.")
-  }
-
+  if count > most { fail entry.line.problem(advice) }
   count
 }
 
