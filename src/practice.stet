@@ -3,7 +3,8 @@ import random
 import ./card { Card }
 import ./day { Arrival, Bus, Day }
 import ./hints { Hint }
-import ./minutes
+import ./lineup
+import ./narration
 import ./plan {
   Plan, Point, boardings_before, is_way, can_rejoin, has_no_way_by, is_stranded, point_of, retrace,
 }
@@ -11,7 +12,7 @@ import ./planner
 import ./streets { Spot }
 import ./surprises
 import ./town { Outing, Surprise }
-import ./trip { Action, Outcome, Refusal, Ride, Trip }
+import ./trip { Action, Outcome, Ride, Trip }
 
 // A surprise that she has met, after finishing this many rides.
 data Met { surprise: Surprise, ride: Size }
@@ -23,7 +24,7 @@ pub type Practice {
   // The steps that the hints have led her since she last took one of her own, took a bus, or was
   // given a fresh walk.
   pub readonly walked: Size = 0,
-  pub readonly news: Text = "Take your time. The clock only moves when you press a key.",
+  pub readonly news: Text = narration.at_start,
   // Whether the news is of something that has set her back.
   pub readonly is_setback: Bool = false,
   pub shows_hints: Bool = true,
@@ -153,22 +154,6 @@ spec fn has_times_of(shown: Card, way: Plan) -> Bool {
   }
 }
 
-// What to tell her at the end of a trip, if it had a due time.
-pub fn Practice.arrival_news(self) -> List<Text> {
-  due = @trip.outing.due else return []
-  is_late = not @trip.outing.is_on_time(@trip.clock)
-  verdict = if is_late { "{minutes.span(@trip.clock - due)} late" } else { "on time" }
-  var news: List<Text> = ["You arrived at {minutes.clock(@trip.clock)}, {verdict}."]
-  helper = @trip.day.town.helper.name
-  if @has_phoned_ahead {
-    news.push("You phoned ahead to tell {helper}. That was a good thing to do.")
-  } else if is_late {
-    news.push("That's okay. Next time, phone {helper} to say that you will be late.")
-  }
-
-  news
-}
-
 // There's a way, and it isn't late.
 pub fn Practice.is_on_time(self) -> Bool { arrives_on_time(@trip, @plan) }
 
@@ -225,7 +210,7 @@ pub fn Practice.phone_ahead(edit self) {
   claim @has_phoned_ahead
 
   @has_phoned_ahead = true
-  @news = "You told {@trip.day.town.helper.name} that you will be late. Well done."
+  @news = narration.of_phoning_ahead(@trip)
   @is_setback = false
 }
 
@@ -336,11 +321,11 @@ pub fn Practice.act(edit self, action: Action) uses nothing {
 
   @is_setback = false
   outcome = @trip.act(action) catch refusal {
-    @news = explain(refusal)
+    @news = narration.of_refusal(refusal)
     return
   }
 
-  @news = narrate(@trip, outcome)
+  @news = narration.of_move(@trip, outcome)
   @looks = 0
   @walked = match (action, @plan?.legs.first()?.move) {
     (:wait, _) => @walked
@@ -373,7 +358,7 @@ pub fn Practice.act(edit self, action: Action) uses nothing {
     if earlier is some(way)
         and (@walked != walked or is_worse(@plan, way, outcome))
         and name_mistake(@trip, way, outcome, is_newly_late) is some(mistake) {
-      @news = "{mistake} That's okay. The hint says what to do now."
+      @news = narration.of_mistake(mistake)
       @is_setback = true
       @shows_hints = true
     }
@@ -494,7 +479,7 @@ fn Practice.spring_surprise(edit self) {
     :now(change, news) => {
       @waiting.clear()
       @met = Met { surprise, ride: @trip.rides.size }
-      @news = "Surprise! {news}"
+      @news = narration.of_surprise(news)
       @is_setback = true
       if change is some(disruption) {
         @trip.disrupt(disruption)
@@ -610,7 +595,7 @@ pub fn Practice.wait_for_bus(edit self) {
   }
 
   next = @trip.buses_to_come().first_where(arrival => arrival.time > @trip.clock) else {
-    @news = "No bus is coming to where you are."
+    @news = narration.no_bus_coming
     @is_setback = false
     return
   }
@@ -632,41 +617,7 @@ pub fn Practice.wait_for_bus(edit self) {
   }
 }
 
-// The buses that are here. They pull up in a new order on each trip, so that she learns to read the
-// signs and not to pick the first.
-fn Practice.line_of_buses(self) -> List<Arrival> {
-  claim every arrival in result { @trip.is_here(arrival) }
-  claim every arrival: Arrival {
-    if @trip.is_here(arrival) { result.has(arrival) }
-  }
-
-  // A route that passes a stop twice can bring two buses with one sign. Hers comes first.
-  claim if @bus_to_catch() is some(hers) and @trip.is_here(hers) {
-    result.first_where(arrival => arrival.sign == hers.sign) == hers
-  }
-
-  var buses = @trip.buses_here(), rng = random.stream(@seed, @trip.clock)
-  rng.shuffle(edit buses)
-  if @bus_to_catch() is some(hers) { put_first_of_its_sign(edit buses, hers) }
-  buses
-}
-
-fn Practice.bus_to_catch(self) -> Arrival? {
-  leg = try (try @plan).legs.first()
-  :board(bus, call) = leg.move else return none
-  Arrival { bus, call, time: leg.to.time, sign: @trip.day.sign(bus) }
-}
-
-fn put_first_of_its_sign(edit buses: [Arrival], hers: Arrival) {
-  claim is_permutation(buses, old buses)
-  claim if (old buses).has(hers) {
-    buses.first_where(arrival => arrival.sign == hers.sign) == hers
-  }
-
-  place = buses.find(hers) else return
-  twin = buses[..place].find_where(arrival => arrival.sign == hers.sign) else return
-  buses.swap(twin, place)
-}
+fn Practice.line_of_buses(self) -> List<Arrival> { lineup.of(@trip, @plan, @seed) }
 
 // She sees the line `count` buses at a time.
 pub fn Practice.buses_in_view(self, count: Size) -> List<Arrival> {
@@ -682,10 +633,7 @@ pub fn Practice.buses_in_view(self, count: Size) -> List<Arrival> {
     if index / count == @looks % line.size.ceil_div(count) { result.has(arrival) }
   }
 
-  buses = @line_of_buses()
-  if buses.size <= count { return buses }
-  part = @looks % buses.size.ceil_div(count)
-  copy buses[part * count..].first_items(count)
+  lineup.in_view(@line_of_buses(), count, @looks)
 }
 
 pub fn Practice.look_further(edit self) {
@@ -693,38 +641,4 @@ pub fn Practice.look_further(edit self) {
   claim @line_of_buses() == (old self).line_of_buses()
 
   @looks += 1
-}
-
-table explain(refusal: Refusal) -> Str {
-  :no_sidewalk    => "The sidewalk doesn't go that way."
-  :no_crossing    => "It isn't safe to cross here. Find a corner or a striped crossing."
-  :on_a_bus       => "You are on the bus."
-  :not_on_a_bus   => "You aren't on a bus."
-  :no_such_bus    => "That bus isn't here."
-  :bus_is_full    => "The driver says, \"Sorry, we're full.\""
-  :doors_are_shut => "The doors are shut. Ring the bell, and they will open at the next stop."
-  :end_of_route   => "This is the last stop. Everyone gets off here."
-  :trip_is_over   => "You have arrived."
-}
-
-fn narrate(trip: Trip, outcome: Outcome) -> Text {
-  stop = if trip.position is :aboard(seat) { trip.day.stop(seat.bus, seat.call).name } else { "" }
-  event = match outcome {
-    :walked(:along) => "You walk along the sidewalk."
-    :walked(:across) => "You stop, look both ways, and cross the road."
-    :walked(:around_corner) => "You follow the sidewalk around the corner."
-    :waited => "You wait."
-    :boarded => "You get on, show your pass and sit down."
-    :rang => "Ding! The bus will stop."
-    :passed_stop => "The bus goes past {stop}."
-    :stopped => "The bus stops at {stop}. The doors open."
-    :got_off => "You thank the driver and get off."
-  }
-
-  match trip.buses_here().size {
-    0 => event
-    _ if outcome is :got_off => event
-    1 => "{event} A bus is here. Read its sign."
-    count => "{event} {count} buses are here together. Read their signs."
-  }
 }

@@ -3,6 +3,7 @@ import ./ely {
   ely_with_harder_way_and_far_bus, ely_with_two_changes, five, from_mill, nine, seven, three,
   timetable,
 }
+import ./minutes
 import ./model { least_sum, minutes_to_get, sum_of_way }
 import ./play {
   choices, follow_hints, follow_hints_to, follow_hints_until, hint_or_slip, practice_in,

@@ -6,6 +6,7 @@ import ./editor_keys
 import ./editor_view
 import ./helper_view
 import ./list_view
+import ./narration
 import ./trip_dialog_view
 import ./trip_view
 
@@ -31,7 +32,8 @@ pub fn show(edit app: App) {
     :practicing(practice) => {
       cards = practice.cards()
       if not cards.is_empty() {
-        return card_view.show(edit app, cards, practice.arrival_news())
+        news = narration.of_arrival(practice.trip, practice.has_phoned_ahead)
+        return card_view.show(edit app, cards, news)
       }
 
       trip_view.show(edit practice)
