@@ -1,18 +1,19 @@
 // A trip with a trainer beside it, who says what has just happened.
 import random
 import ./card { Card }
+import ./choice { arrives_on_time, avoids_quick_changes, needs_fresh_walk }
 import ./day { Arrival, Bus, Day }
 import ./hints { Hint }
 import ./lineup
+import ./mistakes
 import ./narration
 import ./plan {
   Plan, Point, boardings_before, is_way, can_rejoin, has_no_way_by, is_stranded, point_of, retrace,
 }
-import ./planner
 import ./streets { Spot }
 import ./surprises
 import ./town { Outing, Surprise }
-import ./trip { Action, Outcome, Ride, Trip }
+import ./trip { Action, Ride, Trip }
 
 // A surprise that she has met, after finishing this many rides.
 data Met { surprise: Surprise, ride: Size }
@@ -88,7 +89,7 @@ pub fn Practice.new(take day: Day, take outing: Outing, seed: u32) -> Practice {
     and result.trip.rides.is_empty()
 
   // The spare minutes are for being slow, and not for catching an earlier bus.
-  var plan = choose(Trip(day, outing.without_spare()), 0)
+  var plan = choice.choose(Trip(day, outing.without_spare()), 0)
   trip = Trip(day, outing)
   usual_way = if arrives_on_time(trip, plan) { plan } else { none }
   if trip.outing.spare > 0 {
@@ -157,22 +158,9 @@ spec fn has_times_of(shown: Card, way: Plan) -> Bool {
 // There's a way, and it isn't late.
 pub fn Practice.is_on_time(self) -> Bool { arrives_on_time(@trip, @plan) }
 
-fn arrives_on_time(trip: Trip, plan: Plan?) -> Bool {
-  claim result == (plan is some(way) and not (trip.outing.due is some(due) and way.end.time > due))
-
-  plan is some(way) and trip.outing.is_on_time(way.end.time)
-}
-
 // No way is on time, even with a fresh longest walk from where she stands.
 pub spec fn Practice.is_out_of_time(self) -> Bool {
   has_no_way_by(@trip, point_of(@trip, 0), @trip.outing.due)
-}
-
-// The way keeps the rule for change minutes, among those that are on time if it is.
-spec fn avoids_quick_changes(trip: Trip, walked: Size, plan: Plan?) -> Bool {
-  way = plan else return true
-  deadline = if arrives_on_time(trip, plan) { trip.outing.due } else { none }
-  way.is_unhurried(trip, point_of(trip, walked), deadline)
 }
 
 // The action is the next step on the hints' way.
@@ -298,7 +286,7 @@ pub fn Practice.act(edit self, action: Action) uses nothing {
   // The hints keep to the rest of their way, or else choose one that leaves her time to change.
   claim if (old @trip).allows(action) {
     avoids_quick_changes(@trip, @walked, @plan)
-      or (old @plan is some(way) and @plan == carry_on(@trip, @walked, way, action))
+      or (old @plan is some(way) and @plan == choice.carry_on(@trip, @walked, way, action))
   }
 
   // Waiting can't open a way where there was none.
@@ -346,18 +334,14 @@ pub fn Practice.act(edit self, action: Action) uses nothing {
     cases action
   }
 
-  @plan = if earlier is some(way) { carry_on(@trip, @walked, way, action) } else { none }
+  @plan = if earlier is some(way) { choice.carry_on(@trip, @walked, way, action) } else { none }
 
   // Waiting can't open a way where there was none, and W may wait for hours.
   if @plan is none and not (earlier is none and action is :wait) {
     walked = @walked
-    (@plan, @walked) = replan(@trip, walked)
-    is_newly_late = arrives_on_time(@trip, earlier) and not arrives_on_time(@trip, @plan)
-
-    // A way that takes a fresh walk is a setback, however soon it gets her there.
+    (@plan, @walked) = choice.replan(@trip, walked)
     if earlier is some(way)
-        and (@walked != walked or is_worse(@plan, way, outcome))
-        and name_mistake(@trip, way, outcome, is_newly_late) is some(mistake) {
+        and mistakes.judge(@trip, outcome, way, @plan, @walked != walked) is some(mistake) {
       @news = narration.of_mistake(mistake)
       @is_setback = true
       @shows_hints = true
@@ -382,54 +366,6 @@ spec fn Practice.has_fresh_walk(self, walked: Int) -> Bool {
     and @is_setback
     and Size.of(walked) is some(count)
     and needs_fresh_walk(@trip, count, @plan)
-}
-
-spec fn needs_fresh_walk(trip: Trip, walked: Size, fresh: Plan?) -> Bool {
-  start = point_of(trip, walked)
-  is_stranded(trip, start)
-    or (arrives_on_time(trip, fresh) and has_no_way_by(trip, start, trip.outing.due))
-}
-
-// The easiest way that's on time, or else the easiest of all.
-fn choose(trip: Trip, walked: Size) -> Plan? {
-  spec start = point_of(trip, walked)
-  claim if result is some(way) { way.finishes(trip, start) } else { is_stranded(trip, start) }
-  claim arrives_on_time(trip, result) or has_no_way_by(trip, start, trip.outing.due)
-  claim avoids_quick_changes(trip, walked, result)
-
-  way = choose_by(trip, walked, trip.outing.due)
-  if way is none and trip.outing.due is not none { choose_by(trip, walked, none) } else { way }
-}
-
-// The easiest way that leaves her time to change buses. A quick change is still better than being
-// late, having no way or waiting for hours.
-fn choose_by(trip: Trip, walked: Size, deadline: Int?) -> Plan? {
-  spec start = point_of(trip, walked)
-  claim if result is none { has_no_way_by(trip, start, deadline) }
-  claim if result is some(way) { way.is_unhurried(trip, start, deadline) }
-
-  planner.with_time_to_change(
-    trip.day.town.change_minutes,
-    change_minutes => planner.search(trip, walked, deadline, change_minutes),
-    planner.sum_of,
-  )
-}
-
-// Returns a way in place of one that she has lost, and how much of her longest walk is used up at
-// its start. That's `walked`, unless it would leave no way, or only a fresh walk is on time.
-fn replan(trip: Trip, walked: Size) -> (Plan?, Size) {
-  claim result.1 == walked or (result.1 == 0 and needs_fresh_walk(trip, walked, result.0))
-  claim arrives_on_time(trip, result.0) or has_no_way_by(trip, point_of(trip, 0), trip.outing.due)
-  claim avoids_quick_changes(trip, result.1, result.0)
-  claim match result.0 {
-    some(way) => way.finishes(trip, point_of(trip, result.1))
-    none => is_stranded(trip, point_of(trip, 0))
-  }
-
-  way = choose(trip, walked)
-  if walked == 0 or arrives_on_time(trip, way) { return (way, walked) }
-  fresh = choose(trip, 0)
-  if way is none or arrives_on_time(trip, fresh) { (fresh, 0) } else { (way, walked) }
 }
 
 // No more keys than this are left before the one that ends the first leg of her way.
@@ -488,9 +424,9 @@ fn Practice.spring_surprise(edit self) {
         // If she was late already and still has her buses, she has lost nothing that would allow a
         // longer walk.
         if not arrives_on_time(@trip, way) and retrace(@trip, @walked, way, 0) is not none {
-          @plan = choose(@trip, @walked)
+          @plan = choice.choose(@trip, @walked)
         } else {
-          (@plan, @walked) = replan(@trip, @walked)
+          (@plan, @walked) = choice.replan(@trip, @walked)
         }
       }
     }
@@ -516,63 +452,6 @@ pub proof fn meets_only_what_is_allowed(practice: Practice, bus: Bus, spot: Spot
 
 pub fn Practice.is_display_broken(self) -> Bool {
   @met == Met { surprise: :broken_display, ride: @trip.rides.size }
-}
-
-// What's left of a way after an action, or none if she has strayed from it or fallen behind. On the
-// final walk, she's behind once it stops being on time.
-fn carry_on(trip: Trip, walked: Size, way: Plan, action: Action) -> Plan? {
-  claim if result is some(rest) { rest.finishes(trip, point_of(trip, walked)) }
-
-  done = match (action, try way.legs.first()?.move) {
-    (:wait | :ring | :ride, _) => 0
-    (:walk(taken), :walk(planned)) if taken == planned => 1
-    (:board(taken, _), :board(planned, _)) if taken == planned => 1
-    (:get_off, :get_off(planned)) if trip.rides.last()?.off == planned => 1
-    else => return none
-  }
-
-  rest = try retrace(trip, walked, way, done)
-  if trip.outing.is_on_time(way.end.time) and not trip.outing.is_on_time(rest.end.time) {
-    return none
-  }
-
-  rest
-}
-
-// A way of her own that's just as good isn't a mistake.
-fn is_worse(now: Plan?, before: Plan, outcome: Outcome) -> Bool {
-  way = now else return true
-  buses = way.bus_count() + if outcome is :boarded { 1 } else { 0 }
-  way.end.time > before.end.time or buses > before.bus_count()
-}
-
-// Returns none if she could still do as well as before. The hints may then have gone over to a
-// later way just because it's easier from here.
-fn name_mistake(trip: Trip, before: Plan, outcome: Outcome, is_newly_late: Bool) -> Str? {
-  match outcome {
-    :boarded => "This isn't the bus that you wanted."
-    :rang | :passed_stop | :stopped => "You have gone past your stop."
-    :got_off => "This isn't the stop that you wanted."
-    :waited if before.legs.first()?.move is some(:board(_, _)) => "Your bus has left without you."
-    :waited if before.bus_count() == 0 => "You have waited too long to walk there on time."
-    :waited => "There isn't time to catch your bus now."
-    :walked(_) => match steps_to_keep_up(trip, before) {
-      some(steps) if steps <= trip.day.town.longest_walk and not is_newly_late => none
-      none if before.bus_count() > 0 => "There isn't time to catch your bus now."
-      else => "That isn't the way."
-    }
-  }
-}
-
-// How far she is from a way's next bus, or else from its end, if she can still be there on time.
-fn steps_to_keep_up(trip: Trip, way: Plan) -> Int? {
-  (place, time) = match way.next_boarding() {
-    some(leg) => (leg.from.place, leg.to.time)
-    none => (way.end.place, way.end.time)
-  }
-
-  (:on_foot(here), :on_foot(there)) = (trip.position, place) else panic("she isn't on foot")
-  trip.day.town.streets.distance(here, there, time - trip.clock)
 }
 
 // Waits until the next bus pulls in, whatever its sign, so that she can't wait too long.

@@ -5,6 +5,7 @@ import ./ely {
 }
 import ./minutes
 import ./model { least_sum, minutes_to_get, sum_of_way }
+import ./planner
 import ./play {
   choices, follow_hints, follow_hints_to, follow_hints_until, hint_or_slip, practice_in,
   practice_of, steps_by_hints,
