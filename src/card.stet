@@ -3,6 +3,7 @@ import unicode
 import extra/tui
 import ./day { Bus, Day }
 import ./minutes
+import ./plan { Plan }
 import ./routes { Sign, Site }
 import ./streets { Spot }
 import ./town { Helper, Outing }
@@ -23,7 +24,7 @@ pub data Part {
   // If so, a bus at her stop may have this sign and yet have been where she's going already.
   comes_more_than_once: Bool,
   // If so, the timetable leaves her fewer minutes than the helper asked for to change to this bus.
-  follows_quick_change: Bool,
+  follows_quick_change: Bool = false,
 }
 
 pub data Card {
@@ -34,23 +35,22 @@ pub data Card {
   shows_times: Bool = false,
 }
 
-// The cards of a trip, in the order that she's shown them. `usual` has the rides that the first
-// hint had in mind, and is none if that hint was to phone. `quick` has the indexes of those that
-// follow a quick change.
-pub fn all_of(trip: Trip, usual: List<Ride>?, quick: [Size] = []) -> List<Card> {
-  claim are_cards_of(result, trip, usual)
+// The cards of a trip, in the order that she's shown them. `usual` is the way that the first hint
+// had in mind, and is none if that hint was to phone.
+pub fn all_of(trip: Trip, usual: Plan?) -> List<Card> {
+  claim are_cards_of(result, trip, usual.map(way => way.rides()))
 
   if not trip.has_arrived() { return [] }
+  var today = card_for(trip, trip.rides)
 
   // With no usual way, a card that has any bus on it says that it isn't the usual way.
-  var usual_card = card_for(trip, usual else [], quick)
-  usual_card.shows_times = usual is not none and trip.outing.due is not none
-  var today = card_for(trip, trip.rides)
+  way = usual else return [Card { ..today, is_usual_way: trip.rides.is_empty() }]
+  usual_card = card_for_usual_way(trip, way)
   today.is_usual_way = today.stops() == usual_card.stops()
+  if not today.is_usual_way { return [usual_card, today] }
 
   // Today's bus may have been a later or a slower one along the same stops.
-  if today.is_usual_way and usual_card.shows_times { return [usual_card] }
-  if today.is_usual_way or usual is none { [today] } else { [usual_card, today] }
+  if usual_card.shows_times { [usual_card] } else { [today] }
 }
 
 // The rule for cards. She has none until she arrives, and then the last is of the way that she
@@ -119,17 +119,30 @@ spec fn is_twin_due(day: Day, hers: Bus, spot: Spot, time: Int) -> Bool {
   }
 }
 
-fn card_for(trip: Trip, rides: [Ride], quick: [Size] = []) -> Card {
+fn card_for(trip: Trip, rides: [Ride]) -> Card {
   claim result.is_record_of(trip, rides) and result.is_usual_way and not result.shows_times
 
-  var parts = List<Part>()
-  for index, ride in rides { parts.push(part_for(trip.day, ride, quick.has(index))) }
+  parts = rides.map(ride => part_for(trip.day, ride))
   Card { outing: trip.outing, parts, helper: trip.day.town.helper, is_usual_way: true }
+}
+
+// Only this card may have times, so only it can say that a change is quick.
+fn card_for_usual_way(trip: Trip, way: Plan) -> Card {
+  claim result.is_record_of(trip, way.rides()) and result.is_usual_way
+  claim result.shows_times == (trip.outing.due is not none)
+
+  var card = card_for(trip, way.rides())
+  card.shows_times = trip.outing.due is not none
+  for index, edit part in card.parts {
+    part.follows_quick_change = way.is_quick_change(index, trip.day.town.change_minutes)
+  }
+
+  card
 }
 
 fn Card.stops(self) -> List<List<Site>> { @parts.map(part => part.stops) }
 
-fn part_for(day: Day, ride: Ride, follows_quick_change: Bool) -> Part {
+fn part_for(day: Day, ride: Ride) -> Part {
   claim lists_stops(result.stops, day, ride) and names_bus(result, day, ride)
 
   route = day.route(ride.bus)
@@ -142,7 +155,6 @@ fn part_for(day: Day, ride: Ride, follows_quick_change: Bool) -> Part {
     off_time: ride.bus.start + route.calls[ride.off].offset,
     has_twin: has_twin(day, ride.bus, spot, time),
     comes_more_than_once: route.picks_up_more_than_once(spot),
-    follows_quick_change,
   }
 }
 

@@ -338,7 +338,7 @@ test "the spare minutes never change the buses that the hints take, or those on 
 }
 
 test "there's no card before she arrives" {
-  expect all_of(from_bakery(maple_bay(), "9:00"), some([])).is_empty()
+  expect practice_of(from_bakery(maple_bay(), "9:00")).cards().is_empty()
 }
 
 test "a detour is on the card, which says so, but a later bus isn't a detour" {

@@ -8,7 +8,7 @@ pub fn choose(trip: Trip, walked: Size) -> Plan? {
   spec start = point_of(trip, walked)
   claim if result is some(way) { way.finishes(trip, start) } else { is_stranded(trip, start) }
   claim arrives_on_time(trip, result) or has_no_way_by(trip, start, trip.outing.due)
-  claim avoids_quick_changes(trip, walked, result)
+  claim has_most_change_minutes(trip, walked, result)
 
   way = choose_by(trip, walked, trip.outing.due)
   if way is none and trip.outing.due is not none { choose_by(trip, walked, none) } else { way }
@@ -33,7 +33,7 @@ fn choose_by(trip: Trip, walked: Size, deadline: Int?) -> Plan? {
 pub fn replan(trip: Trip, walked: Size) -> (Plan?, Size) {
   claim result.1 == walked or (result.1 == 0 and needs_fresh_walk(trip, walked, result.0))
   claim arrives_on_time(trip, result.0) or has_no_way_by(trip, point_of(trip, 0), trip.outing.due)
-  claim avoids_quick_changes(trip, result.1, result.0)
+  claim has_most_change_minutes(trip, result.1, result.0)
   claim match result.0 {
     some(way) => way.finishes(trip, point_of(trip, result.1))
     none => is_stranded(trip, point_of(trip, 0))
@@ -73,8 +73,8 @@ pub fn arrives_on_time(trip: Trip, plan: Plan?) -> Bool {
   plan is some(way) and trip.outing.is_on_time(way.end.time)
 }
 
-// The way keeps the rule for change minutes, among those that are on time if it is.
-pub spec fn avoids_quick_changes(trip: Trip, walked: Size, plan: Plan?) -> Bool {
+// The way has the change minutes, or as many as can be had, among those that are on time if it is.
+pub spec fn has_most_change_minutes(trip: Trip, walked: Size, plan: Plan?) -> Bool {
   way = plan else return true
   deadline = if arrives_on_time(trip, plan) { trip.outing.due } else { none }
   way.is_unhurried(trip, point_of(trip, walked), deadline)

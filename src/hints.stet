@@ -11,7 +11,8 @@ const long_wait = 30
 // `action` is what the words tell her to do. It's none if she should phone, or has arrived.
 pub data Hint { action: Action?, instruction: Text, reason: Text }
 
-pub fn next(trip: Trip, way: Plan?) -> Hint {
+// `arrival_to_report` is when the way arrives, if she's to say first that she'll be late.
+pub fn next(trip: Trip, way: Plan?, arrival_to_report: Int?) -> Hint {
   if trip.has_arrived() {
     return Hint { action: none, instruction: "You have arrived.", reason: "" }
   }
@@ -23,6 +24,20 @@ pub fn next(trip: Trip, way: Plan?) -> Hint {
     reason: "No bus will get you to {trip.outing.to.name} from here today. It's good to ask for help.",
   }
 
+  var hint = match arrival_to_report {
+    some(arrival) => phoning_ahead(trip, arrival)
+    none => next_step(trip, plan)
+  }
+
+  // The plan's times are those that the buses really keep today.
+  if plan.is_quick_change(0, trip.day.town.change_minutes) {
+    hint.reason.add(" Your next change is quick.")
+  }
+
+  hint
+}
+
+fn next_step(trip: Trip, plan: Plan) -> Hint {
   leg = plan.legs.first() else panic("a plan ends where she's going")
   var hint = match (leg.move, trip.position) {
     (:walk(direction), _) => walking(trip, plan, direction)
@@ -32,26 +47,18 @@ pub fn next(trip: Trip, way: Plan?) -> Hint {
   }
 
   if plan.next_boarding() is some(next_bus) and next_bus.wait() > long_wait {
+    helper = trip.day.town.helper.name
     hint.reason.add(" It's a long wait for your next bus. You can press P to call {helper}.")
   }
 
   hint
 }
 
-pub fn phoning_ahead(trip: Trip, arrival: Int) -> Hint {
+fn phoning_ahead(trip: Trip, arrival: Int) -> Hint {
   Hint {
     action: none,
     instruction: "Press P to tell {trip.day.town.helper.name} that you will be late.",
     reason: "You can still get to {trip.outing.to.name}, at {minutes.clock(arrival)}. It's good to phone ahead.",
-  }
-}
-
-// The plan's times are those that the buses really keep today.
-pub fn Hint.warn_of_quick_change(edit self, trip: Trip, way: Plan?) {
-  if trip.position is :aboard(_)
-      and way?.next_boarding() is some(change)
-      and change.wait() < trip.day.town.change_minutes {
-    @reason.add(" Your next change is quick.")
   }
 }
 
@@ -86,11 +93,11 @@ fn boarding(trip: Trip, bus: Bus, call: Size) -> Hint {
   sign = trip.day.sign(bus).words()
   time = trip.day.time_at(bus, call)
   if time == trip.clock {
-    has_twin = trip.buses_here().count(arrival => arrival.sign == trip.day.sign(bus)) > 1
+    is_sign_shared = trip.buses_here().count(arrival => arrival.sign == trip.day.sign(bus)) > 1
     return Hint {
       action: :board(bus, call),
       instruction: "Get on the {sign}.",
-      reason: if has_twin {
+      reason: if is_sign_shared {
         "More than one bus has this sign. Take the first of them."
       } else {
         "Check both the number and the name on the sign."

@@ -182,14 +182,12 @@ pub fn Plan.bus_count(self) -> Size { @legs.count(leg => leg.move is :board(_, _
 
 pub fn Plan.next_boarding(self) -> Leg? { @legs.first_where(leg => leg.move is :board(_, _)) }
 
-// The rides, counted from 0, that follow a change with fewer minutes than these.
-pub fn Plan.rides_after_quick_changes(self, minutes: Size) -> List<Size> {
-  var rides = List<Size>()
-  for ride, leg in @legs.filter(leg => leg.move is :board(_, _)) {
-    if ride > 0 and leg.wait() < minutes { rides.push(ride) }
-  }
-
-  rides
+// Whether she changes to one of the buses that it boards, counted from 0, with fewer minutes than
+// the helper asked for. If it starts on foot, its first bus isn't a change.
+pub fn Plan.is_quick_change(self, bus: Size, change_minutes: Size) -> Bool {
+  leg = @legs.filter(leg => leg.move is :board(_, _)).get(bus) else return false
+  follows_ride = bus > 0 or @legs[0].from.place is :aboard(_, _)
+  follows_ride and leg.wait() < change_minutes
 }
 
 // The rides that begin and end within the plan.

@@ -1,7 +1,7 @@
 // A trip with a trainer beside it, who says what has just happened.
 import random
 import ./card { Card }
-import ./choice { arrives_on_time, avoids_quick_changes, needs_fresh_walk }
+import ./choice { arrives_on_time, has_most_change_minutes, needs_fresh_walk }
 import ./day { Arrival, Bus, Day }
 import ./hints { Hint }
 import ./lineup
@@ -81,9 +81,9 @@ pub fn Practice.new(take day: Day, take outing: Outing, seed: u32) -> Practice {
   claim identical(result.day_at_start, old day) and result.trip.outing == old outing
   claim result.walked == 0
   claim result.is_on_time() or result.is_out_of_time()
-  claim avoids_quick_changes(result.trip, 0, result.plan)
+  claim has_most_change_minutes(result.trip, 0, result.plan)
     or (result.usual_way is some(way) and result.plan == retrace(result.trip, 0, way, 0))
-  claim avoids_quick_changes(Trip(old day, (old outing).without_spare()), 0, result.usual_way)
+  claim has_most_change_minutes(Trip(old day, (old outing).without_spare()), 0, result.usual_way)
   claim result.trip.clock == (old outing).leaves
     and result.trip.position == :on_foot((old outing).from.spot)
     and result.trip.rides.is_empty()
@@ -128,8 +128,7 @@ pub fn Practice.cards(self) -> List<Card> {
     }
   }
 
-  quick = @usual_way.map(way => way.rides_after_quick_changes(@trip.day.town.change_minutes))
-  card.all_of(@trip, @usual_way.map(way => way.rides()), quick else [])
+  card.all_of(@trip, @usual_way)
 }
 
 spec fn is_whole_trip(day: Day, outing: Outing, way: Plan) -> Bool {
@@ -237,13 +236,7 @@ pub fn Practice.hint(self) -> Hint {
       and result.instruction == "Get on the {sign.words()}."
   }
 
-  var hint = match @arrival_to_report() {
-    some(arrival) => hints.phoning_ahead(@trip, arrival)
-    none => hints.next(@trip, @plan)
-  }
-
-  hint.warn_of_quick_change(@trip, @plan)
-  hint
+  hints.next(@trip, @plan, @arrival_to_report())
 }
 
 pub fn Practice.act(edit self, action: Action) uses nothing {
@@ -285,7 +278,7 @@ pub fn Practice.act(edit self, action: Action) uses nothing {
 
   // The hints keep to the rest of their way, or else choose one that leaves her time to change.
   claim if (old @trip).allows(action) {
-    avoids_quick_changes(@trip, @walked, @plan)
+    has_most_change_minutes(@trip, @walked, @plan)
       or (old @plan is some(way) and @plan == choice.carry_on(@trip, @walked, way, action))
   }
 
@@ -394,7 +387,7 @@ fn Practice.spring_surprise(edit self) {
     old @plan is some(way) and retrace(@trip, old @walked, way, 0) is none
   }
 
-  claim avoids_quick_changes(@trip, @walked, @plan)
+  claim has_most_change_minutes(@trip, @walked, @plan)
     or (@plan == old @plan and @walked == old @walked and identical(@trip, old @trip))
 
   claim if old @walked == 0 and (old self).is_out_of_time() { @is_on_time() or @is_out_of_time() }
