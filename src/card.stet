@@ -6,8 +6,8 @@ import ./minutes
 import ./plan { Plan }
 import ./routes { Sign, Site }
 import ./streets { Spot }
-import ./town { Helper, Outing }
-import ./trip { Ride, Trip }
+import ./town { Helper }
+import ./trip { Outing, Ride, Trip }
 
 // The columns of text between the card's edges, which makes it about as wide as a pocket.
 const width = 38
@@ -176,9 +176,7 @@ pub fn Card.lines(self) -> List<Text> {
   edge = "+{"-".repeat(width + 2)}+"
   var rows = wrapped("", @outing.title())
   rows.push("=".repeat(width))
-  if @shows_times and @outing.leaves is some(leaves) {
-    rows.push("Leave at {minutes.clock(leaves)}.")
-  }
+  if @shows_times { rows.push("Leave at {minutes.clock(@outing.leaves())}.") }
 
   var spot = @outing.from.spot
   for part in @parts {

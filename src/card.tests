@@ -230,7 +230,7 @@ fn walk_to(edit trip: Trip, goal: Site) {
 fn expect_to_be_on_time_by(card: Card, town: Frozen<Town>, minutes_late: Int) {
   words = words_of(card)
   leaves = time_after(words, "Leave at ") + minutes_late
-  var trip = Trip(Day { town }, Outing { ..card.outing, leaves })
+  var trip = Trip.at(Day { town }, card.outing, leaves)
   sections = words.split_text("Take the ").list()
   for index, ride in sections[1..] {
     stops = card.parts[index].stops
@@ -295,10 +295,17 @@ test "whatever happened today, her first card gets her there on time, even its s
       if rng.below(2) == 0 { drawn.network.add(slower(route, edit rng)) }
     }
 
-    drawn.outings[0].due = 15 + rng.below(40)
-    if rng.below(2) == 0 { drawn.outings[0].leaves = none }
+    :start(start) = drawn.trip_lines[0].times else panic("it has a due time already")
+    due = 15 + rng.below(40)
+    has_only_due_time = rng.below(2) == 0
+    drawn.trip_lines[0].times = if has_only_due_time {
+      :due(due)
+    } else {
+      :start_and_due(start, due)
+    }
+
     town = Frozen.of(drawn)
-    if departure.times_in(town).is_empty() { continue }
+    if departure.outings_in(town)[0] is none { continue }
     var practice = practice_in(town, seed)
     for _ in 0..rng.below(20) { practice.act(hint_or_slip(practice, edit rng, one_in: 3)) }
 
@@ -307,7 +314,7 @@ test "whatever happened today, her first card gets her there on time, even its s
     cards = practice.cards()
     usual = cards.first() else continue
     expect_to_be_on_time_by(usual, town, 0)
-    if town.outings[0].leaves is none and usual.outing.leaves != 0 {
+    if has_only_due_time and usual.outing.leaves() != 0 {
       expect_to_be_on_time_by(usual, town, town.spare_minutes)
     }
 
@@ -331,8 +338,8 @@ test "the spare minutes never change the buses that the hints take, or those on 
   var rng = random.new(seed)
   for _ in 0..20 {
     var town = random_town(edit rng)
-    (town.outings[0].leaves, town.outings[0].due) = (none, 15 + rng.below(40))
-    if departure.times_in(Frozen.of(town)).is_empty() { continue }
+    town.trip_lines[0].times = :due(15 + rng.below(40))
+    if departure.outings_in(Frozen.of(town))[0] is none { continue }
     expect buses_with_spare_minutes(town, rng.below(61)) == buses_with_spare_minutes(town, 0)
   }
 }
@@ -399,12 +406,8 @@ test "a name with any kind of space at the card's edge stays inside it" {
 }
 
 fn expect_to_fit(name: Text) {
-  day = maple_bay()
-  outing = Outing {
-    ..day.town.outings[0],
-    to: Site { ..day.town.outings[0].to, name: name.repeat(9) },
-  }
-
+  var outing = trip_in(maple_bay().town).outing
+  outing.to.name = name.repeat(9)
   card = Card { outing, parts: [], helper: Helper { name }, is_usual_way: true }
   expect card.lines().all(line => tui.display_width(line) == width + 4)
 }

@@ -227,7 +227,7 @@ test "whatever happens on a trip, its first card is never a detour if there's a 
   set_time_limit(120s)
   var rng = random.new(seed)
   town = if in_maple_bay { maple_bay().town.into_owned() } else { random_town(edit rng) }
-  outing = rng.below(town.outings.size)
+  outing = rng.below(town.trip_lines.size)
   var faultless = after_playing(town, outing, 0, edit rng)
   usual = faultless.save_card()
 

@@ -1,23 +1,49 @@
-// When she sets out on a trip that has a due time.
+// When she sets out, and whether she can make a trip at all.
 import ./day { Day }
 import ./planner { Cost, admit, boarding_effort }
 import ./routes { Route }
 import ./streets { Spot }
-import ./town { Outing, Town }
-import ./trip { Trip }
+import ./town { Town, TripLine }
+import ./trip { Outing, Trip }
 
-// She `leaves` with this many minutes to `spare`. She has none if the helper gave her start.
-pub data Start { leaves: Int, spare: Size = 0 }
+// Each of the town's trips, ready to begin, or none if it has no way in time.
+pub fn outings_in(town: Frozen<Town>) -> List<Outing?> {
+  claim are_outings_for(result, town.trip_lines)
 
-// A trip with no way in time is left out, and so is one with no due time.
-pub fn times_in(town: Frozen<Town>) -> Map<Outing, Start> {
-  var times = Map<Outing, Start>()
-  for outing in town.outings {
-    due = outing.due else continue
-    if time_for(town, outing, due) is some(start) { times[outing] = start }
+  town.trip_lines.map(line => outing_for(town, line))
+}
+
+pub spec fn are_outings_for(outings: [Outing?], lines: [TripLine]) -> Bool {
+  outings.size == lines.size and every index, line in lines { is_outing_for(outings[index], line) }
+}
+
+// It has the line's places and times. Only a trip with a due time may be left without one.
+pub spec fn is_outing_for(ready: Outing?, line: TripLine) -> Bool {
+  outing = ready else return line.times is not :start(_)
+  outing.from == line.from and outing.to == line.to and match line.times {
+    :start(start) => outing.start == start and outing.spare == 0 and outing.due is none
+    :start_and_due(start, due) => outing.start == start and outing.spare == 0 and outing.due == due
+    :due(due) => outing.due == due
   }
+}
 
-  times
+pub fn outing_for(town: Frozen<Town>, line: TripLine) -> Outing? {
+  claim is_outing_for(result, line)
+
+  (from, to) = (line.from, line.to)
+  match line.times {
+    :start(start) => Outing { from, to, start }
+    :start_and_due(start, due) => {
+      outing = Outing { from, to, start, due }
+      if has_way(town, outing) { outing } else { none }
+    }
+    :due(due) => {
+      start = try start_for(town, line, due)
+
+      // She never leaves before 0:00.
+      Outing { from, to, start, spare: min(town.spare_minutes, start), due }
+    }
+  }
 }
 
 // Whether she can make the trip if nothing goes wrong, and by its due time if it has one.
@@ -25,20 +51,14 @@ pub fn has_way(town: Frozen<Town>, outing: Outing) -> Bool {
   planner.search(Trip(Day { town }, outing), deadline: outing.due) is not none
 }
 
-fn time_for(town: Frozen<Town>, outing: Outing, due: Int) -> Start? {
-  if outing.leaves is some(leaves) {
-    return if has_way(town, outing) { Start { leaves } } else { none }
-  }
-
+fn start_for(town: Town, line: TripLine, due: Int) -> Int? {
   home = try planner.with_time_to_change(
     town.change_minutes,
-    change_minutes => easiest_start(town, outing, due, change_minutes),
+    change_minutes => easiest_start(town, line, due, change_minutes),
     cost => cost.time + cost.effort,
   )
 
-  worked_out = due - home.time
-  leaves = max(worked_out - town.spare_minutes, 0)
-  Start { leaves, spare: worked_out - leaves }
+  due - home.time
 }
 
 // A spot from which she can be on time. Its cost's time is the minutes before the due time that she
@@ -54,15 +74,12 @@ fn comes_first(one: Lead, other: Lead) -> Bool {
 
 // This is the planner's search run backward from the due time, which covers every start at once.
 // It returns the cost from where she sets out.
-fn easiest_start(town: Town, outing: Outing, due: Int, change_minutes: Size) -> Cost? {
+fn easiest_start(town: Town, line: TripLine, due: Int, change_minutes: Size) -> Cost? {
   drop_offs = drop_offs_by_spot(town)
   var costs = Map<Spot, List<Cost>>(), leads = Heap<Lead>()
-  leads.push(
-    Lead { spot: outing.to.spot, cost: Cost { time: 0, effort: 0, walked: 0 } },
-    comes_first,
-  )
+  leads.push(Lead { spot: line.to.spot, cost: Cost { time: 0, effort: 0, walked: 0 } }, comes_first)
   while leads.pop(comes_first) is some(lead) {
-    if lead.spot == outing.from.spot { return lead.cost }
+    if lead.spot == line.from.spot { return lead.cost }
 
     var earlier = walks_to(town, lead)
     if drop_offs.get(lead.spot) is some(here) {

@@ -2,15 +2,18 @@ import random
 import ./ely { Ely, ely_with_choice_of_changes, ely_with_harder_way, nine, seven, three }
 import ./minutes
 import ./model { minutes_to_get, ways_by_playing }
-import ./samples { random_town, random_trip_with_change, random_trip_with_waits, time, town_from }
+import ./samples {
+  random_town, random_trip_with_change, random_trip_with_waits, time, town_from, trip_in,
+}
 
 fn sets_out(ely: Ely, setting: Str = "") -> Text {
   town = town_from("{ely.text()}\n{setting}")
-  minutes.clock(times_in(town).get(town.outings[0])?.leaves else return "no way in time")
+  minutes.clock(outings_in(town)[0]?.leaves() else return "no way in time")
 }
 
-fn leaves_for(town: Frozen<Town>, outing: Outing, due: Int) -> Int? {
-  time_for(town, outing, due)?.leaves
+// When she leaves on the town's trip, if it has only this due time.
+fn leaves_for(town: Frozen<Town>, due: Int) -> Int? {
+  outing_for(town, TripLine { ..town.trip_lines[0], times: :due(due) })?.leaves()
 }
 
 test "she sets out for the easiest way, and not for the last" {
@@ -80,7 +83,7 @@ test "she sets out for the most change minutes that can be had" {
 }
 
 fn start_with(town: Frozen<Town>, due: Int, change_minutes: Size) -> Int? {
-  easiest_start(town, town.outings[0], due, change_minutes).map(cost => due - cost.time)
+  easiest_start(town, town.trip_lines[0], due, change_minutes).map(cost => due - cost.time)
 }
 
 test "a long last walk isn't given up for a bus that's easier, but is too quick a change" {
@@ -93,7 +96,7 @@ test "a long last walk isn't given up for a bus that's easier, but is too quick 
 fn start_by_trying_all(town: Frozen<Town>, due: Int, change_minutes: Size) -> (Int, Int)? {
   var sums = List<(Int, Int)>()
   for start in 0..=due {
-    trip = Trip(Day { town }, Outing { ..town.outings[0], leaves: start })
+    trip = Trip.at(Day { town }, trip_in(town).outing, start)
     efforts = ways_by_playing(trip, 0, due, change_minutes).map(way => way.effort)
 
     // Waiting is one of the keys, so no later start can have a way if this one has none.
@@ -126,13 +129,13 @@ test "her start is the best of those with the change minutes that she should get
     sum
   })
 
-  expect leaves_for(town, Outing { ..town.outings[0], leaves: none, due }, due)
+  expect leaves_for(town, due)
     == change.map(each_change => max(starts[each_change] - town.spare_minutes, 0))
 }
 
 // The least that setting out then can add up to, with no change minutes.
 fn least_sum_from(town: Frozen<Town>, start: Int, due: Int) -> Int {
-  trip = Trip(Day { town }, Outing { ..town.outings[0], leaves: start })
+  trip = Trip.at(Day { town }, trip_in(town).outing, start)
   ways_by_playing(trip, 0, due).map(way => due - start + way.effort).min() else panic("she's late")
 }
 
@@ -143,8 +146,7 @@ test "the change minutes cost her start at most 30, and never leave her without 
     town = Frozen.of(Town { ..random_trip_with_waits(edit rng).day.town.value, spare_minutes: 0 })
     without = Frozen.of(Town { ..town.value, change_minutes: 0 })
     due = 60 + rng.below(30)
-    outing = Outing { ..town.outings[0], leaves: none, due }
-    (hers, best) = (leaves_for(town, outing, due), leaves_for(without, outing, due))
+    (hers, best) = (leaves_for(town, due), leaves_for(without, due))
     expect (hers is none) == (best is none)
     (some(start), some(easiest)) = (hers, best) else continue
     expect least_sum_from(town, start, due) <= least_sum_from(town, easiest, due) + 30
@@ -159,10 +161,9 @@ test "her start has the most change minutes that can be had within the limit of 
     town = Frozen.of(Town { ..random_trip_with_waits(edit rng).day.town.value, spare_minutes: 0 })
     due = 25 + rng.below(60)
     change = minutes_to_get(town.change_minutes, each_change => {
-      easiest_start(town, town.outings[0], due, each_change).map(cost => cost.time + cost.effort)
+      easiest_start(town, town.trip_lines[0], due, each_change).map(cost => cost.time + cost.effort)
     }) else continue
 
-    expect leaves_for(town, Outing { ..town.outings[0], leaves: none, due }, due)
-      == start_with(town, due, change)
+    expect leaves_for(town, due) == start_with(town, due, change)
   }
 }

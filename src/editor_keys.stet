@@ -117,6 +117,6 @@ fn save(edit app: App, edit draft: Draft) -> Text {
   app.use_saved_town(text, town)
   stuck = app.trips_with_no_way()
   if stuck.is_empty() { return "Saved." }
-  titles = stuck.map(outing => outing.title()).join(", ")
+  titles = stuck.map(line => line.title()).join(", ")
   "Saved, but check the times, crossings and longest walk. There's no way to make: {titles}."
 }

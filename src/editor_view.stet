@@ -74,7 +74,7 @@ fn status(app: App, draft: Draft) {
     :good(town) => if app.notice.is_empty() {
       stops = town.stops.size.with_noun("stop", "stops")
       routes = town.network.routes.size.with_noun("bus route", "bus routes")
-      trips = town.outings.size.with_noun("trip", "trips")
+      trips = town.trip_lines.size.with_noun("trip", "trips")
       ui.text("{town.name} has {stops}, {routes} and {trips}.", palette.goal)
     }
   }

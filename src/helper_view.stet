@@ -68,7 +68,7 @@ fn toggle(edit app: App, chosen: Surprise) {
     app.notice = "That holds until you quit, but it wasn't saved. {reason}"
     allowed =
       Surprise.all.filter(surprise => app.town.surprises.has(surprise) != (surprise == chosen))
-    app.town.edit_value(unsaved => unsaved.surprises = allowed)
+    app.allow_surprises(allowed)
     return
   }
 

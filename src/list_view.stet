@@ -3,7 +3,7 @@ import extra/term_ui as ui
 import ./app { App }
 import ./minutes
 import ./palette
-import ./town { Outing }
+import ./town { TripLine }
 import ./widgets { is_letter_pressed }
 
 pub fn show(edit app: App) {
@@ -11,10 +11,10 @@ pub fn show(edit app: App) {
   ui.column(height: :fill, gap: 1, padding: (2, 1), () => {
     ui.label("Which trip would you like to practice?", style: palette.strong)
     if not app.notice.is_empty() { ui.text(app.notice, palette.goal) }
-    outings = app.town.outings
-    if outings.is_empty() { ui.text("There are no trips yet. Your helper can add one.") }
-    app.selected_trip = ui.list("trips", outings.size, app.selected_trip, index => {
-      trip_row(outings[index], app.sets_out(outings[index])?.leaves, index == app.selected_trip)
+    lines = app.town.trip_lines
+    if lines.is_empty() { ui.text("There are no trips yet. Your helper can add one.") }
+    app.selected_trip = ui.list("trips", lines.size, app.selected_trip, index => {
+      trip_row(lines[index], app.outings[index]?.leaves(), index == app.selected_trip)
     })
   })
 
@@ -24,13 +24,14 @@ pub fn show(edit app: App) {
   if is_letter_pressed('q') { ui.quit() }
 }
 
-fn trip_row(outing: Outing, sets_out: Int?, is_selected: Bool) {
+fn trip_row(line: TripLine, sets_out: Int?, is_selected: Bool) {
   marker = if is_selected { "▶" } else { " " }
-  time = ((sets_out else outing.leaves).map(leaves => minutes.clock(leaves)) else "").pad_start(5)
-  var note = if outing.due is some(due) { ", by {minutes.clock(due)}" } else { "" }
+  start = sets_out else line.times.given_start()
+  time = (start.map(leaves => minutes.clock(leaves)) else "").pad_start(5)
+  var note = if line.times.due_time() is some(due) { ", by {minutes.clock(due)}" } else { "" }
   if sets_out is none { note.add(" (no way in time)") }
   ui.row(() => {
-    ui.label("{marker} {time}  {outing.title()}", width: :fit)
+    ui.label("{marker} {time}  {line.title()}", width: :fit)
     ui.label(note, width: :fixed(note.size))  // A long title is cut short, and not this.
   })
 }

@@ -26,7 +26,7 @@ fn buses(trip: Trip) -> Text {
 
 test "every trip in the invented town has a way" {
   town = maple_bay().town
-  expect List.filled_by(town.outings.size, index => buses(trip_in(town, index))) == [
+  expect List.filled_by(town.trip_lines.size, index => buses(trip_in(town, index))) == [
     "9:03 12 to Hospital > Sports Field",
     "11:12 12 to Old Mill > Bakery",
     "13:43 21 to College > College",

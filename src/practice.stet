@@ -12,8 +12,8 @@ import ./plan {
 }
 import ./streets { Spot }
 import ./surprises
-import ./town { Outing, Surprise }
-import ./trip { Action, Ride, Trip }
+import ./town { Surprise }
+import ./trip { Action, Outing, Ride, Trip }
 
 // A surprise that she has met, after finishing this many rides.
 data Met { surprise: Surprise, ride: Size }
@@ -83,18 +83,23 @@ pub fn Practice.new(take day: Day, take outing: Outing, seed: u32) -> Practice {
   claim result.is_on_time() or result.is_out_of_time()
   claim has_most_change_minutes(result.trip, 0, result.plan)
     or (result.usual_way is some(way) and result.plan == retrace(result.trip, 0, way, 0))
-  claim has_most_change_minutes(Trip(old day, (old outing).without_spare()), 0, result.usual_way)
-  claim result.trip.clock == (old outing).leaves
+  claim has_most_change_minutes(
+    Trip.at(old day, old outing, (old outing).start),
+    0,
+    result.usual_way,
+  )
+  claim result.trip.clock == (old outing).start - (old outing).spare
     and result.trip.position == :on_foot((old outing).from.spot)
     and result.trip.rides.is_empty()
 
   // The spare minutes are for being slow, and not for catching an earlier bus.
-  var plan = choice.choose(Trip(day, outing.without_spare()), 0)
+  chosen = choice.choose(Trip.at(day, outing, outing.start), 0)
   trip = Trip(day, outing)
-  usual_way = if arrives_on_time(trip, plan) { plan } else { none }
-  if trip.outing.spare > 0 {
-    way = usual_way else panic("her start was worked out for a way that's on time")
-    plan = retrace(trip, 0, way, 0)
+  usual_way = if arrives_on_time(trip, chosen) { chosen } else { none }
+  plan = if trip.outing.spare == 0 {
+    chosen
+  } else {
+    retrace(trip, 0, usual_way else panic("her start was worked out for a way that's on time"), 0)
   }
 
   var waiting = copy trip.day.town.surprises, rng = random.new(seed)
@@ -133,9 +138,8 @@ pub fn Practice.cards(self) -> List<Card> {
 
 spec fn is_whole_trip(day: Day, outing: Outing, way: Plan) -> Bool {
   start = way.start()
-  outing.leaves is some(leaves)
-    and start.place == :on_foot(outing.from.spot)
-    and start.time == leaves + outing.spare
+  start.place == :on_foot(outing.from.spot)
+    and start.time == outing.start
     and start.walked == 0
     and is_way(day, start, way.legs, way.end)
     and way.end.place == :on_foot(outing.to.spot)

@@ -437,7 +437,7 @@ test "the hint's warning of a quick change goes by the times that the buses real
     each(("7 to Market", "8:05", "8:14", true), ("3 to Church", "8:12", "8:12", false))
   var day = Day { town: Ely { buses: [seven("8:05"), three(three_at)] }.town() }
   day.troubles[bus(day, number, start)] = :late(2)
-  var practice = Practice(day, day.town.outings[0], 1)
+  var practice = Practice(day, trip_in(day.town).outing, 1)
   follow_hints_to(edit practice, "Ring")
   expect practice.advice().ends_with(quick_warning) == is_quick
 }
@@ -592,7 +592,7 @@ test "whatever happens, she's warned just while she rides to a change with too f
 
 test "a long wait comes with the offer of the phone" {
   day = maple_bay()
-  practice = Practice(day, Outing { ..day.town.outings[0], leaves: time("5:00") }, 1)
+  practice = Practice(day, Outing { ..trip_in(day.town).outing, start: time("5:00") }, 1)
   expect practice.advice().ends_with("You can press P to call Sam.")
   expect not to_the_pool().advice().contains("call Sam")
 }
@@ -601,7 +601,7 @@ test "W waits for the next bus, whatever its sign, and takes no time if none is 
   day = maple_bay()
   (from, until) = each(("8:44", "9:03"), ("9:02", "9:03"), ("9:03", "9:23"), ("21:03", "21:03"))
   trip = from_bakery(day, from)
-  var practice = Practice(day, Outing { ..trip.outing, to: day.town.outings[1].to }, 1)
+  var practice = Practice(day, Outing { ..trip.outing, to: day.town.trip_lines[1].to }, 1)
   practice.wait_for_bus()
   expect practice.trip.clock == time(until)
   expect practice.news.starts_with("No bus is coming") == (from == until)
@@ -691,7 +691,7 @@ fn Practice.expect_true_news(edit self, action: Action) {
   errand = Outing {
     from: Site { ..@trip.outing.from, spot: here },
     to: Site { ..@trip.outing.to, spot: stop },
-    leaves: @trip.clock,
+    start: @trip.clock,
   }
 
   steps = steps_by_playing(Trip(@trip.day, errand), stop, leg.to.time)

@@ -8,9 +8,9 @@ import ./model { ways_by_playing }
 import ./planner
 import ./routes { Call, Route, Site }
 import ./streets { Direction }
-import ./town { Outing, Surprise, Town }
+import ./town { Surprise, Town, TripLine }
 import ./town_file
-import ./trip { Action, Trip }
+import ./trip { Action, Outing, Trip }
 
 pub fn town_from(text: Str) -> Frozen<Town> {
   Frozen.of(town_file.parse(text) catch problem { panic("{problem.advice}") })
@@ -44,12 +44,15 @@ pub fn allowing(town: Town, allowed: [Surprise]) -> Frozen<Town> {
   Frozen.of(Town { ..town, surprises: copy allowed })
 }
 
-// One of a town's trips, about to begin. With only a due time, it starts when the list would say.
+// One of a town's trips, about to begin. Unlike the list, this starts one that can't be on time.
 pub fn trip_in(town: Frozen<Town>, index: Size = 0) -> Trip {
-  outing = town.outings[index]
-  if outing.leaves is not none { return Trip(Day { town }, outing) }
-  start = departure.times_in(town).get(outing) else panic("it has no way in time")
-  Trip(Day { town }, Outing { ..outing, leaves: start.leaves, spare: start.spare })
+  line = town.trip_lines[index]
+  outing = match line.times.given_start() {
+    some(start) => Outing { from: line.from, to: line.to, start, due: line.times.due_time() }
+    none => departure.outing_for(town, line) else panic("it has no way in time")
+  }
+
+  Trip(Day { town }, outing)
 }
 
 pub fn time(text: Str) -> Int { minutes.parse(text) else panic("not a time") }
@@ -67,8 +70,8 @@ pub fn stop(day: Day, name: Str, side: Direction) -> Site {
 
 // A trip to the swimming pool, for someone who is already at the right stop.
 pub fn from_bakery(day: Day, at: Str) -> Trip {
-  to = day.town.outings[0].to
-  Trip(day, Outing { from: stop(day, "Bakery", :south), to, leaves: time(at) })
+  to = day.town.trip_lines[0].to
+  Trip(day, Outing { from: stop(day, "Bakery", :south), to, start: time(at) })
 }
 
 pub fn act_all(edit trip: Trip, actions: [Action]) {
@@ -110,7 +113,7 @@ pub fn random_town(edit rng: random.Rng) -> Town {
   }
 
   ends = rng.sample(stops, 2)
-  town.outings.push(Outing { from: ends[0], to: ends[1], leaves: rng.below(15) })
+  town.trip_lines.push(TripLine { from: ends[0], to: ends[1], times: :start(rng.below(15)) })
   town.change_minutes = if rng.below(3) == 0 { 0 } else { rng.below(16) }
   town
 }
@@ -131,7 +134,7 @@ pub fn random_trip(edit rng: random.Rng) -> Trip {
   }
 
   day.closed = Set.of(rng.sample(day.town.stops.keys(), rng.below(3)))
-  Trip(day, day.town.outings[0])
+  Trip(day, trip_in(day.town).outing)
 }
 
 // A random trip whose easiest way has a change of bus, which few have.
@@ -160,7 +163,7 @@ pub fn random_trip_with_waits(edit rng: random.Rng) -> Trip {
 
   town = ely.town()
   due = if rng.below(2) == 0 { none } else { some(25 + rng.below(60)) }
-  Trip(Day { town }, Outing { ..town.outings[0], due })
+  Trip(Day { town }, Outing { ..trip_in(town).outing, due })
 }
 
 // A random trip with a due time a little before or after the soonest that she could arrive.

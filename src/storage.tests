@@ -1,14 +1,14 @@
 import sim
 import system { FakeDisk }
 import tasks
-import ./samples { maple_bay }
+import ./samples { maple_bay, trip_in }
 import ./town { Surprise }
 
 with Fs, Disk, FileInfo, FileControl = FakeDisk.new()
 
 fn card_for(outing: Size) -> Card {
   town = maple_bay().town
-  Card { outing: town.outings[outing], parts: [], helper: town.helper, is_usual_way: true }
+  Card { outing: trip_in(town, outing).outing, parts: [], helper: town.helper, is_usual_way: true }
 }
 
 test "cards that are saved at once all get their own files" {

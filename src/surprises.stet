@@ -6,8 +6,8 @@ import ./minutes
 import ./plan { Leg, Plan, point_of }
 import ./planner
 import ./streets { Spot }
-import ./town { Outing, Surprise }
-import ./trip { Trip }
+import ./town { Surprise }
+import ./trip { Outing, Trip }
 
 // Buses are bunched only if they're due within this many minutes of hers.
 const bunching_range = 20
@@ -101,7 +101,7 @@ fn fits(surprise: Surprise, trip: Trip, leg: Leg) -> Bool {
   :board(bus, call) = leg.move else panic("a ride begins with getting on")
   hers = Arrival { bus, call, time: leg.to.time, sign: trip.day.sign(bus) }
   at_stop =
-    Trip(trip.day, Outing { ..trip.outing, from: trip.day.stop(bus, call), leaves: leg.from.time })
+    Trip.at(trip.day, Outing { ..trip.outing, from: trip.day.stop(bus, call) }, leg.from.time)
   match surprise {
     :buses_together => bunch(at_stop, hers) is not :impossible
     :closed_stop => close_stop(at_stop, leg.from.walked, hers) is not :impossible

@@ -223,7 +223,7 @@ test "only what's allowed goes wrong, once, and the hints still end well" (
   var rng = random.new(seed)
   drawn = if seed % 2 == 0 { random_town(edit rng) } else { maple_bay().town.into_owned() }
   town = allowing(drawn, allowed)
-  var practice = practice_of(trip_in(town, rng.below(town.outings.size)), seed)
+  var practice = practice_of(trip_in(town, rng.below(town.trip_lines.size)), seed)
   var count = if practice.is_setback { 1 } else { 0 }
   for turn in 0..1000 {
     if practice.arrival_to_report() is not none { practice.phone_ahead() }

@@ -2,20 +2,23 @@
 import ./routes { Network, Site }
 import ./streets { Spot, Streets }
 
-// A trip to practice. `due` is the last minute in which she's on time. If the helper gave only
-// that, `leaves` is none until the trip is about to start. It's then `spare` minutes before the
-// start that was worked out.
-pub data Outing { from: Site, to: Site, leaves: Int?, due: Int? = none, spare: Size = 0 }
+// The helper gives a trip a start, a due time or both. She's on time in the due minute.
+pub type Times = start(Int) | start_and_due(start: Int, due: Int) | due(Int)
 
-// The same trip, if she used up her spare minutes before she set out.
-pub fn Outing.without_spare(self) -> Outing {
-  Outing { ..self, leaves: @leaves.map(leaves => leaves + @spare), spare: 0 }
+pub fn Times.given_start(self) -> Int? {
+  if self is :start(start) | :start_and_due(start, _) { start } else { none }
 }
 
-pub fn Outing.title(self) -> Text { "{@from.name} to {@to.name}" }
+pub fn Times.due_time(self) -> Int? {
+  if self is :due(due) | :start_and_due(_, due) { due } else { none }
+}
 
-// With no due time, any time will do.
-pub fn Outing.is_on_time(self, arrival: Int) -> Bool { arrival <= (@due else arrival) }
+// A trip as the helper wrote it. departure makes it into an Outing, which is ready to begin.
+pub data TripLine { from: Site, to: Site, times: Times }
+
+pub fn TripLine.title(self) -> Text { trip_title(@from, @to) }
+
+pub fn trip_title(from: Site, to: Site) -> Text { "{from.name} to {to.name}" }
 
 // `word` is its name in a town's file.
 pub table Surprise | word: Str  | description: Str {
@@ -47,5 +50,5 @@ pub data Town {
   stops: Map<Spot, Site> = Map(),
   places: List<Site> = [],
   network: Network = Network.new(),
-  outings: List<Outing> = [],
+  trip_lines: List<TripLine> = [],
 }

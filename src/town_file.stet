@@ -3,7 +3,7 @@ import unicode
 import ./minutes
 import ./routes { Call, Route, Site }
 import ./streets { Direction, Spot, Square }
-import ./town { Choices, Helper, Outing, Surprise, Town }
+import ./town { Choices, Helper, Surprise, Times, Town, TripLine }
 
 pub const invented: Str = embed "maple_bay.txt"
 
@@ -164,7 +164,7 @@ fn add_entry(edit town: Town, edit stop_names: StopNames, entry: Entry) {
     :stop => add_stops(edit town, edit stop_names, entry)
     :place => add_place(edit town, entry)
     :bus => add_route(edit town, stop_names, entry)
-    :trip => add_outing(edit town, entry)
+    :trip => add_trip_line(edit town, entry)
   }
 }
 
@@ -367,28 +367,28 @@ fn add_route(edit town: Town, stop_names: StopNames, entry: Entry) {
   }
 }
 
-// Reads "8:00", "8:00 by 9:00" or "by 9:00" as a start and a due time.
-fn read_trip_times(entry: Entry) -> (Int?, Int?) {
+// Reads "8:00", "8:00 by 9:00" or "by 9:00".
+fn read_trip_times(entry: Entry) -> Times {
   words = entry.value.words().list()
   by_at = words.find_where(word => word.equals_no_case_ascii("by"))
-    else return (read_time(entry.line, entry.value), none)
+    else return :start(read_time(entry.line, entry.value))
 
   match (words[..by_at], words[by_at + 1..]) {
-    ([], [end]) => (none, read_time(entry.line, end))
+    ([], [end]) => :due(read_time(entry.line, end))
     ([start], [end]) => {
       (leaves, due) = (read_time(entry.line, start), read_time(entry.line, end))
       if due <= leaves {
         fail entry.line.problem("The due time has to be after she sets out.")
       }
 
-      (leaves, due)
+      :start_and_due(leaves, due)
     }
     else => fail entry.line.problem("Write its times like this: 8:00 by 9:00, or just: by 9:00")
   }
 }
 
-fn add_outing(edit town: Town, entry: Entry) {
-  (leaves, due) = read_trip_times(entry)
+fn add_trip_line(edit town: Town, entry: Entry) {
+  times = read_trip_times(entry)
 
   // A place's name may have "to" in it, so every split is tried.
   parts = entry.name.split_text(" to ").list()
@@ -398,7 +398,7 @@ fn add_outing(edit town: Town, entry: Entry) {
     to = town.places.first_where(place => is_called(place, parts[split..].join(" to ")))
       else continue
     if from.spot == to.spot { fail entry.line.problem("This trip ends where it starts.") }
-    return town.outings.push(Outing { from, to, leaves, due })
+    return town.trip_lines.push(TripLine { from, to, times })
   }
 
   fail entry.line.problem(

@@ -19,7 +19,7 @@ fn advice(lines: Str) -> Text {
 test "the invented town is read" {
   town = parse(invented)
   expect town.name == "Maple Bay" and town.helper == Helper { name: "Sam", phone: "555-0142" }
-  expect town.stops.size == 24 and town.places.size == 5 and town.outings.size == 7
+  expect town.stops.size == 24 and town.places.size == 5 and town.trip_lines.size == 7
   expect town.network.routes.map(route => route.sign().words()).join(", ")
     == "12 to Hospital, 12 to Old Mill, 12 to Market, 21 to College, 21 to Old Mill, "
       + "7 to Harbor, 7 to Market"
@@ -37,11 +37,11 @@ test "a timetable is sorted, and has each time once" {
 
 test "lines can be in any order, with any line endings" {
   town = parse("\u{feff}Trip home to Way to Go: 8:00\r\n\r\n# A note\r\n{base}")
-  expect town.outings.map(outing => (outing.title(), outing.leaves))
-    == [("Home to Way to Go", some(480))]
+  expect town.trip_lines.map(line => (line.title(), line.times))
+    == [("Home to Way to Go", Times.start(480))]
 }
 
-test "an empty town is a start" { expect parse("").outings.is_empty() }
+test "an empty town is a start" { expect parse("").trip_lines.is_empty() }
 
 test "a problem has its line" {
   expect parse("\n# A note\n  stop Mill: A2") fails Problem {
@@ -103,14 +103,13 @@ test "each mistake gets its own advice" {
 }
 
 test "a trip may have a due time" {
-  (times, leaves, due) = each<(Str, Int?, Int?)>(
-    ("8:00", time("8:00"), none),
-    ("8:00 by 9:00", time("8:00"), time("9:00")),
-    ("by 9:00", none, time("9:00")),
-    ("8:59  By  9:00", time("8:59"), time("9:00")),
+  (typed, times) = each<(Str, Times)>(
+    ("8:00", :start(time("8:00"))),
+    ("8:00 by 9:00", :start_and_due(time("8:00"), time("9:00"))),
+    ("by 9:00", :due(time("9:00"))),
+    ("8:59  By  9:00", :start_and_due(time("8:59"), time("9:00"))),
   )
-  outing = parse(ely_with_harder_way(times).text()).outings[0]
-  expect outing.leaves == leaves and outing.due == due
+  expect parse(ely_with_harder_way(typed).text()).trip_lines[0].times == times
 }
 
 test "a due time that can't be is a mistake, with its line" {

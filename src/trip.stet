@@ -1,8 +1,20 @@
 // One trip through the town: where she is, what she can do, and what comes of it. The clock moves
 // only when she acts.
 import ./day { Arrival, Bus, Day, Disruption }
+import ./routes { Site }
 import ./streets { Direction, Spot, Stride }
-import ./town { Outing }
+import ./town { trip_title }
+
+// A trip that's ready to begin. Her way is chosen from `start`, and she leaves `spare` minutes
+// before that. She has none to spare if the helper gave her start.
+pub data Outing { from: Site, to: Site, start: Int, spare: Size = 0, due: Int? = none }
+
+pub fn Outing.leaves(self) -> Int { @start - @spare }
+
+pub fn Outing.title(self) -> Text { trip_title(@from, @to) }
+
+// With no due time, any time will do.
+pub fn Outing.is_on_time(self, arrival: Int) -> Bool { arrival <= (@due else arrival) }
 
 // A ride from one call of a bus to a later one.
 pub data Ride { bus: Bus, on: Size, off: Size }
@@ -50,7 +62,11 @@ pub type Trip {
   }
 
 pub fn Trip.new(take day: Day, take outing: Outing) -> Trip {
-  clock = outing.leaves else panic("a trip is given its start before it begins")
+  Trip.at(day, outing, outing.leaves())
+}
+
+// The trip as it would be if she set out at this time.
+pub fn Trip.at(take day: Day, take outing: Outing, clock: Int) -> Trip {
   Trip { day, clock, position: :on_foot(outing.from.spot), outing }
 }
 
