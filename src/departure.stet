@@ -1,6 +1,6 @@
 // When she sets out, and whether she can make a trip at all.
 import ./day { Day }
-import ./planner { Cost, admit, boarding_effort }
+import ./planner { admit, boarding_effort }
 import ./routes { Route }
 import ./streets { Spot }
 import ./town { Town, TripLine }
@@ -52,44 +52,63 @@ pub fn has_way(town: Frozen<Town>, outing: Outing) -> Bool {
 }
 
 fn start_for(town: Town, line: TripLine, due: Int) -> Int? {
-  home = try planner.with_time_to_change(
+  easiest = planner.with_time_to_change(
     town.change_minutes,
     change_minutes => easiest_start(town, line, due, change_minutes),
-    cost => cost.time + cost.effort,
+    rest => rest.sum(due),
   )
 
-  due - home.time
+  easiest?.latest
 }
 
-// A spot from which she can be on time. Its cost's time is the minutes before the due time that she
-// has to be there, and its walk is the one that's then ahead of her. If a bus is ahead too, another
-// has to get her here its margin sooner.
-data Lead { spot: Spot, cost: Cost }
+// The rest of a way that's on time, from some spot.
+data Rest {
+  // The last minute in which she can be there, by the clock.
+  latest: Int,
+  effort: Int = 0,
+  // The minutes that she then walks at a stretch.
+  walk_ahead: Size = 0,
+  // If a bus is ahead, another has to get her there this much sooner.
+  margin: Size = 0,
+}
 
-// Ties go to the later start.
+// Its time up to the due time, plus its effort.
+fn Rest.sum(self, due: Int) -> Int { due - @latest + @effort }
+
+fn Rest.is_as_good_as(self, other: Rest) -> Bool {
+  @latest >= other.latest
+    and @effort <= other.effort
+    and @walk_ahead <= other.walk_ahead
+    and @margin <= other.margin
+}
+
+data Lead { spot: Spot, rest: Rest }
+
+// The lower sum comes first, which is the same whatever the due time. Ties go to the later start.
 fn comes_first(one: Lead, other: Lead) -> Bool {
-  (one.cost.time + one.cost.effort, one.cost.time)
-    < (other.cost.time + other.cost.effort, other.cost.time)
+  (one.rest.effort - one.rest.latest, -one.rest.latest)
+    < (other.rest.effort - other.rest.latest, -other.rest.latest)
 }
 
 // This is the planner's search run backward from the due time, which covers every start at once.
-// It returns the cost from where she sets out.
-fn easiest_start(town: Town, line: TripLine, due: Int, change_minutes: Size) -> Cost? {
+// It returns the whole way, from where she sets out.
+fn easiest_start(town: Town, line: TripLine, due: Int, change_minutes: Size) -> Rest? {
   drop_offs = drop_offs_by_spot(town)
-  var costs = Map<Spot, List<Cost>>(), leads = Heap<Lead>()
-  leads.push(Lead { spot: line.to.spot, cost: Cost { time: 0, effort: 0, walked: 0 } }, comes_first)
+  var known = Map<Spot, List<Rest>>(), leads = Heap<Lead>()
+  leads.push(Lead { spot: line.to.spot, rest: Rest { latest: due } }, comes_first)
   while leads.pop(comes_first) is some(lead) {
-    if lead.spot == line.from.spot { return lead.cost }
+    if lead.spot == line.from.spot { return lead.rest }
 
     var earlier = walks_to(town, lead)
     if drop_offs.get(lead.spot) is some(here) {
       for (route, call) in here {
-        earlier.append(rides_to(town.network.routes[route], call, lead, due, change_minutes))
+        earlier.append(rides_to(town.network.routes[route], call, lead.rest, change_minutes))
       }
     }
 
     for next in earlier {
-      if next.cost.time <= due and admit(edit costs.get_or_insert(next.spot, []), next.cost) {
+      if next.rest.latest < 0 { continue }
+      if admit(edit known.get_or_insert(next.spot, []), next.rest, Rest.is_as_good_as) {
         leads.push(next, comes_first)
       }
     }
@@ -99,27 +118,26 @@ fn easiest_start(town: Town, line: TripLine, due: Int, change_minutes: Size) -> 
 }
 
 fn walks_to(town: Town, lead: Lead) -> List<Lead> {
-  if lead.cost.walked == town.longest_walk { return [] }
-  cost = Cost {
-    time: lead.cost.time + 1,
-    effort: lead.cost.effort + 1,
-    walked: lead.cost.walked + 1,
-    margin: lead.cost.margin,
+  if lead.rest.walk_ahead == town.longest_walk { return [] }
+  rest = Rest {
+    latest: lead.rest.latest - 1,
+    effort: lead.rest.effort + 1,
+    walk_ahead: lead.rest.walk_ahead + 1,
+    margin: lead.rest.margin,
   }
 
-  town.streets.one_step_before(lead.spot).map(spot => Lead { spot, cost })
+  town.streets.one_step_before(lead.spot).map(spot => Lead { spot, rest })
 }
 
-// Each earlier stop of the last bus that gets to this call in time.
-fn rides_to(route: Route, off: Size, lead: Lead, due: Int, change_minutes: Size) -> List<Lead> {
-  latest = due - lead.cost.time - lead.cost.margin - route.calls[off].offset
-  start = route.starts.filter(start => start <= latest).max() else return []
+// Each earlier stop of the last bus that gets to this call in time for the rest of the way.
+fn rides_to(route: Route, off: Size, rest: Rest, change_minutes: Size) -> List<Lead> {
+  last_start = rest.latest - rest.margin - route.calls[off].offset
+  start = route.starts.filter(start => start <= last_start).max() else return []
   route.calls[..off].map(call => Lead {
     spot: call.stop.spot,
-    cost: Cost {
-      time: due - start - call.offset,
-      effort: lead.cost.effort + boarding_effort,
-      walked: 0,
+    rest: Rest {
+      latest: start + call.offset,
+      effort: rest.effort + boarding_effort,
       margin: change_minutes,
     },
   })

@@ -83,7 +83,7 @@ test "she sets out for the most change minutes that can be had" {
 }
 
 fn start_with(town: Frozen<Town>, due: Int, change_minutes: Size) -> Int? {
-  easiest_start(town, town.trip_lines[0], due, change_minutes).map(cost => due - cost.time)
+  easiest_start(town, town.trip_lines[0], due, change_minutes)?.latest
 }
 
 test "a long last walk isn't given up for a bus that's easier, but is too quick a change" {
@@ -161,7 +161,8 @@ test "her start has the most change minutes that can be had within the limit of 
     town = Frozen.of(Town { ..random_trip_with_waits(edit rng).day.town.value, spare_minutes: 0 })
     due = 25 + rng.below(60)
     change = minutes_to_get(town.change_minutes, each_change => {
-      easiest_start(town, town.trip_lines[0], due, each_change).map(cost => cost.time + cost.effort)
+      easiest_start(town, town.trip_lines[0], due, each_change)
+        .map(way => due - way.latest + way.effort)
     }) else continue
 
     expect leaves_for(town, due) == start_with(town, due, change)

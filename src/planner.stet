@@ -21,7 +21,7 @@ pub const boarding_effort = 10
 const most_for_changing = 30
 
 // `margin` is the minutes that a bus has to leave her to change, if the search adds one next.
-pub data Cost { time: Int, effort: Int, walked: Size, margin: Size = 0 }
+data Cost { time: Int, effort: Int, walked: Size, margin: Size = 0 }
 
 fn Cost.is_as_good_as(self, other: Cost) -> Bool {
   @time <= other.time
@@ -133,7 +133,9 @@ pub fn search(
 
       leg = leg_from(day, point, move) else continue
       cost = cost_at(leg.to, effort + effort_of(move), margin_after(move, margin, change_minutes))
-      if not admit(edit costs.get_or_insert(leg.to.place, []), cost) { continue }
+      if not admit(edit costs.get_or_insert(leg.to.place, []), cost, Cost.is_as_good_as) {
+        continue
+      }
 
       leads.push(Lead { sum: cost.time + cost.effort, node: nodes.size }, comes_first)
       nodes.push(Node { leg, parent: lead.node, margin: cost.margin, effort: cost.effort })
@@ -215,9 +217,9 @@ pub fn with_time_to_change<T>(
 }
 
 // Adds a cost to those that are known for a place, unless one of them is as good in every way.
-pub fn admit(edit known: List<Cost>, cost: Cost) -> Bool {
-  if known.any(other => other.is_as_good_as(cost)) { return false }
-  known.retain(other => not cost.is_as_good_as(other))
+pub fn admit<T>(edit known: List<T>, take cost: T, is_as_good_as: fn(T, T) -> Bool) -> Bool {
+  if known.any(other => is_as_good_as(other, cost)) { return false }
+  known.retain(other => not is_as_good_as(cost, other))
   known.push(cost)
   true
 }
