@@ -45,11 +45,22 @@ pub fn replan(trip: Trip, walked: Size) -> (Plan?, Size) {
   if way is none or arrives_on_time(trip, fresh) { (fresh, 0) } else { (way, walked) }
 }
 
+// How much of her longest walk is used up after an action. Only the hints' own steps count, and a
+// wait isn't a rest.
+pub fn count_walk(walked: Size, plan: Plan?, action: Action) -> Size {
+  match (action, plan?.legs.first()?.move) {
+    (:wait, _) => walked
+    (:walk(taken), some(:walk(planned))) if taken == planned => walked + 1
+    else => 0
+  }
+}
+
 // What's left of a way after an action, or none if she has strayed from it or fallen behind. On the
 // final walk, she's behind once it stops being on time.
-pub fn carry_on(trip: Trip, walked: Size, way: Plan, action: Action) -> Plan? {
+pub fn carry_on(trip: Trip, walked: Size, plan: Plan?, action: Action) -> Plan? {
   claim if result is some(rest) { rest.finishes(trip, point_of(trip, walked)) }
 
+  way = try plan
   done = match (action, try way.legs.first()?.move) {
     (:wait | :ring | :ride, _) => 0
     (:walk(taken), :walk(planned)) if taken == planned => 1

@@ -3,9 +3,17 @@ import ./choice { arrives_on_time }
 import ./plan { Plan }
 import ./trip { Outcome, Trip }
 
-// Her move took her off the way `before`, and the hints have chosen `now` in its place. Returns
+// Her move took her off the way `earlier`, and the hints have chosen `now` in its place. Returns
 // what to call the mistake, or none if it wasn't one.
-pub fn judge(trip: Trip, outcome: Outcome, before: Plan, now: Plan?, is_fresh_walk: Bool) -> Str? {
+pub fn judge(
+  trip: Trip,
+  outcome: Outcome,
+  earlier: Plan?,
+  now: Plan?,
+  is_fresh_walk: Bool,
+) -> Str? {
+  before = try earlier
+
   // A way that takes a fresh walk is a setback, however soon it gets her there.
   if not is_fresh_walk and not is_worse(now, before, outcome) { return none }
   is_newly_late = arrives_on_time(trip, before) and not arrives_on_time(trip, now)

@@ -1,4 +1,5 @@
-// A trip with a trainer beside it, who says what has just happened.
+// A trip with a trainer beside it, who says what has just happened. The terms in its claims are
+// defined in practice_rules.
 import random
 import ./card { Card }
 import ./choice { arrives_on_time, has_most_change_minutes, needs_fresh_walk }
@@ -14,6 +15,8 @@ import ./streets { Spot }
 import ./surprises
 import ./town { Surprise }
 import ./trip { Action, Outing, Ride, Trip }
+
+part practice_rules
 
 // A surprise that she has met, after finishing this many rides.
 data Met { surprise: Surprise, ride: Size }
@@ -136,50 +139,8 @@ pub fn Practice.cards(self) -> List<Card> {
   card.all_of(@trip, @usual_way)
 }
 
-spec fn is_whole_trip(day: Day, outing: Outing, way: Plan) -> Bool {
-  start = way.start()
-  start.place == :on_foot(outing.from.spot)
-    and start.time == outing.start
-    and start.walked == 0
-    and is_way(day, start, way.legs, way.end)
-    and way.end.place == :on_foot(outing.to.spot)
-    and not (outing.due is some(due) and way.end.time > due)
-}
-
-// The card has just the way's buses, each with the stop and the minute at which the way boards it.
-spec fn has_times_of(shown: Card, way: Plan) -> Bool {
-  shown.parts.size == boardings_before(way.legs, way.legs.size) and every index, leg in way.legs {
-    if leg.move is :board(_, _) {
-      shown.parts.get(boardings_before(way.legs, index)) is some(part)
-        and part.time == leg.to.time
-        and part.stops.first() is some(stop)
-        and leg.from.place == :on_foot(stop.spot)
-    }
-  }
-}
-
 // There's a way, and it isn't late.
 pub fn Practice.is_on_time(self) -> Bool { arrives_on_time(@trip, @plan) }
-
-// No way is on time, even with a fresh longest walk from where she stands.
-pub spec fn Practice.is_out_of_time(self) -> Bool {
-  has_no_way_by(@trip, point_of(@trip, 0), @trip.outing.due)
-}
-
-// The action is the next step on the hints' way.
-pub spec fn Practice.calls_for(self, action: Action) -> Bool {
-  way = @plan else return false
-  leg = way.legs.first() else return false
-  not @trip.has_arrived() and match (leg.move, @trip.position) {
-    (:walk(direction), _) => action == :walk(direction)
-    (:board(bus, call), _) if leg.to.time == @trip.clock => action == :board(bus, call)
-    (:board(_, _), _) => action is :wait
-    (:get_off(call), :aboard(seat)) if call == seat.call => action is :get_off
-    (:get_off(call), :aboard(seat)) if call == seat.call + 1 and not seat.has_rung =>
-      action is :ring
-    (:get_off(_), _) => action is :ride
-  }
-}
 
 // When the hints' way arrives, if that's late and she has yet to say so.
 pub fn Practice.arrival_to_report(self) -> Int? {
@@ -243,63 +204,14 @@ pub fn Practice.hint(self) -> Hint {
   hints.next(@trip, @plan, @arrival_to_report())
 }
 
+// Makes her move, brings the hints' way up to date, and says what has happened.
 pub fn Practice.act(edit self, action: Action) uses nothing {
-  claim @trip.clock == (old @trip).clock_after(action)
-  claim if not (old @trip).allows(action) { identical(@trip, old @trip) }
-
-  // The trainer only watches. She's where her own move leaves her, and her rides are as she took
-  // them.
-  claim if (old @trip).allows(action) { (old @trip).leads_to(action, @trip.position) }
-  claim if action is :get_off and old @trip.position is :aboard(seat) and seat.are_doors_open {
-    @trip.rides == old @trip.rides + [Ride { bus: seat.bus, on: seat.on, off: seat.call }]
-  } else {
-    @trip.rides == old @trip.rides
-  }
-
-  // Each step that a hint asks for counts toward the longest walk. A step of her own or a bus
-  // starts the count again. A wait or a surprise does so only if it takes her way from her, and the
-  // count would leave no other, or none that's on time.
-  spec count = if action is :wait or not (old @trip).allows(action) {
-    old @walked
-  } else if action is :walk(_) and (old self).calls_for(action) {
-    old @walked + 1
-  } else {
-    0
-  }
-
-  claim @walked == count
-    or (@has_fresh_walk(count) and old @plan is not none and (action is :wait or @met != old @met))
-
-  // If she was late already, a wait starts it again only if she can no longer keep to her way.
-  claim if @walked != count and @met == old @met and not (old self).is_on_time() {
-    old @plan is some(way) and retrace(@trip, old @walked, way, 0) is none
-  }
-
-  // The hints give up being on time only when they have to, and she's always told.
-  claim if (old self).is_on_time() and not @is_on_time() {
-    @is_out_of_time() and @is_setback and @shows_hints
-  }
-
-  // The hints keep to the rest of their way, or else choose one that leaves her time to change.
-  claim if (old @trip).allows(action) {
-    has_most_change_minutes(@trip, @walked, @plan)
-      or (old @plan is some(way) and @plan == choice.carry_on(@trip, @walked, way, action))
-  }
-
-  // Waiting can't open a way where there was none.
+  claim is_her_own_move(old @trip, action, @trip)
+  claim counts_her_walk(old self, action, self)
+  claim stays_on_time_if_she_can(old self, self)
+  claim if (old @trip).allows(action) { keeps_way_or_chooses_well(old self, action, self) }
   claim if action is :wait and old @plan is none { @plan is none }
-
-  // Doing as the hint says is never a mistake. Unless a surprise comes, she'll arrive when the
-  // hints had her arrive, and she's nearer to it.
-  claim if (old self).calls_for(action) and @met == old @met {
-    not @is_setback
-      and old @plan is some(before)
-      and @plan is some(now)
-      and now.end == before.end
-      and (now.legs.size < before.legs.size
-        or (now.legs.size == before.legs.size
-          and 0 <= keys_left(@trip, now) < keys_left(old @trip, before)))
-  }
+  claim if (old self).calls_for(action) and @met == old @met { has_come_nearer(old self, self) }
 
   // The day never changes without her being told.
   claim @is_setback or identical(@trip.day, old @trip.day)
@@ -312,67 +224,25 @@ pub fn Practice.act(edit self, action: Action) uses nothing {
 
   @news = narration.of_move(@trip, outcome)
   @looks = 0
-  @walked = match (action, @plan?.legs.first()?.move) {
-    (:wait, _) => @walked
-    (:walk(taken), some(:walk(planned))) if taken == planned => @walked + 1
-    else => 0
-  }
-
-  prove @walked == count
 
   // The hints keep to one way for as long as she does, so that they don't change their mind.
   earlier = @plan
-  spec is_hinted = (old self).calls_for(action)
-  prove if is_hinted and earlier is some(way) {
-    done = if action is :wait | :ring | :ride { 0 } else { 1 }
-    can_rejoin(@trip.day, point_of(@trip, @walked), way.legs[done..], way.end)
-  } by {
-    // A wait, the bell and riding on leave the way whole. The other moves finish its first leg.
-    cases action
-  }
-
-  @plan = if earlier is some(way) { choice.carry_on(@trip, @walked, way, action) } else { none }
+  walked = choice.count_walk(@walked, earlier, action)
+  proof hinted_step_keeps_way(old self, action, @trip, walked)
+  (@plan, @walked) = (choice.carry_on(@trip, walked, earlier, action), walked)
 
   // Waiting can't open a way where there was none, and W may wait for hours.
   if @plan is none and not (earlier is none and action is :wait) {
-    walked = @walked
     (@plan, @walked) = choice.replan(@trip, walked)
-    if earlier is some(way)
-        and mistakes.judge(@trip, outcome, way, @plan, @walked != walked) is some(mistake) {
+    if mistakes.judge(@trip, outcome, earlier, @plan, @walked != walked) is some(mistake) {
       @news = narration.of_mistake(mistake)
       @is_setback = true
       @shows_hints = true
     }
   }
 
-  prove if is_hinted {
-    not @is_setback and earlier is some(before) and @plan is some(now) and now.end == before.end
-  }
-
-  // A fresh walk here is a setback, so no surprise follows it. Saying so halves the proof's time.
-  prove @walked == count or (@has_fresh_walk(count) and earlier is not none and action is :wait)
-
   // One setback at a time is enough.
   if not @is_setback { @spring_surprise() }
-}
-
-// The count has started again at a setback, because these minutes of walking would leave no way, or
-// would make her late when a fresh walk doesn't.
-spec fn Practice.has_fresh_walk(self, walked: Int) -> Bool {
-  @walked == 0
-    and @is_setback
-    and Size.of(walked) is some(count)
-    and needs_fresh_walk(@trip, count, @plan)
-}
-
-// No more keys than this are left before the one that ends the first leg of her way.
-spec fn keys_left(trip: Trip, way: Plan) -> Int {
-  leg = way.legs.first() else return 0
-  match (leg.move, trip.position) {
-    (:board(_, _), _) => leg.to.time - trip.clock
-    (:get_off(call), :aboard(seat)) => 2 * (call - seat.call) + if seat.has_rung { 0 } else { 1 }
-    else => 0
-  }
 }
 
 // Springs the first of the waiting surprises that can happen here, if its moment has come.
@@ -383,10 +253,7 @@ fn Practice.spring_surprise(edit self) {
   claim @is_setback or identical(@trip.day, old @trip.day)
   claim @walked == old @walked
     or (@has_fresh_walk(old @walked) and old @plan is not none and @met != old @met)
-  claim if (old self).is_on_time() and not @is_on_time() {
-    @is_out_of_time() and @is_setback and @shows_hints
-  }
-
+  claim stays_on_time_if_she_can(old self, self)
   claim if @walked != old @walked and not (old self).is_on_time() {
     old @plan is some(way) and retrace(@trip, old @walked, way, 0) is none
   }
@@ -427,23 +294,6 @@ fn Practice.spring_surprise(edit self) {
         }
       }
     }
-  }
-}
-
-// However she plays, nothing goes wrong that the helper hasn't allowed.
-pub proof fn meets_only_what_is_allowed(practice: Practice, bus: Bus, spot: Spot) {
-  require practice.day_at_start.troubles.is_empty() and practice.day_at_start.closed.is_empty()
-
-  spec day = practice.trip.day
-  spec allowed = practice.day_at_start.town.surprises
-  claim if allowed.is_empty() { identical(day, practice.day_at_start) }
-  claim if practice.is_display_broken() { allowed.has(:broken_display) }
-  claim if day.closed.has(spot) { allowed.has(:closed_stop) }
-  claim match day.troubles.get(bus) {
-    some(:late(_)) => allowed.has(:late_bus) or allowed.has(:buses_together)
-    some(:canceled) => allowed.has(:canceled_bus)
-    some(:full) => allowed.has(:full_bus)
-    none => true
   }
 }
 
