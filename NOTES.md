@@ -2,8 +2,8 @@
 
 ## Rules that must always hold
 1. A hint never sends me to a bus that I can't reach in time, or that won't let me on.
-2. If there's still a way, the hints get me there from wherever I am, and on time if any way is. They
-   give up on either only when even a fresh longest walk from where I stand won't do. They never lead
+2. If there's still a way, the hints get me there from wherever I am. They give up on that, or on my
+   being on time, only when even a fresh longest walk from where I stand won't do. They never lead
    me further at a stretch than my helper allows, unless I lost my bus, or my way of being on time.
 3. A bus's sign always matches its route and direction, and it goes where its sign says.
 4. Every card lists its own way's stops in their exact order. If there's a usual way, my first card
@@ -28,8 +28,8 @@
   for her only after the bell, or at the end of its route, where she has to get off.
 - The buses at a stop line up in a new order each time, and a hint names a sign and never its key.
   If several have the hint's sign, as on a route with a loop, hers is the first, and the hint says so.
-- W stops early at a *setback*, which is a mistake or a surprise that she's told about. It takes no
-  time if no bus is coming.
+- W waits for the next bus, whatever its sign, and takes no time if none is coming. It stops early at
+  a *setback*, which is a mistake or a surprise that she's told about.
 
 ### The hints' way
 - The easiest way is the one with the least *sum* of its time, its minutes of walking, and ten
@@ -92,7 +92,8 @@
   her stop in the same minute, it says right below that bus, "Ask the driver if this bus gets to
   Market at 8:10.", with where and when she gets off. It does so even if both buses would get there
   together, but not for a bus that ends its route at her stop.
-- Cards are saved as card-1.txt, card-2.txt and so on, under the first name that's free.
+- Cards are saved as card-1.txt, card-2.txt and so on, under the first name that's free, in the
+  current folder's pocket-cards.
 
 ### The town's file
 - A town has one timetable, which doesn't repeat the next day. Buses start between 0:00 and 23:59,

@@ -1,4 +1,4 @@
-// The owner's worked examples, each played by its keys from the list of trips.
+// The worked examples of the owner and the README, each played by its keys from the list of trips.
 import system { FakeDisk }
 import ./ely { Ely, nine, seven, three }
 import ./keys { ctrl_s, down, escape, page_down, right }
@@ -101,4 +101,28 @@ test "if the chosen trip is edited out of the town, the first is chosen" {
   expect player.edit_town("{page_down}#{ctrl_s}")
   screen = player.press(escape)
   expect screen.count("Home to Work") == 1 and screen.contains("▶  8:00  Home to Work")
+}
+
+const readme: Str = embed "../README.md"
+
+fn in_readme(after: Str, before: Str) -> Text {
+  (readme.cut_text(after).1 else panic("the README has no {after}")).cut_text(before).0
+}
+
+table key_called(name: Str) -> Str {
+  "Enter" => "\r"
+  "Right" => right
+  "Space" => " "
+  else    => name
+}
+
+test "the README's town and keys save the README's card" {
+  var player = Player(in_readme("<<'END'\n", "END\n"))
+
+  // The keys to press are in bold.
+  for index, name in in_readme("\n1. ", "\n\n").split_text("**").list() {
+    if index % 2 == 1 { _ = player.press(key_called(name)) }
+  }
+
+  expect Fs.files["pocket-cards/card-1.txt"] == in_readme("```text\n", "```")
 }
