@@ -84,10 +84,11 @@ fn Rest.is_as_good_as(self, other: Rest) -> Bool {
 
 data Lead { spot: Spot, rest: Rest }
 
-// The lower sum comes first, which is the same whatever the due time. Ties go to the later start.
+// The lower sum comes first, which is the same whatever the due time. Ties go to the later start,
+// so the two `latest` are compared the other way round.
 fn comes_first(one: Lead, other: Lead) -> Bool {
-  (one.rest.effort - one.rest.latest, -one.rest.latest)
-    < (other.rest.effort - other.rest.latest, -other.rest.latest)
+  (one.rest.effort - one.rest.latest, other.rest.latest)
+    < (other.rest.effort - other.rest.latest, one.rest.latest)
 }
 
 // This is the planner's search run backward from the due time, which covers every start at once.
