@@ -320,6 +320,7 @@ proof fn none_is_easier(
 
   easier = Aim { ..aim, under: sum }
   prove if is_waiting(leads, none) { is_ruled_out(day, easier, start, 0) } by {
+    // If she starts on a bus, it gets to each stop ahead no sooner than now.
     is_past(day, start, sum - 1)
   }
 
